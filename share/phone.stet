@@ -7,7 +7,7 @@ pub Phone is Shown {
 }
 
 pub Phone is FromText {
-  misfit = "Enter a phone number of ten digits."
+  misfit = "must be a phone number of ten digits"
 
   fn read(text: Str) -> Phone? {
     written = text.replace(" ", "").replace("-", "")

@@ -31,3 +31,17 @@ dialog h2 { margin-bottom: 1rem }
 .sign-in-again > .row { order: -1 }
 .sign-in-again::backdrop { background: var(--background) }
 fieldset[name=code] { display: contents }
+
+/* A commercial vehicle's number plate is black on yellow. */
+.plate {
+  display: inline-block;
+  padding: 0.05rem 0.45rem;
+  border: 1.5px solid #1a1a1a;
+  border-radius: 4px;
+  background: #ffd23f;
+  color: #1a1a1a;
+  font-size: 0.8rem;
+  font-weight: 700;
+  letter-spacing: 0.04em;
+  white-space: nowrap;
+}

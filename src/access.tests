@@ -5,6 +5,7 @@ import ./account { joined, signed_in }
 import ./brokers { Broker, phone_of, sharma }
 import ./main { play }
 import ./people { invited }
+import ./roll { application_of, enrolled }
 
 // This fails if a user can see or change what's another's, or use what's the secretary's. It finds
 // each export by itself.
@@ -32,23 +33,34 @@ test "only the secretary can tell what a member's email address is" with scenari
   })
 }
 
+// It lists what they may use, so that a route that's added later has to refuse them.
+const open_to_applicants = """
+  /_calls/* except /_calls/account/* /_calls/reset/* /_calls/session /_calls/sign_out
+  /_calls/roll/apply /_calls/roll/my_application
+  """
+
 // This is called for each of two users, on one server.
 fn set_up_users(name: Str) -> Customer {
-  (user, signed_out, secretary) = (joined(name), joined("old-{name}"), signed_in("secretary"))
+  (user, signed_out, secretary) = (enrolled(name), joined("old-{name}"), signed_in("secretary"))
   expect signed_out.post("/_calls/sign_out", "").status() == 204
   (leaver, leaver_id) = invited("left-{name}", :secretary)
+  applicant = joined("new-{name}")
+  applicant.send(Server.roll.apply(application_of("new-{name}")))
   serial = access_test.names.find(name) else panic("it's one of those")
   secretary.send(Server.brokers.add(Broker { ..sharma(), phone: phone_of("900000000{serial}") }))
   Customer {
-    people: [user],
+    people: [user, copy applicant],
     staff: [copy secretary],
     staff_only: [
       "/_calls/people/*",
+      "/_calls/roll/applications",
+      "/_calls/roll/enrol",
+      "/_calls/roll/decline",
       "/_calls/brokers/add",
       "/_calls/brokers/correct",
       "/_calls/brokers/remove",
     ],
-    refused: [(signed_out, "/_calls/account/me")],
+    refused: [(signed_out, "/_calls/account/me"), (applicant, open_to_applicants)],
     leavers: [(leaver, secretary.new_call(Server.people.set_disabled(leaver_id, true)))],
   }
 }

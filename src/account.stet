@@ -9,12 +9,20 @@ import ./state { database, State }
 
 pub type Name = rows.Name
 
-pub fn name_of(db: State, user_id: Str) -> Text { db.names.get(user_id) else "" }
+// An owner goes by the name that the secretary checked, and anyone else by the one they joined
+// with.
+pub fn name_of(db: State, user_id: Str) -> Text {
+  db.owners.get(user_id)?.name else db.names.get(user_id) else ""
+}
 
-pub data Me { name: Text, is_secretary: Bool }
+pub data Me { name: Text, is_secretary: Bool, is_owner: Bool }
 
 export query me(user: User, db: State) -> Me {
-  Me { name: name_of(db, user.id), is_secretary: roles.is_secretary(user.role) }
+  Me {
+    name: name_of(db, user.id),
+    is_secretary: roles.is_secretary(user.role),
+    is_owner: db.owners.has(user.id),
+  }
 }
 
 // The page calls this twice: the first call mails a code, and the second brings it. Without that, a

@@ -3,13 +3,15 @@
 import calls { Edit, Seen }
 import server/backend { Staff, User }
 import ../share/phone { Phone }
+import ./access
 import ./rows
 import ./rows { Listing }
 import ./state { State }
 
 pub type Broker = rows.Broker
 
-export query list(_user: User, db: State) -> List<Broker> {
+export query list(user: User, db: State) -> List<Broker> {
+  access.check_in_union(db, user)
   db.brokers.all().map(row => row.value().broker)
 }
 

@@ -1,7 +1,8 @@
 import test_tabs { css }
 import server/scenarios
-import ./account { joined, signed_in }
+import ./account { signed_in }
 import ./main { play }
+import ./roll { enrolled }
 
 pub fn phone_of(text: Str) -> Phone { Phone.read(text) else panic("not a phone number") }
 
@@ -45,7 +46,7 @@ test "a number is listed once, and a correction can't change it" with scenarios 
 
 test "a member reads the list, and can't change it" with scenarios, test_tabs {
   play(() => {
-    (secretary, anil) = (signed_in("secretary"), joined("anil"))
+    (secretary, anil) = (signed_in("secretary"), enrolled("anil"))
     secretary.send(Server.brokers.add(sharma()))
     tab = anil.open_tab("/brokers")
     expect tab.is_visible("Sharma Roadlines") and not tab.is_visible("Add a broker")

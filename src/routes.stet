@@ -6,6 +6,7 @@ import ./account_mail
 import ./brokers
 import ./people
 import ./reset
+import ./roll
 import ./state { database }
 
 // No parameter is logged, since most say who has complained about whom.
@@ -17,6 +18,7 @@ pub fn add(edit router: backend.Router) {
   brokers.add_routes(edit router)
   people.add_routes(edit router)
   reset.add_routes(edit router)
+  roll.add_routes(edit router)
   backend.add_sign_out(edit router, database)
   router.background(() => account_mail.send_codes(database))
   router.background(() => account_mail.send_links(database))

@@ -1,11 +1,32 @@
 // The rows that the server saves. A form shows the message that follows each `where`.
 import ../share/phone { Phone }
+import ../share/registration { Registration }
 
 pub type Name = Text
   where not it.is_blank() and it.char_count() <= 100, "Enter a name of up to 100 characters."
 
 pub type Town = Text
   where not it.is_blank() and it.char_count() <= 60, "Enter a town, in up to 60 characters."
+
+pub type CardNumber = Int where it >= 1, "Enter the number on your union card."
+
+pub type Reason = Text
+  where not it.is_blank() and it.char_count() <= 300, "Give a reason, in up to 300 characters."
+
+// ## The roll
+
+pub data Contact { phone: Phone, town: Town }
+
+// What someone says of themselves, for the secretary to check against the union's register.
+pub data Application { name: Name, card: CardNumber, contact: Contact, truck: Registration }
+
+// `declined` is the secretary's reason, until the application is sent again.
+pub data Applicant { application: Application, declined: Reason? = none }
+
+// One person on the roll, and so one voice.
+pub data Owner { name: Name, card: CardNumber, contact: Contact }
+
+// ## Brokers
 
 // Two of these are the same broker if they have the same phone number, however the name is spelled.
 pub data Broker { phone: Phone, name: Name, town: Town }

@@ -5,14 +5,32 @@ import server/saved_state
 import server/store
 import ./roles
 import ./roles { Role }
-import ./rows { Listing, Name }
+import ./rows { Applicant, CardNumber, Listing, Name, Owner }
 
 pub type State {
-  pub names: store.Table<Text, Name> = store.Table(),       // by account id
+  pub names: store.Table<Text, Name> = store.Table(),  // by account id
+  pub applicants: store.Table<Text, Applicant> = store.Table(),  // by account id
+  pub owners: store.Table<Text, Owner, store.InMemory, OwnerIndexes> = store.Table(),  // likewise
+
+  // The id of each truck's owner, by its plate.
+  pub trucks: store.Table<Text, Text, store.InMemory, TruckIndexes> = store.Table(),
+
   pub brokers: store.Table<Text, Listing> = store.Table(),  // by phone number
 }
 
 pub State is store.Tables
+
+pub data OwnerIndexes { card: store.Index<CardNumber> }
+
+pub OwnerIndexes is store.Indexes<Text, Owner> {
+  fn add_keys(edit self, _id: Text, owner: Owner) { @card.add_unique(owner.card) }
+}
+
+pub data TruckIndexes { owner: store.Index<Text> }
+
+pub TruckIndexes is store.Indexes<Text, Text> {
+  fn add_keys(edit self, _plate: Text, owner_id: Text) { @owner.add(owner_id) }
+}
 
 pub const database = saved_state.Database<State>.new()
 
@@ -35,11 +53,34 @@ pub State is saved_state.Stored {
   // nothing is saved.
   fn rules(before: State, after: State, edit tx: saved_state.Tx) {
     // A new table won't compile until it's listed here.
-    State { names, brokers } = after
+    State { names, applicants, owners, trucks, brokers } = after
     is_secretary = roles.is_secretary(tx.role)
 
     only_own_name = names.all_changes(before.names, (id, _, _) => id == tx.user_id or is_secretary)
     tx.guard_rule("only the secretary can set someone else's name", only_own_name)
+
+    only_own_application =
+      applicants.all_changes(before.applicants, (id, _, _) => id == tx.user_id or is_secretary)
+    tx.guard_rule("only the secretary can change someone else's application", only_own_application)
+
+    enrolled_by_secretary =
+      owners.all_changes(before.owners, (_, old_owner, _) => old_owner is not none or is_secretary)
+    tx.guard_rule("only the secretary enrols an owner", enrolled_by_secretary)
+
+    // The index keeps two accounts from having one card at once. This keeps a card from moving to a
+    // second account, whose complaints would count as another voice.
+    cards_stay = owners.all_changes(before.owners, (_, old_owner, new_owner) => {
+      old_owner is none or new_owner?.card == old_owner?.card
+    })
+
+    tx.guard_rule("a union card stays with its account", cards_stay)
+
+    only_own_trucks = trucks.all_changes(before.trucks, (_, old_owner, new_owner) => {
+      is_secretary
+        or ((old_owner else tx.user_id) == tx.user_id and (new_owner else tx.user_id) == tx.user_id)
+    })
+
+    tx.guard_rule("only the secretary can change someone else's trucks", only_own_trucks)
 
     brokers_by_secretary = brokers.all_changes(before.brokers, (_, _, _) => is_secretary)
     tx.guard_rule("only the secretary changes the broker list", brokers_by_secretary)

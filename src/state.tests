@@ -1,6 +1,7 @@
 // These tests break each rule in `State.rules` on purpose. The mutations never do, so nothing else
 // would notice if a rule were weakened or removed.
 import ./brokers { sharma }
+import ./roll { application_of }
 
 // Returns the name of the rule that stops `user_id` from making this edit, if one does.
 fn refusal(before: State, user_id: Str, make_edit: fn(edit State)) -> Text? {
@@ -22,4 +23,48 @@ test "only the secretary changes the broker list" {
   expect refusal(State {}, "secretary", db => db.brokers.put("1", listing)) is none
   expect refusal(State {}, "anil", db => db.brokers.put("1", listing))
     == "only the secretary changes the broker list"
+}
+
+// A union whose roll has these owners, each with one truck, whose plate is their name.
+fn union_of(names: [Str]) -> State {
+  var db = State {}
+  for name in names {
+    db.owners.insert(name, owner_named(name))
+    db.trucks.insert(name, name)
+  }
+
+  db
+}
+
+fn owner_named(name: Str) -> Owner {
+  application = application_of(name)
+  Owner { name, card: application.card, contact: application.contact }
+}
+
+test "only the secretary can change someone else's application" {
+  applicant = Applicant { application: application_of("anil") }
+  expect refusal(State {}, "anil", db => db.applicants.put("anil", applicant)) is none
+  expect refusal(State {}, "bala", db => db.applicants.put("anil", applicant))
+    == "only the secretary can change someone else's application"
+}
+
+test "only the secretary enrols an owner" {
+  expect refusal(State {}, "secretary", db => db.owners.put("anil", owner_named("anil"))) is none
+  expect refusal(State {}, "anil", db => db.owners.put("anil", owner_named("anil")))
+    == "only the secretary enrols an owner"
+}
+
+test "a union card stays with its account" {
+  (union, rule) = (union_of(["anil"]), "a union card stays with its account")
+  expect refusal(union, "secretary", db => db.owners.remove("anil")) == rule
+  expect refusal(union, "secretary", db => db.owners.put("anil", owner_named("bala"))) == rule
+}
+
+test "only the secretary can change someone else's trucks" {
+  (union, rule) =
+    (union_of(["anil", "bala"]), "only the secretary can change someone else's trucks")
+  expect refusal(union, each("anil", "secretary"), db => db.trucks.remove("anil")) is none
+  expect refusal(union, "bala", db => db.trucks.remove("anil")) == rule
+  expect refusal(union, "bala", db => db.trucks.put("anil", "bala")) == rule
+  expect refusal(union, "bala", db => db.trucks.put("new", "anil")) == rule
 }

@@ -4,6 +4,7 @@ import calls { CallError }
 import site
 import ./layout { Doorway, Shell }
 import ./account_screen
+import ./application_panel { ApplicationPanel }
 import ./brokers_screen
 import ./people_screen
 import ./reset_screens
@@ -18,6 +19,8 @@ view ErrorPage(error: CallError) at else in Doorway {
   // If a session has just ended, the layout is already offering a sign-in.
   if error.kind is :signed_out and not Server.session_ended {
     <SignInForm/>
+  } else if error.code == "not_on_roll" {
+    <ApplicationPanel/>
   } else {
     <h1>{error.message}</h1>
     <a href="/">"Go to the first screen"</a>

@@ -3,13 +3,17 @@
 import ../../src/account
 import ../../src/people { Person }
 import ../../src/roles { Role }
+import ./applications { Applications }
 import ./layout { Field, Shell }
+import ../../src/roll
 
 view PeopleScreen() at "/people" in Shell {
   live everyone = await Server.people.list()
+  live waiting = await Server.roll.applications()
 
   <title>"Members"</title>
   <h1>"Members"</h1>
+  <Applications waiting={@waiting}/>
   <ul class="list">
     for person in @everyone { <PersonRow person={person}/> }
   </ul>

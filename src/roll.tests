@@ -1,0 +1,113 @@
+import test_tabs { css }
+import server/scenarios { TestClient, anonymous, becomes_true }
+import ../share/registration { Registration }
+import ./account { joined, signed_in }
+import ./brokers { phone_of }
+import ./main { play }
+import ./rows { Contact }
+
+pub fn truck_of(plate: Str) -> Registration { Registration.read(plate) else panic("not a plate") }
+
+// The numbers come from the name, so that each owner in a test has their own.
+pub fn application_of(name: Str) -> Application {
+  var card = 0
+  for byte in name.bytes { card = (card * 31 + byte) % 9000 }
+  card += 1000
+  Application {
+    name,
+    card,
+    contact: Contact { phone: phone_of("970000{card}"), town: "Wardha" },
+    truck: truck_of("MH 31 CB {card}"),
+  }
+}
+
+// Returns someone who has joined, applied and been put on the roll.
+pub fn enrolled(name: Str) -> TestClient {
+  (owner, secretary) = (joined(name), signed_in("secretary"))
+  owner.send(Server.roll.apply(application_of(name)))
+  secretary.send(Server.roll.enrol(seen_application(secretary, name)))
+  owner
+}
+
+pub fn seen_application(secretary: TestClient, name: Str) -> Seen<Submitted> {
+  waiting = secretary.send(Server.roll.applications()).map(it => it.submitted)
+  Seen.of(waiting.first_where(it => it.application.name == name) else panic("not waiting"))
+}
+
+test "an owner applies, is sent back, corrects it and is enrolled" with scenarios, test_tabs {
+  play(() => {
+    (tab, office) =
+      (joined("anil").open_tab("/brokers"), signed_in("secretary").open_tab("/people"))
+    tab.type("Card number", "214")
+    tab.type("Your phone", "97000 12345")
+    tab.type("Your town", "Wardha")
+    tab.type("One of your trucks", "my big truck")
+    tab.click("Send to the secretary")
+    expect tab.is_visible("This must be as it's on the plate, such as MH 31 CB 4521.")
+    tab.type("One of your trucks", "mh31cb4521")
+    tab.click("Send to the secretary")
+    expect tab.is_visible("Waiting for the secretary")
+
+    expect becomes_true(15s, () => office.is_visible("Card 214 · Wardha · 97000 12345"))
+    office.click("Send back anil")
+    office.type("What should they put right?", "Your card is 241.")
+    office.click("Send it back")
+    expect becomes_true(
+      15s,
+      () => tab.is_visible("The secretary sent this back: Your card is 241."),
+    )
+    expect tab.value("One of your trucks") == "MH 31 CB 4521"
+    tab.type("Card number", "241")
+    tab.click("Send to the secretary")
+
+    expect becomes_true(15s, () => office.is_visible("Card 241 · Wardha · 97000 12345"))
+    office.click("Enrol anil")
+    expect becomes_true(15s, () => tab.is_visible("No brokers are listed yet."))
+  })
+}
+
+test "an owner's second account isn't enrolled, by their card or by their truck"
+    with scenarios, test_tabs {
+  play(() => {
+    (_, second, secretary) = (enrolled("anil"), joined("alias"), signed_in("secretary"))
+    (anil, alias) = (application_of("anil"), application_of("alias"))
+    (application, clash) = each(
+      (
+        Application { ..alias, card: anil.card },
+        "Card {anil.card} is already on the roll, for anil.",
+      ),
+      (
+        Application { ..alias, truck: anil.truck },
+        "{anil.truck} is already on the roll, as anil's truck.",
+      ),
+    )
+    second.send(Server.roll.apply(application))
+
+    office = secretary.open_tab("/people")
+    expect office.texts(css(".applications .danger")) == [clash]
+      and office.is_disabled("Enrol alias")
+    expect secretary.send(Server.roll.enrol(seen_application(secretary, "alias"))) fails e
+      and e.message == clash
+  })
+}
+
+test "an application that has changed since the secretary read it isn't accepted" with scenarios {
+  play(() => {
+    (anil, secretary) = (joined("anil"), signed_in("secretary"))
+    anil.send(Server.roll.apply(application_of("anil")))
+    seen = seen_application(secretary, "anil")
+    anil.send(Server.roll.apply(Application { ..application_of("anil"), card: 7 }))
+    expect secretary.send(Server.roll.enrol(seen)) fails e and e.code == "changed_elsewhere"
+  })
+}
+
+test "an applicant can't enrol themselves, or see anything meanwhile" with scenarios {
+  play(() => {
+    anil = joined("anil")
+    anil.send(Server.roll.apply(application_of("anil")))
+    seen = seen_application(signed_in("secretary"), "anil")
+    expect anil.send(Server.roll.enrol(seen)) fails e and e.kind is :forbidden
+    expect anil.send(Server.brokers.list()) fails e and e.code == "not_on_roll"
+    expect anonymous().send(Server.brokers.list()) fails e and e.kind is :signed_out
+  })
+}
