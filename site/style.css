@@ -45,3 +45,6 @@ fieldset[name=code] { display: contents }
   letter-spacing: 0.04em;
   white-space: nowrap;
 }
+
+.cards { --column-width: 17rem; --gap: 1rem; align-items: start }
+.phone { white-space: nowrap }

@@ -5,7 +5,8 @@ import ./account { joined, signed_in }
 import ./brokers { Broker, phone_of, sharma }
 import ./main { play }
 import ./people { invited }
-import ./roll { application_of, enrolled }
+import ./roll { application_of, enrolled, truck_of }
+import ./profile
 
 // This fails if a user can see or change what's another's, or use what's the secretary's. It finds
 // each export by itself.
@@ -36,7 +37,7 @@ test "only the secretary can tell what a member's email address is" with scenari
 // It lists what they may use, so that a route that's added later has to refuse them.
 const open_to_applicants = """
   /_calls/* except /_calls/account/* /_calls/reset/* /_calls/session /_calls/sign_out
-  /_calls/roll/apply /_calls/roll/my_application
+  /_calls/roll/apply /_calls/roll/my_application /_calls/profile/mine
   """
 
 // This is called for each of two users, on one server.
@@ -46,6 +47,9 @@ fn set_up_users(name: Str) -> Customer {
   (leaver, leaver_id) = invited("left-{name}", :secretary)
   applicant = joined("new-{name}")
   applicant.send(Server.roll.apply(application_of("new-{name}")))
+  spare = truck_of("GJ 12 AX {application_of(name).card}")
+  user.send(Server.profile.add_truck(spare))
+  user.send(Server.profile.remove_truck(spare))
   serial = access_test.names.find(name) else panic("it's one of those")
   secretary.send(Server.brokers.add(Broker { ..sharma(), phone: phone_of("900000000{serial}") }))
   Customer {

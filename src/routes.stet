@@ -5,6 +5,7 @@ import ./account
 import ./account_mail
 import ./brokers
 import ./people
+import ./profile
 import ./reset
 import ./roll
 import ./state { database }
@@ -17,6 +18,7 @@ pub fn add(edit router: backend.Router) {
   account.add_routes(edit router)
   brokers.add_routes(edit router)
   people.add_routes(edit router)
+  profile.add_routes(edit router)
   reset.add_routes(edit router)
   roll.add_routes(edit router)
   backend.add_sign_out(edit router, database)

@@ -1,0 +1,36 @@
+import test_tabs { css }
+import server/scenarios
+import ./account { signed_in }
+import ./main { play }
+import ./roll { application_of, enrolled, truck_of }
+
+test "an owner adds a truck, removes one, and changes their phone" with scenarios, test_tabs {
+  play(() => {
+    anil = enrolled("anil")
+    (tab, first) = (anil.open_tab("/account"), application_of("anil").truck)
+    tab.type("Another truck", "cg04ja77")
+    tab.click("Add truck")
+    expect tab.texts(css(".plate")) == ["CG 04 JA 0077", first.plate]
+    tab.click("Remove {first}")
+    expect tab.texts(css(".plate")) == ["CG 04 JA 0077"]
+
+    tab.type("Phone", "+91 88888 12345")
+    tab.click("Save")
+    expect anil.send(Server.profile.mine())?.contact.phone.digits == "8888812345"
+  })
+}
+
+test "a truck has one owner, until they or the secretary take it off their list" with scenarios {
+  play(() => {
+    (anil, bala, truck) = (enrolled("anil"), enrolled("bala"), truck_of("GJ 12 AX 9000"))
+    anil.send(Server.profile.add_truck(truck))
+    expect bala.send(Server.profile.add_truck(truck)) fails e
+      and e.message.starts_with("That truck is on another member's list.")
+    expect bala.send(Server.profile.remove_truck(truck)) fails e and e.kind is :not_found
+
+    remover = if each(true, false) { anil } else { signed_in("secretary") }
+    remover.send(Server.profile.remove_truck(truck))
+    bala.send(Server.profile.add_truck(truck))
+    expect bala.send(Server.profile.mine())?.trucks.size == 2
+  })
+}
