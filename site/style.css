@@ -22,7 +22,7 @@ body::before {
   );
 }
 
-dialog h2 { margin-bottom: 1rem }
+dialog > h2 { margin-bottom: 1rem }
 
 .sign-in { width: 100%; max-width: 24rem; margin-inline: auto }
 .signed-out { visibility: hidden }

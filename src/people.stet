@@ -9,6 +9,7 @@ import server/password_reset
 import ./account
 import ./account { Name }
 import ./account_mail
+import ./profile { Profile, profile_of }
 import ./roles
 import ./roles { Role }
 import ./state { database, State }
@@ -33,6 +34,7 @@ pub data Person {
   is_invited: Bool,
   is_disabled: Bool,
   may_change: Bool,
+  entry: Profile?,  // on the roll
 }
 
 export query list(staff: Staff) -> List<Person> {
@@ -44,6 +46,7 @@ export query list(staff: Staff) -> List<Person> {
     is_invited: member.invited,
     is_disabled: member.disabled,
     may_change: member.id != staff.id,
+    entry: profile_of(database.state(), member.id),
   })
 }
 
@@ -75,10 +78,10 @@ export mutation set_role(staff: Staff, edit _db: State, edit tx: Tx, id: Text, r
   members.set_role(edit tx, id, role.rank(), members.as_staff(staff), database)
 }
 
-// For someone who has left. They're signed out and can't sign in, and their rows stay.
+// Suspends or restores someone. They're signed out and can't sign in, and their rows stay.
 export mutation set_disabled(
   staff: Staff,
-  edit _db: State,
+  edit db: State,
   edit tx: Tx,
   id: Text,
   is_disabled: Bool,
@@ -88,4 +91,6 @@ export mutation set_disabled(
   } else {
     members.enable(edit tx, id, members.as_staff(staff), database)
   }
+
+  _ = db.owners.update(id, owner => { owner.is_suspended = is_disabled })
 }

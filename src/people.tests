@@ -1,10 +1,11 @@
-import test_tabs { open_tab }
+import test_tabs { css }
 import server/scenarios { TestClient, anonymous, checkpoint }
-import ./account { mailed_code, signed_in }
+import ./account { joined, mailed_code, signed_in }
 import ./main { play }
 import ./people
 import ./reset
 import ./roles { Role }
+import ./roll { application_of, enrolled, truck_of }
 
 // Returns someone whom the secretary has invited, and their account's id.
 pub fn invited(name: Str, role: Role = :member) -> (TestClient, Text) {
@@ -14,7 +15,7 @@ pub fn invited(name: Str, role: Role = :member) -> (TestClient, Text) {
   (signed_in(name), id_of(secretary, name))
 }
 
-fn id_of(secretary: TestClient, name: Str) -> Text {
+pub fn id_of(secretary: TestClient, name: Str) -> Text {
   everyone = secretary.send(Server.people.list())
   copy (everyone.first_where(it => it.email == "{name}@example.com") else panic("not listed")).id
 }
@@ -23,17 +24,20 @@ test "the secretary invites another, demotes them, and disables them" with scena
   play(() => {
     (office, since) = (signed_in("secretary").open_tab("/"), checkpoint())
     office.click("Members")
+    office.click("Invite someone")
     office.type("Their name", "ann")
     office.type("Their email", "ann@example.com")
-    office.type("Their role", "secretary")
+    office.type("Their role", "Secretary")
     office.click("Invite")
     anonymous().send(Server.reset.set_password(mailed_code("ann", since), "a-password"))
 
     ann = signed_in("ann")
     expect ann.send(Server.people.list()).size == 2
-    office.click("Make ann@example.com member")
+    office.reload()
+    office.click("ann")
+    office.click("Make member")
     expect ann.send(Server.people.list()) fails e and e.kind is :forbidden
-    office.click("Disable ann@example.com")
+    office.click("Suspend")
     expect ann.send(Server.people.list()) fails e and e.kind is :signed_out
   })
 }
@@ -44,5 +48,24 @@ test "a secretary can disable another, even the first, but not themselves" with 
     ann.send(Server.people.set_disabled(id_of(ann, "secretary"), true))
     expect first.send(Server.people.list()) fails e and e.kind is :signed_out
     expect ann.send(Server.people.set_disabled(ann_id, true)) fails e and e.kind is :forbidden
+  })
+}
+
+test "the list shows each person's standing, and counts just the owners who aren't suspended"
+    with scenarios, test_tabs {
+  play(() => {
+    (anil, _, _, secretary) =
+      (enrolled("anil"), enrolled("bala"), joined("chand"), signed_in("secretary"))
+    anil.send(Server.profile.add_truck(truck_of("GJ 12 AX 9000")))
+    secretary.send(Server.people.set_disabled(id_of(secretary, "bala"), true))
+
+    office = secretary.open_tab("/people")
+    expect office.is_visible("1 owner on the roll")
+    expect office.texts(css("tbody td")).chunks(5).map(cells => cells.join("|")) == [
+      "anil|{application_of("anil").card}|Wardha|2|Owner",
+      "bala|{application_of("bala").card}|Wardha|1|Suspended",
+      "chand|||0|Not on the roll",
+      "Union secretary|||0|Secretary",
+    ]
   })
 }

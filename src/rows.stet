@@ -24,7 +24,7 @@ pub data Application { name: Name, card: CardNumber, contact: Contact, truck: Re
 pub data Applicant { application: Application, declined: Reason? = none }
 
 // One person on the roll, and so one voice.
-pub data Owner { name: Name, card: CardNumber, contact: Contact }
+pub data Owner { name: Name, card: CardNumber, contact: Contact, is_suspended: Bool = false }
 
 // ## Brokers
 

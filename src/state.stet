@@ -63,9 +63,11 @@ pub State is saved_state.Stored {
       applicants.all_changes(before.applicants, (id, _, _) => id == tx.user_id or is_secretary)
     tx.guard_rule("only the secretary can change someone else's application", only_own_application)
 
-    enrolled_by_secretary =
-      owners.all_changes(before.owners, (_, old_owner, _) => old_owner is not none or is_secretary)
-    tx.guard_rule("only the secretary enrols an owner", enrolled_by_secretary)
+    roll_by_secretary = owners.all_changes(before.owners, (id, old_owner, new_owner) => {
+      is_secretary or (id == tx.user_id and differs_only_in_contact(old_owner, new_owner))
+    })
+
+    tx.guard_rule("only the secretary enrols, suspends or restores an owner", roll_by_secretary)
 
     // The index keeps two accounts from having one card at once. This keeps a card from moving to a
     // second account, whose complaints would count as another voice.
@@ -85,4 +87,8 @@ pub State is saved_state.Stored {
     brokers_by_secretary = brokers.all_changes(before.brokers, (_, _, _) => is_secretary)
     tx.guard_rule("only the secretary changes the broker list", brokers_by_secretary)
   }
+}
+
+fn differs_only_in_contact(old_owner: Owner?, new_owner: Owner?) -> Bool {
+  old_owner is some(was) and new_owner is some(now) and now == Owner { ..was, contact: now.contact }
 }

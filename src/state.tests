@@ -48,10 +48,18 @@ test "only the secretary can change someone else's application" {
     == "only the secretary can change someone else's application"
 }
 
-test "only the secretary enrols an owner" {
+test "only the secretary enrols, suspends or restores an owner" {
+  rule = "only the secretary enrols, suspends or restores an owner"
   expect refusal(State {}, "secretary", db => db.owners.put("anil", owner_named("anil"))) is none
-  expect refusal(State {}, "anil", db => db.owners.put("anil", owner_named("anil")))
-    == "only the secretary enrols an owner"
+  expect refusal(State {}, "anil", db => db.owners.put("anil", owner_named("anil"))) == rule
+
+  var union = union_of(["anil", "bala"])
+  union.owners.put("anil", Owner { ..owner_named("anil"), is_suspended: true })
+  expect refusal(union, "anil", db => db.owners.put("anil", owner_named("anil"))) == rule
+
+  moved = Owner { ..owner_named("bala"), contact: owner_named("anil").contact }
+  expect refusal(union, "bala", db => db.owners.put("bala", moved)) is none
+  expect refusal(union, "anil", db => db.owners.put("bala", moved)) == rule
 }
 
 test "a union card stays with its account" {

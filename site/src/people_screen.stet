@@ -1,77 +1,84 @@
-// The secretary's list of accounts. For anyone else the query is refused, and they get the error
+// The secretary's list of members. For anyone else the query is refused, and they get the error
 // page.
-import ../../src/account
+import fields
+import icons { Icon }
+import extra/data_table
 import ../../src/people { Person }
-import ../../src/roles { Role }
-import ./applications { Applications }
-import ./layout { Field, Shell }
 import ../../src/roll
+import ./applications { Applications }
+import ./layout { Shell }
+import ./person_dialogs { InviteDialog, PersonDialog }
+
+data PersonRow {
+  id: Text,
+  name: Text,
+  card: Int?,
+  town: Text,
+  truck_count: Int,
+  plates: Text,
+  standing: Text,
+}
+
+PersonRow is fields.Fields
+
+fn row_for(person: Person) -> PersonRow {
+  trucks = person.entry?.trucks else []
+  PersonRow {
+    id: person.id,
+    name: person.name,
+    card: person.entry?.card,
+    town: person.entry?.contact.town else "",
+    truck_count: trucks.size,
+    plates: trucks.map(truck => truck.plate).join(", "),
+    standing: standing_of(person),
+  }
+}
+
+fn standing_of(person: Person) -> Str {
+  if person.is_disabled { return "Suspended" }
+  if person.is_invited { return "Invited" }
+  if person.role is :secretary { return "Secretary" }
+  if person.entry is none { "Not on the roll" } else { "Owner" }
+}
 
 view PeopleScreen() at "/people" in Shell {
   live everyone = await Server.people.list()
   live waiting = await Server.roll.applications()
+  var is_inviting = false
+  var open_id = ""
+
+  live owner_count = @everyone.count(person => person.entry is not none and not person.is_disabled)
+  live rows = @everyone.map(row_for)
+  live columns = [
+    data_table.column("name", "Name"),
+    data_table.column("card", "Card"),
+    data_table.column("town", "Town"),
+    data_table.column("truck_count", "Trucks", also_shows: ["plates"]),
+    data_table.column("standing", "Standing", filter: true),
+  ]
+  live table = data_table.table(@rows, row => row.id, @columns, default_sort: "name")
 
   <title>"Members"</title>
-  <h1>"Members"</h1>
+  <header>
+    <hgroup>
+      <h1>"Members"</h1>
+      <p>"{@owner_count.with_noun("owner", "owners")} on the roll"</p>
+    </hgroup>
+    <button on.click={@is_inviting = true}><Icon name={icons.mail}/>"Invite someone"</button>
+  </header>
   <Applications waiting={@waiting}/>
-  <ul class="list">
-    for person in @everyone { <PersonRow person={person}/> }
-  </ul>
-  <h2>"Invite someone"</h2>
-  <form
-    class="card"
-    on.submit={
-      await Server.people.invite(form)
-      form.reset()
+  <data_table.DataTable table={@table} label="Members">
+    view cell(row, field) {
+      match field {
+        "name" => <button class="link" on.click={@open_id = row.id}>{row.name}</button>
+        "card" => if row.card is some(card) { "{card}" }
+        else => "{@table.cell_text(row, field)}"
+      }
     }
-  >
-    <Field label="Their name" name="name" required autocomplete="off"/>
-    <Field label="Their email" name="email" type="email" required autocomplete="off"/>
-    <label>
-      "Their role"
-      <select name="role">
-        for role in Role.all key role {
-          <option value={role}>{role.name}</option>
-        }
-      </select>
-    </label>
-    <button class="primary">"Invite"</button>
-  </form>
-}
+  </data_table.DataTable>
 
-view PersonRow(person: Person) {
-  <li tabindex="-1">
-    <div>
-      "{person.name} ({person.email})"
-      <small>
-        {person.role.name}
-        if person.is_invited { ", invited" }
-      </small>
-    </div>
-    if person.may_change {
-      for role in Role.all.filter(it => it != person.role) key role {
-        <button
-          aria-label="Make {person.email} {role.name}"
-          on.click={await Server.people.set_role(person.id, role)}
-        >
-          "Make {role.name}"
-        </button>
-      }
-      verb = if person.is_disabled { "Enable" } else { "Disable" }
-      <button
-        aria-label="{verb} {person.email}"
-        on.click={await Server.people.set_disabled(person.id, not person.is_disabled)}
-      >
-        {verb}
-      </button>
-      if person.is_invited {
-        <button
-          aria-label="Delete {person.email}"
-          on.click={await Server.people.withdraw(person.id)}
-        >
-          "Delete"
-        </button>
-      }
-    }
-  </li>
+  if @is_inviting { <InviteDialog on.close={@is_inviting = false}/> }
+  if @everyone.first_where(it => it.id == @open_id) is some(person) {
+    <PersonDialog person={person} on.close={@open_id = ""}/>
+  }
 }
