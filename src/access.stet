@@ -2,9 +2,10 @@
 // here, and doesn't test the user itself.
 import calls
 import server/backend { User }
+import server/private_rows
 import ../share/registration { Registration }
 import ./roles
-import ./rows { Owner }
+import ./rows { Envelope, Owner }
 import ./state { State }
 
 // Refuses anyone but the secretary and the owners on the roll.
@@ -30,4 +31,13 @@ pub fn check_may_remove_truck(db: State, user: User, truck: Registration) {
   if db.trucks.get(truck.plate) != user.id and not roles.is_secretary(user.role) {
     fail calls.not_found("That truck isn't on your list.")
   }
+}
+
+// The only way for a query to read sealed complaints. The secretary has no other.
+pub fn own_envelope(db: State, user: User) -> Envelope {
+  claim before private_rows.read_as(reader_id) { reader_id == user.id }
+
+  _ = owner(db, user)
+  stored = db.envelopes.get(user.id) else return Envelope {}
+  stored.read(private_rows.read_as(user.id)) else panic("an envelope is saved under its owner's id")
 }

@@ -1,8 +1,10 @@
+import calls { Edit, Seen }
 import server/access_test { Customer }
 import server/scenarios { anonymous }
 import server/two_worlds
 import ./account { joined, signed_in }
 import ./brokers { Broker, phone_of, sharma }
+import ./complaints { details_by, filing }
 import ./main { play }
 import ./people { invited }
 import ./roll { application_of, enrolled, truck_of }
@@ -50,6 +52,10 @@ fn set_up_users(name: Str) -> Customer {
   spare = truck_of("GJ 12 AX {application_of(name).card}")
   user.send(Server.profile.add_truck(spare))
   user.send(Server.profile.remove_truck(spare))
+  user.send(filing(name))
+  user.send(filing(name))
+  _ = user.send(Server.complaints.amend(1, Edit.of(details_by(name), details_by(name))))
+  user.send(Server.complaints.withdraw(2, Seen.of(details_by(name))))
   serial = access_test.names.find(name) else panic("it's one of those")
   secretary.send(Server.brokers.add(Broker { ..sharma(), phone: phone_of("900000000{serial}") }))
   Customer {

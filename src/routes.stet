@@ -4,6 +4,7 @@ import server/http
 import ./account
 import ./account_mail
 import ./brokers
+import ./complaints
 import ./people
 import ./profile
 import ./reset
@@ -17,6 +18,7 @@ pub fn config() -> http.Config { http.Config {} }
 pub fn add(edit router: backend.Router) {
   account.add_routes(edit router)
   brokers.add_routes(edit router)
+  complaints.add_routes(edit router)
   people.add_routes(edit router)
   profile.add_routes(edit router)
   reset.add_routes(edit router)

@@ -1,4 +1,7 @@
 // The rows that the server saves. A form shows the message that follows each `where`.
+import time { Date }
+import ../share/calendar
+import ../share/headings { Heading }
 import ../share/phone { Phone }
 import ../share/registration { Registration }
 
@@ -33,3 +36,35 @@ pub data Broker { phone: Phone, name: Name, town: Town }
 
 // A broker on the union's list.
 pub data Listing { broker: Broker }
+
+// ## Complaints
+
+pub type Route = Text
+  where not it.is_blank() and it.char_count() <= 100, "Enter the route, in up to 100 characters."
+
+pub type Rupees = Int where 1 <= it <= 100_000_000, "Enter whole rupees, up to 10 crore."
+
+pub type Story = Text
+  where not it.is_blank() and it.char_count() <= 2_000,
+    "Say what happened, in up to 2,000 characters."
+
+// What an owner can still change while their complaint is sealed.
+pub data Details {
+  happened_on: Date,
+  truck: Registration,
+  route: Route,
+  amount: Rupees?,
+  story: Story,
+}
+
+// Each owner's complaints are numbered from 1. A number that all of them shared would count other
+// people's.
+pub data Complaint { number: Int, broker: Broker, heading: Heading, details: Details }
+
+pub fn Complaint.last_day(self) -> Date { calendar.six_months_after(@details.happened_on) }
+
+pub fn Complaint.counts_on(self, day: Date) -> Bool { @details.happened_on <= day <= @last_day() }
+
+// All of one owner's sealed complaints. They're in one row, so that showing an owner theirs never
+// walks past anyone else's.
+pub data Envelope { complaints: List<Complaint> = [], filed_count: Int = 0 }

@@ -1,11 +1,12 @@
 // What the server saves, and the rules that it follows. Rows are held in memory, and each change is
 // synced to a log on disk before the reply is sent.
 import server/members
+import server/private_rows { Private }
 import server/saved_state
 import server/store
 import ./roles
 import ./roles { Role }
-import ./rows { Applicant, CardNumber, Listing, Name, Owner }
+import ./rows { Applicant, CardNumber, Envelope, Listing, Name, Owner }
 
 pub type State {
   pub names: store.Table<Text, Name> = store.Table(),  // by account id
@@ -15,7 +16,8 @@ pub type State {
   // The id of each truck's owner, by its plate.
   pub trucks: store.Table<Text, Text, store.InMemory, TruckIndexes> = store.Table(),
 
-  pub brokers: store.Table<Text, Listing> = store.Table(),  // by phone number
+  pub brokers: store.Table<Text, Listing> = store.Table(),              // by phone number
+  pub envelopes: store.Table<Text, Private<Envelope>> = store.Table(),  // by owner id
 }
 
 pub State is store.Tables
@@ -53,7 +55,7 @@ pub State is saved_state.Stored {
   // nothing is saved.
   fn rules(before: State, after: State, edit tx: saved_state.Tx) {
     // A new table won't compile until it's listed here.
-    State { names, applicants, owners, trucks, brokers } = after
+    State { names, applicants, owners, trucks, brokers, envelopes } = after
     is_secretary = roles.is_secretary(tx.role)
 
     only_own_name = names.all_changes(before.names, (id, _, _) => id == tx.user_id or is_secretary)
@@ -86,6 +88,12 @@ pub State is saved_state.Stored {
 
     brokers_by_secretary = brokers.all_changes(before.brokers, (_, _, _) => is_secretary)
     tx.guard_rule("only the secretary changes the broker list", brokers_by_secretary)
+
+    only_own_envelope = envelopes.all_changes(before.envelopes, (id, _, stored) => {
+      id == tx.user_id and stored?.owner == id and owners.has(id)
+    })
+
+    tx.guard_rule("only its owner changes a sealed complaint", only_own_envelope)
   }
 }
 

@@ -1,6 +1,8 @@
 // These tests break each rule in `State.rules` on purpose. The mutations never do, so nothing else
 // would notice if a rule were weakened or removed.
 import ./brokers { sharma }
+import ./complaints { details_by }
+import ./rows { Complaint }
 import ./roll { application_of }
 
 // Returns the name of the rule that stops `user_id` from making this edit, if one does.
@@ -75,4 +77,28 @@ test "only the secretary can change someone else's trucks" {
   expect refusal(union, "bala", db => db.trucks.remove("anil")) == rule
   expect refusal(union, "bala", db => db.trucks.put("anil", "bala")) == rule
   expect refusal(union, "bala", db => db.trucks.put("new", "anil")) == rule
+}
+
+fn complaint_by(name: Str, day: Str = "2027-02-10") -> Complaint {
+  Complaint {
+    number: 1,
+    broker: sharma(),
+    heading: :unpaid_balance,
+    details: details_by(name, day),
+  }
+}
+
+fn seal(edit db: State, owner_id: Str, complaints: [Complaint]) {
+  db.envelopes.put(owner_id, Private(owner_id, Envelope { complaints, filed_count: 1 }))
+}
+
+test "only its owner changes a sealed complaint" {
+  var union = union_of(["anil", "bala"])
+  seal(edit union, "anil", [complaint_by("anil")])
+  (rule, other) = ("only its owner changes a sealed complaint", each("bala", "secretary"))
+  expect refusal(union, "anil", db => seal(edit db, "anil", [])) is none
+  expect refusal(union, other, db => seal(edit db, "anil", [])) == rule
+  expect refusal(union, other, db => seal(edit db, "anil", [complaint_by("bala")])) == rule
+  expect refusal(union, other, db => db.envelopes.remove("anil")) == rule
+  expect refusal(union, "stranger", db => seal(edit db, "stranger", [])) == rule
 }

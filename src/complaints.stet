@@ -1,0 +1,141 @@
+// An owner's own complaints: filing one, and changing or withdrawing it while it's sealed.
+import calls { Edit, Seen }
+import time { Date }
+import server/backend { Now, Tx, User }
+import server/private_rows { Private }
+import ../share/calendar { day_in_india }
+import ../share/headings { Heading }
+import ../share/phone { Phone }
+import ./access
+import ./rows
+import ./rows { Broker, Complaint, Envelope }
+import ./state { State }
+
+pub type Details = rows.Details
+pub type BrokerChoice = listed(Phone) | unlisted(Broker)
+
+// A complaint that has `lapsed` is still sealed, but too old to count.
+pub type Status = sealed | lapsed
+
+pub data OwnComplaint {
+  key number: Int,
+  broker: Broker,
+  heading: Heading,
+  details: Details,
+  last_day: Date,
+  status: Status,
+}
+
+// This keeps one account from filling the server, and is far more than a large fleet would need.
+const most_sealed = 100
+
+// Gives the latest to be filed first.
+export query mine(user: User, db: State, now: Now) -> List<OwnComplaint> {
+  sealed = access.own_envelope(db, user).complaints
+  sealed.map(complaint => as_sealed(complaint, day_in_india(now))).reversed()
+}
+
+fn as_sealed(complaint: Complaint, today: Date) -> OwnComplaint {
+  shown(complaint, if complaint.counts_on(today) { :sealed } else { :lapsed })
+}
+
+fn shown(complaint: Complaint, status: Status) -> OwnComplaint {
+  Complaint { number, broker, heading, details, .. } = complaint
+  OwnComplaint { number, broker, heading, details, last_day: complaint.last_day(), status }
+}
+
+export mutation file(
+  user: User,
+  edit db: State,
+  edit tx: Tx,
+  broker: BrokerChoice,
+  heading: Heading,
+  details: Details,
+) {
+  var envelope = access.own_envelope(db, user)
+  if envelope.complaints.size >= most_sealed {
+    fail calls.invalid("You have {most_sealed} sealed complaints. Withdraw an old one first.")
+  }
+
+  check_date(details.happened_on, day_in_india(tx.now))
+  check_own_truck(db, user, details)
+  envelope.filed_count += 1
+  envelope.complaints.push(Complaint {
+    number: envelope.filed_count,
+    broker: chosen_broker(db, broker),
+    heading,
+    details,
+  })
+
+  db.envelopes.put(user.id, Private(user.id, envelope))
+}
+
+export mutation amend(
+  user: User,
+  edit db: State,
+  edit tx: Tx,
+  number: Int,
+  change: Edit<Details>,
+) -> Details {
+  var envelope = access.own_envelope(db, user)
+  position = find_sealed(envelope, number)
+  saved = copy envelope.complaints[position]
+  details = change.over(saved.details)
+  check_date(details.happened_on, day_in_india(tx.now))
+
+  // The truck that it was filed for may have been sold since.
+  if details.truck != saved.details.truck { check_own_truck(db, user, details) }
+  envelope.complaints[position].details = copy details
+  db.envelopes.put(user.id, Private(user.id, envelope))
+  details
+}
+
+export mutation withdraw(user: User, edit db: State, number: Int, seen: Seen<Details>) {
+  var envelope = access.own_envelope(db, user)
+  withdrawn = envelope.complaints.remove(find_sealed(envelope, number))
+  seen.check_unchanged(withdrawn.details)
+  db.envelopes.put(user.id, Private(user.id, envelope))
+}
+
+fn find_sealed(envelope: Envelope, number: Int) -> Size {
+  envelope.complaints.find_where(complaint => complaint.number == number)
+    else fail calls.not_found("That complaint has already been matched or withdrawn.")
+}
+
+fn check_date(happened_on: Date, today: Date) {
+  if happened_on > today {
+    fail calls.invalid("That day hasn't come yet.", field: "happened_on")
+  }
+
+  if calendar.six_months_after(happened_on) < today {
+    fail calls.invalid(
+      "That's more than six months ago, so it couldn't count toward a match.",
+      field: "happened_on",
+    )
+  }
+}
+
+fn check_own_truck(db: State, user: User, details: Details) {
+  if db.trucks.get(details.truck.plate) != user.id {
+    fail calls.invalid("That truck isn't on your list.", field: "truck")
+  }
+}
+
+// A broker who isn't listed is kept only inside the complaint.
+fn chosen_broker(db: State, choice: BrokerChoice) -> Broker {
+  match choice {
+    :listed(phone) => db.brokers.get(phone.digits)?.broker
+      else fail calls.invalid("That broker is no longer listed.", field: "broker.listed")
+    :unlisted(broker) => {
+      // The number may be mistyped, and a complaint that's matched can't be taken back.
+      if db.brokers.get(broker.phone.digits) is some(listing) {
+        fail calls.invalid(
+          "That number is listed for {listing.broker.name}. If you mean them, choose them from the list.",
+          field: "broker.unlisted.phone",
+        )
+      }
+
+      broker
+    }
+  }
+}

@@ -1,0 +1,121 @@
+import server/scenarios { TestClient, kill, start, wait }
+import ./account { joined, signed_in }
+import ./brokers { deccan, sharma }
+import ./main { play }
+import ./roll { application_of, enrolled, truck_of }
+import ./profile
+
+pub fn day_of(text: Str) -> Date { Date.parse(text) else panic("not a date") }
+
+// A scene starts on 2027-03-01.
+pub fn details_by(name: Str, day: Str = "2027-02-10") -> Details {
+  Details {
+    happened_on: day_of(day),
+    truck: application_of(name).truck,
+    route: "Nagpur to Pune",
+    amount: 12_000,
+    story: "This is what happened to {name}.",
+  }
+}
+
+// The call with which this owner would complain about a broker who isn't listed.
+pub fn filing(
+  name: Str,
+  day: Str = "2027-02-10",
+  broker: Broker = sharma(),
+  heading: Heading = :unpaid_balance,
+) -> calls.ExportCall<()> {
+  Server.complaints.file(:unlisted(broker), heading, details_by(name, day))
+}
+
+pub fn statuses(owner: TestClient) -> List<Status> {
+  owner.send(Server.complaints.mine()).map(complaint => complaint.status)
+}
+
+test "an owner files a complaint, changes it and withdraws it" with scenarios {
+  play(() => {
+    anil = enrolled("anil")
+    anil.send(filing("anil"))
+    anil.send(filing("anil", broker: deccan()))
+    (first, changed) = (details_by("anil"), Details { ..details_by("anil"), amount: none })
+    _ = anil.send(Server.complaints.amend(1, Edit.of(first, changed)))
+    expect anil.send(Server.complaints.mine()).map(it => it.details.amount) == [12_000, none]
+
+    expect anil.send(Server.complaints.withdraw(1, Seen.of(first))) fails e
+      and e.code == "changed_elsewhere"
+    anil.send(Server.complaints.withdraw(1, Seen.of(changed)))
+    expect anil.send(Server.complaints.mine()).map(it => it.broker.name) == ["Deccan Freight"]
+  })
+}
+
+test "a complaint is dated today, or up to six months ago" with scenarios {
+  play(() => {
+    anil = enrolled("anil")
+    anil.send(filing("anil", "2027-03-01"))
+    anil.send(filing("anil", "2026-09-01"))
+    (day, reason) = each(("2027-03-02", "hasn't come yet"), ("2026-08-31", "more than six months"))
+    expect anil.send(filing("anil", day)) fails e and e.message.contains(reason)
+    redated = Edit.of(details_by("anil", "2027-03-01"), details_by("anil", day))
+    expect anil.send(Server.complaints.amend(1, redated)) fails e and e.message.contains(reason)
+
+    expect statuses(anil) == [:sealed, :sealed]
+    wait(10h)
+    expect statuses(anil) == [:lapsed, :sealed]
+  })
+}
+
+test "only an owner files, and only about their own truck" with scenarios {
+  play(() => {
+    (anil, _) = (enrolled("anil"), enrolled("bala"))
+    expect anil.send(filing("bala")) fails e and e.message == "That truck isn't on your list."
+    for outsider in [joined("chand"), signed_in("secretary")] {
+      expect outsider.send(filing("anil")) fails e and e.kind is :forbidden
+    }
+  })
+}
+
+test "a complaint can still be changed after its truck is sold" with scenarios {
+  play(() => {
+    (anil, first) = (enrolled("anil"), details_by("anil"))
+    anil.send(filing("anil"))
+    anil.send(Server.profile.remove_truck(first.truck))
+    _ = anil.send(Server.complaints.amend(1, Edit.of(first, Details { ..first, amount: 5 })))
+    other_truck = Details { ..first, truck: truck_of("GJ 12 AX 9000") }
+    expect anil.send(
+      Server.complaints.amend(1, Edit.of(Details { ..first, amount: 5 }, other_truck))
+    ) fails e and e.message == "That truck isn't on your list."
+  })
+}
+
+test "naming a new broker doesn't list them, and a listed number has to be chosen" with scenarios {
+  play(() => {
+    (anil, secretary) = (enrolled("anil"), signed_in("secretary"))
+    anil.send(filing("anil"))
+    expect secretary.send(Server.brokers.list()).is_empty()
+
+    secretary.send(Server.brokers.add(deccan()))
+    expect anil.send(filing("anil", broker: deccan())) fails e
+      and e.message.starts_with("That number is listed for Deccan Freight.")
+  })
+}
+
+test "an owner keeps at most 100 sealed complaints" with scenarios {
+  play(() => {
+    anil = enrolled("anil")
+    for _ in 0..100 { anil.send(filing("anil")) }
+    expect anil.send(filing("anil")) fails e and e.message.contains("Withdraw an old one first.")
+  })
+}
+
+test "a complaint is filed once, even if it's sent again after the server is killed"
+    with scenarios {
+  play(() => {
+    anil = enrolled("anil")
+    same_call = anil.with_header("idempotency-key", "k1")
+    same_call.send(filing("anil"))
+    kill()
+    start([])
+    same_call.send(filing("anil"))
+    expect statuses(anil) == [:sealed]
+  })
+}
