@@ -48,3 +48,21 @@ fieldset[name=code] { display: contents }
 
 .cards { --column-width: 17rem; --gap: 1rem; align-items: start }
 .phone { white-space: nowrap }
+
+/* Forms */
+.complaint-form { max-width: 46rem }
+.field-row { display: grid; grid-template-columns: repeat(auto-fit, minmax(11rem, 1fr)); gap: 1rem; align-items: start }
+.choices { display: grid; grid-template-columns: repeat(auto-fit, minmax(16rem, 1fr)); gap: 0.5rem; margin: 0; padding: 0; border: 0 }
+.choices label { align-items: start; padding: 0.75rem; border: 1px solid var(--border); border-radius: var(--radius); cursor: pointer }
+.choices label:has(:checked) { border-color: var(--primary); background: var(--accent) }
+.choices small { display: block; color: var(--muted-foreground) }
+
+/* Cards for complaints, matches and warnings */
+.card-top { display: flex; justify-content: space-between; align-items: start; gap: 1rem }
+.card-top hgroup { min-width: 0; overflow-wrap: anywhere }
+.card-foot { display: flex; flex-wrap: wrap; align-items: center; gap: 0.5rem; padding-top: 0.75rem; border-top: 1px dashed var(--border) }
+.card-foot > p { flex: 1 1 14rem }
+.facts { display: flex; flex-wrap: wrap; align-items: center; gap: 0.25rem 1rem }
+.story { max-width: 70ch; white-space: pre-wrap; overflow-wrap: anywhere }
+.complaint { border-inline-start: 5px solid var(--border) }
+.complaint.sealed { border-inline-start-color: var(--primary) }

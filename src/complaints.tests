@@ -1,3 +1,4 @@
+import test_tabs { css }
 import server/scenarios { TestClient, kill, start, wait }
 import ./account { joined, signed_in }
 import ./brokers { deccan, sharma }
@@ -117,5 +118,64 @@ test "a complaint is filed once, even if it's sent again after the server is kil
     start([])
     same_call.send(filing("anil"))
     expect statuses(anil) == [:sealed]
+  })
+}
+
+// ## Through the page
+
+test "an owner files about a listed broker, reads it back, changes it and withdraws it"
+    with scenarios, test_tabs {
+  play(() => {
+    signed_in("secretary").send(Server.brokers.add(sharma()))
+    tab = enrolled("anil").open_tab("/complaints")
+    tab.click("New complaint")
+    tab.type("Broker", "sharm")
+    tab.click("Sharma Roadlines, Nagpur, 9822011111")
+    tab.click("Unpaid waiting time")
+    tab.type("When it happened", "2026-08-31")
+    tab.type("Route", "Raipur to Surat")
+    tab.type("Rupees owed, if any", "125000")
+    tab.type("What happened", "Four days at the gate.")
+    tab.click("Seal and file")
+    expect tab.is_visible("That's more than six months ago, so it couldn't count toward a match.")
+    tab.type("When it happened", "2026-12-31")
+    tab.click("Seal and file")
+
+    expect tab.texts(css("article hgroup > *"))
+      == ["Sharma Roadlines", "Unpaid waiting time · Nagpur"]
+    expect tab.texts(css(".facts > *"))
+      == [application_of("anil").truck.plate, "31 Dec 2026", "Raipur to Surat", "₹1,25,000"]
+    expect tab.is_visible("Sealed")
+      and tab.is_visible("It counts toward a match through 30 Jun 2027.")
+
+    tab.click("Change complaint 1, about Sharma Roadlines")
+    tab.type("What happened", "Five days at the gate.")
+    tab.click("Save")
+    expect tab.texts(css(".story")) == ["Five days at the gate."]
+    tab.click("Withdraw complaint 1, about Sharma Roadlines")
+    tab.click("Withdraw it")
+    expect tab.count(css("article")) == 0
+  })
+}
+
+test "a complaint about a new broker is filed once, whatever the network does"
+    with scenarios, test_tabs {
+  play(() => {
+    signed_in("secretary").send(Server.brokers.add(sharma()))
+    anil = enrolled("anil")
+    tab = anil.open_tab("/complaints/new")
+    tab.click("The broker isn't on the union's list")
+    tab.type("Broker's name", "Deccan Freight")
+    tab.type("Broker's town", "Hubballi")
+    tab.type("Broker's phone", "098440 22222")
+    tab.click("Bounced cheque")
+    tab.type("When it happened", "2027-02-01")
+    tab.type("Route", "Goa to Pune")
+    tab.type("What happened", "चेक वापस आ गया।")
+    tab.set_network(each(:ok, :lost_request(1), :lost_reply(1), :repeat(5s)))
+    tab.click("Seal and file")
+    wait(45s)
+    expect anil.send(Server.complaints.mine()).map(it => it.broker) == [deccan()]
+    expect tab.texts(css(".story")) == ["चेक वापस आ गया।"]
   })
 }

@@ -6,6 +6,8 @@ import ./layout { Doorway, Shell }
 import ./account_screen
 import ./application_panel { ApplicationPanel }
 import ./brokers_screen
+import ./complaints_screen
+import ./filing_screen
 import ./people_screen
 import ./reset_screens
 import ./sign_in { SignInForm }

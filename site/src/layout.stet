@@ -37,6 +37,9 @@ pub view Shell(children: view()) in Layout {
       <a class="brand" href="/"><Icon name={icons.truck}/>"Three Owners"</a>
       <nav>
         <NavLink section="brokers"><Icon name={icons.book_user}/>"Brokers"</NavLink>
+        if @me.is_owner {
+          <NavLink section="complaints"><Icon name={icons.lock}/>"My complaints"</NavLink>
+        }
         if @me.is_secretary {
           <NavLink section="people"><Icon name={icons.users}/>"Members"</NavLink>
         }

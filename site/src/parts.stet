@@ -1,9 +1,26 @@
 // Small things that several screens draw.
+import locale
+import time { Date }
 import ../../share/phone { Phone }
 import ../../share/registration { Registration }
+import ../../src/complaints { Details }
+
+pub fn day_text(day: Date) -> Text { locale.date(day) }
+
+pub fn rupees(amount: Int) -> Text { locale.money(amount, "INR", decimals: 0) }
 
 pub view Plate(truck: Registration) { <span class="plate">{truck.plate}</span> }
 
 pub view PhoneLink(phone: Phone) {
   <a class="phone" href="tel:+91{phone.digits}">{phone.spaced()}</a>
+}
+
+pub view DetailsText(details: Details) {
+  <p class="facts">
+    <Plate truck={details.truck}/>
+    <span>{day_text(details.happened_on)}</span>
+    <span>{details.route}</span>
+    if details.amount is some(amount) { <strong>{rupees(amount)}</strong> }
+  </p>
+  <p class="story">{details.story}</p>
 }

@@ -1,0 +1,85 @@
+// An owner's own complaints.
+import calls
+import icons { Icon }
+import widgets/dialog
+import ../../src/complaints { OwnComplaint }
+import ./complaint_editor { ComplaintEditor }
+import ./layout { Shell }
+import ./parts { DetailsText, day_text }
+
+view ComplaintsScreen() at "/complaints" in Shell {
+  live mine = await Server.complaints.mine()
+
+  <title>"My complaints"</title>
+  <header>
+    <hgroup>
+      <h1>"My complaints"</h1>
+      <p>"Nobody else can see a sealed complaint, or tell that it exists."</p>
+    </hgroup>
+    <a class="button primary" href="/complaints/new"><Icon name={icons.plus}/>"New complaint"</a>
+  </header>
+  if @mine.is_empty() {
+    <p class="empty">"You haven't filed any. When a broker wrongs you, write it down here."</p>
+  }
+  <div class="stack">
+    for complaint in @mine { <ComplaintCard complaint={complaint}/> }
+  </div>
+}
+
+view ComplaintCard(complaint: OwnComplaint) {
+  <article class="card stack complaint {complaint.status.name}">
+    <header class="card-top">
+      <hgroup>
+        <h2>{complaint.broker.name}</h2>
+        <p>"{complaint.heading.label} · {complaint.broker.town}"</p>
+      </hgroup>
+      match complaint.status {
+        :sealed => <span class="badge primary"><Icon name={icons.lock}/>"Sealed"</span>
+        :lapsed => <span class="badge"><Icon name={icons.lock}/>"Lapsed"</span>
+      }
+    </header>
+    <DetailsText details={complaint.details}/>
+    <SealedFooter complaint={complaint}/>
+  </article>
+}
+
+view SealedFooter(complaint: OwnComplaint) {
+  live decision = calls.deciding_on(complaint.details)
+  live title = "complaint {complaint.number}, about {complaint.broker.name}"
+  var is_editing = false
+
+  <footer class="card-foot">
+    <p class="muted">
+      if complaint.status is :lapsed {
+        "It stopped counting after {day_text(complaint.last_day)}, and stays sealed."
+      } else {
+        "It counts toward a match through {day_text(complaint.last_day)}."
+      }
+    </p>
+    if complaint.status is :sealed {
+      <button class="small" aria-label="Change {@title}" on.click={@is_editing = true}>
+        "Change"
+      </button>
+    }
+    <button
+      class="small"
+      aria-label="Withdraw {@title}"
+      on.click={
+        is_sure = await dialog.confirm(
+          "Withdraw your complaint about {complaint.broker.name}?",
+          detail: "Nobody will see it, and it won't count toward a match.",
+          accept: "Withdraw it",
+          is_destructive: true,
+        )
+        if is_sure {
+          await Server.complaints.withdraw(complaint.number, @decision.seen)
+        }
+      }
+    >
+      "Withdraw"
+    </button>
+  </footer>
+  if @is_editing {
+    <ComplaintEditor complaint={complaint} on.close={@is_editing = false}/>
+  }
+}
