@@ -68,3 +68,15 @@ pub fn Complaint.counts_on(self, day: Date) -> Bool { @details.happened_on <= da
 // All of one owner's sealed complaints. They're in one row, so that showing an owner theirs never
 // walks past anyone else's.
 pub data Envelope { complaints: List<Complaint> = [], filed_count: Int = 0 }
+
+// What has to be the same for complaints to match.
+pub data Topic { phone: Phone, heading: Heading }
+
+pub fn Complaint.topic(self) -> Topic { Topic { phone: @broker.phone, heading: @heading } }
+
+pub fn Complaint.counts_toward(self, topic: Topic, day: Date) -> Bool {
+  @topic() == topic and @counts_on(day)
+}
+
+// A complaint, and whose it is.
+pub data Report { owner_id: Text, complaint: Complaint }

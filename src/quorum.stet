@@ -1,0 +1,78 @@
+// The rule that the app is named for, as functions of plain values.
+import time { Date }
+import ./rows { Report, Topic }
+
+// Whether these were made by at least three different owners.
+pub fn has_three_voices(reports: [Report]) -> Bool {
+  claim result == any a in reports {
+    any b in reports {
+      any c in reports {
+        a.owner_id != b.owner_id and a.owner_id != c.owner_id and b.owner_id != c.owner_id
+      }
+    }
+  }
+
+  first = reports.first() else return false
+  second = reports.first_where(it => it.owner_id != first.owner_id) else return false
+  reports.any(it => it.owner_id != first.owner_id and it.owner_id != second.owner_id)
+}
+
+// Returns the sealed reports that have to be opened today. `matched` are those that are already
+// open, which count too.
+pub fn to_open(sealed: [Report], matched: [Report], topic: Topic, today: Date) -> List<Report> {
+  // Nobody is exposed alone: two other owners have made the same complaint, within six months.
+  claim every report in result {
+    sealed.has(report) and has_two_allies(report, sealed + matched)
+  }
+
+  // Nobody is left out: a report that counts today is opened if two other owners' count with it.
+  claim every report in sealed {
+    if is_current(report, topic, today) and has_two_others(report, sealed + matched, topic, today) {
+      result.has(report)
+    }
+  }
+
+  current = sealed.filter(it => it.complaint.counts_toward(topic, today))
+  allies = matched.filter(it => it.complaint.counts_toward(topic, today))
+  if has_three_voices(current + allies) { current } else { [] }
+}
+
+// ## What the claims mean
+// These don't call the code that they judge, so that one slip can't change both.
+
+spec fn has_two_allies(report: Report, reports: [Report]) -> Bool {
+  any b in reports {
+    any c in reports { agree(report, b) and agree(report, c) and agree(b, c) }
+  }
+}
+
+spec fn agree(a: Report, b: Report) -> Bool {
+  a.owner_id != b.owner_id
+    and a.complaint.broker.phone == b.complaint.broker.phone
+    and a.complaint.heading == b.complaint.heading
+    and is_within_six_months(a.complaint.details.happened_on, b.complaint.details.happened_on)
+    and is_within_six_months(b.complaint.details.happened_on, a.complaint.details.happened_on)
+}
+
+spec fn has_two_others(report: Report, reports: [Report], topic: Topic, today: Date) -> Bool {
+  any b in reports {
+    any c in reports {
+      is_current(b, topic, today)
+        and is_current(c, topic, today)
+        and report.owner_id != b.owner_id
+        and report.owner_id != c.owner_id
+        and b.owner_id != c.owner_id
+    }
+  }
+}
+
+spec fn is_current(report: Report, topic: Topic, today: Date) -> Bool {
+  report.complaint.broker.phone == topic.phone
+    and report.complaint.heading == topic.heading
+    and report.complaint.details.happened_on <= today
+    and is_within_six_months(report.complaint.details.happened_on, today)
+}
+
+spec fn is_within_six_months(start: Date, end: Date) -> Bool {
+  if start.plus_months(6) is some(limit) { end <= limit }
+}
