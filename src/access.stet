@@ -5,8 +5,8 @@ import server/backend { User }
 import server/private_rows
 import ../share/registration { Registration }
 import ./roles
-import ./rows { Envelope, Owner }
-import ./state { State }
+import ./rows { Entry, Envelope, Owner }
+import ./state { State, match_keeper }
 
 // Refuses anyone but the secretary and the owners on the roll.
 pub fn check_in_union(db: State, user: User) {
@@ -40,4 +40,35 @@ pub fn own_envelope(db: State, user: User) -> Envelope {
   _ = owner(db, user)
   stored = db.envelopes.get(user.id) else return Envelope {}
   stored.read(private_rows.read_as(user.id)) else panic("an envelope is saved under its owner's id")
+}
+
+// ## Matches
+
+// The matches that the user may see some of, newest first.
+pub fn match_ids(db: State, user: User) -> List<Int> {
+  check_in_union(db, user)
+  if roles.is_secretary(user.role) { return db.matches.all().keys().reversed() }
+  db.matches.all_with_key(it => it.owner, user.id).keys().sorted().reversed()
+}
+
+// The only way for a query to read a match. It's empty if there's no such match, or the user isn't
+// in it.
+pub fn visible_entries(db: State, user: User, match_id: Int) -> List<Entry> {
+  stored = db.matches.get(match_id) else return []
+  found = stored.read(private_rows.read_as(match_keeper)) else panic("that's who keeps a match")
+  if roles.is_secretary(user.role) { found.entries } else { seen_by_owner(found.entries, user.id) }
+}
+
+fn seen_by_owner(entries: [Entry], owner_id: Str) -> List<Entry> {
+  // Someone who has no complaint in a match sees none of it.
+  claim if not entries.any(entry => entry.report.owner_id == owner_id) { result.is_empty() }
+
+  own = entries.filter(entry => entry.report.owner_id == owner_id)
+  entries.filter(entry => own.any(mine => mine == entry or were_open_together(mine, entry)))
+}
+
+// A match can go on for years, and an owner has only agreed with those who complained when they
+// did.
+fn were_open_together(a: Entry, b: Entry) -> Bool {
+  a.opened_on <= b.report.complaint.last_day() and b.opened_on <= a.report.complaint.last_day()
 }

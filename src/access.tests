@@ -52,8 +52,8 @@ fn set_up_users(name: Str) -> Customer {
   spare = truck_of("GJ 12 AX {application_of(name).card}")
   user.send(Server.profile.add_truck(spare))
   user.send(Server.profile.remove_truck(spare))
-  user.send(filing(name))
-  user.send(filing(name))
+  _ = user.send(filing(name))
+  _ = user.send(filing(name))
   _ = user.send(Server.complaints.amend(1, Edit.of(details_by(name), details_by(name))))
   user.send(Server.complaints.withdraw(2, Seen.of(details_by(name))))
   serial = access_test.names.find(name) else panic("it's one of those")

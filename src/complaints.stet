@@ -7,6 +7,7 @@ import ../share/calendar { day_in_india }
 import ../share/headings { Heading }
 import ../share/phone { Phone }
 import ./access
+import ./matching
 import ./rows
 import ./rows { Broker, Complaint, Envelope }
 import ./state { State }
@@ -15,7 +16,7 @@ pub type Details = rows.Details
 pub type BrokerChoice = listed(Phone) | unlisted(Broker)
 
 // A complaint that has `lapsed` is still sealed, but too old to count.
-pub type Status = sealed | lapsed
+pub type Status = sealed | lapsed | matched(match_id: Int)
 
 pub data OwnComplaint {
   key number: Int,
@@ -32,7 +33,15 @@ const most_sealed = 100
 // Gives the latest to be filed first.
 export query mine(user: User, db: State, now: Now) -> List<OwnComplaint> {
   sealed = access.own_envelope(db, user).complaints
-  sealed.map(complaint => as_sealed(complaint, day_in_india(now))).reversed()
+  all = sealed.map(complaint => as_sealed(complaint, day_in_india(now))) + own_matched(db, user)
+  all.sorted_by(complaint => -complaint.number)
+}
+
+fn own_matched(db: State, user: User) -> List<OwnComplaint> {
+  db.matches.all_with_key(it => it.owner, user.id).keys().flat_map(id => {
+    own = access.visible_entries(db, user, id).filter(entry => entry.report.owner_id == user.id)
+    own.map(entry => shown(entry.report.complaint, :matched(id)))
+  })
 }
 
 fn as_sealed(complaint: Complaint, today: Date) -> OwnComplaint {
@@ -44,6 +53,7 @@ fn shown(complaint: Complaint, status: Status) -> OwnComplaint {
   OwnComplaint { number, broker, heading, details, last_day: complaint.last_day(), status }
 }
 
+// Returns the id of the match that the complaint has gone straight into, if it has.
 export mutation file(
   user: User,
   edit db: State,
@@ -51,25 +61,29 @@ export mutation file(
   broker: BrokerChoice,
   heading: Heading,
   details: Details,
-) {
+) -> Int? {
   var envelope = access.own_envelope(db, user)
   if envelope.complaints.size >= most_sealed {
     fail calls.invalid("You have {most_sealed} sealed complaints. Withdraw an old one first.")
   }
 
-  check_date(details.happened_on, day_in_india(tx.now))
+  today = day_in_india(tx.now)
+  check_date(details.happened_on, today)
   check_own_truck(db, user, details)
   envelope.filed_count += 1
-  envelope.complaints.push(Complaint {
+  complaint = Complaint {
     number: envelope.filed_count,
     broker: chosen_broker(db, broker),
     heading,
     details,
-  })
+  }
 
+  envelope.complaints.push(copy complaint)
   db.envelopes.put(user.id, Private(user.id, envelope))
+  matching.open_if_agreed(edit db, complaint.topic(), today)
 }
 
+// The complaint counts both before and after, so this can't complete a match.
 export mutation amend(
   user: User,
   edit db: State,
@@ -80,8 +94,13 @@ export mutation amend(
   var envelope = access.own_envelope(db, user)
   position = find_sealed(envelope, number)
   saved = copy envelope.complaints[position]
+  today = day_in_india(tx.now)
+  if not saved.counts_on(today) {
+    fail calls.invalid("That complaint has lapsed, so it can't be changed.")
+  }
+
   details = change.over(saved.details)
-  check_date(details.happened_on, day_in_india(tx.now))
+  check_date(details.happened_on, today)
 
   // The truck that it was filed for may have been sold since.
   if details.truck != saved.details.truck { check_own_truck(db, user, details) }

@@ -25,7 +25,7 @@ pub fn filing(
   day: Str = "2027-02-10",
   broker: Broker = sharma(),
   heading: Heading = :unpaid_balance,
-) -> calls.ExportCall<()> {
+) -> calls.ExportCall<Int?> {
   Server.complaints.file(:unlisted(broker), heading, details_by(name, day))
 }
 
@@ -36,8 +36,8 @@ pub fn statuses(owner: TestClient) -> List<Status> {
 test "an owner files a complaint, changes it and withdraws it" with scenarios {
   play(() => {
     anil = enrolled("anil")
-    anil.send(filing("anil"))
-    anil.send(filing("anil", broker: deccan()))
+    _ = anil.send(filing("anil"))
+    _ = anil.send(filing("anil", broker: deccan()))
     (first, changed) = (details_by("anil"), Details { ..details_by("anil"), amount: none })
     _ = anil.send(Server.complaints.amend(1, Edit.of(first, changed)))
     expect anil.send(Server.complaints.mine()).map(it => it.details.amount) == [12_000, none]
@@ -52,8 +52,8 @@ test "an owner files a complaint, changes it and withdraws it" with scenarios {
 test "a complaint is dated today, or up to six months ago" with scenarios {
   play(() => {
     anil = enrolled("anil")
-    anil.send(filing("anil", "2027-03-01"))
-    anil.send(filing("anil", "2026-09-01"))
+    _ = anil.send(filing("anil", "2027-03-01"))
+    _ = anil.send(filing("anil", "2026-09-01"))
     (day, reason) = each(("2027-03-02", "hasn't come yet"), ("2026-08-31", "more than six months"))
     expect anil.send(filing("anil", day)) fails e and e.message.contains(reason)
     redated = Edit.of(details_by("anil", "2027-03-01"), details_by("anil", day))
@@ -62,6 +62,9 @@ test "a complaint is dated today, or up to six months ago" with scenarios {
     expect statuses(anil) == [:sealed, :sealed]
     wait(10h)
     expect statuses(anil) == [:lapsed, :sealed]
+    revived = Edit.of(details_by("anil", "2026-09-01"), details_by("anil"))
+    expect anil.send(Server.complaints.amend(2, revived)) fails e
+      and e.message.contains("has lapsed")
   })
 }
 
@@ -78,7 +81,7 @@ test "only an owner files, and only about their own truck" with scenarios {
 test "a complaint can still be changed after its truck is sold" with scenarios {
   play(() => {
     (anil, first) = (enrolled("anil"), details_by("anil"))
-    anil.send(filing("anil"))
+    _ = anil.send(filing("anil"))
     anil.send(Server.profile.remove_truck(first.truck))
     _ = anil.send(Server.complaints.amend(1, Edit.of(first, Details { ..first, amount: 5 })))
     other_truck = Details { ..first, truck: truck_of("GJ 12 AX 9000") }
@@ -91,7 +94,7 @@ test "a complaint can still be changed after its truck is sold" with scenarios {
 test "naming a new broker doesn't list them, and a listed number has to be chosen" with scenarios {
   play(() => {
     (anil, secretary) = (enrolled("anil"), signed_in("secretary"))
-    anil.send(filing("anil"))
+    _ = anil.send(filing("anil"))
     expect secretary.send(Server.brokers.list()).is_empty()
 
     secretary.send(Server.brokers.add(deccan()))
@@ -103,7 +106,7 @@ test "naming a new broker doesn't list them, and a listed number has to be chose
 test "an owner keeps at most 100 sealed complaints" with scenarios {
   play(() => {
     anil = enrolled("anil")
-    for _ in 0..100 { anil.send(filing("anil")) }
+    for _ in 0..100 { _ = anil.send(filing("anil")) }
     expect anil.send(filing("anil")) fails e and e.message.contains("Withdraw an old one first.")
   })
 }
@@ -113,10 +116,10 @@ test "a complaint is filed once, even if it's sent again after the server is kil
   play(() => {
     anil = enrolled("anil")
     same_call = anil.with_header("idempotency-key", "k1")
-    same_call.send(filing("anil"))
+    _ = same_call.send(filing("anil"))
     kill()
     start([])
-    same_call.send(filing("anil"))
+    _ = same_call.send(filing("anil"))
     expect statuses(anil) == [:sealed]
   })
 }

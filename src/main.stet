@@ -13,12 +13,19 @@ import server/http
 import server/private_rows
 import server/saved_state
 import ./access
+import ./matching
 import ./people
 import ./routes
 import ./state { database }
 
-// Only these can look inside a sealed complaint.
-claim never uses private_rows.read_as except [access.own_envelope]
+// Only these can look inside a sealed complaint or a match.
+claim never uses private_rows.read_as except [
+  access.own_envelope,
+  access.visible_entries,
+  matching.open_if_agreed,
+  matching.reconsider_owner,
+  state.State.rules,
+]
 
 fn main() {
   system.private_file_modes()  // so that this machine's other users can't read what it saves

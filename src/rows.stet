@@ -4,6 +4,7 @@ import ../share/calendar
 import ../share/headings { Heading }
 import ../share/phone { Phone }
 import ../share/registration { Registration }
+import ./quorum
 
 pub type Name = Text
   where not it.is_blank() and it.char_count() <= 100, "Enter a name of up to 100 characters."
@@ -72,6 +73,8 @@ pub data Envelope { complaints: List<Complaint> = [], filed_count: Int = 0 }
 // What has to be the same for complaints to match.
 pub data Topic { phone: Phone, heading: Heading }
 
+pub fn Topic.key(self) -> (Text, Text) { (@phone.digits, @heading.name) }
+
 pub fn Complaint.topic(self) -> Topic { Topic { phone: @broker.phone, heading: @heading } }
 
 pub fn Complaint.counts_toward(self, topic: Topic, day: Date) -> Bool {
@@ -80,3 +83,18 @@ pub fn Complaint.counts_toward(self, topic: Topic, day: Date) -> Bool {
 
 // A complaint, and whose it is.
 pub data Report { owner_id: Text, complaint: Complaint }
+
+// ## Matches
+
+pub data Entry { report: Report, opened_on: Date }
+
+// Its entries are in the order that they were opened.
+pub data Match { entries: List<Entry> } where is_agreement(entries)
+
+fn is_agreement(entries: [Entry]) -> Bool {
+  reports = entries.map(entry => entry.report)
+  quorum.has_three_voices(reports)
+    and reports.all(report => report.complaint.topic() == reports[0].complaint.topic())
+}
+
+pub fn Match.topic(self) -> Topic { @entries[0].report.complaint.topic() }

@@ -4,9 +4,11 @@ import server/members
 import server/private_rows { Private }
 import server/saved_state
 import server/store
+import ../share/calendar { day_in_india }
+import ./match_rules
 import ./roles
 import ./roles { Role }
-import ./rows { Applicant, CardNumber, Envelope, Listing, Name, Owner }
+import ./rows { Applicant, CardNumber, Envelope, Listing, Match, Name, Owner }
 
 pub type State {
   pub names: store.Table<Text, Name> = store.Table(),  // by account id
@@ -18,6 +20,9 @@ pub type State {
 
   pub brokers: store.Table<Text, Listing> = store.Table(),              // by phone number
   pub envelopes: store.Table<Text, Private<Envelope>> = store.Table(),  // by owner id
+
+  // These are numbered from 1. An id from `tx.new_id` would count the sealed complaints in between.
+  pub matches: store.Table<Int, Private<Match>, store.InMemory, MatchIndexes> = store.Table(),
 }
 
 pub State is store.Tables
@@ -33,6 +38,22 @@ pub data TruckIndexes { owner: store.Index<Text> }
 pub TruckIndexes is store.Indexes<Text, Text> {
   fn add_keys(edit self, _plate: Text, owner_id: Text) { @owner.add(owner_id) }
 }
+
+// A match has several owners, so its row is in this name, which is no account's id.
+pub const match_keeper = "the union"
+
+pub data MatchIndexes { owner: store.Index<Text>, topic: store.Index<(Text, Text)> }
+
+pub MatchIndexes is store.Indexes<Int, Private<Match>> {
+  fn add_keys(edit self, _id: Int, stored: Private<Match>) {
+    @topic.add(stored.read_for_index(@topic).topic().key())
+    owner_ids = stored.read_for_index(@owner).entries.map(entry => entry.report.owner_id)
+    for owner_id in Set.of(owner_ids) { @owner.add(owner_id) }
+  }
+}
+
+// Whether this account's complaints count toward a match.
+pub fn State.has_voice(self, id: Str) -> Bool { @owners.get(id)?.is_suspended == false }
 
 pub const database = saved_state.Database<State>.new()
 
@@ -55,7 +76,7 @@ pub State is saved_state.Stored {
   // nothing is saved.
   fn rules(before: State, after: State, edit tx: saved_state.Tx) {
     // A new table won't compile until it's listed here.
-    State { names, applicants, owners, trucks, brokers, envelopes } = after
+    State { names, applicants, owners, trucks, brokers, envelopes, matches } = after
     is_secretary = roles.is_secretary(tx.role)
 
     only_own_name = names.all_changes(before.names, (id, _, _) => id == tx.user_id or is_secretary)
@@ -90,10 +111,29 @@ pub State is saved_state.Stored {
     tx.guard_rule("only the secretary changes the broker list", brokers_by_secretary)
 
     only_own_envelope = envelopes.all_changes(before.envelopes, (id, _, stored) => {
-      id == tx.user_id and stored?.owner == id and owners.has(id)
+      stored?.owner == id
+        and owners.has(id)
+        and (id == tx.user_id or match_rules.only_moves_to_match(before, after, id))
     })
 
     tx.guard_rule("only its owner changes a sealed complaint", only_own_envelope)
+
+    entries_stay =
+      matches.all_changes(before.matches, (_, was, now) => match_rules.keeps_entries(was, now))
+    tx.guard_rule("a matched complaint is never changed or removed", entries_stay)
+
+    today = day_in_india(tx.now)
+    three_agree = matches.all_changes(before.matches, (_, was, now) => {
+      match_rules.has_quorum(after, was, now, today)
+    })
+
+    tx.guard_rule("a complaint is opened only when three owners agree", three_agree)
+
+    only_filed = matches.all_changes(before.matches, (_, was, now) => {
+      match_rules.adds_only_filed(before, was, now, tx.user_id)
+    })
+
+    tx.guard_rule("a match has only what its owners filed", only_filed)
   }
 }
 

@@ -1,14 +1,18 @@
 // These tests break each rule in `State.rules` on purpose. The mutations never do, so nothing else
 // would notice if a rule were weakened or removed.
+import time
 import ./brokers { sharma }
-import ./complaints { details_by }
-import ./rows { Complaint }
+import ./complaints { day_of }
+import ./quorum { report_by }
+import ./rows { Complaint, Entry, Report }
 import ./roll { application_of }
+
+fn today() -> time.Date { day_of("2027-03-01") }
 
 // Returns the name of the rule that stops `user_id` from making this edit, if one does.
 fn refusal(before: State, user_id: Str, make_edit: fn(edit State)) -> Text? {
   role = if user_id == "secretary" { Role.secretary } else { Role.member }
-  var after = copy before, tx = saved_state.fake_tx(user_id, Moment.epoch(), role.rank())
+  var after = copy before, tx = saved_state.fake_tx(user_id, today().start_of_day(), role.rank())
   make_edit(edit after)
   saved_state.run_rules(before, after, edit tx)
   tx.broken_rule.map(rule => "{rule.text()}")
@@ -79,14 +83,7 @@ test "only the secretary can change someone else's trucks" {
   expect refusal(union, "bala", db => db.trucks.put("new", "anil")) == rule
 }
 
-fn complaint_by(name: Str, day: Str = "2027-02-10") -> Complaint {
-  Complaint {
-    number: 1,
-    broker: sharma(),
-    heading: :unpaid_balance,
-    details: details_by(name, day),
-  }
-}
+fn complaint_by(name: Str) -> Complaint { report_by(name).complaint }
 
 fn seal(edit db: State, owner_id: Str, complaints: [Complaint]) {
   db.envelopes.put(owner_id, Private(owner_id, Envelope { complaints, filed_count: 1 }))
@@ -101,4 +98,49 @@ test "only its owner changes a sealed complaint" {
   expect refusal(union, other, db => seal(edit db, "anil", [complaint_by("bala")])) == rule
   expect refusal(union, other, db => db.envelopes.remove("anil")) == rule
   expect refusal(union, "stranger", db => seal(edit db, "stranger", [])) == rule
+}
+
+// Anil and Bala each have a sealed complaint, and Chand and Dev have none.
+fn two_sealed() -> State {
+  var union = union_of(["anil", "bala", "chand", "dev"])
+  for name in ["anil", "bala"] { seal(edit union, name, [complaint_by(name)]) }
+  union
+}
+
+fn put_match(edit db: State, reports: [Report]) {
+  entries = reports.map(report => Entry { report, opened_on: today() })
+  db.matches.put(1, Private(match_keeper, Match { entries }))
+  for name in ["anil", "bala"] { seal(edit db, name, []) }
+}
+
+fn reports_by(names: [Str]) -> List<Report> { names.map(name => report_by(name)) }
+
+test "a complaint is opened only when three owners agree" {
+  (three, rule) =
+    (reports_by(["anil", "bala", "chand"]), "a complaint is opened only when three owners agree")
+  expect refusal(two_sealed(), "chand", db => put_match(edit db, three)) is none
+
+  too_old = report_by("chand", "2026-08-31")
+  expect refusal(two_sealed(), "chand", db => put_match(edit db, three[..2] + [copy too_old]))
+    == rule
+  expect refusal(two_sealed(), "chand", db => put_match(edit db, three + [copy too_old])) == rule
+
+  var union = two_sealed()
+  union.owners.put("anil", Owner { ..owner_named("anil"), is_suspended: true })
+  expect refusal(union, "chand", db => put_match(edit db, three)) == rule
+}
+
+test "a match has only what its owners filed" {
+  invented = reports_by(["anil", "bala", "chand"])
+  expect refusal(two_sealed(), each("dev", "secretary"), db => put_match(edit db, invented))
+    == "a match has only what its owners filed"
+}
+
+test "a matched complaint is never changed or removed" {
+  var union = two_sealed()
+  put_match(edit union, reports_by(["anil", "bala", "chand"]))
+  redated = reports_by(["anil", "bala"]) + [report_by("chand", "2027-01-01")]
+  rule = "a matched complaint is never changed or removed"
+  expect refusal(union, "chand", db => put_match(edit db, redated)) == rule
+  expect refusal(union, "secretary", db => db.matches.remove(1)) == rule
 }

@@ -27,7 +27,11 @@ view ComplaintsScreen() at "/complaints" in Shell {
 }
 
 view ComplaintCard(complaint: OwnComplaint) {
-  <article class="card stack complaint {complaint.status.name}">
+  <article
+    class="card stack complaint"
+    class.sealed={complaint.status is :sealed}
+    class.matched={complaint.status is :matched(_)}
+  >
     <header class="card-top">
       <hgroup>
         <h2>{complaint.broker.name}</h2>
@@ -36,10 +40,11 @@ view ComplaintCard(complaint: OwnComplaint) {
       match complaint.status {
         :sealed => <span class="badge primary"><Icon name={icons.lock}/>"Sealed"</span>
         :lapsed => <span class="badge"><Icon name={icons.lock}/>"Lapsed"</span>
+        :matched(_) => <span class="badge warning"><Icon name={icons.lock_open}/>"Matched"</span>
       }
     </header>
     <DetailsText details={complaint.details}/>
-    <SealedFooter complaint={complaint}/>
+    if complaint.status is not :matched(_) { <SealedFooter complaint={complaint}/> }
   </article>
 }
 

@@ -33,7 +33,7 @@ view FilingScreen() at "/complaints/new" in Shell {
       class="complaint-form"
       data-never-store=""
       on.submit={
-        await Server.complaints.file(form)
+        _ = await Server.complaints.file(form)
         toasts.show("Your complaint has been filed.", kind: :success)
         router.push("/complaints")
       }

@@ -1,0 +1,140 @@
+import calls { Edit, Seen }
+import tasks
+import server/scenarios { TestClient, kill, start, wait }
+import ./account { signed_in }
+import ./brokers { deccan }
+import ./complaints { details_by, filing, statuses }
+import ./main { play }
+import ./people { id_of }
+import ./profile
+import ./roll { enrolled, truck_of }
+
+// Enrols an owner, who complains about Sharma's unpaid balance.
+pub fn complainant(name: Str, day: Str = "2027-02-10") -> TestClient {
+  owner = enrolled(name)
+  _ = owner.send(filing(name, day))
+  owner
+}
+
+test "the third owner opens all three complaints, which outlasts a restart" with scenarios {
+  play(() => {
+    (anil, bala) = (complainant("anil"), complainant("bala"))
+    _ = anil.send(filing("anil", broker: deccan()))
+    expect statuses(anil) == [:sealed, :sealed] and statuses(bala) == [:sealed]
+
+    expect enrolled("chand").send(filing("chand")) == 1
+    kill()
+    start([])
+    expect statuses(anil) == [:sealed, :matched(1)] and statuses(bala) == [:matched(1)]
+  })
+}
+
+test "one owner's three trucks are one voice" with scenarios {
+  play(() => {
+    anil = complainant("anil")
+    for plate in ["GJ 12 AX 9000", "GJ 12 AX 9001"] {
+      details = complaints.Details { ..details_by("anil"), truck: truck_of(plate) }
+      anil.send(Server.profile.add_truck(details.truck))
+      _ = anil.send(Server.complaints.file(:unlisted(brokers.sharma()), :unpaid_balance, details))
+    }
+
+    _ = complainant("bala")
+    expect statuses(anil) == [:sealed, :sealed, :sealed]
+    _ = complainant("chand")
+    expect statuses(anil) == [:matched(1), :matched(1), :matched(1)]
+  })
+}
+
+test "a complaint that has lapsed or been withdrawn isn't one of the three" with scenarios {
+  play(() => {
+    (anil, bala) = (complainant("anil", "2026-09-01"), complainant("bala"))
+    bala.send(Server.complaints.withdraw(1, Seen.of(details_by("bala"))))
+    chand = complainant("chand")
+    wait(10h)
+    _ = complainant("dev")
+    expect statuses(chand) == [:sealed]
+    _ = complainant("esha")
+    expect statuses(chand) == [:matched(1)] and statuses(anil) == [:lapsed]
+  })
+}
+
+test "a matched complaint can't be changed or withdrawn" with scenarios {
+  play(() => {
+    (anil, _, _) = (complainant("anil"), complainant("bala"), complainant("chand"))
+    (filed, refusal) = (details_by("anil"), "That complaint has already been matched or withdrawn.")
+    expect anil.send(Server.complaints.withdraw(1, Seen.of(filed))) fails e and e.message == refusal
+    expect anil.send(Server.complaints.amend(1, Edit.of(filed, filed))) fails e
+      and e.message == refusal
+  })
+}
+
+test "a later complaint joins a match only while two other owners' still count" with scenarios {
+  play(() => {
+    _ = (complainant("anil", "2026-09-01"), complainant("bala", "2026-09-01"))
+    (chand, _) = (complainant("chand"), wait(10h))
+    dev = complainant("dev")
+    _ = chand.send(filing("chand"))
+    expect statuses(dev) == [:sealed] and statuses(chand) == [:sealed, :matched(1)]
+    _ = complainant("esha")
+    expect statuses(dev) == [:matched(1)] and statuses(complainant("faiz")) == [:matched(1)]
+  })
+}
+
+test "once all of a match has lapsed, three more owners make a new one" with scenarios {
+  play(() => {
+    for name in ["anil", "bala", "chand"] { _ = complainant(name, "2026-09-01") }
+    wait(10h)
+    (dev, _, _) = (complainant("dev"), complainant("esha"), complainant("faiz"))
+    expect statuses(dev) == [:matched(2)]
+  })
+}
+
+test "a suspended owner has no voice until they're restored" with scenarios {
+  play(() => {
+    (_, secretary) = (complainant("anil"), signed_in("secretary"))
+    secretary.send(Server.people.set_disabled(id_of(secretary, "anil"), true))
+    (bala, _) = (complainant("bala"), complainant("chand"))
+    expect statuses(bala) == [:sealed]
+    secretary.send(Server.people.set_disabled(id_of(secretary, "anil"), false))
+    expect statuses(bala) == [:matched(1)]
+  })
+}
+
+test "four owners who file at once end up in one match" with scenarios {
+  play(() => {
+    names = ["anil", "bala", "chand", "dev"]
+    owners = names.map(name => enrolled(name))
+    simulate(only: [], () => {
+      _ = tasks.map_index(4, i => owners[i].post_call(filing(names[i])))
+      for owner in owners { expect statuses(owner) == [:matched(1)] }
+    })
+  })
+}
+
+test "a withdrawal that races the third complaint either wins or is refused" with scenarios {
+  play(() => {
+    (anil, bala, chand) = (complainant("anil"), complainant("bala"), enrolled("chand"))
+    withdrawal = Server.complaints.withdraw(1, Seen.of(details_by("anil")))
+    simulate(only: [], () => {
+      replies = tasks.map_index(2, i => {
+        if i == 0 { anil.post_call(withdrawal) } else { chand.post_call(filing("chand")) }
+      })
+
+      if replies[0].status() == 404 {
+        expect statuses(anil) == [:matched(1)] and statuses(bala) == [:matched(1)]
+      } else {
+        expect statuses(anil).is_empty() and statuses(bala) == [:sealed]
+      }
+    })
+  })
+}
+
+test "a match forms whole, and once, even if the server crashes or its disk fails" with scenarios {
+  play(() => {
+    (anil, bala, chand) = (complainant("anil"), complainant("bala"), enrolled("chand"))
+    same_call = chand.with_header("idempotency-key", "third")
+    _ = simulate(() => same_call.post_call(filing("chand")))
+    _ = same_call.send(filing("chand"))
+    for owner in [anil, bala, chand] { expect statuses(owner) == [:matched(1)] }
+  })
+}
