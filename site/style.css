@@ -66,3 +66,8 @@ fieldset[name=code] { display: contents }
 .story { max-width: 70ch; white-space: pre-wrap; overflow-wrap: anywhere }
 .complaint { border-inline-start: 5px solid var(--border) }
 .complaint.sealed { border-inline-start-color: var(--primary) }
+.complaint.matched { border-inline-start-color: var(--marigold) }
+.tiles { display: grid; grid-template-columns: repeat(auto-fill, minmax(min(24rem, 100%), 1fr)); gap: 1rem }
+a.tile { color: inherit; text-decoration: none }
+a.tile:hover { border-color: var(--primary) }
+.account { --gap: 0.5rem; padding-top: 0.75rem; border-top: 1px dashed var(--border) }

@@ -51,6 +51,17 @@ pub fn match_ids(db: State, user: User) -> List<Int> {
   db.matches.all_with_key(it => it.owner, user.id).keys().sorted().reversed()
 }
 
+// A stranger to a match is told the same as if there were none.
+pub fn match_entries(db: State, user: User, match_id: Int) -> List<Entry> {
+  check_in_union(db, user)
+  entries = visible_entries(db, user, match_id)
+  if entries.is_empty() {
+    fail calls.not_found("There's no such match, or you aren't in it.")
+  }
+
+  entries
+}
+
 // The only way for a query to read a match. It's empty if there's no such match, or the user isn't
 // in it.
 pub fn visible_entries(db: State, user: User, match_id: Int) -> List<Entry> {

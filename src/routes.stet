@@ -5,6 +5,7 @@ import ./account
 import ./account_mail
 import ./brokers
 import ./complaints
+import ./matches
 import ./people
 import ./profile
 import ./reset
@@ -19,6 +20,7 @@ pub fn add(edit router: backend.Router) {
   account.add_routes(edit router)
   brokers.add_routes(edit router)
   complaints.add_routes(edit router)
+  matches.add_routes(edit router)
   people.add_routes(edit router)
   profile.add_routes(edit router)
   reset.add_routes(edit router)

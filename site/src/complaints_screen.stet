@@ -44,7 +44,14 @@ view ComplaintCard(complaint: OwnComplaint) {
       }
     </header>
     <DetailsText details={complaint.details}/>
-    if complaint.status is not :matched(_) { <SealedFooter complaint={complaint}/> }
+    if complaint.status is :matched(match_id) {
+      <footer class="card-foot">
+        <p class="muted">"Other owners made the same complaint."</p>
+        <a class="button small" href="/matches/{match_id}">"See the match"</a>
+      </footer>
+    } else {
+      <SealedFooter complaint={complaint}/>
+    }
   </article>
 }
 

@@ -33,9 +33,8 @@ view FilingScreen() at "/complaints/new" in Shell {
       class="complaint-form"
       data-never-store=""
       on.submit={
-        _ = await Server.complaints.file(form)
-        toasts.show("Your complaint has been filed.", kind: :success)
-        router.push("/complaints")
+        match_id = await Server.complaints.file(form)
+        show_outcome(match_id)
       }
     >
       <BrokerFields listed={@listed}/>
@@ -49,6 +48,16 @@ view FilingScreen() at "/complaints/new" in Shell {
         <button type="button" on.click={router.push("/complaints")}>"Cancel"</button>
       </footer>
     </form>
+  }
+}
+
+fn show_outcome(match_id: Int?) {
+  if match_id is some(id) {
+    toasts.show("You aren't alone. Other owners have made the same complaint.", duration: 10s)
+    router.push("/matches/{id}")
+  } else {
+    toasts.show("Your complaint is sealed.", kind: :success)
+    router.push("/complaints")
   }
 }
 

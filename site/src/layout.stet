@@ -40,6 +40,7 @@ pub view Shell(children: view()) in Layout {
         if @me.is_owner {
           <NavLink section="complaints"><Icon name={icons.lock}/>"My complaints"</NavLink>
         }
+        <NavLink section="matches"><Icon name={icons.handshake}/>"Matches"</NavLink>
         if @me.is_secretary {
           <NavLink section="people"><Icon name={icons.users}/>"Members"</NavLink>
         }

@@ -1,0 +1,48 @@
+// The matches that an owner is in, or all of them for the secretary.
+import ../../src/account
+import ../../src/matches { Summary }
+import ./layout { Shell }
+import ./parts { day_text, rupees }
+
+view MatchesScreen() at "/matches" in Shell {
+  live me = await Server.account.me()
+  live summaries = await Server.matches.list()
+
+  <title>"Matches"</title>
+  <hgroup>
+    <h1>"Matches"</h1>
+    <p>
+      if @me.is_secretary {
+        "Three or more owners have made each of these complaints. You can't see any others."
+      } else {
+        "Other owners have made the same complaint as you. Only they and the secretary see it."
+      }
+    </p>
+  </hgroup>
+  if @summaries.is_empty() {
+    <p class="empty">"There are none yet. One appears here when three owners agree."</p>
+  }
+  <div class="tiles">
+    for summary in @summaries { <MatchTile summary={summary}/> }
+  </div>
+}
+
+view MatchTile(summary: Summary) {
+  <a
+    class="card stack tile"
+    href="/matches/{summary.id}"
+    aria-label="{summary.broker.name}: {summary.heading.label}"
+  >
+    <div class="card-top">
+      <hgroup>
+        <h2>{summary.broker.name}</h2>
+        <p>"{summary.heading.label} · {summary.broker.town}"</p>
+      </hgroup>
+    </div>
+    <p class="facts">
+      <strong>{summary.owner_count.with_noun("owner", "owners")}</strong>
+      if summary.owed > 0 { <span>"{rupees(summary.owed)} owed"</span> }
+      <span class="muted">"Opened {day_text(summary.opened_on)}"</span>
+    </p>
+  </a>
+}

@@ -1,0 +1,87 @@
+import test_tabs { css }
+import server/scenarios { TestClient, becomes_true, wait }
+import ./account { signed_in }
+import ./brokers { sharma }
+import ./complaints { details_by, filing }
+import ./main { play }
+import ./matching { complainant }
+import ./roll { application_of, enrolled }
+
+pub fn names_seen_by(viewer: TestClient, id: Int = 1) -> List<Text> {
+  viewer.send(Server.matches.one(id)).voices.map(voice => voice.name)
+}
+
+fn file_for(owner: TestClient, name: Str, day: Str, amount: rows.Rupees?) {
+  details = Details { ..details_by(name, day), amount, story: "{name} on {day}" }
+  _ = owner.send(Server.complaints.file(:unlisted(sharma()), :unpaid_balance, details))
+}
+
+test "the owners and the secretary read each other's accounts, and the same figures"
+    with scenarios, test_tabs {
+  play(() => {
+    (anil, bala, chand) = (enrolled("anil"), enrolled("bala"), enrolled("chand"))
+    file_for(anil, "anil", "2027-02-20", 90_000)
+    file_for(anil, "anil", "2026-12-05", 35_500)
+    file_for(bala, "bala", "2026-11-01", none)
+    _ = bala.send(filing("bala", heading: :bounced_cheque))
+    is_secretary = each(false, true)
+    tab = (if is_secretary { signed_in("secretary") } else { anil }).open_tab("/matches")
+    expect tab.is_visible("There are none yet. One appears here when three owners agree.")
+
+    file_for(chand, "chand", "2027-01-15", 700)
+    expect becomes_true(15s, () => tab.count(css(".tile")) == 1)
+    expect tab.texts(css(".facts > *")) == ["3 owners", "₹1,26,200 owed", "Opened 1 Mar 2027"]
+    tab.click("Sharma Roadlines: Unpaid balance")
+    expect tab.texts(css("dd")) == ["3", "4", "₹1,26,200", "1 Mar 2027"]
+    expect tab.texts(css(".voice h2"))
+      == ["bala", if is_secretary { "anil" } else { "anil (you)" }, "chand"]
+    expect tab.texts(css(".story"))
+      == ["bala on 2026-11-01", "anil on 2026-12-05", "anil on 2027-02-20", "chand on 2027-01-15"]
+    expect tab.texts(css(".voice .phone"))
+      == ["bala", "anil", "chand"].map(name => application_of(name).contact.phone.spaced())
+    expect tab.is_visible("2 complaints, one voice")
+  })
+}
+
+test "the third owner is taken straight to the match" with scenarios, test_tabs {
+  play(() => {
+    _ = (complainant("anil"), complainant("bala"))
+    tab = enrolled("chand").open_tab("/complaints/new")
+    tab.type("Broker's name", "Sharmaji")
+    tab.type("Broker's town", "Nagpur")
+    tab.type("Broker's phone", "+91 98220 11111")
+    tab.click("Unpaid balance")
+    tab.type("When it happened", "2027-03-01")
+    tab.type("Route", "Goa to Pune")
+    tab.type("What happened", "Not paid.")
+    tab.click("Seal and file")
+    expect tab.address() == "/matches/1" and tab.count(css(".voice")) == 3
+    tab.click("My complaints")
+    expect tab.is_visible("Matched") and not tab.is_visible("Withdraw")
+  })
+}
+
+test "an owner who isn't in a match can't tell it from one that doesn't exist" with scenarios {
+  play(() => {
+    _ = (complainant("anil"), complainant("bala"), complainant("chand"))
+    dev = enrolled("dev")
+    _ = dev.send(filing("dev", heading: :unpaid_waiting))
+    expect dev.send(Server.matches.list()).is_empty()
+    expect dev.send(Server.matches.one(each(1, 2))) fails e
+      and e.kind is :not_found
+      and e.message == "There's no such match, or you aren't in it."
+  })
+}
+
+test "in a long match, an owner sees only those who complained within six months of them"
+    with scenarios {
+  play(() => {
+    (anil, bala, _) = (complainant("anil", "2026-09-01"), complainant("bala"), complainant("chand"))
+    wait(10h)
+    dev = complainant("dev", "2027-03-02")
+    expect names_seen_by(anil) == ["anil", "bala", "chand"]
+    expect names_seen_by(dev) == ["bala", "chand", "dev"]
+    expect names_seen_by(bala).size == 4 and names_seen_by(signed_in("secretary")).size == 4
+    expect anil.send(Server.matches.list())[0].owner_count == 3
+  })
+}
