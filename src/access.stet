@@ -67,7 +67,16 @@ pub fn match_entries(db: State, user: User, match_id: Int) -> List<Entry> {
 pub fn visible_entries(db: State, user: User, match_id: Int) -> List<Entry> {
   stored = db.matches.get(match_id) else return []
   found = stored.read(private_rows.read_as(match_keeper)) else panic("that's who keeps a match")
-  if roles.is_secretary(user.role) { found.entries } else { seen_by_owner(found.entries, user.id) }
+  if roles.is_secretary(user.role) { return found.entries }
+
+  // A latecomer who hasn't been admitted sees none of the others, and isn't seen by them.
+  is_admitted = db.admission(match_id, user.id) is :admitted
+  shared = found.entries.filter(entry => {
+    entry.report.owner_id == user.id
+      or (is_admitted and db.admission(match_id, entry.report.owner_id) is :admitted)
+  })
+
+  seen_by_owner(shared, user.id)
 }
 
 fn seen_by_owner(entries: [Entry], owner_id: Str) -> List<Entry> {

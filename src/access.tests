@@ -1,14 +1,16 @@
 import calls { Edit, Seen }
 import server/access_test { Customer }
-import server/scenarios { anonymous }
+import server/scenarios { TestClient, anonymous }
 import server/two_worlds
 import ./account { joined, signed_in }
 import ./brokers { Broker, phone_of, sharma }
-import ./complaints { details_by, filing }
+import ./complaints { details_by, filing, filing_listed }
 import ./main { play }
 import ./people { invited }
 import ./roll { application_of, enrolled, truck_of }
 import ./profile
+import ./matches
+import ./warnings
 
 // This fails if a user can see or change what's another's, or use what's the secretary's. It finds
 // each export by itself.
@@ -18,6 +20,8 @@ test "each route keeps users apart" with scenarios {
     :shared("/_calls/account/join"),
     :shared("/_calls/reset/*"),
     :shared("/_calls/brokers/list"),
+    :shared("/_calls/warnings/board"),
+    :shared_input("POST /_calls/complaints/file", "listed"),  // Anyone may complain of any broker.
   ])
 }
 
@@ -42,35 +46,64 @@ const open_to_applicants = """
   /_calls/roll/apply /_calls/roll/my_application /_calls/profile/mine
   """
 
+const only_for_secretary: List<Text> = [
+  "/_calls/people/*",
+  "/_calls/roll/applications",
+  "/_calls/roll/enrol",
+  "/_calls/roll/decline",
+  "/_calls/matches/decide",
+  "/_calls/warnings/publish",
+  "/_calls/warnings/lift",
+  "/_calls/brokers/add",
+  "/_calls/brokers/correct",
+  "/_calls/brokers/remove",
+]
+
 // This is called for each of two users, on one server.
 fn set_up_users(name: Str) -> Customer {
-  (user, signed_out, secretary) = (enrolled(name), joined("old-{name}"), signed_in("secretary"))
+  (signed_out, secretary) = (joined("old-{name}"), signed_in("secretary"))
   expect signed_out.post("/_calls/sign_out", "").status() == 204
   (leaver, leaver_id) = invited("left-{name}", :secretary)
   applicant = joined("new-{name}")
   applicant.send(Server.roll.apply(application_of("new-{name}")))
-  spare = truck_of("GJ 12 AX {application_of(name).card}")
-  user.send(Server.profile.add_truck(spare))
-  user.send(Server.profile.remove_truck(spare))
-  _ = user.send(filing(name))
-  _ = user.send(filing(name))
-  _ = user.send(Server.complaints.amend(1, Edit.of(details_by(name), details_by(name))))
-  user.send(Server.complaints.withdraw(2, Seen.of(details_by(name))))
-  serial = access_test.names.find(name) else panic("it's one of those")
-  secretary.send(Server.brokers.add(Broker { ..sharma(), phone: phone_of("900000000{serial}") }))
+
+  owner = enrolled(name)
+  keep_trucks(owner, name)
+  keep_sealed_complaint(owner, name)
+  make_match(owner, secretary, name)
   Customer {
-    people: [user, copy applicant],
+    people: [owner, copy applicant],
     staff: [copy secretary],
-    staff_only: [
-      "/_calls/people/*",
-      "/_calls/roll/applications",
-      "/_calls/roll/enrol",
-      "/_calls/roll/decline",
-      "/_calls/brokers/add",
-      "/_calls/brokers/correct",
-      "/_calls/brokers/remove",
-    ],
+    staff_only: only_for_secretary,
     refused: [(signed_out, "/_calls/account/me"), (applicant, open_to_applicants)],
     leavers: [(leaver, secretary.new_call(Server.people.set_disabled(leaver_id, true)))],
   }
+}
+
+fn keep_trucks(owner: TestClient, name: Str) {
+  spare = truck_of("GJ 12 AX {application_of(name).card}")
+  owner.send(Server.profile.add_truck(spare))
+  owner.send(Server.profile.remove_truck(spare))
+}
+
+fn keep_sealed_complaint(owner: TestClient, name: Str) {
+  details = details_by(name)
+  for _ in 0..2 { _ = owner.send(filing(name)) }
+  _ = owner.send(Server.complaints.amend(1, Edit.of(details, details)))
+  owner.send(Server.complaints.withdraw(2, Seen.of(details)))
+}
+
+// Each user's match is about a broker of their own.
+fn make_match(owner: TestClient, secretary: TestClient, name: Str) {
+  broker = Broker { ..sharma(), phone: phone_of("900000{application_of(name).card}") }
+  for ally in ["a-{name}", "b-{name}"] { _ = enrolled(ally).send(filing(ally, broker: broker)) }
+  id = owner.send(filing(name, broker: broker)) else panic("that's the third")
+  secretary.send(Server.brokers.add(broker))
+
+  summary = owner.send(Server.matches.one(id)).summary
+  secretary.send(Server.warnings.publish(Seen.of(summary), "Take care."))
+  _ = enrolled("c-{name}").send(filing_listed("c-{name}", broker: broker))
+  secretary.send(Server.matches.decide(id, application_of("c-{name}").card, false))
+  warned = secretary.send(Server.matches.one(id)).summary
+  secretary.send(Server.warnings.lift(Seen.of(warned), "It's been paid."))
 }

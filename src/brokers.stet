@@ -10,6 +10,11 @@ import ./state { State }
 
 pub type Broker = rows.Broker
 
+// The secretary's spelling is used in place of an owner's.
+pub fn as_listed(db: State, broker: Broker) -> Broker {
+  db.brokers.get(broker.phone.digits)?.broker else broker
+}
+
 export query list(user: User, db: State) -> List<Broker> {
   access.check_in_union(db, user)
   db.brokers.all().map(row => row.value().broker)

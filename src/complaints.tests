@@ -29,6 +29,10 @@ pub fn filing(
   Server.complaints.file(:unlisted(broker), heading, details_by(name, day))
 }
 
+pub fn filing_listed(name: Str, broker: Broker = sharma()) -> calls.ExportCall<Int?> {
+  Server.complaints.file(:listed(broker.phone), :unpaid_balance, details_by(name))
+}
+
 pub fn statuses(owner: TestClient) -> List<Status> {
   owner.send(Server.complaints.mine()).map(complaint => complaint.status)
 }

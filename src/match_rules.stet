@@ -1,8 +1,10 @@
-// What `State.rules` asks of sealed complaints and matches. This shares none of matching.stet's
-// code, so that it catches a slip there.
+// What `State.rules` asks of sealed complaints, matches and warnings. This shares none of
+// matching.stet's code, so that it catches a slip there.
 import time { Date }
 import server/private_rows { Private }
-import ./rows { Complaint, Entry, Envelope, Match, Report }
+import ./anonymity
+import ./brokers
+import ./rows { Complaint, Entry, Envelope, Match, Report, Warning }
 import ./state { State }
 
 // A match may only grow.
@@ -49,6 +51,17 @@ pub fn only_moves_to_match(before: State, after: State, owner_id: Str) -> Bool {
   unmatched = complaints_in(before.envelopes.get(owner_id))
     .filter(complaint => not matched.has(Report { owner_id, complaint }))
   complaints_in(after.envelopes.get(owner_id)) == unmatched
+}
+
+pub fn names_no_owner(db: State, stored: Private<Match>?, warning: Warning?) -> Bool {
+  Warning { broker, message, .. } = warning else return true
+  owners = anonymity.identities(db, entries_in(stored))
+  anonymity.giveaway(message, brokers.as_listed(db, broker).name, owners) is none
+}
+
+pub fn new_owners(old_match: Private<Match>?, new_match: Private<Match>?) -> List<Text> {
+  earlier = entries_in(old_match).map(entry => entry.report.owner_id)
+  entries_in(new_match).map(entry => entry.report.owner_id).filter(id => not earlier.has(id))
 }
 
 fn added(old_match: Private<Match>?, new_match: Private<Match>?) -> List<Entry> {

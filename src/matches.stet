@@ -1,11 +1,14 @@
 // A match, as its owners and the secretary see it. Every figure is worked out from just the entries
 // that the user may see.
+import calls
 import time { Date }
-import server/backend { User }
+import server/backend { Staff, User }
 import ../share/headings { Heading }
 import ./access
-import ./rows { Broker, Contact, Details, Entry }
+import ./brokers
+import ./rows { Admission, Broker, Contact, Details, Entry }
 import ./state { State }
+import ./warnings { Published }
 
 pub data Summary {
   key id: Int,
@@ -15,13 +18,22 @@ pub data Summary {
   owner_count: Int,
   complaint_count: Int,
   owed: Int,
+  waiting_count: Int,
+  warning: Published?,
 }
 
 // One complaint. Its number is left out, since that says how many others its owner has filed.
 pub data Account { details: Details }
 
 // One owner, and all of their complaints in the match.
-pub data Voice { key card: Int, name: Text, contact: Contact, is_me: Bool, accounts: List<Account> }
+pub data Voice {
+  key card: rows.CardNumber,
+  name: Text,
+  contact: Contact,
+  is_me: Bool,
+  admission: Admission,
+  accounts: List<Account>,
+}
 
 pub data MatchPage { summary: Summary, voices: List<Voice> }
 
@@ -31,21 +43,39 @@ export query list(user: User, db: State) -> List<Summary> {
 
 export query one(user: User, db: State, id: Int) -> MatchPage {
   entries = access.match_entries(db, user, id)
-  voices = owner_ids(entries).map(owner_id => voice_of(db, user, owner_id, entries))
+  voices = owner_ids(entries).map(owner_id => voice_of(db, user, id, owner_id, entries))
   MatchPage { summary: summarize(db, id, entries), voices }
 }
 
-fn summarize(db: State, id: Int, entries: [Entry]) -> Summary {
+// Lets a latecomer into a match, or keeps them apart. Once they've read the names, there's no going
+// back.
+export mutation decide(
+  _: Staff,
+  edit db: State,
+  id: Int,
+  card: rows.CardNumber,
+  is_admitted: Bool,
+) {
+  (owner_id, owner) = db.owners.find(it => it.card, card) else fail calls.not_found()
+  if db.admission(id, owner_id) is :admitted {
+    fail calls.invalid("{owner.name} isn't waiting to be let into this match.")
+  }
+
+  db.latecomers.put((id, owner_id), if is_admitted { :admitted } else { :kept_apart })
+}
+
+pub fn summarize(db: State, id: Int, entries: [Entry]) -> Summary {
   first = entries[0]
-  named = first.report.complaint.broker
   Summary {
     id,
-    broker: db.brokers.get(named.phone.digits)?.broker else named,
+    broker: brokers.as_listed(db, first.report.complaint.broker),
     heading: first.report.complaint.heading,
     opened_on: first.opened_on,
     owner_count: owner_ids(entries).size,
     complaint_count: entries.size,
     owed: entries.sum(entry => entry.report.complaint.details.amount else 0),
+    waiting_count: owner_ids(entries).count(owner_id => db.admission(id, owner_id) is :waiting),
+    warning: db.warnings.get(id).map(warning => warnings.published(db, warning)),
   }
 }
 
@@ -63,7 +93,7 @@ fn by_date(entries: [Entry]) -> List<Entry> {
   entries.sorted_by(entry => entry.report.complaint.details.happened_on)
 }
 
-fn voice_of(db: State, user: User, owner_id: Str, entries: [Entry]) -> Voice {
+fn voice_of(db: State, user: User, match_id: Int, owner_id: Str, entries: [Entry]) -> Voice {
   owner = db.owners.get(owner_id) else panic("nobody is ever taken off the roll")
   theirs = by_date(entries.filter(entry => entry.report.owner_id == owner_id))
   Voice {
@@ -71,6 +101,7 @@ fn voice_of(db: State, user: User, owner_id: Str, entries: [Entry]) -> Voice {
     name: owner.name,
     contact: owner.contact,
     is_me: owner_id == user.id,
+    admission: db.admission(match_id, owner_id),
     accounts: theirs.map(entry => Account { details: entry.report.complaint.details }),
   }
 }

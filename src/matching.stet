@@ -16,6 +16,7 @@ pub fn open_if_agreed(edit db: State, topic: Topic, today: Date) -> Int? {
 
   for report in opened { take_from_envelope(edit db, report) }
   id = ongoing?.0 else db.matches.size() + 1
+  if db.warnings.has(id) { hold_latecomers(edit db, id, earlier, opened) }
   entries = earlier + opened.map(report => Entry { report, opened_on: today })
   db.matches.put(id, Private(match_keeper, Match { entries }))
   id
@@ -55,6 +56,13 @@ fn sealed_reports(db: State, topic: Topic) -> List<Report> {
   }
 
   reports
+}
+
+fn hold_latecomers(edit db: State, match_id: Int, earlier: [Entry], opened: [Report]) {
+  for report in opened {
+    is_new = not earlier.any(entry => entry.report.owner_id == report.owner_id)
+    if is_new { db.latecomers.put((match_id, report.owner_id), :waiting) }
+  }
 }
 
 fn take_from_envelope(edit db: State, report: Report) {

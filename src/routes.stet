@@ -11,6 +11,7 @@ import ./profile
 import ./reset
 import ./roll
 import ./state { database }
+import ./warnings
 
 // No parameter is logged, since most say who has complained about whom.
 pub fn config() -> http.Config { http.Config {} }
@@ -25,6 +26,7 @@ pub fn add(edit router: backend.Router) {
   profile.add_routes(edit router)
   reset.add_routes(edit router)
   roll.add_routes(edit router)
+  warnings.add_routes(edit router)
   backend.add_sign_out(edit router, database)
   router.background(() => account_mail.send_codes(database))
   router.background(() => account_mail.send_links(database))

@@ -98,3 +98,22 @@ fn is_agreement(entries: [Entry]) -> Bool {
 }
 
 pub fn Match.topic(self) -> Topic { @entries[0].report.complaint.topic() }
+
+// Anyone can copy a public warning into a complaint, in the hope of reading the names behind it. So
+// an owner who joins a match after its warning waits for the secretary to admit them.
+pub type Admission = waiting | admitted | kept_apart
+
+// ## Warnings
+
+pub type Message = Text
+  where not it.is_blank() and it.char_count() <= 1_000, "Write a message of up to 1,000 characters."
+
+// Nothing here says who complained. Once it's lifted, the message says why.
+pub data Warning {
+  broker: Broker,
+  heading: Heading,
+  owner_count: Int,
+  message: Message,
+  dated: Date,
+  is_lifted: Bool = false,
+}

@@ -8,7 +8,7 @@ import ../share/calendar { day_in_india }
 import ./match_rules
 import ./roles
 import ./roles { Role }
-import ./rows { Applicant, CardNumber, Envelope, Listing, Match, Name, Owner }
+import ./rows { Admission, Applicant, CardNumber, Envelope, Listing, Match, Name, Owner, Warning }
 
 pub type State {
   pub names: store.Table<Text, Name> = store.Table(),  // by account id
@@ -23,6 +23,10 @@ pub type State {
 
   // These are numbered from 1. An id from `tx.new_id` would count the sealed complaints in between.
   pub matches: store.Table<Int, Private<Match>, store.InMemory, MatchIndexes> = store.Table(),
+  pub warnings: store.Table<Int, Warning> = store.Table(),  // by match id
+
+  // By match id and owner id, for just those who joined after a warning.
+  pub latecomers: store.Table<(Int, Text), Admission> = store.Table(),
 }
 
 pub State is store.Tables
@@ -55,6 +59,10 @@ pub MatchIndexes is store.Indexes<Int, Private<Match>> {
 // Whether this account's complaints count toward a match.
 pub fn State.has_voice(self, id: Str) -> Bool { @owners.get(id)?.is_suspended == false }
 
+pub fn State.admission(self, match_id: Int, owner_id: Str) -> Admission {
+  @latecomers.get((match_id, owner_id)) else :admitted
+}
+
 pub const database = saved_state.Database<State>.new()
 
 // Users sign in with an email address that they've shown is theirs. Their session is in a cookie.
@@ -76,7 +84,8 @@ pub State is saved_state.Stored {
   // nothing is saved.
   fn rules(before: State, after: State, edit tx: saved_state.Tx) {
     // A new table won't compile until it's listed here.
-    State { names, applicants, owners, trucks, brokers, envelopes, matches } = after
+    State { names, applicants, owners, trucks, brokers, envelopes, matches, warnings, latecomers } =
+      after
     is_secretary = roles.is_secretary(tx.role)
 
     only_own_name = names.all_changes(before.names, (id, _, _) => id == tx.user_id or is_secretary)
@@ -134,6 +143,34 @@ pub State is saved_state.Stored {
     })
 
     tx.guard_rule("a match has only what its owners filed", only_filed)
+
+    warned_by_secretary =
+      warnings.all_changes(before.warnings, (id, _, _) => is_secretary and matches.has(id))
+    tx.guard_rule(
+      "only the secretary publishes a warning, and only about a match",
+      warned_by_secretary,
+    )
+
+    names_nobody = warnings.all_changes(before.warnings, (id, _, warning) => {
+      match_rules.names_no_owner(after, matches.get(id), warning)
+    })
+
+    tx.guard_rule("a warning names no owner", names_nobody)
+
+    latecomers_wait = matches.all_changes(before.matches, (id, was, now) => {
+      not before.warnings.has(id)
+        or match_rules.new_owners(was, now)
+          .all(owner_id => after.admission(id, owner_id) is :waiting)
+    })
+
+    admitted_by_secretary = latecomers.all_changes(before.latecomers, (_, was, now) => {
+      is_secretary or (was is none and now == :waiting)
+    })
+
+    tx.guard_rule(
+      "after a warning, only the secretary admits an owner",
+      latecomers_wait and admitted_by_secretary,
+    )
   }
 }
 

@@ -144,3 +144,40 @@ test "a matched complaint is never changed or removed" {
   expect refusal(union, "chand", db => put_match(edit db, redated)) == rule
   expect refusal(union, "secretary", db => db.matches.remove(1)) == rule
 }
+
+fn put_warning(edit db: State, message: rows.Message) {
+  db.warnings.put(1, Warning {
+    broker: sharma(),
+    heading: :unpaid_balance,
+    owner_count: 3,
+    message,
+    dated: today(),
+  })
+}
+
+test "only the secretary publishes a warning, only about a match, and without names" {
+  var union = two_sealed()
+  rule = "only the secretary publishes a warning, and only about a match"
+  expect refusal(union, "secretary", db => put_warning(edit db, "Beware.")) == rule
+
+  put_match(edit union, reports_by(["anil", "bala", "chand"]))
+  expect refusal(union, "secretary", db => put_warning(edit db, "Beware.")) is none
+  expect refusal(union, "anil", db => put_warning(edit db, "Beware.")) == rule
+  expect refusal(union, "secretary", db => put_warning(edit db, "Ask Anil."))
+    == "a warning names no owner"
+}
+
+test "after a warning, only the secretary admits an owner" {
+  var union = two_sealed()
+  put_match(edit union, reports_by(["anil", "bala", "chand"]))
+  put_warning(edit union, "Beware.")
+  four = reports_by(["anil", "bala", "chand", "dev"])
+  rule = "after a warning, only the secretary admits an owner"
+  expect refusal(union, "dev", db => put_match(edit db, four)) == rule
+
+  put_match(edit union, four)
+  union.latecomers.put((1, "dev"), :waiting)
+  expect refusal(union, "secretary", db => db.latecomers.put((1, "dev"), :admitted)) is none
+  expect refusal(union, "dev", db => db.latecomers.put((1, "dev"), :admitted)) == rule
+  expect refusal(union, "dev", db => db.latecomers.remove((1, "dev"))) == rule
+}

@@ -1,0 +1,112 @@
+import server/scenarios { TestClient }
+import ./account { joined, signed_in }
+import ./brokers { sharma }
+import ./complaints { day_of, filing_listed }
+import ./main { play }
+import ./matches { names_seen_by }
+import ./matching { complainant }
+import ./roll { application_of, enrolled }
+
+// Makes match 1, and returns one of its owners, Anil.
+pub fn three_agree() -> TestClient {
+  anil = complainant("anil")
+  _ = (complainant("bala"), complainant("chand"))
+  anil
+}
+
+pub fn seen_match(viewer: TestClient) -> Seen<Summary> {
+  Seen.of(viewer.send(Server.matches.one(1)).summary)
+}
+
+pub fn warn(message: Message = "Take the full freight in advance.") {
+  secretary = signed_in("secretary")
+  secretary.send(Server.warnings.publish(seen_match(secretary), message))
+}
+
+// Enrols an owner, who makes the complaint that the warning is about.
+fn latecomer(name: Str) -> TestClient {
+  owner = enrolled(name)
+  _ = owner.send(filing_listed(name))
+  owner
+}
+
+test "members learn of a match only from its warning, which lists the broker" with scenarios {
+  play(() => {
+    (_, dev) = (three_agree(), enrolled("dev"))
+    expect dev.send(Server.warnings.board()).is_empty()
+      and dev.send(Server.brokers.list()).is_empty()
+    warn()
+    expect dev.send(Server.brokers.list()) == [sharma()]
+    expect dev.send(Server.warnings.board()) == [
+      Published {
+        broker: sharma(),
+        heading: :unpaid_balance,
+        owner_count: 3,
+        message: "Take the full freight in advance.",
+        dated: day_of("2027-03-01"),
+        is_lifted: false,
+      },
+    ]
+    expect joined("stranger").send(Server.warnings.board()) fails e and e.kind is :forbidden
+  })
+}
+
+test "only the secretary publishes or lifts a warning, and only about a match" with scenarios {
+  play(() => {
+    (anil, secretary) = (three_agree(), signed_in("secretary"))
+    seen = seen_match(anil)
+    expect anil.send(Server.warnings.publish(seen, "Beware.")) fails e and e.kind is :forbidden
+    expect anil.send(Server.warnings.lift(seen, "Paid.")) fails e and e.kind is :forbidden
+    expect secretary.send(Server.warnings.lift(seen, "Paid.")) fails e
+      and e.message == "There's no warning to lift."
+    invented = Seen.of(Summary { ..seen.value, id: 2 })
+    expect secretary.send(Server.warnings.publish(invented, "Beware.")) fails e
+      and e.kind is :not_found
+  })
+}
+
+test "neither a warning nor the note that lifts it can name an owner" with scenarios {
+  play(() => {
+    (_, secretary, bala) = (three_agree(), signed_in("secretary"), application_of("bala"))
+    warn()
+    seen = seen_match(secretary)
+    for detail in ["Bala", "{bala.contact.phone}", "{bala.truck}"] {
+      for call in [
+        Server.warnings.publish(seen, "Ask {detail}."),
+        Server.warnings.lift(seen, "Ask {detail}."),
+      ] {
+        expect secretary.send(call) fails e and e.message.contains("would point to an owner")
+      }
+    }
+  })
+}
+
+test "a warning isn't published from a screen that's out of date" with scenarios {
+  play(() => {
+    (_, secretary) = (three_agree(), signed_in("secretary"))
+    seen = seen_match(secretary)
+    if each(true, false) { warn() } else { _ = complainant("dev") }
+    expect secretary.send(Server.warnings.publish(seen, "Beware.")) fails e
+      and e.code == "changed_elsewhere"
+  })
+}
+
+test "copying a warning into a complaint shows no names, until the secretary agrees"
+    with scenarios {
+  play(() => {
+    (anil, secretary, card) = (three_agree(), signed_in("secretary"), application_of("dev").card)
+    warn()
+    (dev, esha) = (latecomer("dev"), latecomer("esha"))
+    _ = (dev.send(filing_listed("dev")), anil.send(filing_listed("anil")))
+    expect dev.send(Server.matches.decide(1, card, true)) fails e and e.kind is :forbidden
+    if each(true, false) { secretary.send(Server.matches.decide(1, card, false)) }
+    expect names_seen_by(dev) == ["dev"] and names_seen_by(anil) == ["anil", "bala", "chand"]
+    expect names_seen_by(secretary).size == 5
+
+    secretary.send(Server.matches.decide(1, card, true))
+    expect names_seen_by(dev) == ["anil", "bala", "chand", "dev"]
+    expect names_seen_by(anil) == names_seen_by(dev) and names_seen_by(esha) == ["esha"]
+    expect secretary.send(Server.matches.decide(1, card, false)) fails e
+      and e.message == "dev isn't waiting to be let into this match."
+  })
+}
