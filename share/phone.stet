@@ -10,7 +10,7 @@ pub Phone is FromText {
   misfit = "must be a phone number of ten digits"
 
   fn read(text: Str) -> Phone? {
-    written = text.replace(" ", "").replace("-", "")
+    written = without_gaps(text)
     if written.size < 10 or not written.bytes[written.size - 10..].all(byte => byte.is_digit()) {
       return none
     }
@@ -24,6 +24,13 @@ pub Phone is FromText {
 
 // As it's usually printed, in two groups of five.
 pub fn Phone.spaced(self) -> Text { "{@digits[..5]} {@digits[5..]}" }
+
+// For a search, in which a number may be pasted whole or only partly typed.
+pub fn Phone.is_found_by(self, typed: Str) -> Bool {
+  "+91{@digits} 0{@digits}".contains(without_gaps(typed))
+}
+
+fn without_gaps(text: Str) -> Text { text.replace(" ", "").replace("-", "") }
 
 test "every way of writing a number gives the same phone" {
   written = each("9822011111", "+91 98220 11111", "098220-11111", "91 9822011111", " 98220 11111 ")

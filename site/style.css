@@ -71,3 +71,29 @@ fieldset[name=code] { display: contents }
 a.tile { color: inherit; text-decoration: none }
 a.tile:hover { border-color: var(--primary) }
 .account { --gap: 0.5rem; padding-top: 0.75rem; border-top: 1px dashed var(--border) }
+.voice.waiting { border-color: var(--marigold) }
+.published { border-inline-start: 5px solid var(--vermilion) }
+.published.lifted { border-inline-start-color: var(--border) }
+.published .card-top { flex-wrap: wrap; gap: 0.5rem 1rem }
+
+/* A main column, with a narrower one beside it when there's room. */
+.with-aside { display: grid; gap: 1.5rem; align-items: start }
+@media (min-width: 56rem) { .with-aside { grid-template-columns: minmax(0, 1fr) 22rem } }
+
+/* The three steps, each numbered on a marigold seal. */
+.steps { display: grid; gap: 1rem; margin: 0; padding: 0; list-style: none; counter-reset: step }
+.steps li { position: relative; padding-inline-start: 2.75rem; counter-increment: step }
+.steps strong { display: block }
+.steps li::before {
+  content: counter(step);
+  position: absolute;
+  inset-inline-start: 0;
+  display: grid;
+  place-items: center;
+  width: 2rem;
+  height: 2rem;
+  border-radius: 50%;
+  background: var(--marigold);
+  color: var(--cab);
+  font-weight: 700;
+}

@@ -22,7 +22,8 @@ test "the secretary lists a broker, corrects the name, and removes them" with sc
     tab.type("Name", "Sarma Roadlines")
     tab.type("Town", "Nagpur")
     tab.click("Add to the list")
-    expect tab.texts(css("tbody td")) == ["Sarma Roadlines", "Nagpur", "98220 11111", "Edit"]
+    expect tab.texts(css("tbody td"))
+      == ["Sarma Roadlines", "Nagpur", "98220 11111", "None", "Edit"]
 
     tab.click("Edit Sarma Roadlines")
     tab.type("Name", "Sharma Roadlines")

@@ -1,7 +1,8 @@
-import server/scenarios { TestClient }
+import test_tabs { css }
+import server/scenarios { TestClient, becomes_true, wait }
 import ./account { joined, signed_in }
-import ./brokers { sharma }
-import ./complaints { day_of, filing_listed }
+import ./brokers { deccan, sharma }
+import ./complaints { day_of, filing, filing_listed }
 import ./main { play }
 import ./matches { names_seen_by }
 import ./matching { complainant }
@@ -108,5 +109,82 @@ test "copying a warning into a complaint shows no names, until the secretary agr
     expect names_seen_by(anil) == names_seen_by(dev) and names_seen_by(esha) == ["esha"]
     expect secretary.send(Server.matches.decide(1, card, false)) fails e
       and e.message == "dev isn't waiting to be let into this match."
+  })
+}
+
+// ## Through the page
+
+test "the secretary publishes, replaces and lifts a warning, as a member watches"
+    with scenarios, test_tabs {
+  play(() => {
+    (_, tab) = (three_agree(), enrolled("dev").open_tab("/"))
+    office = signed_in("secretary").open_tab("/matches")
+    expect office.is_visible("No warning yet")
+      and tab.is_visible("No warnings stand at the moment.")
+    office.click("Sharma Roadlines: Unpaid balance")
+    office.type("Your warning", "He owes Chand money.")
+    office.click("Publish")
+    expect office.is_visible("“chand” would point to an owner in this match. Please leave it out.")
+    office.type("Your warning", "Take the freight in advance.")
+    office.click("Publish")
+    expect becomes_true(15s, () => tab.texts(css(".story")) == ["Take the freight in advance."])
+    expect tab.is_visible("Reported by 3 owners · Published 1 Mar 2027")
+    expect tab.texts(css(".published hgroup > *, .published .badge"))
+      == ["Sharma Roadlines", "Nagpur · 98220 11111", "Unpaid balance"]
+    for secret in ["anil", "chand", "MH 31", "Pune", "12,000"] {
+      expect not tab.screen().contains(secret)
+    }
+
+    _ = latecomer("esha")
+    office.reload()
+    expect tab.is_visible("Reported by 3 owners · Published 1 Mar 2027")
+    office.click("Write a new warning")
+    office.click("Publish")
+    expect becomes_true(15s, () => tab.is_visible("Reported by 4 owners · Published 1 Mar 2027"))
+
+    wait(10h)
+    office.click("Lift it")
+    office.type("Why it's being lifted", "Everyone has been paid.")
+    office.click("Lift the warning")
+    expect becomes_true(15s, () => tab.texts(css(".lifted .story")) == ["Everyone has been paid."])
+    expect tab.is_visible("Reported by 4 owners · Lifted 2 Mar 2027")
+    tab.click("Brokers")
+    expect tab.texts(css("tbody td")) == ["Sharma Roadlines", "Nagpur", "98220 11111", "None"]
+  })
+}
+
+test "a member finds a warning by name or number, and beside the broker" with scenarios, test_tabs {
+  play(() => {
+    anil = three_agree()
+    signed_in("secretary").send(Server.brokers.add(deccan()))
+    warn()
+    tab = anil.open_tab("/")
+    for (search, count) in [("sharma ", 1), ("+91 98220-11111", 1), ("nagpur", 1), ("deccan", 0)] {
+      tab.type("Check a broker", search)
+      expect tab.count(css(".published")) == count
+    }
+
+    tab.click("Brokers")
+    expect tab.texts(css("tbody td")).chunks(4).map(cells => "{cells[0]}: {cells[3]}")
+      == ["Deccan Freight: None", "Sharma Roadlines: Unpaid balance"]
+    tab.visit("/matches/1")
+    expect tab.count(css(".published")) == 1 and not tab.is_visible("Lift it")
+  })
+}
+
+test "a latecomer is told to wait, and the secretary lets them in" with scenarios, test_tabs {
+  play(() => {
+    _ = three_agree()
+    warn()
+    (tab, office) =
+      (latecomer("dev").open_tab("/matches/1"), signed_in("secretary").open_tab("/matches"))
+    expect tab.has_text(css(".voice"), "the secretary checks it") and not tab.is_visible("Let in")
+    expect office.is_visible("1 to be checked")
+    office.click("Sharma Roadlines: Unpaid balance")
+    office.click("Keep dev apart")
+    expect becomes_true(15s, () => tab.has_text(css(".voice"), "is keeping it apart"))
+    office.click("Let dev in")
+    office.click("Let them in")
+    expect becomes_true(15s, () => tab.count(css(".voice")) == 4)
   })
 }

@@ -2,7 +2,7 @@
 // import that file here.
 import calls { CallError }
 import site
-import ./layout { Doorway, Shell }
+import ./layout { Doorway }
 import ./account_screen
 import ./application_panel { ApplicationPanel }
 import ./brokers_screen
@@ -13,6 +13,7 @@ import ./matches_screen
 import ./people_screen
 import ./reset_screens
 import ./sign_in { SignInForm }
+import ./warnings_screen
 
 // The page's settings, which an ordinary app leaves as they are.
 const config = site.Config {}
@@ -30,5 +31,3 @@ view ErrorPage(error: CallError) at else in Doorway {
     <a href="/">"Go to the first screen"</a>
   }
 }
-
-view Home() at "/" in Shell { <h1>"When three owners agree"</h1> }

@@ -1,29 +1,41 @@
 // The union's list of brokers, which the secretary keeps.
-import calls
-import editing { Draft }
 import fields
 import icons { Icon }
-import extra/data_table { DataTable }
-import widgets/dialog
+import extra/data_table
 import ../../src/brokers { Broker }
-import ./layout { Field, Shell }
+import ../../src/warnings { Published }
+import ./broker_dialogs { BrokerEditor, NewBroker }
+import ./layout { Shell }
 import ../../src/account
 
-data BrokerRow { name: Text, town: Text, phone: Text }
+data BrokerRow { name: Text, town: Text, phone: Text, spaced_phone: Text, warnings: Text }
 
 BrokerRow is fields.Fields
+
+fn row_for(broker: Broker, board: [Published]) -> BrokerRow {
+  standing = board.filter(warning => warning.broker.phone == broker.phone and not warning.is_lifted)
+  BrokerRow {
+    name: broker.name,
+    town: broker.town,
+    phone: broker.phone.digits,
+    spaced_phone: broker.phone.spaced(),
+    warnings: standing.map(warning => Text(warning.heading.label)).join(", "),
+  }
+}
 
 view BrokersScreen() at "/brokers" in Shell {
   live me = await Server.account.me()
   live listed = await Server.brokers.list()
+  live board = await Server.warnings.board()
   var is_adding = false
   var editing_phone = ""
 
-  live rows = @listed.map(it => BrokerRow { name: it.name, town: it.town, phone: it.phone.digits })
+  live rows = @listed.map(broker => row_for(broker, @board))
   live columns = [
     data_table.column("name", "Broker"),
     data_table.column("town", "Town"),
-    data_table.column("phone", "Phone"),
+    data_table.column("phone", "Phone", also_shows: ["spaced_phone"]),
+    data_table.column("warnings", "Warnings"),
     data_table.Column { ..data_table.actions_column("Edit", 80), hidden: not @me.is_secretary },
   ]
   live table = data_table.table(@rows, row => row.phone, @columns, default_sort: "name")
@@ -45,7 +57,12 @@ view BrokersScreen() at "/brokers" in Shell {
     <data_table.Table table={@table} label="Brokers">
       view cell(row, field) {
         match field {
-          "phone" => <a href="tel:+91{row.phone}">"{row.phone[..5]} {row.phone[5..]}"</a>
+          "phone" => <a href="tel:+91{row.phone}">{row.spaced_phone}</a>
+          "warnings" => if row.warnings.is_empty() {
+            <span class="muted">"None"</span>
+          } else {
+            <a class="danger" href="/?search={row.phone}">{row.warnings}</a>
+          }
           "actions" => <button
             class="ghost small"
             aria-label="Edit {row.name}"
@@ -64,65 +81,4 @@ view BrokersScreen() at "/brokers" in Shell {
   if @listed.first_where(it => it.phone.digits == @editing_phone) is some(broker) {
     <BrokerEditor broker={broker} on.close={@editing_phone = ""}/>
   }
-}
-
-view NewBroker(on.close) {
-  <dialog.Dialog aria-label="New broker" on.close={on.close()}>
-    <h2>"New broker"</h2>
-    <form
-      on.submit={
-        await Server.brokers.add(form)
-        await on.close()
-      }
-    >
-      <Field label="Name" name="name" required autocomplete="off"/>
-      <Field label="Town" name="town" required autocomplete="off"/>
-      <Field
-        label="Phone number"
-        hint="Complaints are matched by this, so give the number that owners call for loads."
-        name="phone"
-        type="tel"
-        required
-        autocomplete="off"
-      />
-      <footer>
-        <button class="primary">"Add to the list"</button>
-        <button type="button" on.click={on.close()}>"Cancel"</button>
-      </footer>
-    </form>
-  </dialog.Dialog>
-}
-
-view BrokerEditor(broker: Broker, on.close) {
-  live decision = calls.deciding_on(broker)
-  var draft = Draft.of(broker)
-
-  <dialog.Dialog aria-label="Edit broker" on.close={on.close()}>
-    <h2>"The broker on {broker.phone.spaced()}"</h2>
-    <form
-      edits={edit @draft}
-      key={broker.phone.digits}
-      on.submit={
-        await Server.brokers.correct(broker.phone, form)
-        await on.close()
-      }
-    >
-      <Field label="Name" value={edit @draft.name} required/>
-      <Field label="Town" value={edit @draft.town} required/>
-      <footer>
-        <button class="primary">"Save"</button>
-        <button type="button" on.click={on.close()}>"Cancel"</button>
-        <button
-          type="button"
-          class="ghost danger end"
-          on.click={
-            await Server.brokers.remove(@decision.seen)
-            await on.close()
-          }
-        >
-          "Remove from the list"
-        </button>
-      </footer>
-    </form>
-  </dialog.Dialog>
 }

@@ -36,6 +36,7 @@ pub view Shell(children: view()) in Layout {
     <header>
       <a class="brand" href="/"><Icon name={icons.truck}/>"Three Owners"</a>
       <nav>
+        <NavLink section=""><Icon name={icons.triangle_alert}/>"Warnings"</NavLink>
         <NavLink section="brokers"><Icon name={icons.book_user}/>"Brokers"</NavLink>
         if @me.is_owner {
           <NavLink section="complaints"><Icon name={icons.lock}/>"My complaints"</NavLink>

@@ -1,10 +1,14 @@
 // One match, with each owner's account of what happened.
 import avatar { Avatar }
+import widgets/dialog
+import ../../src/account
 import ../../src/matches { Summary, Voice }
 import ./layout { Shell }
 import ./parts { DetailsText, PhoneLink, day_text, rupees }
+import ./warning_panel { WarningPanel }
 
 view MatchScreen(id: Int) at "/matches/{id}" in Shell {
+  live me = await Server.account.me()
   live page = await Server.matches.one(id)
   live broker = @page.summary.broker
 
@@ -15,8 +19,13 @@ view MatchScreen(id: Int) at "/matches/{id}" in Shell {
     <p>"{@page.summary.heading.label} · {@broker.town} · " <PhoneLink phone={@broker.phone}/></p>
   </hgroup>
   <Figures summary={@page.summary}/>
-  <div class="stack">
-    for voice in @page.voices { <VoiceCard voice={voice}/> }
+  <div class="with-aside">
+    <div class="stack">
+      for voice in @page.voices {
+        <VoiceCard match_id={id} voice={voice} is_secretary={@me.is_secretary}/>
+      }
+    </div>
+    <WarningPanel summary={@page.summary} is_secretary={@me.is_secretary}/>
   </div>
 }
 
@@ -29,8 +38,8 @@ view Figures(summary: Summary) {
   </dl>
 }
 
-view VoiceCard(voice: Voice) {
-  <article class="card stack voice">
+view VoiceCard(match_id: Int, voice: Voice, is_secretary: Bool) {
+  <article class="card stack voice" class.waiting={voice.admission is :waiting}>
     <header class="row">
       <Avatar name={voice.name}/>
       <hgroup>
@@ -47,5 +56,50 @@ view VoiceCard(voice: Voice) {
     for i, account in voice.accounts key i {
       <div class="stack account"><DetailsText details={account.details}/></div>
     }
+    if voice.admission is not :admitted {
+      <footer class="card-foot">
+        if is_secretary {
+          <AdmissionButtons match_id={match_id} voice={voice}/>
+        } else if voice.admission is :waiting {
+          <p>
+            "This came after the warning, so the secretary checks it before you and the other owners see each other."
+          </p>
+        } else {
+          <p>"The secretary has read this, and is keeping it apart from the other owners."</p>
+        }
+      </footer>
+    }
   </article>
+}
+
+view AdmissionButtons(match_id: Int, voice: Voice) {
+  if voice.admission is :waiting {
+    <p>"This came after the warning. Check their papers before they see the others' names."</p>
+    <button
+      class="small"
+      aria-label="Keep {voice.name} apart"
+      on.click={await Server.matches.decide(match_id, voice.card, false)}
+    >
+      "Keep apart"
+    </button>
+  } else {
+    <p class="muted">"Kept apart. They and the other owners can't see each other."</p>
+  }
+  <button
+    class="small"
+    aria-label="Let {voice.name} in"
+    on.click={
+      detail =
+        "They and the other owners will see each other's names and accounts. That can't be undone."
+      if await dialog.confirm(
+        "Let {voice.name} into this match?",
+        detail: detail,
+        accept: "Let them in",
+      ) {
+        await Server.matches.decide(match_id, voice.card, true)
+      }
+    }
+  >
+    "Let in"
+  </button>
 }

@@ -38,6 +38,15 @@ view MatchTile(summary: Summary) {
         <h2>{summary.broker.name}</h2>
         <p>"{summary.heading.label} · {summary.broker.town}"</p>
       </hgroup>
+      if summary.waiting_count > 0 {
+        <span class="badge warning">"{summary.waiting_count} to be checked"</span>
+      } else {
+        match summary.warning?.is_lifted {
+          none => <span class="badge warning">"No warning yet"</span>
+          some(false) => <span class="badge danger">"Warning published"</span>
+          some(true) => <span class="badge">"Warning lifted"</span>
+        }
+      }
     </div>
     <p class="facts">
       <strong>{summary.owner_count.with_noun("owner", "owners")}</strong>

@@ -1,0 +1,17 @@
+// The three steps from a complaint to a warning.
+pub view HowItWorks() {
+  <ol class="steps">
+    <li>
+      <strong>"You file, and it's sealed."</strong>
+      "No member can see it or count it, and nor can the secretary."
+    </li>
+    <li>
+      <strong>"Two more owners say the same."</strong>
+      "It has to be the same broker and heading, within six months. Then you three and the secretary see each other's accounts."
+    </li>
+    <li>
+      <strong>"The union warns everyone."</strong>
+      "The secretary can publish a warning, without your names."
+    </li>
+  </ol>
+}

@@ -1,0 +1,56 @@
+// The first screen, which has the warnings that have been published to all members.
+import icons { Icon }
+import text_search
+import ../../src/account
+import ../../src/warnings { Published }
+import ./how_it_works { HowItWorks }
+import ./layout { Shell }
+import ./warning_card { WarningCard }
+
+view WarningsScreen(edit search: Text = "") at "/" in Shell {
+  live me = await Server.account.me()
+  live board = await Server.warnings.board()
+  live found = @board.filter(warning => is_about(warning, @search))
+  live standing = @found.filter(warning => not warning.is_lifted)
+  live lifted = @found.filter(warning => warning.is_lifted)
+
+  <title>"Warnings"</title>
+  <header>
+    <hgroup>
+      <h1>"Warnings"</h1>
+      <p>"At least three owners stand behind each of these."</p>
+    </hgroup>
+    if @me.is_owner {
+      <a class="button primary" href="/complaints/new"><Icon name={icons.plus}/>"New complaint"</a>
+    }
+  </header>
+  <div class="with-aside">
+    <div class="stack">
+      <input
+        type="search"
+        aria-label="Check a broker"
+        placeholder="Check a broker by name, town or number"
+        value={edit @search}
+      />
+      if @standing.is_empty() {
+        <p class="empty">
+          if @search.is_blank() {
+            "No warnings stand at the moment."
+          } else {
+            "No warning stands against a broker like that. Sealed complaints never show here."
+          }
+        </p>
+      }
+      for i, warning in @standing key i { <WarningCard warning={warning}/> }
+      if not @lifted.is_empty() { <h2 class="muted">"Lifted"</h2> }
+      for i, warning in @lifted key i { <WarningCard warning={warning}/> }
+    </div>
+    <aside class="card stack"><h2>"How it works"</h2><HowItWorks/></aside>
+  </div>
+}
+
+fn is_about(warning: Published, search: Str) -> Bool {
+  broker = warning.broker
+  text_search.contains("{broker.name} {broker.town}", search.trim())
+    or broker.phone.is_found_by(search)
+}
