@@ -98,6 +98,7 @@ fn make_match(owner: TestClient, secretary: TestClient, name: Str) {
   broker = Broker { ..sharma(), phone: phone_of("900000{application_of(name).card}") }
   for ally in ["a-{name}", "b-{name}"] { _ = enrolled(ally).send(filing(ally, broker: broker)) }
   id = owner.send(filing(name, broker: broker)) else panic("that's the third")
+  owner.send(Server.complaints.set_settled(3, true))
   secretary.send(Server.brokers.add(broker))
 
   summary = owner.send(Server.matches.one(id)).summary

@@ -25,6 +25,7 @@ pub data OwnComplaint {
   details: Details,
   last_day: Date,
   status: Status,
+  settled_on: Date? = none,
 }
 
 // This keeps one account from filling the server, and is far more than a large fleet would need.
@@ -40,7 +41,10 @@ export query mine(user: User, db: State, now: Now) -> List<OwnComplaint> {
 fn own_matched(db: State, user: User) -> List<OwnComplaint> {
   db.matches.all_with_key(it => it.owner, user.id).keys().flat_map(id => {
     own = access.visible_entries(db, user, id).filter(entry => entry.report.owner_id == user.id)
-    own.map(entry => shown(entry.report.complaint, :matched(id)))
+    own.map(entry => OwnComplaint {
+      ..shown(entry.report.complaint, :matched(id)),
+      settled_on: db.settled_on(entry.report),
+    })
   })
 }
 
@@ -114,6 +118,26 @@ export mutation withdraw(user: User, edit db: State, number: Int, seen: Seen<Det
   withdrawn = envelope.complaints.remove(find_sealed(envelope, number))
   seen.check_unchanged(withdrawn.details)
   db.envelopes.put(user.id, Private(user.id, envelope))
+}
+
+// A matched complaint stays, but its owner can tell the others that the broker has made it good.
+export mutation set_settled(
+  user: User,
+  edit db: State,
+  edit tx: Tx,
+  number: Int,
+  is_settled: Bool,
+) {
+  _ = access.owner(db, user)
+  if not own_matched(db, user).any(complaint => complaint.number == number) {
+    fail calls.not_found("Only a matched complaint can be settled. A sealed one can be withdrawn.")
+  }
+
+  if not is_settled {
+    db.settlements.remove((user.id, number))
+  } else if not db.settlements.has((user.id, number)) {
+    db.settlements.insert((user.id, number), day_in_india(tx.now))
+  }
 }
 
 fn find_sealed(envelope: Envelope, number: Int) -> Size {

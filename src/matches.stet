@@ -23,7 +23,7 @@ pub data Summary {
 }
 
 // One complaint. Its number is left out, since that says how many others its owner has filed.
-pub data Account { details: Details }
+pub data Account { details: Details, settled_on: Date? }
 
 // One owner, and all of their complaints in the match.
 pub data Voice {
@@ -66,6 +66,7 @@ export mutation decide(
 
 pub fn summarize(db: State, id: Int, entries: [Entry]) -> Summary {
   first = entries[0]
+  unsettled = entries.filter(entry => db.settled_on(entry.report) is none)
   Summary {
     id,
     broker: brokers.as_listed(db, first.report.complaint.broker),
@@ -73,7 +74,7 @@ pub fn summarize(db: State, id: Int, entries: [Entry]) -> Summary {
     opened_on: first.opened_on,
     owner_count: owner_ids(entries).size,
     complaint_count: entries.size,
-    owed: entries.sum(entry => entry.report.complaint.details.amount else 0),
+    owed: unsettled.sum(entry => entry.report.complaint.details.amount else 0),
     waiting_count: owner_ids(entries).count(owner_id => db.admission(id, owner_id) is :waiting),
     warning: db.warnings.get(id).map(warning => warnings.published(db, warning)),
   }
@@ -102,6 +103,9 @@ fn voice_of(db: State, user: User, match_id: Int, owner_id: Str, entries: [Entry
     contact: owner.contact,
     is_me: owner_id == user.id,
     admission: db.admission(match_id, owner_id),
-    accounts: theirs.map(entry => Account { details: entry.report.complaint.details }),
+    accounts: theirs.map(entry => Account {
+      details: entry.report.complaint.details,
+      settled_on: db.settled_on(entry.report),
+    }),
   }
 }

@@ -85,3 +85,20 @@ test "in a long match, an owner sees only those who complained within six months
     expect anil.send(Server.matches.list())[0].owner_count == 3
   })
 }
+
+test "a complaint that's settled stays in its match, and comes off what's owed"
+    with scenarios, test_tabs {
+  play(() => {
+    (anil, bala) = (enrolled("anil"), complainant("bala"))
+    file_for(anil, "anil", "2027-02-20", 5_000)
+    expect anil.send(Server.complaints.set_settled(1, true)) fails e and e.kind is :not_found
+    _ = complainant("chand")
+
+    (tab, others) = (anil.open_tab("/complaints"), bala.open_tab("/matches/1"))
+    tab.click("The broker has settled this")
+    expect becomes_true(15s, () => others.texts(css("dd")) == ["3", "3", "₹24,000", "1 Mar 2027"])
+    expect others.texts(css(".account .badge")) == ["Settled 1 Mar 2027"]
+    tab.click("The broker has settled this")
+    expect becomes_true(15s, () => others.texts(css("dd"))[2] == "₹29,000")
+  })
+}

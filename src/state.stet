@@ -1,5 +1,6 @@
 // What the server saves, and the rules that it follows. Rows are held in memory, and each change is
 // synced to a log on disk before the reply is sent.
+import time { Date }
 import server/members
 import server/private_rows { Private }
 import server/saved_state
@@ -8,7 +9,9 @@ import ../share/calendar { day_in_india }
 import ./match_rules
 import ./roles
 import ./roles { Role }
-import ./rows { Admission, Applicant, CardNumber, Envelope, Listing, Match, Name, Owner, Warning }
+import ./rows {
+  Admission, Applicant, CardNumber, Envelope, Listing, Match, Name, Owner, Report, Warning,
+}
 
 pub type State {
   pub names: store.Table<Text, Name> = store.Table(),  // by account id
@@ -27,6 +30,9 @@ pub type State {
 
   // By match id and owner id, for just those who joined after a warning.
   pub latecomers: store.Table<(Int, Text), Admission> = store.Table(),
+
+  // The day that a matched complaint was settled, by its owner's id and its number.
+  pub settlements: store.Table<(Text, Int), Date> = store.Table(),
 }
 
 pub State is store.Tables
@@ -59,6 +65,10 @@ pub MatchIndexes is store.Indexes<Int, Private<Match>> {
 // Whether this account's complaints count toward a match.
 pub fn State.has_voice(self, id: Str) -> Bool { @owners.get(id)?.is_suspended == false }
 
+pub fn State.settled_on(self, report: Report) -> Date? {
+  @settlements.get((report.owner_id, report.complaint.number))
+}
+
 pub fn State.admission(self, match_id: Int, owner_id: Str) -> Admission {
   @latecomers.get((match_id, owner_id)) else :admitted
 }
@@ -84,8 +94,19 @@ pub State is saved_state.Stored {
   // nothing is saved.
   fn rules(before: State, after: State, edit tx: saved_state.Tx) {
     // A new table won't compile until it's listed here.
-    State { names, applicants, owners, trucks, brokers, envelopes, matches, warnings, latecomers } =
-      after
+    State {
+      names,
+      applicants,
+      owners,
+      trucks,
+      brokers,
+      envelopes,
+      matches,
+      warnings,
+      latecomers,
+      settlements,
+    } = after
+
     is_secretary = roles.is_secretary(tx.role)
 
     only_own_name = names.all_changes(before.names, (id, _, _) => id == tx.user_id or is_secretary)
@@ -126,6 +147,10 @@ pub State is saved_state.Stored {
     })
 
     tx.guard_rule("only its owner changes a sealed complaint", only_own_envelope)
+
+    only_own_settlements =
+      settlements.all_changes(before.settlements, (key, _, _) => key.0 == tx.user_id)
+    tx.guard_rule("only its owner says that a complaint is settled", only_own_settlements)
 
     entries_stay =
       matches.all_changes(before.matches, (_, was, now) => match_rules.keeps_entries(was, now))

@@ -181,3 +181,9 @@ test "after a warning, only the secretary admits an owner" {
   expect refusal(union, "dev", db => db.latecomers.put((1, "dev"), :admitted)) == rule
   expect refusal(union, "dev", db => db.latecomers.remove((1, "dev"))) == rule
 }
+
+test "only its owner says that a complaint is settled" {
+  expect refusal(State {}, "anil", db => db.settlements.put(("anil", 1), today())) is none
+  expect refusal(State {}, "secretary", db => db.settlements.put(("anil", 1), today()))
+    == "only its owner says that a complaint is settled"
+}

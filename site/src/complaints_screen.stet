@@ -43,16 +43,30 @@ view ComplaintCard(complaint: OwnComplaint) {
         :matched(_) => <span class="badge warning"><Icon name={icons.lock_open}/>"Matched"</span>
       }
     </header>
-    <DetailsText details={complaint.details}/>
+    <DetailsText details={complaint.details} settled_on={complaint.settled_on}/>
     if complaint.status is :matched(match_id) {
-      <footer class="card-foot">
-        <p class="muted">"Other owners made the same complaint."</p>
-        <a class="button small" href="/matches/{match_id}">"See the match"</a>
-      </footer>
+      <MatchedFooter complaint={complaint} match_id={match_id}/>
     } else {
       <SealedFooter complaint={complaint}/>
     }
   </article>
+}
+
+view MatchedFooter(complaint: OwnComplaint, match_id: Int) {
+  live is_settled = Server.complaints.set_settled.pending_for(complaint.number)?.is_settled
+    else (complaint.settled_on is not none)
+
+  <footer class="card-foot">
+    <label>
+      <input
+        type="checkbox"
+        checked={@is_settled}
+        on.change={Server.complaints.set_settled(complaint.number, checked)}
+      />
+      "The broker has settled this"
+    </label>
+    <a class="button small end" href="/matches/{match_id}">"See the match"</a>
+  </footer>
 }
 
 view SealedFooter(complaint: OwnComplaint) {

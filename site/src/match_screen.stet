@@ -54,7 +54,9 @@ view VoiceCard(match_id: Int, voice: Voice, is_secretary: Bool) {
       }
     </header>
     for i, account in voice.accounts key i {
-      <div class="stack account"><DetailsText details={account.details}/></div>
+      <div class="stack account">
+        <DetailsText details={account.details} settled_on={account.settled_on}/>
+      </div>
     }
     if voice.admission is not :admitted {
       <footer class="card-foot">

@@ -15,12 +15,13 @@ pub view PhoneLink(phone: Phone) {
   <a class="phone" href="tel:+91{phone.digits}">{phone.spaced()}</a>
 }
 
-pub view DetailsText(details: Details) {
+pub view DetailsText(details: Details, settled_on: Date?) {
   <p class="facts">
     <Plate truck={details.truck}/>
     <span>{day_text(details.happened_on)}</span>
     <span>{details.route}</span>
     if details.amount is some(amount) { <strong>{rupees(amount)}</strong> }
+    if settled_on is some(day) { <span class="badge success">"Settled {day_text(day)}"</span> }
   </p>
   <p class="story">{details.story}</p>
 }
