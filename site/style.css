@@ -8,19 +8,29 @@
   --vermilion: #d63a1e;
   --leaf: #17855a;
   --cab: #1d2668;
+  --font-size: 1rem;
   --font-heading: "Rockwell", "Roboto Slab", "Noto Serif", Georgia, serif;
 }
 
 /* The painted border along the top of every screen. */
 body::before {
   content: "";
-  display: block;
-  height: 6px;
+  position: fixed;
+  inset: 0 0 auto;
+  z-index: 100;
+  height: 5px;
   background: repeating-linear-gradient(
     115deg,
-    var(--marigold) 0 18px, var(--vermilion) 18px 36px, var(--cab) 36px 54px, var(--leaf) 54px 72px
+    var(--marigold) 0 18px, var(--vermilion) 18px 36px, #fdf6e3 36px 54px, var(--leaf) 54px 72px
   );
 }
+
+.shell > header, .shell > header nav { background: var(--cab) }
+.shell > header { --muted-foreground: #c5caf0 }
+.shell > header nav a:is(:hover, [aria-current]) { background: #ffffff1f }
+.shell > header .brand > svg { background: var(--marigold); color: var(--cab) }
+.shell > header nav [aria-current] svg { color: var(--marigold) }
+.me { color: inherit; text-decoration: none }
 
 dialog > h2 { margin-bottom: 1rem }
 
@@ -47,10 +57,12 @@ fieldset[name=code] { display: contents }
 }
 
 .cards { --column-width: 17rem; --gap: 1rem; align-items: start }
+.applications small { white-space: normal }
 .phone { white-space: nowrap }
 
 /* Forms */
-.complaint-form { max-width: 46rem }
+.complaint-form [role=combobox] { width: 100% }
+.complaint-form .alert { max-width: none }
 .field-row { display: grid; grid-template-columns: repeat(auto-fit, minmax(11rem, 1fr)); gap: 1rem; align-items: start }
 .choices { display: grid; grid-template-columns: repeat(auto-fit, minmax(16rem, 1fr)); gap: 0.5rem; margin: 0; padding: 0; border: 0 }
 .choices label { align-items: start; padding: 0.75rem; border: 1px solid var(--border); border-radius: var(--radius); cursor: pointer }
@@ -58,16 +70,22 @@ fieldset[name=code] { display: contents }
 .choices small { display: block; color: var(--muted-foreground) }
 
 /* Cards for complaints, matches and warnings */
+article.card, .tile { --gap: 0.75rem }
+article.card > * { margin: 0 }
+article.card h2, .tile h2 { font-size: 1.15rem }
 .card-top { display: flex; justify-content: space-between; align-items: start; gap: 1rem }
 .card-top hgroup { min-width: 0; overflow-wrap: anywhere }
 .card-foot { display: flex; flex-wrap: wrap; align-items: center; gap: 0.5rem; padding-top: 0.75rem; border-top: 1px dashed var(--border) }
-.card-foot > p { flex: 1 1 14rem }
+.card-foot > p { flex: 1 1 14rem; max-width: none; margin: 0; font-size: 0.9rem }
+.stats { margin-block: 0 1.5rem }
 .facts { display: flex; flex-wrap: wrap; align-items: center; gap: 0.25rem 1rem }
 .story { max-width: 70ch; white-space: pre-wrap; overflow-wrap: anywhere }
 .complaint { border-inline-start: 5px solid var(--border) }
 .complaint.sealed { border-inline-start-color: var(--primary) }
 .complaint.matched { border-inline-start-color: var(--marigold) }
-.tiles { display: grid; grid-template-columns: repeat(auto-fill, minmax(min(24rem, 100%), 1fr)); gap: 1rem }
+.tiles { display: grid; grid-template-columns: repeat(auto-fill, minmax(min(28rem, 100%), 1fr)); gap: 1rem }
+.complaint { display: flex; flex-direction: column; align-items: stretch }
+.complaint .story { flex: 1 }
 a.tile { color: inherit; text-decoration: none }
 a.tile:hover { border-color: var(--primary) }
 .account { --gap: 0.5rem; padding-top: 0.75rem; border-top: 1px dashed var(--border) }
@@ -97,3 +115,11 @@ a.tile:hover { border-color: var(--primary) }
   color: var(--cab);
   font-weight: 700;
 }
+
+/* The visitor's screen */
+.welcome { display: grid; gap: 2rem; align-items: center; max-width: 62rem; margin-inline: auto; padding: 1.5rem 1rem }
+@media (min-width: 52rem) { .welcome { grid-template-columns: 1fr 24rem; min-height: 90dvh } }
+.pitch { --gap: 1.25rem; padding: clamp(1.25rem, 4vw, 2.5rem); border-radius: 1rem; background: var(--cab); color: #eef0ff }
+.pitch > svg { width: 3rem; height: 3rem; color: var(--marigold) }
+.pitch h1 { color: #fff; font-size: clamp(1.75rem, 4vw, 2.5rem); line-height: 1.15 }
+.pitch > p { font-size: 1.125rem }

@@ -12,10 +12,16 @@ view AccountScreen() at "/account" in Shell {
   live entry = await Server.profile.mine()
 
   <title>"Your account"</title>
-  <hgroup>
-    <h1>{@me.name}</h1>
-    if @entry is some(entry) { <p>"Union card {entry.card}"</p> }
-  </hgroup>
+  <header>
+    <hgroup>
+      <h1>{@me.name}</h1>
+      if @entry is some(entry) {
+        <p>"Union card {entry.card}"</p>
+      } else {
+        <p>"You aren't on the roll. " <a href="/complaints">"Apply, if you own a truck."</a></p>
+      }
+    </hgroup>
+  </header>
   <div class="columns cards">
     if @entry is some(entry) {
       <OwnTrucks trucks={entry.trucks}/>

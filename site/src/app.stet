@@ -2,7 +2,7 @@
 // import that file here.
 import calls { CallError }
 import site
-import ./layout { Doorway }
+import ./layout { Layout }
 import ./account_screen
 import ./application_panel { ApplicationPanel }
 import ./brokers_screen
@@ -12,22 +12,24 @@ import ./match_screen
 import ./matches_screen
 import ./people_screen
 import ./reset_screens
-import ./sign_in { SignInForm }
 import ./warnings_screen
+import ./welcome { Welcome }
 
 // The page's settings, which an ordinary app leaves as they are.
 const config = site.Config {}
 
 // This takes a screen's place if there's no such address, or if a query that the screen awaits is
 // refused.
-view ErrorPage(error: CallError) at else in Doorway {
+view ErrorPage(error: CallError) at else in Layout {
   // If a session has just ended, the layout is already offering a sign-in.
   if error.kind is :signed_out and not Server.session_ended {
-    <SignInForm/>
+    <Welcome/>
   } else if error.code == "not_on_roll" {
     <ApplicationPanel/>
   } else {
-    <h1>{error.message}</h1>
-    <a href="/">"Go to the first screen"</a>
+    <div class="empty">
+      <h1>{error.message}</h1>
+      <a href="/">"Go to the warnings"</a>
+    </div>
   }
 }

@@ -7,14 +7,8 @@ import ./parts { Plate }
 pub view ApplicationPanel() {
   live progress = Server.roll.my_application()
 
-  // The screen that was refused appears as soon as the secretary enrols them.
-  task live { await Server.follow_changes() }
-
   <title>"Join the roll"</title>
-  <header>
-    <h1>"Join the union's roll"</h1>
-    <button class="ghost" on.click={Server.sign_out("/")}>"Sign out"</button>
-  </header>
+  <header><h1>"Join the union's roll"</h1></header>
   match @progress {
     some(:not_sent(name)) => {
       <p>

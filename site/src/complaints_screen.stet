@@ -21,7 +21,7 @@ view ComplaintsScreen() at "/complaints" in Shell {
   if @mine.is_empty() {
     <p class="empty">"You haven't filed any. When a broker wrongs you, write it down here."</p>
   }
-  <div class="stack">
+  <div class="tiles">
     for complaint in @mine { <ComplaintCard complaint={complaint}/> }
   </div>
 }

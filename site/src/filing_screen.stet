@@ -10,6 +10,7 @@ import ../../share/registration { Registration }
 import ../../src/brokers { Broker }
 import ../../src/complaints
 import ../../src/profile
+import ./how_it_works { HowItWorks }
 import ./layout { Field, Shell }
 
 view FilingScreen() at "/complaints/new" in Shell {
@@ -18,37 +19,48 @@ view FilingScreen() at "/complaints/new" in Shell {
   live trucks = @entry?.trucks else []
 
   <title>"New complaint"</title>
-  <hgroup>
-    <h1>"New complaint"</h1>
-    <p>"It stays sealed, even from the secretary, until two other owners report the same thing."</p>
-  </hgroup>
+  <header>
+    <hgroup>
+      <h1>"New complaint"</h1>
+      <p>
+        "It stays sealed, even from the secretary, until two other owners report the same thing."
+      </p>
+    </hgroup>
+  </header>
   if @trucks.is_empty() {
     <p class="empty">
       "A complaint is about one of your trucks. "
       <a href="/account">"Add a truck first."</a>
     </p>
   } else {
-    // A phone is often shared, so nothing that's typed here is kept on it.
-    <form
-      class="complaint-form"
-      data-never-store=""
-      on.submit={
-        match_id = await Server.complaints.file(form)
-        show_outcome(match_id)
-      }
-    >
-      <BrokerFields listed={@listed}/>
-      <HeadingChoice/>
-      <DetailFields trucks={@trucks}/>
-      <p class="alert">
-        "If two other owners have already reported this, it's opened at once. They and the secretary then see it with your name and phone, and you can't take it back."
-      </p>
-      <footer>
-        <button class="primary"><Icon name={icons.lock}/>"Seal and file"</button>
-        <button type="button" on.click={router.push("/complaints")}>"Cancel"</button>
-      </footer>
-    </form>
+    <div class="with-aside">
+      <ComplaintForm listed={@listed} trucks={@trucks}/>
+      <aside class="card stack wide-only"><h2>"How it works"</h2><HowItWorks/></aside>
+    </div>
   }
+}
+
+view ComplaintForm(listed: [Broker], trucks: [Registration]) {
+  // A phone is often shared, so nothing that's typed here is kept on it.
+  <form
+    class="complaint-form"
+    data-never-store=""
+    on.submit={
+      match_id = await Server.complaints.file(form)
+      show_outcome(match_id)
+    }
+  >
+    <BrokerFields listed={listed}/>
+    <HeadingChoice/>
+    <DetailFields trucks={trucks}/>
+    <p class="alert warning">
+      "This is opened as soon as two other owners have reported the same, which may be at once. They and the secretary then see it with your name and phone, and you can't take it back."
+    </p>
+    <footer>
+      <button class="primary"><Icon name={icons.lock}/>"Seal and file"</button>
+      <button type="button" on.click={router.push("/complaints")}>"Cancel"</button>
+    </footer>
+  </form>
 }
 
 fn show_outcome(match_id: Int?) {
@@ -135,7 +147,7 @@ view DetailFields(trucks: [Registration]) {
   var today = day_in_india(Clock.now())
 
   <div class="card stack">
-    <h2>"3. Tell us about the load"</h2>
+    <h2>"3. Which load?"</h2>
     <div class="field-row">
       <Field label="When it happened" name="happened_on" type="date" max="{@today}" required/>
       <label>

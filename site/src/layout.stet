@@ -33,20 +33,10 @@ pub view Shell(children: view()) in Layout {
   task live { await Server.follow_changes() }
 
   <div class="shell">
-    <header>
+    <header class="dark">
       <a class="brand" href="/"><Icon name={icons.truck}/>"Three Owners"</a>
-      <nav>
-        <NavLink section=""><Icon name={icons.triangle_alert}/>"Warnings"</NavLink>
-        <NavLink section="brokers"><Icon name={icons.book_user}/>"Brokers"</NavLink>
-        if @me.is_owner {
-          <NavLink section="complaints"><Icon name={icons.lock}/>"My complaints"</NavLink>
-        }
-        <NavLink section="matches"><Icon name={icons.handshake}/>"Matches"</NavLink>
-        if @me.is_secretary {
-          <NavLink section="people"><Icon name={icons.users}/>"Members"</NavLink>
-        }
-      </nav>
-      <div class="row">
+      if @me.is_owner or @me.is_secretary { <Navigation me={@me}/> }
+      <div class="row end">
         <a class="row me" href="/account" aria-label="Your account">
           <Avatar name={@me.name}/>
           <span class="wide-only">{@me.name}</span>
@@ -56,6 +46,20 @@ pub view Shell(children: view()) in Layout {
     </header>
     <main class="flow">children()</main>
   </div>
+}
+
+view Navigation(me: account.Me) {
+  <nav>
+    <NavLink section=""><Icon name={icons.triangle_alert}/>"Warnings"</NavLink>
+    <NavLink section="brokers"><Icon name={icons.book_user}/>"Brokers"</NavLink>
+    if me.is_owner {
+      <NavLink section="complaints"><Icon name={icons.lock}/>"My complaints"</NavLink>
+    }
+    <NavLink section="matches"><Icon name={icons.handshake}/>"Matches"</NavLink>
+    if me.is_secretary {
+      <NavLink section="people"><Icon name={icons.users}/>"Members"</NavLink>
+    }
+  </nav>
 }
 
 view NavLink(section: Str, children: view()) {

@@ -14,10 +14,12 @@ view MatchScreen(id: Int) at "/matches/{id}" in Shell {
 
   // A title stays in the browser's history, so it doesn't name the broker.
   <title>"Match"</title>
-  <hgroup>
-    <h1>{@broker.name}</h1>
-    <p>"{@page.summary.heading.label} · {@broker.town} · " <PhoneLink phone={@broker.phone}/></p>
-  </hgroup>
+  <header>
+    <hgroup>
+      <h1>{@broker.name}</h1>
+      <p>"{@page.summary.heading.label} · {@broker.town} · " <PhoneLink phone={@broker.phone}/></p>
+    </hgroup>
+  </header>
   <Figures summary={@page.summary}/>
   <div class="with-aside">
     <div class="stack">

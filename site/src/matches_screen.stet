@@ -9,16 +9,18 @@ view MatchesScreen() at "/matches" in Shell {
   live summaries = await Server.matches.list()
 
   <title>"Matches"</title>
-  <hgroup>
-    <h1>"Matches"</h1>
-    <p>
-      if @me.is_secretary {
-        "Three or more owners have made each of these complaints. You can't see any others."
-      } else {
-        "Other owners have made the same complaint as you. Only they and the secretary see it."
-      }
-    </p>
-  </hgroup>
+  <header>
+    <hgroup>
+      <h1>"Matches"</h1>
+      <p>
+        if @me.is_secretary {
+          "Three or more owners have made each of these complaints. You can't see any others."
+        } else {
+          "Other owners have made the same complaint as you. Only they and the secretary see it."
+        }
+      </p>
+    </hgroup>
+  </header>
   if @summaries.is_empty() {
     <p class="empty">"There are none yet. One appears here when three owners agree."</p>
   }

@@ -8,7 +8,9 @@ pub view SignInForm() {
   var is_joining = false
 
   <div class="card stack sign-in">
-    <h1>"Welcome"</h1>
+    <h2>
+      if @is_joining { "New here" } else { "Members only" }
+    </h2>
     if @is_joining {
       <JoinForm/>
     } else {

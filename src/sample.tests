@@ -1,0 +1,100 @@
+// A union with realistic data, for looking at the screens (README.md says how).
+import calls { Seen }
+import test_tabs
+import server/scenarios { TestClient }
+import ../share/headings { Heading }
+import ./account { joined, signed_in }
+import ./brokers { deccan, phone_of, sharma }
+import ./complaints { day_of }
+import ./main { play }
+import ./roll { application_of, seen_application }
+import ./rows { Application, Broker, Details, Story }
+import ./matches
+import ./warnings
+
+data Member { login: Text, client: TestClient }
+
+// Sign in as "gurpreet", "lakshmi" or "secretary". "vikram" is waiting to be enrolled.
+pub fn load_sample() {
+  secretary = signed_in("secretary")
+  balaji = Broker {
+    phone: phone_of("9414033333"),
+    name: "Shree Balaji Transport Agency",
+    town: "Jaipur",
+  }
+
+  konkan = Broker {
+    phone: phone_of("9920044444"),
+    name: "Konkan Cargo Movers",
+    town: "Navi Mumbai",
+  }
+
+  for broker in [sharma(), deccan(), copy balaji, copy konkan] {
+    secretary.send(Server.brokers.add(broker))
+  }
+
+  gurpreet = member("gurpreet", "Gurpreet Singh Dhillon", "Nagpur")
+  lakshmi = member("lakshmi", "Lakshmi Narayanan", "Chandrapur")
+  imran = member("imran", "Imran Shaikh", "Amravati")
+  ramesh = member("ramesh", "Ramesh Yadav", "Wardha")
+  joined("vikram")
+    .send(Server.roll.apply(Application { ..application_of("vikram"), name: "Vikram Patil" }))
+
+  for owner in [copy gurpreet, copy lakshmi, copy imran] {
+    complain(owner, deccan(), :unpaid_waiting, "2026-11-18", 6_000, waiting)
+  }
+
+  complain(gurpreet, sharma(), :unpaid_balance, "2026-12-12", 18_500, unpaid)
+  complain(gurpreet, sharma(), :unpaid_balance, "2027-01-23", 42_000, "The same again, LR 7741.")
+  complain(lakshmi, sharma(), :unpaid_balance, "2026-10-30", 64_000, "He has stopped answering.")
+  complain(imran, sharma(), :unpaid_balance, "2027-02-14", 9_800, "POD sent twice. No payment.")
+  complain(
+    gurpreet,
+    balaji,
+    :unfair_deduction,
+    "2027-02-20",
+    3_500,
+    "He cut for a shortage that isn't on the POD.",
+  )
+
+  seen = Seen.of(secretary.send(Server.matches.one(1)).summary)
+  secretary.send(Server.warnings.publish(seen, advice))
+  complain(ramesh, deccan(), :unpaid_waiting, "2027-02-25", 4_500, waiting)
+}
+
+const waiting =
+  "The truck stood three days at the factory gate. He promised halting charges, and now denies it."
+
+const unpaid = "We delivered on time and couriered the POD the next day. He paid the advance, and since then it's always next week."
+const advice = "Trucks have been kept waiting for days with no halting charge. Get the daily rate in writing before you load."
+
+fn member(login: Str, name: rows.Name, town: rows.Town) -> Member {
+  (client, secretary) = (joined(login), signed_in("secretary"))
+  var application = Application { ..application_of(login), name }
+  application.contact.town = town
+  client.send(Server.roll.apply(application))
+  secretary.send(Server.roll.enrol(seen_application(secretary, name)))
+  Member { login, client }
+}
+
+fn complain(
+  owner: Member,
+  broker: Broker,
+  heading: Heading,
+  day: Str,
+  amount: rows.Rupees,
+  story: Story,
+) {
+  truck = application_of(owner.login).truck
+  details = Details { happened_on: day_of(day), truck, route: "Nagpur to Hyderabad", amount, story }
+  _ = owner.client.send(Server.complaints.file(:listed(broker.phone), heading, details))
+}
+
+test "the secretary sees the sample's two matches, newest first" with scenarios, test_tabs {
+  play(() => {
+    load_sample()
+    office = signed_in("secretary").open_tab("/matches")
+    expect office.texts(test_tabs.css(".tile h2, .tile .badge"))
+      == ["Sharma Roadlines", "No warning yet", "Deccan Freight", "1 to be checked"]
+  })
+}
