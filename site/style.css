@@ -89,6 +89,8 @@ article.card h2, .tile h2 { font-size: 1.15rem }
 a.tile { color: inherit; text-decoration: none }
 a.tile:hover { border-color: var(--primary) }
 .account { --gap: 0.5rem; padding-top: 0.75rem; border-top: 1px dashed var(--border) }
+.reminder { display: flex; align-items: center; gap: 0.6rem; font-weight: 600; text-decoration: none }
+.reminder::after { content: "→"; margin-inline-start: auto }
 .voice.waiting { border-color: var(--marigold) }
 .published { border-inline-start: 5px solid var(--vermilion) }
 .published.lifted { border-inline-start-color: var(--border) }

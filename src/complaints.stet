@@ -71,8 +71,7 @@ export mutation file(
     fail calls.invalid("You have {most_sealed} sealed complaints. Withdraw an old one first.")
   }
 
-  today = day_in_india(tx.now)
-  check_date(details.happened_on, today)
+  check_date(details.happened_on, day_in_india(tx.now))
   check_own_truck(db, user, details)
   envelope.filed_count += 1
   complaint = Complaint {
@@ -84,7 +83,7 @@ export mutation file(
 
   envelope.complaints.push(copy complaint)
   db.envelopes.put(user.id, Private(user.id, envelope))
-  matching.open_if_agreed(edit db, complaint.topic(), today)
+  matching.open_if_agreed(edit db, edit tx, complaint.topic())
 }
 
 // The complaint counts both before and after, so this can't complete a match.

@@ -1,13 +1,17 @@
 // Moves complaints out of their envelopes and into a match. This reads every owner's sealed
 // complaints, so all that it gives back is the id of a match that it has just added to.
 import time { Date }
+import server/backend { Tx }
 import server/private_rows { Private }
+import ../share/calendar { day_in_india }
+import ./news_mail
 import ./quorum
 import ./rows { Entry, Match, Report, Topic }
 import ./state { State, match_keeper }
 
 // Call this in any change that could bring a third voice to a topic.
-pub fn open_if_agreed(edit db: State, topic: Topic, today: Date) -> Int? {
+pub fn open_if_agreed(edit db: State, edit tx: Tx, topic: Topic) -> Int? {
+  today = day_in_india(tx.now)
   ongoing = ongoing_match(db, topic, today)
   earlier: List<Entry> = if ongoing is some((_, found)) { copy found.entries } else { [] }
   allies = earlier.map(entry => entry.report).filter(report => db.has_voice(report.owner_id))
@@ -19,18 +23,21 @@ pub fn open_if_agreed(edit db: State, topic: Topic, today: Date) -> Int? {
   if db.warnings.has(id) { hold_latecomers(edit db, id, earlier, opened) }
   entries = earlier + opened.map(report => Entry { report, opened_on: today })
   db.matches.put(id, Private(match_keeper, Match { entries }))
+
+  for report in opened { news_mail.tell(edit tx, report.owner_id) }
+  news_mail.tell_secretaries(edit tx)
   id
 }
 
 // An owner's complaints count again once they're restored, which may complete a match.
-pub fn reconsider_owner(edit db: State, owner_id: Str, today: Date) {
+pub fn reconsider_owner(edit db: State, edit tx: Tx, owner_id: Str) {
   var topics =
     db.matches.all_with_key(it => it.owner, owner_id).map(row => unwrap(row.value()).topic())
   if db.envelopes.get(owner_id) is some(stored) {
     topics.append(unwrap(stored).complaints.map(complaint => complaint.topic()))
   }
 
-  for topic in topics { _ = open_if_agreed(edit db, topic, today) }
+  for topic in topics { _ = open_if_agreed(edit db, edit tx, topic) }
 }
 
 // A match goes on for as long as any of its complaints counts, so only the latest can be ongoing.

@@ -6,7 +6,6 @@
 import server/backend { After, Staff, Tx }
 import server/members
 import server/password_reset
-import ../share/calendar { day_in_india }
 import ./account
 import ./account { Name }
 import ./account_mail
@@ -95,5 +94,5 @@ export mutation set_disabled(
   }
 
   _ = db.owners.update(id, owner => { owner.is_suspended = is_disabled })
-  if not is_disabled { matching.reconsider_owner(edit db, id, day_in_india(tx.now)) }
+  if not is_disabled { matching.reconsider_owner(edit db, edit tx, id) }
 }

@@ -1,8 +1,9 @@
 // Getting onto the union's roll. Anyone can make several accounts, so this is where an owner is
 // held to one voice: the secretary enrols each union card once.
 import calls { Seen }
-import server/backend { Staff, User }
+import server/backend { Staff, Tx, User }
 import ./account
+import ./news_mail
 import ./rows
 import ./rows { Applicant, Owner }
 import ./state { State }
@@ -59,7 +60,7 @@ fn clash_with_roll(db: State, application: Application) -> Text? {
   "{application.truck} is already on the roll, as {account.name_of(db, owner_id)}'s truck."
 }
 
-export mutation enrol(_: Staff, edit db: State, seen: Seen<Submitted>) {
+export mutation enrol(_: Staff, edit db: State, edit tx: Tx, seen: Seen<Submitted>) {
   id = seen.value.id
   application = waiting_application(db, seen)
   if clash_with_roll(db, application) is some(clash) { fail calls.invalid(clash) }
@@ -68,11 +69,19 @@ export mutation enrol(_: Staff, edit db: State, seen: Seen<Submitted>) {
   db.applicants.remove(id)
   db.owners.insert(id, Owner { name, card, contact })
   db.trucks.insert(truck.plate, id)
+  news_mail.tell(edit tx, id)
 }
 
-export mutation decline(_: Staff, edit db: State, seen: Seen<Submitted>, reason: Reason) {
+export mutation decline(
+  _: Staff,
+  edit db: State,
+  edit tx: Tx,
+  seen: Seen<Submitted>,
+  reason: Reason,
+) {
   application = waiting_application(db, seen)
   db.applicants.put(seen.value.id, Applicant { application, declined: reason })
+  news_mail.tell(edit tx, seen.value.id)
 }
 
 fn waiting_application(db: State, seen: Seen<Submitted>) -> Application {

@@ -6,6 +6,7 @@ import ./account_mail
 import ./brokers
 import ./complaints
 import ./matches
+import ./news_mail
 import ./people
 import ./profile
 import ./reset
@@ -30,6 +31,7 @@ pub fn add(edit router: backend.Router) {
   backend.add_sign_out(edit router, database)
   router.background(() => account_mail.send_codes(database))
   router.background(() => account_mail.send_links(database))
+  router.background(() => news_mail.send_all())
 }
 
 // Says who sent each request.

@@ -1,6 +1,6 @@
 // A union with realistic data, for looking at the screens (README.md says how).
 import calls { Seen }
-import test_tabs
+import test_tabs { css }
 import server/scenarios { TestClient }
 import ../share/headings { Heading }
 import ./account { joined, signed_in }
@@ -94,7 +94,19 @@ test "the secretary sees the sample's two matches, newest first" with scenarios,
   play(() => {
     load_sample()
     office = signed_in("secretary").open_tab("/matches")
-    expect office.texts(test_tabs.css(".tile h2, .tile .badge"))
+    expect office.texts(css(".tile h2, .tile .badge"))
       == ["Sharma Roadlines", "No warning yet", "Deccan Freight", "1 to be checked"]
+  })
+}
+
+test "the first screen reminds each person of what's waiting for them" with scenarios, test_tabs {
+  play(() => {
+    load_sample()
+    (login, expected): (Str, List<Text>) = each(
+      ("secretary", ["2 matches are waiting for you", "1 owner is waiting to be enrolled"]),
+      ("gurpreet", ["You're in 1 match with no warning yet"]),
+      ("ramesh", []),
+    )
+    expect signed_in(login).open_tab("/").texts(css(".reminder")) == expected
   })
 }

@@ -8,6 +8,7 @@ import ./access
 import ./anonymity
 import ./brokers
 import ./matches { Summary }
+import ./news_mail
 import ./rows
 import ./rows { Broker, Listing, Warning }
 import ./state { State }
@@ -54,6 +55,7 @@ export mutation publish(
   dated = day_in_india(tx.now)
   db.warnings.put(id, Warning { broker, heading, owner_count, message, dated })
   db.brokers.put(broker.phone.digits, Listing { broker })
+  for owner_id in db.owners.all().keys() { news_mail.tell(edit tx, owner_id) }
 }
 
 // The note takes the warning's place, so this also takes down one that shouldn't have been

@@ -2,14 +2,17 @@
 import icons { Icon }
 import text_search
 import ../../src/account
+import ../../src/matches
 import ../../src/warnings { Published }
 import ./how_it_works { HowItWorks }
 import ./layout { Shell }
+import ./reminders { ApplicationReminder, MatchReminder }
 import ./warning_card { WarningCard }
 
 view WarningsScreen(edit search: Text = "") at "/" in Shell {
   live me = await Server.account.me()
   live board = await Server.warnings.board()
+  live summaries = await Server.matches.list()
   live found = @board.filter(warning => is_about(warning, @search))
   live standing = @found.filter(warning => not warning.is_lifted)
   live lifted = @found.filter(warning => warning.is_lifted)
@@ -26,6 +29,8 @@ view WarningsScreen(edit search: Text = "") at "/" in Shell {
   </header>
   <div class="with-aside">
     <div class="stack">
+      <MatchReminder summaries={@summaries} is_secretary={@me.is_secretary}/>
+      if @me.is_secretary { <ApplicationReminder/> }
       <input
         type="search"
         aria-label="Check a broker"

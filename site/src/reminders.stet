@@ -1,0 +1,31 @@
+// Links from the first screen to whatever is waiting elsewhere.
+import icons { Icon }
+import ../../src/matches { Summary }
+import ../../src/roll
+
+pub view MatchReminder(summaries: [Summary], is_secretary: Bool) {
+  live count = summaries.count(it => it.warning is none or (is_secretary and it.waiting_count > 0))
+
+  if @count > 0 {
+    <a class="alert warning reminder" href="/matches">
+      <Icon name={icons.handshake}/>
+      if is_secretary {
+        "{@count.with_noun("match is", "matches are")} waiting for you"
+      } else {
+        "You're in {@count.with_noun("match", "matches")} with no warning yet"
+      }
+    </a>
+  }
+}
+
+// Only the secretary may draw this.
+pub view ApplicationReminder() {
+  live waiting = Server.roll.applications()
+
+  if @waiting is some(waiting) and not waiting.is_empty() {
+    <a class="alert warning reminder" href="/people">
+      <Icon name={icons.user_plus}/>
+      "{waiting.size.with_noun("owner is", "owners are")} waiting to be enrolled"
+    </a>
+  }
+}
