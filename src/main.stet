@@ -16,6 +16,7 @@ import ./access
 import ./matching
 import ./people
 import ./routes
+import ./secrecy
 import ./state { database }
 
 // Only these can look inside a sealed complaint or a match.

@@ -34,6 +34,7 @@ view Sent(application: Application) {
 }
 
 view ApplicationForm(name: Str, earlier: Application?) {
+  // allow(unchecked-edit): Only the applicant writes these fields, and each sending is whole.
   <form class="card" on.submit={await Server.roll.apply(form)}>
     <Field label="Name on your union card" name="name" value={name} required autocomplete="name"/>
     <Field label="Card number" name="card" value={earlier?.card} inputmode="numeric" required/>

@@ -42,6 +42,7 @@ view FilingScreen() at "/complaints/new" in Shell {
 
 view ComplaintForm(listed: [Broker], trucks: [Registration]) {
   // A phone is often shared, so nothing that's typed here is kept on it.
+  // allow(unchecked-edit): This only adds a complaint.
   <form
     class="complaint-form"
     data-never-store=""
