@@ -1,65 +1,101 @@
-// What `State.rules` asks of sealed complaints, matches and warnings. This shares none of
+// What `State.rules` asks of a change to sealed complaints, matches and warnings. This shares none of
 // matching.stet's code, so that it catches a slip there.
-import time { Date }
 import server/private_rows { Private }
+import server/saved_state { Tx }
+import ../share/calendar { day_in_india }
 import ./anonymity
 import ./brokers
+import ./roles
 import ./rows { Complaint, Entry, Envelope, Match, Report, Warning }
 import ./state { State }
 
-// A match may only grow.
-pub fn keeps_entries(old_match: Private<Match>?, new_match: Private<Match>?) -> Bool {
-  (earlier, entries) = (entries_in(old_match), entries_in(new_match))
-  earlier.size <= entries.size and entries[..earlier.size] == earlier
-}
+// ## Complaints
 
-// Each complaint that's added has to count today, and so must those of three owners in all. A
-// Match's own `where` sees to the broker and the heading.
-pub fn has_quorum(
-  db: State,
-  old_match: Private<Match>?,
-  new_match: Private<Match>?,
-  today: Date,
-) -> Bool {
-  counting = entries_in(new_match).filter(entry => {
-    entry.report.complaint.counts_on(today) and db.has_voice(entry.report.owner_id)
-  })
-
-  Set.of(counting.map(entry => entry.report.owner_id)).size >= 3
-    and added(old_match, new_match).all(entry => entry.opened_on == today and counting.has(entry))
-}
-
-// Each complaint that's added is the user's own, or was in its owner's envelope, word for word.
-pub fn adds_only_filed(
-  before: State,
-  old_match: Private<Match>?,
-  new_match: Private<Match>?,
-  user_id: Str,
-) -> Bool {
-  added(old_match, new_match).all(entry => {
-    Report { owner_id, complaint } = entry.report
-    owner_id == user_id or complaints_in(before.envelopes.get(owner_id)).has(complaint)
+pub fn envelopes_are_own(before: State, after: State, tx: Tx) -> Bool {
+  after.envelopes.all_changes(before.envelopes, (id, _, stored) => {
+    stored?.owner == id
+      and after.owners.has(id)
+      and (id == tx.user_id or only_moves_to_match(before, after, id))
   })
 }
 
 // All that someone else's change may do to an envelope is move its complaints into a match.
-pub fn only_moves_to_match(before: State, after: State, owner_id: Str) -> Bool {
-  matched = after.matches
-    .all_with_key(it => it.owner, owner_id)
-    .values()
-    .flat_map(stored => entries_in(stored).map(entry => entry.report))
+fn only_moves_to_match(before: State, after: State, owner_id: Str) -> Bool {
+  theirs = after.matches.all_with_key(it => it.owner, owner_id).values()
+  matched = theirs.flat_map(stored => entries_in(stored).map(entry => entry.report))
   unmatched = complaints_in(before.envelopes.get(owner_id))
     .filter(complaint => not matched.has(Report { owner_id, complaint }))
   complaints_in(after.envelopes.get(owner_id)) == unmatched
 }
 
-pub fn names_no_owner(db: State, stored: Private<Match>?, warning: Warning?) -> Bool {
-  Warning { broker, message, .. } = warning else return true
-  owners = anonymity.identities(db, entries_in(stored))
-  anonymity.giveaway(message, brokers.as_listed(db, broker).name, owners) is none
+pub fn settlements_are_own(before: State, after: State, tx: Tx) -> Bool {
+  after.settlements.all_changes(before.settlements, (key, _, _) => key.0 == tx.user_id)
 }
 
-pub fn new_owners(old_match: Private<Match>?, new_match: Private<Match>?) -> List<Text> {
+// ## Matches
+
+// A match may only grow.
+pub fn entries_stay(before: State, after: State) -> Bool {
+  after.matches.all_changes(before.matches, (_, was, now) => {
+    (earlier, entries) = (entries_in(was), entries_in(now))
+    earlier.size <= entries.size and entries[..earlier.size] == earlier
+  })
+}
+
+// Each complaint that's added has to count today, and so must those of three owners in all. A Match's
+// own `where` sees to the broker and the heading.
+pub fn three_agree(before: State, after: State, tx: Tx) -> Bool {
+  today = day_in_india(tx.now)
+  after.matches.all_changes(before.matches, (_, was, now) => {
+    counting = entries_in(now).filter(entry => {
+      entry.report.complaint.counts_on(today) and after.has_voice(entry.report.owner_id)
+    })
+
+    Set.of(counting.map(entry => entry.report.owner_id)).size >= 3
+      and added(was, now).all(entry => entry.opened_on == today and counting.has(entry))
+  })
+}
+
+// Each complaint that's added is the user's own, or was in its owner's envelope, word for word.
+pub fn only_filed(before: State, after: State, tx: Tx) -> Bool {
+  after.matches.all_changes(before.matches, (_, was, now) => {
+    added(was, now).all(entry => {
+      Report { owner_id, complaint } = entry.report
+      owner_id == tx.user_id or complaints_in(before.envelopes.get(owner_id)).has(complaint)
+    })
+  })
+}
+
+// ## Warnings
+
+pub fn secretary_warns(before: State, after: State, tx: Tx) -> Bool {
+  after.warnings.all_changes(before.warnings, (id, _, _) => {
+    roles.is_secretary(tx.role) and after.matches.has(id)
+  })
+}
+
+pub fn warnings_name_nobody(before: State, after: State) -> Bool {
+  after.warnings.all_changes(before.warnings, (id, _, warning) => {
+    Warning { broker, message, .. } = warning else return true
+    owners = anonymity.identities(after, entries_in(after.matches.get(id)))
+    anonymity.giveaway(message, brokers.as_listed(after, broker).name, owners) is none
+  })
+}
+
+pub fn latecomers_wait(before: State, after: State, tx: Tx) -> Bool {
+  are_held = after.matches.all_changes(before.matches, (id, was, now) => {
+    not before.warnings.has(id)
+      or new_owners(was, now).all(owner_id => after.admission(id, owner_id) is :waiting)
+  })
+
+  are_held and after.latecomers.all_changes(before.latecomers, (_, was, now) => {
+    roles.is_secretary(tx.role) or (was is none and now == :waiting)
+  })
+}
+
+// ## Looking inside private rows
+
+fn new_owners(old_match: Private<Match>?, new_match: Private<Match>?) -> List<Text> {
   earlier = entries_in(old_match).map(entry => entry.report.owner_id)
   entries_in(new_match).map(entry => entry.report.owner_id).filter(id => not earlier.has(id))
 }

@@ -5,9 +5,8 @@ import server/members
 import server/private_rows { Private }
 import server/saved_state
 import server/store
-import ../share/calendar { day_in_india }
 import ./match_rules
-import ./roles
+import ./roll_rules
 import ./roles { Role }
 import ./rows {
   Admission, Applicant, CardNumber, Envelope, Listing, Match, Name, Owner, Report, Warning,
@@ -91,114 +90,79 @@ pub State is saved_state.Stored {
   staff_role = Role.secretary.rank()
 
   // This runs after every change, whichever mutation, job or sign-up made it. If a rule is broken,
-  // nothing is saved.
+  // nothing is saved. One that says `proved require` is also proved for every mutation.
   fn rules(before: State, after: State, edit tx: saved_state.Tx) {
-    // A new table won't compile until it's listed here.
+    // A new table won't compile until it's listed here, and given a rule below.
     State {
-      names,
-      applicants,
-      owners,
-      trucks,
-      brokers,
-      envelopes,
-      matches,
-      warnings,
-      latecomers,
-      settlements,
+      names: _,
+      applicants: _,
+      owners: _,
+      trucks: _,
+      brokers: _,
+      envelopes: _,
+      matches: _,
+      warnings: _,
+      latecomers: _,
+      settlements: _,
     } = after
 
-    is_secretary = roles.is_secretary(tx.role)
-
-    only_own_name = names.all_changes(before.names, (id, _, _) => id == tx.user_id or is_secretary)
-    tx.guard_rule("only the secretary can set someone else's name", only_own_name)
-
-    only_own_application =
-      applicants.all_changes(before.applicants, (id, _, _) => id == tx.user_id or is_secretary)
-    tx.guard_rule("only the secretary can change someone else's application", only_own_application)
-
-    roll_by_secretary = owners.all_changes(before.owners, (id, old_owner, new_owner) => {
-      is_secretary or (id == tx.user_id and differs_only_in_contact(old_owner, new_owner))
-    })
-
-    tx.guard_rule("only the secretary enrols, suspends or restores an owner", roll_by_secretary)
-
-    // The index keeps two accounts from having one card at once. This keeps a card from moving to a
-    // second account, whose complaints would count as another voice.
-    cards_stay = owners.all_changes(before.owners, (_, old_owner, new_owner) => {
-      old_owner is none or new_owner?.card == old_owner?.card
-    })
-
-    tx.guard_rule("a union card stays with its account", cards_stay)
-
-    only_own_trucks = trucks.all_changes(before.trucks, (_, old_owner, new_owner) => {
-      is_secretary
-        or ((old_owner else tx.user_id) == tx.user_id and (new_owner else tx.user_id) == tx.user_id)
-    })
-
-    tx.guard_rule("only the secretary can change someone else's trucks", only_own_trucks)
-
-    brokers_by_secretary = brokers.all_changes(before.brokers, (_, _, _) => is_secretary)
-    tx.guard_rule("only the secretary changes the broker list", brokers_by_secretary)
-
-    only_own_envelope = envelopes.all_changes(before.envelopes, (id, _, stored) => {
-      stored?.owner == id
-        and owners.has(id)
-        and (id == tx.user_id or match_rules.only_moves_to_match(before, after, id))
-    })
-
-    tx.guard_rule("only its owner changes a sealed complaint", only_own_envelope)
-
-    only_own_settlements =
-      settlements.all_changes(before.settlements, (key, _, _) => key.0 == tx.user_id)
-    tx.guard_rule("only its owner says that a complaint is settled", only_own_settlements)
-
-    entries_stay =
-      matches.all_changes(before.matches, (_, was, now) => match_rules.keeps_entries(was, now))
-    tx.guard_rule("a matched complaint is never changed or removed", entries_stay)
-
-    today = day_in_india(tx.now)
-    three_agree = matches.all_changes(before.matches, (_, was, now) => {
-      match_rules.has_quorum(after, was, now, today)
-    })
-
-    tx.guard_rule("a complaint is opened only when three owners agree", three_agree)
-
-    only_filed = matches.all_changes(before.matches, (_, was, now) => {
-      match_rules.adds_only_filed(before, was, now, tx.user_id)
-    })
-
-    tx.guard_rule("a match has only what its owners filed", only_filed)
-
-    warned_by_secretary =
-      warnings.all_changes(before.warnings, (id, _, _) => is_secretary and matches.has(id))
     tx.guard_rule(
-      "only the secretary publishes a warning, and only about a match",
-      warned_by_secretary,
+      "only the secretary can set someone else's name",
+      roll_rules.names_are_own(before, after, tx),
+    )
+    tx.guard_rule(
+      "only the secretary can change someone else's application",
+      roll_rules.applications_are_own(before, after, tx),
+    )
+    kept_roll = tx.keeps_rule(
+      "only the secretary enrols, suspends or restores an owner",
+      roll_rules.secretary_keeps_roll(before, after, tx),
+    )
+    proved require kept_roll
+    kept_cards =
+      tx.keeps_rule("a union card stays with its account", roll_rules.cards_stay(before, after))
+    proved require kept_cards
+    kept_trucks = tx.keeps_rule(
+      "only the secretary can change someone else's trucks",
+      roll_rules.trucks_are_own(before, after, tx),
+    )
+    proved require kept_trucks
+    kept_brokers = tx.keeps_rule(
+      "only the secretary changes the broker list",
+      roll_rules.secretary_keeps_brokers(before, after, tx),
+    )
+    proved require kept_brokers
+
+    tx.guard_rule(
+      "only its owner changes a sealed complaint",
+      match_rules.envelopes_are_own(before, after, tx),
+    )
+    tx.guard_rule(
+      "only its owner says that a complaint is settled",
+      match_rules.settlements_are_own(before, after, tx),
+    )
+    tx.guard_rule(
+      "a matched complaint is never changed or removed",
+      match_rules.entries_stay(before, after),
+    )
+    tx.guard_rule(
+      "a complaint is opened only when three owners agree",
+      match_rules.three_agree(before, after, tx),
+    )
+    tx.guard_rule(
+      "a match has only what its owners filed",
+      match_rules.only_filed(before, after, tx),
     )
 
-    names_nobody = warnings.all_changes(before.warnings, (id, _, warning) => {
-      match_rules.names_no_owner(after, matches.get(id), warning)
-    })
-
-    tx.guard_rule("a warning names no owner", names_nobody)
-
-    latecomers_wait = matches.all_changes(before.matches, (id, was, now) => {
-      not before.warnings.has(id)
-        or match_rules.new_owners(was, now)
-          .all(owner_id => after.admission(id, owner_id) is :waiting)
-    })
-
-    admitted_by_secretary = latecomers.all_changes(before.latecomers, (_, was, now) => {
-      is_secretary or (was is none and now == :waiting)
-    })
-
+    kept_warnings = tx.keeps_rule(
+      "only the secretary publishes a warning, and only about a match",
+      match_rules.secretary_warns(before, after, tx),
+    )
+    proved require kept_warnings
+    tx.guard_rule("a warning names no owner", match_rules.warnings_name_nobody(before, after))
     tx.guard_rule(
       "after a warning, only the secretary admits an owner",
-      latecomers_wait and admitted_by_secretary,
+      match_rules.latecomers_wait(before, after, tx),
     )
   }
-}
-
-fn differs_only_in_contact(old_owner: Owner?, new_owner: Owner?) -> Bool {
-  old_owner is some(was) and new_owner is some(now) and now == Owner { ..was, contact: now.contact }
 }
