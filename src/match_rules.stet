@@ -1,5 +1,5 @@
-// What `State.rules` asks of a change to sealed complaints, matches and warnings. This shares none of
-// matching.stet's code, so that it catches a slip there.
+// What `State.rules` asks of a change to sealed complaints, matches and warnings. This shares none
+// of matching.stet's code, so that it catches a slip there.
 import server/private_rows { Private }
 import server/saved_state { Tx }
 import ../share/calendar { day_in_india }
@@ -42,8 +42,8 @@ pub fn entries_stay(before: State, after: State) -> Bool {
   })
 }
 
-// Each complaint that's added has to count today, and so must those of three owners in all. A Match's
-// own `where` sees to the broker and the heading.
+// Each complaint that's added has to count today, and so must those of three owners in all. A
+// Match's own `where` sees to the broker and the heading.
 pub fn three_agree(before: State, after: State, tx: Tx) -> Bool {
   today = day_in_india(tx.now)
   after.matches.all_changes(before.matches, (_, was, now) => {

@@ -1,13 +1,17 @@
 import calls { Edit, Seen }
 import tasks
+import server/saved_state
 import server/scenarios { TestClient, kill, start, wait }
+import ../share/headings { Heading }
 import ./account { signed_in }
 import ./brokers { deccan }
-import ./complaints { details_by, filing, statuses }
+import ./complaints { day_of, details_by, filing, statuses }
 import ./main { play }
 import ./people { id_of }
 import ./profile
 import ./roll { enrolled, truck_of }
+import ./rows { Complaint }
+import ./state { seal, union_of }
 
 // Enrols an owner, who complains about Sharma's unpaid balance.
 pub fn complainant(name: Str, day: Str = "2027-02-10") -> TestClient {
@@ -137,4 +141,71 @@ test "a match forms whole, and once, even if the server crashes or its disk fail
     _ = same_call.send(filing("chand"))
     for owner in [anil, bala, chand] { expect statuses(owner) == [:matched(1)] }
   })
+}
+
+// ## Against a plain model
+
+const cast = ["anil", "bala", "chand", "dev"]
+
+type Who = Int where 0 <= it <= 3
+type Days = Int where 0 <= it <= 180
+type Step = file(Who, is_waiting: Bool, age: Days) | pass(Days) | suspend(Who) | restore(Who)
+
+data Modeled { owner_id: Text, complaint: Complaint, is_open: Bool = false }
+
+// The model has no envelopes or matches. After every step, it looks at every complaint afresh.
+fn open_in_model(edit model: List<Modeled>, suspended: Set<Text>, today: Date) {
+  for heading in Heading.all {
+    var owners = Set<Text>(), positions = List<Int>()
+    for i, it in model {
+      last_day = it.complaint.details.happened_on.plus_months(6) else never
+      if it.complaint.heading == heading and today <= last_day and not suspended.has(it.owner_id) {
+        owners.add(it.owner_id)
+        positions.push(i)
+      }
+    }
+
+    if owners.size < 3 { continue }
+    for i in positions { model[i].is_open = true }
+  }
+}
+
+fn sealed_in(db: State, owner_id: Str) -> List<Complaint> {
+  db.envelopes.get(owner_id).map(stored => unwrap(stored).complaints) else []
+}
+
+test "the same complaints stay sealed as in the model, over any history" (steps: List<Step>) {
+  var db = union_of(cast), today = day_of("2027-03-01")
+  var model = List<Modeled>(), suspended = Set<Text>()
+  for number, step in steps {
+    var tx = saved_state.fake_tx("anyone", today.start_of_day())
+    match step {
+      :file(who, is_waiting, age) => {
+        owner_id = cast[who]
+        if suspended.has(owner_id) { continue }
+        heading: Heading = if is_waiting { :unpaid_waiting } else { :unpaid_balance }
+        details = details_by(owner_id, "{today.plus_days(-age) else never}")
+        complaint = Complaint { number, broker: brokers.sharma(), heading, details }
+        seal(edit db, owner_id, sealed_in(db, owner_id) + [copy complaint])
+        _ = open_if_agreed(edit db, edit tx, complaint.topic())
+        model.push(Modeled { owner_id, complaint })
+      }
+      :pass(days) => today = today.plus_days(days / 3) else never
+      :suspend(who) => {
+        _ = db.owners.update(cast[who], owner => { owner.is_suspended = true })
+        suspended.add(cast[who])
+      }
+      :restore(who) => {
+        _ = db.owners.update(cast[who], owner => { owner.is_suspended = false })
+        reconsider_owner(edit db, edit tx, cast[who])
+        _ = suspended.swap_remove(cast[who])
+      }
+    }
+
+    open_in_model(edit model, suspended, today)
+    for owner_id in cast {
+      expected = model.filter(it => it.owner_id == owner_id and not it.is_open)
+      expect sealed_in(db, owner_id) == expected.map(it => it.complaint)
+    }
+  }
 }

@@ -110,10 +110,11 @@ pub State is saved_state.Stored {
       "only the secretary can set someone else's name",
       roll_rules.names_are_own(before, after, tx),
     )
-    tx.guard_rule(
+    kept_applications = tx.keeps_rule(
       "only the secretary can change someone else's application",
       roll_rules.applications_are_own(before, after, tx),
     )
+    proved require kept_applications
     kept_roll = tx.keeps_rule(
       "only the secretary enrols, suspends or restores an owner",
       roll_rules.secretary_keeps_roll(before, after, tx),
@@ -137,10 +138,11 @@ pub State is saved_state.Stored {
       "only its owner changes a sealed complaint",
       match_rules.envelopes_are_own(before, after, tx),
     )
-    tx.guard_rule(
+    kept_settlements = tx.keeps_rule(
       "only its owner says that a complaint is settled",
       match_rules.settlements_are_own(before, after, tx),
     )
+    proved require kept_settlements
     tx.guard_rule(
       "a matched complaint is never changed or removed",
       match_rules.entries_stay(before, after),

@@ -32,7 +32,7 @@ test "only the secretary changes the broker list" {
 }
 
 // A union whose roll has these owners, each with one truck, whose plate is their name.
-fn union_of(names: [Str]) -> State {
+pub fn union_of(names: [Str]) -> State {
   var db = State {}
   for name in names {
     db.owners.insert(name, owner_named(name))
@@ -85,7 +85,7 @@ test "only the secretary can change someone else's trucks" {
 
 fn complaint_by(name: Str) -> Complaint { report_by(name).complaint }
 
-fn seal(edit db: State, owner_id: Str, complaints: [Complaint]) {
+pub fn seal(edit db: State, owner_id: Str, complaints: [Complaint]) {
   db.envelopes.put(owner_id, Private(owner_id, Envelope { complaints, filed_count: 1 }))
 }
 
