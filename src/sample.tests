@@ -110,3 +110,19 @@ test "the first screen reminds each person of what's waiting for them" with scen
     expect signed_in(login).open_tab("/").texts(css(".reminder")) == expected
   })
 }
+
+test "an owner sees the newest match and the newest warning first" with scenarios, test_tabs {
+  play(() => {
+    load_sample()
+    scenarios.wait(10h)
+    secretary = signed_in("secretary")
+    seen = Seen.of(secretary.send(Server.matches.one(2)).summary)
+    secretary.send(Server.warnings.publish(seen, advice))
+
+    tab = signed_in("gurpreet").open_tab("/")
+    expected: List<Text> = ["Sharma Roadlines", "Deccan Freight"]
+    expect tab.texts(css(".published h2")) == expected
+    tab.click("Matches")
+    expect tab.texts(css(".tile h2")) == expected
+  })
+}

@@ -7,6 +7,7 @@ import ./main { play }
 import ./matches { names_seen_by }
 import ./matching { complainant }
 import ./roll { application_of, enrolled }
+import ./profile
 
 // Makes match 1, and returns one of its owners, Anil.
 pub fn three_agree() -> TestClient {
@@ -186,5 +187,14 @@ test "a latecomer is told to wait, and the secretary lets them in" with scenario
     office.click("Let dev in")
     office.click("Let them in")
     expect becomes_true(15s, () => tab.count(css(".voice")) == 4)
+  })
+}
+
+test "a truck that's been sold since its complaint still can't be named" with scenarios {
+  play(() => {
+    (anil, truck) = (three_agree(), application_of("anil").truck)
+    anil.send(Server.profile.remove_truck(truck))
+    expect warn("Truck {truck} wasn't paid.") fails e
+      and e.message.contains("would point to an owner")
   })
 }
