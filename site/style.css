@@ -26,7 +26,7 @@ body::before {
 }
 
 .shell > header, .shell > header nav { background: var(--cab) }
-.shell > header { --muted-foreground: #c5caf0 }
+.shell > header { --muted-foreground: #c5caf0; box-sizing: content-box; padding-top: 5px }
 .shell > header nav a:is(:hover, [aria-current]) { background: #ffffff1f }
 .shell > header .brand > svg { background: var(--marigold); color: var(--cab) }
 .shell > header nav [aria-current] svg { color: var(--marigold) }
@@ -67,17 +67,18 @@ fieldset[name=code] { display: contents }
 .choices { display: grid; grid-template-columns: repeat(auto-fit, minmax(16rem, 1fr)); gap: 0.5rem; margin: 0; padding: 0; border: 0 }
 .choices label { align-items: start; padding: 0.75rem; border: 1px solid var(--border); border-radius: var(--radius); cursor: pointer }
 .choices label:has(:checked) { border-color: var(--primary); background: var(--accent) }
-.choices small { display: block; color: var(--muted-foreground) }
+.choices label small { display: block; color: var(--muted-foreground) }
 
 /* Cards for complaints, matches and warnings */
 article.card, .tile { --gap: 0.75rem }
-article.card > * { margin: 0 }
+article.card > :not(dialog) { margin: 0 }
 article.card h2, .tile h2 { font-size: 1.15rem }
 .card-top { display: flex; justify-content: space-between; align-items: start; gap: 1rem }
 .card-top hgroup { min-width: 0; overflow-wrap: anywhere }
 .card-foot { display: flex; flex-wrap: wrap; align-items: center; gap: 0.5rem; padding-top: 0.75rem; border-top: 1px dashed var(--border) }
-.card-foot > p { flex: 1 1 14rem; max-width: none; margin: 0; font-size: 0.9rem }
+.card-foot > p { flex: 1 1 17rem; max-width: none; margin: 0; font-size: 0.9rem }
 .stats { margin-block: 0 1.5rem }
+.stats dd { font-size: clamp(1.25rem, 3vw, 1.75rem) }
 .facts { display: flex; flex-wrap: wrap; align-items: center; gap: 0.25rem 1rem }
 .story { max-width: 70ch; white-space: pre-wrap; overflow-wrap: anywhere }
 .complaint { border-inline-start: 5px solid var(--border) }
@@ -94,7 +95,7 @@ a.tile:hover { border-color: var(--primary) }
 .voice.waiting { border-color: var(--marigold) }
 .published { border-inline-start: 5px solid var(--vermilion) }
 .published.lifted { border-inline-start-color: var(--border) }
-.published .card-top { flex-wrap: wrap; gap: 0.5rem 1rem }
+.card-top:has(.badge) { flex-wrap: wrap; gap: 0.5rem 1rem }
 
 /* A main column, with a narrower one beside it when there's room. */
 .with-aside { display: grid; gap: 1.5rem; align-items: start }

@@ -110,24 +110,29 @@ pub State is saved_state.Stored {
       "only the secretary can set someone else's name",
       roll_rules.names_are_own(before, after, tx),
     )
+
     kept_applications = tx.keeps_rule(
       "only the secretary can change someone else's application",
       roll_rules.applications_are_own(before, after, tx),
     )
     proved require kept_applications
+
     kept_roll = tx.keeps_rule(
       "only the secretary enrols, suspends or restores an owner",
       roll_rules.secretary_keeps_roll(before, after, tx),
     )
     proved require kept_roll
+
     kept_cards =
       tx.keeps_rule("a union card stays with its account", roll_rules.cards_stay(before, after))
     proved require kept_cards
+
     kept_trucks = tx.keeps_rule(
       "only the secretary can change someone else's trucks",
       roll_rules.trucks_are_own(before, after, tx),
     )
     proved require kept_trucks
+
     kept_brokers = tx.keeps_rule(
       "only the secretary changes the broker list",
       roll_rules.secretary_keeps_brokers(before, after, tx),
@@ -138,19 +143,23 @@ pub State is saved_state.Stored {
       "only its owner changes a sealed complaint",
       match_rules.envelopes_are_own(before, after, tx),
     )
+
     kept_settlements = tx.keeps_rule(
       "only its owner says that a complaint is settled",
       match_rules.settlements_are_own(before, after, tx),
     )
     proved require kept_settlements
+
     tx.guard_rule(
       "a matched complaint is never changed or removed",
       match_rules.entries_stay(before, after),
     )
+
     tx.guard_rule(
       "a complaint is opened only when three owners agree",
       match_rules.three_agree(before, after, tx),
     )
+
     tx.guard_rule(
       "a match has only what its owners filed",
       match_rules.only_filed(before, after, tx),
@@ -161,6 +170,7 @@ pub State is saved_state.Stored {
       match_rules.secretary_warns(before, after, tx),
     )
     proved require kept_warnings
+
     tx.guard_rule("a warning names no owner", match_rules.warnings_name_nobody(before, after))
     tx.guard_rule(
       "after a warning, only the secretary admits an owner",

@@ -55,7 +55,7 @@ view ComplaintForm(listed: [Broker], trucks: [Registration]) {
     <HeadingChoice/>
     <DetailFields trucks={trucks}/>
     <p class="alert warning">
-      "This is opened as soon as two other owners have reported the same, which may be at once. They and the secretary then see it with your name and phone, and you can't take it back."
+      "This is opened as soon as two other owners have reported the same, which may be at once. They, the secretary and any owner who joins them then see it with your name and phone, and you can't take it back."
     </p>
     <footer>
       <button class="primary"><Icon name={icons.lock}/>"Seal and file"</button>
