@@ -20,7 +20,7 @@
 - A match needs three different owners, the same broker and the same heading, within six months.
 - When three such owners have complained, their complaints are opened at once. Nobody has to approve it, and nobody can force it sooner.
 - I'm one voice, however many trucks I own or complaints I file. A union card belongs to one account for good, and a truck to one owner at a time.
-- Only the owners in a match and the secretary see it.
+- Only the owners in a match and the secretary see it. They see each owner's name, town and phone.
 - A matched complaint can't be reworded or withdrawn.
 
 **Warnings**
@@ -29,6 +29,7 @@
 
 ## Other rules that a user would notice
 - Days are India's. A complaint can't be dated in the future, or more than six months ago. One dated 10 March counts through 10 September, and one dated 31 August through the end of February.
+- While a sealed complaint counts, its owner can change anything but its broker and heading, which is like filing it afresh.
 - A complaint that has stopped counting stays sealed until its owner withdraws it. An owner can keep 100 sealed complaints.
 - A broker is known by their phone number. A complaint can name one who isn't listed, and that doesn't add them to the list. Publishing a warning does.
 - A later complaint joins a match if two other owners' complaints still count. Otherwise it's sealed like any other.
@@ -38,4 +39,5 @@
 - An owner can mark their matched complaint as settled. It still counts.
 - A warning says how many owners were in the match when it was published, and gives no amounts or dates of loads, from which a broker could work out who they are.
 - The secretary can replace a warning, or lift it with a note that takes its place.
-- Mail says only that there's something to see, and never names a broker or an owner.
+- Mail goes to an owner whose application is decided or whose complaint is matched, to the secretaries when a match forms or grows, and to every owner about a warning. It says only that there's something to see.
+- A warning is refused if it has any word of the name of an owner in its match, their phone number, or a plate of theirs or its last four digits. The broker's whole name is allowed.
