@@ -30,7 +30,7 @@
 ## Other rules that a user would notice
 - Days are India's. A complaint can't be dated in the future, or more than six months ago. One dated 10 March counts through 10 September, and one dated 31 August through the end of February.
 - While a sealed complaint counts, its owner can change anything but its broker and heading, which is like filing it afresh.
-- A complaint that has stopped counting stays sealed until its owner withdraws it. An owner can keep 100 sealed complaints.
+- A complaint that has stopped counting stays sealed until its owner withdraws it. An owner can have 100 complaints at a time, counting all that are sealed and the matched ones that still count.
 - A broker is known by their phone number. A complaint can name one who isn't listed, and that doesn't add them to the list. Publishing a warning does.
 - A later complaint joins a match if two other owners' complaints still count. Otherwise it's sealed like any other.
 - In a match that goes on for over six months, an owner sees only the complaints that were open and counting at the same time as one of their own.

@@ -29,7 +29,7 @@ pub data OwnComplaint {
 }
 
 // This keeps one account from filling the server, and is far more than a large fleet would need.
-const most_sealed = 100
+const most_at_once = 100
 
 // Gives the latest to be filed first.
 export query mine(user: User, db: State, now: Now) -> List<OwnComplaint> {
@@ -67,11 +67,9 @@ export mutation file(
   details: Details,
 ) -> Int? {
   var envelope = access.own_envelope(db, user)
-  if envelope.complaints.size >= most_sealed {
-    fail calls.invalid("You have {most_sealed} sealed complaints. Withdraw an old one first.")
-  }
-
-  check_date(details.happened_on, day_in_india(tx.now))
+  today = day_in_india(tx.now)
+  check_has_room(envelope, own_matched(db, user), today)
+  check_date(details.happened_on, today)
   check_own_truck(db, user, details)
   envelope.filed_count += 1
   complaint = Complaint {
@@ -142,6 +140,15 @@ export mutation set_settled(
 fn find_sealed(envelope: Envelope, number: Int) -> Size {
   envelope.complaints.find_where(complaint => complaint.number == number)
     else fail calls.not_found("That complaint has already been matched or withdrawn.")
+}
+
+// Matched complaints are counted too, or an owner could add to one match without end.
+fn check_has_room(envelope: Envelope, matched: [OwnComplaint], today: Date) {
+  if envelope.complaints.size + matched.count(it => today <= it.last_day) >= most_at_once {
+    fail calls.invalid(
+      "You have {most_at_once} complaints already. Withdraw a sealed one, or wait for a matched one to lapse."
+    )
+  }
 }
 
 fn check_date(happened_on: Date, today: Date) {

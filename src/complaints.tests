@@ -3,6 +3,7 @@ import server/scenarios { TestClient, kill, start, wait }
 import ./account { joined, signed_in }
 import ./brokers { deccan, sharma }
 import ./main { play }
+import ./matching { complainant }
 import ./roll { application_of, enrolled, truck_of }
 import ./profile
 
@@ -107,11 +108,13 @@ test "naming a new broker doesn't list them, and a listed number has to be chose
   })
 }
 
-test "an owner keeps at most 100 sealed complaints" with scenarios {
+test "an owner keeps at most 100 complaints, whether they're sealed or in a match" with scenarios {
   play(() => {
     anil = enrolled("anil")
+    if each(false, true) { _ = (complainant("bala"), complainant("chand")) }
     for _ in 0..100 { _ = anil.send(filing("anil")) }
-    expect anil.send(filing("anil")) fails e and e.message.contains("Withdraw an old one first.")
+    expect anil.send(filing("anil")) fails e
+      and e.message.contains("You have 100 complaints already.")
   })
 }
 
