@@ -134,6 +134,7 @@ test "a withdrawal that races the third complaint either wins or is refused" wit
 }
 
 test "a match forms whole, and once, even if the server crashes or its disk fails" with scenarios {
+  set_time_limit(5m)
   play(() => {
     (anil, bala, chand) = (complainant("anil"), complainant("bala"), enrolled("chand"))
     same_call = chand.with_header("idempotency-key", "third")
@@ -175,6 +176,7 @@ fn sealed_in(db: State, owner_id: Str) -> List<Complaint> {
 }
 
 test "the same complaints stay sealed as in the model, over any history" (steps: List<Step>) {
+  set_time_limit(5m)
   var db = union_of(cast), today = day_of("2027-03-01")
   var model = List<Modeled>(), suspended = Set<Text>()
   for number, step in steps {

@@ -15,8 +15,8 @@ import ./reset_screens
 import ./warnings_screen
 import ./welcome { Welcome }
 
-// The page's settings, which an ordinary app leaves as they are.
-const config = site.Config {}
+// The browser draws every screen, so that dates and rupees are written as they are in India.
+const config = site.Config { render: :in_browser }
 
 // This takes a screen's place if there's no such address, or if a query that the screen awaits is
 // refused.
