@@ -7,6 +7,7 @@ import ./account { signed_in }
 import ./brokers { deccan }
 import ./complaints { day_of, details_by, filing, statuses }
 import ./main { play }
+import ./matches { names_seen_by }
 import ./people { id_of }
 import ./profile
 import ./roll { enrolled, truck_of }
@@ -30,6 +31,19 @@ test "the third owner opens all three complaints, which outlasts a restart" with
     kill()
     start([])
     expect statuses(anil) == [:sealed, :matched(1)] and statuses(bala) == [:matched(1)]
+  })
+}
+
+test "three owners who file within three days are matched, however long ago it happened"
+    with scenarios {
+  play(() => {
+    (anil, bala) = (complainant("anil", "2026-09-02"), complainant("bala", "2026-11-15"))
+    wait(48h)
+    chand = complainant("chand", "2027-02-20")
+    for owner in [copy anil, copy bala, copy chand] { expect statuses(owner) == [:matched(1)] }
+    for viewer in [anil, bala, chand, signed_in("secretary")] {
+      expect names_seen_by(viewer) == ["anil", "bala", "chand"]
+    }
   })
 }
 
