@@ -1,5 +1,6 @@
 import calls { Edit, Seen }
 import tasks
+import server/backend { fake_user }
 import server/saved_state
 import server/scenarios { TestClient, kill, start, wait }
 import ../share/headings { Heading }
@@ -11,8 +12,8 @@ import ./matches { names_seen_by }
 import ./people { id_of }
 import ./profile
 import ./roll { enrolled, truck_of }
-import ./rows { Complaint }
-import ./state { seal, union_of }
+import ./rows { Details }
+import ./state { union_of }
 
 // Enrols an owner, who complains about Sharma's unpaid balance.
 pub fn complainant(name: Str, day: Str = "2027-02-10") -> TestClient {
@@ -164,47 +165,100 @@ const cast = ["anil", "bala", "chand", "dev"]
 
 type Who = Int where 0 <= it <= 3
 type Days = Int where 0 <= it <= 180
-type Step = file(Who, is_waiting: Bool, age: Days) | pass(Days) | suspend(Who) | restore(Who)
 
-data Modeled { owner_id: Text, complaint: Complaint, is_open: Bool = false }
+type Step =
+  | file(Who, is_waiting: Bool, age: Days)
+  | redate(which: u8, age: Days, is_age_at_filing: Bool)
+  | pass(Days)
+  | suspend(Who)
+  | restore(Who)
+
+// The model notes the day of filing for itself, and never looks at the day it happened.
+data Modeled {
+  owner_id: Text,
+  number: Int,
+  heading: Heading,
+  details: Details,
+  filed_on: Date,
+  opened_on: Date? = none,
+}
+
+fn Modeled.last_day(self) -> Date { @filed_on.plus_months(6) else never }
+
+fn Modeled.state_on(self, today: Date) -> Text {
+  if @opened_on is not none {
+    "matched"
+  } else if today <= @last_day() {
+    "sealed"
+  } else {
+    "lapsed"
+  }
+}
 
 // The model has no envelopes or matches. After every step, it looks at every complaint afresh.
 fn open_in_model(edit model: List<Modeled>, suspended: Set<Text>, today: Date) {
   for heading in Heading.all {
     var owners = Set<Text>(), positions = List<Int>()
     for i, it in model {
-      last_day = it.complaint.details.happened_on.plus_months(6) else never
-      if it.complaint.heading == heading and today <= last_day and not suspended.has(it.owner_id) {
+      if it.heading == heading and today <= it.last_day() and not suspended.has(it.owner_id) {
         owners.add(it.owner_id)
         positions.push(i)
       }
     }
 
     if owners.size < 3 { continue }
-    for i in positions { model[i].is_open = true }
+    for i in positions { model[i].opened_on = model[i].opened_on else today }
   }
 }
 
-fn sealed_in(db: State, owner_id: Str) -> List<Complaint> {
-  db.envelopes.get(owner_id).map(stored => unwrap(stored).complaints) else []
+// Whether there was a day on which both were open and counting.
+fn have_met(a: Modeled, b: Modeled) -> Bool {
+  (some(a_opened), some(b_opened)) = (a.opened_on, b.opened_on) else return false
+  a.heading == b.heading and max(a_opened, b_opened) <= min(a.last_day(), b.last_day())
 }
 
-test "the same complaints stay sealed as in the model, over any history" (steps: List<Step>) {
+// Compares the owner's own list, and the stories that they can read in matches.
+fn expect_as_modeled(db: State, model: [Modeled], owner_id: Str, today: Date) {
+  (user, own) = (fake_user(owner_id), model.filter(it => it.owner_id == owner_id))
+  listed = complaints.mine(user, db, today.start_of_day()).reversed()
+  expect listed.map(it => it.last_day) == own.map(it => it.last_day())
+  expect listed.map(it => "{it.status.name}") == own.map(it => it.state_on(today))
+  expect listed.map(it => (it.heading, it.details)) == own.map(it => (it.heading, it.details))
+
+  voices = matches.list(user, db).flat_map(summary => matches.one(user, db, summary.id).voices)
+  stories = voices.flat_map(voice => voice.accounts.map(account => account.details.story))
+  met = model.filter(other => own.any(mine => have_met(mine, other)))
+  expect stories.sorted() == met.map(it => it.details.story).sorted()
+}
+
+test "each owner sees what the model says, over any history" (steps: List<Step>) {
   set_time_limit(5m)
   var db = union_of(cast), today = day_of("2027-03-01")
+  for name in cast { db.trucks.put(details_by(name).truck.plate, name) }
   var model = List<Modeled>(), suspended = Set<Text>()
-  for number, step in steps {
+  for step in steps {
     var tx = saved_state.fake_tx("anyone", today.start_of_day())
     match step {
       :file(who, is_waiting, age) => {
         owner_id = cast[who]
         if suspended.has(owner_id) { continue }
         heading: Heading = if is_waiting { :unpaid_waiting } else { :unpaid_balance }
-        details = details_by(owner_id, "{today.plus_days(-age) else never}")
-        complaint = Complaint { number, broker: brokers.sharma(), heading, details }
-        seal(edit db, owner_id, sealed_in(db, owner_id) + [copy complaint])
-        _ = open_if_agreed(edit db, edit tx, complaint.topic())
-        model.push(Modeled { owner_id, complaint })
+        happened_on = today.plus_days(-age) else never
+        details = Details { ..details_by(owner_id), happened_on, story: "Story {model.size}" }
+        broker = complaints.BrokerChoice.unlisted(brokers.sharma())
+        _ = complaints.file(fake_user(owner_id), edit db, edit tx, broker, heading, details)
+        number = model.count(it => it.owner_id == owner_id) + 1
+        model.push(Modeled { owner_id, number, heading, details, filed_on: today })
+      }
+      :redate(which, age, is_age_at_filing) => {
+        if model.is_empty() { continue }
+        edit chosen = model[which % model.size]
+        if suspended.has(chosen.owner_id) or chosen.state_on(today) != "sealed" { continue }
+        happened_on = (if is_age_at_filing { chosen.filed_on } else { today }).plus_days(-age)
+        details = Details { ..chosen.details, happened_on: happened_on else never }
+        change = Edit.of(chosen.details, details)
+        _ = complaints.amend(fake_user(chosen.owner_id), edit db, edit tx, chosen.number, change)
+        chosen.details = details
       }
       :pass(days) => today = today.plus_days(days / 3) else never
       :suspend(who) => {
@@ -219,9 +273,6 @@ test "the same complaints stay sealed as in the model, over any history" (steps:
     }
 
     open_in_model(edit model, suspended, today)
-    for owner_id in cast {
-      expected = model.filter(it => it.owner_id == owner_id and not it.is_open)
-      expect sealed_in(db, owner_id) == expected.map(it => it.complaint)
-    }
+    for owner_id in cast { expect_as_modeled(db, model, owner_id, today) }
   }
 }
