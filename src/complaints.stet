@@ -77,6 +77,7 @@ export mutation file(
     broker: chosen_broker(db, broker),
     heading,
     details,
+    filed_on: today,
   }
 
   envelope.complaints.push(copy complaint)

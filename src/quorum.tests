@@ -6,7 +6,13 @@ pub fn report_by(name: Str, day: Str = "2027-02-10") -> Report {
   details = details_by(name, day)
   Report {
     owner_id: name,
-    complaint: Complaint { number: 1, broker: sharma(), heading: :unpaid_balance, details },
+    complaint: Complaint {
+      number: 1,
+      broker: sharma(),
+      heading: :unpaid_balance,
+      details,
+      filed_on: day_of(day),
+    },
   }
 }
 

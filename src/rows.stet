@@ -1,5 +1,6 @@
 // The rows that the server saves. A form shows the message that follows each `where`.
 import time { Date }
+import server/store
 import ../share/calendar
 import ../share/headings { Heading }
 import ../share/phone { Phone }
@@ -60,7 +61,27 @@ pub data Details {
 
 // Each owner's complaints are numbered from 1. A number that all of them shared would count other
 // people's.
-pub data Complaint { number: Int, broker: Broker, heading: Heading, details: Details }
+pub data Complaint {
+  number: Int,
+  broker: Broker,
+  heading: Heading,
+  details: Details,
+  filed_on: Date,
+}
+
+pub Complaint is store.Row {
+  version = 2
+
+  // One that was saved with no day of filing is taken as filed on the day it happened.
+  fn upgrade(take old: ComplaintV1) -> Complaint {
+    ComplaintV1 { number, broker, heading, details } = take old
+    Complaint { number, broker, heading, filed_on: details.happened_on, details }
+  }
+}
+
+data ComplaintV1 { number: Int, broker: Broker, heading: Heading, details: Details }
+
+pub ComplaintV1 is store.Row
 
 pub fn Complaint.last_day(self) -> Date { calendar.six_months_after(@details.happened_on) }
 

@@ -1,0 +1,36 @@
+import server/scenarios { TestClient, move_clock, start }
+import ./account { signed_in }
+import ./complaints { statuses }
+import ./main { play }
+import ./matches { names_seen_by }
+
+// This is data/state.1, as the release with ComplaintV1 left it on 2027-03-03. Anil, Bala and Chand
+// are matched about Deccan, by complaints dated 2026-11-15. Each also has a sealed one about
+// Sharma: Anil's is dated 2027-02-10, Bala's 2026-09-02 and Chand's 2027-02-20.
+const old_store: [u8] = embed "../test/data/complaints_v1.store"
+
+fn start_on_old_store() {
+  scenarios.send_sigterm()
+  scenarios.write_file("old/state.0", "")
+  scenarios.write_file("old/state.1", old_store)
+  move_clock(49h)
+  start(["DATA=old"])
+}
+
+fn last_days(owner: TestClient) -> List<Text> {
+  owner.send(Server.complaints.mine()).map(complaint => "{complaint.last_day}")
+}
+
+test "complaints that were saved with no day of filing keep their last days, and none is opened"
+    with scenarios {
+  play(() => {
+    start_on_old_store()
+    (anil, bala, chand) = (signed_in("anil"), signed_in("bala"), signed_in("chand"))
+    expect last_days(anil) == ["2027-05-15", "2027-08-10"]
+    expect statuses(anil) == [:matched(1), :sealed]
+    expect statuses(bala) == [:matched(1), :lapsed]
+    expect statuses(chand) == [:sealed, :matched(1)]
+    expect signed_in("secretary").send(Server.matches.list()).map(it => it.id) == [1]
+    expect names_seen_by(anil) == ["anil", "bala", "chand"]
+  })
+}
