@@ -20,7 +20,8 @@ pub fn has_three_voices(reports: [Report]) -> Bool {
 // Returns the sealed reports that have to be opened today. `matched` are those that are already
 // open, which count too.
 pub fn to_open(sealed: [Report], matched: [Report], topic: Topic, today: Date) -> List<Report> {
-  // Nobody is exposed alone: two other owners have made the same complaint, within six months.
+  // Nobody is exposed alone: two other owners have made the same complaint, and all three were
+  // filed within six months.
   claim every report in result {
     sealed.has(report) and has_two_allies(report, sealed + matched)
   }
@@ -29,6 +30,20 @@ pub fn to_open(sealed: [Report], matched: [Report], topic: Topic, today: Date) -
   claim every report in sealed {
     if is_current(report, topic, today) and has_two_others(report, sealed + matched, topic, today) {
       result.has(report)
+    }
+  }
+
+  // Nobody waits in vain: on the day that the last of three owners files, within six months of the
+  // other two, whichever of the three are still sealed are opened.
+  claim every last in sealed {
+    every a in sealed + matched {
+      every b in sealed + matched {
+        if last.complaint.topic() == topic
+            and last.complaint.filed_on == today
+            and completes(last, a, b) {
+          result.has(last) and (not sealed.has(a) or result.has(a))
+        }
+      }
     }
   }
 
@@ -46,12 +61,20 @@ spec fn has_two_allies(report: Report, reports: [Report]) -> Bool {
   }
 }
 
+spec fn completes(last: Report, a: Report, b: Report) -> Bool {
+  agree(last, a)
+    and agree(last, b)
+    and agree(a, b)
+    and a.complaint.filed_on <= last.complaint.filed_on
+    and b.complaint.filed_on <= last.complaint.filed_on
+}
+
 spec fn agree(a: Report, b: Report) -> Bool {
   a.owner_id != b.owner_id
     and a.complaint.broker.phone == b.complaint.broker.phone
     and a.complaint.heading == b.complaint.heading
-    and is_within_six_months(a.complaint.details.happened_on, b.complaint.details.happened_on)
-    and is_within_six_months(b.complaint.details.happened_on, a.complaint.details.happened_on)
+    and is_within_six_months(a.complaint.filed_on, b.complaint.filed_on)
+    and is_within_six_months(b.complaint.filed_on, a.complaint.filed_on)
 }
 
 spec fn has_two_others(report: Report, reports: [Report], topic: Topic, today: Date) -> Bool {
@@ -69,8 +92,8 @@ spec fn has_two_others(report: Report, reports: [Report], topic: Topic, today: D
 spec fn is_current(report: Report, topic: Topic, today: Date) -> Bool {
   report.complaint.broker.phone == topic.phone
     and report.complaint.heading == topic.heading
-    and report.complaint.details.happened_on <= today
-    and is_within_six_months(report.complaint.details.happened_on, today)
+    and report.complaint.filed_on <= today
+    and is_within_six_months(report.complaint.filed_on, today)
 }
 
 spec fn is_within_six_months(start: Date, end: Date) -> Bool {
