@@ -4,7 +4,7 @@ import time { Date }
 // India has one time zone, and no summer time.
 pub fn day_in_india(now: Moment) -> Date { time.date(now + 330m) }
 
-// The last day on which something that happened on this day counts toward a match.
+// The same day six months later, or the last day of a shorter month.
 pub fn six_months_after(day: Date) -> Date { day.plus_months(6) else last_date }
 
 const last_date = Date { year: 9999, month: 12, day: 31 }

@@ -15,7 +15,7 @@ import ./state { State }
 pub type Details = rows.Details
 pub type BrokerChoice = listed(Phone) | unlisted(Broker)
 
-// A complaint that has `lapsed` is still sealed, but too old to count.
+// A complaint that has `lapsed` is still sealed, but was filed too long ago to count.
 pub type Status = sealed | lapsed | matched(match_id: Int)
 
 pub data OwnComplaint {
@@ -69,7 +69,7 @@ export mutation file(
   var envelope = access.own_envelope(db, user)
   today = day_in_india(tx.now)
   check_has_room(envelope, own_matched(db, user), today)
-  check_date(details.happened_on, today)
+  check_date(details.happened_on, today, today)
   check_own_truck(db, user, details)
   envelope.filed_count += 1
   complaint = Complaint {
@@ -102,7 +102,7 @@ export mutation amend(
   }
 
   details = change.over(saved.details)
-  check_date(details.happened_on, today)
+  check_date(details.happened_on, saved.filed_on, today)
 
   // The truck that it was filed for may have been sold since.
   if details.truck != saved.details.truck { check_own_truck(db, user, details) }
@@ -152,14 +152,14 @@ fn check_has_room(envelope: Envelope, matched: [OwnComplaint], today: Date) {
   }
 }
 
-fn check_date(happened_on: Date, today: Date) {
+fn check_date(happened_on: Date, filed_on: Date, today: Date) {
   if happened_on > today {
     fail calls.invalid("That day hasn't come yet.", field: "happened_on")
   }
 
-  if calendar.six_months_after(happened_on) < today {
+  if calendar.six_months_after(happened_on) < filed_on {
     fail calls.invalid(
-      "That's more than six months ago, so it couldn't count toward a match.",
+      "That's more than six months before the day of filing.",
       field: "happened_on",
     )
   }

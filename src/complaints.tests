@@ -2,7 +2,7 @@ import test_tabs { css }
 import server/scenarios { TestClient, kill, start, wait }
 import ./account { joined, signed_in }
 import ./brokers { deccan, sharma }
-import ./main { play }
+import ./main { play, skip_to }
 import ./matching { complainant }
 import ./roll { application_of, enrolled, truck_of }
 import ./profile
@@ -38,6 +38,10 @@ pub fn statuses(owner: TestClient) -> List<Status> {
   owner.send(Server.complaints.mine()).map(complaint => complaint.status)
 }
 
+pub fn last_days(owner: TestClient) -> List<Text> {
+  owner.send(Server.complaints.mine()).map(complaint => "{complaint.last_day}")
+}
+
 test "an owner files a complaint, changes it and withdraws it" with scenarios {
   play(() => {
     anil = enrolled("anil")
@@ -65,10 +69,23 @@ test "a complaint is dated today, or up to six months ago" with scenarios {
     expect anil.send(Server.complaints.amend(1, redated)) fails e and e.message.contains(reason)
 
     expect statuses(anil) == [:sealed, :sealed]
-    wait(10h)
-    expect statuses(anil) == [:lapsed, :sealed]
-    revived = Edit.of(details_by("anil", "2026-09-01"), details_by("anil"))
-    expect anil.send(Server.complaints.amend(2, revived)) fails e
+  })
+}
+
+test "a complaint lapses at midnight, six months after it's filed, and then can't be changed"
+    with scenarios {
+  play(() => {
+    _ = complainant("anil", "2026-09-01")
+    skip_to("2027-03-02", at: "00:01")
+    _ = signed_in("anil").send(filing("anil", "2026-09-02"))
+
+    skip_to("2027-09-01", at: "23:59")
+    anil = signed_in("anil")
+    expect statuses(anil) == [:sealed, :sealed]
+    wait(2m)
+    expect statuses(anil) == [:sealed, :lapsed]
+    revived = Edit.of(details_by("anil", "2026-09-01"), details_by("anil", "2027-09-01"))
+    expect anil.send(Server.complaints.amend(1, revived)) fails e
       and e.message.contains("has lapsed")
   })
 }
@@ -147,7 +164,7 @@ test "an owner files about a listed broker, reads it back, changes it and withdr
     tab.type("Rupees owed, if any", "125000")
     tab.type("What happened", "Four days at the gate.")
     tab.click("Seal and file")
-    expect tab.is_visible("That's more than six months ago, so it couldn't count toward a match.")
+    expect tab.is_visible("That's more than six months before the day of filing.")
     tab.type("When it happened", "2026-12-31")
     tab.click("Seal and file")
 
@@ -156,7 +173,7 @@ test "an owner files about a listed broker, reads it back, changes it and withdr
     expect tab.texts(css(".facts > *"))
       == [application_of("anil").truck.plate, "31 Dec 2026", "Raipur to Surat", "₹1,25,000"]
     expect tab.is_visible("Sealed")
-      and tab.is_visible("It counts toward a match through 30 Jun 2027.")
+      and tab.is_visible("It counts toward a match through 1 Sept 2027.")
 
     tab.click("Change complaint 1, about Sharma Roadlines")
     tab.type("What happened", "Five days at the gate.")

@@ -1,4 +1,5 @@
 // Scenes run the real main on a simulated network, disk and clock.
+import time
 import server/scenarios
 import ./account { joined, signed_in }  // so that stet eval has it
 import ./sample { load_sample }         // so that stet eval has it
@@ -14,4 +15,11 @@ pub fn play(scene: fn()) {
   ]
 
   scenarios.run(main, settings: settings, scene)
+}
+
+// Sets the server's clock to this day and time in India. A session lasts for 30 days, so after a
+// longer jump, people have to sign in again.
+pub fn skip_to(day: Str, at: Str = "12:00") {
+  target = time.parse("{day}T{at}:00+05:30") else panic("not a time")
+  scenarios.move_clock(Duration.from_ms(target.ms() - scenarios.checkpoint().at))
 }

@@ -1,9 +1,9 @@
 import test_tabs { css }
-import server/scenarios { TestClient, becomes_true, wait }
+import server/scenarios { TestClient, becomes_true }
 import ./account { signed_in }
 import ./brokers { sharma }
 import ./complaints { details_by, filing }
-import ./main { play }
+import ./main { play, skip_to }
 import ./matching { complainant }
 import ./roll { application_of, enrolled }
 
@@ -76,9 +76,11 @@ test "an owner who isn't in a match can't tell it from one that doesn't exist" w
 test "in a long match, an owner sees only those who complained within six months of them"
     with scenarios {
   play(() => {
-    (anil, bala, _) = (complainant("anil", "2026-09-01"), complainant("bala"), complainant("chand"))
-    wait(10h)
-    dev = complainant("dev", "2027-03-02")
+    _ = complainant("anil")
+    skip_to("2027-03-02")
+    _ = (complainant("bala", "2027-02-11"), complainant("chand", "2027-02-12"))
+    skip_to("2027-09-02")
+    (anil, bala, dev) = (signed_in("anil"), signed_in("bala"), complainant("dev", "2027-03-02"))
     expect names_seen_by(anil) == ["anil", "bala", "chand"]
     expect names_seen_by(dev) == ["bala", "chand", "dev"]
     expect names_seen_by(bala).size == 4 and names_seen_by(signed_in("secretary")).size == 4

@@ -7,7 +7,7 @@ import ../share/headings { Heading }
 import ./account { signed_in }
 import ./brokers { deccan }
 import ./complaints { day_of, details_by, filing, statuses }
-import ./main { play }
+import ./main { play, skip_to }
 import ./matches { names_seen_by }
 import ./people { id_of }
 import ./profile
@@ -66,14 +66,16 @@ test "one owner's three trucks are one voice" with scenarios {
 
 test "a complaint that has lapsed or been withdrawn isn't one of the three" with scenarios {
   play(() => {
-    (anil, bala) = (complainant("anil", "2026-09-01"), complainant("bala"))
-    bala.send(Server.complaints.withdraw(1, Seen.of(details_by("bala"))))
-    chand = complainant("chand")
-    wait(10h)
-    _ = complainant("dev")
+    _ = complainant("anil")
+    skip_to("2027-09-01")
+    complainant("bala", "2027-08-10")
+      .send(Server.complaints.withdraw(1, Seen.of(details_by("bala", "2027-08-10"))))
+    chand = complainant("chand", "2027-08-10")
+    skip_to("2027-09-02")
+    _ = complainant("dev", "2027-08-10")
     expect statuses(chand) == [:sealed]
-    _ = complainant("esha")
-    expect statuses(chand) == [:matched(1)] and statuses(anil) == [:lapsed]
+    _ = complainant("esha", "2027-08-10")
+    expect statuses(chand) == [:matched(1)] and statuses(signed_in("anil")) == [:lapsed]
   })
 }
 
@@ -89,22 +91,25 @@ test "a matched complaint can't be changed or withdrawn" with scenarios {
 
 test "a later complaint joins a match only while two other owners' still count" with scenarios {
   play(() => {
-    _ = (complainant("anil", "2026-09-01"), complainant("bala", "2026-09-01"))
-    (chand, _) = (complainant("chand"), wait(10h))
-    dev = complainant("dev")
-    _ = chand.send(filing("chand"))
+    _ = (complainant("anil"), complainant("bala"))
+    skip_to("2027-09-01")
+    chand = complainant("chand", "2027-08-10")
+    skip_to("2027-09-02")
+    dev = complainant("dev", "2027-08-10")
+    _ = chand.send(filing("chand", "2027-08-10"))
     expect statuses(dev) == [:sealed] and statuses(chand) == [:sealed, :matched(1)]
-    _ = complainant("esha")
-    expect statuses(dev) == [:matched(1)] and statuses(complainant("faiz")) == [:matched(1)]
+    _ = complainant("esha", "2027-08-10")
+    expect statuses(dev) == [:matched(1)]
+    expect statuses(complainant("faiz", "2027-08-10")) == [:matched(1)]
   })
 }
 
 test "once all of a match has lapsed, three more owners make a new one" with scenarios {
   play(() => {
-    for name in ["anil", "bala", "chand"] { _ = complainant(name, "2026-09-01") }
-    wait(10h)
-    (dev, _, _) = (complainant("dev"), complainant("esha"), complainant("faiz"))
-    expect statuses(dev) == [:matched(2)]
+    for name in ["anil", "bala", "chand"] { _ = complainant(name) }
+    skip_to("2027-09-02")
+    for name in ["dev", "esha", "faiz"] { _ = complainant(name, "2027-08-10") }
+    expect statuses(signed_in("dev")) == [:matched(2)]
   })
 }
 
@@ -246,9 +251,21 @@ test "each owner sees what the model says, over any history" (steps: List<Step>)
         happened_on = today.plus_days(-age) else never
         details = Details { ..details_by(owner_id), happened_on, story: "Story {model.size}" }
         broker = complaints.BrokerChoice.unlisted(brokers.sharma())
-        _ = complaints.file(fake_user(owner_id), edit db, edit tx, broker, heading, details)
-        number = model.count(it => it.owner_id == owner_id) + 1
-        model.push(Modeled { owner_id, number, heading, details, filed_on: today })
+        (user, own) = (fake_user(owner_id), model.filter(it => it.owner_id == owner_id))
+        if own.count(it => it.opened_on is none or today <= it.last_day()) == 100 {
+          expect complaints.file(
+            user,
+            edit db,
+            edit tx,
+            broker,
+            heading,
+            details,
+          ) fails calls.CallError(e) and e.message.contains("You have 100 complaints already.")
+          continue
+        }
+
+        _ = complaints.file(user, edit db, edit tx, broker, heading, details)
+        model.push(Modeled { owner_id, number: own.size + 1, heading, details, filed_on: today })
       }
       :redate(which, age, is_age_at_filing) => {
         if model.is_empty() { continue }

@@ -49,6 +49,14 @@ pub fn to_open(sealed: [Report], matched: [Report], topic: Topic, today: Date) -
 
   current = sealed.filter(it => it.complaint.counts_toward(topic, today))
   allies = matched.filter(it => it.complaint.counts_toward(topic, today))
+
+  // Two reports that count on the same day were filed within six months of each other.
+  prove every a in current + allies {
+    every b in current + allies {
+      is_within_six_months(a.complaint.filed_on, b.complaint.filed_on)
+    }
+  }
+
   if has_three_voices(current + allies) { current } else { [] }
 }
 

@@ -2,6 +2,7 @@ import ./brokers { deccan, sharma }
 import ./complaints { day_of, details_by }
 import ./rows { Complaint }
 
+// It's filed on the day it happened.
 pub fn report_by(name: Str, day: Str = "2027-02-10") -> Report {
   details = details_by(name, day)
   Report {
@@ -36,13 +37,13 @@ test "an owner is one voice, and all their reports are opened together" {
   expect opened([report_by("anil")], [report_by("anil"), report_by("bala")]).is_empty()
 }
 
-test "another broker, another heading or a date outside the six months doesn't count" {
+test "another broker, another heading or a filing outside the six months doesn't count" {
   var odd = report_by("dev")
   match each(0..4) {
     0 => odd.complaint.broker.phone = deccan().phone
     1 => odd.complaint.heading = :unpaid_waiting
-    2 => odd.complaint.details.happened_on = day_of("2026-08-31")
-    else => odd.complaint.details.happened_on = day_of("9999-12-31")
+    2 => odd.complaint.filed_on = day_of("2026-08-31")
+    else => odd.complaint.filed_on = day_of("9999-12-31")
   }
 
   pair: List<Report> = [report_by("anil", "2026-09-01"), report_by("bala", "2027-03-01")]

@@ -83,9 +83,9 @@ data ComplaintV1 { number: Int, broker: Broker, heading: Heading, details: Detai
 
 pub ComplaintV1 is store.Row
 
-pub fn Complaint.last_day(self) -> Date { calendar.six_months_after(@details.happened_on) }
+pub fn Complaint.last_day(self) -> Date { calendar.six_months_after(@filed_on) }
 
-pub fn Complaint.counts_on(self, day: Date) -> Bool { @details.happened_on <= day <= @last_day() }
+pub fn Complaint.counts_on(self, day: Date) -> Bool { @filed_on <= day <= @last_day() }
 
 // All of one owner's sealed complaints. They're in one row, so that showing an owner theirs never
 // walks past anyone else's.

@@ -1,7 +1,7 @@
-import server/scenarios { TestClient, move_clock, start }
+import server/scenarios { start }
 import ./account { signed_in }
-import ./complaints { statuses }
-import ./main { play }
+import ./complaints { last_days, statuses }
+import ./main { play, skip_to }
 import ./matches { names_seen_by }
 
 // This is data/state.1, as the release with ComplaintV1 left it on 2027-03-03. Anil, Bala and Chand
@@ -13,12 +13,8 @@ fn start_on_old_store() {
   scenarios.send_sigterm()
   scenarios.write_file("old/state.0", "")
   scenarios.write_file("old/state.1", old_store)
-  move_clock(49h)
+  skip_to("2027-03-04")
   start(["DATA=old"])
-}
-
-fn last_days(owner: TestClient) -> List<Text> {
-  owner.send(Server.complaints.mine()).map(complaint => "{complaint.last_day}")
 }
 
 test "complaints that were saved with no day of filing keep their last days, and none is opened"
