@@ -90,6 +90,39 @@ test "a complaint lapses at midnight, six months after it's filed, and then can'
   })
 }
 
+test "one that's filed on 31 August counts through the end of February, whatever its date"
+    with scenarios {
+  play(() => {
+    skip_to("2027-08-31")
+    expect last_days(complainant("anil", each("2027-03-01", "2027-08-31"))) == ["2028-02-29"]
+  })
+}
+
+test "a change is held to the day of filing, and never moves the last day" with scenarios {
+  play(() => {
+    _ = complainant("anil", "2026-09-02")
+    skip_to("2027-06-01")
+    anil = signed_in("anil")
+    var saved = details_by("anil", "2026-09-02")
+    for changed in [
+      Details { ..details_by("anil", "2026-09-02"), story: "He still hasn't paid." },
+      details_by("anil", "2026-09-01"),
+      details_by("anil", "2027-05-20"),
+    ] {
+      saved = anil.send(Server.complaints.amend(1, Edit.of(saved, changed)))
+      expect saved == changed and last_days(anil) == ["2027-09-01"]
+    }
+
+    for (day, reason) in [
+      ("2026-08-31", "more than six months"),
+      ("2027-06-02", "hasn't come yet"),
+    ] {
+      expect anil.send(Server.complaints.amend(1, Edit.of(saved, details_by("anil", day)))) fails e
+        and e.message.contains(reason)
+    }
+  })
+}
+
 test "only an owner files, and only about their own truck" with scenarios {
   play(() => {
     (anil, _) = (enrolled("anil"), enrolled("bala"))
@@ -132,6 +165,18 @@ test "an owner keeps at most 100 complaints, whether they're sealed or in a matc
     for _ in 0..100 { _ = anil.send(filing("anil")) }
     expect anil.send(filing("anil")) fails e
       and e.message.contains("You have 100 complaints already.")
+  })
+}
+
+test "matched complaints take up room until six months after they were filed" with scenarios {
+  play(() => {
+    (anil, _, _) = (enrolled("anil"), complainant("bala"), complainant("chand"))
+    for _ in 0..100 { _ = anil.send(filing("anil", "2026-09-01")) }
+    skip_to("2027-09-01")
+    expect signed_in("anil").send(filing("anil", "2027-08-10")) fails e
+      and e.message.contains("You have 100 complaints already.")
+    skip_to("2027-09-02")
+    expect signed_in("anil").send(filing("anil", "2027-08-10")) is none
   })
 }
 

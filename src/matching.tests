@@ -6,7 +6,7 @@ import server/scenarios { TestClient, kill, start, wait }
 import ../share/headings { Heading }
 import ./account { signed_in }
 import ./brokers { deccan }
-import ./complaints { day_of, details_by, filing, statuses }
+import ./complaints { day_of, details_by, filing, last_days, statuses }
 import ./main { play, skip_to }
 import ./matches { names_seen_by }
 import ./people { id_of }
@@ -45,6 +45,40 @@ test "three owners who file within three days are matched, however long ago it h
     for viewer in [anil, bala, chand, signed_in("secretary")] {
       expect names_seen_by(viewer) == ["anil", "bala", "chand"]
     }
+  })
+}
+
+test "a third owner is in time until midnight in India, six months after the others filed"
+    with scenarios {
+  play(() => {
+    for name in ["anil", "bala"] {
+      expect last_days(complainant(name, "2026-09-01")) == ["2027-09-01"]
+    }
+
+    is_in_time = each(true, false)
+    (day, at) = if is_in_time { ("2027-09-01", "23:59") } else { ("2027-09-02", "00:01") }
+    skip_to(day, at: at)
+    _ = complainant("chand", day)
+    all = ["anil", "bala", "chand"].flat_map(name => statuses(signed_in(name)))
+    seen = signed_in("secretary").send(Server.matches.list()).map(it => it.owner_count)
+    if is_in_time {
+      expect all == [:matched(1), :matched(1), :matched(1)] and seen == [3]
+    } else {
+      expect all == [:lapsed, :lapsed, :sealed] and seen.is_empty()
+    }
+  })
+}
+
+test "a match can be joined for six months after its complaints were filed" with scenarios {
+  play(() => {
+    for name in ["anil", "bala", "chand"] { _ = complainant(name, "2026-09-02") }
+    skip_to("2027-08-01")
+    _ = complainant("dev", "2027-07-20")
+    four: List<Text> = ["anil", "bala", "chand", "dev"]
+    for name in four { expect names_seen_by(signed_in(name)).sorted() == four }
+
+    skip_to("2027-09-02")
+    expect statuses(complainant("esha", "2027-07-20")) == [:sealed]
   })
 }
 

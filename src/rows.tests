@@ -1,8 +1,10 @@
-import server/scenarios { start }
+import calls { Edit }
+import server/scenarios { kill, start }
 import ./account { signed_in }
-import ./complaints { last_days, statuses }
+import ./complaints { details_by, last_days, statuses }
 import ./main { play, skip_to }
 import ./matches { names_seen_by }
+import ./matching { complainant }
 
 // This is data/state.1, as the release with ComplaintV1 left it on 2027-03-03. Anil, Bala and Chand
 // are matched about Deccan, by complaints dated 2026-11-15. Each also has a sealed one about
@@ -28,5 +30,18 @@ test "complaints that were saved with no day of filing keep their last days, and
     expect statuses(chand) == [:sealed, :matched(1)]
     expect signed_in("secretary").send(Server.matches.list()).map(it => it.id) == [1]
     expect names_seen_by(anil) == ["anil", "bala", "chand"]
+  })
+}
+
+test "such a complaint keeps its last day when its date is changed, and can still be matched"
+    with scenarios {
+  play(() => {
+    start_on_old_store()
+    (anil, redated) = (signed_in("anil"), details_by("anil", "2027-02-20"))
+    _ = anil.send(Server.complaints.amend(1, Edit.of(details_by("anil"), redated)))
+    kill()
+    start(["DATA=old"])
+    expect last_days(anil) == ["2027-05-15", "2027-08-10"]
+    expect names_seen_by(complainant("dev"), id: 2) == ["dev", "anil", "chand"]
   })
 }
