@@ -1,5 +1,6 @@
 // What `State.rules` asks of a change to sealed complaints, matches and warnings. This shares none
 // of matching.stet's code, so that it catches a slip there.
+import time { Date }
 import server/private_rows { Private }
 import server/saved_state { Tx }
 import ../share/calendar { day_in_india }
@@ -26,6 +27,28 @@ fn only_moves_to_match(before: State, after: State, owner_id: Str) -> Bool {
   unmatched = complaints_in(before.envelopes.get(owner_id))
     .filter(complaint => not matched.has(Report { owner_id, complaint }))
   complaints_in(after.envelopes.get(owner_id)) == unmatched
+}
+
+// Each complaint keeps the day of filing that it had in its envelope, and a new one has today's.
+// The one that completes a match is never in an envelope.
+pub fn filing_days_stay(before: State, after: State, tx: Tx) -> Bool {
+  today = day_in_india(tx.now)
+  in_envelopes = after.envelopes.all_changes(before.envelopes, (_, was, now) => {
+    earlier = complaints_in(was)
+    complaints_in(now).all(complaint => has_true_filing_day(complaint, earlier, today))
+  })
+
+  in_envelopes and after.matches.all_changes(before.matches, (_, was, now) => {
+    added(was, now).all(entry => {
+      Report { owner_id, complaint } = entry.report
+      has_true_filing_day(complaint, complaints_in(before.envelopes.get(owner_id)), today)
+    })
+  })
+}
+
+fn has_true_filing_day(complaint: Complaint, earlier: [Complaint], today: Date) -> Bool {
+  complaint.filed_on
+    == (earlier.first_where(it => it.number == complaint.number)?.filed_on else today)
 }
 
 pub fn settlements_are_own(before: State, after: State, tx: Tx) -> Bool {

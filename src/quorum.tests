@@ -3,7 +3,7 @@ import ./complaints { day_of, details_by }
 import ./rows { Complaint }
 
 // It's filed on the day it happened.
-pub fn report_by(name: Str, day: Str = "2027-02-10") -> Report {
+pub fn report_by(name: Str, day: Str = "2027-03-01") -> Report {
   details = details_by(name, day)
   Report {
     owner_id: name,

@@ -165,6 +165,11 @@ pub State is saved_state.Stored {
       match_rules.only_filed(before, after, tx),
     )
 
+    tx.guard_rule(
+      "a complaint's six months run from the day it was filed",
+      match_rules.filing_days_stay(before, after, tx),
+    )
+
     kept_warnings = tx.keeps_rule(
       "only the secretary publishes a warning, and only about a match",
       match_rules.secretary_warns(before, after, tx),

@@ -136,6 +136,24 @@ test "a match has only what its owners filed" {
     == "a match has only what its owners filed"
 }
 
+test "a complaint's six months run from the day it was filed" {
+  var union = two_sealed()
+  filed = report_by("anil", "2027-02-10").complaint
+  seal(edit union, "anil", [copy filed])
+  redated = Complaint { ..filed, details: report_by("anil", "2027-02-20").complaint.details }
+  second = Complaint { ..filed, number: 2, filed_on: today() }
+  expect refusal(union, "anil", db => seal(edit db, "anil", [copy redated, copy second])) is none
+
+  rule = "a complaint's six months run from the day it was filed"
+  renewed = Complaint { ..filed, filed_on: today() }
+  backdated = Complaint { ..filed, number: 2 }
+  expect refusal(union, "anil", db => seal(edit db, "anil", [copy renewed])) == rule
+  expect refusal(union, "anil", db => seal(edit db, "anil", [copy filed, copy backdated])) == rule
+
+  three = reports_by(["anil", "bala"]) + [report_by("chand", "2027-02-10")]
+  expect refusal(two_sealed(), "chand", db => put_match(edit db, three)) == rule
+}
+
 test "a matched complaint is never changed or removed" {
   var union = two_sealed()
   put_match(edit union, reports_by(["anil", "bala", "chand"]))
