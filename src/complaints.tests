@@ -1,5 +1,5 @@
 import test_tabs { css }
-import server/scenarios { TestClient, kill, start, wait }
+import server/scenarios { TestClient, anonymous, kill, start, wait }
 import ./account { joined, signed_in }
 import ./brokers { deccan, sharma }
 import ./main { play, skip_to }
@@ -227,6 +227,28 @@ test "an owner files about a listed broker, reads it back, changes it and withdr
     tab.click("Withdraw complaint 1, about Sharma Roadlines")
     tab.click("Withdraw it")
     expect tab.count(css("article")) == 0
+  })
+}
+
+test "each screen says that the six months run from filing" with scenarios, test_tabs {
+  play(() => {
+    expect anonymous().open_tab("/").has_text(css(".steps"), "have to file within six months")
+    tab = complainant("anil", "2026-09-02").open_tab("/complaints/new")
+    expect tab.is_visible("It counts for six months from the day you file it.")
+    tab.click("My complaints")
+    expect tab.is_visible("Each counts for six months from the day you filed it.")
+
+    tab.click("Change complaint 1, about Sharma Roadlines")
+    expect tab.is_visible(
+      "Its six months run from filing, so it counts through 1 Sept 2027 whatever you change."
+    )
+    tab.type("When it happened", "2026-08-31")
+    tab.click("Save")
+    expect tab.is_visible("That's more than six months before the day of filing.")
+    tab.type("When it happened", "2027-02-20")
+    tab.click("Save")
+    expect tab.has_text(css(".facts"), "20 Feb 2027")
+    expect tab.is_visible("It counts toward a match through 1 Sept 2027.")
   })
 }
 

@@ -3,12 +3,16 @@ import editing { Draft }
 import widgets/dialog
 import ../../src/complaints { OwnComplaint }
 import ./layout { Field }
+import ./parts { day_text }
 
 pub view ComplaintEditor(complaint: OwnComplaint, on.close) {
   var draft = Draft.of(complaint.details)
 
   <dialog.AlertDialog aria-label="Change your complaint" on.close={on.close()}>
     <h2>"{complaint.heading.label}: {complaint.broker.name}"</h2>
+    <p class="muted">
+      "Its six months run from filing, so it counts through {day_text(complaint.last_day)} whatever you change."
+    </p>
     <form
       data-never-store=""
       edits={edit @draft}

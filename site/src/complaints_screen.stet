@@ -15,6 +15,7 @@ view ComplaintsScreen() at "/complaints" in Shell {
     <hgroup>
       <h1>"My complaints"</h1>
       <p>"Nobody else can see a sealed complaint, or tell that it exists."</p>
+      <p>"Each counts for six months from the day you filed it."</p>
     </hgroup>
     <a class="button primary" href="/complaints/new"><Icon name={icons.plus}/>"New complaint"</a>
   </header>

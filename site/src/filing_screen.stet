@@ -25,6 +25,7 @@ view FilingScreen() at "/complaints/new" in Shell {
       <p>
         "It stays sealed, even from the secretary, until two other owners report the same thing."
       </p>
+      <p>"It counts for six months from the day you file it."</p>
     </hgroup>
   </header>
   if @trucks.is_empty() {
@@ -150,7 +151,14 @@ view DetailFields(trucks: [Registration]) {
   <div class="card stack">
     <h2>"3. Which load?"</h2>
     <div class="field-row">
-      <Field label="When it happened" name="happened_on" type="date" max="{@today}" required/>
+      <Field
+        label="When it happened"
+        hint="Any day in the last six months."
+        name="happened_on"
+        type="date"
+        max="{@today}"
+        required
+      />
       <label>
         "Truck"
         <select name="truck">
