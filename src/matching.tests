@@ -158,6 +158,26 @@ test "a suspended owner has no voice until they're restored" with scenarios {
   })
 }
 
+test "a lapsed complaint doesn't change the order of the matches that a restore opens"
+    with scenarios {
+  play(() => {
+    first = enrolled("anil")
+    if each(false, true) { _ = first.send(filing("anil", broker: deccan())) }
+    skip_to("2027-09-02")
+    secretary = signed_in("secretary")
+    for name in ["anil", "bala", "chand"] {
+      owner = if name == "anil" { signed_in(name) } else { enrolled(name) }
+      _ = owner.send(filing(name, "2027-08-10"))
+      _ = owner.send(filing(name, "2027-08-10", broker: deccan()))
+      secretary.send(Server.people.set_disabled(id_of(secretary, "anil"), true))
+    }
+
+    secretary.send(Server.people.set_disabled(id_of(secretary, "anil"), false))
+    expect secretary.send(Server.matches.list()).map(it => it.broker.name)
+      == ["Deccan Freight", "Sharma Roadlines"]
+  })
+}
+
 test "four owners who file at once end up in one match" with scenarios {
   play(() => {
     names = ["anil", "bala", "chand", "dev"]
