@@ -11,9 +11,10 @@ import ./main { play, skip_to }
 import ./matches { names_seen_by }
 import ./people { id_of }
 import ./profile
+import ./quorum { report_by }
 import ./roll { enrolled, truck_of }
-import ./rows { Details }
-import ./state { union_of }
+import ./rows { Complaint, Details }
+import ./state { seal, union_of }
 
 // Enrols an owner, who complains about Sharma's unpaid balance.
 pub fn complainant(name: Str, day: Str = "2027-02-10") -> TestClient {
@@ -216,6 +217,33 @@ test "a match forms whole, and once, even if the server crashes or its disk fail
     _ = same_call.send(filing("chand"))
     for owner in [anil, bala, chand] { expect statuses(owner) == [:matched(1)] }
   })
+}
+
+// Each complaint is an owner's, under a heading, and may have lapsed.
+type Sealed = (Who, Heading, Bool)
+
+// Returns the matches that form when each owner in turn is restored, in the order of their ids.
+fn matches_from(all: [(Int, Sealed)]) -> List<Match> {
+  var db = union_of(cast)
+  var tx = saved_state.fake_tx("secretary", day_of("2027-03-01").start_of_day())
+  for who, name in cast {
+    own = all.filter(((_, sealed)) => sealed.0 == who).map(((number, (_, heading, has_lapsed))) => {
+      filed = report_by(name, if has_lapsed { "2026-08-31" } else { "2027-03-01" }).complaint
+      Complaint { ..filed, number, heading }
+    })
+
+    seal(edit db, name, own)
+  }
+
+  for name in cast { reconsider_owner(edit db, edit tx, name) }
+  db.matches.all().map(row => unwrap(row.value()))
+}
+
+test "the matches are the same without the complaints that stay sealed" (drawn: List<Sealed>) {
+  all = List.filled_by(drawn.size, i => (Int(i), drawn[i]))
+  matches = matches_from(all)
+  opened = matches.flat_map(it => it.entries.map(entry => entry.report.complaint.number))
+  expect matches_from(all.filter(((number, _)) => opened.has(number))) == matches
 }
 
 // ## Against a plain model
