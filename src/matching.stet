@@ -37,6 +37,8 @@ pub fn reconsider_owner(edit db: State, edit tx: Tx, owner_id: Str) {
     topics.append(unwrap(stored).complaints.map(complaint => complaint.topic()))
   }
 
+  // New matches are numbered in this order, so it mustn't depend on what else is in the envelope.
+  topics.sort_by(topic => topic.key())
   for topic in topics { _ = open_if_agreed(edit db, edit tx, topic) }
 }
 

@@ -233,9 +233,14 @@ fn matches_from(all: [(Int, Sealed)]) -> List<Match> {
     })
 
     seal(edit db, name, own)
+    _ = db.owners.update(name, owner => { owner.is_suspended = true })
   }
 
-  for name in cast { reconsider_owner(edit db, edit tx, name) }
+  for name in cast {
+    _ = db.owners.update(name, owner => { owner.is_suspended = false })
+    reconsider_owner(edit db, edit tx, name)
+  }
+
   db.matches.all().map(row => unwrap(row.value()))
 }
 
