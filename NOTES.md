@@ -1,10 +1,11 @@
 # Notes
 
 ## Open questions
-1. **Which dates does "within six months" go by: when it happened, or when it was filed?** Both, for now, since that never opens a complaint too early. A complaint counts from its filing until six months after the day it happened, and a match needs three that count on the same day.
-2. **Should one more complaint be enough to see a match, once its warning is public?** Anyone could then copy the warning into a complaint and read the names. So for now the secretary checks each newcomer first.
-3. **What should stop two members from filing false complaints, to open a third owner's?** The brief's rule allows it, and so could a secretary who enrols two invented owners. For now the only deterrent is that a matched complaint keeps its author's name and can't be withdrawn.
-4. **Is a broker with two phone numbers one broker?** Not for now. If the secretary could merge two brokers, that would be a way to open complaints that don't match.
+None. The owner has decided these:
+1. **The six months go by the day of filing,** and not by the day it happened.
+2. **Once a match's warning is public, the secretary checks each newcomer.** Otherwise anyone could copy the warning into a complaint and read the names.
+3. **Nothing stops two members from filing false complaints to open a third owner's,** or a secretary from enrolling two invented owners. The only deterrent is that a matched complaint keeps its author's name and can't be withdrawn.
+4. **A broker with two phone numbers is two brokers.** If the secretary could merge them, that would be a way to open complaints that don't match.
 
 ## Rules that must always hold
 **Who may do what**
@@ -14,11 +15,11 @@
 
 **Sealed complaints**
 - Until my complaint is in a match, nobody else sees it, or any count, list or refusal that depends on it. That includes the secretary.
-- Nobody files in my name, and only I can change or withdraw my sealed complaint.
+- Nobody files in my name, and only I can change or withdraw my sealed complaint. Changing it never moves its last day.
 
 **Matches**
-- A match needs three different owners, the same broker and the same heading, within six months.
-- When three such owners have complained, their complaints are opened at once. Nobody has to approve it, and nobody can force it sooner.
+- My complaint is never opened unless two other owners filed one with the same broker and heading, with all three filings within six months.
+- When three such owners have filed, and none is suspended, their complaints are opened at once. Nobody has to approve it, and nobody can force it sooner.
 - I'm one voice, however many trucks I own or complaints I file. A union card belongs to one account for good, and a truck to one owner at a time.
 - Only the owners in a match and the secretary see it. They see each owner's name, town and phone.
 - A matched complaint can't be reworded or withdrawn.
@@ -28,8 +29,10 @@
 - A warning never gives the name, phone number or truck of an owner in its match.
 
 ## Other rules that a user would notice
-- Days are India's. A complaint can't be dated in the future, or more than six months ago. One dated 10 March counts through 10 September, and one dated 31 August through the end of February.
-- While a sealed complaint counts, its owner can change anything but its broker and heading, which is like filing it afresh.
+- Days are India's. A complaint counts from the day it's filed through the same day six months later, or the last day of a shorter month. One filed on 10 March counts through 10 September, and one filed on 31 August through the end of February.
+- The day it happened has no bearing on matching. It can't be in the future, or more than six months before the day of filing, even when it's changed. Those months are counted forward too, so what happened on 28 February can be filed through 28 August.
+- A complaint that was saved with no day of filing is taken as filed on the day it happened, as that was dated at the upgrade.
+- While a sealed complaint counts, its owner can change anything but its broker and heading.
 - A complaint that has stopped counting stays sealed until its owner withdraws it. An owner can have 100 complaints at a time, counting all that are sealed and the matched ones that still count.
 - A broker is known by their phone number. A complaint can name one who isn't listed, and that doesn't add them to the list. Publishing a warning does.
 - A later complaint joins a match if two other owners' complaints still count. Otherwise it's sealed like any other.
