@@ -43,4 +43,4 @@ None. The owner has decided these:
 - A warning says how many owners were in the match when it was published, and gives no amounts or dates of loads, from which a broker could work out who they are.
 - The secretary can replace a warning, or lift it with a note that takes its place.
 - Mail goes to an owner whose application is decided or whose complaint is matched, to the secretaries when a match forms or grows, and to every owner about a warning. It says only that there's something to see.
-- A warning is refused if it has any word of the name of an owner in its match, their phone number, or a plate of theirs or its last four digits. The broker's whole name is allowed.
+- A warning is refused if it has any word of the name of an owner in its match, their phone number, or a plate of theirs, its last four digits or its series and number. A word of five letters or more is found inside any longer one, and a shorter word when it's joined to a title or to more of the name, as in "Anilji". Digits count in any script. The broker's whole name is allowed.

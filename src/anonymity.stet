@@ -20,17 +20,59 @@ pub fn identities(db: State, entries: [Entry]) -> List<Identity> {
 // Returns the first name, number or plate that's in the message. The broker may share a surname
 // with an owner, so the broker's whole name doesn't count.
 pub fn giveaway(message: Str, broker_name: Str, owners: [Identity]) -> Text? {
-  words = words_in(spaced(message).replace(spaced(broker_name), " "))
-  run_together = words_in(message).join("")
-  for owner in owners {
-    for part in unicode.split_where(owner.name, is_separator) {
-      is_initial = part.char_count() < 2
-      if not is_initial and words.has(text_search.fold(part)) { return part }
+  for text in readings(message) {
+    words = words_in(spaced(text).replace(spaced(broker_name), " "))
+    for owner in owners {
+      if name_in(words, owner.name) is some(part) { return part }
     }
 
+    if number_in(text, owners) is some(number) { return number }
+  }
+
+  none
+}
+
+// ## Names
+
+// A shorter name is too often inside an ordinary word, as Bala is in "balance".
+const long_name = 5
+
+// What's written onto a name with no space, as in "Anilji".
+const titles: List<Text> = [
+  "anna", "bhai", "bhau", "garu", "ji", "mr", "rao", "s", "saab", "sahab", "saheb", "seth", "shri",
+  "जी", "भाई", "भाऊ", "राव", "श्री", "साहब", "साहेब", "सेठ",
+]
+
+// Returns the first word of the name that's among these, as the owner spells it.
+fn name_in(words: [Text], name: Str) -> Text? {
+  pieces = words + words.flat_map(word => runs(word, c => not c.is_digit()))
+  joiners = [Text("")] + titles + words_in(name)
+  for written in unicode.split_where(name, is_separator) {
+    part = plain(written)
+    is_initial = written.char_count() < 2 or part.is_empty()
+    if not is_initial and pieces.any(piece => has_part(piece, part, joiners)) { return written }
+  }
+
+  none
+}
+
+fn has_part(word: Str, part: Str, joiners: [Text]) -> Bool {
+  if not word.contains(part) { return false }
+  part.char_count() >= long_name or joiners.any(front => {
+    word.strip_prefix("{front}{part}") is some(rest) and joiners.has(rest)
+  })
+}
+
+// ## Phones and plates
+
+fn number_in(text: Str, owners: [Identity]) -> Text? {
+  words = words_in(text)
+  (run_together, numbers) = (words.join(""), runs(words.join(" "), c => c.is_digit()))
+  (without_zeros, apart) = (run_together.replace("0", ""), spaced(text))
+  for owner in owners {
     if run_together.contains(owner.phone) { return owner.phone }
     for plate in owner.plates {
-      if has_plate(words, run_together, plate) { return plate }
+      if has_plate(without_zeros, apart, numbers, plate) { return plate }
     }
   }
 
@@ -38,19 +80,49 @@ pub fn giveaway(message: Str, broker_name: Str, owners: [Identity]) -> Text? {
 }
 
 // A plate is written with or without its leading zeros, and a truck is often called by its last
-// four digits alone.
-fn has_plate(words: [Text], run_together: Str, plate: Str) -> Bool {
+// four digits alone, or by its series and number, as in "CB 521".
+fn has_plate(without_zeros: Str, apart: Str, numbers: [Text], plate: Str) -> Bool {
   parts = words_in(plate)
-  run_together.replace("0", "").contains(parts.join("").replace("0", ""))
-    or (parts.last() is some(number) and words.has(number))
+  if without_zeros.contains(parts.join("").replace("0", "")) { return true }
+  if parts.last() is some(last) and numbers.has(last) { return true }
+
+  [_, _, series, digits] = parts else return false
+  number = digits.to_int() else panic("a plate ends in a number")
+  apart.contains(" {series} {number} ") or apart.contains(" {series}{number} ")
+}
+
+// ## Words
+
+// A character that can't be seen may be between two words, or in the middle of one.
+fn readings(text: Str) -> List<Text> {
+  [text, runs(text, c => not unicode.is_default_ignorable(c)).join("")]
 }
 
 fn is_separator(c: Char) -> Bool { c == '_' or not unicode.is_word_char(c) }
 
+// Drops case and accents, and writes every script's digits as 0 to 9.
+fn plain(word: Str) -> Text {
+  var written = ""
+  for c in word.chars {
+    if unicode.digit_value(c) is some(digit) {
+      written.add("{digit}")
+    } else {
+      written.push_char(c)
+    }
+  }
+
+  text_search.fold(written)
+}
+
+fn runs(text: Str, belongs: fn(Char) -> Bool) -> List<Text> {
+  unicode
+    .split_where(text, c => not belongs(c))
+    .filter(run => not run.is_empty())
+    .map(run => Text(run))
+}
+
 fn words_in(text: Str) -> List<Text> {
-  unicode.split_where(text, is_separator)
-    .filter(word => not word.is_empty())
-    .map(word => text_search.fold(word))
+  runs(text, c => not is_separator(c)).map(word => plain(word)).filter(word => not word.is_empty())
 }
 
 // The words, with one space on each side of each.
