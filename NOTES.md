@@ -44,3 +44,7 @@ None. The owner has decided these:
 - The secretary can replace a warning, or lift it with a note that takes its place.
 - Mail goes to an owner whose application is decided or whose complaint is matched, to the secretaries when a match forms or grows, and to every owner about a warning. It says only that there's something to see.
 - A warning is refused if it has any word of the name of an owner in its match, their phone number, or a plate of theirs, its last four digits or its series and number. A word of five letters or more is found inside any longer one, and a shorter word when it's joined to a title or to more of the name, as in "Anilji". Digits count in any script. The broker's whole name is allowed.
+- The name and town that an owner typed for an unlisted broker are held to the same test. If they fail it, the secretary lists the broker in their own words, and then publishes.
+- A listed broker's name and town may share words with an owner's name. They can't have the phone, a plate, or every word of a name of two or more, of an owner in a match with a warning about that broker. That's checked when the warning is published or lifted, and when the listing is added or corrected.
+- A warning shows its broker as they're listed now, or as they were last listed.
+- A warning isn't taken down because someone whom it happens to name joins the match later, since that would give them away.

@@ -2,7 +2,7 @@
 // can't catch a description, such as "the tall man from Wardha".
 import text_search
 import unicode
-import ./rows { Entry }
+import ./rows { Broker, Entry }
 import ./state { State }
 
 // The things by which a broker could recognize an owner.
@@ -23,7 +23,28 @@ pub fn giveaway(message: Str, broker_name: Str, owners: [Identity]) -> Text? {
   for text in readings(message) {
     words = words_in(spaced(text).replace(spaced(broker_name), " "))
     for owner in owners {
-      if name_in(words, owner.name) is some(part) { return part }
+      if parts_among(words, owner.name).first() is some(part) { return part }
+    }
+
+    if number_in(text, owners) is some(number) { return number }
+  }
+
+  none
+}
+
+// An owner typed an unlisted broker's name and town, and didn't write them for others to read.
+pub fn giveaway_in_unlisted(broker: Broker, owners: [Identity]) -> Text? {
+  giveaway("{broker.name} {broker.town}", "", owners)
+}
+
+// The secretary chose a listed broker's, so they may share a word with an owner's name, as Sharma
+// Roadlines does with Om Sharma. They may not have all of a longer name.
+pub fn giveaway_in_listed(broker: Broker, owners: [Identity]) -> Text? {
+  for text in readings("{broker.name} {broker.town}") {
+    words = words_in(text)
+    for owner in owners {
+      parts = parts_of(owner.name)
+      if parts.size > 1 and parts_among(words, owner.name) == parts { return owner.name }
     }
 
     if number_in(text, owners) is some(number) { return number }
@@ -43,17 +64,18 @@ const titles: List<Text> = [
   "जी", "भाई", "भाऊ", "राव", "श्री", "साहब", "साहेब", "सेठ",
 ]
 
-// Returns the first word of the name that's among these, as the owner spells it.
-fn name_in(words: [Text], name: Str) -> Text? {
+// A name's words as the owner spells them, without initials.
+fn parts_of(name: Str) -> List<Text> {
+  runs(name, c => not is_separator(c)).filter(part => part.char_count() > 1 and plain(part) != "")
+}
+
+fn parts_among(words: [Text], name: Str) -> List<Text> {
   pieces = words + words.flat_map(word => runs(word, c => not c.is_digit()))
   joiners = [Text("")] + titles + words_in(name)
-  for written in unicode.split_where(name, is_separator) {
+  parts_of(name).filter(written => {
     part = plain(written)
-    is_initial = written.char_count() < 2 or part.is_empty()
-    if not is_initial and pieces.any(piece => has_part(piece, part, joiners)) { return written }
-  }
-
-  none
+    pieces.any(piece => has_part(piece, part, joiners))
+  })
 }
 
 fn has_part(word: Str, part: Str, joiners: [Text]) -> Bool {

@@ -4,6 +4,7 @@ import calls { Edit, Seen }
 import server/backend { Staff, User }
 import ../share/phone { Phone }
 import ./access
+import ./anonymity
 import ./rows
 import ./rows { Listing }
 import ./state { State }
@@ -20,19 +21,26 @@ export query list(user: User, db: State) -> List<Broker> {
   db.brokers.all().map(row => row.value().broker)
 }
 
-export mutation add(_: Staff, edit db: State, broker: Broker) {
+export mutation add(staff: Staff, edit db: State, broker: Broker) {
   if db.brokers.get(broker.phone.digits) is some(listed) {
     fail calls.invalid("That number is already listed, for {listed.broker.name}.", field: "phone")
   }
 
+  check_fit_for_warnings(db, staff, broker)
   db.brokers.insert(broker.phone.digits, Listing { broker })
 }
 
 // The number can't be corrected, since complaints are matched by it.
-export mutation correct(_: Staff, edit db: State, phone: Phone, change: Edit<Broker>) -> Broker {
+export mutation correct(
+  staff: Staff,
+  edit db: State,
+  phone: Phone,
+  change: Edit<Broker>,
+) -> Broker {
   saved =
     db.brokers.get(phone.digits)?.broker else fail calls.not_found("That broker has been removed.")
   corrected = Broker { ..change.over(saved), phone }
+  check_fit_for_warnings(db, staff, corrected)
   db.brokers.put(phone.digits, Listing { broker: corrected })
   corrected
 }
@@ -41,4 +49,25 @@ export mutation remove(_: Staff, edit db: State, seen: Seen<Broker>) {
   saved = db.brokers.get(seen.value.phone.digits)?.broker else return
   seen.check_unchanged(saved)
   db.brokers.remove(saved.phone.digits)
+
+  // Otherwise a warning would go back to the words that the secretary had corrected.
+  for id in warned_matches(db, saved.phone) {
+    _ = db.warnings.update(id, warning => { warning.broker = saved })
+  }
+}
+
+// A warning shows its broker as they're listed now, so a listing is part of each of their warnings.
+fn check_fit_for_warnings(db: State, staff: Staff, broker: Broker) {
+  for id in warned_matches(db, broker.phone) {
+    owners = anonymity.identities(db, access.visible_entries(db, User.of_staff(staff), id))
+    if anonymity.giveaway_in_listed(broker, owners) is some(giveaway) {
+      fail calls.invalid(
+        "“{giveaway}” would point to an owner behind this broker's warning. Please leave it out."
+      )
+    }
+  }
+}
+
+fn warned_matches(db: State, phone: Phone) -> List<Int> {
+  db.matches.all().keys().filter(id => db.warnings.get(id)?.broker.phone == phone)
 }

@@ -5,7 +5,7 @@ import server/backend { Staff, Tx, User }
 import ../share/calendar { day_in_india }
 import ../share/headings { Heading }
 import ./access
-import ./anonymity
+import ./anonymity { Identity }
 import ./brokers
 import ./matches { Summary }
 import ./news_mail
@@ -51,7 +51,11 @@ export mutation publish(
   seen: Seen<Summary>,
   message: Message,
 ) {
-  Summary { id, broker, heading, owner_count, .. } = checked_summary(db, staff, seen, message)
+  (summary, owners) = seen_match_and_owners(db, staff, seen)
+  Summary { id, broker, heading, owner_count, .. } = summary
+  if not db.brokers.has(broker.phone.digits) { check_unlisted(broker, owners) }
+  check_words(broker, message, owners)
+
   dated = day_in_india(tx.now)
   db.warnings.put(id, Warning { broker, heading, owner_count, message, dated })
   db.brokers.put(broker.phone.digits, Listing { broker })
@@ -67,24 +71,43 @@ export mutation lift(
   seen: Seen<Summary>,
   message: Message,
 ) {
-  id = checked_summary(db, staff, seen, message).id
-  warning = db.warnings.get(id) else fail calls.invalid("There's no warning to lift.")
-  db.warnings.put(id, Warning { ..warning, message, dated: day_in_india(tx.now), is_lifted: true })
+  (summary, owners) = seen_match_and_owners(db, staff, seen)
+  warning = db.warnings.get(summary.id) else fail calls.invalid("There's no warning to lift.")
+  check_words(brokers.as_listed(db, warning.broker), message, owners)
+  dated = day_in_india(tx.now)
+  db.warnings.put(summary.id, Warning { ..warning, message, dated, is_lifted: true })
 }
 
-// Refuses if the match has changed since the secretary read it, or the message names an owner.
-fn checked_summary(db: State, staff: Staff, seen: Seen<Summary>, message: Str) -> Summary {
+// Refuses if the match has changed since the secretary read it.
+fn seen_match_and_owners(
+  db: State,
+  staff: Staff,
+  seen: Seen<Summary>,
+) -> (Summary, List<Identity>) {
   entries = access.match_entries(db, User.of_staff(staff), seen.value.id)
   summary = matches.summarize(db, seen.value.id, entries)
   seen.check_unchanged(summary)
+  (summary, anonymity.identities(db, entries))
+}
 
-  owners = anonymity.identities(db, entries)
-  if anonymity.giveaway(message, summary.broker.name, owners) is some(giveaway) {
+fn check_unlisted(broker: Broker, owners: [Identity]) {
+  giveaway = anonymity.giveaway_in_unlisted(broker, owners) else return
+  fail calls.invalid(
+    "“{giveaway}”, in the broker's name or town, would point to an owner in this match. First add the broker under Brokers, in your own words."
+  )
+}
+
+fn check_words(broker: Broker, message: Str, owners: [Identity]) {
+  if anonymity.giveaway_in_listed(broker, owners) is some(giveaway) {
+    fail calls.invalid(
+      "“{giveaway}”, in the broker's name or town, would point to an owner in this match. First put that right under Brokers."
+    )
+  }
+
+  if anonymity.giveaway(message, broker.name, owners) is some(giveaway) {
     fail calls.invalid(
       "“{giveaway}” would point to an owner in this match. Please leave it out.",
       field: "message",
     )
   }
-
-  summary
 }

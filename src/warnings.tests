@@ -1,3 +1,4 @@
+import calls { Edit }
 import test_tabs { css }
 import server/scenarios { TestClient, becomes_true, wait }
 import ./account { joined, signed_in }
@@ -6,7 +7,7 @@ import ./complaints { day_of, filing, filing_listed }
 import ./main { play }
 import ./matches { names_seen_by }
 import ./matching { complainant }
-import ./roll { application_of, enrolled }
+import ./roll { Application, application_of, enrolled, seen_application, truck_of }
 import ./profile
 
 // Makes match 1, and returns one of its owners, Anil.
@@ -110,6 +111,102 @@ test "copying a warning into a complaint shows no names, until the secretary agr
     expect names_seen_by(anil) == names_seen_by(dev) and names_seen_by(esha) == ["esha"]
     expect secretary.send(Server.matches.decide(1, card, false)) fails e
       and e.message == "dev isn't waiting to be let into this match."
+  })
+}
+
+// ## The broker's name and town
+
+// Makes match 1 about Deccan's number. Its first owner is Anil Deshmukh, with the truck
+// MH 31 CB 1001, who types the broker like this.
+fn deshmukh_files_first(broker: Broker) {
+  (anil, secretary, truck) = (joined("anil"), signed_in("secretary"), truck_of("MH 31 CB 1001"))
+  anil.send(Server.roll.apply(Application {
+    ..application_of("anil"),
+    name: "Anil Deshmukh",
+    truck,
+  }))
+
+  secretary.send(Server.roll.enrol(seen_application(secretary, "Anil Deshmukh")))
+  details = complaints.Details { ..complaints.details_by("anil"), truck }
+  _ = anil.send(Server.complaints.file(:unlisted(broker), :unpaid_balance, details))
+  for name in ["bala", "chand"] { _ = enrolled(name).send(filing(name, broker: deccan())) }
+}
+
+// The brokers on the board, and then those on the list.
+fn brokers_shown(member: TestClient) -> List<Broker> {
+  member.send(Server.warnings.board()).map(it => it.broker) + member.send(Server.brokers.list())
+}
+
+test "a broker whom an owner typed with his own name isn't published until the secretary lists them"
+    with scenarios, test_tabs {
+  play(() => {
+    (name, town): (rows.Name, rows.Town) = each(
+      ("Deccan Freight (Anil Deshmukh's load)", "Hubballi, MH 31 CB 1001"),
+      ("Deccan Freight (Anil's load)", "Hubballi"),
+      ("Deccan Freight", "Hubballi, CB1001"),
+      ("Deccan Freight", "Call me on {application_of("anil").contact.phone}"),
+    )
+    deshmukh_files_first(Broker { ..deccan(), name, town })
+    (dev, secretary) = (enrolled("dev"), signed_in("secretary"))
+    office = secretary.open_tab("/matches/1")
+    office.click("Publish")
+    expect office.has_text(css("form"), "First add the broker under Brokers, in your own words.")
+    expect brokers_shown(dev).is_empty()
+
+    secretary.send(Server.brokers.add(deccan()))
+    warn()
+    expect brokers_shown(dev) == [deccan(), deccan()]
+
+    // With the listing gone, the match goes by Anil's words again, and its warning mustn't.
+    secretary.send(Server.brokers.remove(Seen.of(deccan())))
+    expect warn() fails e and e.message.contains("would point to an owner")
+    secretary.send(Server.warnings.lift(seen_match(secretary), "Paid."))
+    expect brokers_shown(dev) == [deccan()]
+  })
+}
+
+test "a listing can't name an owner, whether it's made before the warning or after" with scenarios {
+  play(() => {
+    deshmukh_files_first(deccan())
+    secretary = signed_in("secretary")
+    named = each(
+      Broker { ..deccan(), name: "Deccan Freight (Deshmukh, Anil)" },
+      Broker { ..deccan(), town: "Hubballi, MH 31 CB 1001" },
+    )
+    secretary.send(Server.brokers.add(named))
+    expect warn() fails e and e.message.ends_with("First put that right under Brokers.")
+    _ = secretary.send(Server.brokers.correct(named.phone, Edit.of(named, deccan())))
+    warn()
+
+    refusal = "would point to an owner behind this broker's warning"
+    expect secretary.send(Server.brokers.correct(named.phone, Edit.of(deccan(), named))) fails e
+      and e.message.contains(refusal)
+    secretary.send(Server.brokers.remove(Seen.of(deccan())))
+    expect secretary.send(Server.brokers.add(named)) fails e and e.message.contains(refusal)
+    expect brokers_shown(secretary) == [deccan()]
+  })
+}
+
+test "a listed broker may share a surname with an owner, who still can't be named" with scenarios {
+  play(() => {
+    namesake = Broker { ..deccan(), name: "Deshmukh Roadlines", town: "Chandrapur" }
+    deshmukh_files_first(namesake)
+    signed_in("secretary").send(Server.brokers.add(namesake))
+    warn("Deshmukh Roadlines doesn't pay.")
+    expect warn(each("Deshmukhji was not paid", "CB1001 was not paid")) fails e
+      and e.message.contains("would point to an owner")
+  })
+}
+
+test "a warning keeps the secretary's correction when its broker is taken off the list"
+    with scenarios {
+  play(() => {
+    (anil, secretary) = (three_agree(), signed_in("secretary"))
+    warn()
+    corrected = Broker { ..sharma(), name: "Sharma and Sons" }
+    _ = secretary.send(Server.brokers.correct(sharma().phone, Edit.of(sharma(), corrected)))
+    secretary.send(Server.brokers.remove(Seen.of(corrected)))
+    expect brokers_shown(anil) == [corrected]
   })
 }
 
