@@ -59,7 +59,7 @@ pub fn giveaway_in_listed(broker: Broker, owners: [Identity]) -> Text? {
 const long_name = 5
 
 // What's written onto a name with no space, as in "Anilji".
-const titles: List<Text> = [
+pub const titles: List<Text> = [
   "anna", "bhai", "bhau", "garu", "ji", "mr", "rao", "s", "saab", "sahab", "saheb", "seth", "shri",
   "जी", "भाई", "भाऊ", "राव", "श्री", "साहब", "साहेब", "सेठ",
 ]

@@ -4,10 +4,8 @@ import time { Date }
 import server/private_rows { Private }
 import server/saved_state { Tx }
 import ../share/calendar { day_in_india }
-import ./anonymity
-import ./brokers
 import ./roles
-import ./rows { Complaint, Entry, Envelope, Match, Report, Warning }
+import ./rows { Complaint, Entry, Envelope, Match, Report }
 import ./state { State }
 
 // ## Complaints
@@ -97,14 +95,6 @@ pub fn secretary_warns(before: State, after: State, tx: Tx) -> Bool {
   })
 }
 
-pub fn warnings_name_nobody(before: State, after: State) -> Bool {
-  after.warnings.all_changes(before.warnings, (id, _, warning) => {
-    Warning { broker, message, .. } = warning else return true
-    owners = anonymity.identities(after, entries_in(after.matches.get(id)))
-    anonymity.giveaway(message, brokers.as_listed(after, broker).name, owners) is none
-  })
-}
-
 pub fn latecomers_wait(before: State, after: State, tx: Tx) -> Bool {
   are_held = after.matches.all_changes(before.matches, (id, was, now) => {
     not before.warnings.has(id)
@@ -128,7 +118,7 @@ fn added(old_match: Private<Match>?, new_match: Private<Match>?) -> List<Entry> 
   entries_in(new_match).filter(entry => not earlier.has(entry))
 }
 
-fn entries_in(stored: Private<Match>?) -> List<Entry> {
+pub fn entries_in(stored: Private<Match>?) -> List<Entry> {
   found = stored else return []
   found.read(private_rows.read_as(found.owner))?.entries else []
 }

@@ -11,6 +11,7 @@ import ./roles { Role }
 import ./rows {
   Admission, Applicant, CardNumber, Envelope, Listing, Match, Name, Owner, Report, Warning,
 }
+import ./warning_rules
 
 pub type State {
   pub names: store.Table<Text, Name> = store.Table(),  // by account id
@@ -176,7 +177,7 @@ pub State is saved_state.Stored {
     )
     proved require kept_warnings
 
-    tx.guard_rule("a warning names no owner", match_rules.warnings_name_nobody(before, after))
+    tx.guard_rule("a warning names no owner", warning_rules.warnings_name_nobody(before, after))
     tx.guard_rule(
       "after a warning, only the secretary admits an owner",
       match_rules.latecomers_wait(before, after, tx),

@@ -4,7 +4,7 @@ import time
 import ./brokers { sharma }
 import ./complaints { day_of }
 import ./quorum { report_by }
-import ./rows { Complaint, Entry, Report }
+import ./rows { Broker, Complaint, Entry, Report }
 import ./roll { application_of }
 
 fn today() -> time.Date { day_of("2027-03-01") }
@@ -183,6 +183,47 @@ test "only the secretary publishes a warning, only about a match, and without na
   expect refusal(union, "anil", db => put_warning(edit db, "Beware.")) == rule
   expect refusal(union, "secretary", db => put_warning(edit db, "Ask Anil."))
     == "a warning names no owner"
+}
+
+test "a warning names no owner in its broker either, then or later" {
+  var union = two_sealed()
+  put_match(edit union, reports_by(["anil", "bala", "chand"]))
+  union.trucks.put("GJ 12 AX 9000", "bala")
+  (anil, rule) = (application_of("anil"), "a warning names no owner")
+  town: rows.Town = each("{anil.truck}", "{anil.contact.phone}", "Nagpur, AX9000")
+  named = Broker { ..sharma(), town }
+
+  var listed = copy union
+  list_broker(edit listed, named)
+  expect refusal(listed, "secretary", db => put_warning(edit db, "Beware.")) == rule
+
+  put_warning(edit union, "Beware.")
+  expect refusal(union, "secretary", db => list_broker(edit db, sharma())) is none
+  expect refusal(union, "secretary", db => list_broker(edit db, named)) == rule
+
+  // An earlier release may have saved such a warning, which a corrected listing covers.
+  _ = union.warnings.update(1, warning => { warning.broker = named })
+  list_broker(edit union, sharma())
+  expect refusal(union, "secretary", db => db.brokers.remove(named.phone.digits)) == rule
+}
+
+test "a broker may share a word with an owner only if the secretary listed them first" {
+  var union = two_sealed()
+  put_match(edit union, reports_by(["anil", "bala", "chand"]))
+  union.trucks.remove("anil")  // Its plate is his name.
+  namesake = Broker { ..sharma(), name: "Anil Roadlines" }
+  expect refusal(union, "secretary", db => {
+    list_broker(edit db, namesake)
+    put_warning(edit db, "Beware.")
+  }) == "a warning names no owner"
+
+  list_broker(edit union, namesake)
+  expect refusal(union, "secretary", db => put_warning(edit db, "Beware of Anil Roadlines."))
+    is none
+}
+
+fn list_broker(edit db: State, broker: Broker) {
+  db.brokers.put(broker.phone.digits, Listing { broker })
 }
 
 test "after a warning, only the secretary admits an owner" {

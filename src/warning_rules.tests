@@ -1,0 +1,59 @@
+// The refusal in anonymity.stet and the rule here are written apart, and these hold them together.
+// If the rule were the stricter, the secretary would get an error with no explanation.
+import ./anonymity { Identity }
+import ./brokers { deccan }
+
+const names: List<Text> = ["Anil Deshmukh", "K. Om Chand", "Bala", "राम सिंह"]
+const plates: List<Text> = ["MH 31 CB 1001", "MH 04 AX 0052", "RJ 14 7788"]
+const phone = "9700012345"
+
+fn hidden() -> Hidden {
+  Hidden { names: Set.of(names), phones: Set.of([Text(phone)]), plates: Set.of(plates) }
+}
+
+fn owners() -> List<Identity> { names.map(name => Identity { name, phone, plates }) }
+
+fn expect_both_refuse(message: Str) {
+  expect not is_fit_message(message, "Chand Freight", hidden())
+  expect anonymity.giveaway(message, "Chand Freight", owners()) is not none
+}
+
+const pieces = [
+  "ANIL", "Deshmukh", "desh", "mukh", "k", "Óm", "Chand", "Freight", "Chand Freight", "bala", "nce",
+  "राम", "सिंह", "ji", "Mr", "जी", "MH", "31", "4", "CB", "ax", "1001", "१००१", "52", "0", "rj14",
+  "77", "88", "97000", "12345", "unpaid",
+]
+
+const gaps = ["", "", " ", " ", "-", ", ", "_", "\n", "\u{200b}", "\u{301}"]
+
+fn text_of(drawn: [(u8, u8)]) -> Text {
+  drawn.map(((piece, gap)) => "{pieces[piece % pieces.size]}{gaps[gap % gaps.size]}").join("")
+}
+
+test "the refusal and the rule agree on any text" (drawn: List<(u8, u8)>) {
+  // Nearly any long text names someone, so this takes a few pieces at a time.
+  for few in drawn.chunks(3) {
+    text = text_of(few)
+    expect is_fit_message(text, "Chand Freight", hidden())
+      == (anonymity.giveaway(text, "Chand Freight", owners()) is none)
+
+    broker = Broker { ..deccan(), name: text, town: "Deshmukhwadi" }
+    expect is_fit_broker(broker, hidden())
+      == (anonymity.giveaway_in_listed(broker, owners()) is none)
+  }
+}
+
+test "both find a name, a phone or a plate, whatever is around it" (front: Text, back: Text) {
+  for detail in [
+    "anil", "DeshmukhJi", "xchandx", "OmK", "Bala7", "97000-12345", "cb1001", "AX 52", "mh4ax52",
+  ] {
+    expect_both_refuse("{front} {detail} {back}")
+  }
+}
+
+test "both know the same titles" {
+  for title in anonymity.titles + titles.words().list().map(it => Text(it)) {
+    expect_both_refuse("Anil{title}")
+    expect_both_refuse("{title}Anil")
+  }
+}
