@@ -1,0 +1,346 @@
+// Plays a history on the real server and on a plain model of NOTES.md. After each step, it compares
+// the write's reply, and what each owner and the secretary can see.
+import calls { Edit, Seen }
+import random
+import time { Date }
+import server/scenarios { TestClient }
+import ../share/headings { Heading }
+import ./account { signed_in }
+import ./brokers { Broker, deccan, sharma }
+import ./complaints { BrokerChoice, Details, OwnComplaint, day_of, details_by }
+import ./main { play, skip_to }
+import ./matches { Account, MatchPage, Summary, Voice }
+import ./people { id_of }
+import ./roll { application_of, enrolled }
+import ./rows { Admission }
+import ./warnings { Published }
+
+// ## The model
+
+data Filed {
+  owner: Text,
+  number: Int,
+  topic: (Broker, Heading),
+  details: Details,
+  last_day: Date,
+  opened: (Int, Date)? = none,  // in which match, and when
+  settled_on: Date? = none,
+  is_withdrawn: Bool = false,
+}
+
+data Model {
+  today: Date,
+  filed: List<Filed> = [],
+  match_count: Int = 0,
+  suspended: Set<Text> = Set(),
+  held: Map<(Int, Text), Admission> = Map(),  // until they're let in
+  warnings: Map<Int, Published> = Map(),
+}
+
+// In the order of the broker's number, and then the heading.
+fn topics() -> List<(Broker, Heading)> {
+  [(sharma(), :unpaid_balance), (sharma(), :unpaid_waiting), (deccan(), :unpaid_balance)]
+}
+
+// This follows every step, whatever it was, and looks at every complaint afresh.
+fn Model.open_what_is_due(edit self) {
+  for topic in topics() {
+    counting =
+      @filed.filter(it => it.topic == topic and not it.is_withdrawn and @today <= it.last_day)
+    heard = counting.filter(it => not @suspended.has(it.owner))
+    if Set.of(heard.map(it => it.owner)).size < 3 { continue }
+
+    id = counting.filter_map(it => it.opened?.0).max() else @match_count + 1
+    @match_count = max(@match_count, id)
+    insiders = @in_match(id).map(it => it.owner)
+    for edit it in @filed {
+      if it.opened is not none or not heard.has(it) { continue }
+      it.opened = (id, @today)
+      if @warnings.has(id) and not insiders.has(it.owner) { @held[(id, it.owner)] = :waiting }
+    }
+  }
+}
+
+fn Model.in_match(self, id: Int) -> List<Filed> { @filed.filter(it => it.opened?.0 == id) }
+
+fn Model.seen_by(self, viewer: Str, id: Int) -> List<Filed> {
+  all = @in_match(id)
+  if viewer == "secretary" { return all }
+  own = all.filter(it => it.owner == viewer)
+  if @held.has((id, viewer)) { return own }
+  all.filter(it => not @held.has((id, it.owner)) and own.any(mine => have_met(mine, it)))
+}
+
+fn opened_on(filed: Filed) -> Date { filed.opened?.1 else never }
+
+fn have_met(a: Filed, b: Filed) -> Bool {
+  max(opened_on(a), opened_on(b)) <= min(a.last_day, b.last_day)
+}
+
+// Its voices are in the order of their names, and their accounts in the order of their amounts.
+fn Model.page(self, viewer: Str, id: Int) -> MatchPage? {
+  seen = @seen_by(viewer, id).sorted_by(it => it.details.amount else 0)
+  (broker, heading) = (try seen.first()).topic
+  voices = cast.filter(name => seen.any(it => it.owner == name)).map(name => Voice {
+    card: application_of(name).card,
+    name,
+    contact: application_of(name).contact,
+    is_me: name == viewer,
+    admission: @held.get((id, name)) else :admitted,
+    accounts: seen
+      .filter(it => it.owner == name)
+      .map(it => Account { details: it.details, settled_on: it.settled_on }),
+  })
+
+  summary = Summary {
+    id,
+    broker,
+    heading,
+    opened_on: try seen.map(opened_on).min(),
+    owner_count: voices.size,
+    complaint_count: seen.size,
+    owed: seen.filter(it => it.settled_on is none).sum(it => it.details.amount else 0),
+    waiting_count: voices.count(it => it.admission is :waiting),
+    warning: @warnings.get(id),
+  }
+
+  MatchPage { summary, voices }
+}
+
+fn Model.own_list(self, owner: Str) -> List<OwnComplaint> {
+  @filed.filter(it => it.owner == owner and not it.is_withdrawn).reversed().map(it => OwnComplaint {
+    number: it.number,
+    broker: it.topic.0,
+    heading: it.topic.1,
+    details: it.details,
+    last_day: it.last_day,
+    status: match it.opened {
+      some((id, _)) => :matched(id)
+      none => if @today <= it.last_day { :sealed } else { :lapsed }
+    },
+    settled_on: it.settled_on,
+  })
+}
+
+// ## The steps
+
+const cast = ["anil", "bala", "chand", "dev", "esha"]
+
+// Each number picks one of the choices that there are at the time.
+type Step =
+  | file(who: u8, topic: u8)
+  | amend(complaint: u8)
+  | withdraw(complaint: u8)
+  | settle(complaint: u8)
+  | suspend(who: u8)
+  | restore(who: u8)
+  | publish(match_id: u8)
+  | lift(match_id: u8)
+  | decide(latecomer: u8, is_admitted: Bool)
+  | pass(days: u8)
+
+// `clients` has everyone who can sign in. `amount` gives each account an amount of its own.
+data Run { model: Model, clients: Map<Text, TestClient>, amount: rows.Rupees = 1 }
+
+fn Run.client(self, name: Str) -> TestClient { @clients.get(name) else never }
+
+fn Run.new_details(edit self, owner: Str) -> Details {
+  @amount += 1
+  day = @model.today.plus_days(-(@amount * 37 % 150)) else never
+  Details { ..details_by(owner, "{day}"), amount: @amount }
+}
+
+fn Run.take_step(edit self, step: Step) {
+  match step {
+    :file(who, topic) => @file(cast[who % cast.size], topics()[topic % 3])
+    :amend(which) | :withdraw(which) | :settle(which) => if not @model.filed.is_empty() {
+      @change_complaint(which % @model.filed.size, step)
+    }
+    :suspend(who) | :restore(who) => @set_suspended(cast[who % cast.size], step is :suspend(_))
+    :publish(which) | :lift(which) => if @model.match_count > 0 {
+      @warn(1 + which % @model.match_count, step is :lift(_))
+    }
+    :decide(which, is_admitted) => if @model.held.size > 0 {
+      (id, name) = copy @model.held.keys()[which % @model.held.size]
+      @client("secretary").send(Server.matches.decide(id, application_of(name).card, is_admitted))
+      @model.held[(id, name)] = :kept_apart
+      if is_admitted { _ = @model.held.swap_remove((id, name)) }
+    }
+    :pass(days) => {
+      @model.today = @model.today.plus_days(1 + days / 2) else never
+      skip_to("{@model.today}")
+      for name in @clients.keys() { @clients[name] = signed_in(name) }
+    }
+  }
+
+  @model.open_what_is_due()
+}
+
+fn Run.file(edit self, owner: Str, topic: (Broker, Heading)) {
+  if @model.suspended.has(owner) { return }
+  ((broker, heading), details) = (topic, @new_details(owner))
+  is_listed = @model.warnings.any((_, warning) => warning.broker == broker)
+  choice: BrokerChoice = if is_listed { :listed(broker.phone) } else { :unlisted(broker) }
+  reply = @client(owner).send(Server.complaints.file(choice, heading, details))
+
+  number = @model.filed.count(it => it.owner == owner) + 1
+  last_day = @model.today.plus_months(6) else never
+  @model.filed.push(Filed { owner, number, topic, details, last_day })
+  @model.open_what_is_due()
+  expect reply == @model.filed.last()?.opened?.0
+}
+
+fn Run.change_complaint(edit self, position: Int, step: Step) {
+  was = copy @model.filed[position]
+  if @model.suspended.has(was.owner) { return }
+  (owner, is_sealed) = (@client(was.owner), was.opened is none and not was.is_withdrawn)
+  if step is :amend(_) {
+    details = @new_details(was.owner)
+    call = Server.complaints.amend(was.number, Edit.of(was.details, details))
+    if not is_sealed or was.last_day < @model.today { return expect_refused(owner.post_call(call)) }
+    expect owner.send(call) == details
+    @model.filed[position].details = details
+  } else if step is :withdraw(_) {
+    call = Server.complaints.withdraw(was.number, Seen.of(was.details))
+    if not is_sealed { return expect_refused(owner.post_call(call)) }
+    owner.send(call)
+    @model.filed[position].is_withdrawn = true
+  } else {
+    call = Server.complaints.set_settled(was.number, was.settled_on is none)
+    if was.opened is none { return expect_refused(owner.post_call(call)) }
+    owner.send(call)
+    @model.filed[position].settled_on = if was.settled_on is none { @model.today } else { none }
+  }
+}
+
+fn expect_refused(reply: scenarios.Reply) { expect reply.status() is 400 | 404 }
+
+fn Run.set_suspended(edit self, name: Str, is_suspended: Bool) {
+  secretary = @client("secretary")
+  secretary.send(Server.people.set_disabled(id_of(secretary, name), is_suspended))
+  if is_suspended {
+    @model.suspended.add(name)
+    _ = @clients.swap_remove(name)
+  } else {
+    _ = @model.suspended.swap_remove(name)
+    @clients[name] = signed_in(name)
+  }
+}
+
+fn Run.warn(edit self, id: Int, is_lifted: Bool) {
+  summary = @model.page("secretary", id)?.summary else never
+  (secretary, seen) = (@client("secretary"), Seen.of(summary))
+  (message, dated) = ("Take care.", @model.today)
+  if is_lifted {
+    call = Server.warnings.lift(seen, "Paid.")
+    standing = summary.warning else return expect_refused(secretary.post_call(call))
+    secretary.send(call)
+    @model.warnings[id] = Published { ..standing, message: "Paid.", dated, is_lifted }
+  } else {
+    secretary.send(Server.warnings.publish(seen, message))
+    Summary { broker, heading, owner_count, .. } = summary
+    @model.warnings[id] = Published { broker, heading, owner_count, message, dated, is_lifted }
+  }
+}
+
+// ## Comparing
+
+fn Run.expect_as_modeled(self) {
+  ids = List.filled_by(@model.match_count, i => @model.match_count - i)
+  board = ids.reversed().filter_map(id => copy @model.warnings.get(id)).sorted_by(it => it.dated)
+  for name, client in @clients {
+    expect client.send(Server.warnings.board()) == board.reversed()
+    if name != "secretary" {
+      expect client.send(Server.complaints.mine()) == @model.own_list(name)
+    }
+
+    expect client.send(Server.matches.list())
+      == ids.filter_map(id => @model.page(name, id)?.summary)
+    for id in ids {
+      if @model.page(name, id) is some(expected) {
+        expect in_order(client.send(Server.matches.one(id))) == expected
+      } else {
+        expect client.send(Server.matches.one(id)) fails e and e.kind is :not_found
+      }
+    }
+  }
+}
+
+fn in_order(take page: MatchPage) -> MatchPage {
+  page.voices.sort_by(voice => copy voice.name)
+  for edit voice in page.voices { voice.accounts.sort_by(it => it.details.amount else 0) }
+  page
+}
+
+fn follow(steps: [Step]) -> Model {
+  var run = Run { model: Model { today: day_of("2027-03-01") }, clients: Map() }
+  for name in cast { run.clients[name] = enrolled(name) }
+  run.clients["secretary"] = signed_in("secretary")
+  for step in steps {
+    run.take_step(step)
+    run.expect_as_modeled()
+  }
+
+  run.model
+}
+
+type Steps = List<Step> where it.size <= 20
+
+test "everyone sees what the model says, whatever follows a warning" (steps: Steps) with scenarios {
+  set_time_limit(5m)
+  opening: List<Step> = [
+    :file(0, 0), :pass(200), :file(1, 0), :file(2, 0), :publish(0), :file(3, 0),
+  ]
+  play(() => _ = follow(opening + steps))
+}
+
+// Generated lists seldom have three owners agree, so these steps are mostly filings.
+fn busy_steps(seed: u64) -> List<Step> {
+  var rng = random.new(seed), steps = List<Step>()
+  for _ in 0..80 {
+    pick = u8(rng.below(256))
+    steps.push(match rng.below(24) {
+      0..=4 => :file(pick, 0)
+      5..=9 => :file(pick, u8(rng.below(3)))
+      10 => :amend(pick)
+      11 | 12 => :withdraw(pick)
+      13 => :settle(pick)
+      14 => :suspend(pick)
+      15..=17 => :restore(pick)
+      18 | 19 => :publish(pick)
+      20 => :lift(pick)
+      21 => :decide(pick, rng.below(2) == 0)
+      else => :pass(pick)
+    })
+  }
+
+  steps
+}
+
+test "everyone sees what the model says, over a long and busy history" (seed: u64) with scenarios {
+  set_time_limit(5m)
+  play(() => _ = follow(busy_steps(seed)))
+}
+
+test "latecomers to a long match see what the model says" with scenarios {
+  play(() => {
+    model = follow([
+      :file(0, 0), :pass(200), :file(1, 0), :file(2, 0), :publish(0),
+      // Anil's complaint lapses, and then Dev and Esha join.
+      :pass(200), :file(3, 0), :lift(0), :file(4, 0), :decide(1, false), :decide(0, true),
+    ])
+    expect cast.map(name => model.seen_by(name, 1).map(it => it.owner).join(" "))
+      == ["anil bala chand", "anil bala chand dev", "anil bala chand dev", "bala chand dev", "esha"]
+  })
+}
+
+test "a restore opens a match about each broker, or joins one, as the model says" with scenarios {
+  play(() => {
+    _ = follow([
+      :file(0, 2), :file(0, 1), :file(0, 0), :suspend(0),
+      :file(1, 2), :file(2, 2), :file(1, 0), :file(2, 0), :restore(0),
+      // Anil's voice is now in the match, and no longer in his envelope.
+      :publish(0), :suspend(0), :suspend(1), :file(3, 0), :restore(0),
+    ])
+  })
+}
