@@ -38,7 +38,7 @@ pub fn own_envelope(db: State, user: User) -> Envelope {
   claim before private_rows.read_as(reader_id) { reader_id == user.id }
 
   _ = owner(db, user)
-  stored = db.envelopes.get(user.id) else return Envelope {}
+  stored = db.sealed().get(user.id) else return Envelope {}
   stored.read(private_rows.read_as(user.id)) else panic("an envelope is saved under its owner's id")
 }
 

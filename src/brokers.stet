@@ -69,5 +69,7 @@ fn check_fit_for_warnings(db: State, staff: Staff, broker: Broker) {
 }
 
 fn warned_matches(db: State, phone: Phone) -> List<Int> {
+  claim every id in result { db.matches.has(id) }
+
   db.matches.all().keys().filter(id => db.warnings.get(id)?.broker.phone == phone)
 }

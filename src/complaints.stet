@@ -2,7 +2,6 @@
 import calls { Edit, Seen }
 import time { Date }
 import server/backend { Now, Tx, User }
-import server/private_rows { Private }
 import ../share/calendar { day_in_india }
 import ../share/headings { Heading }
 import ../share/phone { Phone }
@@ -81,7 +80,7 @@ export mutation file(
   }
 
   envelope.complaints.push(copy complaint)
-  db.envelopes.put(user.id, Private(user.id, envelope))
+  db.put_envelope(user.id, envelope)
   matching.open_if_agreed(edit db, edit tx, complaint.topic())
 }
 
@@ -107,7 +106,7 @@ export mutation amend(
   // The truck that it was filed for may have been sold since.
   if details.truck != saved.details.truck { check_own_truck(db, user, details) }
   envelope.complaints[position].details = copy details
-  db.envelopes.put(user.id, Private(user.id, envelope))
+  db.put_envelope(user.id, envelope)
   details
 }
 
@@ -115,7 +114,7 @@ export mutation withdraw(user: User, edit db: State, number: Int, seen: Seen<Det
   var envelope = access.own_envelope(db, user)
   withdrawn = envelope.complaints.remove(find_sealed(envelope, number))
   seen.check_unchanged(withdrawn.details)
-  db.envelopes.put(user.id, Private(user.id, envelope))
+  db.put_envelope(user.id, envelope)
 }
 
 // A matched complaint stays, but its owner can tell the others that the broker has made it good.

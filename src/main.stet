@@ -13,6 +13,7 @@ import server/http
 import server/private_rows
 import server/saved_state
 import ./access
+import ./complaints
 import ./matching
 import ./people
 import ./routes
@@ -27,6 +28,25 @@ claim never uses private_rows.read_as except [
   matching.reconsider_owner,
   state.State.rules,
 ]
+
+// Only five exports can reach a sealed complaint, or even count the envelopes: `mine`, `file`,
+// `amend`, `withdraw` and `set_disabled`. Before you list another, give it a proof in secrecy.stet.
+claim never uses state.State.sealed except [
+  access.own_envelope,
+  matching.open_if_agreed,
+  matching.reconsider_owner,
+  state.State.rules,
+]
+
+claim never uses access.own_envelope except [
+  complaints.mine,
+  complaints.file,
+  complaints.amend,
+  complaints.withdraw,
+]
+
+claim never uses matching.open_if_agreed except [complaints.file, matching.reconsider_owner]
+claim never uses matching.reconsider_owner except [people.set_disabled]
 
 fn main() {
   system.private_file_modes()  // so that this machine's other users can't read what it saves

@@ -11,7 +11,7 @@ import ./state { State }
 // ## Complaints
 
 pub fn envelopes_are_own(before: State, after: State, tx: Tx) -> Bool {
-  after.envelopes.all_changes(before.envelopes, (id, _, stored) => {
+  after.sealed().all_changes(before.sealed(), (id, _, stored) => {
     stored?.owner == id
       and after.owners.has(id)
       and (id == tx.user_id or only_moves_to_match(before, after, id))
@@ -22,16 +22,16 @@ pub fn envelopes_are_own(before: State, after: State, tx: Tx) -> Bool {
 fn only_moves_to_match(before: State, after: State, owner_id: Str) -> Bool {
   theirs = after.matches.all_with_key(it => it.owner, owner_id).values()
   matched = theirs.flat_map(stored => entries_in(stored).map(entry => entry.report))
-  unmatched = complaints_in(before.envelopes.get(owner_id))
+  unmatched = complaints_in(before.sealed().get(owner_id))
     .filter(complaint => not matched.has(Report { owner_id, complaint }))
-  complaints_in(after.envelopes.get(owner_id)) == unmatched
+  complaints_in(after.sealed().get(owner_id)) == unmatched
 }
 
 // Each complaint keeps the day of filing that it had in its envelope, and a new one has today's.
 // The one that completes a match is never in an envelope.
 pub fn filing_days_stay(before: State, after: State, tx: Tx) -> Bool {
   today = day_in_india(tx.now)
-  in_envelopes = after.envelopes.all_changes(before.envelopes, (_, was, now) => {
+  in_envelopes = after.sealed().all_changes(before.sealed(), (_, was, now) => {
     earlier = complaints_in(was)
     complaints_in(now).all(complaint => has_true_filing_day(complaint, earlier, today))
   })
@@ -39,7 +39,7 @@ pub fn filing_days_stay(before: State, after: State, tx: Tx) -> Bool {
   in_envelopes and after.matches.all_changes(before.matches, (_, was, now) => {
     added(was, now).all(entry => {
       Report { owner_id, complaint } = entry.report
-      has_true_filing_day(complaint, complaints_in(before.envelopes.get(owner_id)), today)
+      has_true_filing_day(complaint, complaints_in(before.sealed().get(owner_id)), today)
     })
   })
 }
@@ -82,7 +82,7 @@ pub fn only_filed(before: State, after: State, tx: Tx) -> Bool {
   after.matches.all_changes(before.matches, (_, was, now) => {
     added(was, now).all(entry => {
       Report { owner_id, complaint } = entry.report
-      owner_id == tx.user_id or complaints_in(before.envelopes.get(owner_id)).has(complaint)
+      owner_id == tx.user_id or complaints_in(before.sealed().get(owner_id)).has(complaint)
     })
   })
 }

@@ -33,7 +33,7 @@ pub fn open_if_agreed(edit db: State, edit tx: Tx, topic: Topic) -> Int? {
 pub fn reconsider_owner(edit db: State, edit tx: Tx, owner_id: Str) {
   var topics =
     db.matches.all_with_key(it => it.owner, owner_id).map(row => unwrap(row.value()).topic())
-  if db.envelopes.get(owner_id) is some(stored) {
+  if db.sealed().get(owner_id) is some(stored) {
     topics.append(unwrap(stored).complaints.map(complaint => complaint.topic()))
   }
 
@@ -56,7 +56,7 @@ fn ongoing_match(db: State, topic: Topic, today: Date) -> (Int, Match)? {
 // There's no index to do this, since any code could count the complaints in one.
 fn sealed_reports(db: State, topic: Topic) -> List<Report> {
   var reports = List<Report>()
-  for row in db.envelopes.all() {
+  for row in db.sealed().all() {
     owner_id = row.key()
     if not db.has_voice(owner_id) { continue }
     for complaint in unwrap(row.value()).complaints {
@@ -75,9 +75,9 @@ fn hold_latecomers(edit db: State, match_id: Int, earlier: [Entry], opened: [Rep
 }
 
 fn take_from_envelope(edit db: State, report: Report) {
-  var envelope = unwrap(db.envelopes.get(report.owner_id) else panic("it came from there"))
+  var envelope = unwrap(db.sealed().get(report.owner_id) else panic("it came from there"))
   envelope.complaints.retain(complaint => complaint != report.complaint)
-  db.envelopes.put(report.owner_id, Private(report.owner_id, envelope))
+  db.put_envelope(report.owner_id, envelope)
 }
 
 fn unwrap<T: Copy + Owned>(stored: Private<T>) -> T {

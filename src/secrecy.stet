@@ -1,18 +1,19 @@
-// A proof that sealed complaints make no difference to what anyone else is shown. Nothing calls it.
-import server/backend { Now, Staff, User }
-import server/private_rows { Private }
+// Proofs that sealed complaints make no difference to what anyone else is sent. Nothing calls them.
+// An export that isn't here can't reach a sealed complaint at all, as main.stet claims.
+import calls { Edit, Seen }
+import server/backend { Now, Staff, Tx, User }
 import ./account
 import ./brokers
 import ./complaints
 import ./matches
+import ./people
 import ./profile
 import ./roll
-import ./rows { Envelope }
+import ./rows { Details, Envelope }
 import ./state { State }
 import ./warnings
 
-// This runs each query, gives another owner any envelope at all, and runs each again. Add a new
-// query to both lists. `people.list` reads the accounts through a port, so it's only tested.
+// This runs each query, gives another owner any envelope at all, and runs each again.
 pub fn sealed_complaints_change_no_reply(
   edit db: State,
   user: User,
@@ -20,7 +21,7 @@ pub fn sealed_complaints_change_no_reply(
   now: Now,
   match_id: Int,
   owner_id: Text,
-  envelope: Private<Envelope>,
+  envelope: Envelope,
 ) -> ProofOnly<Bool> fails nothing {
   claim result
 
@@ -37,7 +38,7 @@ pub fn sealed_complaints_change_no_reply(
     outcome(() => warnings.board(user, db)),
   )
 
-  db.envelopes.put(owner_id, envelope)
+  db.put_envelope(owner_id, envelope)
   after = (
     outcome(() => account.me(user, db)),
     outcome(() => brokers.list(user, db)),
@@ -51,6 +52,56 @@ pub fn sealed_complaints_change_no_reply(
   )
 
   proof_only(identical(before, after))
+}
+
+// The rest make a write twice, the second time with any envelope at all for another owner.
+fn with_envelope(db: State, owner_id: Str, envelope: Envelope) -> State {
+  var other = copy db
+  other.put_envelope(owner_id, envelope)
+  other
+}
+
+pub fn amending_tells_nothing(
+  edit db: State,
+  edit tx: Tx,
+  user: User,
+  number: Int,
+  change: Edit<Details>,
+  owner_id: Text,
+  envelope: Envelope,
+) -> ProofOnly<Bool> fails nothing {
+  claim result
+
+  if owner_id == user.id { return proof_only(true) }
+  var other = with_envelope(db, owner_id, envelope)
+  first = outcome(() => complaints.amend(user, edit db, edit tx, number, change))
+
+  // allow(lost-edit): only what it gives is compared.
+  second = outcome(() => complaints.amend(user, edit other, edit tx, number, change))
+  proof_only(
+    identical(first, second) and identical(db.sealed().row(user.id), other.sealed().row(user.id))
+  )
+}
+
+pub fn withdrawing_tells_nothing(
+  edit db: State,
+  user: User,
+  number: Int,
+  seen: Seen<Details>,
+  owner_id: Text,
+  envelope: Envelope,
+) -> ProofOnly<Bool> fails nothing {
+  claim result
+
+  if owner_id == user.id { return proof_only(true) }
+  var other = with_envelope(db, owner_id, envelope)
+  first = outcome(() => complaints.withdraw(user, edit db, number, seen))
+
+  // allow(lost-edit): only what it gives is compared.
+  second = outcome(() => complaints.withdraw(user, edit other, number, seen))
+  proof_only(
+    identical(first, second) and identical(db.sealed().row(user.id), other.sealed().row(user.id))
+  )
 }
 
 // A refusal could give a secret away too, so it's compared.

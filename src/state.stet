@@ -21,8 +21,10 @@ pub type State {
   // The id of each truck's owner, by its plate.
   pub trucks: store.Table<Text, Text, store.InMemory, TruckIndexes> = store.Table(),
 
-  pub brokers: store.Table<Text, Listing> = store.Table(),              // by phone number
-  pub envelopes: store.Table<Text, Private<Envelope>> = store.Table(),  // by owner id
+  pub brokers: store.Table<Text, Listing> = store.Table(),  // by phone number
+
+  // By owner id. Even which rows there are is a secret, so main.stet lists who may call `sealed`.
+  envelopes: store.Table<Text, Private<Envelope>> = store.Table(),
 
   // These are numbered from 1. An id from `tx.new_id` would count the sealed complaints in between.
   pub matches: store.Table<Int, Private<Match>, store.InMemory, MatchIndexes> = store.Table(),
@@ -36,6 +38,13 @@ pub type State {
 }
 
 pub State is store.Tables
+
+// Nothing else in this file may read the table.
+pub fn State.sealed(self) -> read store.Table<Text, Private<Envelope>> { @envelopes }
+
+pub fn State.put_envelope(edit self, owner_id: Str, take envelope: Envelope) {
+  @envelopes.put(owner_id, Private(owner_id, envelope))
+}
 
 pub data OwnerIndexes { card: store.Index<CardNumber> }
 
