@@ -4,6 +4,7 @@ import calls
 import server/backend { User }
 import server/private_rows
 import ../share/registration { Registration }
+import ./match_rules
 import ./roles
 import ./rows { Entry, Envelope, Owner }
 import ./state { State, match_keeper }
@@ -65,23 +66,64 @@ pub fn match_entries(db: State, user: User, match_id: Int) -> List<Entry> {
 // The only way for a query to read a match. It's empty if there's no such match, or the user isn't
 // in it.
 pub fn visible_entries(db: State, user: User, match_id: Int) -> List<Entry> {
+  spec all = entries_of(db, match_id)
+  claim every entry in result { all.has(entry) and may_see(db, user, match_id, entry) }
+  claim every entry in all {
+    if may_see(db, user, match_id, entry) { result.has(entry) }
+  }
+
+  // Nobody learns a name by copying a warning, or has theirs shown before they're let in.
+  claim every entry in result {
+    if not roles.is_secretary(user.role) and entry.report.owner_id != user.id {
+      db.latecomers.row((match_id, user.id)) is (none | some(:admitted))
+        and db.latecomers.row((match_id, entry.report.owner_id)) is (none | some(:admitted))
+    }
+  }
+
+  // One old complaint doesn't let its owner go on reading who else complains.
+  claim every entry in result {
+    if not roles.is_secretary(user.role) and entry.report.owner_id != user.id {
+      any mine in all {
+        mine.report.owner_id == user.id
+          and if mine.report.complaint.filed_on.plus_months(6) is some(last) {
+            entry.opened_on <= last
+          }
+      }
+    }
+  }
+
   stored = db.matches.get(match_id) else return []
   found = stored.read(private_rows.read_as(match_keeper)) else panic("that's who keeps a match")
   if roles.is_secretary(user.role) { return found.entries }
 
-  // A latecomer who hasn't been admitted sees none of the others, and isn't seen by them.
-  is_admitted = db.admission(match_id, user.id) is :admitted
-  shared = found.entries.filter(entry => {
-    entry.report.owner_id == user.id
-      or (is_admitted and db.admission(match_id, entry.report.owner_id) is :admitted)
-  })
-
-  seen_by_owner(shared, user.id)
+  prove identical(found.entries, all)
+  seen_by_owner(shared_with(db, match_id, found.entries, user.id), user.id)
 }
 
-fn seen_by_owner(entries: [Entry], owner_id: Str) -> List<Entry> {
+// A latecomer who hasn't been admitted sees none of the others, and isn't seen by them.
+fn shared_with(db: State, match_id: Int, entries: [Entry], owner_id: Text) -> List<Entry> {
+  claim every entry in result {
+    entries.has(entry) and is_shared(db, match_id, entry, owner_id)
+  }
+
+  claim every entry in entries {
+    if is_shared(db, match_id, entry, owner_id) { result.has(entry) }
+  }
+
+  is_admitted = db.admission(match_id, owner_id) is :admitted
+  entries.filter(entry => {
+    entry.report.owner_id == owner_id
+      or (is_admitted and db.admission(match_id, entry.report.owner_id) is :admitted)
+  })
+}
+
+fn seen_by_owner(entries: [Entry], owner_id: Text) -> List<Entry> {
   // Someone who has no complaint in a match sees none of it.
   claim if not entries.any(entry => entry.report.owner_id == owner_id) { result.is_empty() }
+  claim every entry in result { entries.has(entry) and has_met(entries, entry, owner_id) }
+  claim every entry in entries {
+    if has_met(entries, entry, owner_id) { result.has(entry) }
+  }
 
   own = entries.filter(entry => entry.report.owner_id == owner_id)
   entries.filter(entry => own.any(mine => mine == entry or were_open_together(mine, entry)))
@@ -90,5 +132,45 @@ fn seen_by_owner(entries: [Entry], owner_id: Str) -> List<Entry> {
 // A match can go on for years, and an owner has only agreed with those who complained when they
 // did.
 fn were_open_together(a: Entry, b: Entry) -> Bool {
+  claim result == (opened_in_time_for(a, b) and opened_in_time_for(b, a))
+
   a.opened_on <= b.report.complaint.last_day() and b.opened_on <= a.report.complaint.last_day()
+}
+
+// ## What the claims mean
+// These don't call the code that they judge, so that one slip can't change both.
+
+pub spec fn entries_of(db: State, match_id: Int) -> List<Entry> {
+  match_rules.entries_in(db.matches.row(match_id))
+}
+
+pub spec fn may_see(db: State, user: User, match_id: Int, entry: Entry) -> Bool {
+  opaque
+  roles.is_secretary(user.role)
+    or (is_shared(db, match_id, entry, user.id)
+      and has_met(entries_of(db, match_id), entry, user.id))
+}
+
+spec fn is_shared(db: State, match_id: Int, entry: Entry, owner_id: Text) -> Bool {
+  entry.report.owner_id == owner_id
+    or not (is_held(db, match_id, owner_id) or is_held(db, match_id, entry.report.owner_id))
+}
+
+spec fn has_met(entries: [Entry], entry: Entry, owner_id: Text) -> Bool {
+  entry.report.owner_id == owner_id or any mine in entries {
+    mine.report.owner_id == owner_id
+      and opened_in_time_for(mine, entry)
+      and opened_in_time_for(entry, mine)
+  }
+}
+
+spec fn is_held(db: State, match_id: Int, owner_id: Text) -> Bool {
+  db.latecomers.row((match_id, owner_id)) is some(:waiting | :kept_apart)
+}
+
+spec fn opened_in_time_for(entry: Entry, other: Entry) -> Bool {
+  opaque
+  if other.report.complaint.filed_on.plus_months(6) is some(last_day) {
+    entry.opened_on <= last_day
+  }
 }

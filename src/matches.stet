@@ -42,6 +42,18 @@ export query list(user: User, db: State) -> List<Summary> {
 }
 
 export query one(user: User, db: State, id: Int) -> MatchPage {
+  // Each name and each account on the page comes from a complaint that the user may see.
+  claim if succeeds {
+    every voice in result.voices { comes_from(db, voice, access.visible_entries(db, user, id)) }
+  }
+
+  // Nobody whom the user may see is left out.
+  claim if succeeds {
+    every entry in access.visible_entries(db, user, id) {
+      any voice in result.voices { is_author(db, voice, entry.report.owner_id) }
+    }
+  }
+
   entries = access.match_entries(db, user, id)
   voices = owner_ids(entries).map(owner_id => voice_of(db, user, id, owner_id, entries))
   MatchPage { summary: summarize(db, id, entries), voices }
@@ -82,6 +94,12 @@ pub fn summarize(db: State, id: Int, entries: [Entry]) -> Summary {
 
 // Each owner once, beginning with the one whom it happened to first.
 fn owner_ids(entries: [Entry]) -> List<Text> {
+  claim every id in result {
+    any entry in entries { entry.report.owner_id == id }
+  }
+
+  claim every entry in entries { result.has(entry.report.owner_id) }
+
   var ids = List<Text>()
   for entry in by_date(entries) {
     if not ids.has(entry.report.owner_id) { ids.push(entry.report.owner_id) }
@@ -94,7 +112,10 @@ fn by_date(entries: [Entry]) -> List<Entry> {
   entries.sorted_by(entry => entry.report.complaint.details.happened_on)
 }
 
-fn voice_of(db: State, user: User, match_id: Int, owner_id: Str, entries: [Entry]) -> Voice {
+fn voice_of(db: State, user: User, match_id: Int, owner_id: Text, entries: [Entry]) -> Voice {
+  claim is_author(db, result, owner_id)
+  claim every account in result.accounts { is_told_by(account, owner_id, entries) }
+
   owner = db.owners.get(owner_id) else panic("nobody is ever taken off the roll")
   theirs = by_date(entries.filter(entry => entry.report.owner_id == owner_id))
   Voice {
@@ -107,5 +128,27 @@ fn voice_of(db: State, user: User, match_id: Int, owner_id: Str, entries: [Entry
       details: entry.report.complaint.details,
       settled_on: db.settled_on(entry.report),
     }),
+  }
+}
+
+// ## What the claims mean
+
+spec fn comes_from(db: State, voice: Voice, entries: [Entry]) -> Bool {
+  any entry in entries {
+    is_author(db, voice, entry.report.owner_id)
+      and every account in voice.accounts { is_told_by(account, entry.report.owner_id, entries) }
+  }
+}
+
+spec fn is_author(db: State, voice: Voice, owner_id: Text) -> Bool {
+  db.owners.row(owner_id) is some(owner)
+    and voice.card == owner.card
+    and voice.name == owner.name
+    and voice.contact == owner.contact
+}
+
+spec fn is_told_by(account: Account, owner_id: Text, entries: [Entry]) -> Bool {
+  any entry in entries {
+    entry.report.owner_id == owner_id and entry.report.complaint.details == account.details
   }
 }
