@@ -4,7 +4,7 @@ import calls
 import server/backend { User }
 import server/private_rows
 import ../share/registration { Registration }
-import ./match_rules
+import ./match_claims { entries_of }
 import ./roles
 import ./rows { Entry, Envelope, Owner }
 import ./state { State, match_keeper }
@@ -140,11 +140,7 @@ fn were_open_together(a: Entry, b: Entry) -> Bool {
 // ## What the claims mean
 // These don't call the code that they judge, so that one slip can't change both.
 
-pub spec fn entries_of(db: State, match_id: Int) -> List<Entry> {
-  match_rules.entries_in(db.matches.row(match_id))
-}
-
-pub spec fn may_see(db: State, user: User, match_id: Int, entry: Entry) -> Bool {
+spec fn may_see(db: State, user: User, match_id: Int, entry: Entry) -> Bool {
   opaque
   roles.is_secretary(user.role)
     or (is_shared(db, match_id, entry, user.id)

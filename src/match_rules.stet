@@ -123,7 +123,7 @@ pub fn entries_in(stored: Private<Match>?) -> List<Entry> {
   found.read(private_rows.read_as(found.owner))?.entries else []
 }
 
-fn complaints_in(stored: Private<Envelope>?) -> List<Complaint> {
+pub fn complaints_in(stored: Private<Envelope>?) -> List<Complaint> {
   found = stored else return []
   found.read(private_rows.read_as(found.owner))?.complaints else []
 }

@@ -26,6 +26,9 @@ pub fn to_open(sealed: [Report], matched: [Report], topic: Topic, today: Date) -
     sealed.has(report) and has_two_allies(report, sealed + matched)
   }
 
+  // Those two are opened with it, unless they already were.
+  claim every report in result { has_two_allies(report, result + matched) }
+
   // Nobody is left out: a report that counts today is opened if two other owners' count with it.
   claim every report in sealed {
     if is_current(report, topic, today) and has_two_others(report, sealed + matched, topic, today) {
@@ -63,7 +66,7 @@ pub fn to_open(sealed: [Report], matched: [Report], topic: Topic, today: Date) -
 // ## What the claims mean
 // These don't call the code that they judge, so that one slip can't change both.
 
-spec fn has_two_allies(report: Report, reports: [Report]) -> Bool {
+pub spec fn has_two_allies(report: Report, reports: [Report]) -> Bool {
   any b in reports {
     any c in reports { agree(report, b) and agree(report, c) and agree(b, c) }
   }
@@ -77,7 +80,7 @@ spec fn completes(last: Report, a: Report, b: Report) -> Bool {
     and b.complaint.filed_on <= last.complaint.filed_on
 }
 
-spec fn agree(a: Report, b: Report) -> Bool {
+pub spec fn agree(a: Report, b: Report) -> Bool {
   a.owner_id != b.owner_id
     and a.complaint.broker.phone == b.complaint.broker.phone
     and a.complaint.heading == b.complaint.heading
@@ -97,7 +100,7 @@ spec fn has_two_others(report: Report, reports: [Report], topic: Topic, today: D
   }
 }
 
-spec fn is_current(report: Report, topic: Topic, today: Date) -> Bool {
+pub spec fn is_current(report: Report, topic: Topic, today: Date) -> Bool {
   report.complaint.broker.phone == topic.phone
     and report.complaint.heading == topic.heading
     and report.complaint.filed_on <= today

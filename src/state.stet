@@ -5,6 +5,7 @@ import server/members
 import server/private_rows { Private }
 import server/saved_state
 import server/store
+import ./match_claims
 import ./match_rules
 import ./roll_rules
 import ./roles { Role }
@@ -44,6 +45,19 @@ pub fn State.sealed(self) -> read store.Table<Text, Private<Envelope>> { @envelo
 
 pub fn State.put_envelope(edit self, owner_id: Str, take envelope: Envelope) {
   @envelopes.put(owner_id, Private(owner_id, envelope))
+}
+
+pub spec fn State.differs_only_in_envelopes(self, was: State) -> Bool {
+  identical(self, State { ..was, envelopes: @envelopes })
+}
+
+pub spec fn State.differs_only_by_matching(self, was: State) -> Bool {
+  identical(self, State {
+    ..was,
+    envelopes: @envelopes,
+    matches: @matches,
+    latecomers: @latecomers,
+  })
 }
 
 pub data OwnerIndexes { card: store.Index<CardNumber> }
@@ -191,5 +205,12 @@ pub State is saved_state.Stored {
       "after a warning, only the secretary admits an owner",
       match_rules.latecomers_wait(before, after, tx),
     )
+
+    // Only a test that breaks a rule on purpose skips these.
+    if not tx.skips_proof {
+      proved require match_claims.matches_only_grow(before, after)
+      proved require match_claims.opens_only_with_allies(before, after)
+      proved require match_claims.leaves_others_complaints(before, after, tx.user_id)
+    }
   }
 }
