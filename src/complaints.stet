@@ -6,6 +6,7 @@ import ../share/calendar { day_in_india }
 import ../share/headings { Heading }
 import ../share/phone { Phone }
 import ./access
+import ./match_claims { only_filing_adds_a_voice }
 import ./matching
 import ./rows
 import ./rows { Broker, Complaint, Envelope }
@@ -65,6 +66,8 @@ export mutation file(
   heading: Heading,
   details: Details,
 ) -> Int? {
+  claim match_claims.leaves_none_overdue(old db, db, day_in_india(old tx.now))
+
   var envelope = access.own_envelope(db, user)
   today = day_in_india(tx.now)
   check_has_room(envelope, own_matched(db, user), today)
@@ -81,6 +84,7 @@ export mutation file(
 
   envelope.complaints.push(copy complaint)
   db.put_envelope(user.id, envelope)
+  proof only_filing_adds_a_voice(old db, db, complaint.topic(), today)
   matching.open_if_agreed(edit db, edit tx, complaint.topic())
 }
 
@@ -92,6 +96,8 @@ export mutation amend(
   number: Int,
   change: Edit<Details>,
 ) -> Details {
+  claim match_claims.leaves_none_overdue(old db, db, day_in_india(tx.now))
+
   var envelope = access.own_envelope(db, user)
   position = find_sealed(envelope, number)
   saved = copy envelope.complaints[position]
@@ -107,14 +113,25 @@ export mutation amend(
   if details.truck != saved.details.truck { check_own_truck(db, user, details) }
   envelope.complaints[position].details = copy details
   db.put_envelope(user.id, envelope)
+  prove match_claims.is_sealed(old db, rows.Report { owner_id: user.id, complaint: saved })
+  proof only_filing_adds_a_voice(old db, db, none, today)
   details
 }
 
 export mutation withdraw(user: User, edit db: State, number: Int, seen: Seen<Details>) {
+  claim every today: Date { match_claims.leaves_none_overdue(old db, db, today) }
+
   var envelope = access.own_envelope(db, user)
   withdrawn = envelope.complaints.remove(find_sealed(envelope, number))
   seen.check_unchanged(withdrawn.details)
   db.put_envelope(user.id, envelope)
+  prove every it: rows.Report {
+    if match_claims.is_sealed(db, it) { match_claims.is_sealed(old db, it) }
+  }
+
+  prove every today: Date { match_claims.leaves_none_overdue(old db, db, today) } by {
+    only_filing_adds_a_voice(old db, db, none, today)
+  }
 }
 
 // A matched complaint stays, but its owner can tell the others that the broker has made it good.

@@ -9,10 +9,11 @@ import server/store
 import ../share/calendar { day_in_india }
 import ./match_claims {
   begins_with, entries_of, has_allies, has_report, is_at_most_opened, is_in_match, is_sealed,
-  only_opens,
+  only_opens, gains_no_voice, has_matched, has_sealed, is_about, is_heard, is_in_good_standing,
+  is_latest, is_overdue, leaves_none_overdue,
 }
 import ./news_mail
-import ./quorum
+import ./quorum { is_current }
 import ./rows { Admission, Entry, Match, Report, Topic }
 import ./state { State, match_keeper }
 
@@ -20,12 +21,16 @@ import ./state { State, match_keeper }
 pub fn open_if_agreed(edit db: State, edit tx: Tx, topic: Topic) -> Int? {
   claim only_opens(old db, db)
   claim db.differs_only_by_matching(old db)
+  claim tx.now == old tx.now
+  claim not is_overdue(db, topic, day_in_india(tx.now))
+  claim leaves_none_overdue(old db, db, day_in_india(tx.now))
 
   spec before = db
   today = day_in_india(tx.now)
   ongoing = ongoing_match(db, topic, today)
   earlier: List<Entry> = if ongoing is some((_, found)) { copy found.entries } else { [] }
   opened = due_reports(db, earlier, topic, today)
+  proof finds_what_is_overdue(db, earlier, opened, topic, today)
   if opened.is_empty() { return none }
 
   id = ongoing?.0 else next_id(db)
@@ -33,6 +38,12 @@ pub fn open_if_agreed(edit db: State, edit tx: Tx, topic: Topic) -> Int? {
   if db.warnings.has(id) { hold_latecomers(edit db.latecomers, id, earlier, opened) }
   move_to_match(edit db, id, earlier, opened, today)
   proof moving_only_opens(before, db, id, opened)
+  proof moving_adds_no_voice(before, db, id, opened, today)
+  prove if is_overdue(before, topic, today) {
+    every owner_id: Text {
+      not (has_sealed(db, owner_id, topic, today) and is_in_good_standing(db, owner_id))
+    }
+  }
 
   for report in opened { news_mail.tell(edit tx, report.owner_id) }
   news_mail.tell_secretaries(edit tx)
@@ -40,26 +51,80 @@ pub fn open_if_agreed(edit db: State, edit tx: Tx, topic: Topic) -> Int? {
 }
 
 // An owner's complaints count again once they're restored, which may complete a match.
-pub fn reconsider_owner(edit db: State, edit tx: Tx, owner_id: Str) {
+pub fn reconsider_owner(edit db: State, edit tx: Tx, owner_id: Text) {
   claim only_opens(old db, db)
   claim db.differs_only_by_matching(old db)
-
-  var topics =
-    db.matches.all_with_key(it => it.owner, owner_id).map(row => unwrap(row.value()).topic())
-  if db.sealed().get(owner_id) is some(stored) {
-    topics.append(unwrap(stored).complaints.map(complaint => complaint.topic()))
+  claim tx.now == old tx.now
+  claim every topic: Topic {
+    if is_overdue(db, topic, day_in_india(old tx.now)) {
+      is_overdue(old db, topic, day_in_india(old tx.now))
+        and not is_heard(old db, owner_id, topic, day_in_india(old tx.now))
+    }
   }
 
-  // New matches are numbered in this order, so it mustn't depend on what else is in the envelope.
-  topics.sort_by(topic => topic.key())
-  for topic in topics {
+  spec today = day_in_india(tx.now)
+  topics = topics_of(db, owner_id)
+  for done, topic in topics {
     invariant only_opens(old db, db)
-    invariant db.differs_only_by_matching(old db)
+    invariant db.differs_only_by_matching(old db) and tx.now == old tx.now
+    invariant leaves_none_overdue(old db, db, today)
+    invariant every i in 0..done { not is_overdue(db, topics[i], today) }
 
     spec before = db
     _ = open_if_agreed(edit db, edit tx, topic)
     proof openings_add_up(old db, before, db)
   }
+
+  prove every topic: Topic {
+    if is_heard(old db, owner_id, topic, today) { topics.has(topic) }
+  }
+}
+
+// New matches are numbered in this order, so it mustn't depend on what else is in the envelope.
+fn topics_of(db: State, owner_id: Text) -> List<Topic> {
+  claim every i in 1..result.size { result[i - 1].key() <= result[i].key() }
+  claim every it: Report {
+    if it.owner_id == owner_id and is_sealed(db, it) { result.has(it.complaint.topic()) }
+  }
+
+  claim every topic: Topic {
+    if has_been_matched(db, owner_id, topic) { result.has(topic) }
+  }
+
+  var topics = matched_topics(db, owner_id)
+  if db.sealed().get(owner_id) is some(stored) {
+    topics.append(unwrap(stored).complaints.map(complaint => complaint.topic()))
+  }
+
+  prove every it: Report {
+    if it.owner_id == owner_id and is_sealed(db, it) { topics.has(it.complaint.topic()) }
+  }
+
+  topics.sort_by(topic => topic.key())
+  topics
+}
+
+fn matched_topics(db: State, owner_id: Text) -> List<Topic> {
+  claim every topic: Topic {
+    if has_been_matched(db, owner_id, topic) { result.has(topic) }
+  }
+
+  ids = db.matches.all_with_key(it => it.owner, owner_id).keys()
+  prove every id: Int {
+    every it: Report {
+      if it.owner_id == owner_id and is_in_match(db, id, it) { ids.has(id) }
+    }
+  }
+
+  ids.map(id => topic_of(db, id))
+}
+
+fn topic_of(db: State, id: Int) -> Topic {
+  claim every topic: Topic {
+    if is_about(db, id, topic) { topic == result }
+  }
+
+  unwrap(db.matches.get(id) else panic("the index has it")).topic()
 }
 
 fn next_id(db: State) -> Int {
@@ -72,10 +137,16 @@ fn next_id(db: State) -> Int {
 
 fn due_reports(db: State, earlier: [Entry], topic: Topic, today: Date) -> List<Report> {
   claim every report in result { is_sealed(db, report) and is_backed(report, result, earlier) }
+  claim has_all_that_are_due(result, db, earlier, topic, today)
 
   allies = earlier.map(entry => entry.report).filter(report => db.has_voice(report.owner_id))
   prove every ally in allies { has_report(earlier, ally) }
-  quorum.to_open(sealed_reports(db, topic), allies, topic, today)
+  sealed = sealed_reports(db, topic)
+  prove every it: Report {
+    if counts(it, db, earlier, topic, today) { (sealed + allies).has(it) }
+  }
+
+  quorum.to_open(sealed, allies, topic, today)
 }
 
 fn move_to_match(edit db: State, id: Int, earlier: [Entry], opened: [Report], today: Date) {
@@ -104,8 +175,17 @@ fn extended(earlier: [Entry], opened: [Report], today: Date) -> List<Entry> {
 // A match goes on for as long as any of its complaints counts, so only the latest can be ongoing.
 fn ongoing_match(db: State, topic: Topic, today: Date) -> (Int, Match)? {
   claim if result is some((found_id, found)) { identical(found.entries, entries_of(db, found_id)) }
+  claim every latest_id: Int {
+    every it: Report {
+      if is_latest(db, latest_id, topic)
+          and is_in_match(db, latest_id, it)
+          and is_current(it, topic, today) {
+        result?.0 == latest_id
+      }
+    }
+  }
 
-  id = try db.matches.all_with_key(it => it.topic, topic.key()).keys().max()
+  id = try matches_about(db, topic).max()
   latest = unwrap(try db.matches.get(id))
   if latest.entries.any(entry => entry.report.complaint.counts_on(today)) {
     (id, latest)
@@ -114,24 +194,53 @@ fn ongoing_match(db: State, topic: Topic, today: Date) -> (Int, Match)? {
   }
 }
 
+fn matches_about(db: State, topic: Topic) -> List<Int> {
+  claim every id: Int { result.has(id) == is_about(db, id, topic) }
+
+  prove every other: Topic {
+    if other.key() == topic.key() { other == topic }
+  }
+
+  db.matches.all_with_key(it => it.topic, topic.key()).keys()
+}
+
 // There's no index to do this, since any code could count the complaints in one.
 fn sealed_reports(db: State, topic: Topic) -> List<Report> {
-  claim every report in result { is_sealed(db, report) }
+  claim every report in result {
+    is_sealed(db, report) and is_in_good_standing(db, report.owner_id)
+  }
+
+  claim every it: Report {
+    if is_wanted(db, it, topic) { result.has(it) }
+  }
 
   var reports = List<Report>()
-  for row in db.sealed().all() {
-    invariant every report in reports { is_sealed(db, report) }
-
-    owner_id = row.key()
-    if not db.has_voice(owner_id) { continue }
-    for complaint in unwrap(row.value()).complaints {
-      invariant every report in reports { is_sealed(db, report) }
-
-      if complaint.topic() == topic { reports.push(Report { owner_id, complaint }) }
+  owner_ids = db.sealed().all().keys()
+  for done, owner_id in owner_ids {
+    invariant every report in reports {
+      is_sealed(db, report) and is_in_good_standing(db, report.owner_id)
     }
+
+    invariant every it: Report {
+      if is_wanted(db, it, topic) and owner_ids[..done].has(it.owner_id) { reports.has(it) }
+    }
+
+    if db.has_voice(owner_id) { reports.append(sealed_by(db, owner_id, topic)) }
   }
 
   reports
+}
+
+fn sealed_by(db: State, owner_id: Text, topic: Topic) -> List<Report> {
+  claim every it in result { is_sealed(db, it) and it.owner_id == owner_id }
+  claim every it: Report {
+    if is_wanted(db, it, topic) and it.owner_id == owner_id { result.has(it) }
+  }
+
+  envelope = unwrap(db.sealed().get(owner_id) else return [])
+  envelope.complaints
+    .filter(it => it.topic() == topic)
+    .map(complaint => Report { owner_id, complaint })
 }
 
 fn hold_latecomers(

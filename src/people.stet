@@ -6,9 +6,11 @@
 import server/backend { After, Staff, Tx }
 import server/members
 import server/password_reset
+import ../share/calendar { day_in_india }
 import ./account
 import ./account { Name }
 import ./account_mail
+import ./match_claims
 import ./matching
 import ./profile { Profile, profile_of }
 import ./roles
@@ -87,6 +89,8 @@ export mutation set_disabled(
   id: Text,
   is_disabled: Bool,
 ) {
+  claim match_claims.leaves_none_overdue(old db, db, day_in_india(tx.now))
+
   if is_disabled {
     members.disable(edit tx, id, members.as_staff(staff), database)
   } else {
@@ -94,5 +98,6 @@ export mutation set_disabled(
   }
 
   _ = db.owners.update(id, owner => { owner.is_suspended = is_disabled })
+  proof match_claims.only_their_voice_is_added(old db, db, id, day_in_india(tx.now))
   if not is_disabled { matching.reconsider_owner(edit db, edit tx, id) }
 }

@@ -5,6 +5,7 @@ import server/members
 import server/private_rows { Private }
 import server/saved_state
 import server/store
+import ../share/calendar { day_in_india }
 import ./match_claims
 import ./match_rules
 import ./roll_rules
@@ -79,9 +80,26 @@ pub data MatchIndexes { owner: store.Index<Text>, topic: store.Index<(Text, Text
 
 pub MatchIndexes is store.Indexes<Int, Private<Match>> {
   fn add_keys(edit self, _id: Int, stored: Private<Match>) {
+    spec found = stored.read_for_index(old @topic)
+    claim every key: (Text, Text) {
+      @topic.has(key) == ((old @topic).has(key) or key == found.topic().key())
+    }
+
+    claim every id: Text {
+      @owner.has(id)
+        == ((old @owner).has(id) or any entry in found.entries { entry.report.owner_id == id })
+    }
+
     @topic.add(stored.read_for_index(@topic).topic().key())
     owner_ids = stored.read_for_index(@owner).entries.map(entry => entry.report.owner_id)
-    for owner_id in Set.of(owner_ids) { @owner.add(owner_id) }
+    distinct = Set.of(owner_ids)
+    for owner_id in distinct {
+      invariant every id: Text {
+        @owner.has(id) == ((old @owner).has(id) or (owner_ids.has(id) and not _rest.has(id)))
+      }
+
+      @owner.add(owner_id)
+    }
   }
 }
 
@@ -94,6 +112,10 @@ pub fn State.settled_on(self, report: Report) -> Date? {
 
 pub fn State.admission(self, match_id: Int, owner_id: Str) -> Admission {
   @latecomers.get((match_id, owner_id)) else :admitted
+}
+
+pub proof fn a_new_union_has_only_owners_complaints() {
+  claim match_claims.are_all_by_owners(State {})
 }
 
 pub const database = saved_state.Database<State>.new()
@@ -211,6 +233,13 @@ pub State is saved_state.Stored {
       proved require match_claims.matches_only_grow(before, after)
       proved require match_claims.opens_only_with_allies(before, after)
       proved require match_claims.leaves_others_complaints(before, after, tx.user_id)
+      proved require if match_claims.are_all_by_owners(before) {
+        match_claims.are_all_by_owners(after)
+      }
+
+      proved require if match_claims.are_all_by_owners(before) {
+        match_claims.leaves_none_overdue(before, after, day_in_india(tx.now))
+      }
     }
   }
 }

@@ -64,3 +64,107 @@ proof fn openings_add_up(first: State, second: State, third: State) {
   prove match_claims.opens_only_with_allies(first, third)
   prove every report: Report { is_at_most_opened(first, third, report) }
 }
+
+// ## Nothing that's due is missed
+
+spec fn is_wanted(db: State, report: Report, topic: Topic) -> Bool {
+  is_sealed(db, report)
+    and is_in_good_standing(db, report.owner_id)
+    and report.complaint.topic() == topic
+}
+
+spec fn has_been_matched(db: State, owner_id: Text, topic: Topic) -> Bool {
+  any id: Int {
+    is_about(db, id, topic)
+      and any it: Report { it.owner_id == owner_id and is_in_match(db, id, it) }
+  }
+}
+
+spec fn counts(it: Report, db: State, earlier: [Entry], topic: Topic, today: Date) -> Bool {
+  (is_sealed(db, it) or has_report(earlier, it))
+    and is_in_good_standing(db, it.owner_id)
+    and is_current(it, topic, today)
+}
+
+spec fn has_all_that_are_due(
+  opened: [Report],
+  db: State,
+  earlier: [Entry],
+  topic: Topic,
+  today: Date,
+) -> Bool {
+  every a: Report {
+    every b: Report {
+      every c: Report {
+        if is_sealed(db, a)
+            and counts(a, db, earlier, topic, today)
+            and counts(b, db, earlier, topic, today)
+            and counts(c, db, earlier, topic, today)
+            and a.owner_id != b.owner_id
+            and a.owner_id != c.owner_id
+            and b.owner_id != c.owner_id {
+          opened.has(a)
+        }
+      }
+    }
+  }
+}
+
+proof fn finds_what_is_overdue(
+  db: State,
+  earlier: [Entry],
+  opened: [Report],
+  topic: Topic,
+  today: Date,
+) {
+  require has_all_that_are_due(opened, db, earlier, topic, today)
+  require every id: Int {
+    every it: Report {
+      if is_latest(db, id, topic) and is_in_match(db, id, it) and is_current(it, topic, today) {
+        has_report(earlier, it)
+      }
+    }
+  }
+
+  claim if is_overdue(db, topic, today) {
+    not opened.is_empty() and every it: Report {
+      if is_sealed(db, it) and counts(it, db, earlier, topic, today) { opened.has(it) }
+    }
+  }
+
+  prove every id: Text {
+    if is_heard(db, id, topic, today) {
+      any it: Report { it.owner_id == id and counts(it, db, earlier, topic, today) }
+    }
+  }
+}
+
+proof fn moving_adds_no_voice(before: State, after: State, id: Int, opened: [Report], today: Date) {
+  require are_moved(before, after, id, opened) and identical(before.owners, after.owners)
+  require every report in opened { is_sealed(before, report) }
+  claim leaves_none_overdue(before, after, today)
+
+  prove every topic: Topic { gains_no_voice(before, after, topic, today) } by {
+    prove every other: Int {
+      if is_about(before, other, topic) { is_about(after, other, topic) }
+    }
+
+    prove every other: Int {
+      every it: Report {
+        if is_latest(after, other, topic) and is_in_match(before, other, it) {
+          is_latest(before, other, topic)
+        }
+      }
+    }
+
+    prove every who: Text {
+      if has_sealed(after, who, topic, today) { has_sealed(before, who, topic, today) }
+    }
+
+    prove every who: Text {
+      if has_matched(after, who, topic, today) {
+        has_sealed(before, who, topic, today) or has_matched(before, who, topic, today)
+      }
+    }
+  }
+}
