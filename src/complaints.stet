@@ -8,6 +8,7 @@ import ../share/phone { Phone }
 import ./access
 import ./match_claims { only_filing_adds_a_voice }
 import ./matching
+import ./quorum
 import ./rows
 import ./rows { Broker, Complaint, Envelope }
 import ./state { State }
@@ -68,6 +69,19 @@ export mutation file(
 ) -> Int? {
   claim match_claims.leaves_none_overdue(old db, db, day_in_india(old tx.now))
 
+  // The reply only tells of other owners' complaints by naming a match that this one is now in.
+  claim if succeeds and result is some(id) and match_claims.is_in_good_standing(db, user.id) {
+    any it: rows.Report {
+      it.owner_id == user.id
+        and it.complaint.details == details
+        and match_claims.is_in_match(db, id, it)
+    }
+  }
+
+  claim if succeeds and result is none {
+    db.differs_only_in_envelopes(old db) and identical(tx, old tx)
+  }
+
   var envelope = access.own_envelope(db, user)
   today = day_in_india(tx.now)
   check_has_room(envelope, own_matched(db, user), today)
@@ -85,6 +99,8 @@ export mutation file(
   envelope.complaints.push(copy complaint)
   db.put_envelope(user.id, envelope)
   proof only_filing_adds_a_voice(old db, db, complaint.topic(), today)
+  spec filed = rows.Report { owner_id: user.id, complaint }
+  prove match_claims.is_sealed(db, filed) and quorum.is_current(filed, complaint.topic(), today)
   matching.open_if_agreed(edit db, edit tx, complaint.topic())
 }
 

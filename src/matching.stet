@@ -25,6 +25,16 @@ pub fn open_if_agreed(edit db: State, edit tx: Tx, topic: Topic) -> Int? {
   claim not is_overdue(db, topic, day_in_india(tx.now))
   claim leaves_none_overdue(old db, db, day_in_india(tx.now))
 
+  // Unless something is opened, there's no trace of what's sealed, not even a mail.
+  claim if result is none { identical(db, old db) and identical(tx, old tx) }
+  claim if result is some(match_id) {
+    every it: Report {
+      if counts(it, old db, [], topic, day_in_india(tx.now)) { is_in_match(db, match_id, it) }
+    }
+  }
+
+  claim is_numbered_next(old db, db, topic)
+
   spec before = db
   today = day_in_india(tx.now)
   ongoing = ongoing_match(db, topic, today)
@@ -38,6 +48,14 @@ pub fn open_if_agreed(edit db: State, edit tx: Tx, topic: Topic) -> Int? {
   if db.warnings.has(id) { hold_latecomers(edit db.latecomers, id, earlier, opened) }
   move_to_match(edit db, id, earlier, opened, today)
   proof moving_only_opens(before, db, id, opened)
+  prove every other: Int {
+    every about: Topic {
+      if is_about(db, other, about) and not is_about(before, other, about) {
+        other == id and about == topic and earlier.is_empty()
+      }
+    }
+  }
+
   proof moving_adds_no_voice(before, db, id, opened, today)
   prove if is_overdue(before, topic, today) {
     every owner_id: Text {
@@ -62,6 +80,9 @@ pub fn reconsider_owner(edit db: State, edit tx: Tx, owner_id: Text) {
     }
   }
 
+  // The new matches' numbers go by their brokers and headings alone.
+  claim are_numbered_in_order(old db, db)
+
   spec today = day_in_india(tx.now)
   topics = topics_of(db, owner_id)
   for done, topic in topics {
@@ -70,6 +91,16 @@ pub fn reconsider_owner(edit db: State, edit tx: Tx, owner_id: Text) {
     invariant leaves_none_overdue(old db, db, today)
     invariant every i in 0..done { not is_overdue(db, topics[i], today) }
 
+    invariant are_numbered_in_order(old db, db)
+    invariant every id: Int {
+      every about: Topic {
+        if is_new_match(old db, db, id, about) {
+          id <= db.matches.size() and topics[..done].has(about)
+        }
+      }
+    }
+
+    prove every about in topics[..done] { about.key() <= topic.key() }
     spec before = db
     _ = open_if_agreed(edit db, edit tx, topic)
     proof openings_add_up(old db, before, db)
@@ -82,7 +113,10 @@ pub fn reconsider_owner(edit db: State, edit tx: Tx, owner_id: Text) {
 
 // New matches are numbered in this order, so it mustn't depend on what else is in the envelope.
 fn topics_of(db: State, owner_id: Text) -> List<Topic> {
-  claim every i in 1..result.size { result[i - 1].key() <= result[i].key() }
+  claim every j in 0..result.size {
+    every i in 0..j { result[i].key() <= result[j].key() }
+  }
+
   claim every it: Report {
     if it.owner_id == owner_id and is_sealed(db, it) { result.has(it.complaint.topic()) }
   }
@@ -137,6 +171,13 @@ fn next_id(db: State) -> Int {
 
 fn due_reports(db: State, earlier: [Entry], topic: Topic, today: Date) -> List<Report> {
   claim every report in result { is_sealed(db, report) and is_backed(report, result, earlier) }
+  claim every report in result { report.complaint.topic() == topic }
+  claim if not result.is_empty() {
+    every it: Report {
+      if counts(it, db, [], topic, today) { result.has(it) }
+    }
+  }
+
   claim has_all_that_are_due(result, db, earlier, topic, today)
 
   allies = earlier.map(entry => entry.report).filter(report => db.has_voice(report.owner_id))
@@ -152,6 +193,7 @@ fn due_reports(db: State, earlier: [Entry], topic: Topic, today: Date) -> List<R
 fn move_to_match(edit db: State, id: Int, earlier: [Entry], opened: [Report], today: Date) {
   proved require earlier == entries_of(db, id)
   claim are_moved(old db, db, id, opened)
+  claim db.matches.size() == (old db).matches.size() + if (old db).matches.has(id) { 0 } else { 1 }
   claim db.differs_only_by_matching(old db)
 
   take_from_envelopes(edit db, opened)
@@ -174,7 +216,10 @@ fn extended(earlier: [Entry], opened: [Report], today: Date) -> List<Entry> {
 
 // A match goes on for as long as any of its complaints counts, so only the latest can be ongoing.
 fn ongoing_match(db: State, topic: Topic, today: Date) -> (Int, Match)? {
-  claim if result is some((found_id, found)) { identical(found.entries, entries_of(db, found_id)) }
+  claim if result is some((found_id, found)) {
+    identical(found.entries, entries_of(db, found_id)) and found.entries.size > 0
+  }
+
   claim every latest_id: Int {
     every it: Report {
       if is_latest(db, latest_id, topic)

@@ -91,6 +91,9 @@ export mutation set_disabled(
 ) {
   claim match_claims.leaves_none_overdue(old db, db, day_in_india(tx.now))
 
+  // The reply is empty, and a refusal comes before any sealed complaint is read.
+  claim if fails { matching.reconsider_owner never called }
+
   if is_disabled {
     members.disable(edit tx, id, members.as_staff(staff), database)
   } else {

@@ -29,6 +29,12 @@ pub fn to_open(sealed: [Report], matched: [Report], topic: Topic, today: Date) -
   // Those two are opened with it, unless they already were.
   claim every report in result { has_two_allies(report, result + matched) }
 
+  // It opens all that count today, or none.
+  claim every report in result { is_current(report, topic, today) }
+  claim result.is_empty() or every report in sealed {
+    if is_current(report, topic, today) { result.has(report) }
+  }
+
   // Nobody is left out: a report that counts today is opened if two other owners' count with it.
   claim every report in sealed {
     if is_current(report, topic, today) and has_two_others(report, sealed + matched, topic, today) {

@@ -1,7 +1,9 @@
 // Proofs that sealed complaints make no difference to what anyone else is sent. Nothing calls them.
-// An export that isn't here can't reach a sealed complaint at all, as main.stet claims.
+// `people.set_disabled` has a claim of its own. Any other export that isn't here can't reach a
+// sealed complaint at all, as main.stet claims.
 import calls { Edit, Seen }
 import server/backend { Now, Staff, Tx, User }
+import ../share/headings { Heading }
 import ./account
 import ./brokers
 import ./complaints
@@ -102,6 +104,33 @@ pub fn withdrawing_tells_nothing(
   proof_only(
     identical(first, second) and identical(db.sealed().row(user.id), other.sealed().row(user.id))
   )
+}
+
+// A filing may complete a match, and the claims on `file` say what its reply then gives.
+pub fn refusing_to_file_tells_nothing(
+  edit db: State,
+  edit tx: Tx,
+  user: User,
+  broker: complaints.BrokerChoice,
+  heading: Heading,
+  details: Details,
+  owner_id: Text,
+  envelope: Envelope,
+) -> ProofOnly<Bool> fails nothing {
+  claim result
+
+  if owner_id == user.id { return proof_only(true) }
+  var other = with_envelope(db, owner_id, envelope)
+  first = outcome(() => {
+    _ = complaints.file(user, edit db, edit tx, broker, heading, details)
+  })
+
+  // allow(lost-edit): only what it gives is compared.
+  second = outcome(() => {
+    _ = complaints.file(user, edit other, edit tx, broker, heading, details)
+  })
+
+  proof_only(identical(first, second))
 }
 
 // A refusal could give a secret away too, so it's compared.

@@ -9,6 +9,7 @@ import ./brokers { deccan, sharma }
 import ./complaints { details_by, filing, filing_listed }
 import ./main { play }
 import ./matching { complainant }
+import ./people { id_of }
 import ./roll { application_of, enrolled }
 import ./warnings { seen_match, warn }
 
@@ -58,6 +59,29 @@ test "a match doesn't show what else its owners have filed" with scenarios {
 
     _ = (anil.send(filing("anil")), complainant("chand"))
     secretary.send(Server.warnings.publish(seen_match(secretary), "Take care."))
+  })
+}
+
+test "suspending and restoring an owner doesn't show what stays sealed" with scenarios {
+  set_time_limit(10m)
+  two_worlds.run(play, worlds => {
+    (anil, bala, chand) = (enrolled("anil"), enrolled("bala"), enrolled("chand"))
+    secretary = signed_in("secretary")
+    _ = worlds.secretly(
+      owner: anil,
+      outsiders: [copy bala, copy secretary],
+      () => anil.post_call(filing("anil", heading: :bounced_cheque)),
+    )
+
+    // Only two report the cheque. All three report each broker's balance, with Chand suspended.
+    _ = bala.send(filing("bala", heading: :bounced_cheque))
+    for (owner, name) in [(chand, "chand"), (anil, "anil"), (bala, "bala")] {
+      _ = (owner.send(filing(name, broker: deccan())), owner.send(filing(name)))
+      secretary.send(Server.people.set_disabled(id_of(secretary, "chand"), true))
+    }
+
+    secretary.send(Server.people.set_disabled(id_of(secretary, "chand"), false))
+    expect secretary.send(Server.matches.list()).size == 2
   })
 }
 

@@ -168,3 +168,33 @@ proof fn moving_adds_no_voice(before: State, after: State, id: Int, opened: [Rep
     }
   }
 }
+
+// ## Numbering
+
+spec fn is_new_match(before: State, after: State, id: Int, topic: Topic) -> Bool {
+  is_about(after, id, topic) and not is_about(before, id, topic)
+}
+
+spec fn is_numbered_next(before: State, after: State, topic: Topic) -> Bool {
+  before.matches.size() <= after.matches.size() and every id: Int {
+    every about: Topic {
+      if is_new_match(before, after, id, about) {
+        about == topic and id == before.matches.size() + 1 and id == after.matches.size()
+      }
+    }
+  }
+}
+
+spec fn are_numbered_in_order(before: State, after: State) -> Bool {
+  every i: Int {
+    every j: Int {
+      every a: Topic {
+        every b: Topic {
+          if i < j and is_new_match(before, after, i, a) and is_new_match(before, after, j, b) {
+            a.key() <= b.key()
+          }
+        }
+      }
+    }
+  }
+}
