@@ -87,11 +87,9 @@ pub fn reconsider_owner(edit db: State, edit tx: Tx, owner_id: Text) {
   topics = topics_of(db, owner_id)
   for done, topic in topics {
     invariant only_opens(old db, db)
-    invariant db.differs_only_by_matching(old db) and tx.now == old tx.now
     invariant leaves_none_overdue(old db, db, today)
     invariant every i in 0..done { not is_overdue(db, topics[i], today) }
 
-    invariant are_numbered_in_order(old db, db)
     invariant every id: Int {
       every about: Topic {
         if is_new_match(old db, db, id, about) {
@@ -100,7 +98,6 @@ pub fn reconsider_owner(edit db: State, edit tx: Tx, owner_id: Text) {
       }
     }
 
-    prove every about in topics[..done] { about.key() <= topic.key() }
     spec before = db
     _ = open_if_agreed(edit db, edit tx, topic)
     proof openings_add_up(old db, before, db)
@@ -242,10 +239,6 @@ fn ongoing_match(db: State, topic: Topic, today: Date) -> (Int, Match)? {
 fn matches_about(db: State, topic: Topic) -> List<Int> {
   claim every id: Int { result.has(id) == is_about(db, id, topic) }
 
-  prove every other: Topic {
-    if other.key() == topic.key() { other == topic }
-  }
-
   db.matches.all_with_key(it => it.topic, topic.key()).keys()
 }
 
@@ -262,10 +255,6 @@ fn sealed_reports(db: State, topic: Topic) -> List<Report> {
   var reports = List<Report>()
   owner_ids = db.sealed().all().keys()
   for done, owner_id in owner_ids {
-    invariant every report in reports {
-      is_sealed(db, report) and is_in_good_standing(db, report.owner_id)
-    }
-
     invariant every it: Report {
       if is_wanted(db, it, topic) and owner_ids[..done].has(it.owner_id) { reports.has(it) }
     }

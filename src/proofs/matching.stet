@@ -37,32 +37,19 @@ proof fn moving_only_opens(before: State, after: State, id: Int, opened: [Report
 
   claim only_opens(before, after)
 
-  prove match_claims.matches_only_grow(before, after)
   prove every report in opened { has_allies(entries_of(after, id), report) }
-  prove match_claims.opens_only_with_allies(before, after)
-  prove every report in opened { is_in_match(after, id, report) }
-  prove every report: Report { is_at_most_opened(before, after, report) }
 }
 
 proof fn openings_add_up(first: State, second: State, third: State) {
   require only_opens(first, second) and only_opens(second, third)
   claim only_opens(first, third)
 
-  prove match_claims.matches_only_grow(first, third)
+  // What the first opening put in a match is still there, and so are its allies.
   prove every id: Int {
     every report: Report {
       if is_in_match(second, id, report) { is_in_match(third, id, report) }
     }
   }
-
-  prove every id: Int {
-    every report: Report {
-      if has_allies(entries_of(second, id), report) { has_allies(entries_of(third, id), report) }
-    }
-  }
-
-  prove match_claims.opens_only_with_allies(first, third)
-  prove every report: Report { is_at_most_opened(first, third, report) }
 }
 
 // ## Nothing that's due is missed
@@ -144,29 +131,7 @@ proof fn moving_adds_no_voice(before: State, after: State, id: Int, opened: [Rep
   require every report in opened { is_sealed(before, report) }
   claim leaves_none_overdue(before, after, today)
 
-  prove every topic: Topic { gains_no_voice(before, after, topic, today) } by {
-    prove every other: Int {
-      if is_about(before, other, topic) { is_about(after, other, topic) }
-    }
-
-    prove every other: Int {
-      every it: Report {
-        if is_latest(after, other, topic) and is_in_match(before, other, it) {
-          is_latest(before, other, topic)
-        }
-      }
-    }
-
-    prove every who: Text {
-      if has_sealed(after, who, topic, today) { has_sealed(before, who, topic, today) }
-    }
-
-    prove every who: Text {
-      if has_matched(after, who, topic, today) {
-        has_sealed(before, who, topic, today) or has_matched(before, who, topic, today)
-      }
-    }
-  }
+  prove every topic: Topic { gains_no_voice(before, after, topic, today) }
 }
 
 // ## Numbering
