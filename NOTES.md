@@ -1,7 +1,9 @@
 # Notes
 
 ## Open questions
-None. The owner has decided these:
+- **May a warning name a broker who has an owner's whole name, or an owner's phone number?** For now, "Ramesh Yadav Transport" has to be listed another way, such as "R. Yadav Transport", if Ramesh Yadav is in the match. The broker's own number is always shown, or an owner could block a warning by giving that number as theirs.
+
+The owner has decided these:
 1. **The six months go by the day of filing,** and not by the day it happened.
 2. **Once a match's warning is public, the secretary checks each newcomer.** Otherwise anyone could copy the warning into a complaint and read the names.
 3. **Nothing stops two members from filing false complaints to open a third owner's,** or a secretary from enrolling two invented owners. The only deterrent is that a matched complaint keeps its author's name and can't be withdrawn.
@@ -26,7 +28,7 @@ None. The owner has decided these:
 
 **Warnings**
 - Only the secretary publishes a warning, and only about a match.
-- A warning never gives the name, phone number or truck of an owner in its match.
+- A warning never gives the name, phone number or truck of an owner in its match, in its message or in its broker's name or town.
 
 ## Other rules that a user would notice
 - Days are India's. A complaint counts from the day it's filed through the same day six months later, or the last day of a shorter month. One filed on 10 March counts through 10 September, and one filed on 31 August through the end of February.
