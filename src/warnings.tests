@@ -295,3 +295,22 @@ test "a truck that's been sold since its complaint still can't be named" with sc
       and e.message.contains("would point to an owner")
   })
 }
+
+test "an owner can't stop a warning from being published or lifted with a made-up plate"
+    with scenarios {
+  play(() => {
+    (_, secretary) = (three_agree(), signed_in("secretary"))
+    warn()
+
+    // Without its zeros, this is in "Roadlines". It stays in the complaint, whoever removes it.
+    (spy, truck) = (enrolled("spy"), truck_of("RO 00 0000"))
+    spy.send(Server.profile.add_truck(truck))
+    details = complaints.Details { ..complaints.details_by("spy"), truck }
+    _ = spy.send(Server.complaints.file(:listed(sharma().phone), :unpaid_balance, details))
+    secretary.send(Server.profile.remove_truck(truck))
+
+    warn("Take care on the road.")
+    secretary.send(Server.warnings.lift(seen_match(secretary), "Paid."))
+    expect spy.send(Server.warnings.board()).map(it => it.message) == ["Paid."]
+  })
+}
