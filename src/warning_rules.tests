@@ -2,6 +2,7 @@
 // If the rule were the stricter, the secretary would get an error with no explanation.
 import ./anonymity { Identity }
 import ./brokers { deccan }
+import ./roll { truck_of }
 
 const names: List<Text> = ["Anil Deshmukh", "K. Om Chand", "Bala", "राम सिंह"]
 const plates: List<Text> = ["MH 31 CB 1001", "MH 04 AX 0052", "RJ 14 7788"]
@@ -56,4 +57,21 @@ test "both know the same titles" {
     expect_both_refuse("Anil{title}")
     expect_both_refuse("{title}Anil")
   }
+}
+
+// An owner chooses their own phone and plates, and nobody checks them.
+test "no phone or plate can stop a text that has no digits" (
+  letters: [u8; 5],
+  series_size: u8,
+  district: u8,
+  number: u8,
+) {
+  written = letters.map(letter => "{Char(65 + letter % 26)}")
+  (state, series) = (written[..2].join(""), written[2..2 + series_size % 4].join(""))
+  truck = truck_of("{state} {(district % 3).zero_pad(2)} {series} {(number % 3).zero_pad(4)}")
+  text = "Don't load for {state}{series} or {state} {series} Roadlines."
+
+  plate = copy truck.plate
+  expect anonymity.giveaway(text, "", [Identity { name: "", phone, plates: [copy plate] }]) is none
+  expect is_fit_message(text, "", Hidden { phones: Set.of([Text(phone)]), plates: Set.of([plate]) })
 }
