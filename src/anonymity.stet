@@ -105,7 +105,10 @@ fn number_in(text: Str, owners: [Identity]) -> Text? {
 // four digits alone, or by its series and number, as in "CB 521".
 fn has_plate(without_zeros: Str, apart: Str, numbers: [Text], plate: Str) -> Bool {
   parts = words_in(plate)
-  if without_zeros.contains(parts.join("").replace("0", "")) { return true }
+  whole = parts.join("").replace("0", "")
+
+  // A made-up plate may have only zeros, which leaves letters that are in ordinary words.
+  if whole.bytes.any(byte => byte.is_digit()) and without_zeros.contains(whole) { return true }
   if parts.last() is some(last) and numbers.has(last) { return true }
 
   [_, _, series, digits] = parts else return false

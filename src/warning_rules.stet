@@ -100,7 +100,8 @@ fn has_number(line: Str, hidden: Hidden) -> Bool {
   hidden.phones.any(phone => closed_up.contains(phone)) or hidden.plates.any(plate => {
     small = plate.lower_ascii()
     parts = small.split(' ').list()
-    closed_up.replace("0", "").contains(small.replace(" ", "").replace("0", ""))
+    whole = small.replace(" ", "").replace("0", "")
+    (whole.bytes.any(byte => byte is '1'..='9') and closed_up.replace("0", "").contains(whole))
       or digits.contains(" {parts[parts.size - 1]} ")
       or (parts is [_, _, series, last]
         and last.to_int() is some(number)
