@@ -43,6 +43,9 @@ test "a name or a plate is found when it's joined to something else, or in other
     ("गाड़ी १००१", "MH 31 CB 1001"),
     ("AX-52 was not paid", "MH 04 AX 0052"),
     ("ax52 was not paid", "MH 04 AX 0052"),
+    ("04AX52 was not paid", "MH 04 AX 0052"),
+    ("AX 052 was not paid", "MH 04 AX 0052"),
+    ("The AX 52wala was not paid", "MH 04 AX 0052"),
     ("फ़ोन ९७००० १२३४५", "9700012345"),
   )
   expect found_of_anil(message) == expected
