@@ -75,3 +75,8 @@ test "no phone or plate can stop a text that has no digits" (
   expect anonymity.giveaway(text, "", [Identity { name: "", phone, plates: [copy plate] }]) is none
   expect is_fit_message(text, "", Hidden { phones: Set.of([Text(phone)]), plates: Set.of([plate]) })
 }
+
+test "both find a series and number, however they're spaced, padded or joined" {
+  (front, back) = (each("", "04", "4-", "MH04"), each("", "wala", "'s"))
+  expect_both_refuse("{front}AX{each("", " ", "-")}{each("52", "052", "0052", "०५२")}{back}")
+}
