@@ -90,7 +90,7 @@ fn has_part(word: Str, part: Str, joiners: [Text]) -> Bool {
 fn number_in(text: Str, owners: [Identity]) -> Text? {
   words = words_in(text)
   (run_together, numbers) = (words.join(""), runs(words.join(" "), c => c.is_digit()))
-  (without_zeros, apart) = (run_together.replace("0", ""), spaced(text))
+  (without_zeros, apart) = (run_together.replace("0", ""), parted(words))
   for owner in owners {
     if run_together.contains(owner.phone) { return owner.phone }
     for plate in owner.plates {
@@ -113,7 +113,23 @@ fn has_plate(without_zeros: Str, apart: Str, numbers: [Text], plate: Str) -> Boo
 
   [_, _, series, digits] = parts else return false
   number = digits.to_int() else panic("a plate ends in a number")
-  apart.contains(" {series} {number} ") or apart.contains(" {series}{number} ")
+  apart.contains(" {series} {number} ")
+}
+
+// Parts letters from digits and drops leading zeros, so that "04ax052" gives " 4 ax 52 ".
+fn parted(words: [Text]) -> Text {
+  var line = " "
+  for word in words {
+    var start = 0
+    for end in 1..=word.size {
+      if end < word.size and word[end].is_digit() == word[start].is_digit() { continue }
+      piece = word[start..end]
+      line.add(if piece.to_int() is some(number) { "{number} " } else { "{piece} " })
+      start = end
+    }
+  }
+
+  line
 }
 
 // ## Words

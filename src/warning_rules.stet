@@ -103,10 +103,21 @@ fn has_number(line: Str, hidden: Hidden) -> Bool {
     whole = small.replace(" ", "").replace("0", "")
     (whole.bytes.any(byte => byte is '1'..='9') and closed_up.replace("0", "").contains(whole))
       or digits.contains(" {parts[parts.size - 1]} ")
-      or (parts is [_, _, series, last]
-        and last.to_int() is some(number)
-        and ["", " "].any(gap => line.contains(" {series}{gap}{number} ")))
+      or (parts is [_, _, series, last] and has_series_before(line, series, last))
   })
+}
+
+const numerals = ascii_set("0123456789")
+
+fn has_series_before(line: Str, series: Str, number: Str) -> Bool {
+  around = line.split_text(series).list()
+  for i in 1..around.size {
+    if around[i - 1].bytes.last() is not some(' ' | '0'..='9') { continue }
+    rest = around[i].trim()
+    if rest[..rest.bytes.skip(0, numerals)].to_int() == number.to_int() { return true }
+  }
+
+  false
 }
 
 // ## Flattening a text
