@@ -116,20 +116,15 @@ test "copying a warning into a complaint shows no names, until the secretary agr
 
 // ## The broker's name and town
 
-// Makes match 1 about Deccan's number. Its first owner is Anil Deshmukh, with the truck
-// MH 31 CB 1001, who types the broker like this.
-fn deshmukh_files_first(broker: Broker) {
+// Makes match 1 about Deccan's number. Its first owner has this name and the truck MH 31 CB 1001,
+// and types the broker like this.
+fn deshmukh_files_first(broker: Broker, name: rows.Name = "Anil Deshmukh") {
   (anil, secretary, truck) = (joined("anil"), signed_in("secretary"), truck_of("MH 31 CB 1001"))
-  anil.send(Server.roll.apply(Application {
-    ..application_of("anil"),
-    name: "Anil Deshmukh",
-    truck,
-  }))
-
-  secretary.send(Server.roll.enrol(seen_application(secretary, "Anil Deshmukh")))
+  anil.send(Server.roll.apply(Application { ..application_of("anil"), name, truck }))
+  secretary.send(Server.roll.enrol(seen_application(secretary, name)))
   details = complaints.Details { ..complaints.details_by("anil"), truck }
   _ = anil.send(Server.complaints.file(:unlisted(broker), :unpaid_balance, details))
-  for name in ["bala", "chand"] { _ = enrolled(name).send(filing(name, broker: deccan())) }
+  for ally in ["bala", "chand"] { _ = enrolled(ally).send(filing(ally, broker: deccan())) }
 }
 
 // The brokers on the board, and then those on the list.
@@ -195,6 +190,18 @@ test "a listed broker may share a surname with an owner, who still can't be name
     warn("Deshmukh Roadlines doesn't pay.")
     expect warn(each("Deshmukhji was not paid", "CB1001 was not paid")) fails e
       and e.message.contains("would point to an owner")
+  })
+}
+
+test "an owner who goes by initials and one name can't be named either" with scenarios {
+  play(() => {
+    deshmukh_files_first(deccan(), name: "A. K. Deshmukh")
+    (name, message): (rows.Name, Message) = each(
+      ("Deccan Freight (A. K. Deshmukh's load)", "Take care."),
+      ("Deshmukh", "A. K. Deshmukh was not paid."),
+    )
+    signed_in("secretary").send(Server.brokers.add(Broker { ..deccan(), name }))
+    expect warn(message) fails e and e.message.contains("would point to an owner")
   })
 }
 
