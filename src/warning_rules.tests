@@ -80,3 +80,28 @@ test "both find a series and number, however they're spaced, padded or joined" {
   (front, back) = (each("", "04", "4-", "MH04"), each("", "wala", "'s"))
   expect_both_refuse("{front}AX{each("", " ", "-")}{each("52", "052", "0052", "०५२")}{back}")
 }
+
+const name_pieces = ["A.", "K", "S.", "Om", "Lakshmi", "Sharma", "राम"]
+
+fn name_of(drawn: [u8]) -> rows.Name {
+  rows.Name.of(drawn.map(piece => name_pieces[piece % name_pieces.size]).join(" ")) else never
+}
+
+// The broker's name is drawn from the same words, so it often has some of the owner's.
+test "no warning has all of a name of two or more words, whatever its broker is called" (
+  own: [u8; 3],
+  theirs: [u8; 2],
+) {
+  name = name_of(own[..each(2, 3)])
+  (broker, message) = each(
+    (Broker { ..deccan(), name: name_of(theirs[..each(1, 2)]) }, "Ask {name} about it."),
+    (Broker { ..deccan(), name: "Deccan ({name}'s load)" }, "Take care."),
+  )
+
+  owner = [Identity { name, phone, plates }]
+  expect anonymity.giveaway_in_listed(broker, owner) is not none
+    or anonymity.giveaway(message, broker.name, owner) is not none
+
+  of_owner = Hidden { ..hidden(), names: Set.of([Text(name)]) }
+  expect not (is_fit_broker(broker, of_owner) and is_fit_message(message, broker.name, of_owner))
+}
