@@ -21,9 +21,11 @@ pub fn identities(db: State, entries: [Entry]) -> List<Identity> {
 // with an owner, so the broker's whole name doesn't count.
 pub fn giveaway(message: Str, broker_name: Str, owners: [Identity]) -> Text? {
   for text in readings(message) {
-    words = words_in(spaced(text).replace(spaced(broker_name), " "))
+    line = spaced(text)
+    words = words_in(line.replace(spaced(broker_name), " "))
     for owner in owners {
       if parts_among(words, owner.name).first() is some(part) { return part }
+      if has_in_full(line, owner.name) { return owner.name }
     }
 
     if number_in(text, owners) is some(number) { return number }
@@ -41,8 +43,9 @@ pub fn giveaway_in_unlisted(broker: Broker, owners: [Identity]) -> Text? {
 // Roadlines does with Om Sharma. They may not have all of a longer name.
 pub fn giveaway_in_listed(broker: Broker, owners: [Identity]) -> Text? {
   for text in readings("{broker.name} {broker.town}") {
-    words = words_in(text)
+    (line, words) = (spaced(text), words_in(text))
     for owner in owners {
+      if has_in_full(line, owner.name) { return owner.name }
       parts = parts_of(owner.name)
       if parts.size > 1 and parts_among(words, owner.name) == parts { return owner.name }
     }
@@ -67,6 +70,18 @@ pub const titles: List<Text> = [
 // A name's words as the owner spells them, without initials.
 fn parts_of(name: Str) -> List<Text> {
   runs(name, c => not is_separator(c)).filter(part => part.char_count() > 1 and plain(part) != "")
+}
+
+// An initial gives nobody away by itself, but does beside the rest of the name. "R. K. Sharma" is
+// also written "RK Sharma" and "Sharma R. K.".
+fn has_in_full(line: Str, name: Str) -> Bool {
+  words = words_in(name)
+  if words.size < 2 { return false }
+  rest = words.filter(word => word.char_count() > 1).join(" ")
+  line.contains(spaced(name)) or ["", " "].any(gap => {
+    initials = words.filter(word => word.char_count() == 1).join(gap)
+    line.contains(spaced("{initials} {rest}")) or line.contains(spaced("{rest} {initials}"))
+  })
 }
 
 fn parts_among(words: [Text], name: Str) -> List<Text> {

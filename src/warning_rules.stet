@@ -62,13 +62,14 @@ fn is_fit_message(message: Str, broker_name: Str, hidden: Hidden) -> Bool {
   lines_of(message).all(line => {
     rest = line.replace(flattened(broker_name), " ")
     not has_number(line, hidden)
+      and not has_full_name(line, hidden)
       and hidden.names.all(name => not name_words(name).any(word => has_word(rest, word, name)))
   })
 }
 
 fn is_fit_broker(broker: Broker, hidden: Hidden) -> Bool {
   lines_of("{broker.name} {broker.town}").all(line => {
-    not has_number(line, hidden) and hidden.names.all(name => {
+    not has_number(line, hidden) and not has_full_name(line, hidden) and hidden.names.all(name => {
       words = name_words(name)
       words.size < 2 or words.any(word => not has_word(line, word, name))
     })
@@ -84,6 +85,22 @@ fn name_words(name: Str) -> List<Text> {
   written = unicode.split_where(name, c => not unicode.is_word_char(c))
   words = written.filter(word => word.char_count() >= 2).map(word => Text(flattened(word).trim()))
   words.filter(word => not word.is_empty())
+}
+
+// As it's on the roll, or with its initials at either end, apart or together.
+fn has_full_name(line: Str, hidden: Hidden) -> Bool {
+  hidden.names.any(name => {
+    written = flattened(name)
+    var letters = "", longer = ""
+    for word in written.words() {
+      if word.char_count() == 1 { letters.add(" {word}") } else { longer.add(" {word}") }
+    }
+
+    joined = " {letters.replace(" ", "")}"
+    spellings =
+      [copy written] + [letters, joined].flat_map(it => ["{it}{longer} ", "{longer}{it} "])
+    written.trim().has(' ') and spellings.any(spelling => line.contains(spelling))
+  })
 }
 
 fn has_word(line: Str, word: Str, name: Str) -> Bool {

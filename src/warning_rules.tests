@@ -52,6 +52,29 @@ test "both find a name, a phone or a plate, whatever is around it" (front: Text,
   }
 }
 
+test "the refusal and the rule agree on any name" (own: [u8; 3], said: [u8; 3]) {
+  (name, text) = (name_of(own[..each(1, 2, 3)]), name_of(said))
+  (owner, of_owner) = ([Identity { name, phone, plates }], Hidden { names: Set.of([Text(name)]) })
+  for message in [Text(text), text.replace(". ", "")] {
+    expect is_fit_message(message, "Sharma", of_owner)
+      == (anonymity.giveaway(message, "Sharma", owner) is none)
+  }
+
+  broker = Broker { ..deccan(), name: text }
+  expect is_fit_broker(broker, of_owner) == (anonymity.giveaway_in_listed(broker, owner) is none)
+}
+
+test "both find initials beside a name that the broker shares, and not by themselves" {
+  (message, is_fit) = each(
+    ("RK Sharma wasn't paid.", false),
+    ("Sharma R.K. wasn't paid.", false),
+    ("Sharma keeps trucks at gate K, in row R.", true),
+  )
+  (name, owner) = (Text("R. K. Sharma"), Identity { name: "R. K. Sharma", phone, plates })
+  expect is_fit_message(message, "Sharma", Hidden { names: Set.of([name]) }) == is_fit
+  expect (anonymity.giveaway(message, "Sharma", [owner]) is none) == is_fit
+}
+
 test "both know the same titles" {
   for title in anonymity.titles + titles.words().list().map(it => Text(it)) {
     expect_both_refuse("Anil{title}")
