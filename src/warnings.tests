@@ -17,13 +17,13 @@ pub fn three_agree() -> TestClient {
   anil
 }
 
-pub fn seen_match(viewer: TestClient) -> Seen<Summary> {
-  Seen.of(viewer.send(Server.matches.one(1)).summary)
+pub fn seen_match(viewer: TestClient, id: Int = 1) -> Seen<Summary> {
+  Seen.of(viewer.send(Server.matches.one(id)).summary)
 }
 
-pub fn warn(message: Message = "Take the full freight in advance.") {
+pub fn warn(message: Message = "Take the full freight in advance.", id: Int = 1) {
   secretary = signed_in("secretary")
-  secretary.send(Server.warnings.publish(seen_match(secretary), message))
+  secretary.send(Server.warnings.publish(seen_match(secretary, id: id), message))
 }
 
 // Enrols an owner, who makes the complaint that the warning is about.
@@ -157,6 +157,29 @@ test "a broker whom an owner typed with his own name isn't published until the s
     expect warn() fails e and e.message.contains("would point to an owner")
     secretary.send(Server.warnings.lift(seen_match(secretary), "Paid."))
     expect brokers_shown(dev) == [deccan()]
+  })
+}
+
+test "an owner's words for a broker can't name someone behind that broker's other warning"
+    with scenarios {
+  play(() => {
+    deshmukh_files_first(deccan())
+    warn()
+    secretary = signed_in("secretary")
+    secretary.send(Server.brokers.remove(Seen.of(deccan())))
+
+    name: rows.Name = each("Deccan Freight (Anil's load)", "Deccan Freight (Anil Deshmukh's load)")
+    for owner in ["dev", "esha", "faiz"] {
+      call = filing(owner, broker: Broker { ..deccan(), name }, heading: :bounced_cheque)
+      _ = enrolled(owner).send(call)
+    }
+
+    expect warn(id: 2) fails e and e.message.contains("First add the broker")
+    expect brokers_shown(secretary) == [deccan()]
+
+    secretary.send(Server.brokers.add(deccan()))
+    warn(id: 2)
+    expect brokers_shown(secretary) == [deccan(), deccan(), deccan()]
   })
 }
 
