@@ -222,6 +222,20 @@ test "a broker may share a word with an owner only if the secretary listed them 
     is none
 }
 
+test "an owner's words for a broker are checked against every warning that shows them" {
+  var union = two_sealed()
+  put_match(edit union, reports_by(["anil", "bala", "chand"]))
+  put_warning(edit union, "Beware.")
+  union.trucks.remove("anil")  // Its plate is his name.
+
+  entries = reports_by(["bala", "chand", "dev"]).map(report => Entry { report, opened_on: today() })
+  union.matches.put(2, Private(match_keeper, Match { entries }))
+  expect refusal(union, "secretary", db => {
+    list_broker(edit db, Broker { ..sharma(), name: "Anil Roadlines" })
+    db.warnings.put(2, union.warnings.get(1) else never)
+  }) == "a warning names no owner"
+}
+
 fn list_broker(edit db: State, broker: Broker) {
   db.brokers.put(broker.phone.digits, Listing { broker })
 }

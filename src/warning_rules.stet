@@ -25,9 +25,9 @@ fn is_fitly_listed(before: State, after: State, id: Int) -> Bool {
   if on_board(before, id)?.broker == broker { return true }
   hidden = hidden_in(after, id)
 
-  // A broker who's listed along with their warning is in an owner's words.
-  is_owners_typing = not before.brokers.has(broker.phone.digits)
-    and after.warnings.get(id) != before.warnings.get(id)
+  // A broker who's listed along with any warning is in an owner's words.
+  are_warnings_unchanged = after.warnings.all_changes(before.warnings, (_, was, now) => was == now)
+  is_owners_typing = not before.brokers.has(broker.phone.digits) and not are_warnings_unchanged
   is_fit_broker(broker, hidden)
     and (not is_owners_typing or is_fit_message("{broker.name} {broker.town}", "", hidden))
 }
