@@ -4,7 +4,7 @@ import calls { Edit, Seen }
 import server/backend { Staff, User }
 import ../share/phone { Phone }
 import ./access
-import ./anonymity
+import ./anonymity { Identity }
 import ./rows
 import ./rows { Listing }
 import ./state { State }
@@ -56,16 +56,19 @@ export mutation remove(_: Staff, edit db: State, seen: Seen<Broker>) {
   }
 }
 
-// A warning shows its broker as they're listed now, so a listing is part of each of their warnings.
 fn check_fit_for_warnings(db: State, staff: Staff, broker: Broker) {
-  for id in warned_matches(db, broker.phone) {
-    owners = anonymity.identities(db, access.visible_entries(db, User.of_staff(staff), id))
-    if anonymity.giveaway_in_listed(broker, owners) is some(giveaway) {
-      fail calls.invalid(
-        "“{giveaway}” would point to an owner behind this broker's warning. Please leave it out."
-      )
-    }
-  }
+  owners = owners_behind_warnings(db, staff, broker.phone)
+  giveaway = anonymity.giveaway_in_listed(broker, owners) else return
+  fail calls.invalid(
+    "“{giveaway}” would point to an owner behind this broker's warning. Please leave it out."
+  )
+}
+
+// A warning shows its broker as they're listed now, so a new listing mustn't name any of these.
+pub fn owners_behind_warnings(db: State, staff: Staff, phone: Phone) -> List<Identity> {
+  warned_matches(db, phone).flat_map(id => {
+    anonymity.identities(db, access.visible_entries(db, User.of_staff(staff), id))
+  })
 }
 
 fn warned_matches(db: State, phone: Phone) -> List<Int> {

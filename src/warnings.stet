@@ -53,7 +53,10 @@ export mutation publish(
 ) {
   (summary, owners) = seen_match_and_owners(db, staff, seen)
   Summary { id, broker, heading, owner_count, .. } = summary
-  if not db.brokers.has(broker.phone.digits) { check_unlisted(broker, owners) }
+  if not db.brokers.has(broker.phone.digits) {
+    check_unlisted(broker, owners + brokers.owners_behind_warnings(db, staff, broker.phone))
+  }
+
   check_words(broker, message, owners)
 
   dated = day_in_india(tx.now)
@@ -93,7 +96,7 @@ fn seen_match_and_owners(
 fn check_unlisted(broker: Broker, owners: [Identity]) {
   giveaway = anonymity.giveaway_in_unlisted(broker, owners) else return
   fail calls.invalid(
-    "“{giveaway}”, in the broker's name or town, would point to an owner in this match. First add the broker under Brokers, in your own words."
+    "“{giveaway}”, in the broker's name or town, would point to an owner in a match about this broker. First add the broker under Brokers, in your own words."
   )
 }
 
