@@ -3,6 +3,7 @@ import server/scenarios
 import ./account { signed_in }
 import ./main { play }
 import ./roll { application_of, enrolled, truck_of }
+import ./warnings { three_agree, warn }
 
 test "an owner adds a truck, removes one, and changes their phone" with scenarios, test_tabs {
   play(() => {
@@ -32,5 +33,26 @@ test "a truck has one owner, until they or the secretary take it off their list"
     remover.send(Server.profile.remove_truck(truck))
     bala.send(Server.profile.add_truck(truck))
     expect bala.send(Server.profile.mine())?.trucks.size == 2
+  })
+}
+
+test "an owner lists up to 1,000 trucks, and a warning is still checked against each"
+    with scenarios {
+  set_time_limit(2m)
+  play(() => {
+    anil = three_agree()
+    for number in 1..1_000 {
+      anil.send(Server.profile.add_truck(truck_of("GJ 12 AX {number}")))
+    }
+
+    one_more = Server.profile.add_truck(truck_of("GJ 12 AX 1000"))
+    expect anil.send(one_more) fails e and e.message.contains("You have 1,000 trucks listed")
+    expect warn("Ask about AX 999.") fails e and e.message.contains("would point to an owner")
+    warn()
+
+    // One that's already listed takes no more room, and one that's sold frees its own.
+    anil.send(Server.profile.add_truck(truck_of("GJ 12 AX 1")))
+    anil.send(Server.profile.remove_truck(truck_of("GJ 12 AX 1")))
+    anil.send(one_more)
   })
 }
