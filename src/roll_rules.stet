@@ -39,6 +39,18 @@ pub fn trucks_are_own(before: State, after: State, tx: Tx) -> Bool {
   })
 }
 
+// Every warning is checked against all of its owners' trucks, so one owner with no limit could make
+// that fail. This is far more than a large fleet has.
+pub const most_trucks = 1_000
+
+pub fn fleets_fit(before: State, after: State) -> Bool {
+  after.trucks.all_new_values(
+    before.trucks,
+    owner_id => copy owner_id,
+    owner_id => after.trucks.count_by(it => it.owner, owner_id) <= most_trucks,
+  )
+}
+
 pub fn secretary_keeps_brokers(before: State, after: State, tx: Tx) -> Bool {
   after.brokers.all_changes(before.brokers, (_, _, _) => roles.is_secretary(tx.role))
 }

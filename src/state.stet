@@ -179,6 +179,10 @@ pub State is saved_state.Stored {
     )
     proved require kept_trucks
 
+    kept_fleets =
+      tx.keeps_rule("an owner lists at most 1,000 trucks", roll_rules.fleets_fit(before, after))
+    proved require kept_fleets
+
     kept_brokers = tx.keeps_rule(
       "only the secretary changes the broker list",
       roll_rules.secretary_keeps_brokers(before, after, tx),

@@ -83,6 +83,15 @@ test "only the secretary can change someone else's trucks" {
   expect refusal(union, "bala", db => db.trucks.put("new", "anil")) == rule
 }
 
+test "an owner lists at most 1,000 trucks" {
+  var union = union_of(["anil"])
+  for number in 2..1_000 { union.trucks.put("{number}", "anil") }
+  expect refusal(union, "anil", db => db.trucks.put("1000", "anil")) is none
+  union.trucks.put("1000", "anil")
+  expect refusal(union, each("anil", "secretary"), db => db.trucks.put("1001", "anil"))
+    == "an owner lists at most 1,000 trucks"
+}
+
 fn complaint_by(name: Str) -> Complaint { report_by(name).complaint }
 
 pub fn seal(edit db: State, owner_id: Str, complaints: [Complaint]) {
