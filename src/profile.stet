@@ -3,6 +3,7 @@ import calls { Edit }
 import server/backend { User }
 import ../share/registration { Registration }
 import ./access
+import ./roll_rules { most_trucks }
 import ./rows
 import ./rows { Owner }
 import ./state { State }
@@ -31,14 +32,24 @@ export mutation set_contact(user: User, edit db: State, change: Edit<Contact>) -
 
 export mutation add_truck(user: User, edit db: State, truck: Registration) {
   _ = access.owner(db, user)
-  if db.trucks.get(truck.plate) is some(owner_id) and owner_id != user.id {
+  owner_id = db.trucks.get(truck.plate) else return list_new_truck(edit db, user.id, truck)
+  if owner_id != user.id {
     fail calls.invalid(
       "That truck is on another member's list. If it's yours now, tell the secretary.",
       field: "truck",
     )
   }
+}
 
-  db.trucks.put(truck.plate, user.id)
+pub fn list_new_truck(edit db: State, owner_id: Text, truck: Registration) {
+  if db.trucks.count_by(it => it.owner, owner_id) >= most_trucks {
+    fail calls.invalid(
+      "You have {most_trucks.with_commas()} trucks listed. Remove one first.",
+      field: "truck",
+    )
+  }
+
+  db.trucks.insert(truck.plate, owner_id)
 }
 
 // A complaint keeps its own copy of the plate, so this changes none.

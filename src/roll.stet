@@ -4,6 +4,7 @@ import calls { Seen }
 import server/backend { Staff, Tx, User }
 import ./account
 import ./news_mail
+import ./profile
 import ./rows
 import ./rows { Applicant, Owner }
 import ./state { State }
@@ -68,7 +69,7 @@ export mutation enrol(_: Staff, edit db: State, edit tx: Tx, seen: Seen<Submitte
   Application { name, card, contact, truck } = application
   db.applicants.remove(id)
   db.owners.insert(id, Owner { name, card, contact })
-  db.trucks.insert(truck.plate, id)
+  profile.list_new_truck(edit db, id, truck)
   news_mail.tell(edit tx, id)
 }
 
