@@ -179,6 +179,21 @@ test "a lapsed complaint doesn't change the order of the matches that a restore 
   })
 }
 
+test "three owners are matched even if the server's clock is put back past midnight"
+    with scenarios {
+  play(() => {
+    skip_to("2027-03-02", at: "00:02")
+    (anil, bala) = (complainant("anil"), complainant("bala"))
+    skip_to("2027-03-01", at: "23:58")
+    chand = complainant("chand")
+    expect statuses(anil) == [:sealed]
+    _ = anil.send(Server.complaints.amend(1, Edit.of(details_by("anil"), details_by("anil"))))
+
+    wait(62m)
+    for owner in [anil, bala, chand] { expect statuses(owner) == [:matched(1)] }
+  })
+}
+
 test "four owners who file at once end up in one match" with scenarios {
   play(() => {
     names = ["anil", "bala", "chand", "dev"]
