@@ -234,6 +234,27 @@ test "a match forms whole, and once, even if the server crashes or its disk fail
   })
 }
 
+// Each is by a new owner, on one of four days, in any order.
+type Filings = List<u8> where it.size <= 7
+
+test "owners who agree end up in one match, whichever way the clock has jumped" (days: Filings)
+    with scenarios {
+  set_time_limit(5m)
+  play(() => {
+    var owners = List<TestClient>()
+    for i, day in days {
+      skip_to("2027-03-0{2 + day % 4}")
+      owners.push(complainant("owner{i}"))
+      for owner in owners { expect statuses(owner) != [:lapsed] }
+    }
+
+    skip_to("2027-03-05")
+    wait(61m)
+    expected: complaints.Status = if owners.size < 3 { :sealed } else { :matched(1) }
+    for owner in owners { expect statuses(owner) == [expected] }
+  })
+}
+
 // Each complaint is an owner's, under a heading, and may have lapsed.
 type Sealed = (Who, Heading, Bool)
 
