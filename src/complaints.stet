@@ -50,7 +50,7 @@ fn own_matched(db: State, user: User) -> List<OwnComplaint> {
 }
 
 fn as_sealed(complaint: Complaint, today: Date) -> OwnComplaint {
-  shown(complaint, if complaint.counts_on(today) { :sealed } else { :lapsed })
+  shown(complaint, if complaint.has_lapsed(today) { :lapsed } else { :sealed })
 }
 
 fn shown(complaint: Complaint, status: Status) -> OwnComplaint {
@@ -104,7 +104,7 @@ export mutation file(
   matching.open_if_agreed(edit db, edit tx, complaint.topic())
 }
 
-// The complaint counts both before and after, so this can't complete a match.
+// The complaint keeps its topic and its days, so this can't complete a match.
 export mutation amend(
   user: User,
   edit db: State,
@@ -118,7 +118,7 @@ export mutation amend(
   position = find_sealed(envelope, number)
   saved = copy envelope.complaints[position]
   today = day_in_india(tx.now)
-  if not saved.counts_on(today) {
+  if saved.has_lapsed(today) {
     fail calls.invalid("That complaint has lapsed, so it can't be changed.")
   }
 

@@ -24,6 +24,7 @@ import ./state { database }
 claim never uses private_rows.read_as except [
   access.own_envelope,
   access.visible_entries,
+  matching.keep_reconsidering,
   matching.open_if_agreed,
   matching.reconsider_owner,
   state.State.rules,
@@ -31,8 +32,10 @@ claim never uses private_rows.read_as except [
 
 // Only five exports can reach a sealed complaint, or even count the envelopes: `mine`, `file`,
 // `amend`, `withdraw` and `set_disabled`. Before you list another, give it a proof in secrecy.stet.
+// The one job that can reach them sends no reply.
 claim never uses state.State.sealed except [
   access.own_envelope,
+  matching.keep_reconsidering,
   matching.open_if_agreed,
   matching.reconsider_owner,
   state.State.rules,
@@ -45,7 +48,12 @@ claim never uses access.own_envelope except [
   complaints.withdraw,
 ]
 
-claim never uses matching.open_if_agreed except [complaints.file, matching.reconsider_owner]
+claim never uses matching.open_if_agreed except [
+  complaints.file,
+  matching.keep_reconsidering,
+  matching.reconsider_owner,
+]
+
 claim never uses matching.reconsider_owner except [people.set_disabled]
 
 fn main() {

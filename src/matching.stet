@@ -2,9 +2,11 @@
 // complaints, so all that it gives back is the id of a match that it has just added to.
 part proofs/matching
 
+import tasks
 import time { Date }
 import server/backend { Tx }
 import server/private_rows { Private }
+import server/rules
 import server/store
 import ../share/calendar { day_in_india }
 import ./match_claims {
@@ -15,7 +17,7 @@ import ./match_claims {
 import ./news_mail
 import ./quorum { is_current }
 import ./rows { Admission, Entry, Match, Report, Topic }
-import ./state { State, match_keeper }
+import ./state { State, database, match_keeper }
 
 // Call this in any change that could bring a third voice to a topic.
 pub fn open_if_agreed(edit db: State, edit tx: Tx, topic: Topic) -> Int? {
@@ -83,8 +85,52 @@ pub fn reconsider_owner(edit db: State, edit tx: Tx, owner_id: Text) {
   // The new matches' numbers go by their brokers and headings alone.
   claim are_numbered_in_order(old db, db)
 
-  spec today = day_in_india(tx.now)
   topics = topics_of(db, owner_id)
+  open_each(edit db, edit tx, topics)
+  prove every topic: Topic {
+    if is_heard(old db, owner_id, topic, day_in_india(tx.now)) { topics.has(topic) }
+  }
+}
+
+// If the clock is put back, a complaint may be dated ahead. It then begins to count with no change
+// that would open it, so this looks again every hour, until the server stops.
+pub fn keep_reconsidering() {
+  while tasks.sleep(1h) is :woke {
+    database.change(rules.no_caller(), (db, tx) => {
+      open_each(edit db, edit tx, promising_topics(db, day_in_india(tx.now)))
+    })
+  }
+}
+
+// Looking at a topic reads every envelope, so this leaves out those that are short of voices.
+fn promising_topics(db: State, today: Date) -> List<Topic> {
+  claim is_in_key_order(result)
+
+  var voices = Map<Topic, Set<Text>>()
+  for row in db.sealed().all() {
+    for complaint in unwrap(row.value()).complaints {
+      if complaint.counts_on(today) {
+        voices.get_or_insert(complaint.topic(), Set()).add(row.key())
+      }
+    }
+  }
+
+  voices.retain((topic, owners) => owners.size >= 3 or ongoing_match(db, topic, today) is not none)
+  var topics = voices.keys()
+  topics.sort_by(topic => topic.key())
+  topics
+}
+
+fn open_each(edit db: State, edit tx: Tx, topics: [Topic]) {
+  proved require is_in_key_order(topics)
+  claim only_opens(old db, db)
+  claim db.differs_only_by_matching(old db)
+  claim tx.now == old tx.now
+  claim leaves_none_overdue(old db, db, day_in_india(tx.now))
+  claim every topic in topics { not is_overdue(db, topic, day_in_india(tx.now)) }
+  claim are_numbered_in_order(old db, db)
+
+  spec today = day_in_india(tx.now)
   for done, topic in topics {
     invariant only_opens(old db, db)
     invariant leaves_none_overdue(old db, db, today)
@@ -102,18 +148,11 @@ pub fn reconsider_owner(edit db: State, edit tx: Tx, owner_id: Text) {
     _ = open_if_agreed(edit db, edit tx, topic)
     proof openings_add_up(old db, before, db)
   }
-
-  prove every topic: Topic {
-    if is_heard(old db, owner_id, topic, today) { topics.has(topic) }
-  }
 }
 
 // New matches are numbered in this order, so it mustn't depend on what else is in the envelope.
 fn topics_of(db: State, owner_id: Text) -> List<Topic> {
-  claim every j in 0..result.size {
-    every i in 0..j { result[i].key() <= result[j].key() }
-  }
-
+  claim is_in_key_order(result)
   claim every it: Report {
     if it.owner_id == owner_id and is_sealed(db, it) { result.has(it.complaint.topic()) }
   }
@@ -211,7 +250,7 @@ fn extended(earlier: [Entry], opened: [Report], today: Date) -> List<Entry> {
   entries
 }
 
-// A match goes on for as long as any of its complaints counts, so only the latest can be ongoing.
+// A match goes on until all of its complaints have lapsed, so only the latest can be ongoing.
 fn ongoing_match(db: State, topic: Topic, today: Date) -> (Int, Match)? {
   claim if result is some((found_id, found)) {
     identical(found.entries, entries_of(db, found_id)) and found.entries.size > 0
@@ -229,7 +268,7 @@ fn ongoing_match(db: State, topic: Topic, today: Date) -> (Int, Match)? {
 
   id = try matches_about(db, topic).max()
   latest = unwrap(try db.matches.get(id))
-  if latest.entries.any(entry => entry.report.complaint.counts_on(today)) {
+  if latest.entries.any(entry => not entry.report.complaint.has_lapsed(today)) {
     (id, latest)
   } else {
     none

@@ -6,6 +6,7 @@ import ./account_mail
 import ./brokers
 import ./complaints
 import ./matches
+import ./matching
 import ./news_mail
 import ./people
 import ./profile
@@ -32,6 +33,7 @@ pub fn add(edit router: backend.Router) {
   router.background(() => account_mail.send_codes(database))
   router.background(() => account_mail.send_links(database))
   router.background(() => news_mail.send_all())
+  router.background(() => matching.keep_reconsidering())
 }
 
 // Says who sent each request.

@@ -87,6 +87,9 @@ pub fn Complaint.last_day(self) -> Date { calendar.six_months_after(@filed_on) }
 
 pub fn Complaint.counts_on(self, day: Date) -> Bool { @filed_on <= day <= @last_day() }
 
+// One that's dated ahead, by a clock that has since been put back, doesn't count yet, but will.
+pub fn Complaint.has_lapsed(self, today: Date) -> Bool { today > @last_day() }
+
 // All of one owner's sealed complaints. They're in one row, so that showing an owner theirs never
 // walks past anyone else's.
 pub data Envelope { complaints: List<Complaint> = [], filed_count: Int = 0 }

@@ -136,6 +136,12 @@ proof fn moving_adds_no_voice(before: State, after: State, id: Int, opened: [Rep
 
 // ## Numbering
 
+spec fn is_in_key_order(topics: [Topic]) -> Bool {
+  every j in 0..topics.size {
+    every i in 0..j { topics[i].key() <= topics[j].key() }
+  }
+}
+
 spec fn is_new_match(before: State, after: State, id: Int, topic: Topic) -> Bool {
   is_about(after, id, topic) and not is_about(before, id, topic)
 }
