@@ -8,6 +8,7 @@ import ../share/phone { Phone }
 import ./access
 import ./match_claims { only_filing_adds_a_voice }
 import ./matching
+import ./news_mail
 import ./quorum
 import ./rows
 import ./rows { Broker, Complaint, Envelope }
@@ -69,6 +70,16 @@ export mutation file(
 ) -> Int? {
   claim match_claims.leaves_none_overdue(old db, db, day_in_india(old tx.now))
 
+  // What's accepted is kept, under that heading and in those words.
+  claim if succeeds {
+    any it: rows.Report {
+      it.owner_id == user.id
+        and (it.complaint.heading, it.complaint.details) == (heading, details)
+        and it.complaint.filed_on == day_in_india(tx.now)
+        and (match_claims.is_sealed(db, it) or any id: Int { match_claims.is_in_match(db, id, it) })
+    }
+  }
+
   // The reply only tells of other owners' complaints by naming a match that this one is now in.
   claim if succeeds and result is some(id) and match_claims.is_in_good_standing(db, user.id) {
     any it: rows.Report {
@@ -113,6 +124,7 @@ export mutation amend(
   change: Edit<Details>,
 ) -> Details {
   claim match_claims.leaves_none_overdue(old db, db, day_in_india(tx.now))
+  claim db.differs_only_in_envelopes(old db) and identical(tx, old tx)
 
   var envelope = access.own_envelope(db, user)
   position = find_sealed(envelope, number)
@@ -136,6 +148,8 @@ export mutation amend(
 
 export mutation withdraw(user: User, edit db: State, number: Int, seen: Seen<Details>) {
   claim every today: Date { match_claims.leaves_none_overdue(old db, db, today) }
+  claim db.differs_only_in_envelopes(old db)
+  claim never uses news_mail.tell
 
   var envelope = access.own_envelope(db, user)
   withdrawn = envelope.complaints.remove(find_sealed(envelope, number))

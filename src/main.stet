@@ -56,6 +56,12 @@ claim never uses matching.open_if_agreed except [
 
 claim never uses matching.reconsider_owner except [people.set_disabled]
 
+// A function that's listed above may be called by any other, which could then copy what it gives.
+claim never uses complaints.mine except [complaints.add_routes]
+claim never uses complaints.file except [complaints.add_routes]
+claim never uses complaints.amend except [complaints.add_routes]
+claim never uses complaints.withdraw except [complaints.add_routes]
+
 fn main() {
   system.private_file_modes()  // so that this machine's other users can't read what it saves
   host = settings.host("HOST") else "127.0.0.1"

@@ -29,6 +29,7 @@ pub fn open_if_agreed(edit db: State, edit tx: Tx, topic: Topic) -> Int? {
 
   // Unless something is opened, there's no trace of what's sealed, not even a mail.
   claim if result is none { identical(db, old db) and identical(tx, old tx) }
+  claim if result is not none { has_grown(old db, db) }
   claim if result is some(match_id) {
     every it: Report {
       if counts(it, old db, [], topic, day_in_india(tx.now)) { is_in_match(db, match_id, it) }
@@ -82,6 +83,8 @@ pub fn reconsider_owner(edit db: State, edit tx: Tx, owner_id: Text) {
     }
   }
 
+  claim has_grown(old db, db) or (identical(db, old db) and identical(tx, old tx))
+
   // The new matches' numbers go by their brokers and headings alone.
   claim are_numbered_in_order(old db, db)
 
@@ -96,10 +99,18 @@ pub fn reconsider_owner(edit db: State, edit tx: Tx, owner_id: Text) {
 // that would open it, so this looks again every hour, until the server stops.
 pub fn keep_reconsidering() {
   while tasks.sleep(1h) is :woke {
-    database.change(rules.no_caller(), (db, tx) => {
-      open_each(edit db, edit tx, promising_topics(db, day_in_india(tx.now)))
-    })
+    database.change(rules.no_caller(), (db, tx) => reconsider_all(edit db, edit tx))
   }
+}
+
+fn reconsider_all(edit db: State, edit tx: Tx) {
+  claim only_opens(old db, db)
+  claim db.differs_only_by_matching(old db)
+  claim tx.now == old tx.now
+  claim leaves_none_overdue(old db, db, day_in_india(tx.now))
+  claim has_grown(old db, db) or (identical(db, old db) and identical(tx, old tx))
+
+  open_each(edit db, edit tx, promising_topics(db, day_in_india(tx.now)))
 }
 
 // Looking at a topic reads every envelope, so this leaves out those that are short of voices.
@@ -129,11 +140,13 @@ fn open_each(edit db: State, edit tx: Tx, topics: [Topic]) {
   claim leaves_none_overdue(old db, db, day_in_india(tx.now))
   claim every topic in topics { not is_overdue(db, topic, day_in_india(tx.now)) }
   claim are_numbered_in_order(old db, db)
+  claim has_grown(old db, db) or (identical(db, old db) and identical(tx, old tx))
 
   spec today = day_in_india(tx.now)
   for done, topic in topics {
     invariant only_opens(old db, db)
     invariant leaves_none_overdue(old db, db, today)
+    invariant has_grown(old db, db) or (identical(db, old db) and identical(tx, old tx))
     invariant every i in 0..done { not is_overdue(db, topics[i], today) }
 
     invariant every id: Int {
@@ -229,6 +242,7 @@ fn due_reports(db: State, earlier: [Entry], topic: Topic, today: Date) -> List<R
 fn move_to_match(edit db: State, id: Int, earlier: [Entry], opened: [Report], today: Date) {
   proved require earlier == entries_of(db, id)
   claim are_moved(old db, db, id, opened)
+  claim entries_of(db, id).size == earlier.size + opened.size
   claim db.matches.size() == (old db).matches.size() + if (old db).matches.has(id) { 0 } else { 1 }
   claim db.differs_only_by_matching(old db)
 
@@ -240,7 +254,7 @@ fn move_to_match(edit db: State, id: Int, earlier: [Entry], opened: [Report], to
 }
 
 fn extended(earlier: [Entry], opened: [Report], today: Date) -> List<Entry> {
-  claim begins_with(result, earlier)
+  claim begins_with(result, earlier) and result.size == earlier.size + opened.size
   claim every report: Report {
     has_report(result, report) == (has_report(earlier, report) or opened.has(report))
   }

@@ -52,6 +52,11 @@ proof fn openings_add_up(first: State, second: State, third: State) {
   }
 }
 
+// Some match has gained a complaint.
+spec fn has_grown(before: State, after: State) -> Bool {
+  any id: Int { entries_of(before, id).size < entries_of(after, id).size }
+}
+
 // ## Nothing that's due is missed
 
 spec fn is_wanted(db: State, report: Report, topic: Topic) -> Bool {
