@@ -55,3 +55,19 @@ test "a member reads the list, and can't change it" with scenarios, test_tabs {
     expect anil.send(Server.brokers.remove(Seen.of(sharma()))) fails e and e.kind is :forbidden
   })
 }
+
+test "a broker is found by their number as it's printed, or as a phone copies it"
+    with scenarios, test_tabs {
+  play(() => {
+    secretary = signed_in("secretary")
+    for broker in [sharma(), deccan()] { secretary.send(Server.brokers.add(broker)) }
+    tab = enrolled("anil").open_tab("/complaints/new")
+    tab.type("Broker", "98220 11111")
+    expect tab.is_visible("Sharma Roadlines, Nagpur, 9822011111")
+
+    tab.visit("/brokers")
+    tab.type("Search", "+91 98220 11111")
+    scenarios.wait(1s)
+    expect tab.texts(css("tbody td")) == ["Sharma Roadlines", "Nagpur", "98220 11111", "None"]
+  })
+}
