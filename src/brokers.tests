@@ -61,12 +61,13 @@ test "a broker is found by their number as it's printed, or as a phone copies it
   play(() => {
     secretary = signed_in("secretary")
     for broker in [sharma(), deccan()] { secretary.send(Server.brokers.add(broker)) }
+    typed = each("98220 11111", "+91 98220 11111", "098220-11111", "+919822011111", "sharma")
     tab = enrolled("anil").open_tab("/complaints/new")
-    tab.type("Broker", "98220 11111")
-    expect tab.is_visible("Sharma Roadlines, Nagpur, 9822011111")
+    tab.type("Broker", typed)
+    expect tab.texts(css("[role=option]")) == ["Sharma Roadlines, Nagpur, 9822011111"]
 
     tab.visit("/brokers")
-    tab.type("Search", "+91 98220 11111")
+    tab.type("Search", typed)
     scenarios.wait(1s)
     expect tab.texts(css("tbody td")) == ["Sharma Roadlines", "Nagpur", "98220 11111", "None"]
   })

@@ -8,17 +8,26 @@ import ./broker_dialogs { BrokerEditor, NewBroker }
 import ./layout { Shell }
 import ../../src/account
 
-data BrokerRow { name: Text, town: Text, phone: Text, spaced_phone: Text, warnings: Text }
+// The table searches for words, so `typed_phone` repeats a search that is this broker's number.
+data BrokerRow {
+  name: Text,
+  town: Text,
+  phone: Text,
+  spaced_phone: Text,
+  typed_phone: Text,
+  warnings: Text,
+}
 
 BrokerRow is fields.Fields
 
-fn row_for(broker: Broker, board: [Published]) -> BrokerRow {
+fn row_for(broker: Broker, board: [Published], search: Str) -> BrokerRow {
   standing = board.filter(warning => warning.broker.phone == broker.phone and not warning.is_lifted)
   BrokerRow {
     name: broker.name,
     town: broker.town,
     phone: broker.phone.digits,
     spaced_phone: broker.phone.spaced(),
+    typed_phone: if broker.phone.is_found_by(search) { search } else { "" },
     warnings: standing.map(warning => Text(warning.heading.label)).join(", "),
   }
 }
@@ -29,16 +38,17 @@ view BrokersScreen() at "/brokers" in Shell {
   live board = await Server.warnings.board()
   var is_adding = false
   var editing_phone = ""
+  var query = data_table.Query {}
 
-  live rows = @listed.map(broker => row_for(broker, @board))
+  live rows = @listed.map(broker => row_for(broker, @board, @query.search))
   live columns = [
     data_table.column("name", "Broker"),
     data_table.column("town", "Town"),
-    data_table.column("phone", "Phone", also_shows: ["spaced_phone"]),
+    data_table.column("phone", "Phone", also_shows: ["spaced_phone", "typed_phone"]),
     data_table.column("warnings", "Warnings"),
     data_table.Column { ..data_table.actions_column("Edit", 80), hidden: not @me.is_secretary },
   ]
-  live table = data_table.table(@rows, row => row.phone, @columns, default_sort: "name")
+  live table = data_table.table(@rows, row => row.phone, @columns, @query, default_sort: "name", on.query: @query = value)
 
   <title>"Brokers"</title>
   <header>

@@ -79,7 +79,7 @@ fn show_outcome(match_id: Int?) {
 view BrokerFields(listed: [Broker]) {
   var is_unlisted = listed.is_empty()
   var typed = ""
-  live options = listed.map(as_option).filter(it => text_search.contains(it.label, @typed))
+  live options = listed.filter(broker => is_found(broker, @typed)).map(as_option)
 
   <div class="card stack">
     <h2>"1. Which broker?"</h2>
@@ -116,6 +116,10 @@ view BrokerFields(listed: [Broker]) {
       </label>
     }
   </div>
+}
+
+fn is_found(broker: Broker, typed: Str) -> Bool {
+  text_search.contains(as_option(broker).label, typed) or broker.phone.is_found_by(typed)
 }
 
 fn as_option(broker: Broker) -> combobox.Option {
