@@ -69,3 +69,15 @@ test "the list shows each person's standing, and counts just the owners who aren
     ]
   })
 }
+
+test "the list shows everyone who has a secretary's role, even if they can't use it yet"
+    with scenarios, test_tabs {
+  play(() => {
+    ((ann, ann_id), secretary) = (invited("ann", :secretary), signed_in("secretary"))
+    ann.send(Server.people.invite("bo", "bo@example.com", :secretary))
+    ann.send(Server.people.invite("cy", "cy@example.com", :member))
+    secretary.send(Server.people.set_disabled(ann_id, true))
+    expect secretary.open_tab("/people").texts(css("tbody td")).chunks(5).map(cells => cells[4])
+      == ["Suspended secretary", "Invited as secretary", "Invited", "Secretary"]
+  })
+}
