@@ -1,6 +1,11 @@
 # Notes
 
 ## Open questions
+- **Should the secretary check owners before they see each other in every match?** Today one member who lies, such as a broker's friend, reads the names of any two who have complained under that heading, and of everyone in a match with no warning yet. Decision 3 speaks only of two liars. A check would slow every match, and the spec says that three who agree see each other.
+- **Should a warning hold newcomers to that broker and heading's later matches too?** Today it holds only its own. Once that has lapsed, someone can copy the warning from the board and read the next two owners' names unchecked, which is what decision 2 is meant to stop.
+- **Should the log say who filed?** Today it has the account and the time of every write, so anyone who reads it can count an owner's sealed complaints. `audit_before_write: false` in src/routes.stet would end that, along with the log of what secretaries do.
+- **Should a secretary's invitations end when they're demoted or suspended?** Today they can still be accepted, until they expire or are withdrawn.
+- **Should the secretary see how each owner spelled an unlisted broker?** Today the match shows one owner's spelling, so a wrong name can be published for a number unless the secretary checks it.
 - **May a warning name a broker who has an owner's whole name, or an owner's phone number?** For now, "Ramesh Yadav Transport" has to be listed another way, such as "R. Yadav Transport", if Ramesh Yadav is in the match. The broker's own number is always shown, or an owner could block a warning by giving that number as theirs.
 
 The owner has decided these:
@@ -33,20 +38,22 @@ The owner has decided these:
 ## Other rules that a user would notice
 - Days are India's. A complaint counts from the day it's filed through the same day six months later, or the last day of a shorter month. One filed on 10 March counts through 10 September, and one filed on 31 August through the end of February.
 - The day it happened has no bearing on matching. It can't be in the future, or more than six months before the day of filing, even when it's changed. Those months are counted forward too, so what happened on 28 February can be filed through 28 August.
+- If the server's clock is put back, a complaint that's dated ahead stays sealed and doesn't count until its day. Any match that it then completes opens within an hour.
 - A complaint that was saved with no day of filing is taken as filed on the day it happened, as that was dated at the upgrade.
 - While a sealed complaint counts, its owner can change anything but its broker and heading.
 - A complaint that has stopped counting stays sealed until its owner withdraws it. An owner can have 100 complaints at a time, counting all that are sealed and the matched ones that still count.
+- An owner can list up to 1,000 trucks.
 - A broker is known by their phone number. A complaint can name one who isn't listed, and that doesn't add them to the list. Publishing a warning does.
 - A later complaint joins a match if two other owners' complaints still count. Otherwise it's sealed like any other.
 - In a match that goes on for over six months, an owner sees only the complaints that were open and counting at the same time as one of their own.
 - Once a match has had a warning, a new owner's complaint goes to the secretary alone, who lets it into the match or keeps it apart. Either way it counts as a voice.
 - A suspended owner can't sign in, and their complaints don't count toward a match until they're restored. What's already matched stays.
 - An owner can mark their matched complaint as settled. It still counts.
-- A warning says how many owners were in the match when it was published, and gives no amounts or dates of loads, from which a broker could work out who they are.
+- A warning says how many owners were in the match when it was published, and adds no amounts or dates of loads, from which a broker could work out who they are. The secretary is asked to keep those out of the message.
 - The secretary can replace a warning, or lift it with a note that takes its place.
 - Mail goes to an owner whose application is decided or whose complaint is matched, to the secretaries when a match forms or grows, and to every owner about a warning. It says only that there's something to see.
-- A warning is refused if it has any word of the name of an owner in its match, their phone number, or a plate of theirs, its last four digits or its series and number. A word of five letters or more is found inside any longer one, and a shorter word when it's joined to a title or to more of the name, as in "Anilji". Digits count in any script. The broker's whole name is allowed.
-- The name and town that an owner typed for an unlisted broker are held to the same test. If they fail it, the secretary lists the broker in their own words, and then publishes.
-- A listed broker's name and town may share words with an owner's name. They can't have the phone, a plate, or every word of a name of two or more, of an owner in a match with a warning about that broker. That's checked when the warning is published or lifted, and when the listing is added or corrected.
+- A warning is refused if it has any word of the name of an owner in its match, their phone number, or a plate of theirs, its last four digits or its series and number. A word of five letters or more is found inside any longer one, and a shorter word when it's joined to a title or to more of the name, as in "Anilji". Digits count in any script. The broker's whole name is allowed, unless it's beside an owner's initials and so makes their whole name. No phone or plate stops a text that has no digits.
+- The name and town that an owner typed for an unlisted broker are held to the same test, for the owners behind each of that broker's warnings. If they fail it, the secretary lists the broker in their own words, and then publishes.
+- A listed broker's name and town may share words with an owner's name. They can't have the phone, a plate, every word of a name of two or more, or a name with its initials, of an owner in a match with a warning about that broker. That's checked when the warning is published or lifted, and when the listing is added or corrected.
 - A warning shows its broker as they're listed now, or as they were last listed.
 - A warning isn't taken down because someone whom it happens to name joins the match later, since that would give them away.
