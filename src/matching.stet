@@ -96,10 +96,11 @@ pub fn reconsider_owner(edit db: State, edit tx: Tx, owner_id: Text) {
 }
 
 // If the clock is put back, a complaint may be dated ahead. It then begins to count with no change
-// that would open it, so this looks again every hour, until the server stops.
+// that would open it, so this looks again as the server starts, and then every hour.
 pub fn keep_reconsidering() {
-  while tasks.sleep(1h) is :woke {
+  loop {
     database.change(rules.no_caller(), (db, tx) => reconsider_all(edit db, edit tx))
+    if tasks.sleep(1h) is not :woke { return }
   }
 }
 

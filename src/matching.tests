@@ -189,7 +189,15 @@ test "three owners are matched even if the server's clock is put back past midni
     expect statuses(anil) == [:sealed]
     _ = anil.send(Server.complaints.amend(1, Edit.of(details_by("anil"), details_by("anil"))))
 
-    wait(62m)
+    wait(3m)
+    if each(false, true) {
+      wait(59m)
+    } else {
+      kill()
+      start([])
+      wait(1s)
+    }
+
     for owner in [anil, bala, chand] { expect statuses(owner) == [:matched(1)] }
   })
 }

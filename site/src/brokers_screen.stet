@@ -48,7 +48,14 @@ view BrokersScreen() at "/brokers" in Shell {
     data_table.column("warnings", "Warnings"),
     data_table.Column { ..data_table.actions_column("Edit", 80), hidden: not @me.is_secretary },
   ]
-  live table = data_table.table(@rows, row => row.phone, @columns, @query, default_sort: "name", on.query: @query = value)
+  live table = data_table.table(
+    @rows,
+    row => row.phone,
+    @columns,
+    @query,
+    default_sort: "name",
+    on.query: @query = value,
+  )
 
   <title>"Brokers"</title>
   <header>

@@ -37,8 +37,14 @@ fn row_for(person: Person) -> PersonRow {
 // A secretary's role always shows, since accepting or being restored is all it takes to use it.
 fn standing_of(person: Person) -> Str {
   is_secretary = person.role is :secretary
-  if person.is_disabled { return if is_secretary { "Suspended secretary" } else { "Suspended" } }
-  if person.is_invited { return if is_secretary { "Invited as secretary" } else { "Invited" } }
+  if person.is_disabled {
+    return if is_secretary { "Suspended secretary" } else { "Suspended" }
+  }
+
+  if person.is_invited {
+    return if is_secretary { "Invited as secretary" } else { "Invited" }
+  }
+
   if is_secretary { return "Secretary" }
   if person.entry is none { "Not on the roll" } else { "Owner" }
 }
