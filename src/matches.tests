@@ -104,3 +104,61 @@ test "a complaint that's settled stays in its match, and comes off what's owed"
     expect becomes_true(15s, () => others.texts(css("dd"))[2] == "₹29,000")
   })
 }
+
+// ## Newcomers
+
+// The number of owners, what's owed, and how many are waiting.
+fn figures_seen_by(viewer: TestClient) -> (Int, Int, Int) {
+  summary = viewer.send(Server.matches.one(1)).summary
+  expect viewer.send(Server.matches.list()) == [copy summary]
+  (summary.owner_count, summary.owed, summary.waiting_count)
+}
+
+fn owed(name: Str, amount: rows.Rupees) -> TestClient {
+  owner = enrolled(name)
+  file_for(owner, name, "2027-02-10", amount)
+  owner
+}
+
+pub fn let_in(name: Str) {
+  signed_in("secretary").send(Server.matches.decide(1, application_of(name).card, true))
+}
+
+test "a fourth owner waits for the secretary, though there's no warning yet" with scenarios {
+  play(() => {
+    three = ["anil", "gurpreet", "ramesh"].map(name => owed(name, 10_000))
+    for owner in three {
+      expect names_seen_by(owner) == ["anil", "gurpreet", "ramesh"]
+    }
+
+    dev = owed("dev", 5_000)
+    expect names_seen_by(dev) == ["dev"] and figures_seen_by(dev) == (1, 5_000, 1)
+    for owner in three { expect figures_seen_by(owner) == (3, 30_000, 0) }
+    expect figures_seen_by(signed_in("secretary")) == (4, 35_000, 1)
+
+    let_in("dev")
+    for owner in three + [dev] { expect figures_seen_by(owner) == (4, 35_000, 0) }
+  })
+}
+
+test "a further complaint from an owner who's already in doesn't wait" with scenarios {
+  play(() => {
+    (anil, gurpreet, _) = (owed("anil", 10_000), owed("gurpreet", 10_000), owed("ramesh", 10_000))
+    dev = owed("dev", 5_000)
+    file_for(anil, "anil", "2027-02-20", 2_000)
+    expect figures_seen_by(gurpreet) == (3, 32_000, 0) and figures_seen_by(dev) == (1, 5_000, 1)
+  })
+}
+
+test "the owners who form a match see each other at once, however many they are" with scenarios {
+  play(() => {
+    // The clock is a day fast for the first two, whose complaints then begin to count together.
+    skip_to("2027-03-03")
+    _ = (complainant("anil"), complainant("bala"))
+    skip_to("2027-03-02")
+    _ = (complainant("chand"), complainant("dev"))
+    scenarios.wait(14h)
+    four: List<Text> = ["anil", "bala", "chand", "dev"]
+    for name in four { expect names_seen_by(signed_in(name)).sorted() == four }
+  })
+}

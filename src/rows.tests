@@ -11,10 +11,14 @@ import ./matching { complainant }
 // Sharma: Anil's is dated 2027-02-10, Bala's 2026-09-02 and Chand's 2027-02-20.
 const old_store: [u8] = embed "../test/data/complaints_v1.store"
 
-fn start_on_old_store() {
+// This is the store as the last release to check only those who joined after a warning left it, on
+// 2027-03-01. Anil, Gurpreet and Ramesh matched, Dev joined them, and there's no warning.
+const four_owners: [u8] = embed "../test/data/four_owners.store"
+
+fn start_on(store: [u8]) {
   scenarios.send_sigterm()
   scenarios.write_file("old/state.0", "")
-  scenarios.write_file("old/state.1", old_store)
+  scenarios.write_file("old/state.1", store)
   skip_to("2027-03-04")
   start(["DATA=old"])
 }
@@ -22,7 +26,7 @@ fn start_on_old_store() {
 test "complaints that were saved with no day of filing keep their last days, and none is opened"
     with scenarios {
   play(() => {
-    start_on_old_store()
+    start_on(old_store)
     (anil, bala, chand) = (signed_in("anil"), signed_in("bala"), signed_in("chand"))
     expect last_days(anil) == ["2027-05-15", "2027-08-10"]
     expect statuses(anil) == [:matched(1), :sealed]
@@ -36,12 +40,22 @@ test "complaints that were saved with no day of filing keep their last days, and
 test "such a complaint keeps its last day when its date is changed, and can still be matched"
     with scenarios {
   play(() => {
-    start_on_old_store()
+    start_on(old_store)
     (anil, redated) = (signed_in("anil"), details_by("anil", "2027-02-20"))
     _ = anil.send(Server.complaints.amend(1, Edit.of(details_by("anil"), redated)))
     kill()
     start(["DATA=old"])
     expect last_days(anil) == ["2027-05-15", "2027-08-10"]
     expect names_seen_by(complainant("dev"), id: 2) == ["dev", "anil", "chand"]
+  })
+}
+
+test "whoever joined a match unchecked stays in, and the next owner waits" with scenarios {
+  play(() => {
+    start_on(four_owners)
+    four: List<Text> = ["anil", "gurpreet", "ramesh", "dev"]
+    for name in four { expect names_seen_by(signed_in(name)) == four }
+    expect names_seen_by(complainant("farid")) == ["farid"]
+    for name in four { expect names_seen_by(signed_in(name)) == four }
   })
 }
