@@ -82,6 +82,34 @@ pub spec fn leaves_others_complaints(before: State, after: State, user_id: Str) 
   }
 }
 
+pub spec fn has_owner(db: State, id: Int, owner_id: Text) -> Bool {
+  any it: Report { it.owner_id == owner_id and is_in_match(db, id, it) }
+}
+
+// access.stet proves that someone who's waiting sees no other owner, and isn't seen by any.
+pub spec fn newcomers_wait(before: State, after: State) -> Bool {
+  every id: Int {
+    every owner_id: Text {
+      if entries_of(before, id).size > 0
+          and has_owner(after, id, owner_id)
+          and not has_owner(before, id, owner_id) {
+        after.latecomers.row((id, owner_id)) == some(:waiting)
+      }
+    }
+  }
+}
+
+// Whoever was in stays in, and whoever was waiting or kept apart still is.
+pub spec fn admissions_stay(before: State, after: State) -> Bool {
+  every id: Int {
+    every owner_id: Text {
+      if has_owner(before, id, owner_id) {
+        after.latecomers.row((id, owner_id)) == before.latecomers.row((id, owner_id))
+      }
+    }
+  }
+}
+
 pub spec fn only_opens(before: State, after: State) -> Bool {
   matches_only_grow(before, after)
     and opens_only_with_allies(before, after)

@@ -97,8 +97,7 @@ pub fn secretary_warns(before: State, after: State, tx: Tx) -> Bool {
 
 pub fn latecomers_wait(before: State, after: State, tx: Tx) -> Bool {
   are_held = after.matches.all_changes(before.matches, (id, was, now) => {
-    not before.warnings.has(id)
-      or new_owners(was, now).all(owner_id => after.admission(id, owner_id) is :waiting)
+    was is none or new_owners(was, now).all(owner_id => after.admission(id, owner_id) is :waiting)
   })
 
   are_held and after.latecomers.all_changes(before.latecomers, (_, was, now) => {

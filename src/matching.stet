@@ -12,7 +12,7 @@ import ../share/calendar { day_in_india }
 import ./match_claims {
   begins_with, entries_of, has_allies, has_report, is_at_most_opened, is_in_match, is_sealed,
   only_opens, gains_no_voice, has_matched, has_sealed, is_about, is_heard, is_in_good_standing,
-  is_latest, is_overdue, leaves_none_overdue,
+  is_latest, is_overdue, leaves_none_overdue, admissions_stay, newcomers_wait,
 }
 import ./news_mail
 import ./quorum { is_current }
@@ -22,6 +22,7 @@ import ./state { State, database, match_keeper }
 // Call this in any change that could bring a third voice to a topic.
 pub fn open_if_agreed(edit db: State, edit tx: Tx, topic: Topic) -> Int? {
   claim only_opens(old db, db)
+  claim newcomers_wait(old db, db) and admissions_stay(old db, db)
   claim db.differs_only_by_matching(old db)
   claim tx.now == old tx.now
   claim not is_overdue(db, topic, day_in_india(tx.now))
@@ -74,6 +75,7 @@ pub fn open_if_agreed(edit db: State, edit tx: Tx, topic: Topic) -> Int? {
 // An owner's complaints count again once they're restored, which may complete a match.
 pub fn reconsider_owner(edit db: State, edit tx: Tx, owner_id: Text) {
   claim only_opens(old db, db)
+  claim newcomers_wait(old db, db) and admissions_stay(old db, db)
   claim db.differs_only_by_matching(old db)
   claim tx.now == old tx.now
   claim every topic: Topic {
@@ -106,6 +108,7 @@ pub fn keep_reconsidering() {
 
 fn reconsider_all(edit db: State, edit tx: Tx) {
   claim only_opens(old db, db)
+  claim newcomers_wait(old db, db) and admissions_stay(old db, db)
   claim db.differs_only_by_matching(old db)
   claim tx.now == old tx.now
   claim leaves_none_overdue(old db, db, day_in_india(tx.now))
@@ -136,6 +139,7 @@ fn promising_topics(db: State, today: Date) -> List<Topic> {
 fn open_each(edit db: State, edit tx: Tx, topics: [Topic]) {
   proved require is_in_key_order(topics)
   claim only_opens(old db, db)
+  claim newcomers_wait(old db, db) and admissions_stay(old db, db)
   claim db.differs_only_by_matching(old db)
   claim tx.now == old tx.now
   claim leaves_none_overdue(old db, db, day_in_india(tx.now))
@@ -146,6 +150,7 @@ fn open_each(edit db: State, edit tx: Tx, topics: [Topic]) {
   spec today = day_in_india(tx.now)
   for done, topic in topics {
     invariant only_opens(old db, db)
+    invariant newcomers_wait(old db, db) and admissions_stay(old db, db)
     invariant leaves_none_overdue(old db, db, today)
     invariant has_grown(old db, db) or (identical(db, old db) and identical(tx, old tx))
     invariant every i in 0..done { not is_overdue(db, topics[i], today) }
@@ -245,7 +250,7 @@ fn move_to_match(edit db: State, id: Int, earlier: [Entry], opened: [Report], to
   claim are_moved(old db, db, id, opened)
   claim entries_of(db, id).size == earlier.size + opened.size
   claim db.matches.size() == (old db).matches.size() + if (old db).matches.has(id) { 0 } else { 1 }
-  claim db.differs_only_by_matching(old db)
+  claim db.differs_only_by_matching(old db) and identical(db.latecomers, (old db).latecomers)
 
   take_from_envelopes(edit db, opened)
   entries = extended(earlier, opened, today)
@@ -337,7 +342,25 @@ fn hold_latecomers(
   earlier: [Entry],
   opened: [Report],
 ) {
-  for report in opened {
+  claim every key: (Int, Text) {
+    latecomers.row(key)
+      == if key.0 == match_id and is_newcomer(key.1, earlier, opened) {
+        some(:waiting)
+      } else {
+        (old latecomers).row(key)
+      }
+  }
+
+  for done, report in opened {
+    invariant every key: (Int, Text) {
+      latecomers.row(key)
+        == if key.0 == match_id and is_newcomer(key.1, earlier, opened[..done]) {
+          some(:waiting)
+        } else {
+          (old latecomers).row(key)
+        }
+    }
+
     is_new = not earlier.any(entry => entry.report.owner_id == report.owner_id)
     if is_new { latecomers.put((match_id, report.owner_id), :waiting) }
   }

@@ -308,6 +308,7 @@ type Step =
   | pass(Days)
   | suspend(Who)
   | restore(Who)
+  | let_all_in
 
 // The model notes the day of filing for itself, and never looks at the day it happened.
 data Modeled {
@@ -317,6 +318,8 @@ data Modeled {
   details: Details,
   filed_on: Date,
   opened_on: Date? = none,
+  formed_on: Date? = none,  // of its match
+  is_waiting: Bool = false,
 }
 
 fn Modeled.last_day(self) -> Date { @filed_on.plus_months(6) else never }
@@ -343,13 +346,24 @@ fn open_in_model(edit model: List<Modeled>, suspended: Set<Text>, today: Date) {
     }
 
     if owners.size < 3 { continue }
-    for i in positions { model[i].opened_on = model[i].opened_on else today }
+    open = model.filter(it => it.heading == heading and it.opened_on is not none)
+    ongoing = open.first_where(it => today <= it.last_day())?.formed_on
+    insiders = open.filter(it => it.formed_on == ongoing)
+    for i in positions {
+      edit joining = model[i]
+      if joining.opened_on is not none { continue }
+      joining.opened_on = today
+      joining.formed_on = ongoing else today
+      joining.is_waiting = insiders.first_where(it => it.owner_id == joining.owner_id)?.is_waiting
+        else (ongoing is not none)
+    }
   }
 }
 
-// Whether there was a day on which both were open and counting.
+// Whether there was a day on which both were open and counting, and neither waits to be let in.
 fn have_met(a: Modeled, b: Modeled) -> Bool {
   (some(a_opened), some(b_opened)) = (a.opened_on, b.opened_on) else return false
+  if a.owner_id != b.owner_id and (a.is_waiting or b.is_waiting) { return false }
   a.heading == b.heading and max(a_opened, b_opened) <= min(a.last_day(), b.last_day())
 }
 
@@ -417,6 +431,10 @@ test "each owner sees what the model says, over any history" (steps: List<Step>)
         _ = db.owners.update(cast[who], owner => { owner.is_suspended = false })
         reconsider_owner(edit db, edit tx, cast[who])
         _ = suspended.swap_remove(cast[who])
+      }
+      :let_all_in => {
+        for key in db.latecomers.all().keys() { db.latecomers.put(key, :admitted) }
+        for edit it in model { it.is_waiting = false }
       }
     }
 

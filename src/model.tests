@@ -56,7 +56,7 @@ fn Model.open_what_is_due(edit self) {
     for edit it in @filed {
       if it.opened is not none or not heard.has(it) { continue }
       it.opened = (id, @today)
-      if @warnings.has(id) and not insiders.has(it.owner) { @held[(id, it.owner)] = :waiting }
+      if not insiders.is_empty() and not insiders.has(it.owner) { @held[(id, it.owner)] = :waiting }
     }
   }
 }
@@ -286,11 +286,12 @@ fn follow(steps: [Step]) -> Model {
 
 type Steps = List<Step> where it.size <= 20
 
-test "everyone sees what the model says, whatever follows a warning" (steps: Steps) with scenarios {
+test "everyone sees what the model says, whatever follows a fourth owner's complaint"
+    (is_warned: Bool, steps: Steps) with scenarios {
   set_time_limit(5m)
-  opening: List<Step> = [
-    :file(0, 0), :pass(200), :file(1, 0), :file(2, 0), :publish(0), :file(3, 0),
-  ]
+  var opening: List<Step> = [:file(0, 0), :pass(200), :file(1, 0), :file(2, 0)]
+  if is_warned { opening.push(:publish(0)) }
+  opening.push(:file(3, 0))
   play(() => _ = follow(opening + steps))
 }
 

@@ -9,6 +9,7 @@ import ../share/calendar { day_in_india }
 import ./match_claims
 import ./match_rules
 import ./roll_rules
+import ./roles
 import ./roles { Role }
 import ./rows {
   Admission, Applicant, CardNumber, Envelope, Listing, Match, Name, Owner, Report, Warning,
@@ -228,7 +229,7 @@ pub State is saved_state.Stored {
 
     tx.guard_rule("a warning names no owner", warning_rules.warnings_name_nobody(before, after))
     tx.guard_rule(
-      "after a warning, only the secretary admits an owner",
+      "only the secretary admits an owner to an existing match",
       match_rules.latecomers_wait(before, after, tx),
     )
 
@@ -236,6 +237,8 @@ pub State is saved_state.Stored {
     if not tx.skips_proof {
       proved require match_claims.matches_only_grow(before, after)
       proved require match_claims.opens_only_with_allies(before, after)
+      proved require match_claims.newcomers_wait(before, after)
+      proved require roles.is_secretary(tx.role) or match_claims.admissions_stay(before, after)
       proved require match_claims.leaves_others_complaints(before, after, tx.user_id)
       proved require if match_claims.are_all_by_owners(before) {
         match_claims.are_all_by_owners(after)

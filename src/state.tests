@@ -249,12 +249,12 @@ fn list_broker(edit db: State, broker: Broker) {
   db.brokers.put(broker.phone.digits, Listing { broker })
 }
 
-test "after a warning, only the secretary admits an owner" {
+test "only the secretary admits an owner to an existing match" {
   var union = two_sealed()
   put_match(edit union, reports_by(["anil", "bala", "chand"]))
-  put_warning(edit union, "Beware.")
+  if each(false, true) { put_warning(edit union, "Beware.") }
   four = reports_by(["anil", "bala", "chand", "dev"])
-  rule = "after a warning, only the secretary admits an owner"
+  rule = "only the secretary admits an owner to an existing match"
   expect refusal(union, "dev", db => put_match(edit db, four)) == rule
 
   put_match(edit union, four)

@@ -52,6 +52,11 @@ proof fn openings_add_up(first: State, second: State, third: State) {
   }
 }
 
+spec fn is_newcomer(owner_id: Text, earlier: [Entry], opened: [Report]) -> Bool {
+  (any report in opened { report.owner_id == owner_id })
+    and not any entry in earlier { entry.report.owner_id == owner_id }
+}
+
 // Some match has gained a complaint.
 spec fn has_grown(before: State, after: State) -> Bool {
   any id: Int { entries_of(before, id).size < entries_of(after, id).size }
