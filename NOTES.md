@@ -1,8 +1,6 @@
 # Notes
 
 ## Open questions
-- **Should the secretary check owners before they see each other in every match?** Today one member who lies, such as a broker's friend, reads the names of any two who have complained under that heading, and of everyone in a match with no warning yet. Decision 3 speaks only of two liars. A check would slow every match, and the spec says that three who agree see each other.
-- **Should a warning hold newcomers to that broker and heading's later matches too?** Today it holds only its own. Once that has lapsed, someone can copy the warning from the board and read the next two owners' names unchecked, which is what decision 2 is meant to stop.
 - **Should the log say who filed?** Today it has the account and the time of every write, so anyone who reads it can count an owner's sealed complaints. `audit_before_write: false` in src/routes.stet would end that, along with the log of what secretaries do.
 - **Should a secretary's invitations end when they're demoted or suspended?** Today they can still be accepted, until they expire or are withdrawn.
 - **Should the secretary see how each owner spelled an unlisted broker?** Today the match shows one owner's spelling, so a wrong name can be published for a number unless the secretary checks it.
@@ -10,9 +8,11 @@
 
 The owner has decided these:
 1. **The six months go by the day of filing,** and not by the day it happened.
-2. **Once a match's warning is public, the secretary checks each newcomer.** Otherwise anyone could copy the warning into a complaint and read the names.
+2. **The secretary checks each owner who joins an existing match,** whether or not it has a warning. Otherwise anyone who heard of it could file the same complaint and read the names.
 3. **Nothing stops two members from filing false complaints to open a third owner's,** or a secretary from enrolling two invented owners. The only deterrent is that a matched complaint keeps its author's name and can't be withdrawn.
 4. **A broker with two phone numbers is two brokers.** If the secretary could merge them, that would be a way to open complaints that don't match.
+5. **The owners who form a match see each other unchecked,** as SPEC.md says, so one liar can be the third voice. The complaint form says that nobody checks the other two first.
+6. **That goes for a new match after a warned one has lapsed too.**
 
 ## Rules that must always hold
 **Who may do what**
@@ -29,6 +29,7 @@ The owner has decided these:
 - When three such owners have filed, and none is suspended, their complaints are opened at once. Nobody has to approve it, and nobody can force it sooner.
 - I'm one voice, however many trucks I own or complaints I file. A union card belongs to one account for good, and a truck to one owner at a time.
 - Only the owners in a match and the secretary see it. They see each owner's name, town and phone.
+- An owner who joins an existing match sees no other owner, and no other owner sees them, until the secretary lets them in.
 - A matched complaint can't be reworded or withdrawn.
 
 **Warnings**
@@ -46,7 +47,8 @@ The owner has decided these:
 - A broker is known by their phone number. A complaint can name one who isn't listed, and that doesn't add them to the list. Publishing a warning does.
 - A later complaint joins a match if two other owners' complaints still count. Otherwise it's sealed like any other.
 - In a match that goes on for over six months, an owner sees only the complaints that were open and counting at the same time as one of their own.
-- Once a match has had a warning, a new owner's complaint goes to the secretary alone, who lets it into the match or keeps it apart. Either way it counts as a voice.
+- The owners whose complaints form a match see each other at once, however many they are. After that, a new owner's complaint goes to the secretary alone, who lets it into the match or keeps it apart. Either way it counts as a voice.
+- A further complaint from an owner who's already in a match doesn't wait. Anyone whom an earlier release let in unchecked stays in.
 - A suspended owner can't sign in, and their complaints don't count toward a match until they're restored. What's already matched stays.
 - An owner can mark their matched complaint as settled. It still counts.
 - A warning says how many owners were in the match when it was published, and adds no amounts or dates of loads, from which a broker could work out who they are. The secretary is asked to keep those out of the message.

@@ -72,7 +72,7 @@ pub fn visible_entries(db: State, user: User, match_id: Int) -> List<Entry> {
     if may_see(db, user, match_id, entry) { result.has(entry) }
   }
 
-  // Nobody learns a name by copying a warning, or has theirs shown before they're let in.
+  // Nobody learns a name by joining a match, or has theirs shown before they're let in.
   claim every entry in result {
     if not roles.is_secretary(user.role) and entry.report.owner_id != user.id {
       db.latecomers.row((match_id, user.id)) is (none | some(:admitted))

@@ -47,6 +47,8 @@ test "the third owner is taken straight to the match" with scenarios, test_tabs 
   play(() => {
     _ = (complainant("anil"), complainant("bala"))
     tab = enrolled("chand").open_tab("/complaints/new")
+    expect tab.has_text(css("form"), "Nobody checks the other two first.")
+      and tab.has_text(css("form"), "any owner who joins it waits for the secretary")
     tab.type("Broker's name", "Sharmaji")
     tab.type("Broker's town", "Nagpur")
     tab.type("Broker's phone", "+91 98220 11111")
@@ -81,6 +83,7 @@ test "in a long match, an owner sees only those who complained within six months
     _ = (complainant("bala", "2027-02-11"), complainant("chand", "2027-02-12"))
     skip_to("2027-09-02")
     (anil, bala, dev) = (signed_in("anil"), signed_in("bala"), complainant("dev", "2027-03-02"))
+    let_in("dev")
     expect names_seen_by(anil) == ["anil", "bala", "chand"]
     expect names_seen_by(dev) == ["bala", "chand", "dev"]
     expect names_seen_by(bala).size == 4 and names_seen_by(signed_in("secretary")).size == 4

@@ -49,7 +49,7 @@ pub fn open_if_agreed(edit db: State, edit tx: Tx, topic: Topic) -> Int? {
 
   id = ongoing?.0 else next_id(db)
   prove identical(earlier, entries_of(db, id))
-  if db.warnings.has(id) { hold_latecomers(edit db.latecomers, id, earlier, opened) }
+  if ongoing is not none { hold_latecomers(edit db.latecomers, id, earlier, opened) }
   move_to_match(edit db, id, earlier, opened, today)
   proof moving_only_opens(before, db, id, opened)
   prove every other: Int {

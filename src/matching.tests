@@ -8,7 +8,7 @@ import ./account { signed_in }
 import ./brokers { deccan }
 import ./complaints { day_of, details_by, filing, last_days, statuses }
 import ./main { play, skip_to }
-import ./matches { names_seen_by }
+import ./matches { let_in, names_seen_by }
 import ./people { id_of }
 import ./profile
 import ./quorum { report_by }
@@ -75,6 +75,7 @@ test "a match can be joined for six months after its complaints were filed" with
     for name in ["anil", "bala", "chand"] { _ = complainant(name, "2026-09-02") }
     skip_to("2027-08-01")
     _ = complainant("dev", "2027-07-20")
+    let_in("dev")
     four: List<Text> = ["anil", "bala", "chand", "dev"]
     for name in four { expect names_seen_by(signed_in(name)).sorted() == four }
 
@@ -202,13 +203,15 @@ test "three owners are matched even if the server's clock is put back past midni
   })
 }
 
-test "four owners who file at once end up in one match" with scenarios {
+test "four owners who file at once end up in one match, where the last of them waits"
+    with scenarios {
   play(() => {
     names = ["anil", "bala", "chand", "dev"]
     owners = names.map(name => enrolled(name))
     simulate(only: [], () => {
       _ = tasks.map_index(4, i => owners[i].post_call(filing(names[i])))
       for owner in owners { expect statuses(owner) == [:matched(1)] }
+      expect owners.map(owner => names_seen_by(owner).size).sorted() == [1, 3, 3, 3]
     })
   })
 }

@@ -286,8 +286,10 @@ fn follow(steps: [Step]) -> Model {
 
 type Steps = List<Step> where it.size <= 20
 
-test "everyone sees what the model says, whatever follows a fourth owner's complaint"
-    (is_warned: Bool, steps: Steps) with scenarios {
+test "everyone sees what the model says, whatever follows a fourth owner's complaint" (
+  is_warned: Bool,
+  steps: Steps,
+) with scenarios {
   set_time_limit(5m)
   var opening: List<Step> = [:file(0, 0), :pass(200), :file(1, 0), :file(2, 0)]
   if is_warned { opening.push(:publish(0)) }

@@ -123,8 +123,8 @@ fn is_agreement(entries: [Entry]) -> Bool {
 
 pub fn Match.topic(self) -> Topic { @entries[0].report.complaint.topic() }
 
-// Anyone can copy a public warning into a complaint, in the hope of reading the names behind it. So
-// an owner who joins a match after its warning waits for the secretary to admit them.
+// Anyone who hears of a match can file the same complaint, in the hope of reading the names in it.
+// So an owner who joins one that has already formed waits for the secretary to admit them.
 pub type Admission = waiting | admitted | kept_apart
 
 // ## Warnings

@@ -85,8 +85,10 @@ test "suspending and restoring an owner doesn't show what stays sealed" with sce
   })
 }
 
-test "a member can't tell who is behind a warning, even by copying it" with scenarios {
+test "a member can't tell who is in a match by filing the same, before its warning or after"
+    with scenarios {
   set_time_limit(10m)
+  is_warned = each(false, true)
   two_worlds.run(play, worlds => {
     _ = (complainant("anil"), complainant("bala"))
     (chand, dev, spy) = (enrolled("chand"), enrolled("dev"), enrolled("spy"))
@@ -97,7 +99,7 @@ test "a member can't tell who is behind a warning, even by copying it" with scen
       () => dev.post_call(filing("dev")),
     )
 
-    warn()
-    _ = spy.send(filing_listed("spy"))
+    if is_warned { warn() }
+    _ = spy.send(if is_warned { filing_listed("spy") } else { filing("spy") })
   })
 }

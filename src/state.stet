@@ -33,7 +33,7 @@ pub type State {
   pub matches: store.Table<Int, Private<Match>, store.InMemory, MatchIndexes> = store.Table(),
   pub warnings: store.Table<Int, Warning> = store.Table(),  // by match id
 
-  // By match id and owner id, for just those who joined after a warning.
+  // By match id and owner id, for just those who were made to wait. Anyone else in a match is in.
   pub latecomers: store.Table<(Int, Text), Admission> = store.Table(),
 
   // The day that a matched complaint was settled, by its owner's id and its number.

@@ -303,12 +303,20 @@ test "a member finds a warning by name or number, and beside the broker" with sc
 test "a latecomer is told to wait, and the secretary lets them in" with scenarios, test_tabs {
   play(() => {
     _ = three_agree()
-    warn()
-    (tab, office) =
-      (latecomer("dev").open_tab("/matches/1"), signed_in("secretary").open_tab("/matches"))
-    expect tab.has_text(css(".voice"), "the secretary checks it") and not tab.is_visible("Let in")
+    if each(true, false) {
+      warn()
+    } else {
+      signed_in("secretary").send(Server.brokers.add(sharma()))
+    }
+
+    (tab, office) = (latecomer("dev").open_tab("/"), signed_in("secretary").open_tab("/matches"))
+    expect tab.count(css(".reminder")) == 0
+    tab.visit("/matches/1")
+    expect tab.has_text(css(".voice"), "after the match formed, so the secretary checks it")
+      and not tab.is_visible("Let in")
     expect office.is_visible("1 to be checked")
     office.click("Sharma Roadlines: Unpaid balance")
+    expect office.has_text(css(".voice.waiting"), "This came after the match formed.")
     office.click("Keep dev apart")
     expect becomes_true(15s, () => tab.has_text(css(".voice"), "is keeping it apart"))
     office.click("Let dev in")

@@ -56,7 +56,10 @@ view ComplaintForm(listed: [Broker], trucks: [Registration]) {
     <HeadingChoice/>
     <DetailFields trucks={trucks}/>
     <p class="alert warning">
-      "This is opened as soon as two other owners have reported the same, which may be at once. They, the secretary and any owner who joins them then see it with your name and phone, and you can't take it back."
+      "This is opened as soon as two other owners have reported the same, which may be at once. Nobody checks the other two first. They and the secretary then see it with your name and phone, and you can't take it back."
+    </p>
+    <p class="muted">
+      "Once a match has formed, any owner who joins it waits for the secretary before they and the others see each other. That goes for you too."
     </p>
     <footer>
       <button class="primary"><Icon name={icons.lock}/>"Seal and file"</button>

@@ -7,7 +7,7 @@ pub view HowItWorks() {
     </li>
     <li>
       <strong>"Two more owners say the same."</strong>
-      "It has to be the same broker and heading, and all three of you have to file within six months. Then you three and the secretary see each other's accounts."
+      "It has to be the same broker and heading, and all three of you have to file within six months. Then you three and the secretary see each other's accounts. An owner who joins later waits for the secretary to let them in."
     </li>
     <li>
       <strong>"The union warns everyone."</strong>

@@ -66,7 +66,7 @@ view VoiceCard(match_id: Int, voice: Voice, is_secretary: Bool) {
           <AdmissionButtons match_id={match_id} voice={voice}/>
         } else if voice.admission is :waiting {
           <p>
-            "This came after the warning, so the secretary checks it before you and the other owners see each other."
+            "This came after the match formed, so the secretary checks it before you and the other owners see each other."
           </p>
         } else {
           <p>"The secretary has read this, and is keeping it apart from the other owners."</p>
@@ -78,7 +78,7 @@ view VoiceCard(match_id: Int, voice: Voice, is_secretary: Bool) {
 
 view AdmissionButtons(match_id: Int, voice: Voice) {
   if voice.admission is :waiting {
-    <p>"This came after the warning. Check their papers before they see the others' names."</p>
+    <p>"This came after the match formed. Check their papers before they see the others' names."</p>
     <button
       class="small"
       aria-label="Keep {voice.name} apart"

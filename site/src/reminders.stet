@@ -4,7 +4,10 @@ import ../../src/matches { Summary }
 import ../../src/roll
 
 pub view MatchReminder(summaries: [Summary], is_secretary: Bool) {
-  live count = summaries.count(it => it.warning is none or (is_secretary and it.waiting_count > 0))
+  // An owner who hasn't been let in sees only themselves, and isn't told that they're in.
+  live count = summaries.count(it => {
+    (it.warning is none and it.owner_count > 1) or (is_secretary and it.waiting_count > 0)
+  })
 
   if @count > 0 {
     <a class="alert warning reminder" href="/matches">
