@@ -1,11 +1,11 @@
 import test_tabs { css }
 import server/scenarios { TestClient, becomes_true }
-import ./account { signed_in }
+import ./account { joined, signed_in }
 import ./brokers { sharma }
 import ./complaints { details_by, filing }
 import ./main { play, skip_to }
 import ./matching { complainant }
-import ./roll { application_of, enrolled }
+import ./roll { application_of, enrolled, seen_application }
 
 pub fn names_seen_by(viewer: TestClient, id: Int = 1) -> List<Text> {
   viewer.send(Server.matches.one(id)).voices.map(voice => voice.name)
@@ -163,5 +163,31 @@ test "the owners who form a match see each other at once, however many they are"
     scenarios.wait(14h)
     four: List<Text> = ["anil", "bala", "chand", "dev"]
     for name in four { expect names_seen_by(signed_in(name)).sorted() == four }
+  })
+}
+
+// ## Union cards
+
+// The cards that `application_of` gives are also in its phones and plates.
+fn complainant_with_card(name: Str, card: rows.CardNumber) {
+  (owner, secretary) = (joined(name), signed_in("secretary"))
+  owner.send(Server.roll.apply(rows.Application { ..application_of(name), card }))
+  secretary.send(Server.roll.enrol(seen_application(secretary, name)))
+  _ = owner.send(filing(name))
+}
+
+test "only the secretary's browser is sent the card numbers in a match" with scenarios, test_tabs {
+  play(() => {
+    complainant_with_card("anil", 48213)
+    complainant_with_card("ramesh", 59324)
+    _ = complainant("gurpreet")
+    viewer = each("gurpreet", "secretary")
+    tab = signed_in(viewer).open_tab("/matches")
+    tab.click("Sharma Roadlines: Unpaid balance")
+    tab.reload()
+    expect tab.count(css(".voice")) == 3
+    for card in ["48213", "59324"] {
+      expect tab.received_text().contains(card) == (viewer == "secretary")
+    }
   })
 }
