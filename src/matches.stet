@@ -6,9 +6,12 @@ import server/backend { Staff, User }
 import ../share/headings { Heading }
 import ./access
 import ./brokers
+import ./roles
 import ./rows { Admission, Broker, Contact, Details, Entry }
 import ./state { State }
 import ./warnings { Published }
+
+pub type CardNumber = rows.CardNumber
 
 pub data Summary {
   key id: Int,
@@ -25,9 +28,9 @@ pub data Summary {
 // One complaint. Its number is left out, since that says how many others its owner has filed.
 pub data Account { details: Details, settled_on: Date? }
 
-// One owner, and all of their complaints in the match.
+// One owner, and all of their complaints in the match. Only the secretary is given the card.
 pub data Voice {
-  key card: rows.CardNumber,
+  card: CardNumber?,
   name: Text,
   contact: Contact,
   is_me: Bool,
@@ -47,6 +50,11 @@ export query one(user: User, db: State, id: Int) -> MatchPage {
     every voice in result.voices { comes_from(db, voice, access.visible_entries(db, user, id)) }
   }
 
+  // Only the secretary is sent a union card's number.
+  claim if succeeds and not roles.is_secretary(user.role) {
+    every voice in result.voices { voice.card is none }
+  }
+
   // Nobody whom the user may see is left out.
   claim if succeeds {
     every entry in access.visible_entries(db, user, id) {
@@ -61,13 +69,7 @@ export query one(user: User, db: State, id: Int) -> MatchPage {
 
 // Lets a latecomer into a match, or keeps them apart. Once they've read the names, there's no going
 // back.
-export mutation decide(
-  _: Staff,
-  edit db: State,
-  id: Int,
-  card: rows.CardNumber,
-  is_admitted: Bool,
-) {
+export mutation decide(_: Staff, edit db: State, id: Int, card: CardNumber, is_admitted: Bool) {
   (owner_id, owner) = db.owners.find(it => it.card, card) else fail calls.not_found()
   if db.admission(id, owner_id) is :admitted {
     fail calls.invalid("{owner.name} isn't waiting to be let into this match.")
@@ -142,7 +144,7 @@ spec fn comes_from(db: State, voice: Voice, entries: [Entry]) -> Bool {
 
 spec fn is_author(db: State, voice: Voice, owner_id: Text) -> Bool {
   db.owners.row(owner_id) is some(owner)
-    and voice.card == owner.card
+    and (voice.card is none or voice.card == owner.card)
     and voice.name == owner.name
     and voice.contact == owner.contact
 }

@@ -82,7 +82,7 @@ fn Model.page(self, viewer: Str, id: Int) -> MatchPage? {
   seen = @seen_by(viewer, id).sorted_by(it => it.details.amount else 0)
   (broker, heading) = (try seen.first()).topic
   voices = cast.filter(name => seen.any(it => it.owner == name)).map(name => Voice {
-    card: application_of(name).card,
+    card: if viewer == "secretary" { application_of(name).card } else { none },
     name,
     contact: application_of(name).contact,
     is_me: name == viewer,

@@ -10,7 +10,7 @@ import ./complaints { details_by, filing, filing_listed }
 import ./main { play }
 import ./matching { complainant }
 import ./people { id_of }
-import ./roll { application_of, enrolled }
+import ./roll { Application, application_of, enrolled, seen_application }
 import ./warnings { seen_match, warn }
 
 test "nobody can tell that a second owner has complained, not even the first" with scenarios {
@@ -101,5 +101,28 @@ test "a member can't tell who is in a match by filing the same, before its warni
 
     if is_warned { warn() }
     _ = spy.send(if is_warned { filing_listed("spy") } else { filing("spy") })
+  })
+}
+
+test "no owner can tell what another's card number is, even in a match with them" with scenarios {
+  set_time_limit(10m)
+  two_worlds.run(play, worlds => {
+    (anil, bala, secretary) = (joined("anil"), complainant("bala"), signed_in("secretary"))
+    _ = worlds.secretly_either(
+      owner: anil,
+      outsiders: [copy bala],
+      () => anil.post_call(Server.roll.apply(Application {
+        ..application_of("anil"),
+        card: 48213,
+      })),
+      () => anil.post_call(Server.roll.apply(Application {
+        ..application_of("anil"),
+        card: 59324,
+      })),
+    )
+
+    secretary.send(Server.roll.enrol(seen_application(secretary, "anil")))
+    _ = (anil.send(filing("anil")), complainant("chand"))
+    warn()
   })
 }

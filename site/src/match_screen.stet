@@ -2,7 +2,7 @@
 import avatar { Avatar }
 import widgets/dialog
 import ../../src/account
-import ../../src/matches { Summary, Voice }
+import ../../src/matches { CardNumber, Summary, Voice }
 import ./layout { Shell }
 import ./parts { DetailsText, PhoneLink, day_text, rupees }
 import ./warning_panel { WarningPanel }
@@ -23,7 +23,8 @@ view MatchScreen(id: Int) at "/matches/{id}" in Shell {
   <Figures summary={@page.summary}/>
   <div class="with-aside">
     <div class="stack">
-      for voice in @page.voices {
+      // A new owner can come first in the list, and mustn't take over a question about another.
+      for i, voice in @page.voices key (voice.card else -i) {
         <VoiceCard match_id={id} voice={voice} is_secretary={@me.is_secretary}/>
       }
     </div>
@@ -62,8 +63,8 @@ view VoiceCard(match_id: Int, voice: Voice, is_secretary: Bool) {
     }
     if voice.admission is not :admitted {
       <footer class="card-foot">
-        if is_secretary {
-          <AdmissionButtons match_id={match_id} voice={voice}/>
+        if is_secretary and voice.card is some(card) {
+          <AdmissionButtons match_id={match_id} voice={voice} card={card}/>
         } else if voice.admission is :waiting {
           <p>
             "This came after the match formed, so the secretary checks it before you and the other owners see each other."
@@ -76,13 +77,13 @@ view VoiceCard(match_id: Int, voice: Voice, is_secretary: Bool) {
   </article>
 }
 
-view AdmissionButtons(match_id: Int, voice: Voice) {
+view AdmissionButtons(match_id: Int, voice: Voice, card: CardNumber) {
   if voice.admission is :waiting {
     <p>"This came after the match formed. Check their papers before they see the others' names."</p>
     <button
       class="small"
       aria-label="Keep {voice.name} apart"
-      on.click={await Server.matches.decide(match_id, voice.card, false)}
+      on.click={await Server.matches.decide(match_id, card, false)}
     >
       "Keep apart"
     </button>
@@ -100,7 +101,7 @@ view AdmissionButtons(match_id: Int, voice: Voice) {
         detail: detail,
         accept: "Let them in",
       ) {
-        await Server.matches.decide(match_id, voice.card, true)
+        await Server.matches.decide(match_id, card, true)
       }
     }
   >
