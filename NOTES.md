@@ -28,7 +28,7 @@ The owner has decided these:
 - My complaint is never opened unless two other owners filed one with the same broker and heading, with all three filings within six months.
 - When three such owners have filed, and none is suspended, their complaints are opened at once. Nobody has to approve it, and nobody can force it sooner.
 - I'm one voice, however many trucks I own or complaints I file. A union card belongs to one account for good, and a truck to one owner at a time.
-- Only the owners in a match and the secretary see it. They see each owner's name, town and phone.
+- Only the owners in a match and the secretary see it. They see each owner's name, town and phone. Only the secretary is sent the union cards.
 - An owner who joins an existing match sees no other owner, and no other owner sees them, until the secretary lets them in.
 - A matched complaint can't be reworded or withdrawn.
 

@@ -50,9 +50,9 @@ export query one(user: User, db: State, id: Int) -> MatchPage {
     every voice in result.voices { comes_from(db, voice, access.visible_entries(db, user, id)) }
   }
 
-  // Only the secretary is sent a union card's number.
-  claim if succeeds and not roles.is_secretary(user.role) {
-    every voice in result.voices { voice.card is none }
+  // The secretary is sent each union card's number, and nobody else is.
+  claim if succeeds {
+    every voice in result.voices { (voice.card is not none) == roles.is_secretary(user.role) }
   }
 
   // Nobody whom the user may see is left out.
@@ -121,7 +121,7 @@ fn voice_of(db: State, user: User, match_id: Int, owner_id: Text, entries: [Entr
   owner = db.owners.get(owner_id) else panic("nobody is ever taken off the roll")
   theirs = by_date(entries.filter(entry => entry.report.owner_id == owner_id))
   Voice {
-    card: owner.card,
+    card: if access.may_see_cards(user) { owner.card } else { none },
     name: owner.name,
     contact: owner.contact,
     is_me: owner_id == user.id,

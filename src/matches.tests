@@ -191,3 +191,16 @@ test "only the secretary's browser is sent the card numbers in a match" with sce
     }
   })
 }
+
+test "the secretary lets in the owner whom they were asked about, though another files meanwhile"
+    with scenarios, test_tabs {
+  play(() => {
+    _ = (complainant("anil"), complainant("bala"), complainant("chand"))
+    (dev, office) = (complainant("dev"), signed_in("secretary").open_tab("/matches/1"))
+    office.click("Let dev in")
+    esha = complainant("esha", "2027-01-01")
+    expect becomes_true(15s, () => office.received_text().contains("esha"))
+    office.click("Let them in")
+    expect names_seen_by(dev).size == 4 and names_seen_by(esha) == ["esha"]
+  })
+}
