@@ -240,6 +240,62 @@ test "a warning keeps the secretary's correction when its broker is taken off th
   })
 }
 
+// ## Owners who disagree about the broker
+
+// Each of these owners files about Sharma's number, and gives this name and town for it.
+fn file_as_typed(spellings: [(Str, rows.Name, rows.Town)]) {
+  for (owner, name, town) in spellings {
+    _ = enrolled(owner).send(filing(owner, broker: Broker { ..sharma(), name, town }))
+  }
+}
+
+const disagreement =
+  "The owners gave different names or towns for this number. First add the broker under Brokers."
+
+test "a broker whose owners give different names isn't published until the secretary lists them"
+    with scenarios, test_tabs {
+  play(() => {
+    file_as_typed([
+      ("anil", "Rival Transport", "Nagpur"),
+      ("gurpreet", "Sharma Roadlines", "Nagpur"),
+      ("ramesh", "Sharma Roadlines", "Nagpur"),
+    ])
+    (dev, office) = (enrolled("dev"), signed_in("secretary").open_tab("/matches/1"))
+    office.click("Publish")
+    expect brokers_shown(dev).is_empty() and office.is_visible(disagreement)
+    expect office.texts(css(".voice h2, .spelling strong")) == [
+      "anil", "Rival Transport, Nagpur",
+      "gurpreet", "Sharma Roadlines, Nagpur",
+      "ramesh", "Sharma Roadlines, Nagpur",
+    ]
+    expect office.has_text(css("form"), "can't be published until you list 98220 11111")
+      and not office.has_text(css("form"), "goes on the list as")
+
+    signed_in("secretary").send(Server.brokers.add(sharma()))
+    office.reload()
+    expect office.count(css(".spelling")) == 0
+    office.click("Publish")
+    expect brokers_shown(dev) == [sharma(), sharma()]
+  })
+}
+
+test "owners who differ only in capitals and spaces agree about the broker" with scenarios {
+  play(() => {
+    town: rows.Town = each("Nagpur", "Wardha")
+    file_as_typed([
+      ("anil", "Sharma Roadlines", "Nagpur"),
+      ("gurpreet", "SHARMA ROADLINES", "Nagpur"),
+      ("ramesh", "Sharma Road Lines", town),
+    ])
+    if town == "Nagpur" {
+      warn()
+      expect brokers_shown(signed_in("anil")) == [sharma(), sharma()]
+    } else {
+      expect warn() fails e and e.message == disagreement
+    }
+  })
+}
+
 // ## Through the page
 
 test "the secretary publishes, replaces and lifts a warning, as a member watches"
