@@ -95,6 +95,19 @@ pub fn secretary_warns(before: State, after: State, tx: Tx) -> Bool {
   })
 }
 
+// A broker who isn't listed is in the owners' words. A warning that keeps the name it had, and doesn't
+// list it, takes nothing from them.
+pub fn owners_agree_on_broker(before: State, after: State) -> Bool {
+  after.warnings.all_changes(before.warnings, (id, was, now) => {
+    broker = now?.broker else return true
+    phone = broker.phone.digits
+    before.brokers.has(phone)
+      or (was?.broker == broker and not after.brokers.has(phone))
+      or entries_in(after.matches.get(id))
+        .all(entry => entry.report.complaint.broker.spelling() == broker.spelling())
+  })
+}
+
 pub fn latecomers_wait(before: State, after: State, tx: Tx) -> Bool {
   are_held = after.matches.all_changes(before.matches, (id, was, now) => {
     was is none or new_owners(was, now).all(owner_id => after.admission(id, owner_id) is :waiting)

@@ -1,5 +1,6 @@
 // The rows that the server saves. A form shows the message that follows each `where`.
 import time { Date }
+import unicode
 import server/store
 import ../share/calendar
 import ../share/headings { Heading }
@@ -35,6 +36,12 @@ pub data Owner { name: Name, card: CardNumber, contact: Contact, is_suspended: B
 
 // Two of these are the same broker if they have the same phone number, however the name is spelled.
 pub data Broker { phone: Phone, name: Name, town: Town }
+
+// Two owners agree about a broker's name and town if this is the same. It leaves out capitals and
+// spaces.
+pub fn Broker.spelling(self) -> (Text, Text) { (closed_up(@name), closed_up(@town)) }
+
+fn closed_up(text: Str) -> Text { unicode.name_key(unicode.words(text).join("")) }
 
 // A broker on the union's list.
 pub data Listing { broker: Broker }

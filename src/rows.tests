@@ -1,10 +1,26 @@
 import calls { Edit }
 import server/scenarios { kill, start }
 import ./account { signed_in }
+import ./brokers { sharma }
 import ./complaints { details_by, last_days, statuses }
 import ./main { play, skip_to }
 import ./matches { names_seen_by }
 import ./matching { complainant }
+
+fn spelling_of(name: Name, town: Town) -> (Text, Text) {
+  Broker { ..sharma(), name, town }.spelling()
+}
+
+test "a broker's spelling leaves out capitals and spaces, and nothing else" {
+  usual = spelling_of("Sharma Roadlines", "Navi Mumbai")
+  expect spelling_of(" SHARMA\u{a0}road\tLines ", "navimumbai") == usual
+  expect spelling_of("Émile शर्मा", "Goa") == spelling_of("éMILEशर्मा", "GOA")
+  expect spelling_of(
+    each("Sharma Roadline", "Sharma Road-lines", "Sharmá Roadlines"),
+    "Navi Mumbai",
+  ) != usual
+  expect spelling_of("Sharma Roadlines Navi", "Mumbai") != usual
+}
 
 // This is data/state.1, as the release with ComplaintV1 left it on 2027-03-03. Anil, Bala and Chand
 // are matched about Deccan, by complaints dated 2026-11-15. Each also has a sealed one about

@@ -228,6 +228,12 @@ pub State is saved_state.Stored {
     proved require kept_warnings
 
     tx.guard_rule("a warning names no owner", warning_rules.warnings_name_nobody(before, after))
+    kept_spellings = tx.keeps_rule(
+      "a warning doesn't take its broker's name or town from owners who disagree",
+      match_rules.owners_agree_on_broker(before, after),
+    )
+    proved require kept_spellings
+
     tx.guard_rule(
       "only the secretary admits an owner to an existing match",
       match_rules.latecomers_wait(before, after, tx),

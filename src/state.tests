@@ -245,6 +245,27 @@ test "an owner's words for a broker are checked against every warning that shows
   }) == "a warning names no owner"
 }
 
+test "a warning doesn't take its broker's name or town from owners who disagree" {
+  var union = two_sealed(), reports = reports_by(["anil", "bala", "chand"])
+  reports[each(0, 2)].complaint.broker =
+    each(Broker { ..sharma(), name: "Rival Transport" }, Broker { ..sharma(), town: "Wardha" })
+  put_match(edit union, reports)
+  rule = "a warning doesn't take its broker's name or town from owners who disagree"
+  expect refusal(union, "secretary", db => put_warning(edit db, "Beware.")) == rule
+
+  var listed = copy union
+  list_broker(edit listed, sharma())
+  expect refusal(listed, "secretary", db => put_warning(edit db, "Beware.")) is none
+
+  // One whose broker has since been taken off the list can be lifted, but can't list them again.
+  put_warning(edit union, "Beware.")
+  expect refusal(union, "secretary", db => put_warning(edit db, "Paid.")) is none
+  expect refusal(union, "secretary", db => {
+    put_warning(edit db, "Still unpaid.")
+    list_broker(edit db, sharma())
+  }) == rule
+}
+
 fn list_broker(edit db: State, broker: Broker) {
   db.brokers.put(broker.phone.digits, Listing { broker })
 }
