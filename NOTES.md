@@ -3,8 +3,7 @@
 ## Open questions
 - **Should the log say who filed?** Today it has the account and the time of every write, so anyone who reads it can count an owner's sealed complaints. `audit_before_write: false` in src/routes.stet would end that, along with the log of what secretaries do.
 - **Should a secretary's invitations end when they're demoted or suspended?** Today they can still be accepted, until they expire or are withdrawn.
-- **Should the secretary see how each owner spelled an unlisted broker?** Today the match shows one owner's spelling, so a wrong name can be published for a number unless the secretary checks it.
-- **May a warning name a broker who has an owner's whole name, or an owner's phone number?** For now, "Ramesh Yadav Transport" has to be listed another way, such as "R. Yadav Transport", if Ramesh Yadav is in the match. The broker's own number is always shown, or an owner could block a warning by giving that number as theirs.
+- **Should one match's spelling count against another's?** Today each match is judged alone. Publishing for three owners who all typed "Rival Transport" lists the number under that name, and every other match and warning about the number then shows it, whatever its own owners typed.
 
 The owner has decided these:
 1. **The six months go by the day of filing,** and not by the day it happened.
@@ -13,6 +12,8 @@ The owner has decided these:
 4. **A broker with two phone numbers is two brokers.** If the secretary could merge them, that would be a way to open complaints that don't match.
 5. **The owners who form a match see each other unchecked,** as SPEC.md says, so one liar can be the third voice. The complaint form says that nobody checks the other two first.
 6. **That goes for a new match after a warned one has lapsed too.**
+7. **A warning can't name a broker by an owner's whole name, but it always shows the broker's number.** "Ramesh Yadav Transport" has to be listed another way, such as "R. Yadav Transport", if Ramesh Yadav is in the match. The number is shown even if it's an owner's, or an owner could block a warning by giving it as theirs.
+8. **The secretary sees how each owner spelled an unlisted broker,** and has to list the broker first if they differ.
 
 ## Rules that must always hold
 **Who may do what**
@@ -35,6 +36,7 @@ The owner has decided these:
 **Warnings**
 - Only the secretary publishes a warning, and only about a match.
 - A warning never gives the name, phone number or truck of an owner in its match, in its message or in its broker's name or town.
+- A warning never takes its broker's name or town from owners who disagree about it.
 
 ## Other rules that a user would notice
 - Days are India's. A complaint counts from the day it's filed through the same day six months later, or the last day of a shorter month. One filed on 10 March counts through 10 September, and one filed on 31 August through the end of February.
@@ -56,6 +58,7 @@ The owner has decided these:
 - Mail goes to an owner whose application is decided or whose complaint is matched, to the secretaries when a match forms or grows, and to every owner about a warning. It says only that there's something to see.
 - A warning is refused if it has any word of the name of an owner in its match, their phone number, or a plate of theirs, its last four digits or its series and number. A word of five letters or more is found inside any longer one, and a shorter word when it's joined to a title or to more of the name, as in "Anilji". Digits count in any script. The broker's whole name is allowed, unless it's beside an owner's initials and so makes their whole name. No phone or plate stops a text that has no digits.
 - The name and town that an owner typed for an unlisted broker are held to the same test, for the owners behind each of that broker's warnings. If they fail it, the secretary lists the broker in their own words, and then publishes.
+- While a match's broker is unlisted, the secretary sees the name and town on each of its complaints, including those of owners who are waiting or kept apart. If any differ, other than in capitals and spaces, a warning can't be published or replaced until the broker is listed. It can still be lifted.
 - A listed broker's name and town may share words with an owner's name. They can't have the phone, a plate, every word of a name of two or more, or a name with its initials, of an owner in a match with a warning about that broker. That's checked when the warning is published or lifted, and when the listing is added or corrected.
 - A warning shows its broker as they're listed now, or as they were last listed.
 - A warning isn't taken down because someone whom it happens to name joins the match later, since that would give them away.

@@ -90,6 +90,7 @@ article.card h2, .tile h2 { font-size: 1.15rem }
 a.tile { color: inherit; text-decoration: none }
 a.tile:hover { border-color: var(--primary) }
 .account { --gap: 0.5rem; padding-top: 0.75rem; border-top: 1px dashed var(--border) }
+.spelling { overflow-wrap: anywhere }
 .reminder { display: flex; align-items: center; gap: 0.6rem; font-weight: 600; text-decoration: none }
 .reminder::after { content: "→"; margin-inline-start: auto }
 .voice.waiting { border-color: var(--marigold) }

@@ -55,6 +55,9 @@ pub fn match_ids(db: State, user: User) -> List<Int> {
 // The owners in a match get each other's name, town and phone, and no more of the roll.
 pub fn may_see_cards(user: User) -> Bool { roles.is_secretary(user.role) }
 
+// Whoever publishes a warning checks what each owner called a broker who isn't listed.
+pub fn may_see_spellings(user: User) -> Bool { roles.is_secretary(user.role) }
+
 // A stranger to a match is told the same as if there were none.
 pub fn match_entries(db: State, user: User, match_id: Int) -> List<Entry> {
   check_in_union(db, user)

@@ -6,14 +6,27 @@ import ../share/phone { Phone }
 import ./access
 import ./anonymity { Identity }
 import ./rows
-import ./rows { Listing }
+import ./rows { Entry, Listing }
 import ./state { State }
 
 pub type Broker = rows.Broker
 
 // The secretary's spelling is used in place of an owner's.
-pub fn as_listed(db: State, broker: Broker) -> Broker {
-  db.brokers.get(broker.phone.digits)?.broker else broker
+pub fn as_listed(db: State, broker: Broker) -> Broker { listed_under(db, broker.phone) else broker }
+
+fn listed_under(db: State, phone: Phone) -> Broker? {
+  broker = try db.brokers.get(phone.digits)?.broker
+  if broker.phone != phone { panic("a broker is listed under their own number") }
+  broker
+}
+
+// Whether there's no name and town to publish: the broker isn't listed, and these complaints about
+// them don't all give the same.
+pub fn is_disputed(db: State, entries: [Entry]) -> Bool {
+  first = entries[0].report.complaint.broker
+  if db.brokers.has(first.phone.digits) { return false }
+  spelling = first.spelling()
+  entries.any(entry => entry.report.complaint.broker.spelling() != spelling)
 }
 
 export query list(user: User, db: State) -> List<Broker> {
@@ -46,12 +59,17 @@ export mutation correct(
 }
 
 export mutation remove(_: Staff, edit db: State, seen: Seen<Broker>) {
-  saved = db.brokers.get(seen.value.phone.digits)?.broker else return
+  saved = listed_under(db, seen.value.phone) else return
   seen.check_unchanged(saved)
   db.brokers.remove(saved.phone.digits)
 
   // Otherwise a warning would go back to the words that the secretary had corrected.
   for id in warned_matches(db, saved.phone) {
+    invariant every other: Int {
+      identical(db.warnings.row(other), (old db).warnings.row(other))
+        or db.warnings.row(other)?.broker == saved
+    }
+
     _ = db.warnings.update(id, warning => { warning.broker = saved })
   }
 }

@@ -95,8 +95,8 @@ pub fn secretary_warns(before: State, after: State, tx: Tx) -> Bool {
   })
 }
 
-// A broker who isn't listed is in the owners' words. A warning that keeps the name it had, and doesn't
-// list it, takes nothing from them.
+// A broker who isn't listed is in the owners' words. A warning that keeps the name it had, and
+// doesn't list it, takes nothing from them.
 pub fn owners_agree_on_broker(before: State, after: State) -> Bool {
   after.warnings.all_changes(before.warnings, (id, was, now) => {
     broker = now?.broker else return true

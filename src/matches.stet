@@ -25,8 +25,9 @@ pub data Summary {
   warning: Published?,
 }
 
-// One complaint. Its number is left out, since that says how many others its owner has filed.
-pub data Account { details: Details, settled_on: Date? }
+// One complaint. Its number is left out, since that says how many others its owner has filed. While
+// the broker isn't listed, the secretary is given them as this complaint has them.
+pub data Account { details: Details, settled_on: Date?, broker: Broker? }
 
 // One owner, and all of their complaints in the match. Only the secretary is given the card.
 pub data Voice {
@@ -38,7 +39,8 @@ pub data Voice {
   accounts: List<Account>,
 }
 
-pub data MatchPage { summary: Summary, voices: List<Voice> }
+// Only the secretary is told that the broker is disputed, which stops a warning.
+pub data MatchPage { summary: Summary, voices: List<Voice>, is_broker_disputed: Bool }
 
 export query list(user: User, db: State) -> List<Summary> {
   access.match_ids(db, user).map(id => summarize(db, id, access.match_entries(db, user, id)))
@@ -64,7 +66,8 @@ export query one(user: User, db: State, id: Int) -> MatchPage {
 
   entries = access.match_entries(db, user, id)
   voices = owner_ids(entries).map(owner_id => voice_of(db, user, id, owner_id, entries))
-  MatchPage { summary: summarize(db, id, entries), voices }
+  is_broker_disputed = access.may_see_spellings(user) and brokers.is_disputed(db, entries)
+  MatchPage { summary: summarize(db, id, entries), voices, is_broker_disputed }
 }
 
 // Lets a latecomer into a match, or keeps them apart. Once they've read the names, there's no going
@@ -129,7 +132,16 @@ fn voice_of(db: State, user: User, match_id: Int, owner_id: Text, entries: [Entr
     accounts: theirs.map(entry => Account {
       details: entry.report.complaint.details,
       settled_on: db.settled_on(entry.report),
+      broker: spelling_to_check(db, user, entry.report.complaint.broker),
     }),
+  }
+}
+
+fn spelling_to_check(db: State, user: User, broker: Broker) -> Broker? {
+  if access.may_see_spellings(user) and not db.brokers.has(broker.phone.digits) {
+    broker
+  } else {
+    none
   }
 }
 

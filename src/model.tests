@@ -63,6 +63,8 @@ fn Model.open_what_is_due(edit self) {
 
 fn Model.in_match(self, id: Int) -> List<Filed> { @filed.filter(it => it.opened?.0 == id) }
 
+fn Model.is_listed(self, broker: Broker) -> Bool { @warnings.any((_, it) => it.broker == broker) }
+
 fn Model.seen_by(self, viewer: Str, id: Int) -> List<Filed> {
   all = @in_match(id)
   if viewer == "secretary" { return all }
@@ -81,6 +83,12 @@ fn have_met(a: Filed, b: Filed) -> Bool {
 fn Model.page(self, viewer: Str, id: Int) -> MatchPage? {
   seen = @seen_by(viewer, id).sorted_by(it => it.details.amount else 0)
   (broker, heading) = (try seen.first()).topic
+  shown_broker = if viewer == "secretary" and not @is_listed(broker) {
+    some(copy broker)
+  } else {
+    none
+  }
+
   voices = cast.filter(name => seen.any(it => it.owner == name)).map(name => Voice {
     card: if viewer == "secretary" { application_of(name).card } else { none },
     name,
@@ -89,7 +97,7 @@ fn Model.page(self, viewer: Str, id: Int) -> MatchPage? {
     admission: @held.get((id, name)) else :admitted,
     accounts: seen
       .filter(it => it.owner == name)
-      .map(it => Account { details: it.details, settled_on: it.settled_on }),
+      .map(it => Account { details: it.details, settled_on: it.settled_on, broker: shown_broker }),
   })
 
   summary = Summary {
@@ -104,7 +112,7 @@ fn Model.page(self, viewer: Str, id: Int) -> MatchPage? {
     warning: @warnings.get(id),
   }
 
-  MatchPage { summary, voices }
+  MatchPage { summary, voices, is_broker_disputed: false }
 }
 
 fn Model.own_list(self, owner: Str) -> List<OwnComplaint> {
@@ -179,8 +187,12 @@ fn Run.take_step(edit self, step: Step) {
 fn Run.file(edit self, owner: Str, topic: (Broker, Heading)) {
   if @model.suspended.has(owner) { return }
   ((broker, heading), details) = (topic, @new_details(owner))
-  is_listed = @model.warnings.any((_, warning) => warning.broker == broker)
-  choice: BrokerChoice = if is_listed { :listed(broker.phone) } else { :unlisted(broker) }
+  choice: BrokerChoice = if @model.is_listed(broker) {
+    :listed(broker.phone)
+  } else {
+    :unlisted(broker)
+  }
+
   reply = @client(owner).send(Server.complaints.file(choice, heading, details))
 
   number = @model.filed.count(it => it.owner == owner) + 1

@@ -10,7 +10,7 @@ import ./brokers
 import ./matches { Summary }
 import ./news_mail
 import ./rows
-import ./rows { Broker, Listing, Warning }
+import ./rows { Broker, Entry, Listing, Warning }
 import ./state { State }
 
 pub type Message = rows.Message
@@ -51,10 +51,17 @@ export mutation publish(
   seen: Seen<Summary>,
   message: Message,
 ) {
-  (summary, owners) = seen_match_and_owners(db, staff, seen)
+  (summary, entries) = seen_match_and_entries(db, staff, seen)
   Summary { id, broker, heading, owner_count, .. } = summary
+  owners = anonymity.identities(db, entries)
   if not db.brokers.has(broker.phone.digits) {
     check_unlisted(broker, owners + brokers.owners_behind_warnings(db, staff, broker.phone))
+  }
+
+  if brokers.is_disputed(db, entries) {
+    fail calls.invalid(
+      "The owners gave different names or towns for this number. First add the broker under Brokers."
+    )
   }
 
   check_words(broker, message, owners)
@@ -74,23 +81,19 @@ export mutation lift(
   seen: Seen<Summary>,
   message: Message,
 ) {
-  (summary, owners) = seen_match_and_owners(db, staff, seen)
+  (summary, entries) = seen_match_and_entries(db, staff, seen)
   warning = db.warnings.get(summary.id) else fail calls.invalid("There's no warning to lift.")
-  check_words(brokers.as_listed(db, warning.broker), message, owners)
+  check_words(brokers.as_listed(db, warning.broker), message, anonymity.identities(db, entries))
   dated = day_in_india(tx.now)
   db.warnings.put(summary.id, Warning { ..warning, message, dated, is_lifted: true })
 }
 
 // Refuses if the match has changed since the secretary read it.
-fn seen_match_and_owners(
-  db: State,
-  staff: Staff,
-  seen: Seen<Summary>,
-) -> (Summary, List<Identity>) {
+fn seen_match_and_entries(db: State, staff: Staff, seen: Seen<Summary>) -> (Summary, List<Entry>) {
   entries = access.match_entries(db, User.of_staff(staff), seen.value.id)
   summary = matches.summarize(db, seen.value.id, entries)
   seen.check_unchanged(summary)
-  (summary, anonymity.identities(db, entries))
+  (summary, entries)
 }
 
 fn check_unlisted(broker: Broker, owners: [Identity]) {

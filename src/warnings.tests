@@ -296,6 +296,34 @@ test "owners who differ only in capitals and spaces agree about the broker" with
   })
 }
 
+test "a newcomer's spelling counts too, and only the secretary is sent it"
+    with scenarios, test_tabs {
+  play(() => {
+    (anil, secretary) = (three_agree(), signed_in("secretary"))
+    file_as_typed([("dev", "Rival Transport", "Nagpur")])
+    if each(false, true) {
+      secretary.send(Server.matches.decide(1, application_of("dev").card, false))
+    }
+
+    expect warn() fails e and e.message == disagreement
+    expect not anil.open_tab("/matches/1").received_text().contains("Rival")
+  })
+}
+
+test "once a disputed broker is taken off the list, their warning can be lifted but not replaced"
+    with scenarios {
+  play(() => {
+    file_as_typed([("dev", "Rival Transport", "Nagpur")])
+    (_, _, secretary) = (complainant("anil"), complainant("bala"), signed_in("secretary"))
+    secretary.send(Server.brokers.add(sharma()))
+    warn()
+    secretary.send(Server.brokers.remove(Seen.of(sharma())))
+    expect warn() fails e and e.message == disagreement
+    secretary.send(Server.warnings.lift(seen_match(secretary), "Paid."))
+    expect brokers_shown(secretary) == [sharma()]
+  })
+}
+
 // ## Through the page
 
 test "the secretary publishes, replaces and lifts a warning, as a member watches"

@@ -28,7 +28,11 @@ view MatchScreen(id: Int) at "/matches/{id}" in Shell {
         <VoiceCard match_id={id} voice={voice} is_secretary={@me.is_secretary}/>
       }
     </div>
-    <WarningPanel summary={@page.summary} is_secretary={@me.is_secretary}/>
+    <WarningPanel
+      summary={@page.summary}
+      is_secretary={@me.is_secretary}
+      is_broker_disputed={@page.is_broker_disputed}
+    />
   </div>
 }
 
@@ -59,6 +63,11 @@ view VoiceCard(match_id: Int, voice: Voice, is_secretary: Bool) {
     for i, account in voice.accounts key i {
       <div class="stack account">
         <DetailsText details={account.details} settled_on={account.settled_on}/>
+        if account.broker is some(broker) {
+          <p class="spelling muted">
+            "Gave the broker as " <strong>"{broker.name}, {broker.town}"</strong>
+          </p>
+        }
       </div>
     }
     if voice.admission is not :admitted {

@@ -8,7 +8,7 @@ import ./warning_card { WarningCard }
 
 type Writing = nothing | replacement | lifting
 
-pub view WarningPanel(summary: Summary, is_secretary: Bool) {
+pub view WarningPanel(summary: Summary, is_secretary: Bool, is_broker_disputed: Bool) {
   live decision = calls.deciding_on(summary)
   var writing = Writing.nothing
 
@@ -49,9 +49,17 @@ pub view WarningPanel(summary: Summary, is_secretary: Bool) {
       >
         <h2>"Warn all members"</h2>
         <MessageField label="Your warning" suggestion={suggestion_for(summary)}/>
-        <p class="muted">
-          "Members will see this with the broker, the heading and “{summary.owner_count} owners”. The broker goes on the list as {summary.broker.name}, {summary.broker.town}."
-        </p>
+        if is_broker_disputed {
+          <p class="alert warning">
+            "The owners disagree about this broker's name or town, so a warning can't be published until you list {summary.broker.phone.spaced()} under "
+            <a href="/brokers">"Brokers"</a>
+            "."
+          </p>
+        } else {
+          <p class="muted">
+            "Members will see this with the broker, the heading and “{summary.owner_count} owners”. The broker goes on the list as {summary.broker.name}, {summary.broker.town}."
+          </p>
+        }
         <footer>
           <button class="primary"><Icon name={icons.megaphone}/>"Publish"</button>
           if summary.warning is not none {
