@@ -1,7 +1,6 @@
 # Notes
 
 ## Open questions
-- **Should the log say who filed?** Today it has the account and the time of every write, so anyone who reads it can count an owner's sealed complaints. `audit_before_write: false` in src/routes.stet would end that, along with the log of what secretaries do.
 - **Should a secretary's invitations end when they're demoted or suspended?** Today they can still be accepted, until they expire or are withdrawn.
 - **Should one match's spelling count against another's?** Today each match is judged alone. Publishing for three owners who all typed "Rival Transport" lists the number under that name, and every other match and warning about the number then shows it, whatever its own owners typed.
 
@@ -14,6 +13,7 @@ The owner has decided these:
 6. **That goes for a new match after a warned one has lapsed too.**
 7. **A warning can't name a broker by an owner's whole name, but it always shows the broker's number.** "Ramesh Yadav Transport" has to be listed another way, such as "R. Yadav Transport", if Ramesh Yadav is in the match. The number is shown even if it's an owner's, or an owner could block a warning by giving it as theirs.
 8. **The secretary sees how each owner spelled an unlisted broker,** and has to list the broker first if they differ.
+9. **The log doesn't show who filed, changed or withdrew a complaint,** accepted or refused, even at the price of the log of what secretaries do.
 
 ## Rules that must always hold
 **Who may do what**
@@ -24,6 +24,7 @@ The owner has decided these:
 **Sealed complaints**
 - Until my complaint is in a match, nobody else sees it, or any count, list or refusal that depends on it. That includes the secretary.
 - Nobody files in my name, and only I can change or withdraw my sealed complaint. Changing it never moves its last day.
+- The log never says who filed a complaint.
 
 **Matches**
 - My complaint is never opened unless two other owners filed one with the same broker and heading, with all three filings within six months.

@@ -15,8 +15,14 @@ import ./roll
 import ./state { database }
 import ./warnings
 
-// No parameter is logged, since most say who has complained about whom.
-pub fn config() -> http.Config { http.Config {} }
+// The log mustn't say who has complained, and these settings are for all routes or none.
+pub fn config() -> http.Config {
+  http.Config {
+    audit_before_write: false,  // That line has the caller of each write,
+    quiet: true,                // and so does the line for a request that's turned away.
+    log_requests: false,        // `stet run` would show a filing right after its owner's sign-in.
+  }
+}
 
 // A file's add_routes serves its queries and mutations.
 pub fn add(edit router: backend.Router) {
