@@ -9,10 +9,20 @@ import ./roll { application_of, enrolled, truck_of }
 
 // Returns someone whom the secretary has invited, and their account's id.
 pub fn invited(name: Str, role: Role = :member) -> (TestClient, Text) {
-  (secretary, since) = (signed_in("secretary"), checkpoint())
-  secretary.send(Server.people.invite(name, "{name}@example.com", role))
-  anonymous().send(Server.reset.set_password(mailed_code(name, since), "a-password"))
+  secretary = signed_in("secretary")
+  accept(invite_as(secretary, name, role))
   (signed_in(name), id_of(secretary, name))
+}
+
+// Returns the code in their link.
+fn invite_as(secretary: TestClient, name: Str, role: Role) -> Text {
+  since = checkpoint()
+  secretary.send(Server.people.invite(name, "{name}@example.com", role))
+  mailed_code(name, since)
+}
+
+fn accept(code: Str) {
+  anonymous().send(Server.reset.set_password(code, "a-password"))
 }
 
 pub fn id_of(secretary: TestClient, name: Str) -> Text {
@@ -79,5 +89,29 @@ test "the list shows everyone who has a secretary's role, even if they can't use
     secretary.send(Server.people.set_disabled(ann_id, true))
     expect secretary.open_tab("/people").texts(css("tbody td")).chunks(5).map(cells => cells[4])
       == ["Suspended secretary", "Invited as secretary", "Invited", "Secretary"]
+  })
+}
+
+test "demoting or suspending a secretary withdraws the invitations to be one, and no others"
+    with scenarios, test_tabs {
+  play(() => {
+    (farid, _) = invited("farid", :secretary)
+    (first, second) = (invite_as(farid, "bo", :secretary), invite_as(farid, "cy", :member))
+    office = signed_in("secretary").open_tab("/people")
+    notice = "withdraws every invitation to be a secretary that hasn't been accepted"
+    office.click("bo")
+    expect not office.screen().contains(notice)
+    office.click("Close")
+    office.click("farid")
+    is_told = office.screen().contains(notice)
+    office.click(each("Make member", "Suspend"))
+    expect accept(first) fails e and e.kind is :invalid
+    expect is_told and not office.screen().contains(notice)
+
+    office.click("Close")
+    expect office.texts(css("tbody td")).chunks(5).map(cells => cells[0])
+      == ["cy", "farid", "Union secretary"]
+    accept(second)
+    expect signed_in("cy").send(Server.account.me()).name == "cy"
   })
 }
