@@ -1,3 +1,4 @@
+import tasks
 import test_tabs { css }
 import server/scenarios { TestClient, anonymous, checkpoint }
 import ./account { joined, mailed_code, signed_in }
@@ -113,5 +114,78 @@ test "demoting or suspending a secretary withdraws the invitations to be one, an
       == ["cy", "farid", "Union secretary"]
     accept(second)
     expect signed_in("cy").send(Server.account.me()).name == "cy"
+  })
+}
+
+// ## Against a plain model
+
+// Each number picks one of the people who have been invited.
+type Step = invite(Role, has_accepted: Bool) | set_role(who: u8, Role) | set_disabled(who: u8, Bool)
+
+type Steps = List<Step> where it.size <= 12
+
+data Modeled { name: Text, code: Text, role: Role, is_invited: Bool, is_disabled: Bool = false }
+
+fn count_at_work(model: [Modeled]) -> Int {
+  model.count(it => it.role is :secretary and not it.is_invited and not it.is_disabled)
+}
+
+test "an invitation to be a secretary ends when any secretary stops being one, and only then" (
+  steps: Steps,
+) with scenarios {
+  set_time_limit(5m)
+  play(() => {
+    secretary = signed_in("secretary")
+    var model = List<Modeled>()
+    opening: List<Step> = [:invite(:secretary, true), :invite(:secretary, false)]
+    for i, step in opening + steps {
+      were_at_work = count_at_work(model)
+      match step {
+        :invite(role, has_accepted) => {
+          code = invite_as(secretary, "person{i}", role)
+          if has_accepted { accept(code) }
+          model.push(Modeled { name: "person{i}", code, role, is_invited: not has_accepted })
+        }
+        :set_role(who, role) => {
+          edit person = model[who % model.size]
+          secretary.send(Server.people.set_role(id_of(secretary, person.name), role))
+          person.role = role
+        }
+        :set_disabled(who, is_disabled) => {
+          edit person = model[who % model.size]
+          secretary.send(Server.people.set_disabled(id_of(secretary, person.name), is_disabled))
+          person.is_disabled = is_disabled
+        }
+      }
+
+      if count_at_work(model) < were_at_work {
+        ended = model.filter(it => it.is_invited and it.role is :secretary)
+        for person in ended { expect accept(person.code) fails _ }
+        model.retain(it => not ended.has(it))
+      }
+
+      others = secretary.send(Server.people.list()).filter(it => it.may_change)
+      expect others
+          .map(it => (it.name, it.role, it.is_invited, it.is_disabled))
+          .sorted_by(it => copy it.0)
+        == model
+          .map(it => (it.name, it.role, it.is_invited, it.is_disabled))
+          .sorted_by(it => copy it.0)
+    }
+  })
+}
+
+test "a secretary who invites another as they're removed leaves no invitation" with scenarios {
+  play(() => {
+    ((farid, id), first) = (invited("farid", :secretary), signed_in("secretary"))
+    removal = each(Server.people.set_role(id, :member), Server.people.set_disabled(id, true))
+    invitation = Server.people.invite("bo", "bo@example.com", :secretary)
+    simulate(only: [], () => {
+      _ = tasks.map_index(2, i => {
+        if i == 0 { farid.post_call(invitation) } else { first.post_call(removal) }
+      })
+
+      expect not first.send(Server.people.list()).any(it => it.is_invited)
+    })
   })
 }
