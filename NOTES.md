@@ -1,7 +1,7 @@
 # Notes
 
 ## Open questions
-- **Should a secretary's invitations end when they're demoted or suspended?** Today they can still be accepted, until they expire or are withdrawn.
+- **Is a suspended secretary's account "in use"?** For now it isn't, so demoting them withdraws no invitation. The suspension has already done that, unless it was before this rule.
 - **Should one match's spelling count against another's?** Today each match is judged alone. Publishing for three owners who all typed "Rival Transport" lists the number under that name, and every other match and warning about the number then shows it, whatever its own owners typed.
 
 The owner has decided these:
@@ -14,6 +14,7 @@ The owner has decided these:
 7. **A warning can't name a broker by an owner's whole name, but it always shows the broker's number.** "Ramesh Yadav Transport" has to be listed another way, such as "R. Yadav Transport", if Ramesh Yadav is in the match. The number is shown even if it's an owner's, or an owner could block a warning by giving it as theirs.
 8. **The secretary sees how each owner spelled an unlisted broker,** and has to list the broker first if they differ.
 9. **The log doesn't show who filed, changed or withdrew a complaint,** accepted or refused, even at the price of the log of what secretaries do.
+10. **Demoting or suspending a secretary whose account is in use withdraws every unaccepted invitation to be a secretary,** whoever sent it. The screen says so beforehand. Invitations to ordinary members stay.
 
 ## Rules that must always hold
 **Who may do what**
@@ -53,6 +54,7 @@ The owner has decided these:
 - The owners whose complaints form a match see each other at once, however many they are. After that, a new owner's complaint goes to the secretary alone, who lets it into the match or keeps it apart. Either way it counts as a voice.
 - A further complaint from an owner who's already in a match doesn't wait. Anyone whom an earlier release let in unchecked stays in.
 - A suspended owner can't sign in, and their complaints don't count toward a match until they're restored. What's already matched stays.
+- Demoting or suspending a secretary who's only invited, or already suspended, withdraws no invitation.
 - An owner can mark their matched complaint as settled. It still counts.
 - A warning says how many owners were in the match when it was published, and adds no amounts or dates of loads, from which a broker could work out who they are. The secretary is asked to keep those out of the message.
 - The secretary can replace a warning, or lift it with a note that takes its place.

@@ -6,6 +6,7 @@
 import server/backend { After, Staff, Tx }
 import server/members
 import server/password_reset
+import server/store
 import ../share/calendar { day_in_india }
 import ./account
 import ./account { Name }
@@ -36,8 +37,13 @@ pub data Person {
   role: Role,
   is_invited: Bool,
   is_disabled: Bool,
+  is_serving_secretary: Bool,
   may_change: Bool,
   entry: Profile?,  // on the roll
+}
+
+fn is_serving_secretary(member: members.Member) -> Bool {
+  roles.is_secretary(member.role) and not member.invited and not member.disabled
 }
 
 export query list(staff: Staff) -> List<Person> {
@@ -48,6 +54,7 @@ export query list(staff: Staff) -> List<Person> {
     role: roles.with_rank(member.role),
     is_invited: member.invited,
     is_disabled: member.disabled,
+    is_serving_secretary: is_serving_secretary(member),
     may_change: member.id != staff.id,
     entry: profile_of(database.state(), member.id),
   })
@@ -73,11 +80,25 @@ Invitation is backend.Change {
 
 // Removes someone who hasn't accepted, which ends their link and frees their address.
 export mutation withdraw(staff: Staff, edit db: State, edit tx: Tx, id: Text) {
-  members.withdraw_invitation(edit tx, id, members.as_staff(staff), database)
-  db.names.remove(id)
+  withdraw_invitation(staff, edit db.names, edit tx, id)
 }
 
-export mutation set_role(staff: Staff, edit _db: State, edit tx: Tx, id: Text, role: Role) {
+fn withdraw_invitation(staff: Staff, edit names: store.Table<Text, Name>, edit tx: Tx, id: Str) {
+  members.withdraw_invitation(edit tx, id, members.as_staff(staff), database)
+  names.remove(id)
+}
+
+// Call this before demoting or suspending anyone. If they're a secretary, a friend whom they've
+// invited could take their place. Nothing says who sent an invitation, so all such are withdrawn.
+fn prepare_to_remove(staff: Staff, edit names: store.Table<Text, Name>, edit tx: Tx, id: Str) {
+  leaver = tx.members.get(id) else return
+  if not is_serving_secretary(leaver) { return }
+  invitees = tx.members.list().items.filter(it => it.invited and roles.is_secretary(it.role))
+  for invitee in invitees { withdraw_invitation(staff, edit names, edit tx, invitee.id) }
+}
+
+export mutation set_role(staff: Staff, edit db: State, edit tx: Tx, id: Text, role: Role) {
+  if role is not :secretary { prepare_to_remove(staff, edit db.names, edit tx, id) }
   members.set_role(edit tx, id, role.rank(), members.as_staff(staff), database)
 }
 
@@ -95,6 +116,7 @@ export mutation set_disabled(
   claim if fails { matching.reconsider_owner never called }
 
   if is_disabled {
+    prepare_to_remove(staff, edit db.names, edit tx, id)
     members.disable(edit tx, id, members.as_staff(staff), database)
   } else {
     members.enable(edit tx, id, members.as_staff(staff), database)

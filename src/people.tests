@@ -57,8 +57,10 @@ test "a secretary can disable another, even the first, but not themselves" with 
   play(() => {
     ((ann, ann_id), first) = (invited("ann", :secretary), signed_in("secretary"))
     ann.send(Server.people.set_disabled(id_of(ann, "secretary"), true))
+    code = invite_as(ann, "bo", :secretary)
     expect first.send(Server.people.list()) fails e and e.kind is :signed_out
     expect ann.send(Server.people.set_disabled(ann_id, true)) fails e and e.kind is :forbidden
+    accept(code)  // The refusal withdrew nothing.
   })
 }
 
@@ -85,9 +87,9 @@ test "the list shows everyone who has a secretary's role, even if they can't use
     with scenarios, test_tabs {
   play(() => {
     ((ann, ann_id), secretary) = (invited("ann", :secretary), signed_in("secretary"))
-    ann.send(Server.people.invite("bo", "bo@example.com", :secretary))
     ann.send(Server.people.invite("cy", "cy@example.com", :member))
     secretary.send(Server.people.set_disabled(ann_id, true))
+    secretary.send(Server.people.invite("bo", "bo@example.com", :secretary))
     expect secretary.open_tab("/people").texts(css("tbody td")).chunks(5).map(cells => cells[4])
       == ["Suspended secretary", "Invited as secretary", "Invited", "Secretary"]
   })

@@ -48,6 +48,11 @@ pub view PersonDialog(person: Person, on.close) {
         </p>
         <TruckList trucks={entry.trucks}/>
       }
+      if person.may_change and person.is_serving_secretary {
+        <p class="alert warning">
+          "Making {person.name} a member, or suspending them, also withdraws every invitation to be a secretary that hasn't been accepted, whoever sent it. Invitations to ordinary members stay."
+        </p>
+      }
       <div class="row">
         if person.may_change { <AccountButtons person={person}/> }
         <button class="end" autofocus on.click={on.close()}>"Close"</button>
