@@ -8,6 +8,10 @@ limits src/main.stet
   // `including` lets an operator link a subfolder to another disk, which they name in MORE_DATA.
   may edit ($DATA or data) including $MORE_DATA
   nobody may use saved_state.Tx.skip_proof
+  // These exports can reach sealed complaints. Their routes serve them, and no code may call them,
+  // even in their own files, since it could copy what they give.
+  nobody may use src/complaints.mine, src/complaints.file, src/complaints.amend
+  nobody may use src/complaints.withdraw, src/people.set_disabled
 
 // The sites that the page may load from or send to. It checks each address against this as it runs (stet doc NEEDS, Pages).
 limits site

@@ -17,7 +17,6 @@ import ./complaints
 import ./matching
 import ./people
 import ./routes
-import ./secrecy
 import ./state { database }
 
 // Only these can look inside a sealed complaint or a match.
@@ -31,8 +30,9 @@ claim never uses private_rows.read_as except [
 ]
 
 // Only five exports can reach a sealed complaint, or even count the envelopes: `mine`, `file`,
-// `amend`, `withdraw` and `set_disabled`. Before you list another, give it a proof in secrecy.stet.
-// The one job that can reach them sends no reply.
+// `amend`, `withdraw` and `set_disabled`. Before you list another, give it a proof in secrecy.stet,
+// and add it to the `nobody` lines in package.stet, or any other export could call it. The one job
+// that can reach them sends no reply.
 claim never uses state.State.sealed except [
   access.own_envelope,
   matching.keep_reconsidering,
@@ -55,12 +55,6 @@ claim never uses matching.open_if_agreed except [
 ]
 
 claim never uses matching.reconsider_owner except [people.set_disabled]
-
-// A function that's listed above may be called by any other, which could then copy what it gives.
-claim never uses complaints.mine except [complaints.add_routes]
-claim never uses complaints.file except [complaints.add_routes]
-claim never uses complaints.amend except [complaints.add_routes]
-claim never uses complaints.withdraw except [complaints.add_routes]
 
 fn main() {
   system.private_file_modes()  // so that this machine's other users can't read what it saves
