@@ -51,9 +51,7 @@ pub view WarningPanel(summary: Summary, is_secretary: Bool, is_broker_disputed: 
         <MessageField label="Your warning" suggestion={suggestion_for(summary)}/>
         if is_broker_disputed {
           <p class="alert warning">
-            "The owners disagree about this broker's name or town, so a warning can't be published until you list {summary.broker.phone.spaced()} under "
-            <a href="/brokers">"Brokers"</a>
-            "."
+            "The owners disagree about this broker's name or town, so a warning can't be published until you list {summary.broker.phone.spaced()} under Brokers."
           </p>
         } else {
           <p class="muted">
