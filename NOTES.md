@@ -1,8 +1,9 @@
 # Notes
 
 ## Open questions
-- **Is a suspended secretary's account "in use"?** For now it isn't, so demoting them withdraws no invitation. The suspension has already done that, unless it was before this rule.
-- **Should one match's spelling count against another's?** Today each match is judged alone. Publishing for three owners who all typed "Rival Transport" lists the number under that name, and every other match and warning about the number then shows it, whatever its own owners typed.
+- **Can a demand be issued if its broker has been taken off the list since it was proposed?** For now it can, and the letter has the broker as they were last listed, as a warning does. An owner's spelling is never used.
+- **Should a proposal end by itself after its pay-by day?** For now it stays until the secretary cancels it. It can't be issued, and the screen says so, but owners can still answer and are still reminded to.
+- **Should an owner who has signed be reminded when a later complaint of theirs isn't covered?** For now they aren't, since they've answered. The match's screen asks them to sign again, and tells the secretary.
 
 The owner has decided these:
 1. **The six months go by the day of filing,** and not by the day it happened.
@@ -15,12 +16,14 @@ The owner has decided these:
 8. **The secretary sees how each owner spelled an unlisted broker,** and has to list the broker first if they differ.
 9. **The log doesn't show who filed, changed or withdrew a complaint,** accepted or refused, even at the price of the log of what secretaries do.
 10. **Demoting or suspending a secretary whose account is in use withdraws every unaccepted invitation to be a secretary,** whoever sent it. The screen says so beforehand. Invitations to ordinary members stay.
+11. **A suspended secretary's account isn't "in use",** so demoting them withdraws no invitation. The suspension has already done that, unless it was before this rule.
+12. **Each match's spellings are judged alone.** Publishing for three owners who all typed "Rival Transport" lists the number under that name, and every other match and warning about the number then shows it, whatever its own owners typed.
 
 ## Rules that must always hold
 **Who may do what**
 - A visitor can only sign in or create an account. Someone with an account can apply to be on the union's roll, and sees nothing else until the secretary enrols them.
 - An owner on the roll sees the warnings and the broker list, keeps their own trucks, files complaints, and sees the matches that they're in.
-- The secretary keeps the roll and the broker list, sees every match, and publishes warnings. They file complaints only if they're on the roll too.
+- The secretary keeps the roll and the broker list, sees every match, publishes warnings, and proposes, cancels and issues demands. They file complaints only if they're on the roll too.
 
 **Sealed complaints**
 - Until my complaint is in a match, nobody else sees it, or any count, list or refusal that depends on it. That includes the secretary.
@@ -40,6 +43,14 @@ The owner has decided these:
 - A warning never gives the name, phone number or truck of an owner in its match, in its message or in its broker's name or town.
 - A warning never takes its broker's name or town from owners who disagree about it.
 
+**Payments and demands**
+- Only I record or remove the payments on my complaint, and they never exceed its amount.
+- Nobody answers a demand for me. A letter names at least three different owners, and only those whose own signature on that very proposal stood when it was issued.
+- A proposal is never edited, and a letter never changes.
+- No demand or payment shows a member an owner or a complaint that they couldn't already see. Each count, total and state is of just the complaints that they can see.
+- An owner who is waiting or kept apart learns nothing of a demand, and can't sign. To other owners, declining looks the same as not answering.
+- The board says nothing of demands or payments.
+
 ## Other rules that a user would notice
 - Days are India's. A complaint counts from the day it's filed through the same day six months later, or the last day of a shorter month. One filed on 10 March counts through 10 September, and one filed on 31 August through the end of February.
 - The day it happened has no bearing on matching. It can't be in the future, or more than six months before the day of filing, even when it's changed. Those months are counted forward too, so what happened on 28 February can be filed through 28 August.
@@ -56,12 +67,24 @@ The owner has decided these:
 - A suspended owner can't sign in, and their complaints don't count toward a match until they're restored. What's already matched stays.
 - Demoting or suspending a secretary who's only invited, or already suspended, withdraws no invitation.
 - An owner can mark their matched complaint as settled. It still counts.
+- An owner can record up to 50 payments on each of their matched complaints that has an amount, even while it's marked settled, and can remove one. Each has whole rupees and the day received, from the day it happened through today. Whoever sees the complaint sees its payments.
+- A complaint's balance is its amount less its payments, or nothing while it's marked settled. "Still owed" adds up the balances. A paid complaint still counts as a voice.
 - A warning says how many owners were in the match when it was published, and adds no amounts or dates of loads, from which a broker could work out who they are. The secretary is asked to keep those out of the message.
 - The secretary can replace a warning, or lift it with a note that takes its place.
-- Mail goes to an owner whose application is decided or whose complaint is matched, to the secretaries when a match forms or grows, and to every owner about a warning. It says only that there's something to see.
+- Mail goes to an owner whose application is decided or whose complaint is matched, to the secretaries when a match forms or grows, and to every owner about a warning. It goes to each owner in a match who has a balance when a demand is proposed, or when they're let in while one is proposed, and to those who are named in a letter when it's issued. It says only that there's something to see.
 - A warning is refused if it has any word of the name of an owner in its match, their phone number, or a plate of theirs, its last four digits or its series and number. A word of five letters or more is found inside any longer one, and a shorter word when it's joined to a title or to more of the name, as in "Anilji". Digits count in any script. The broker's whole name is allowed, unless it's beside an owner's initials and so makes their whole name. No phone or plate stops a text that has no digits.
 - The name and town that an owner typed for an unlisted broker are held to the same test, for the owners behind each of that broker's warnings. If they fail it, the secretary lists the broker in their own words, and then publishes.
 - While a match's broker is unlisted, the secretary sees the name and town on each of its complaints, including those of owners who are waiting or kept apart. If any differ, other than in capitals and spaces, a warning can't be published or replaced until the broker is listed. It can still be lifted.
 - A listed broker's name and town may share words with an owner's name. They can't have the phone, a plate, every word of a name of two or more, or a name with its initials, of an owner in a match with a warning about that broker. That's checked when the warning is published or lifted, and when the listing is added or corrected.
 - A warning shows its broker as they're listed now, or as they were last listed.
 - A warning isn't taken down because someone whom it happens to name joins the match later, since that would give them away.
+- In a match whose broker is listed, the secretary can propose one demand at a time, with a message of up to 1,000 characters and a pay-by day 1 to 60 days ahead. Cancelling it drops its answers.
+- A demand's message, and its broker's name and town, have to pass a warning's check on words, when it's proposed and again when it's issued. That's against every owner in the match, including those who are waiting, are kept apart or don't sign.
+- Every owner who's in the match sees the proposal, with their own lines as the broker would. Those who have a balance, however old, have a reminder on their first screen until they answer. They can change their answer until it's issued. An owner with no balance can't sign, but can take a signature back.
+- A signature covers only the complaints that were shown, which are those that had a balance. Signing again replaces it. Signing is refused if the proposal or the owner's lines aren't as their screen has them.
+- A signature stands while its owner isn't suspended and has a balance on a complaint that it covers. An owner sees their own answer, and of the others only the signatures that stand on complaints that they can see. The secretary sees every answer.
+- With three different owners' signatures standing, the secretary can issue the demand, through its pay-by day, which ends the proposal. If the number of signatures or their total has changed since the secretary's screen showed them, they're asked to look again first.
+- A letter has the broker, heading, day of issue, message, pay-by day and total, and a line for each complaint that has a balance and a standing signature: the owner's name, the day it happened, truck, route and balance. It has no stories, owners' phones or cards, and stays when another demand is proposed.
+- Beside each letter, the match shows the present balances of its complaints, added up. It's "Paid" while that's nothing, or else "Overdue" after the pay-by day, or else "Open". The list of matches shows how many signatures stand on a proposal, or else the latest letter's state.
+- An owner sees a letter's lines only for the complaints that they can see, whether or not they signed it. A letter with no such line isn't shown to them, and isn't their latest.
+- A secretary who's also waiting or kept apart as an owner sees the demand as the secretary, but can't answer it.
