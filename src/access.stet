@@ -6,7 +6,7 @@ import server/private_rows
 import ../share/registration { Registration }
 import ./match_claims { entries_of }
 import ./roles
-import ./rows { Entry, Envelope, Owner }
+import ./rows { Entry, Envelope, Owner, Report }
 import ./state { State, match_keeper }
 
 // Refuses anyone but the secretary and the owners on the roll.
@@ -67,6 +67,19 @@ pub fn match_entries(db: State, user: User, match_id: Int) -> List<Entry> {
   }
 
   entries
+}
+
+// One of the user's own matched complaints. They have no way to name anyone else's.
+pub fn own_report(db: State, user: User, number: Int) -> Report {
+  _ = owner(db, user)
+  for match_id in db.matches.all_with_key(it => it.owner, user.id).keys() {
+    entries = visible_entries(db, user, match_id)
+    if entries.first_where(it => it.report.key() == (user.id, number)) is some(entry) {
+      return entry.report
+    }
+  }
+
+  fail calls.not_found("You have no such matched complaint.")
 }
 
 // The only way for a query to read a match. It's empty if there's no such match, or the user isn't

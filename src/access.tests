@@ -4,13 +4,14 @@ import server/scenarios { TestClient, anonymous }
 import server/two_worlds
 import ./account { joined, signed_in }
 import ./brokers { Broker, phone_of, sharma }
-import ./complaints { details_by, filing, filing_listed }
+import ./complaints { day_of, details_by, filing, filing_listed }
 import ./main { play }
 import ./people { invited }
 import ./roll { application_of, enrolled, truck_of }
 import ./profile
 import ./matches
 import ./warnings
+import ./payments
 
 // This fails if a user can see or change what's another's, or use what's the secretary's. It finds
 // each export by itself.
@@ -99,6 +100,11 @@ fn make_match(owner: TestClient, secretary: TestClient, name: Str) {
   for ally in ["a-{name}", "b-{name}"] { _ = enrolled(ally).send(filing(ally, broker: broker)) }
   id = owner.send(filing(name, broker: broker)) else panic("that's the third")
   owner.send(Server.complaints.set_settled(3, true))
+  for _ in 0..2 {
+    owner.send(Server.payments.record(3, 500, day_of("2027-02-20")))
+  }
+
+  owner.send(Server.payments.remove(3, 1))
   secretary.send(Server.brokers.add(broker))
 
   summary = owner.send(Server.matches.one(id)).summary

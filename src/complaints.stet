@@ -11,7 +11,7 @@ import ./matching
 import ./news_mail
 import ./quorum
 import ./rows
-import ./rows { Broker, Complaint, Envelope }
+import ./rows { Broker, Complaint, Envelope, Payment }
 import ./state { State }
 
 pub type Details = rows.Details
@@ -28,6 +28,8 @@ pub data OwnComplaint {
   last_day: Date,
   status: Status,
   settled_on: Date? = none,
+  payments: List<Payment> = [],
+  balance: Int = 0,  // once it's matched
 }
 
 // This keeps one account from filling the server, and is far more than a large fleet would need.
@@ -46,6 +48,8 @@ fn own_matched(db: State, user: User) -> List<OwnComplaint> {
     own.map(entry => OwnComplaint {
       ..shown(entry.report.complaint, :matched(id)),
       settled_on: db.settled_on(entry.report),
+      payments: db.ledger(entry.report).payments,
+      balance: db.balance(entry.report),
     })
   })
 }

@@ -7,7 +7,7 @@ import ../share/headings { Heading }
 import ./access
 import ./brokers
 import ./roles
-import ./rows { Admission, Broker, Contact, Details, Entry }
+import ./rows { Admission, Broker, Contact, Details, Entry, Payment }
 import ./state { State }
 import ./warnings { Published }
 
@@ -27,7 +27,13 @@ pub data Summary {
 
 // One complaint. Its number is left out, since that says how many others its owner has filed. While
 // the broker isn't listed, the secretary is given them as this complaint has them.
-pub data Account { details: Details, settled_on: Date?, broker: Broker? }
+pub data Account {
+  details: Details,
+  settled_on: Date?,
+  payments: List<Payment>,
+  balance: Int,
+  broker: Broker?,
+}
 
 // One owner, and all of their complaints in the match. Only the secretary is given the card.
 pub data Voice {
@@ -83,7 +89,6 @@ export mutation decide(_: Staff, edit db: State, id: Int, card: CardNumber, is_a
 
 pub fn summarize(db: State, id: Int, entries: [Entry]) -> Summary {
   first = entries[0]
-  unsettled = entries.filter(entry => db.settled_on(entry.report) is none)
   Summary {
     id,
     broker: brokers.as_listed(db, first.report.complaint.broker),
@@ -91,7 +96,7 @@ pub fn summarize(db: State, id: Int, entries: [Entry]) -> Summary {
     opened_on: first.opened_on,
     owner_count: owner_ids(entries).size,
     complaint_count: entries.size,
-    owed: unsettled.sum(entry => entry.report.complaint.details.amount else 0),
+    owed: entries.sum(entry => db.balance(entry.report)),
     waiting_count: owner_ids(entries).count(owner_id => db.admission(id, owner_id) is :waiting),
     warning: db.warnings.get(id).map(warning => warnings.published(db, warning)),
   }
@@ -132,6 +137,8 @@ fn voice_of(db: State, user: User, match_id: Int, owner_id: Text, entries: [Entr
     accounts: theirs.map(entry => Account {
       details: entry.report.complaint.details,
       settled_on: db.settled_on(entry.report),
+      payments: db.ledger(entry.report).payments,
+      balance: db.balance(entry.report),
       broker: spelling_to_check(db, user, entry.report.complaint.broker),
     }),
   }

@@ -12,8 +12,9 @@ import ./main { play, skip_to }
 import ./matches { Account, MatchPage, Summary, Voice }
 import ./people { id_of }
 import ./roll { application_of, enrolled }
-import ./rows { Admission }
+import ./rows { Admission, Payment }
 import ./warnings { Published }
+import ./payments
 
 // ## The model
 
@@ -26,6 +27,14 @@ data Filed {
   opened: (Int, Date)? = none,  // in which match, and when
   settled_on: Date? = none,
   is_withdrawn: Bool = false,
+  payments: List<Payment> = [],
+  recorded_count: Int = 0,
+}
+
+fn Filed.unpaid(self) -> Int { (@details.amount else 0) - @payments.sum(it => it.amount) }
+
+fn Filed.balance(self) -> Int {
+  if @opened is none or @settled_on is not none { 0 } else { @unpaid() }
 }
 
 data Model {
@@ -95,9 +104,13 @@ fn Model.page(self, viewer: Str, id: Int) -> MatchPage? {
     contact: application_of(name).contact,
     is_me: name == viewer,
     admission: @held.get((id, name)) else :admitted,
-    accounts: seen
-      .filter(it => it.owner == name)
-      .map(it => Account { details: it.details, settled_on: it.settled_on, broker: shown_broker }),
+    accounts: seen.filter(it => it.owner == name).map(it => Account {
+      details: it.details,
+      settled_on: it.settled_on,
+      payments: it.payments,
+      balance: it.balance(),
+      broker: shown_broker,
+    }),
   })
 
   summary = Summary {
@@ -107,7 +120,7 @@ fn Model.page(self, viewer: Str, id: Int) -> MatchPage? {
     opened_on: try seen.map(opened_on).min(),
     owner_count: voices.size,
     complaint_count: seen.size,
-    owed: seen.filter(it => it.settled_on is none).sum(it => it.details.amount else 0),
+    owed: seen.sum(it => it.balance()),
     waiting_count: voices.count(it => it.admission is :waiting),
     warning: @warnings.get(id),
   }
@@ -127,6 +140,8 @@ fn Model.own_list(self, owner: Str) -> List<OwnComplaint> {
       none => if @today <= it.last_day { :sealed } else { :lapsed }
     },
     settled_on: it.settled_on,
+    payments: it.payments,
+    balance: it.balance(),
   })
 }
 
@@ -140,6 +155,8 @@ type Step =
   | amend(complaint: u8)
   | withdraw(complaint: u8)
   | settle(complaint: u8)
+  | pay(complaint: u8, amount: u8)
+  | unpay(complaint: u8)
   | suspend(who: u8)
   | restore(who: u8)
   | publish(match_id: u8)
@@ -163,6 +180,9 @@ fn Run.take_step(edit self, step: Step) {
     :file(who, topic) => @file(cast[who % cast.size], topics()[topic % 3])
     :amend(which) | :withdraw(which) | :settle(which) => if not @model.filed.is_empty() {
       @change_complaint(which % @model.filed.size, step)
+    }
+    :pay(which, _) | :unpay(which) => if not @model.filed.is_empty() {
+      @change_payments(which % @model.filed.size, step)
     }
     :suspend(who) | :restore(who) => @set_suspended(cast[who % cast.size], step is :suspend(_))
     :publish(which) | :lift(which) => if @model.match_count > 0 {
@@ -222,6 +242,27 @@ fn Run.change_complaint(edit self, position: Int, step: Step) {
     if was.opened is none { return expect_refused(owner.post_call(call)) }
     owner.send(call)
     @model.filed[position].settled_on = if was.settled_on is none { @model.today } else { none }
+  }
+}
+
+// A payment is of one rupee, of all that's unpaid, or of one more than that.
+fn Run.change_payments(edit self, position: Int, step: Step) {
+  was = copy @model.filed[position]
+  if @model.suspended.has(was.owner) { return }
+  owner = @client(was.owner)
+  if step is :pay(_, pick) {
+    amount = rows.Rupees.of([1, was.unpaid(), was.unpaid() + 1][pick % 3]) else return
+    call = Server.payments.record(was.number, amount, @model.today)
+    if was.opened is none or amount > was.unpaid() { return expect_refused(owner.post_call(call)) }
+    owner.send(call)
+    edit filed = @model.filed[position]
+    filed.recorded_count += 1
+    filed.payments.push(Payment { number: filed.recorded_count, amount, received_on: @model.today })
+  } else {
+    call = Server.payments.remove(was.number, was.payments.first()?.number else 1)
+    if was.payments.is_empty() { return expect_refused(owner.post_call(call)) }
+    owner.send(call)
+    _ = @model.filed[position].payments.remove(0)
   }
 }
 
@@ -312,9 +353,9 @@ test "everyone sees what the model says, whatever follows a fourth owner's compl
 // Generated lists seldom have three owners agree, so these steps are mostly filings.
 fn busy_steps(seed: u64) -> List<Step> {
   var rng = random.new(seed), steps = List<Step>()
-  for _ in 0..80 {
+  for _ in 0..90 {
     pick = u8(rng.below(256))
-    steps.push(match rng.below(24) {
+    steps.push(match rng.below(27) {
       0..=4 => :file(pick, 0)
       5..=9 => :file(pick, u8(rng.below(3)))
       10 => :amend(pick)
@@ -325,6 +366,8 @@ fn busy_steps(seed: u64) -> List<Step> {
       18 | 19 => :publish(pick)
       20 => :lift(pick)
       21 => :decide(pick, rng.below(2) == 0)
+      22 | 23 => :pay(pick, u8(rng.below(3)))
+      24 => :unpay(pick)
       else => :pass(pick)
     })
   }

@@ -8,6 +8,7 @@ import ./complaints
 import ./matches
 import ./matching
 import ./news_mail
+import ./payments
 import ./people
 import ./profile
 import ./reset
@@ -30,6 +31,7 @@ pub fn add(edit router: backend.Router) {
   brokers.add_routes(edit router)
   complaints.add_routes(edit router)
   matches.add_routes(edit router)
+  payments.add_routes(edit router)
   people.add_routes(edit router)
   profile.add_routes(edit router)
   reset.add_routes(edit router)

@@ -115,6 +115,9 @@ pub fn Complaint.counts_toward(self, topic: Topic, day: Date) -> Bool {
 // A complaint, and whose it is.
 pub data Report { owner_id: Text, complaint: Complaint }
 
+// What's recorded about a matched complaint is saved under this.
+pub fn Report.key(self) -> (Text, Int) { (copy @owner_id, @complaint.number) }
+
 // ## Matches
 
 pub data Entry { report: Report, opened_on: Date }
@@ -133,6 +136,18 @@ pub fn Match.topic(self) -> Topic { @entries[0].report.complaint.topic() }
 // Anyone who hears of a match can file the same complaint, in the hope of reading the names in it.
 // So an owner who joins one that has already formed waits for the secretary to admit them.
 pub type Admission = waiting | admitted | kept_apart
+
+// ## Payments
+
+// Two may have the same amount and day, so each is numbered within its complaint.
+pub data Payment { key number: Int, amount: Rupees, received_on: Date }
+
+pub const most_payments = 50
+
+// The payments on one matched complaint, in the order that they were recorded.
+pub data Ledger { payments: List<Payment> = [], recorded_count: Int = 0 }
+
+pub fn Ledger.paid(self) -> Int { @payments.sum(payment => payment.amount) }
 
 // ## Warnings
 

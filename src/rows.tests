@@ -31,6 +31,10 @@ const old_store: [u8] = embed "../test/data/complaints_v1.store"
 // 2027-03-01. Anil, Gurpreet and Ramesh matched, Dev joined them, and there's no warning.
 const four_owners: [u8] = embed "../test/data/four_owners.store"
 
+// This is the store as the last release with no payments left it, on 2027-03-01. It has the match
+// that `three_unpaid` makes, in which Ramesh has marked his complaint settled.
+const ramesh_settled: [u8] = embed "../test/data/ramesh_settled.store"
+
 fn start_on(store: [u8]) {
   scenarios.send_sigterm()
   scenarios.write_file("old/state.0", "")
@@ -73,5 +77,14 @@ test "whoever joined a match unchecked stays in, and the next owner waits" with 
     for name in four { expect names_seen_by(signed_in(name)) == four }
     expect names_seen_by(complainant("farid")) == ["farid"]
     for name in four { expect names_seen_by(signed_in(name)) == four }
+  })
+}
+
+test "a complaint that was settled before there were payments has no balance" with scenarios {
+  play(() => {
+    start_on(ramesh_settled)
+    page = signed_in("secretary").send(Server.matches.one(1))
+    expect page.summary.owed == 124_500
+    expect page.voices.all(voice => voice.accounts.all(it => it.payments.is_empty()))
   })
 }

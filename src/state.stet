@@ -8,11 +8,12 @@ import server/store
 import ../share/calendar { day_in_india }
 import ./match_claims
 import ./match_rules
+import ./payment_rules
 import ./roll_rules
 import ./roles
 import ./roles { Role }
 import ./rows {
-  Admission, Applicant, CardNumber, Envelope, Listing, Match, Name, Owner, Report, Warning,
+  Admission, Applicant, CardNumber, Envelope, Ledger, Listing, Match, Name, Owner, Report, Warning,
 }
 import ./warning_rules
 
@@ -38,6 +39,7 @@ pub type State {
 
   // The day that a matched complaint was settled, by its owner's id and its number.
   pub settlements: store.Table<(Text, Int), Date> = store.Table(),
+  pub ledgers: store.Table<(Text, Int), Ledger> = store.Table(),  // likewise
 }
 
 pub State is store.Tables
@@ -111,6 +113,15 @@ pub fn State.settled_on(self, report: Report) -> Date? {
   @settlements.get((report.owner_id, report.complaint.number))
 }
 
+pub fn State.ledger(self, report: Report) -> Ledger { @ledgers.get(report.key()) else Ledger {} }
+
+// What's still owed on a matched complaint.
+pub fn State.balance(self, report: Report) -> Int {
+  amount = report.complaint.details.amount else return 0
+  if @settled_on(report) is not none { return 0 }
+  amount - @ledger(report).paid()
+}
+
 pub fn State.admission(self, match_id: Int, owner_id: Str) -> Admission {
   @latecomers.get((match_id, owner_id)) else :admitted
 }
@@ -151,6 +162,7 @@ pub State is saved_state.Stored {
       warnings: _,
       latecomers: _,
       settlements: _,
+      ledgers: _,
     } = after
 
     tx.guard_rule(
@@ -200,6 +212,17 @@ pub State is saved_state.Stored {
       match_rules.settlements_are_own(before, after, tx),
     )
     proved require kept_settlements
+
+    kept_payments = tx.keeps_rule(
+      "only its owner records or removes a complaint's payments",
+      payment_rules.payments_are_own(before, after, tx),
+    )
+    proved require kept_payments
+
+    tx.guard_rule(
+      "payments are on a matched complaint, and never exceed its amount",
+      payment_rules.payments_fit(before, after),
+    )
 
     tx.guard_rule(
       "a matched complaint is never changed or removed",

@@ -290,3 +290,36 @@ test "only its owner says that a complaint is settled" {
   expect refusal(State {}, "secretary", db => db.settlements.put(("anil", 1), today()))
     == "only its owner says that a complaint is settled"
 }
+
+fn put_payments(edit db: State, key: (Text, Int), amounts: [rows.Rupees]) {
+  payments = amounts.map(amount => rows.Payment { number: 1, amount, received_on: today() })
+  db.ledgers.put(key, Ledger { payments })
+}
+
+// Anil, Bala and Chand are in match 1, and each is owed ₹12,000.
+fn three_matched() -> State {
+  var union = two_sealed()
+  put_match(edit union, reports_by(["anil", "bala", "chand"]))
+  union
+}
+
+test "only its owner records or removes a complaint's payments" {
+  var union = three_matched()
+  rule = "only its owner records or removes a complaint's payments"
+  other = each("bala", "secretary")
+  expect refusal(union, "anil", db => put_payments(edit db, ("anil", 1), [500])) is none
+  expect refusal(union, other, db => put_payments(edit db, ("anil", 1), [500])) == rule
+
+  put_payments(edit union, ("anil", 1), [500])
+  expect refusal(union, other, db => put_payments(edit db, ("anil", 1), [])) == rule
+  expect refusal(union, other, db => db.ledgers.remove(("anil", 1))) == rule
+}
+
+test "payments are on a matched complaint, and never exceed its amount" {
+  (union, rule) =
+    (three_matched(), "payments are on a matched complaint, and never exceed its amount")
+  expect refusal(union, "anil", db => put_payments(edit db, ("anil", 1), [11_000, 1_000])) is none
+  expect refusal(union, "anil", db => put_payments(edit db, ("anil", 1), [11_000, 1_001])) == rule
+  expect refusal(union, "anil", db => put_payments(edit db, ("anil", 2), [1])) == rule
+  expect refusal(two_sealed(), "anil", db => put_payments(edit db, ("anil", 1), [1])) == rule
+}

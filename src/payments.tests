@@ -1,0 +1,127 @@
+import tasks
+import server/scenarios { TestClient }
+import ./account { signed_in }
+import ./brokers { sharma }
+import ./complaints { day_of, details_by, filing, statuses }
+import ./main { play }
+import ./roll { enrolled }
+import ./rows { Details }
+import ./matches
+
+pub data Cast { anil: TestClient, gurpreet: TestClient, ramesh: TestClient, secretary: TestClient }
+
+// Makes match 1, about Sharma Roadlines, who is listed and owes these three ₹1,34,300.
+pub fn three_unpaid() -> Cast {
+  secretary = signed_in("secretary")
+  secretary.send(Server.brokers.add(sharma()))
+  (anil, gurpreet) = (unpaid("anil", 64_000), unpaid("gurpreet", 18_500))
+  file_unpaid(gurpreet, "gurpreet", 42_000)
+  Cast { anil, gurpreet, ramesh: unpaid("ramesh", 9_800), secretary }
+}
+
+// Enrols an owner, who complains that Sharma owes them this much.
+pub fn unpaid(name: Str, amount: Rupees?, day: Str = "2027-02-10") -> TestClient {
+  owner = enrolled(name)
+  file_unpaid(owner, name, amount, day: day)
+  owner
+}
+
+pub fn file_unpaid(owner: TestClient, name: Str, amount: Rupees?, day: Str = "2027-02-10") {
+  details = Details { ..details_by(name, day), amount }
+  _ = owner.send(Server.complaints.file(:listed(sharma().phone), :unpaid_balance, details))
+}
+
+pub fn payment_of(
+  amount: Rupees,
+  day: Str = "2027-03-01",
+  complaint: Int = 1,
+) -> calls.ExportCall<()> {
+  Server.payments.record(complaint, amount, day_of(day))
+}
+
+pub fn still_owed(viewer: TestClient) -> Int { viewer.send(Server.matches.one(1)).summary.owed }
+
+fn payments_seen_by(viewer: TestClient) -> List<Text> {
+  viewer.send(Server.matches.one(1)).voices.flat_map(voice => {
+    voice.accounts
+      .flat_map(it => it.payments)
+      .map(it => "{voice.name} {it.amount} {it.received_on}")
+  })
+}
+
+test "a part payment comes off what's owed, for everyone in the match" with scenarios {
+  play(() => {
+    Cast { anil, gurpreet, ramesh, secretary } = three_unpaid()
+    anil.send(payment_of(40_000))
+    for viewer in [copy anil, copy gurpreet, copy ramesh, copy secretary] {
+      expect payments_seen_by(viewer) == ["anil 40000 2027-03-01"] and still_owed(viewer) == 94_300
+    }
+
+    expect anil.send(payment_of(24_001)) fails e and e.message.contains("more than the amount")
+    expect anil.send(payment_of(1, "2027-02-09")) fails e and e.message.contains("before the day")
+    expect anil.send(payment_of(1, "2027-03-02")) fails e and e.message.contains("hasn't come")
+
+    anil.send(Server.complaints.set_settled(1, true))
+    expect still_owed(secretary) == 70_300
+    anil.send(Server.complaints.set_settled(1, false))
+    expect still_owed(secretary) == 94_300
+    anil.send(Server.payments.remove(1, 1))
+    expect still_owed(secretary) == 134_300 and payments_seen_by(secretary).is_empty()
+  })
+}
+
+test "nobody records or removes a payment of another owner's" with scenarios {
+  play(() => {
+    Cast { anil, gurpreet, secretary, .. } = three_unpaid()
+    anil.send(payment_of(40_000))
+    expect secretary.send(payment_of(1)) fails e and e.kind is :forbidden
+    expect secretary.send(Server.payments.remove(1, 1)) fails e and e.kind is :forbidden
+    expect gurpreet.send(Server.payments.remove(1, 1)) fails e and e.kind is :not_found
+
+    // The same numbers are Gurpreet's own.
+    gurpreet.send(payment_of(1))
+    expect payments_seen_by(anil) == ["anil 40000 2027-03-01", "gurpreet 1 2027-03-01"]
+  })
+}
+
+test "a payment needs a matched complaint that has an amount" with scenarios {
+  play(() => {
+    anil = three_unpaid().anil
+    file_unpaid(anil, "anil", none)
+    _ = anil.send(filing("anil", broker: brokers.deccan()))
+    expect anil.send(payment_of(1, complaint: 2)) fails e and e.message.contains("no amount")
+    expect anil.send(payment_of(1, complaint: each(3, 4))) fails e and e.kind is :not_found
+  })
+}
+
+test "a complaint has up to 50 payments, and each is removed only once" with scenarios {
+  play(() => {
+    anil = three_unpaid().anil
+    for _ in 0..50 { anil.send(payment_of(100, "2027-02-10")) }
+    expect anil.send(payment_of(100)) fails e and e.message.contains("50 payments")
+    anil.send(Server.payments.remove(1, 50))
+    anil.send(payment_of(100, "2027-02-10"))
+    expect anil.send(Server.payments.remove(1, 50)) fails e and e.kind is :not_found
+    expect still_owed(anil) == 129_300
+  })
+}
+
+test "a complaint that's paid in full still counts as a voice" with scenarios {
+  play(() => {
+    Cast { anil, ramesh, .. } = three_unpaid()
+    anil.send(payment_of(64_000))
+    ramesh.send(payment_of(9_800))
+    expect anil.send(Server.matches.one(1)).summary.owner_count == 3
+    expect statuses(unpaid("dev", 5_000)) == [:matched(1)]
+  })
+}
+
+test "payments that race never exceed the amount" with scenarios {
+  play(() => {
+    anil = three_unpaid().anil
+    simulate(only: [], () => {
+      replies = tasks.map_index(3, _ => anil.post_call(payment_of(30_000)))
+      expect replies.count(reply => reply.status() == 400) == 1 and still_owed(anil) == 74_300
+    })
+  })
+}
