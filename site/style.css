@@ -90,6 +90,8 @@ article.card h2, .tile h2 { font-size: 1.15rem }
 a.tile { color: inherit; text-decoration: none }
 a.tile:hover { border-color: var(--primary) }
 .account { --gap: 0.5rem; padding-top: 0.75rem; border-top: 1px dashed var(--border) }
+.payments { margin: 0; padding: 0.5rem 0.75rem; border-radius: var(--radius); background: var(--muted); list-style: none }
+.payments li { display: flex; justify-content: space-between; align-items: center; gap: 0.5rem; margin: 0 }
 .spelling { overflow-wrap: anywhere }
 .reminder { display: flex; align-items: center; gap: 0.6rem; font-weight: 600; text-decoration: none }
 .reminder::after { content: "→"; margin-inline-start: auto }

@@ -1,5 +1,6 @@
 import tasks
-import server/scenarios { TestClient }
+import test_tabs { css }
+import server/scenarios { TestClient, becomes_true }
 import ./account { signed_in }
 import ./brokers { sharma }
 import ./complaints { day_of, details_by, filing, statuses }
@@ -123,5 +124,41 @@ test "payments that race never exceed the amount" with scenarios {
       replies = tasks.map_index(3, _ => anil.post_call(payment_of(30_000)))
       expect replies.count(reply => reply.status() == 400) == 1 and still_owed(anil) == 74_300
     })
+  })
+}
+
+test "an owner records a payment and removes it, while the others watch" with scenarios, test_tabs {
+  play(() => {
+    Cast { anil, gurpreet, secretary, .. } = three_unpaid()
+    tab = anil.open_tab("/complaints")
+    other = each(gurpreet, secretary).open_tab("/matches/1")
+    tab.click("Record a payment on complaint 1")
+    expect tab.value("Day received") == "2027-03-01"
+    tab.type("Rupees received", "64001")
+    tab.click("Record it")
+    expect tab.is_visible("The payments can't come to more than the amount owed.")
+    tab.type("Rupees received", "40000")
+    tab.type("Day received", "2027-02-27")
+    tab.click("Record it")
+
+    shown: List<Text> = ["₹40,000 received 27 Feb 2027", "Balance ₹24,000"]
+    expect tab.texts(css(".payments span, .payments strong")) == shown
+    expect becomes_true(15s, () => other.texts(css(".payments li")) == shown)
+    expect other.texts(css(".stats dd"))[2] == "₹94,300"
+
+    tab.click("Remove the payment of ₹40,000 on 27 Feb 2027")
+    tab.click("Remove it")
+    expect becomes_true(15s, () => other.texts(css(".stats dd"))[2] == "₹1,34,300")
+    expect tab.count(css(".payments")) == 0 and other.count(css(".payments")) == 0
+  })
+}
+
+test "a complaint with no amount has no button to record a payment" with scenarios, test_tabs {
+  play(() => {
+    anil = three_unpaid().anil
+    file_unpaid(anil, "anil", none)
+    tab = anil.open_tab("/complaints")
+    expect tab.count(css(".complaint")) == 2
+      and tab.texts(css(".complaint button")) == ["Record a payment"]
   })
 }

@@ -6,6 +6,7 @@ import ../../src/complaints { OwnComplaint }
 import ./complaint_editor { ComplaintEditor }
 import ./layout { Shell }
 import ./parts { DetailsText, day_text }
+import ./payment_parts { NewPayment, PaymentList }
 
 view ComplaintsScreen() at "/complaints" in Shell {
   live mine = await Server.complaints.mine()
@@ -46,6 +47,11 @@ view ComplaintCard(complaint: OwnComplaint) {
     </header>
     <DetailsText details={complaint.details} settled_on={complaint.settled_on}/>
     if complaint.status is :matched(match_id) {
+      <PaymentList
+        payments={complaint.payments}
+        balance={complaint.balance}
+        complaint_number={complaint.number}
+      />
       <MatchedFooter complaint={complaint} match_id={match_id}/>
     } else {
       <SealedFooter complaint={complaint}/>
@@ -56,6 +62,7 @@ view ComplaintCard(complaint: OwnComplaint) {
 view MatchedFooter(complaint: OwnComplaint, match_id: Int) {
   live is_settled = Server.complaints.set_settled.pending_for(complaint.number)?.is_settled
     else (complaint.settled_on is not none)
+  var is_recording = false
 
   <footer class="card-foot">
     <label>
@@ -66,8 +73,22 @@ view MatchedFooter(complaint: OwnComplaint, match_id: Int) {
       />
       "The broker has settled this"
     </label>
-    <a class="button small end" href="/matches/{match_id}">"See the match"</a>
+    <div class="row end">
+      if complaint.details.amount is not none {
+        <button
+          class="small"
+          aria-label="Record a payment on complaint {complaint.number}"
+          on.click={@is_recording = true}
+        >
+          "Record a payment"
+        </button>
+      }
+      <a class="button small" href="/matches/{match_id}">"See the match"</a>
+    </div>
   </footer>
+  if @is_recording {
+    <NewPayment complaint={complaint} on.close={@is_recording = false}/>
+  }
 }
 
 view SealedFooter(complaint: OwnComplaint) {

@@ -5,6 +5,7 @@ import ../../src/account
 import ../../src/matches { CardNumber, Summary, Voice }
 import ./layout { Shell }
 import ./parts { DetailsText, PhoneLink, day_text, rupees }
+import ./payment_parts { PaymentList }
 import ./warning_panel { WarningPanel }
 
 view MatchScreen(id: Int) at "/matches/{id}" in Shell {
@@ -63,6 +64,7 @@ view VoiceCard(match_id: Int, voice: Voice, is_secretary: Bool) {
     for i, account in voice.accounts key i {
       <div class="stack account">
         <DetailsText details={account.details} settled_on={account.settled_on}/>
+        <PaymentList payments={account.payments} balance={account.balance}/>
         if account.broker is some(broker) {
           <p class="spelling muted">
             "Gave the broker as " <strong>"{broker.name}, {broker.town}"</strong>
