@@ -6,7 +6,7 @@ import server/private_rows
 import ../share/registration { Registration }
 import ./match_claims { entries_of }
 import ./roles
-import ./rows { Entry, Envelope, Owner, Report }
+import ./rows { Entry, Envelope, Owner, Proposal, Report }
 import ./state { State, match_keeper }
 
 // Refuses anyone but the secretary and the owners on the roll.
@@ -154,6 +154,25 @@ fn were_open_together(a: Entry, b: Entry) -> Bool {
   claim result == (opened_in_time_for(a, b) and opened_in_time_for(b, a))
 
   a.opened_on <= b.report.complaint.last_day() and b.opened_on <= a.report.complaint.last_day()
+}
+
+// ## Demands
+// `entries` are those of the match that the user may see.
+
+// Whether the user is one of the match's owners, and has been let in.
+pub fn may_answer(db: State, user: User, match_id: Int, entries: [Entry]) -> Bool {
+  entries.any(entry => entry.report.owner_id == user.id)
+    and db.admission(match_id, user.id) is :admitted
+}
+
+// An owner who's waiting or kept apart is told the same as if there were none.
+pub fn visible_proposal(db: State, user: User, match_id: Int, entries: [Entry]) -> Proposal? {
+  proposal = try db.proposals.get(match_id)
+  if roles.is_secretary(user.role) or may_answer(db, user, match_id, entries) {
+    proposal
+  } else {
+    none
+  }
 }
 
 // ## What the claims mean

@@ -7,6 +7,7 @@ import ./brokers { Broker, phone_of, sharma }
 import ./complaints { day_of, details_by, filing, filing_listed }
 import ./main { play }
 import ./people { invited }
+import ./proposals { proposed_to, proposing }
 import ./roll { application_of, enrolled, truck_of }
 import ./profile
 import ./matches
@@ -53,6 +54,8 @@ const only_for_secretary: List<Text> = [
   "/_calls/roll/enrol",
   "/_calls/roll/decline",
   "/_calls/matches/decide",
+  "/_calls/proposals/propose",
+  "/_calls/proposals/cancel",
   "/_calls/warnings/publish",
   "/_calls/warnings/lift",
   "/_calls/brokers/add",
@@ -113,4 +116,8 @@ fn make_match(owner: TestClient, secretary: TestClient, name: Str) {
   secretary.send(Server.matches.decide(id, application_of("c-{name}").card, false))
   warned = secretary.send(Server.matches.one(id)).summary
   secretary.send(Server.warnings.lift(Seen.of(warned), "It's been paid."))
+
+  secretary.send(proposing(id: id))
+  secretary.send(Server.proposals.cancel(id, proposed_to(secretary, id: id).id))
+  secretary.send(proposing(id: id))
 }

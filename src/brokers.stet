@@ -14,7 +14,7 @@ pub type Broker = rows.Broker
 // The secretary's spelling is used in place of an owner's.
 pub fn as_listed(db: State, broker: Broker) -> Broker { listed_under(db, broker.phone) else broker }
 
-fn listed_under(db: State, phone: Phone) -> Broker? {
+pub fn listed_under(db: State, phone: Phone) -> Broker? {
   broker = try db.brokers.get(phone.digits)?.broker
   if broker.phone != phone { panic("a broker is listed under their own number") }
   broker
@@ -71,6 +71,13 @@ export mutation remove(_: Staff, edit db: State, seen: Seen<Broker>) {
     }
 
     _ = db.warnings.update(id, warning => { warning.broker = saved })
+  }
+
+  // So would a demand's letter.
+  for id in db.proposals.all().keys() {
+    if db.proposals.get(id)?.broker.phone == saved.phone {
+      _ = db.proposals.update(id, proposal => { proposal.broker = saved })
+    }
   }
 }
 

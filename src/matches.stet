@@ -2,10 +2,11 @@
 // that the user may see.
 import calls
 import time { Date }
-import server/backend { Staff, User }
+import server/backend { Staff, Tx, User }
 import ../share/headings { Heading }
 import ./access
 import ./brokers
+import ./proposals
 import ./roles
 import ./rows { Admission, Broker, Contact, Details, Entry, Payment }
 import ./state { State }
@@ -78,13 +79,24 @@ export query one(user: User, db: State, id: Int) -> MatchPage {
 
 // Lets a latecomer into a match, or keeps them apart. Once they've read the names, there's no going
 // back.
-export mutation decide(_: Staff, edit db: State, id: Int, card: CardNumber, is_admitted: Bool) {
+export mutation decide(
+  staff: Staff,
+  edit db: State,
+  edit tx: Tx,
+  id: Int,
+  card: CardNumber,
+  is_admitted: Bool,
+) {
   (owner_id, owner) = db.owners.find(it => it.card, card) else fail calls.not_found()
   if db.admission(id, owner_id) is :admitted {
     fail calls.invalid("{owner.name} isn't waiting to be let into this match.")
   }
 
   db.latecomers.put((id, owner_id), if is_admitted { :admitted } else { :kept_apart })
+  if db.proposals.has(id) {
+    entries = access.visible_entries(db, User.of_staff(staff), id)
+    proposals.ask_owners(db, edit tx, id, entries.filter(it => it.report.owner_id == owner_id))
+  }
 }
 
 pub fn summarize(db: State, id: Int, entries: [Entry]) -> Summary {

@@ -4,10 +4,10 @@ import ./main { play }
 import ./roll { enrolled }
 import ./warnings { warn }
 
-const everyone = ["anil", "bala", "chand", "dev", "secretary"]
+const everyone = ["anil", "bala", "chand", "dev", "gurpreet", "ramesh", "secretary"]
 
 // Returns who is sent mail as a result of this step.
-fn mailed_by(step: fn()) -> List<Text> {
+pub fn mailed_by(step: fn()) -> List<Text> {
   wait(1m)
   since = checkpoint()
   step()

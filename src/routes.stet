@@ -5,12 +5,14 @@ import ./account
 import ./account_mail
 import ./brokers
 import ./complaints
+import ./demands
 import ./matches
 import ./matching
 import ./news_mail
 import ./payments
 import ./people
 import ./profile
+import ./proposals
 import ./reset
 import ./roll
 import ./state { database }
@@ -30,10 +32,12 @@ pub fn add(edit router: backend.Router) {
   account.add_routes(edit router)
   brokers.add_routes(edit router)
   complaints.add_routes(edit router)
+  demands.add_routes(edit router)
   matches.add_routes(edit router)
   payments.add_routes(edit router)
   people.add_routes(edit router)
   profile.add_routes(edit router)
+  proposals.add_routes(edit router)
   reset.add_routes(edit router)
   roll.add_routes(edit router)
   warnings.add_routes(edit router)

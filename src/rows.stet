@@ -163,3 +163,9 @@ pub data Warning {
   dated: Date,
   is_lifted: Bool = false,
 }
+
+// ## Demands
+
+// Its id is random, since a number would count the proposals and letters that an owner can't see.
+// Its broker is only used if they're taken off the list.
+pub data Proposal { id: Text, broker: Broker, message: Message, pay_by: Date }

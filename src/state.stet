@@ -6,6 +6,7 @@ import server/private_rows { Private }
 import server/saved_state
 import server/store
 import ../share/calendar { day_in_india }
+import ./demand_rules
 import ./match_claims
 import ./match_rules
 import ./payment_rules
@@ -13,7 +14,8 @@ import ./roll_rules
 import ./roles
 import ./roles { Role }
 import ./rows {
-  Admission, Applicant, CardNumber, Envelope, Ledger, Listing, Match, Name, Owner, Report, Warning,
+  Admission, Applicant, CardNumber, Envelope, Ledger, Listing, Match, Name, Owner, Proposal, Report,
+  Warning,
 }
 import ./warning_rules
 
@@ -40,6 +42,8 @@ pub type State {
   // The day that a matched complaint was settled, by its owner's id and its number.
   pub settlements: store.Table<(Text, Int), Date> = store.Table(),
   pub ledgers: store.Table<(Text, Int), Ledger> = store.Table(),  // likewise
+
+  pub proposals: store.Table<Int, Proposal> = store.Table(),  // by match id
 }
 
 pub State is store.Tables
@@ -163,6 +167,7 @@ pub State is saved_state.Stored {
       latecomers: _,
       settlements: _,
       ledgers: _,
+      proposals: _,
     } = after
 
     tx.guard_rule(
@@ -260,6 +265,17 @@ pub State is saved_state.Stored {
     tx.guard_rule(
       "only the secretary admits an owner to an existing match",
       match_rules.latecomers_wait(before, after, tx),
+    )
+
+    kept_proposals = tx.keeps_rule(
+      "only the secretary proposes or ends a demand, and nobody edits one",
+      demand_rules.secretary_proposes(before, after, tx),
+    )
+    proved require kept_proposals
+
+    tx.guard_rule(
+      "a demand's message and broker name no owner",
+      warning_rules.demands_name_nobody(before, after),
     )
 
     // Only a test that breaks a rule on purpose skips these.

@@ -323,3 +323,37 @@ test "payments are on a matched complaint, and never exceed its amount" {
   expect refusal(union, "anil", db => put_payments(edit db, ("anil", 2), [1])) == rule
   expect refusal(two_sealed(), "anil", db => put_payments(edit db, ("anil", 1), [1])) == rule
 }
+
+fn proposal() -> Proposal {
+  Proposal { id: "first", broker: sharma(), message: "Pay up.", pay_by: day_of("2027-03-15") }
+}
+
+test "only the secretary proposes or ends a demand, and nobody edits one" {
+  var union = three_matched()
+  rule = "only the secretary proposes or ends a demand, and nobody edits one"
+  expect refusal(union, "secretary", db => db.proposals.put(1, proposal())) is none
+  expect refusal(union, "secretary", db => db.proposals.put(2, proposal())) == rule
+  expect refusal(union, "anil", db => db.proposals.put(1, proposal())) == rule
+
+  union.proposals.put(1, proposal())
+  expect refusal(union, "secretary", db => db.proposals.remove(1)) is none
+  expect refusal(union, "anil", db => db.proposals.remove(1)) == rule
+  edited = each(
+    Proposal { ..proposal(), message: "Pay now." },
+    Proposal { ..proposal(), pay_by: today() },
+    Proposal { ..proposal(), id: "second" },
+  )
+  expect refusal(union, "secretary", db => db.proposals.put(1, edited)) == rule
+  readdressed = Proposal { ..proposal(), broker: brokers.deccan() }
+  expect refusal(union, "anil", db => db.proposals.put(1, readdressed)) == rule
+}
+
+test "a proposal's message and broker name no owner" {
+  town: rows.Town = "{application_of("anil").truck}"
+  named = each(
+    Proposal { ..proposal(), message: "Pay Chand first." },
+    Proposal { ..proposal(), broker: Broker { ..sharma(), town } },
+  )
+  expect refusal(three_matched(), "secretary", db => db.proposals.put(1, named))
+    == "a demand's message and broker name no owner"
+}

@@ -1,6 +1,6 @@
-// What `State.rules` asks of the words on the board. It shares no code with anonymity.stet, not
-// even the list of titles, so that one slip can't change both. That file takes a text apart into
-// words, and this one searches it for each spelling that's forbidden.
+// What `State.rules` asks of the words on the board and in a demand. It shares no code with
+// anonymity.stet, not even the list of titles, so that one slip can't change both. That file takes
+// a text apart into words, and this one searches it for each spelling that's forbidden.
 import text_search
 import unicode
 import ./match_rules
@@ -18,6 +18,18 @@ pub fn warnings_name_nobody(before: State, after: State) -> Bool {
   in_warnings and after.brokers.all_changes(before.brokers, (_, _, _) => {
     after.warnings.all().keys().all(id => is_fitly_listed(before, after, id))
   })
+}
+
+pub fn demands_name_nobody(before: State, after: State) -> Bool {
+  after.proposals.all_changes(before.proposals, (id, was, now) => {
+    proposal = now else return true
+    was is not none or is_fit_demand(after, id, proposal.broker, proposal.message)
+  })
+}
+
+fn is_fit_demand(db: State, match_id: Int, broker: Broker, message: Str) -> Bool {
+  hidden = hidden_in(db, match_id)
+  is_fit_broker(broker, hidden) and is_fit_message(message, broker.name, hidden)
 }
 
 fn is_fitly_listed(before: State, after: State, id: Int) -> Bool {

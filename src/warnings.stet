@@ -103,7 +103,7 @@ fn check_unlisted(broker: Broker, owners: [Identity]) {
   )
 }
 
-fn check_words(broker: Broker, message: Str, owners: [Identity]) {
+pub fn check_words(broker: Broker, message: Str, owners: [Identity]) {
   if anonymity.giveaway_in_listed(broker, owners) is some(giveaway) {
     fail calls.invalid(
       "“{giveaway}”, in the broker's name or town, would point to an owner in this match. First put that right under Brokers."
