@@ -165,6 +165,15 @@ pub fn may_answer(db: State, user: User, match_id: Int, entries: [Entry]) -> Boo
     and db.admission(match_id, user.id) is :admitted
 }
 
+pub fn check_may_answer(db: State, user: User, match_id: Int, entries: [Entry]) {
+  if not may_answer(db, user, match_id, entries) {
+    fail calls.forbidden("Only an owner who has been let into this match can answer.")
+  }
+}
+
+// Anyone else sees their own answer, and the signatures that stand.
+pub fn may_see_every_answer(user: User) -> Bool { roles.is_secretary(user.role) }
+
 // An owner who's waiting or kept apart is told the same as if there were none.
 pub fn visible_proposal(db: State, user: User, match_id: Int, entries: [Entry]) -> Proposal? {
   proposal = try db.proposals.get(match_id)

@@ -7,7 +7,7 @@ import ./brokers { Broker, phone_of, sharma }
 import ./complaints { day_of, details_by, filing, filing_listed }
 import ./main { play }
 import ./people { invited }
-import ./proposals { proposed_to, proposing }
+import ./proposals { declining, proposed_to, proposing, signing }
 import ./roll { application_of, enrolled, truck_of }
 import ./profile
 import ./matches
@@ -118,6 +118,9 @@ fn make_match(owner: TestClient, secretary: TestClient, name: Str) {
   secretary.send(Server.warnings.lift(Seen.of(warned), "It's been paid."))
 
   secretary.send(proposing(id: id))
-  secretary.send(Server.proposals.cancel(id, proposed_to(secretary, id: id).id))
+  secretary.send(Server.proposals.cancel(id, proposed_to(secretary, id: id).tally.proposal_id))
   secretary.send(proposing(id: id))
+  owner.send(Server.complaints.set_settled(3, false))
+  owner.send(declining(owner, id: id))
+  owner.send(signing(owner, id: id))
 }

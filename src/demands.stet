@@ -6,10 +6,27 @@ import server/backend { Now, User }
 import ../share/calendar { day_in_india }
 import ./access
 import ./brokers
-import ./rows { Broker }
+import ./matches
+import ./proposals { Request, Tally }
+import ./rows { Broker, Entry, Proposal }
 import ./state { State }
 
-pub data Proposed { id: Text, broker: Broker, message: Text, pay_by: Date, is_too_late: Bool }
+// A signature has lapsed while its owner is suspended, or has no balance on what it covers.
+pub type Stance = unanswered | declined | standing(total: Int) | lapsed
+
+// `unsigned_count` is how many of their complaints have a balance that they haven't signed for.
+pub data Reply { name: Text, is_me: Bool, stance: Stance, unsigned_count: Int }
+
+// `request` is for an owner who may answer.
+pub data Proposed {
+  broker: Broker,
+  message: Text,
+  pay_by: Date,
+  is_too_late: Bool,
+  tally: Tally,
+  replies: List<Reply>,
+  request: Request?,
+}
 
 pub data DemandPage { is_broker_listed: Bool, proposed: Proposed? }
 
@@ -17,12 +34,55 @@ export query of_match(user: User, db: State, now: Now, match_id: Int) -> DemandP
   entries = access.match_entries(db, user, match_id)
   DemandPage {
     is_broker_listed: db.brokers.has(entries[0].report.complaint.broker.phone.digits),
-    proposed: access.visible_proposal(db, user, match_id, entries).map(proposal => Proposed {
-      id: proposal.id,
-      broker: brokers.as_listed(db, proposal.broker),
-      message: proposal.message,
-      pay_by: proposal.pay_by,
-      is_too_late: day_in_india(now) > proposal.pay_by,
-    }),
+    proposed: proposed_for(db, user, match_id, entries, day_in_india(now)),
+  }
+}
+
+fn proposed_for(db: State, user: User, match_id: Int, entries: [Entry], today: Date) -> Proposed? {
+  proposal = try access.visible_proposal(db, user, match_id, entries)
+  Proposed {
+    broker: brokers.as_listed(db, proposal.broker),
+    message: proposal.message,
+    pay_by: proposal.pay_by,
+    is_too_late: today > proposal.pay_by,
+    tally: proposals.tally_of(db, match_id, proposal, entries),
+    replies: replies_for(db, user, match_id, proposal, entries),
+    request: if access.may_answer(db, user, match_id, entries) {
+      proposals.request_for(db, user, match_id, proposal, entries)
+    } else {
+      none
+    },
+  }
+}
+
+fn replies_for(
+  db: State,
+  user: User,
+  match_id: Int,
+  proposal: Proposal,
+  entries: [Entry],
+) -> List<Reply> {
+  matches.owner_ids(entries)
+    .filter(owner_id => db.admission(match_id, owner_id) is :admitted)
+    .map(owner_id => reply_of(db, user, proposal, owner_id, entries))
+    .filter(it => it.is_me or it.stance is :standing(_) or access.may_see_every_answer(user))
+}
+
+fn reply_of(db: State, user: User, proposal: Proposal, owner_id: Text, entries: [Entry]) -> Reply {
+  owner = db.owners.get(owner_id) else panic("nobody is ever taken off the roll")
+  theirs = entries.filter(entry => entry.report.owner_id == owner_id)
+  signed = proposals.signed_for(db, proposal, theirs)
+  Reply {
+    name: owner.name,
+    is_me: owner_id == user.id,
+    stance: match proposal.answers.get(owner_id) {
+      none => :unanswered
+      some(:declined) => :declined
+      some(:signed(_)) if signed.is_empty() => :lapsed
+      some(:signed(_)) => :standing(signed.sum(report => db.balance(report)))
+    },
+    unsigned_count: theirs.count(
+      it => db.balance(it.report) > 0 and not proposal.covers(it.report)
+    ),
   }
 }

@@ -115,7 +115,7 @@ pub fn summarize(db: State, id: Int, entries: [Entry]) -> Summary {
 }
 
 // Each owner once, beginning with the one whom it happened to first.
-fn owner_ids(entries: [Entry]) -> List<Text> {
+pub fn owner_ids(entries: [Entry]) -> List<Text> {
   claim every id in result {
     any entry in entries { entry.report.owner_id == id }
   }

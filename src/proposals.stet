@@ -1,5 +1,5 @@
 // The demand that the secretary proposes to a match's owners, until it's cancelled or issued.
-import calls
+import calls { Seen }
 import codec
 import time { Date }
 import server/backend { After, Staff, Tx, User }
@@ -9,7 +9,7 @@ import ./anonymity
 import ./brokers
 import ./news_mail
 import ./rows
-import ./rows { Entry, Proposal }
+import ./rows { Entry, Line, Proposal, Report, Rupees }
 import ./state { State }
 import ./warnings
 
@@ -76,4 +76,78 @@ pub fn still_proposed(db: State, user: User, match_id: Int, id: Str) -> (Proposa
   }
 
   fail calls.not_found("There's no such proposal. It may have been cancelled or issued.")
+}
+
+// ## Answering
+
+// What an owner is asked to sign: a line for each of their complaints that has a balance.
+pub data Request { match_id: Int, proposal_id: Text, lines: List<OwnLine> }
+
+pub data OwnLine { key number: Int, line: Line }
+
+pub fn request_for(
+  db: State,
+  user: User,
+  match_id: Int,
+  proposal: Proposal,
+  entries: [Entry],
+) -> Request {
+  owed = entries.filter(it => it.report.owner_id == user.id and db.balance(it.report) > 0)
+  lines =
+    owed.map(it => OwnLine { number: it.report.complaint.number, line: line_of(db, it.report) })
+  Request { match_id, proposal_id: proposal.id, lines }
+}
+
+pub fn line_of(db: State, report: Report) -> Line {
+  owner = db.owners.get(report.owner_id) else panic("nobody is ever taken off the roll")
+  balance = Rupees.of(db.balance(report)) else panic("only a complaint with a balance has a line")
+  details = report.complaint.details
+  Line {
+    name: owner.name,
+    happened_on: details.happened_on,
+    truck: details.truck,
+    route: details.route,
+    balance,
+  }
+}
+
+export mutation sign(user: User, edit db: State, seen: Seen<Request>) {
+  match_id = seen.value.match_id
+  var (proposal, entries) = still_proposed(db, user, match_id, seen.value.proposal_id)
+  access.check_may_answer(db, user, match_id, entries)
+  request = request_for(db, user, match_id, proposal, entries)
+  if request.lines.is_empty() { fail calls.invalid("You have no balance to sign for.") }
+  seen.check_unchanged(request)
+  proposal.answers[user.id] = :signed(request.lines.map(it => it.number))
+  db.proposals.put(match_id, proposal)
+}
+
+// This needs no balance, since a signature would stand again if its owner's balance came back.
+export mutation decline(user: User, edit db: State, match_id: Int, id: Text) {
+  var (proposal, entries) = still_proposed(db, user, match_id, id)
+  access.check_may_answer(db, user, match_id, entries)
+  proposal.answers[user.id] = :declined
+  db.proposals.put(match_id, proposal)
+}
+
+// ## Which signatures stand
+
+// Those of these complaints that a letter would have a line for, if it were issued now.
+pub fn signed_for(db: State, proposal: Proposal, entries: [Entry]) -> List<Report> {
+  entries.map(entry => entry.report).filter(report => {
+    proposal.covers(report) and db.has_voice(report.owner_id) and db.balance(report) > 0
+  })
+}
+
+// What the secretary goes by in issuing a demand.
+pub data Tally { match_id: Int, proposal_id: Text, signature_count: Int, total: Int }
+
+pub fn tally_of(db: State, match_id: Int, proposal: Proposal, entries: [Entry]) -> Tally {
+  signed = signed_for(db, proposal, entries)
+  Tally {
+    match_id,
+    proposal_id: proposal.id,
+    signature_count: Set.of(signed.map(report => report.owner_id)).size,
+    total: signed.sum(report => db.balance(report)),
+  }
 }

@@ -1,4 +1,5 @@
 import calls { Edit, Seen }
+import tasks
 import server/scenarios { TestClient }
 import ./brokers { Broker, sharma }
 import ./complaints { day_of }
@@ -6,8 +7,10 @@ import ./demands { Proposed }
 import ./main { play }
 import ./matches { let_in }
 import ./news_mail { mailed_by }
-import ./payments { Cast, payment_of, three_unpaid, unpaid }
+import ./payments { Cast, file_unpaid, payment_of, three_unpaid, unpaid }
+import ./people { id_of }
 import ./roll { application_of, enrolled }
+import ./account
 
 pub fn proposing(
   message: Message = "Pay what you owe.",
@@ -67,7 +70,7 @@ test "only the secretary proposes or cancels, and cancels just the proposal that
     expect anil.send(proposing()) fails e and e.kind is :forbidden
     expect secretary.send(proposing(id: 2)) fails e and e.kind is :not_found
     secretary.send(proposing())
-    cancelling = Server.proposals.cancel(1, proposed_to(anil).id)
+    cancelling = Server.proposals.cancel(1, proposed_to(anil).tally.proposal_id)
     expect anil.send(cancelling) fails e and e.kind is :forbidden
     secretary.send(cancelling)
     expect sees_no_proposal(anil)
@@ -97,5 +100,183 @@ test "with no proposal, letting an owner in mails nobody" with scenarios {
   play(() => {
     _ = (three_unpaid(), unpaid("dev", 5_000))
     expect mailed_by(() => let_in("dev")).is_empty()
+  })
+}
+
+// ## Answering
+
+// The call that this owner's screen would make, as it is now.
+pub fn signing(owner: TestClient, id: Int = 1) -> calls.ExportCall<()> {
+  Server.proposals.sign(Seen.of(proposed_to(owner, id: id).request else panic("they aren't asked")))
+}
+
+pub fn declining(owner: TestClient, id: Int = 1) -> calls.ExportCall<()> {
+  Server.proposals.decline(id, proposed_to(owner, id: id).tally.proposal_id)
+}
+
+pub fn sign_as(owners: [TestClient]) {
+  for owner in owners { owner.send(signing(owner)) }
+}
+
+pub fn all_signed() -> Cast {
+  cast = three_unpaid()
+  cast.secretary.send(proposing())
+  sign_as([copy cast.anil, copy cast.gurpreet, copy cast.ramesh])
+  cast
+}
+
+// How many signatures stand, and what they come to.
+pub fn tally_seen_by(viewer: TestClient) -> (Int, Int) {
+  tally = proposed_to(viewer).tally
+  (tally.signature_count, tally.total)
+}
+
+fn stances_seen_by(viewer: TestClient) -> List<(Text, demands.Stance)> {
+  proposed_to(viewer).replies.map(it => (copy it.name, it.stance))
+}
+
+test "an owner is shown their own lines, and is one signature however many there are"
+    with scenarios {
+  play(() => {
+    Cast { anil, gurpreet, secretary, .. } = three_unpaid()
+    gurpreet.send(payment_of(2_000, complaint: 2))
+    secretary.send(proposing())
+    first = Line {
+      name: "gurpreet",
+      happened_on: day_of("2027-02-10"),
+      truck: application_of("gurpreet").truck,
+      route: "Nagpur to Pune",
+      balance: 18_500,
+    }
+
+    expect proposed_to(gurpreet).request?.lines.map(it => it.line)
+      == [copy first, Line { ..first, balance: 40_000 }]
+    expect proposed_to(secretary).request is none
+    sign_as([gurpreet])
+    expect tally_seen_by(secretary) == (1, 58_500) and tally_seen_by(anil) == (1, 58_500)
+  })
+}
+
+test "an owner can change their answer, and only the secretary can tell declining from silence"
+    with scenarios {
+  play(() => {
+    Cast { anil, gurpreet, secretary, .. } = three_unpaid()
+    secretary.send(proposing())
+    silent = proposed_to(anil)
+    sign_as([copy gurpreet])
+    expect stances_seen_by(anil) == [("anil", :unanswered), ("gurpreet", :standing(60_500))]
+
+    gurpreet.send(declining(gurpreet))
+    expect proposed_to(anil) == silent
+    expect stances_seen_by(gurpreet) == [("gurpreet", :declined)]
+    expect stances_seen_by(secretary)
+      == [("anil", :unanswered), ("gurpreet", :declined), ("ramesh", :unanswered)]
+    sign_as([gurpreet])
+    expect tally_seen_by(secretary) == (1, 60_500)
+  })
+}
+
+test "a signature stands while its owner isn't suspended, and has a balance that it covers"
+    with scenarios {
+  play(() => {
+    Cast { anil, ramesh, secretary, .. } = all_signed()
+    id = id_of(secretary, "ramesh")
+    (by, lapse, revive) = each(
+      (copy secretary, Server.people.set_disabled(id, true), Server.people.set_disabled(id, false)),
+      (copy ramesh, payment_of(9_800), Server.payments.remove(1, 1)),
+      (
+        copy ramesh,
+        Server.complaints.set_settled(1, true),
+        Server.complaints.set_settled(1, false),
+      ),
+    )
+    by.send(lapse)
+    expect tally_seen_by(anil) == (2, 124_500) and stances_seen_by(anil).size == 2
+    expect stances_seen_by(secretary)[2] == ("ramesh", :lapsed)
+    by.send(revive)
+    expect tally_seen_by(secretary) == (3, 134_300)
+  })
+}
+
+test "a signature covers only the complaints that were shown" with scenarios {
+  play(() => {
+    Cast { anil, gurpreet, secretary, .. } = three_unpaid()
+    secretary.send(proposing())
+    gurpreet.send(Server.complaints.set_settled(2, true))
+    sign_as([copy gurpreet])
+    gurpreet.send(Server.complaints.set_settled(2, false))
+    expect tally_seen_by(secretary) == (1, 18_500)
+    expect proposed_to(secretary).replies.map(it => it.unsigned_count) == [1, 1, 1]
+
+    earlier = signing(anil)
+    file_unpaid(anil, "anil", 2_000)
+    expect anil.send(earlier) fails e and e.code == "changed_elsewhere"
+    sign_as([anil, gurpreet])
+    expect tally_seen_by(secretary) == (2, 126_500)
+  })
+}
+
+test "an owner with no balance can't sign, but can take a signature back" with scenarios {
+  play(() => {
+    Cast { ramesh, secretary, .. } = all_signed()
+    ramesh.send(payment_of(9_800))
+    expect ramesh.send(signing(ramesh)) fails e and e.message == "You have no balance to sign for."
+    ramesh.send(declining(ramesh))
+    ramesh.send(Server.payments.remove(1, 1))
+    expect tally_seen_by(secretary) == (2, 124_500)
+  })
+}
+
+test "nobody answers for another, or before they're let in" with scenarios {
+  play(() => {
+    Cast { anil, gurpreet, secretary, .. } = three_unpaid()
+    (dev, stranger) = (unpaid("dev", 5_000), enrolled("esha"))
+    secretary.send(proposing())
+    expect gurpreet.send(signing(anil)) fails e and e.code == "changed_elsewhere"
+    answer = each(signing(anil), declining(anil))
+    expect secretary.send(answer) fails e and e.kind is :forbidden
+    expect dev.send(answer) fails e and e.kind is :not_found
+    expect stranger.send(answer) fails e and e.kind is :not_found
+    expect stances_seen_by(secretary).map(it => it.1) == [:unanswered, :unanswered, :unanswered]
+  })
+}
+
+test "a secretary who's waiting as an owner can't answer" with scenarios {
+  play(() => {
+    Cast { anil, secretary, .. } = three_unpaid()
+    _ = unpaid("dev", 5_000)
+    secretary.send(Server.people.set_role(id_of(secretary, "dev"), :secretary))
+    secretary.send(proposing())
+    dev = account.signed_in("dev")
+    expect proposed_to(dev).request is none
+    expect dev.send(each(signing(anil), declining(dev))) fails e and e.kind is :forbidden
+  })
+}
+
+test "the same demand, proposed again, has no signatures and can't be signed from the old screen"
+    with scenarios {
+  play(() => {
+    Cast { anil, secretary, .. } = all_signed()
+    earlier = each(signing(anil), declining(anil))
+    secretary.send(Server.proposals.cancel(1, proposed_to(secretary).tally.proposal_id))
+    secretary.send(proposing())
+    expect anil.send(earlier) fails e and e.message.contains("may have been cancelled")
+    expect stances_seen_by(secretary).map(it => it.1) == [:unanswered, :unanswered, :unanswered]
+  })
+}
+
+test "owners who answer at once lose none of each other's answers" with scenarios {
+  play(() => {
+    Cast { anil, gurpreet, ramesh, secretary } = three_unpaid()
+    secretary.send(proposing())
+    (owners, answers) = (
+      [copy anil, copy gurpreet, copy ramesh],
+      [signing(anil), declining(gurpreet), signing(ramesh)],
+    )
+    simulate(only: [], () => {
+      _ = tasks.map_index(3, i => owners[i].post_call(answers[i]))
+      expect stances_seen_by(secretary).map(it => it.1)
+        == [:standing(64_000), :declined, :standing(9_800)]
+    })
   })
 }

@@ -166,6 +166,22 @@ pub data Warning {
 
 // ## Demands
 
+// A signature has the numbers of the complaints that were shown to its owner.
+pub type Answer = signed(covered: List<Int>) | declined
+
 // Its id is random, since a number would count the proposals and letters that an owner can't see.
 // Its broker is only used if they're taken off the list.
-pub data Proposal { id: Text, broker: Broker, message: Message, pay_by: Date }
+pub data Proposal {
+  id: Text,
+  broker: Broker,
+  message: Message,
+  pay_by: Date,
+  answers: Map<Text, Answer> = Map(),  // by owner id
+}
+
+pub fn Proposal.covers(self, report: Report) -> Bool {
+  @answers.get(report.owner_id) is some(:signed(covered)) and covered.has(report.complaint.number)
+}
+
+// All that a broker is told of a complaint.
+pub data Line { name: Name, happened_on: Date, truck: Registration, route: Route, balance: Rupees }

@@ -273,6 +273,12 @@ pub State is saved_state.Stored {
     )
     proved require kept_proposals
 
+    kept_answers = tx.keeps_rule(
+      "nobody answers a demand for another, or before they're let in",
+      demand_rules.answers_are_own(before, after, tx),
+    )
+    proved require kept_answers
+
     tx.guard_rule(
       "a demand's message and broker name no owner",
       warning_rules.demands_name_nobody(before, after),

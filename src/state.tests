@@ -357,3 +357,26 @@ test "a proposal's message and broker name no owner" {
   expect refusal(three_matched(), "secretary", db => db.proposals.put(1, named))
     == "a demand's message and broker name no owner"
 }
+
+fn put_answer(edit db: State, owner_id: Str, answer: rows.Answer = :signed([1])) {
+  var answered = db.proposals.get(1) else proposal()
+  answered.answers[owner_id] = answer
+  db.proposals.put(1, answered)
+}
+
+test "nobody answers a demand for another, or before they're let in" {
+  var union = three_matched()
+  rule = "nobody answers a demand for another, or before they're let in"
+  expect refusal(union, "secretary", db => put_answer(edit db, "anil")) == rule
+
+  union.proposals.put(1, proposal())
+  other = each("bala", "secretary")
+  expect refusal(union, "anil", db => put_answer(edit db, "anil")) is none
+  expect refusal(union, other, db => put_answer(edit db, "anil")) == rule
+  union.latecomers.put((1, "dev"), each(:waiting, :kept_apart))
+  expect refusal(union, "dev", db => put_answer(edit db, "dev")) == rule
+
+  put_answer(edit union, "anil")
+  expect refusal(union, other, db => put_answer(edit db, "anil", answer: :signed([1, 2]))) == rule
+  expect refusal(union, other, db => db.proposals.put(1, proposal())) == rule
+}
