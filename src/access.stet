@@ -6,7 +6,7 @@ import server/private_rows
 import ../share/registration { Registration }
 import ./match_claims { entries_of }
 import ./roles
-import ./rows { Entry, Envelope, Owner, Proposal, Report }
+import ./rows { Entry, Envelope, Letter, Owner, Proposal, Report }
 import ./state { State, match_keeper }
 
 // Refuses anyone but the secretary and the owners on the roll.
@@ -182,6 +182,20 @@ pub fn visible_proposal(db: State, user: User, match_id: Int, entries: [Entry]) 
   } else {
     none
   }
+}
+
+// The only way for a query to read letters. Each has just the lines of the complaints that the user
+// may see, and is left out if that's none. The latest is first.
+pub fn visible_letters(db: State, user: User, match_id: Int) -> List<Letter> {
+  stored = db.letters.all().under(match_id).values()
+  if stored.is_empty() { return [] }
+  visible = Set.of(visible_entries(db, user, match_id).map(entry => entry.report.key()))
+  letters = stored.map(row => {
+    letter = row.read(private_rows.read_as(match_keeper)) else panic("that's who keeps a letter")
+    Letter { ..letter, lines: letter.lines.filter(it => visible.has(it.complaint)) }
+  })
+
+  letters.filter(letter => not letter.lines.is_empty()).reversed()
 }
 
 // ## What the claims mean

@@ -5,6 +5,7 @@ import server/two_worlds
 import ./account { joined, signed_in }
 import ./brokers { Broker, phone_of, sharma }
 import ./complaints { day_of, details_by, filing, filing_listed }
+import ./letters { issuing, latest_letter }
 import ./main { play }
 import ./people { invited }
 import ./proposals { declining, proposed_to, proposing, signing }
@@ -56,6 +57,7 @@ const only_for_secretary: List<Text> = [
   "/_calls/matches/decide",
   "/_calls/proposals/propose",
   "/_calls/proposals/cancel",
+  "/_calls/letters/issue",
   "/_calls/warnings/publish",
   "/_calls/warnings/lift",
   "/_calls/brokers/add",
@@ -100,7 +102,9 @@ fn keep_sealed_complaint(owner: TestClient, name: Str) {
 // Each user's match is about a broker of their own.
 fn make_match(owner: TestClient, secretary: TestClient, name: Str) {
   broker = Broker { ..sharma(), phone: phone_of("900000{application_of(name).card}") }
-  for ally in ["a-{name}", "b-{name}"] { _ = enrolled(ally).send(filing(ally, broker: broker)) }
+  (first, second) = (enrolled("a-{name}"), enrolled("b-{name}"))
+  _ = first.send(filing("a-{name}", broker: broker))
+  _ = second.send(filing("b-{name}", broker: broker))
   id = owner.send(filing(name, broker: broker)) else panic("that's the third")
   owner.send(Server.complaints.set_settled(3, true))
   for _ in 0..2 {
@@ -116,11 +120,19 @@ fn make_match(owner: TestClient, secretary: TestClient, name: Str) {
   secretary.send(Server.matches.decide(id, application_of("c-{name}").card, false))
   warned = secretary.send(Server.matches.one(id)).summary
   secretary.send(Server.warnings.lift(Seen.of(warned), "It's been paid."))
+  owner.send(Server.complaints.set_settled(3, false))
+  make_demands([copy owner, first, second], secretary, id)
+}
 
+// One is cancelled, one is issued, and the third is still proposed.
+fn make_demands(owners: [TestClient], secretary: TestClient, id: Int) {
   secretary.send(proposing(id: id))
   secretary.send(Server.proposals.cancel(id, proposed_to(secretary, id: id).tally.proposal_id))
   secretary.send(proposing(id: id))
-  owner.send(Server.complaints.set_settled(3, false))
-  owner.send(declining(owner, id: id))
-  owner.send(signing(owner, id: id))
+  for owner in owners { owner.send(signing(owner, id: id)) }
+  secretary.send(issuing(secretary, id: id))
+  _ = latest_letter(owners[0], id: id)
+  secretary.send(proposing(id: id))
+  owners[0].send(declining(owners[0], id: id))
+  owners[0].send(signing(owners[0], id: id))
 }

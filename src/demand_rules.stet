@@ -1,7 +1,11 @@
 // What `State.rules` asks of a change to demands. This shares none of the mutations' code, so that
 // it catches a slip there.
+import server/private_rows { Private }
 import server/saved_state { Tx }
+import ../share/calendar { day_in_india }
+import ./match_rules
 import ./roles
+import ./rows { Letter, Line, Proposal, Report, Rupees, SignedLine }
 import ./state { State }
 
 // A proposal's broker follows the list, which only the secretary changes.
@@ -26,4 +30,50 @@ pub fn answers_are_own(before: State, after: State, tx: Tx) -> Bool {
         earlier.answers.get(owner_id) == answer or (owner_id == tx.user_id and is_let_in)
       })
   })
+}
+
+pub fn letters_stay(before: State, after: State, tx: Tx) -> Bool {
+  after.letters.all_changes(before.letters, (_, was, _) => {
+    was is none and roles.is_secretary(tx.role)
+  })
+}
+
+// A new letter takes the place of its proposal, and has the lines that were signed for just then.
+pub fn letters_are_signed(before: State, after: State, tx: Tx) -> Bool {
+  after.letters.all_changes(before.letters, (key, _, now) => {
+    letter = letter_in(now) else return false
+    proposal = before.proposals.get(key.0) else return false
+    entries = match_rules.entries_in(before.matches.get(key.0))
+    not after.proposals.has(key.0)
+      and (letter.id, letter.message, letter.pay_by)
+        == (proposal.id, proposal.message, proposal.pay_by)
+      and letter.issued_on == day_in_india(tx.now)
+      and letter.issued_on <= letter.pay_by
+      and letter.lines == entries.filter_map(entry => due_line(before, proposal, entry.report))
+      and Set.of(letter.lines.map(it => it.complaint.0)).size >= 3
+  })
+}
+
+fn due_line(db: State, proposal: Proposal, report: Report) -> SignedLine? {
+  (number, details) = (report.complaint.number, report.complaint.details)
+  key = (copy report.owner_id, number)
+  owner = try db.owners.get(report.owner_id)
+  :signed(covered) = try proposal.answers.get(report.owner_id) else return none
+  if owner.is_suspended or not covered.has(number) or db.settlements.has(key) { return none }
+
+  paid = db.ledgers.get(key)?.payments.sum(payment => payment.amount) else 0
+  line = Line {
+    name: owner.name,
+    happened_on: details.happened_on,
+    truck: details.truck,
+    route: details.route,
+    balance: try Rupees.of((try details.amount) - paid),
+  }
+
+  SignedLine { complaint: key, line }
+}
+
+pub fn letter_in(stored: Private<Letter>?) -> Letter? {
+  found = try stored
+  try found.read(private_rows.read_as(found.owner))
 }

@@ -6,6 +6,7 @@ import server/backend { Now, User }
 import ../share/calendar { day_in_india }
 import ./access
 import ./brokers
+import ./letters { Issued }
 import ./matches
 import ./proposals { Request, Tally }
 import ./rows { Broker, Entry, Proposal }
@@ -28,13 +29,15 @@ pub data Proposed {
   request: Request?,
 }
 
-pub data DemandPage { is_broker_listed: Bool, proposed: Proposed? }
+pub data DemandPage { is_broker_listed: Bool, proposed: Proposed?, letters: List<Issued> }
 
 export query of_match(user: User, db: State, now: Now, match_id: Int) -> DemandPage {
   entries = access.match_entries(db, user, match_id)
+  today = day_in_india(now)
   DemandPage {
     is_broker_listed: db.brokers.has(entries[0].report.complaint.broker.phone.digits),
-    proposed: proposed_for(db, user, match_id, entries, day_in_india(now)),
+    proposed: proposed_for(db, user, match_id, entries, today),
+    letters: letters.issued_in(db, user, match_id, entries, today),
   }
 }
 

@@ -19,10 +19,11 @@ import ./people
 import ./routes
 import ./state { database }
 
-// Only these can look inside a sealed complaint or a match.
+// Only these can look inside a sealed complaint, a match or a letter.
 claim never uses private_rows.read_as except [
   access.own_envelope,
   access.visible_entries,
+  access.visible_letters,
   matching.keep_reconsidering,
   matching.open_if_agreed,
   matching.reconsider_owner,

@@ -185,3 +185,17 @@ pub fn Proposal.covers(self, report: Report) -> Bool {
 
 // All that a broker is told of a complaint.
 pub data Line { name: Name, happened_on: Date, truck: Registration, route: Route, balance: Rupees }
+
+// A line, and the owner's id and number of its complaint.
+pub data SignedLine { complaint: (Text, Int), line: Line }
+
+// It has the id of the proposal that it ended.
+pub data Letter {
+  id: Text,
+  broker: Broker,
+  heading: Heading,
+  issued_on: Date,
+  message: Message,
+  pay_by: Date,
+  lines: List<SignedLine>,
+}

@@ -14,8 +14,8 @@ import ./roll_rules
 import ./roles
 import ./roles { Role }
 import ./rows {
-  Admission, Applicant, CardNumber, Envelope, Ledger, Listing, Match, Name, Owner, Proposal, Report,
-  Warning,
+  Admission, Applicant, CardNumber, Envelope, Ledger, Letter, Listing, Match, Name, Owner, Proposal,
+  Report, Warning,
 }
 import ./warning_rules
 
@@ -44,6 +44,9 @@ pub type State {
   pub ledgers: store.Table<(Text, Int), Ledger> = store.Table(),  // likewise
 
   pub proposals: store.Table<Int, Proposal> = store.Table(),  // by match id
+
+  // By match id, and then numbered from 1. Like a match, each is in the name of `match_keeper`.
+  pub letters: store.Table<(Int, Int), Private<Letter>> = store.Table(),
 }
 
 pub State is store.Tables
@@ -168,6 +171,7 @@ pub State is saved_state.Stored {
       settlements: _,
       ledgers: _,
       proposals: _,
+      letters: _,
     } = after
 
     tx.guard_rule(
@@ -278,6 +282,17 @@ pub State is saved_state.Stored {
       demand_rules.answers_are_own(before, after, tx),
     )
     proved require kept_answers
+
+    kept_letters = tx.keeps_rule(
+      "only the secretary issues a letter, and it never changes",
+      demand_rules.letters_stay(before, after, tx),
+    )
+    proved require kept_letters
+
+    tx.guard_rule(
+      "a letter has just what three owners or more have signed for",
+      demand_rules.letters_are_signed(before, after, tx),
+    )
 
     tx.guard_rule(
       "a demand's message and broker name no owner",

@@ -6,6 +6,7 @@ import ./complaints { day_of }
 import ./quorum { report_by }
 import ./rows { Broker, Complaint, Entry, Report }
 import ./roll { application_of }
+import ./proposals
 
 fn today() -> time.Date { day_of("2027-03-01") }
 
@@ -379,4 +380,86 @@ test "nobody answers a demand for another, or before they're let in" {
   put_answer(edit union, "anil")
   expect refusal(union, other, db => put_answer(edit db, "anil", answer: :signed([1, 2]))) == rule
   expect refusal(union, other, db => db.proposals.put(1, proposal())) == rule
+}
+
+fn three_signed() -> State {
+  var union = three_matched()
+  for name in ["anil", "bala", "chand"] { put_answer(edit union, name) }
+  union
+}
+
+fn letter_for(names: [Str]) -> Letter {
+  Proposal { id, broker, message, pay_by, .. } = proposal()
+  lines = reports_by(names).map(report => rows.SignedLine {
+    complaint: report.key(),
+    line: proposals.line_of(three_matched(), report),
+  })
+
+  Letter { id, broker, heading: :unpaid_balance, issued_on: today(), message, pay_by, lines }
+}
+
+fn issue(edit db: State, letter: Letter) {
+  db.letters.put((1, 1), Private(match_keeper, letter))
+  db.proposals.remove(1)
+}
+
+test "only the secretary issues a letter, and it never changes" {
+  var union = three_signed()
+  (letter, rule) = (
+    letter_for(["anil", "bala", "chand"]),
+    "only the secretary issues a letter, and it never changes",
+  )
+  expect refusal(union, "secretary", db => issue(edit db, letter)) is none
+  expect refusal(union, "anil", db => db.letters.put((1, 1), Private(match_keeper, letter))) == rule
+
+  issue(edit union, letter)
+  expect refusal(union, "secretary", db => issue(edit db, Letter { ..letter, message: "Pay now." }))
+    == rule
+  expect refusal(union, "secretary", db => db.letters.remove((1, 1))) == rule
+}
+
+const unsigned_letter = "a letter has just what three owners or more have signed for"
+
+test "a letter has no line whose signature doesn't stand, and needs three that do" {
+  var union = three_signed()
+  each(
+    put_answer(edit union, "chand", answer: :declined),
+    put_answer(edit union, "chand", answer: :signed([2])),
+    union.owners.put("chand", Owner { ..owner_named("chand"), is_suspended: true }),
+    union.settlements.put(("chand", 1), today()),
+    put_payments(edit union, ("chand", 1), [12_000]),
+    union.proposals.remove(1),
+  )
+  letter = each(letter_for(["anil", "bala", "chand"]), letter_for(["anil", "bala"]))
+  expect refusal(union, "secretary", db => issue(edit db, letter)) == unsigned_letter
+}
+
+test "a letter is of that very proposal, is in time, has today's balances, and ends it" {
+  (union, letter) = (three_signed(), letter_for(["anil", "bala", "chand"]))
+  altered = each(
+    Letter { ..letter, id: "second" },
+    Letter { ..letter, message: "Pay now." },
+    Letter { ..letter, pay_by: today() },
+    Letter { ..letter, issued_on: letter.pay_by },
+  )
+  expect refusal(union, "secretary", db => issue(edit db, altered)) == unsigned_letter
+  expect refusal(union, "secretary", db => db.letters.put((1, 1), Private(match_keeper, letter)))
+    == unsigned_letter
+
+  var part_paid = copy union, too_late = copy union
+  put_payments(edit part_paid, ("anil", 1), [1])
+  expect refusal(part_paid, "secretary", db => issue(edit db, letter)) == unsigned_letter
+  pay_by = day_of("2027-02-28")
+  _ = too_late.proposals.update(1, it => { it.pay_by = pay_by })
+  expect refusal(too_late, "secretary", db => issue(edit db, Letter { ..letter, pay_by }))
+    == unsigned_letter
+}
+
+test "a letter's message and broker name no owner" {
+  var union = three_signed()
+  union.trucks.put("GJ 12 AX 9000", "bala")
+  broker = Broker { ..sharma(), town: "Nagpur, AX9000" }
+  letter = Letter { ..letter_for(["anil", "bala", "chand"]), broker }
+  expect refusal(union, "secretary", db => issue(edit db, letter))
+    == "a demand's message and broker name no owner"
 }

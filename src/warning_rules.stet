@@ -3,6 +3,7 @@
 // a text apart into words, and this one searches it for each spelling that's forbidden.
 import text_search
 import unicode
+import ./demand_rules
 import ./match_rules
 import ./rows { Broker, Warning }
 import ./state { State }
@@ -21,9 +22,14 @@ pub fn warnings_name_nobody(before: State, after: State) -> Bool {
 }
 
 pub fn demands_name_nobody(before: State, after: State) -> Bool {
-  after.proposals.all_changes(before.proposals, (id, was, now) => {
+  in_proposals = after.proposals.all_changes(before.proposals, (id, was, now) => {
     proposal = now else return true
     was is not none or is_fit_demand(after, id, proposal.broker, proposal.message)
+  })
+
+  in_proposals and after.letters.all_changes(before.letters, (key, _, now) => {
+    letter = demand_rules.letter_in(now) else return true
+    is_fit_demand(after, key.0, letter.broker, letter.message)
   })
 }
 

@@ -103,7 +103,12 @@ fn check_unlisted(broker: Broker, owners: [Identity]) {
   )
 }
 
-pub fn check_words(broker: Broker, message: Str, owners: [Identity]) {
+pub fn check_words(
+  broker: Broker,
+  message: Str,
+  owners: [Identity],
+  advice: Str = "Please leave it out.",
+) {
   if anonymity.giveaway_in_listed(broker, owners) is some(giveaway) {
     fail calls.invalid(
       "“{giveaway}”, in the broker's name or town, would point to an owner in this match. First put that right under Brokers."
@@ -112,7 +117,7 @@ pub fn check_words(broker: Broker, message: Str, owners: [Identity]) {
 
   if anonymity.giveaway(message, broker.name, owners) is some(giveaway) {
     fail calls.invalid(
-      "“{giveaway}” would point to an owner in this match. Please leave it out.",
+      "“{giveaway}” would point to an owner in this match. {advice}",
       field: "message",
     )
   }

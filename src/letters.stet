@@ -1,0 +1,105 @@
+// Issuing a demand, and the letter that the secretary then delivers to the broker.
+import calls { Seen }
+import time { Date }
+import server/backend { Staff, Tx, User }
+import server/private_rows { Private }
+import ../share/calendar { day_in_india }
+import ../share/headings { Heading }
+import ./access
+import ./anonymity
+import ./brokers
+import ./news_mail
+import ./proposals { Tally }
+import ./quorum
+import ./rows
+import ./rows { Broker, Entry, Letter, SignedLine }
+import ./state { State, match_keeper }
+import ./warnings
+
+pub type Line = rows.Line
+
+export mutation issue(staff: Staff, edit db: State, edit tx: Tx, seen: Seen<Tally>) {
+  Tally { match_id, proposal_id, .. } = seen.value
+  (proposal, entries) = proposals.still_proposed(db, User.of_staff(staff), match_id, proposal_id)
+  today = day_in_india(tx.now)
+  if today > proposal.pay_by {
+    fail calls.invalid("The day to pay by has passed. Cancel this proposal, and make another.")
+  }
+
+  signed = proposals.signed_for(db, proposal, entries)
+  if not quorum.has_three_voices(signed) {
+    fail calls.invalid("It can't be issued until three different owners' signatures stand.")
+  }
+
+  broker = brokers.as_listed(db, proposal.broker)
+  advice = "Cancel this proposal, and make another without it."
+  warnings.check_words(broker, proposal.message, anonymity.identities(db, entries), advice: advice)
+  seen.check_unchanged(proposals.tally_of(db, match_id, proposal, entries))
+
+  letter = Letter {
+    id: proposal.id,
+    broker,
+    heading: entries[0].report.complaint.heading,
+    issued_on: today,
+    message: proposal.message,
+    pay_by: proposal.pay_by,
+    lines: signed.map(it => SignedLine { complaint: it.key(), line: proposals.line_of(db, it) }),
+  }
+
+  db.letters.insert((match_id, db.letters.count_under(match_id) + 1), Private(match_keeper, letter))
+  db.proposals.remove(match_id)
+  for report in signed { news_mail.tell(edit tx, report.owner_id) }
+}
+
+// A letter as it's printed.
+pub data LetterPage {
+  broker: Broker,
+  heading: Heading,
+  issued_on: Date,
+  message: Text,
+  pay_by: Date,
+  lines: List<Line>,
+  total: Int,
+}
+
+export query one(user: User, db: State, match_id: Int, id: Text) -> LetterPage {
+  access.check_in_union(db, user)
+  letter = access.visible_letters(db, user, match_id).first_where(it => it.id == id)
+    else fail calls.not_found("There's no such letter, or it isn't for you to see.")
+  Letter { broker, heading, issued_on, message, pay_by, .. } = letter
+  lines = letter.lines.map(it => it.line).sorted_by(line => (line.name[..], line.happened_on))
+  LetterPage { broker, heading, issued_on, message, pay_by, lines, total: total_of(letter) }
+}
+
+fn total_of(letter: Letter) -> Int { letter.lines.sum(it => it.line.balance) }
+
+// ## Afterwards
+
+pub type LetterState = open | overdue | paid
+
+// `owed` is the present balances of its complaints.
+pub data Issued {
+  key id: Text,
+  issued_on: Date,
+  pay_by: Date,
+  total: Int,
+  owed: Int,
+  state: LetterState,
+}
+
+// The match's letters, with the latest first. `entries` are those that the user may see.
+pub fn issued_in(
+  db: State,
+  user: User,
+  match_id: Int,
+  entries: [Entry],
+  today: Date,
+) -> List<Issued> {
+  balances = Map.of(entries, entry => (entry.report.key(), db.balance(entry.report)))
+  access.visible_letters(db, user, match_id).map(letter => {
+    Letter { id, issued_on, pay_by, .. } = letter
+    owed = letter.lines.sum(it => balances.get(it.complaint) else panic("they may see its line"))
+    state: LetterState = if owed == 0 { :paid } else if today > pay_by { :overdue } else { :open }
+    Issued { id, issued_on, pay_by, total: total_of(letter), owed, state }
+  })
+}
