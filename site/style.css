@@ -100,6 +100,12 @@ a.tile:hover { border-color: var(--primary) }
 .published.lifted { border-inline-start-color: var(--border) }
 .card-top:has(.badge) { flex-wrap: wrap; gap: 0.5rem 1rem }
 
+/* Demands */
+.proposal { border-inline-start: 5px solid var(--primary) }
+.proposal h3 { font-size: 1rem }
+.replies { padding: 0; list-style: none }
+.replies li { display: flex; flex-wrap: wrap; gap: 0 0.75rem; overflow-wrap: anywhere }
+
 /* A main column, with a narrower one beside it when there's room. */
 .with-aside { display: grid; gap: 1.5rem; align-items: start }
 @media (min-width: 56rem) { .with-aside { grid-template-columns: minmax(0, 1fr) 22rem } }

@@ -2,16 +2,20 @@
 import avatar { Avatar }
 import widgets/dialog
 import ../../src/account
+import ../../src/demands
 import ../../src/matches { CardNumber, Summary, Voice }
 import ./layout { Shell }
 import ./parts { DetailsText, PhoneLink, day_text, rupees }
 import ./payment_parts { PaymentList }
+import ./proposal_card { NewProposal, ProposalCard }
 import ./warning_panel { WarningPanel }
 
 view MatchScreen(id: Int) at "/matches/{id}" in Shell {
   live me = await Server.account.me()
   live page = await Server.matches.one(id)
+  live demands = await Server.demands.of_match(id)
   live broker = @page.summary.broker
+  var is_proposing = false
 
   // A title stays in the browser's history, so it doesn't name the broker.
   <title>"Match"</title>
@@ -20,10 +24,23 @@ view MatchScreen(id: Int) at "/matches/{id}" in Shell {
       <h1>{@broker.name}</h1>
       <p>"{@page.summary.heading.label} · {@broker.town} · " <PhoneLink phone={@broker.phone}/></p>
     </hgroup>
+    if @me.is_secretary and @demands.proposed is none {
+      if @demands.is_broker_listed {
+        <button on.click={@is_proposing = true}>"Propose a demand"</button>
+      } else {
+        <p class="muted">"To propose a demand, first add this broker under Brokers."</p>
+      }
+    }
   </header>
+  if @is_proposing {
+    <NewProposal match_id={id} on.close={@is_proposing = false}/>
+  }
   <Figures summary={@page.summary}/>
   <div class="with-aside">
     <div class="stack">
+      if @demands.proposed is some(proposed) {
+        <ProposalCard proposed={proposed} is_secretary={@me.is_secretary}/>
+      }
       // A new owner can come first in the list, and mustn't take over a question about another.
       for i, voice in @page.voices key (voice.card else -i) {
         <VoiceCard match_id={id} voice={voice} is_secretary={@me.is_secretary}/>
