@@ -105,6 +105,13 @@ a.tile:hover { border-color: var(--primary) }
 .proposal h3 { font-size: 1rem }
 .replies { padding: 0; list-style: none }
 .replies li { display: flex; flex-wrap: wrap; gap: 0 0.75rem; overflow-wrap: anywhere }
+.lines :is(th, td) { white-space: nowrap }
+.lines td.wraps { min-width: 8rem; white-space: normal; overflow-wrap: anywhere }
+.paper { max-width: 52rem }
+.letter { overflow-wrap: anywhere }
+.letter > * { margin-block: 0 }
+.total { display: flex; flex-wrap: wrap; justify-content: space-between; gap: 0 1rem; max-width: none; font-size: 1.15rem; break-inside: avoid }
+@media print { body::before, .paper > nav, .toasts { display: none } }
 
 /* A main column, with a narrower one beside it when there's room. */
 .with-aside { display: grid; gap: 1.5rem; align-items: start }

@@ -1,14 +1,16 @@
 import calls { Seen }
 import test_tabs { BrowserTab, css }
 import server/scenarios { becomes_true }
+import ./account { signed_in }
 import ./brokers { sharma }
-import ./letters { issued_to }
+import ./letters { issued_to, issuing, long_match }
 import ./main { play, skip_to }
 import ./matches { let_in }
 import ./payments { Cast, file_unpaid, payment_of, three_unpaid, unpaid }
 import ./proposals { all_signed, proposed_to, proposing, sign_as, tally_seen_by }
 import ./roll { application_of }
 import ./warnings { seen_match }
+import ./complaints
 
 fn replies_on(tab: BrowserTab) -> List<Text> {
   (names, answers) = (tab.texts(css(".replies strong")), tab.texts(css(".replies span")))
@@ -164,7 +166,111 @@ test "a demand doesn't stop a warning that the secretary is writing, or show on 
 
     board = anil.send(Server.warnings.board())
     anil.send(payment_of(64))
-    secretary.send(letters.issuing(secretary))
+    secretary.send(issuing(secretary))
     expect anil.send(Server.warnings.board()) == board
+  })
+}
+
+// ## Letters
+
+fn letter_cards_on(tab: BrowserTab) -> List<Text> { tab.texts(css(".issued p, .issued .badge")) }
+
+test "a letter has its lines and total, and nothing of anyone who declined, or of the site"
+    with scenarios, test_tabs {
+  play(() => {
+    Cast { anil, secretary, .. } = all_signed()
+    dev = unpaid("dev", 5_000)
+    let_in("dev")
+    dev.send(proposals.declining(dev))
+    anil.send(payment_of(40_000))
+    secretary.send(issuing(secretary))
+
+    office = secretary.open_tab("/matches/1")
+    office.click("Read the letter")
+    office.reload()
+    expect office.texts(css(".letter h1, .letter p:not(.total), .total > *")) == [
+      "Demand for payment",
+      "Unpaid balance · Issued 1 Mar 2027",
+      "To Sharma Roadlines, Nagpur, 98220 11111",
+      "Pay what you owe.",
+      "Pay by 15 Mar 2027",
+      "Total ₹94,300",
+    ]
+
+    lines = [
+      ("anil", "₹24,000"), ("gurpreet", "₹18,500"), ("gurpreet", "₹42,000"), ("ramesh", "₹9,800"),
+    ]
+    expect office.texts(css(".letter td")) == lines.flat_map(((name, balance)) => {
+      [Text(name), "10 Feb 2027", application_of(name).truck.plate, "Nagpur to Pune", Text(balance)]
+    })
+
+    for left_out in [
+      "dev",
+      application_of("dev").truck.plate,
+      "what happened",
+      "97000",
+      "Sign out",
+    ] {
+      expect not office.screen().contains(left_out)
+    }
+
+    // Every link and button is in the nav, which the next test sees left out of a printout.
+    expect office.texts(css("a, button")) == ["Back to the match", "Print"]
+    expect office.count(css("nav a, nav button")) == 2
+  })
+}
+
+test "a printed letter has no menu or buttons, and all of its lines" with scenarios, test_tabs {
+  test_tabs.browser_only()
+  play(() => {
+    Cast { anil, secretary, .. } = all_signed()
+    for _ in 0..60 { file_unpaid(anil, "anil", 100) }
+    sign_as([anil])
+    secretary.send(issuing(secretary))
+    office = secretary.open_tab("/matches/1")
+    office.click("Read the letter")
+    office.set_printing(true)
+    expect office.texts(css("a, button")).is_empty() and office.count(css("tbody tr")) == 64
+    expect office.is_visible("Total ₹1,40,300") and not office.overflows_horizontally(css(".lines"))
+  })
+}
+
+test "a match shows what's still owed on each letter, and its state" with scenarios, test_tabs {
+  play(() => {
+    Cast { anil, gurpreet, ramesh, secretary } = all_signed()
+    anil.send(payment_of(40_000))
+    secretary.send(issuing(secretary))
+    ramesh.send(payment_of(9_800))
+    terms: Text = "For ₹94,300 · Pay by 15 Mar 2027"
+    skip_to("2027-03-15")
+    tab = each(copy ramesh, copy secretary).open_tab("/matches/1")
+    expect letter_cards_on(tab) == [copy terms, "Open", "₹84,500 still owed"]
+    skip_to("2027-03-16")
+    tab.reload()
+    expect letter_cards_on(tab) == [copy terms, "Overdue", "₹84,500 still owed"]
+
+    anil.send(Server.complaints.set_settled(1, true))
+    for number in [1, 2] { gurpreet.send(Server.complaints.set_settled(number, true)) }
+    expect becomes_true(15s, () => letter_cards_on(tab) == [copy terms, "Paid", "₹0 still owed"])
+  })
+}
+
+test "in a long match, two who sign one letter aren't sent each other's names"
+    with scenarios, test_tabs {
+  play(() => {
+    long_match()
+    secretary = signed_in("secretary")
+    secretary.send(proposing(pay_by: "2027-09-30"))
+    sign_as(["anil", "dev", "harpal"].map(name => signed_in(name)))
+    (name, hidden, total) = each(("anil", "harpal", "₹69,000"), ("harpal", "anil", "₹8,000"))
+    tab = signed_in(name).open_tab("/matches/1")
+    expect tab.texts(css(".proposal .badge")) == ["2 signatures, for {total}"]
+
+    secretary.send(issuing(secretary))
+    expect becomes_true(15s, () => tab.is_visible("{total} still owed"))
+    tab.click("Read the letter")
+    expect tab.count(css("tbody tr")) == 2 and tab.is_visible("Total {total}")
+    expect tab.has_text(css(".alert"), "only the lines for complaints that you can see")
+    expect tab.received_text().contains(name) and not tab.received_text().contains(hidden)
   })
 }

@@ -8,6 +8,7 @@ import ./application_panel { ApplicationPanel }
 import ./brokers_screen
 import ./complaints_screen
 import ./filing_screen
+import ./letter_screen
 import ./match_screen
 import ./matches_screen
 import ./people_screen

@@ -22,10 +22,10 @@ fn row_for(position: Int, line: Line) -> LineRow {
 pub view LineTable(lines: [Line], label: Str) {
   live rows = List.filled_by(lines.size, i => row_for(i, lines[i]))
   live columns = [
-    data_table.column("name", "Owner", sortable: false),
+    data_table.column("name", "Owner", sortable: false, cell_class: "wraps"),
     data_table.column("day", "Happened", sortable: false),
     data_table.column("truck", "Truck", sortable: false),
-    data_table.column("route", "Route", sortable: false),
+    data_table.column("route", "Route", sortable: false, cell_class: "wraps"),
     data_table.column("balance", "Balance", sortable: false, numeric: true),
   ]
   live table = data_table.table(@rows, row => row.id, @columns, is_paged: false)

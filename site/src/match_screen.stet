@@ -5,6 +5,7 @@ import ../../src/account
 import ../../src/demands
 import ../../src/matches { CardNumber, Summary, Voice }
 import ./layout { Shell }
+import ./letter_card { LetterCard }
 import ./parts { DetailsText, PhoneLink, day_text, rupees }
 import ./payment_parts { PaymentList }
 import ./proposal_card { NewProposal, ProposalCard }
@@ -41,6 +42,7 @@ view MatchScreen(id: Int) at "/matches/{id}" in Shell {
       if @demands.proposed is some(proposed) {
         <ProposalCard proposed={proposed} is_secretary={@me.is_secretary}/>
       }
+      for letter in @demands.letters { <LetterCard match_id={id} letter={letter}/> }
       // A new owner can come first in the list, and mustn't take over a question about another.
       for i, voice in @page.voices key (voice.card else -i) {
         <VoiceCard match_id={id} voice={voice} is_secretary={@me.is_secretary}/>

@@ -45,6 +45,7 @@ pub view NewPayment(complaint: OwnComplaint, on.close) {
   <dialog.Dialog aria-label="New payment" on.close={on.close()}>
     <h2>"A payment from {complaint.broker.name}"</h2>
     <p class="muted">"Everyone who can see this complaint will see the payment."</p>
+    // allow(unchecked-edit): This only adds a payment, and suggests today's date.
     <form
       data-never-store=""
       on.submit={
