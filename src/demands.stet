@@ -6,7 +6,7 @@ import server/backend { Now, User }
 import ../share/calendar { day_in_india }
 import ./access
 import ./brokers
-import ./letters { Issued }
+import ./letters { Issued, LetterState }
 import ./matches
 import ./proposals { Request, Tally }
 import ./rows { Broker, Entry, Proposal }
@@ -88,4 +88,30 @@ fn reply_of(db: State, user: User, proposal: Proposal, owner_id: Text, entries: 
       it => db.balance(it.report) > 0 and not proposal.covers(it.report)
     ),
   }
+}
+
+// ## For the list of matches and the first screen
+
+// A proposal `awaits_me` while the user has a balance, and hasn't answered.
+pub type Stage = proposed(signature_count: Int, awaits_me: Bool) | issued(LetterState)
+
+pub data Progress { key match_id: Int, stage: Stage }
+
+// This leaves out a match that has no demand for the user to see.
+export query overview(user: User, db: State, now: Now) -> List<Progress> {
+  access.match_ids(db, user).filter_map(match_id => {
+    some(Progress { match_id, stage: try stage_of(db, user, match_id, day_in_india(now)) })
+  })
+}
+
+fn stage_of(db: State, user: User, match_id: Int, today: Date) -> Stage? {
+  if not db.proposals.has(match_id) and db.letters.count_under(match_id) == 0 { return none }
+  entries = access.visible_entries(db, user, match_id)
+  proposal = access.visible_proposal(db, user, match_id, entries)
+    else return :issued(try letters.issued_in(db, user, match_id, entries, today).first()?.state)
+
+  awaits_me = access.may_answer(db, user, match_id, entries)
+    and not proposal.answers.has(user.id)
+    and not proposals.request_for(db, user, match_id, proposal, entries).lines.is_empty()
+  :proposed(proposals.tally_of(db, match_id, proposal, entries).signature_count, awaits_me)
 }

@@ -1,11 +1,12 @@
 import calls { Seen }
 import test_tabs { BrowserTab, css }
-import server/scenarios { becomes_true }
+import server/scenarios { TestClient, becomes_true }
 import ./account { signed_in }
 import ./brokers { sharma }
 import ./letters { issued_to, issuing, long_match }
 import ./main { play, skip_to }
 import ./matches { let_in }
+import ./news_mail { mailed_by }
 import ./payments { Cast, file_unpaid, payment_of, three_unpaid, unpaid }
 import ./proposals { all_signed, proposed_to, proposing, sign_as, tally_seen_by }
 import ./roll { application_of }
@@ -272,5 +273,69 @@ test "in a long match, two who sign one letter aren't sent each other's names"
     expect tab.count(css("tbody tr")) == 2 and tab.is_visible("Total {total}")
     expect tab.has_text(css(".alert"), "only the lines for complaints that you can see")
     expect tab.received_text().contains(name) and not tab.received_text().contains(hidden)
+  })
+}
+
+// ## The first screen, and the list of matches
+
+pub fn is_reminded(owner: TestClient) -> Bool {
+  owner.open_tab("/").is_visible("1 demand is waiting for your answer")
+}
+
+fn stage_shown_to(viewer: TestClient) -> List<Text> {
+  viewer.open_tab("/matches").texts(css(".demand span"))
+}
+
+test "an owner who has a balance is reminded until they answer, once they're let in"
+    with scenarios, test_tabs {
+  play(() => {
+    Cast { anil, ramesh, secretary, .. } = three_unpaid()
+    dev = unpaid("dev", 5_000)
+    ramesh.send(payment_of(9_800))
+    expect not is_reminded(anil)
+    secretary.send(proposing())
+    expect is_reminded(anil) and not is_reminded(ramesh) and not is_reminded(secretary)
+    expect not is_reminded(dev) and stage_shown_to(dev).is_empty()
+
+    let_in("dev")
+    tab = dev.open_tab("/")
+    tab.click(css(".reminder", text: "1 demand is waiting for your answer"))
+    tab.click(each("Sign", "Decline"))
+    expect not is_reminded(dev) and is_reminded(anil)
+  })
+}
+
+test "an owner is reminded and mailed, however old their balance is" with scenarios, test_tabs {
+  play(() => {
+    _ = three_unpaid()
+    skip_to("2029-03-01")
+    secretary = signed_in("secretary")
+    expect mailed_by(() => secretary.send(proposing(pay_by: "2029-03-02")))
+      == ["anil", "gurpreet", "ramesh"]
+    expect is_reminded(signed_in("anil"))
+  })
+}
+
+test "the list of matches has a proposal's signatures, or else the latest letter's state"
+    with scenarios, test_tabs {
+  play(() => {
+    Cast { anil, gurpreet, ramesh, secretary } = three_unpaid()
+    expect stage_shown_to(secretary).is_empty()
+    secretary.send(proposing(pay_by: "2027-03-02"))
+    sign_as([copy gurpreet])
+    expect stage_shown_to(secretary) == ["Demand proposed", "1 signature"]
+    expect stage_shown_to(anil) == ["Demand proposed", "1 signature", "Waiting for your answer"]
+    sign_as([copy anil, copy ramesh])
+    secretary.send(issuing(secretary))
+    expect stage_shown_to(anil) == ["Demand issued", "Open"]
+    skip_to("2027-03-03")
+    expect stage_shown_to(secretary) == ["Demand issued", "Overdue"]
+
+    secretary.send(proposing())
+    expect stage_shown_to(secretary) == ["Demand proposed", "0 signatures"]
+    sign_as([anil, gurpreet, ramesh])
+    secretary.send(issuing(secretary))
+    expect stage_shown_to(secretary) == ["Demand issued", "Open"]
+    expect issued_to(secretary).map(it => it.state) == [:open, :overdue]
   })
 }

@@ -1,11 +1,15 @@
 import calls { Edit }
+import test_tabs
 import server/scenarios { kill, start }
 import ./account { signed_in }
 import ./brokers { sharma }
 import ./complaints { details_by, last_days, statuses }
+import ./demands { is_reminded }
 import ./main { play, skip_to }
 import ./matches { names_seen_by }
 import ./matching { complainant }
+import ./news_mail { mailed_by }
+import ./proposals { proposed_to, proposing, signing }
 
 fn spelling_of(name: Name, town: Town) -> (Text, Text) {
   Broker { ..sharma(), name, town }.spelling()
@@ -80,11 +84,19 @@ test "whoever joined a match unchecked stays in, and the next owner waits" with 
   })
 }
 
-test "a complaint that was settled before there were payments has no balance" with scenarios {
+test "a complaint that was settled before there were payments has no balance"
+    with scenarios, test_tabs {
   play(() => {
     start_on(ramesh_settled)
-    page = signed_in("secretary").send(Server.matches.one(1))
+    (secretary, ramesh) = (signed_in("secretary"), signed_in("ramesh"))
+    page = secretary.send(Server.matches.one(1))
     expect page.summary.owed == 124_500
     expect page.voices.all(voice => voice.accounts.all(it => it.payments.is_empty()))
+    expect secretary.send(Server.demands.overview()).is_empty()
+
+    expect mailed_by(() => secretary.send(proposing())) == ["anil", "gurpreet"]
+    expect proposed_to(ramesh).message == "Pay what you owe."
+    expect is_reminded(signed_in("anil")) and not is_reminded(ramesh)
+    expect ramesh.send(signing(ramesh)) fails e and e.message == "You have no balance to sign for."
   })
 }

@@ -1,12 +1,16 @@
 // The matches that an owner is in, or all of them for the secretary.
 import ../../src/account
+import ../../src/demands { Stage }
 import ../../src/matches { Summary }
 import ./layout { Shell }
+import ./letter_card { StateBadge }
 import ./parts { day_text, rupees }
 
 view MatchesScreen() at "/matches" in Shell {
   live me = await Server.account.me()
   live summaries = await Server.matches.list()
+  live overview = await Server.demands.overview()
+  live stages = Map.of(@overview, it => (it.match_id, it.stage))
 
   <title>"Matches"</title>
   <header>
@@ -25,11 +29,13 @@ view MatchesScreen() at "/matches" in Shell {
     <p class="empty">"There are none yet. One appears here when three owners agree."</p>
   }
   <div class="tiles">
-    for summary in @summaries { <MatchTile summary={summary}/> }
+    for summary in @summaries {
+      <MatchTile summary={summary} stage={@stages.get(summary.id)}/>
+    }
   </div>
 }
 
-view MatchTile(summary: Summary) {
+view MatchTile(summary: Summary, stage: Stage?) {
   <a
     class="card stack tile"
     href="/matches/{summary.id}"
@@ -55,5 +61,22 @@ view MatchTile(summary: Summary) {
       if summary.owed > 0 { <span>"{rupees(summary.owed)} owed"</span> }
       <span class="muted">"Opened {day_text(summary.opened_on)}"</span>
     </p>
+    if stage is some(shown) { <DemandStage stage={shown}/> }
   </a>
+}
+
+view DemandStage(stage: Stage) {
+  <p class="facts demand">
+    match stage {
+      :proposed(signature_count, awaits_me) => {
+        <span>"Demand proposed"</span>
+        <span class="badge primary">{signature_count.with_noun("signature", "signatures")}</span>
+        if awaits_me { <span class="badge warning">"Waiting for your answer"</span> }
+      }
+      :issued(state) => {
+        <span>"Demand issued"</span>
+        <StateBadge state={state}/>
+      }
+    }
+  </p>
 }

@@ -1,5 +1,6 @@
 // Links from the first screen to whatever is waiting elsewhere.
 import icons { Icon }
+import ../../src/demands { Progress }
 import ../../src/matches { Summary }
 import ../../src/roll
 
@@ -17,6 +18,20 @@ pub view MatchReminder(summaries: [Summary], is_secretary: Bool) {
       } else {
         "You're in {@count.with_noun("match", "matches")} with no warning yet"
       }
+    </a>
+  }
+}
+
+pub view DemandReminder(overview: [Progress]) {
+  live waiting = overview.filter(it => it.stage is :proposed(_, true))
+
+  if @waiting.first() is some(first) {
+    <a
+      class="alert warning reminder"
+      href={if @waiting.size == 1 { "/matches/{first.match_id}" } else { "/matches" }}
+    >
+      <Icon name={icons.signature}/>
+      "{@waiting.size.with_noun("demand is", "demands are")} waiting for your answer"
     </a>
   }
 }

@@ -2,17 +2,19 @@
 import icons { Icon }
 import text_search
 import ../../src/account
+import ../../src/demands
 import ../../src/matches
 import ../../src/warnings { Published }
 import ./how_it_works { HowItWorks }
 import ./layout { Shell }
-import ./reminders { ApplicationReminder, MatchReminder }
+import ./reminders { ApplicationReminder, DemandReminder, MatchReminder }
 import ./warning_card { WarningCard }
 
 view WarningsScreen(edit search: Text = "") at "/" in Shell {
   live me = await Server.account.me()
   live board = await Server.warnings.board()
   live summaries = await Server.matches.list()
+  live overview = await Server.demands.overview()
   live found = @board.filter(warning => is_about(warning, @search))
   live standing = @found.filter(warning => not warning.is_lifted)
   live lifted = @found.filter(warning => warning.is_lifted)
@@ -29,6 +31,7 @@ view WarningsScreen(edit search: Text = "") at "/" in Shell {
   </header>
   <div class="with-aside">
     <div class="stack">
+      <DemandReminder overview={@overview}/>
       <MatchReminder summaries={@summaries} is_secretary={@me.is_secretary}/>
       if @me.is_secretary { <ApplicationReminder/> }
       <input
