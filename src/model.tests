@@ -8,11 +8,14 @@ import ../share/headings { Heading }
 import ./account { signed_in }
 import ./brokers { Broker, deccan, sharma }
 import ./complaints { BrokerChoice, Details, OwnComplaint, day_of, details_by }
+import ./demands { DemandPage, Progress, Proposed, Reply, Stage }
+import ./letters { Issued, LetterPage }
 import ./main { play, skip_to }
 import ./matches { Account, MatchPage, Summary, Voice }
 import ./people { id_of }
+import ./proposals { OwnLine, Request, Tally, proposed_to }
 import ./roll { application_of, enrolled }
-import ./rows { Admission, Payment }
+import ./rows { Admission, Line, Payment }
 import ./warnings { Published }
 import ./payments
 
@@ -44,6 +47,7 @@ data Model {
   suspended: Set<Text> = Set(),
   held: Map<(Int, Text), Admission> = Map(),  // until they're let in
   warnings: Map<Int, Published> = Map(),
+  demands: List<Demand> = [],  // that haven't been cancelled
 }
 
 // In the order of the broker's number, and then the heading.
@@ -145,6 +149,128 @@ fn Model.own_list(self, owner: Str) -> List<OwnComplaint> {
   })
 }
 
+// ## The model's demands
+
+// `signed` and `lines` have each complaint as it was then.
+data Demand {
+  match_id: Int,
+  id: Text,
+  pay_by: Date,
+  signed: List<Filed> = [],
+  declined: List<Text> = [],
+  issued_on: Date? = none,
+  lines: List<Filed> = [],
+}
+
+fn Filed.is_among(self, others: [Filed]) -> Bool {
+  others.any(it => it.owner == @owner and it.number == @number)
+}
+
+fn Filed.line(self) -> Line {
+  Details { happened_on, truck, route, .. } = @details
+  balance = rows.Rupees.of(@balance()) else never
+  Line { name: rows.Name.of(@owner) else never, happened_on, truck, route, balance }
+}
+
+fn owners_of(filed: [Filed]) -> List<Text> {
+  cast.filter(name => filed.any(it => it.owner == name)).map(name => Text(name))
+}
+
+fn Model.proposal_in(self, id: Int) -> Size? {
+  @demands.find_where(it => it.match_id == id and it.issued_on is none)
+}
+
+fn Model.standing(self, viewer: Str, demand: Demand) -> List<Filed> {
+  @seen_by(viewer, demand.match_id).filter(it => {
+    it.is_among(demand.signed) and it.balance() > 0 and not @suspended.has(it.owner)
+  })
+}
+
+fn Model.reply(self, viewer: Str, demand: Demand, name: Str) -> Reply? {
+  theirs = @seen_by(viewer, demand.match_id).filter(it => it.owner == name)
+  total = @standing(viewer, demand).filter(it => it.owner == name).sum(it => it.balance())
+  if theirs.is_empty() or @held.has((demand.match_id, name)) { return none }
+  if total == 0 and viewer != name and viewer != "secretary" { return none }
+  Reply {
+    name,
+    is_me: name == viewer,
+    stance: if total > 0 {
+      :standing(total)
+    } else if demand.signed.any(it => it.owner == name) {
+      :lapsed
+    } else if demand.declined.has(name) {
+      :declined
+    } else {
+      :unanswered
+    },
+    unsigned_count: theirs.count(it => it.balance() > 0 and not it.is_among(demand.signed)),
+  }
+}
+
+fn Model.proposed(self, viewer: Str, id: Int) -> Proposed? {
+  (demand, seen) = (copy @demands[try @proposal_in(id)], @seen_by(viewer, id))
+  if seen.is_empty() or @held.has((id, viewer)) { return none }
+  standing = @standing(viewer, demand)
+  lines = seen
+    .filter(it => it.owner == viewer and it.balance() > 0)
+    .map(it => OwnLine { number: it.number, line: it.line() })
+  Proposed {
+    broker: seen[0].topic.0,
+    message: "Pay up.",
+    pay_by: demand.pay_by,
+    is_too_late: demand.pay_by < @today,
+    tally: Tally {
+      match_id: id,
+      proposal_id: demand.id,
+      signature_count: owners_of(standing).size,
+      total: standing.sum(it => it.balance()),
+    },
+    replies: cast.filter_map(name => @reply(viewer, demand, name)),
+    request: if viewer == "secretary" {
+      none
+    } else {
+      Request { match_id: id, proposal_id: demand.id, lines }
+    },
+  }
+}
+
+// Its lines are in the order of their owners, days and balances.
+fn Model.letter(self, viewer: Str, demand: Demand) -> (Issued, LetterPage)? {
+  seen = @seen_by(viewer, demand.match_id)
+  shown = demand.lines.filter(it => it.is_among(seen))
+  ((broker, heading), issued_on) = ((try shown.first()).topic, try demand.issued_on)
+  (total, pay_by) = (shown.sum(it => it.balance()), demand.pay_by)
+  owed = seen.filter(it => it.is_among(shown)).sum(it => it.balance())
+  state: letters.LetterState = if owed == 0 {
+    :paid
+  } else if @today <= pay_by {
+    :open
+  } else {
+    :overdue
+  }
+
+  lines = by_owner(shown.map(it => it.line()))
+  (
+    Issued { id: demand.id, issued_on, pay_by, total, owed, state },
+    LetterPage { broker, heading, issued_on, message: "Pay up.", pay_by, lines, total },
+  )
+}
+
+fn by_owner(lines: [Line]) -> List<Line> {
+  lines.sorted_by(it => (it.name[..], it.happened_on, it.balance))
+}
+
+fn Model.letters(self, viewer: Str, id: Int) -> List<Issued> {
+  @demands.reversed().filter(it => it.match_id == id).filter_map(it => @letter(viewer, it)?.0)
+}
+
+fn Model.stage(self, viewer: Str, id: Int) -> Stage? {
+  proposed = @proposed(viewer, id) else return :issued(try @letters(viewer, id).first()?.state)
+  awaits_me =
+    proposed.replies.any(it => it.is_me and it.stance is :unanswered and it.unsigned_count > 0)
+  :proposed(proposed.tally.signature_count, awaits_me)
+}
+
 // ## The steps
 
 const cast = ["anil", "bala", "chand", "dev", "esha"]
@@ -162,6 +288,10 @@ type Step =
   | publish(match_id: u8)
   | lift(match_id: u8)
   | decide(latecomer: u8, is_admitted: Bool)
+  | propose(match_id: u8, days: u8)
+  | answer(match_id: u8, who: u8, signs: Bool)
+  | cancel(match_id: u8)
+  | issue(match_id: u8)
   | pass(days: u8)
 
 // `clients` has everyone who can sign in. `amount` gives each account an amount of its own.
@@ -193,6 +323,15 @@ fn Run.take_step(edit self, step: Step) {
       @client("secretary").send(Server.matches.decide(id, application_of(name).card, is_admitted))
       @model.held[(id, name)] = :kept_apart
       if is_admitted { _ = @model.held.swap_remove((id, name)) }
+    }
+    :propose(which, days) => if @model.match_count > 0 {
+      @propose(1 + which % @model.match_count, days % 62)
+    }
+    :answer(which, who, signs) => if @model.match_count > 0 {
+      @answer(1 + which % @model.match_count, cast[who % cast.size], signs)
+    }
+    :cancel(which) | :issue(which) => if @model.match_count > 0 {
+      @end_proposal(1 + which % @model.match_count, step is :issue(_))
     }
     :pass(days) => {
       @model.today = @model.today.plus_days(1 + days / 2) else never
@@ -296,6 +435,63 @@ fn Run.warn(edit self, id: Int, is_lifted: Bool) {
   }
 }
 
+fn Run.propose(edit self, id: Int, days: Int) {
+  (secretary, pay_by) = (@client("secretary"), @model.today.plus_days(days) else never)
+  call = Server.proposals.propose(id, "Pay up.", pay_by)
+  is_listed = @model.is_listed(@model.in_match(id)[0].topic.0)
+  if not is_listed or @model.proposal_in(id) is not none or days is not 1..=60 {
+    return expect_refused(secretary.post_call(call))
+  }
+
+  secretary.send(call)
+  new_id = proposed_to(secretary, id: id).tally.proposal_id
+  expect @model.demands.all(it => it.id != new_id)
+  @model.demands.push(Demand { match_id: id, id: new_id, pay_by })
+}
+
+// Someone who isn't asked tries anyway, with the proposal's real id and their real lines.
+fn Run.answer(edit self, id: Int, name: Str, signs: Bool) {
+  position = @model.proposal_in(id) else return
+  if @model.suspended.has(name) { return }
+  (owner, proposal_id) = (@client(name), copy @model.demands[position].id)
+  owed = @model.in_match(id).filter(it => it.owner == name and it.balance() > 0)
+  lines = owed.map(it => OwnLine { number: it.number, line: it.line() })
+  call = if signs {
+    Server.proposals.sign(Seen.of(Request { match_id: id, proposal_id, lines }))
+  } else {
+    Server.proposals.decline(id, proposal_id)
+  }
+
+  if @model.proposed(name, id) is none or (signs and owed.is_empty()) {
+    return expect_refused(owner.post_call(call))
+  }
+
+  owner.send(call)
+  edit demand = @model.demands[position]
+  demand.signed.retain(it => it.owner != name)
+  demand.declined.retain(it => it != name)
+  if signs { demand.signed.append(owed) } else { demand.declined.push(name) }
+}
+
+fn Run.end_proposal(edit self, id: Int, is_issued: Bool) {
+  position = @model.proposal_in(id) else return
+  (secretary, demand) = (@client("secretary"), copy @model.demands[position])
+  if not is_issued {
+    secretary.send(Server.proposals.cancel(id, demand.id))
+    _ = @model.demands.remove(position)
+    return
+  }
+
+  lines = @model.standing("secretary", demand)
+  call = Server.letters.issue(Seen.of(@model.proposed("secretary", id)?.tally else never))
+  if owners_of(lines).size < 3 or demand.pay_by < @model.today {
+    return expect_refused(secretary.post_call(call))
+  }
+
+  secretary.send(call)
+  @model.demands[position] = Demand { ..demand, issued_on: @model.today, lines }
+}
+
 // ## Comparing
 
 fn Run.expect_as_modeled(self) {
@@ -315,6 +511,34 @@ fn Run.expect_as_modeled(self) {
       } else {
         expect client.send(Server.matches.one(id)) fails e and e.kind is :not_found
       }
+    }
+
+    @expect_demands_as_modeled(name, ids)
+  }
+}
+
+fn Run.expect_demands_as_modeled(self, name: Str, ids: [Int]) {
+  client = @client(name)
+  expect client.send(Server.demands.overview())
+    == ids.filter_map(id => some(Progress { match_id: id, stage: try @model.stage(name, id) }))
+  for id in ids {
+    first = @model.seen_by(name, id).first() else continue
+    var page = client.send(Server.demands.of_match(id))
+    if edit page.proposed is some(proposed) { proposed.replies.sort_by(it => copy it.name) }
+    expect page == DemandPage {
+      is_broker_listed: @model.is_listed(first.topic.0),
+      proposed: @model.proposed(name, id),
+      letters: @model.letters(name, id),
+    }
+  }
+
+  for demand in @model.demands {
+    reading = Server.letters.one(demand.match_id, demand.id)
+    if @model.letter(name, demand) is some((_, expected)) {
+      letter = client.send(reading)
+      expect LetterPage { ..letter, lines: by_owner(letter.lines) } == expected
+    } else {
+      expect client.send(reading) fails e and e.kind is :not_found
     }
   }
 }
@@ -378,6 +602,50 @@ fn busy_steps(seed: u64) -> List<Step> {
 test "everyone sees what the model says, over a long and busy history" (seed: u64) with scenarios {
   set_time_limit(5m)
   play(() => _ = follow(busy_steps(seed)))
+}
+
+// Most of these steps are about demands. They follow a match in which Anil can't see Dev, and Esha
+// is waiting.
+fn demanding_steps(seed: u64) -> List<Step> {
+  var rng = random.new(seed)
+  var steps: List<Step> = [
+    :file(0, 0), :pass(200), :file(1, 0), :file(2, 0), :file(2, 0), :publish(0),
+    :pass(200), :file(3, 0), :decide(0, true), :file(4, 0), :propose(0, 60),
+  ]
+  for _ in 0..60 {
+    pick = u8(rng.below(256))
+    steps.append(match rng.below(28) {
+      0..=7 => [:answer(0, pick, true)]
+      8..=11 => [0, 1, 2].map(i => Step.answer(0, pick % 5 + u8(i), true))
+      12 => [:answer(0, pick, false)]
+      13..=16 => [:issue(0), :propose(0, pick), :propose(0, 60)]
+      17 => [:cancel(0), :propose(0, pick)]
+      18 => [:file(pick, 0)]
+      19 => [:settle(pick)]
+      20 | 21 => [:pay(pick, u8(rng.below(3)))]
+      22 => [:unpay(pick)]
+      23 => [:suspend(pick)]
+      24 | 25 => [:restore(pick)]
+      26 => [:decide(pick, rng.below(2) == 0)]
+      else => [:pass(pick % 32)]
+    })
+  }
+
+  steps
+}
+
+test "everyone sees what the model says, over a history of demands" (seed: u64) with scenarios {
+  set_time_limit(5m)
+  play(() => _ = follow(demanding_steps(seed)))
+}
+
+test "such a history does issue letters, which some owners see only part of" with scenarios {
+  set_time_limit(5m)
+  play(() => {
+    model = follow(demanding_steps(6))
+    expect model.letters("secretary", 1).size >= 2
+    expect model.letters("anil", 1) != model.letters("secretary", 1)
+  })
 }
 
 test "latecomers to a long match see what the model says" with scenarios {
