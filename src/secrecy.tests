@@ -7,9 +7,12 @@ import server/two_worlds
 import ./account { joined, signed_in }
 import ./brokers { deccan, sharma }
 import ./complaints { details_by, filing, filing_listed }
+import ./letters { issuing, long_match }
 import ./main { play }
 import ./matching { complainant }
+import ./payments { Cast, payment_of, three_unpaid, unpaid }
 import ./people { id_of }
+import ./proposals { declining, proposing, sign_as, signing }
 import ./roll { Application, application_of, enrolled, seen_application }
 import ./warnings { seen_match, warn }
 
@@ -57,8 +60,17 @@ test "a match doesn't show what else its owners have filed" with scenarios {
       () => anil.post_call(filing("anil", broker: deccan())),
     )
 
-    _ = (anil.send(filing("anil")), complainant("chand"))
+    _ = anil.send(filing("anil"))
+    owners = [copy anil, bala, complainant("chand")]
     secretary.send(Server.warnings.publish(seen_match(secretary), "Take care."))
+
+    // Nor do its payments and demands, which are saved under each complaint's number.
+    anil.send(payment_of(500, complaint: anil.send(Server.complaints.mine())[0].number))
+    secretary.send(proposing())
+    sign_as(owners)
+    secretary.send(issuing(secretary))
+    secretary.send(proposing())
+    sign_as([anil])
   })
 }
 
@@ -125,4 +137,53 @@ test "no owner can tell what another's card number is, even in a match with them
     _ = (anil.send(filing("anil")), complainant("chand"))
     warn()
   })
+}
+
+// ## Demands
+
+test "nobody who's waiting, or outside the match, can tell that there's a demand" with scenarios {
+  set_time_limit(10m)
+  two_worlds.run(play, worlds => {
+    Cast { anil, gurpreet, ramesh, secretary } = three_unpaid()
+    (dev, esha) = (unpaid("dev", 5_000), enrolled("esha"))
+    _ = worlds.secretly(owner: secretary, outsiders: [dev, esha], () => {
+      secretary.send(proposing())
+      sign_as([copy anil, copy gurpreet, copy ramesh])
+      secretary.send(issuing(secretary))
+      secretary.post_call(proposing())
+    })
+  })
+}
+
+test "no owner can tell that another has declined" with scenarios {
+  set_time_limit(10m)
+  two_worlds.run(play, worlds => {
+    Cast { anil, gurpreet, secretary, .. } = three_unpaid()
+    secretary.send(proposing())
+    call = declining(gurpreet)
+    _ = worlds.secretly(owner: gurpreet, outsiders: [copy anil], () => gurpreet.post_call(call))
+    sign_as([anil])
+  })
+}
+
+// If Anil filed again he would meet Harpal, as he always could.
+test "no owner can tell what someone whom they can't see has signed, or been paid" with scenarios {
+  set_time_limit(10m)
+  two_worlds.run(
+    play,
+    worlds => {
+      long_match()
+      (anil, harpal, secretary) = (signed_in("anil"), signed_in("harpal"), signed_in("secretary"))
+      secretary.send(proposing(pay_by: "2027-09-30"))
+      sign_as([copy anil, signed_in("dev"), signed_in("farid")])
+      call = signing(harpal)
+      _ = worlds.secretly(owner: harpal, outsiders: [anil], () => {
+        harpal.send(call)
+        harpal.post_call(payment_of(1_000, day: "2027-09-10"))
+      })
+
+      secretary.send(issuing(secretary))
+    },
+    except: ["POST /_calls/complaints/file"],
+  )
 }
