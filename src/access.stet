@@ -4,6 +4,7 @@ import calls
 import server/backend { User }
 import server/private_rows
 import ../share/registration { Registration }
+import ./demand_claims { is_named }
 import ./match_claims { entries_of }
 import ./roles
 import ./rows { Entry, Envelope, Letter, Owner, Proposal, Report }
@@ -71,6 +72,10 @@ pub fn match_entries(db: State, user: User, match_id: Int) -> List<Entry> {
 
 // One of the user's own matched complaints. They have no way to name anyone else's.
 pub fn own_report(db: State, user: User, number: Int) -> Report {
+  claim if succeeds {
+    is_named(result, (user.id, number)) and any id: Int { match_claims.is_in_match(db, id, result) }
+  }
+
   _ = owner(db, user)
   for match_id in db.matches.all_with_key(it => it.owner, user.id).keys() {
     entries = visible_entries(db, user, match_id)
@@ -187,6 +192,12 @@ pub fn visible_proposal(db: State, user: User, match_id: Int, entries: [Entry]) 
 // The only way for a query to read letters. Each has just the lines of the complaints that the user
 // may see, and is left out if that's none. The latest is first.
 pub fn visible_letters(db: State, user: User, match_id: Int) -> List<Letter> {
+  claim every letter in result {
+    letter.lines.size > 0 and every it in letter.lines {
+      any entry in visible_entries(db, user, match_id) { is_named(entry.report, it.complaint) }
+    }
+  }
+
   stored = db.letters.all().under(match_id).values()
   if stored.is_empty() { return [] }
   visible = Set.of(visible_entries(db, user, match_id).map(entry => entry.report.key()))

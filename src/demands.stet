@@ -9,6 +9,7 @@ import ./brokers
 import ./letters { Issued, LetterState }
 import ./matches
 import ./proposals { Request, Tally }
+import ./roles
 import ./rows { Broker, Entry, Proposal }
 import ./state { State }
 
@@ -32,6 +33,25 @@ pub data Proposed {
 pub data DemandPage { is_broker_listed: Bool, proposed: Proposed?, letters: List<Issued> }
 
 export query of_match(user: User, db: State, now: Now, match_id: Int) -> DemandPage {
+  // An owner who's waiting or kept apart is sent no proposal.
+  claim if succeeds and result.proposed is not none and not roles.is_secretary(user.role) {
+    db.latecomers.row((match_id, user.id)) is (none | some(:admitted))
+  }
+
+  // The total is of just the complaints that the user may see, and whose signatures stand.
+  claim if succeeds and result.proposed is some(proposed) {
+    db.proposals.row(match_id) is some(proposal)
+      and proposed.tally.total
+        == proposals.standing_total(db, proposal, access.visible_entries(db, user, match_id))
+  }
+
+  // An owner is told of another only if they've signed for a complaint that the owner may see.
+  claim if succeeds and result.proposed is some(proposed) and not roles.is_secretary(user.role) {
+    every reply in proposed.replies {
+      is_fit_to_show(db, user, match_id, reply, access.visible_entries(db, user, match_id))
+    }
+  }
+
   entries = access.match_entries(db, user, match_id)
   today = day_in_india(now)
   DemandPage {
@@ -65,6 +85,10 @@ fn replies_for(
   proposal: Proposal,
   entries: [Entry],
 ) -> List<Reply> {
+  proved require identical(db.proposals.row(match_id), some(proposal))
+  claim roles.is_secretary(user.role)
+    or every reply in result { is_fit_to_show(db, user, match_id, reply, entries) }
+
   matches.owner_ids(entries)
     .filter(owner_id => db.admission(match_id, owner_id) is :admitted)
     .map(owner_id => reply_of(db, user, proposal, owner_id, entries))
@@ -72,6 +96,15 @@ fn replies_for(
 }
 
 fn reply_of(db: State, user: User, proposal: Proposal, owner_id: Text, entries: [Entry]) -> Reply {
+  claim db.owners.row(owner_id) is some(it)
+    and result.name == it.name
+    and result.is_me == (owner_id == user.id)
+  claim if result.stance is :standing(_) {
+    any entry in entries {
+      entry.report.owner_id == owner_id and proposal.covers(entry.report)
+    }
+  }
+
   owner = db.owners.get(owner_id) else panic("nobody is ever taken off the roll")
   theirs = entries.filter(entry => entry.report.owner_id == owner_id)
   signed = proposals.signed_for(db, proposal, theirs)
@@ -114,4 +147,27 @@ fn stage_of(db: State, user: User, match_id: Int, today: Date) -> Stage? {
     and not proposal.answers.has(user.id)
     and not proposals.request_for(db, user, match_id, proposal, entries).lines.is_empty()
   :proposed(proposals.tally_of(db, match_id, proposal, entries).signature_count, awaits_me)
+}
+
+// ## What the claims mean
+
+spec fn is_fit_to_show(
+  db: State,
+  user: User,
+  match_id: Int,
+  reply: Reply,
+  entries: [Entry],
+) -> Bool {
+  any entry in entries {
+    db.owners.row(entry.report.owner_id) is some(owner)
+      and reply.name == owner.name
+      and (entry.report.owner_id == user.id
+        or (reply.stance is :standing(_) and is_signed_for(db, match_id, entry)))
+  }
+}
+
+spec fn is_signed_for(db: State, match_id: Int, entry: Entry) -> Bool {
+  db.proposals.row(match_id) is some(proposal)
+    and proposal.answers.get(entry.report.owner_id) is some(:signed(covered))
+    and covered.has(entry.report.complaint.number)
 }

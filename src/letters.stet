@@ -8,17 +8,21 @@ import ../share/headings { Heading }
 import ./access
 import ./anonymity
 import ./brokers
+import ./demand_claims
+import ./match_claims
 import ./news_mail
 import ./proposals { Tally }
 import ./quorum
 import ./rows
-import ./rows { Broker, Entry, Letter, SignedLine }
+import ./rows { Broker, Entry, Letter, Proposal, Report, SignedLine }
 import ./state { State, match_keeper }
 import ./warnings
 
 pub type Line = rows.Line
 
 export mutation issue(staff: Staff, edit db: State, edit tx: Tx, seen: Seen<Tally>) {
+  claim demand_claims.names_only_signers(old db, db)
+
   Tally { match_id, proposal_id, .. } = seen.value
   (proposal, entries) = proposals.still_proposed(db, User.of_staff(staff), match_id, proposal_id)
   today = day_in_india(tx.now)
@@ -26,11 +30,7 @@ export mutation issue(staff: Staff, edit db: State, edit tx: Tx, seen: Seen<Tall
     fail calls.invalid("The day to pay by has passed. Cancel this proposal, and make another.")
   }
 
-  signed = proposals.signed_for(db, proposal, entries)
-  if not quorum.has_three_voices(signed) {
-    fail calls.invalid("It can't be issued until three different owners' signatures stand.")
-  }
-
+  lines = signed_lines(db, match_id, proposal, entries)
   broker = brokers.as_listed(db, proposal.broker)
   advice = "Cancel this proposal, and make another without it."
   warnings.check_words(broker, proposal.message, anonymity.identities(db, entries), advice: advice)
@@ -43,12 +43,47 @@ export mutation issue(staff: Staff, edit db: State, edit tx: Tx, seen: Seen<Tall
     issued_on: today,
     message: proposal.message,
     pay_by: proposal.pay_by,
-    lines: signed.map(it => SignedLine { complaint: it.key(), line: proposals.line_of(db, it) }),
+    lines,
   }
 
-  db.letters.insert((match_id, db.letters.count_under(match_id) + 1), Private(match_keeper, letter))
+  prove demand_claims.is_agreed(db, match_id, letter)
+  for it in letter.lines { news_mail.tell(edit tx, it.complaint.0) }
+  key = (match_id, db.letters.count_under(match_id) + 1)
+  spec saved = letter
+  db.letters.insert(key, Private(match_keeper, letter))
   db.proposals.remove(match_id)
-  for report in signed { news_mail.tell(edit tx, report.owner_id) }
+  prove identical(demand_claims.letter_in(db.letters.row(key)), some(saved))
+}
+
+fn signed_lines(
+  db: State,
+  match_id: Int,
+  proposal: Proposal,
+  entries: [Entry],
+) -> List<SignedLine> {
+  proved require every entry in entries { match_claims.entries_of(db, match_id).has(entry) }
+  claim if succeeds { demand_claims.has_three_owners(result) }
+  claim if succeeds {
+    every it in result {
+      demand_claims.is_signed(db, proposal, it) and demand_claims.is_true(db, match_id, it)
+    }
+  }
+
+  signed = proposals.signed_for(db, proposal, entries)
+  if not quorum.has_three_voices(signed) {
+    fail calls.invalid("It can't be issued until three different owners' signatures stand.")
+  }
+
+  signed.map(report => signed_line(db, match_id, report))
+}
+
+fn signed_line(db: State, match_id: Int, report: Report) -> SignedLine {
+  proved require match_claims.is_in_match(db, match_id, report)
+  claim demand_claims.is_named(report, result.complaint)
+    and demand_claims.is_true(db, match_id, result)
+  claim db.owners.row(report.owner_id)?.name == result.line.name
+
+  SignedLine { complaint: report.key(), line: proposals.line_of(db, report) }
 }
 
 // A letter as it's printed.
@@ -63,6 +98,15 @@ pub data LetterPage {
 }
 
 export query one(user: User, db: State, match_id: Int, id: Text) -> LetterPage {
+  // The page has the lines that the user may see, and its total is of just those.
+  claim if succeeds {
+    any shown in access.visible_letters(db, user, match_id) {
+      shown.id == id
+        and is_permutation(result.lines, shown.lines.map(it => it.line))
+        and result.total == shown.lines.sum(it => it.line.balance)
+    }
+  }
+
   access.check_in_union(db, user)
   letter = access.visible_letters(db, user, match_id).first_where(it => it.id == id)
     else fail calls.not_found("There's no such letter, or it isn't for you to see.")

@@ -136,7 +136,7 @@ fn by_date(entries: [Entry]) -> List<Entry> {
 
 fn voice_of(db: State, user: User, match_id: Int, owner_id: Text, entries: [Entry]) -> Voice {
   claim is_author(db, result, owner_id)
-  claim every account in result.accounts { is_told_by(account, owner_id, entries) }
+  claim every account in result.accounts { is_told_by(db, account, owner_id, entries) }
 
   owner = db.owners.get(owner_id) else panic("nobody is ever taken off the roll")
   theirs = by_date(entries.filter(entry => entry.report.owner_id == owner_id))
@@ -168,8 +168,9 @@ fn spelling_to_check(db: State, user: User, broker: Broker) -> Broker? {
 
 spec fn comes_from(db: State, voice: Voice, entries: [Entry]) -> Bool {
   any entry in entries {
-    is_author(db, voice, entry.report.owner_id)
-      and every account in voice.accounts { is_told_by(account, entry.report.owner_id, entries) }
+    is_author(db, voice, entry.report.owner_id) and every account in voice.accounts {
+      is_told_by(db, account, entry.report.owner_id, entries)
+    }
   }
 }
 
@@ -180,8 +181,11 @@ spec fn is_author(db: State, voice: Voice, owner_id: Text) -> Bool {
     and voice.contact == owner.contact
 }
 
-spec fn is_told_by(account: Account, owner_id: Text, entries: [Entry]) -> Bool {
+spec fn is_told_by(db: State, account: Account, owner_id: Text, entries: [Entry]) -> Bool {
   any entry in entries {
-    entry.report.owner_id == owner_id and entry.report.complaint.details == account.details
+    entry.report.owner_id == owner_id
+      and entry.report.complaint.details == account.details
+      and account.payments
+        == (db.ledgers.row((owner_id, entry.report.complaint.number))?.payments else [])
   }
 }

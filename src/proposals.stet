@@ -112,6 +112,13 @@ pub fn line_of(db: State, report: Report) -> Line {
 }
 
 export mutation sign(user: User, edit db: State, seen: Seen<Request>) {
+  // The signature is on the proposal that was shown, and covers just the complaints that were.
+  claim if succeeds {
+    db.proposals.row(seen.value.match_id) is some(saved)
+      and saved.id == seen.value.proposal_id
+      and saved.answers.get(user.id) == some(:signed(seen.value.lines.map(it => it.number)))
+  }
+
   match_id = seen.value.match_id
   var (proposal, entries) = still_proposed(db, user, match_id, seen.value.proposal_id)
   access.check_may_answer(db, user, match_id, entries)
@@ -143,6 +150,8 @@ pub fn signed_for(db: State, proposal: Proposal, entries: [Entry]) -> List<Repor
 pub data Tally { match_id: Int, proposal_id: Text, signature_count: Int, total: Int }
 
 pub fn tally_of(db: State, match_id: Int, proposal: Proposal, entries: [Entry]) -> Tally {
+  claim result.total == standing_total(db, proposal, entries)
+
   signed = signed_for(db, proposal, entries)
   Tally {
     match_id,
@@ -150,4 +159,21 @@ pub fn tally_of(db: State, match_id: Int, proposal: Proposal, entries: [Entry]) 
     signature_count: Set.of(signed.map(report => report.owner_id)).size,
     total: signed.sum(report => db.balance(report)),
   }
+}
+
+// ## What the claims mean
+
+pub spec fn standing_total(db: State, proposal: Proposal, entries: [Entry]) -> Int {
+  opaque
+  entries
+    .map(entry => entry.report)
+    .filter(report => stands_on(db, proposal, report))
+    .sum(report => db.balance(report))
+}
+
+spec fn stands_on(db: State, proposal: Proposal, report: Report) -> Bool {
+  proposal.answers.get(report.owner_id) is some(:signed(covered))
+    and covered.has(report.complaint.number)
+    and db.owners.row(report.owner_id)?.is_suspended == false
+    and db.balance(report) > 0
 }

@@ -7,6 +7,8 @@ import ../share/headings { Heading }
 import ./account
 import ./brokers
 import ./complaints
+import ./demands
+import ./letters
 import ./matches
 import ./people
 import ./profile
@@ -22,6 +24,7 @@ pub fn sealed_complaints_change_no_reply(
   secretary: Staff,
   now: Now,
   match_id: Int,
+  letter_id: Text,
   owner_id: Text,
   envelope: Envelope,
 ) -> ProofOnly<Bool> fails nothing {
@@ -32,6 +35,9 @@ pub fn sealed_complaints_change_no_reply(
     outcome(() => account.me(user, db)),
     outcome(() => brokers.list(user, db)),
     outcome(() => complaints.mine(user, db, now)),
+    outcome(() => demands.of_match(user, db, now, match_id)),
+    outcome(() => demands.overview(user, db, now)),
+    outcome(() => letters.one(user, db, match_id, letter_id)),
     outcome(() => matches.list(user, db)),
     outcome(() => matches.one(user, db, match_id)),
     outcome(() => profile.mine(user, db)),
@@ -45,6 +51,9 @@ pub fn sealed_complaints_change_no_reply(
     outcome(() => account.me(user, db)),
     outcome(() => brokers.list(user, db)),
     outcome(() => complaints.mine(user, db, now)),
+    outcome(() => demands.of_match(user, db, now, match_id)),
+    outcome(() => demands.overview(user, db, now)),
+    outcome(() => letters.one(user, db, match_id, letter_id)),
     outcome(() => matches.list(user, db)),
     outcome(() => matches.one(user, db, match_id)),
     outcome(() => profile.mine(user, db)),

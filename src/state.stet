@@ -6,6 +6,7 @@ import server/private_rows { Private }
 import server/saved_state
 import server/store
 import ../share/calendar { day_in_india }
+import ./demand_claims
 import ./demand_rules
 import ./match_claims
 import ./match_rules
@@ -306,6 +307,8 @@ pub State is saved_state.Stored {
       proved require match_claims.newcomers_wait(before, after)
       proved require roles.is_secretary(tx.role) or match_claims.admissions_stay(before, after)
       proved require match_claims.leaves_others_complaints(before, after, tx.user_id)
+      proved require demand_claims.never_overpays(before, after)
+      proved require demand_claims.names_only_signers(before, after)
       proved require if match_claims.are_all_by_owners(before) {
         match_claims.are_all_by_owners(after)
       }
