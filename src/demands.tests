@@ -57,12 +57,28 @@ test "the secretary proposes a demand, the owners sign it, and it's issued"
     expect office.is_visible("It can't be issued until three different owners' signatures stand.")
 
     sign_as([ramesh])
-    office.reload()
-    expect office.texts(css(".proposal .badge")) == ["3 signatures, for ₹1,34,300"]
+    expect becomes_true(15s, () => office.is_visible("3 signatures, for ₹1,34,300"))
     office.click("Issue the demand")
+    expect office.is_visible("Issue this demand for ₹1,34,300, with 3 signatures?")
     office.click("Issue it")
     expect issued_to(secretary).map(it => it.total) == [134_300]
     expect office.is_visible("Propose a demand") and office.count(css(".proposal")) == 0
+  })
+}
+
+test "nothing is issued if the total changes while the secretary is being asked"
+    with scenarios, test_tabs {
+  play(() => {
+    Cast { anil, secretary, .. } = all_signed()
+    office = secretary.open_tab("/matches/1")
+    office.click("Issue the demand")
+    anil.send(payment_of(40_000))
+    expect becomes_true(15s, () => office.received_text().contains("94300"))
+    office.click("Issue it")
+    expect issued_to(secretary).is_empty()
+    office.click("Issue the demand")
+    office.click("Issue it")
+    expect issued_to(secretary).map(it => it.total) == [94_300]
   })
 }
 

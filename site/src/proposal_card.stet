@@ -125,8 +125,6 @@ view Answering(request: Request, mine: Reply) {
 }
 
 view Issuing(tally: Tally, is_too_late: Bool) {
-  live decision = calls.deciding_on(tally)
-
   <footer class="card-foot">
     <p class="muted">
       "It takes three owners' signatures. One stands while its owner isn't suspended and has a balance that it covers."
@@ -135,12 +133,14 @@ view Issuing(tally: Tally, is_too_late: Bool) {
       class="primary"
       disabled={is_too_late}
       on.click={
+        // Signatures arrive while the secretary watches, so what they've seen is in the question.
+        seen = calls.Seen.of(tally)
         if await dialog.confirm(
-          "Issue this demand for {rupees(tally.total)}?",
+          "Issue this demand for {rupees(tally.total)}, with {tally.signature_count.with_noun("signature", "signatures")}?",
           detail: "The letter names the owners whose signatures stand, and can never be changed.",
           accept: "Issue it",
         ) {
-          await Server.letters.issue(@decision.seen)
+          await Server.letters.issue(seen)
           toasts.show("The letter is ready for you to print and deliver.", kind: :success)
         }
       }
