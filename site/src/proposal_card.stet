@@ -133,7 +133,7 @@ view Issuing(tally: Tally, is_too_late: Bool) {
       class="primary"
       disabled={is_too_late}
       on.click={
-        // Signatures arrive while the secretary watches, so what they've seen is in the question.
+        // allow(unchecked-edit): Signatures arrive as they watch, so the question gives the tally.
         seen = calls.Seen.of(tally)
         if await dialog.confirm(
           "Issue this demand for {rupees(tally.total)}, with {tally.signature_count.with_noun("signature", "signatures")}?",
