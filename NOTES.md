@@ -1,9 +1,8 @@
 # Notes
 
 ## Open questions
-- **Can a demand be issued if its broker has been taken off the list since it was proposed?** For now it can, and the letter has the broker as they were last listed, as a warning does. An owner's spelling is never used.
-- **Should a proposal end by itself after its pay-by day?** For now it stays until the secretary cancels it. It can't be issued, and the screen says so, but owners can still answer and are still reminded to.
-- **Should an owner who has signed be reminded when a later complaint of theirs isn't covered?** For now they aren't, since they've answered. The match's screen asks them to sign again, and tells the secretary.
+- **Should a letter that's already issued follow the letterhead?** For now it doesn't, since a letter never changes. It keeps the letterhead that it was issued with, or none, so a reprint has the old phone, and letters from before the letterhead still have no sender.
+- **Can the person to ring be an owner in the match who hasn't signed?** For now they can't, since a letter names only those who signed. Issuing is refused until they sign or the letterhead is changed. That also stops a secretary who's both the usual contact and in the match with nothing to sign for.
 
 The owner has decided these:
 1. **The six months go by the day of filing,** and not by the day it happened.
@@ -18,6 +17,9 @@ The owner has decided these:
 10. **Demoting or suspending a secretary whose account is in use withdraws every unaccepted invitation to be a secretary,** whoever sent it. The screen says so beforehand. Invitations to ordinary members stay.
 11. **A suspended secretary's account isn't "in use",** so demoting them withdraws no invitation. The suspension has already done that, unless it was before this rule.
 12. **Each match's spellings are judged alone.** Publishing for three owners who all typed "Rival Transport" lists the number under that name, and every other match and warning about the number then shows it, whatever its own owners typed.
+13. **A demand can be issued after its broker is taken off the list.** The letter has the broker as they were last listed, and never an owner's spelling.
+14. **A proposal stays until it's cancelled or issued.** After its pay-by day it reminds nobody, the list doesn't say that it's waiting for an answer, and letting an owner in sends no mail about it.
+15. **An owner who has signed isn't reminded about a later complaint.** The match's screen asks them to sign again, and tells the secretary.
 
 ## Rules that must always hold
 **Who may do what**
@@ -47,6 +49,7 @@ The owner has decided these:
 - Only I record or remove the payments on my complaint, and they never exceed its amount.
 - Nobody answers a demand for me. A letter names at least three different owners, and only those whose own signature on that very proposal stood when it was issued.
 - A proposal is never edited, and a letter never changes.
+- Only a secretary changes the letterhead. A letter's lines and total are the same with or without one.
 - No demand or payment shows a member an owner or a complaint that they couldn't already see. Each count, total and state is of just the complaints that they can see.
 - An owner who is waiting or kept apart learns nothing of a demand, and can't sign. To other owners, declining looks the same as not answering.
 - The board says nothing of demands or payments.
@@ -71,7 +74,7 @@ The owner has decided these:
 - A complaint's balance is its amount less its payments, or nothing while it's marked settled. "Still owed" adds up the balances. A paid complaint still counts as a voice.
 - A warning says how many owners were in the match when it was published, and adds no amounts or dates of loads, from which a broker could work out who they are. The secretary is asked to keep those out of the message.
 - The secretary can replace a warning, or lift it with a note that takes its place.
-- Mail goes to an owner whose application is decided or whose complaint is matched, to the secretaries when a match forms or grows, and to every owner about a warning. It goes to each owner in a match who has a balance when a demand is proposed, or when they're let in while one is proposed, and to those who are named in a letter when it's issued. It says only that there's something to see.
+- Mail goes to an owner whose application is decided or whose complaint is matched, to the secretaries when a match forms or grows, and to every owner about a warning. It goes to each owner in a match who has a balance when a demand is proposed, or when they're let in by its pay-by day, and to those who are named in a letter when it's issued. It says only that there's something to see.
 - A warning is refused if it has any word of the name of an owner in its match, their phone number, or a plate of theirs, its last four digits or its series and number. A word of five letters or more is found inside any longer one, and a shorter word when it's joined to a title or to more of the name, as in "Anilji". Digits count in any script. The broker's whole name is allowed, unless it's beside an owner's initials and so makes their whole name. No phone or plate stops a text that has no digits.
 - The name and town that an owner typed for an unlisted broker are held to the same test, for the owners behind each of that broker's warnings. If they fail it, the secretary lists the broker in their own words, and then publishes.
 - While a match's broker is unlisted, the secretary sees the name and town on each of its complaints, including those of owners who are waiting or kept apart. If any differ, other than in capitals and spaces, a warning can't be published or replaced until the broker is listed. It can still be lifted.
@@ -80,11 +83,15 @@ The owner has decided these:
 - A warning isn't taken down because someone whom it happens to name joins the match later, since that would give them away.
 - In a match whose broker is listed, the secretary can propose one demand at a time, with a message of up to 1,000 characters and a pay-by day 1 to 60 days ahead. Cancelling it drops its answers.
 - A demand's message, and its broker's name and town, have to pass a warning's check on words, when it's proposed and again when it's issued. That's against every owner in the match, including those who are waiting, are kept apart or don't sign.
-- Every owner who's in the match sees the proposal, with their own lines as the broker would. Those who have a balance, however old, have a reminder on their first screen until they answer. They can change their answer until it's issued. An owner with no balance can't sign, but can take a signature back.
+- Every owner who's in the match sees the proposal, with their own lines as the broker would. Those who have a balance, however old, have a reminder on their first screen until they answer or its pay-by day has passed. They can change their answer until it's issued. An owner with no balance can't sign, but can take a signature back.
 - A signature covers only the complaints that were shown, which are those that had a balance. Signing again replaces it. Signing is refused if the proposal or the owner's lines aren't as their screen has them.
 - A signature stands while its owner isn't suspended and has a balance on a complaint that it covers. An owner sees their own answer, and of the others only the signatures that stand on complaints that they can see. The secretary sees every answer.
-- With three different owners' signatures standing, the secretary can issue the demand, through its pay-by day, which ends the proposal. If the number of signatures or their total has changed since the secretary's screen showed them, they're asked to look again first.
-- A letter has the broker, heading, day of issue, message, pay-by day and total, and a line for each complaint that has a balance and a standing signature: the owner's name, the day it happened, truck, route and balance. It has no stories, owners' phones or cards, and stays when another demand is proposed.
+- With three different owners' signatures standing, the secretary can issue the demand, through its pay-by day, which ends the proposal. If the number of signatures, their total or whether there's a letterhead has changed since the secretary was asked, they're asked to look again first.
+- A letter has the broker, heading, day of issue, message, pay-by day and total, and a line for each complaint that has a balance and a standing signature: the owner's name, the day it happened, truck, route and balance. Its lines have no stories, phones or cards. It stays when another demand is proposed.
+- The union has one letterhead or none, which any secretary can fill in, correct or clear from the list of matches. It has the union's name (up to 100 characters), its address (up to 300, with its line breaks), and the name (up to 100) and phone of the person to ring. None can be blank, and a refusal names the field. Changing it drops no signatures and mails nobody. Warnings don't have it.
+- A letter has the letterhead that was saved when it was issued: the union's name and address at its top, and below the total "To settle this, ring NAME on PHONE." and "For UNION", with room to sign. That's the same in print and on an owner's copy. With no letterhead it has none of that, and the question before issuing says that it will have no sender.
+- A demand can't be issued while the letterhead has the whole name or the phone of an owner in its match who would have no line in the letter. A shared surname doesn't stop it, and a name of one word does only if it's all of a field.
 - Beside each letter, the match shows the present balances of its complaints, added up. It's "Paid" while that's nothing, or else "Overdue" after the pay-by day, or else "Open". The list of matches shows how many signatures stand on a proposal, or else the latest letter's state.
 - An owner sees a letter's lines only for the complaints that they can see, whether or not they signed it. A letter with no such line isn't shown to them, and isn't their latest.
 - A secretary who's also waiting or kept apart as an owner sees the demand as the secretary, but can't answer it.
+- The site's header stays on one line at every width. A name that doesn't fit is cut short, or shown by its initials alone.
