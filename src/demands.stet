@@ -67,7 +67,7 @@ fn proposed_for(db: State, user: User, match_id: Int, entries: [Entry], today: D
     broker: brokers.as_listed(db, proposal.broker),
     message: proposal.message,
     pay_by: proposal.pay_by,
-    is_too_late: today > proposal.pay_by,
+    is_too_late: proposal.is_too_late(today),
     tally: proposals.tally_of(db, match_id, proposal, entries),
     replies: replies_for(db, user, match_id, proposal, entries),
     request: if access.may_answer(db, user, match_id, entries) {
@@ -125,7 +125,7 @@ fn reply_of(db: State, user: User, proposal: Proposal, owner_id: Text, entries: 
 
 // ## For the list of matches and the first screen
 
-// A proposal `awaits_me` while the user has a balance, and hasn't answered.
+// A proposal `awaits_me` through its pay-by day, while the user has a balance and hasn't answered.
 pub type Stage = proposed(signature_count: Int, awaits_me: Bool) | issued(LetterState)
 
 pub data Progress { key match_id: Int, stage: Stage }
@@ -144,6 +144,7 @@ fn stage_of(db: State, user: User, match_id: Int, today: Date) -> Stage? {
     else return :issued(try letters.issued_in(db, user, match_id, entries, today).first()?.state)
 
   awaits_me = access.may_answer(db, user, match_id, entries)
+    and not proposal.is_too_late(today)
     and not proposal.answers.has(user.id)
     and not proposals.request_for(db, user, match_id, proposal, entries).lines.is_empty()
   :proposed(proposals.tally_of(db, match_id, proposal, entries).signature_count, awaits_me)

@@ -108,6 +108,7 @@ test "an owner is asked to sign again for a later complaint" with scenarios, tes
   play(() => {
     Cast { anil, secretary, .. } = all_signed()
     file_unpaid(anil, "anil", 2_000)
+    expect not is_reminded(anil)
     expect replies_on(secretary.open_tab("/matches/1"))[0]
       == "anil: Signed for ₹64,000. It leaves out 1 complaint."
     tab = anil.open_tab("/matches/1")
@@ -318,6 +319,35 @@ test "an owner who has a balance is reminded until they answer, once they're let
     tab.click(css(".reminder", text: "1 demand is waiting for your answer"))
     tab.click(each("Sign", "Decline"))
     expect not is_reminded(dev) and is_reminded(anil)
+  })
+}
+
+test "after its pay-by day a proposal stays, but reminds and mails nobody"
+    with scenarios, test_tabs {
+  play(() => {
+    Cast { anil, secretary, .. } = three_unpaid()
+    secretary.send(proposing())
+    dev = unpaid("dev", 5_000)
+    skip_to("2027-03-15", at: "23:50")
+    expect is_reminded(anil) and stage_shown_to(anil).has("Waiting for your answer")
+
+    skip_to("2027-03-16", at: "00:01")
+    expect not is_reminded(anil) and stage_shown_to(anil) == ["Demand proposed", "0 signatures"]
+    expect mailed_by(() => let_in("dev")).is_empty()
+    expect not is_reminded(dev) and stage_shown_to(dev) == ["Demand proposed", "0 signatures"]
+    for owner in [anil, dev] {
+      expect owner.open_tab("/matches/1").is_visible("Pay what you owe.")
+    }
+  })
+}
+
+test "an owner who's let in on the pay-by day is still mailed and reminded"
+    with scenarios, test_tabs {
+  play(() => {
+    three_unpaid().secretary.send(proposing())
+    dev = unpaid("dev", 5_000)
+    skip_to("2027-03-15", at: "23:50")
+    expect mailed_by(() => let_in("dev")) == ["dev"] and is_reminded(dev)
   })
 }
 

@@ -26,7 +26,7 @@ export mutation issue(staff: Staff, edit db: State, edit tx: Tx, seen: Seen<Tall
   Tally { match_id, proposal_id, .. } = seen.value
   (proposal, entries) = proposals.still_proposed(db, User.of_staff(staff), match_id, proposal_id)
   today = day_in_india(tx.now)
-  if today > proposal.pay_by {
+  if proposal.is_too_late(today) {
     fail calls.invalid("The day to pay by has passed. Cancel this proposal, and make another.")
   }
 

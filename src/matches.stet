@@ -3,6 +3,7 @@
 import calls
 import time { Date }
 import server/backend { Staff, Tx, User }
+import ../share/calendar { day_in_india }
 import ../share/headings { Heading }
 import ./access
 import ./brokers
@@ -93,7 +94,7 @@ export mutation decide(
   }
 
   db.latecomers.put((id, owner_id), if is_admitted { :admitted } else { :kept_apart })
-  if db.proposals.has(id) {
+  if db.proposals.get(id) is some(proposal) and not proposal.is_too_late(day_in_india(tx.now)) {
     entries = access.visible_entries(db, User.of_staff(staff), id)
     proposals.ask_owners(db, edit tx, id, entries.filter(it => it.report.owner_id == owner_id))
   }

@@ -266,8 +266,8 @@ fn Model.letters(self, viewer: Str, id: Int) -> List<Issued> {
 
 fn Model.stage(self, viewer: Str, id: Int) -> Stage? {
   proposed = @proposed(viewer, id) else return :issued(try @letters(viewer, id).first()?.state)
-  awaits_me =
-    proposed.replies.any(it => it.is_me and it.stance is :unanswered and it.unsigned_count > 0)
+  awaits_me = @today <= proposed.pay_by
+    and proposed.replies.any(it => it.is_me and it.stance is :unanswered and it.unsigned_count > 0)
   :proposed(proposed.tally.signature_count, awaits_me)
 }
 

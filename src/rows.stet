@@ -179,6 +179,8 @@ pub data Proposal {
   answers: Map<Text, Answer> = Map(),  // by owner id
 }
 
+pub fn Proposal.is_too_late(self, today: Date) -> Bool { today > @pay_by }
+
 pub fn Proposal.covers(self, report: Report) -> Bool {
   @answers.get(report.owner_id) is some(:signed(covered)) and covered.has(report.complaint.number)
 }
