@@ -5,6 +5,7 @@ import server/two_worlds
 import ./account { joined, signed_in }
 import ./brokers { Broker, phone_of, sharma }
 import ./complaints { day_of, details_by, filing, filing_listed }
+import ./letterhead { clear_letterhead, save_letterhead }
 import ./letters { issuing, latest_letter }
 import ./main { play }
 import ./people { invited }
@@ -58,6 +59,7 @@ const only_for_secretary: List<Text> = [
   "/_calls/proposals/propose",
   "/_calls/proposals/cancel",
   "/_calls/letters/issue",
+  "/_calls/letterhead/*",
   "/_calls/warnings/publish",
   "/_calls/warnings/lift",
   "/_calls/brokers/add",
@@ -74,6 +76,7 @@ fn set_up_users(name: Str) -> Customer {
   applicant.send(Server.roll.apply(application_of("new-{name}")))
 
   owner = enrolled(name)
+  keep_letterhead(secretary)
   keep_trucks(owner, name)
   keep_sealed_complaint(owner, name)
   make_match(owner, secretary, name)
@@ -84,6 +87,12 @@ fn set_up_users(name: Str) -> Customer {
     refused: [(signed_out, "/_calls/account/me"), (applicant, open_to_applicants)],
     leavers: [(leaver, secretary.new_call(Server.people.set_disabled(leaver_id, true)))],
   }
+}
+
+fn keep_letterhead(secretary: TestClient) {
+  save_letterhead(secretary)
+  clear_letterhead(secretary)
+  save_letterhead(secretary)
 }
 
 fn keep_trucks(owner: TestClient, name: Str) {

@@ -38,6 +38,10 @@ pub fn letters_stay(before: State, after: State, tx: Tx) -> Bool {
   })
 }
 
+pub fn secretary_keeps_letterhead(before: State, after: State, tx: Tx) -> Bool {
+  roles.is_secretary(tx.role) or after.office.letterhead == before.office.letterhead
+}
+
 // A new letter takes the place of its proposal, and has the lines that were signed for just then.
 pub fn letters_are_signed(before: State, after: State, tx: Tx) -> Bool {
   after.letters.all_changes(before.letters, (key, _, now) => {

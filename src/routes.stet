@@ -6,6 +6,7 @@ import ./account_mail
 import ./brokers
 import ./complaints
 import ./demands
+import ./letterhead
 import ./letters
 import ./matches
 import ./matching
@@ -34,6 +35,7 @@ pub fn add(edit router: backend.Router) {
   brokers.add_routes(edit router)
   complaints.add_routes(edit router)
   demands.add_routes(edit router)
+  letterhead.add_routes(edit router)
   letters.add_routes(edit router)
   matches.add_routes(edit router)
   payments.add_routes(edit router)

@@ -164,6 +164,24 @@ pub data Warning {
   is_lifted: Bool = false,
 }
 
+// ## The letterhead
+
+pub type UnionName = Text
+  where not it.is_blank() and it.char_count() <= 100,
+    "Enter the union's name, in up to 100 characters."
+
+pub type Address = Text
+  where not it.is_blank() and it.char_count() <= 300, "Enter the address, in up to 300 characters."
+
+pub type PersonToRing = Text
+  where not it.is_blank() and it.char_count() <= 100,
+    "Name the person to ring, in up to 100 characters."
+
+pub data Letterhead { union_name: UnionName, address: Address, person: PersonToRing, phone: Phone }
+
+// What's saved of the union itself.
+pub data Office { letterhead: Letterhead? = none }
+
 // ## Demands
 
 // A signature has the numbers of the complaints that were shown to its owner.

@@ -8,6 +8,7 @@ import ./account
 import ./brokers
 import ./complaints
 import ./demands
+import ./letterhead
 import ./letters
 import ./matches
 import ./people
@@ -37,6 +38,7 @@ pub fn sealed_complaints_change_no_reply(
     outcome(() => complaints.mine(user, db, now)),
     outcome(() => demands.of_match(user, db, now, match_id)),
     outcome(() => demands.overview(user, db, now)),
+    outcome(() => letterhead.current(secretary, db)),
     outcome(() => letters.one(user, db, match_id, letter_id)),
     outcome(() => matches.list(user, db)),
     outcome(() => matches.one(user, db, match_id)),
@@ -53,6 +55,7 @@ pub fn sealed_complaints_change_no_reply(
     outcome(() => complaints.mine(user, db, now)),
     outcome(() => demands.of_match(user, db, now, match_id)),
     outcome(() => demands.overview(user, db, now)),
+    outcome(() => letterhead.current(secretary, db)),
     outcome(() => letters.one(user, db, match_id, letter_id)),
     outcome(() => matches.list(user, db)),
     outcome(() => matches.one(user, db, match_id)),

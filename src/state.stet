@@ -15,8 +15,8 @@ import ./roll_rules
 import ./roles
 import ./roles { Role }
 import ./rows {
-  Admission, Applicant, CardNumber, Envelope, Ledger, Letter, Listing, Match, Name, Owner, Proposal,
-  Report, Warning,
+  Admission, Applicant, CardNumber, Envelope, Ledger, Letter, Listing, Match, Name, Office, Owner,
+  Proposal, Report, Warning,
 }
 import ./warning_rules
 
@@ -48,6 +48,8 @@ pub type State {
 
   // By match id, and then numbered from 1. Like a match, each is in the name of `match_keeper`.
   pub letters: store.Table<(Int, Int), Private<Letter>> = store.Table(),
+
+  pub office: Office = Office {},
 }
 
 pub State is store.Tables
@@ -173,6 +175,7 @@ pub State is saved_state.Stored {
       ledgers: _,
       proposals: _,
       letters: _,
+      office: _,
     } = after
 
     tx.guard_rule(
@@ -289,6 +292,12 @@ pub State is saved_state.Stored {
       demand_rules.letters_stay(before, after, tx),
     )
     proved require kept_letters
+
+    kept_letterhead = tx.keeps_rule(
+      "only the secretary changes the letterhead",
+      demand_rules.secretary_keeps_letterhead(before, after, tx),
+    )
+    proved require kept_letterhead
 
     tx.guard_rule(
       "a letter has just what three owners or more have signed for",

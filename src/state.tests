@@ -3,6 +3,7 @@
 import time
 import ./brokers { sharma }
 import ./complaints { day_of }
+import ./letterhead { vidarbha }
 import ./quorum { report_by }
 import ./rows { Broker, Complaint, Entry, Report }
 import ./roll { application_of }
@@ -416,6 +417,19 @@ test "only the secretary issues a letter, and it never changes" {
   expect refusal(union, "secretary", db => issue(edit db, Letter { ..letter, message: "Pay now." }))
     == rule
   expect refusal(union, "secretary", db => db.letters.remove((1, 1))) == rule
+}
+
+test "only the secretary changes the letterhead" {
+  (saved, corrected) = (some(vidarbha()), some(vidarbha(phone: "7122554433")))
+  (was, now) = each<(rows.Letterhead?, rows.Letterhead?)>(
+    (none, copy saved),
+    (copy saved, corrected),
+    (copy saved, none),
+  )
+  union = State { office: Office { letterhead: was } }
+  expect refusal(union, "secretary", db => { db.office.letterhead = now }) is none
+  expect refusal(union, "anil", db => { db.office.letterhead = now })
+    == "only the secretary changes the letterhead"
 }
 
 const unsigned_letter = "a letter has just what three owners or more have signed for"

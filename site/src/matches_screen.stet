@@ -4,6 +4,7 @@ import ../../src/demands { Stage }
 import ../../src/matches { Summary }
 import ./layout { Shell }
 import ./letter_card { StateBadge }
+import ./letterhead_editor { LetterheadButton }
 import ./parts { day_text, rupees }
 
 view MatchesScreen() at "/matches" in Shell {
@@ -24,6 +25,7 @@ view MatchesScreen() at "/matches" in Shell {
         }
       </p>
     </hgroup>
+    if @me.is_secretary { <LetterheadButton/> }
   </header>
   if @summaries.is_empty() {
     <p class="empty">"There are none yet. One appears here when three owners agree."</p>
