@@ -111,6 +111,13 @@ a.tile:hover { border-color: var(--primary) }
 .letter { overflow-wrap: anywhere }
 .letter > * { margin-block: 0 }
 .total { display: flex; flex-wrap: wrap; justify-content: space-between; gap: 0 1rem; max-width: none; font-size: 1.15rem; break-inside: avoid }
+.letterhead { display: grid; gap: 0.25rem; padding-bottom: 1rem; border-bottom: 2px solid }
+.letterhead strong { font-family: var(--font-heading); font-size: 1.5rem; line-height: 1.25 }
+.letterhead address { font-style: normal; white-space: pre-wrap }
+.closing { break-inside: avoid; break-before: avoid }
+.closing p { max-width: none; margin: 0 }
+.closing .signature { margin-top: 1.5rem }
+.signature::after { content: ""; display: block; width: 16rem; max-width: 100%; height: 4.5rem; border-bottom: 1px solid }
 @media print { body::before, .paper > nav, .toasts { display: none } }
 
 /* A main column, with a narrower one beside it when there's room. */

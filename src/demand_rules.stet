@@ -42,7 +42,8 @@ pub fn secretary_keeps_letterhead(before: State, after: State, tx: Tx) -> Bool {
   roles.is_secretary(tx.role) or after.office.letterhead == before.office.letterhead
 }
 
-// A new letter takes the place of its proposal, and has the lines that were signed for just then.
+// A new letter takes the place of its proposal, and has the letterhead and the lines that were
+// signed for just then.
 pub fn letters_are_signed(before: State, after: State, tx: Tx) -> Bool {
   after.letters.all_changes(before.letters, (key, _, now) => {
     letter = letter_in(now) else return false
@@ -51,6 +52,7 @@ pub fn letters_are_signed(before: State, after: State, tx: Tx) -> Bool {
     not after.proposals.has(key.0)
       and (letter.id, letter.message, letter.pay_by)
         == (proposal.id, proposal.message, proposal.pay_by)
+      and letter.sender == before.office.letterhead
       and letter.issued_on == day_in_india(tx.now)
       and letter.issued_on <= letter.pay_by
       and letter.lines == entries.filter_map(entry => due_line(before, proposal, entry.report))

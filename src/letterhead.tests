@@ -3,7 +3,12 @@ import test_tabs { BrowserTab, css }
 import server/scenarios { TestClient, becomes_true, kill, start }
 import ./account { signed_in }
 import ./brokers { phone_of }
+import ./letters { issued_to, issuing, latest_letter }
 import ./main { play }
+import ./news_mail { mailed_by }
+import ./payments { Cast, three_unpaid }
+import ./proposals { all_signed, proposing, sign_as, tally_seen_by }
+import ./warnings { warn }
 import ./people { invited }
 import ./roll { enrolled }
 
@@ -155,5 +160,142 @@ test "of two secretaries who save at once, one is told of the other's change" wi
       expect letterhead_seen_by(secretaries[0])
         == typed[if replies[0].status() < 300 { 0 } else { 1 }]
     })
+  })
+}
+
+// ## Letters
+
+pub fn open_latest_letter(viewer: TestClient) -> BrowserTab {
+  viewer.open_tab("/matches/1/letters/{issued_to(viewer)[0].id}")
+}
+
+// All but the table's cells, from top to bottom.
+fn words_on(tab: BrowserTab) -> List<Text> {
+  tab.texts(css(".letterhead > *, .letter h1, .letter p:not(.total), .total > *"))
+}
+
+fn body_of_letter(issued: Str = "1 Mar 2027") -> List<Text> {
+  [
+    "Demand for payment",
+    "Unpaid balance · Issued {issued}",
+    "To Sharma Roadlines, Nagpur, 98220 11111",
+    "Pay what you owe.",
+    "Pay by 15 Mar 2027",
+    "Total ₹1,34,300",
+  ]
+}
+
+pub fn expect_on_letterhead(
+  tab: BrowserTab,
+  phone: Str = "98900 12345",
+  issued: Str = "1 Mar 2027",
+) {
+  top: List<Text> = ["Vidarbha Truck Owners' Union", "12 Transport Nagar Nagpur 440008"]
+  foot: List<Text> = [
+    "To settle this, ring Sunita Kale on {phone}.",
+    "For Vidarbha Truck Owners' Union",
+  ]
+  expect words_on(tab) == top + body_of_letter(issued: issued) + foot
+  expect tab.count(css("tbody tr")) == 4
+}
+
+pub fn expect_no_sender(tab: BrowserTab) {
+  expect words_on(tab) == body_of_letter() and tab.count(css("tbody tr")) == 4
+}
+
+fn signed_with_letterhead() -> Cast {
+  save_letterhead(signed_in("secretary"))
+  all_signed()
+}
+
+test "a letter begins and ends with the letterhead, on an owner's copy too"
+    with scenarios, test_tabs {
+  play(() => {
+    Cast { anil, secretary, .. } = signed_with_letterhead()
+    office = secretary.open_tab("/matches/1")
+    office.click("Issue the demand")
+    expect not office.screen().contains("no sender")
+    office.click("Issue it")
+    for viewer in [secretary, anil] { expect_on_letterhead(open_latest_letter(viewer)) }
+  })
+}
+
+test "a printout has the letterhead, with its two lines and room to sign"
+    with scenarios, test_tabs {
+  test_tabs.browser_only()
+  play(() => {
+    Cast { anil, secretary, .. } = signed_with_letterhead()
+    secretary.send(issuing(secretary))
+    tab = open_latest_letter(each(secretary, anil))
+    tab.set_printing(true)
+    expect_on_letterhead(tab)
+    expect tab.texts(css("a, button")).is_empty()
+    line = tab.bounding_box(css(".closing p:first-child")).height
+    expect (tab.bounding_box(css("address")).height / line).round() == 2.0
+    expect tab.bounding_box(css(".signature")).height > 3.0 * line
+  })
+}
+
+test "correcting the letterhead mails nobody and drops no signature" with scenarios, test_tabs {
+  play(() => {
+    secretary = signed_with_letterhead().secretary
+    expect mailed_by(() => save_letterhead(secretary, new: vidarbha(phone: "0712 2554433")))
+      .is_empty()
+    expect tally_seen_by(secretary) == (3, 134_300)
+    secretary.send(issuing(secretary))
+    expect_on_letterhead(open_latest_letter(secretary), phone: "71225 54433")
+  })
+}
+
+test "with the letterhead cleared, the secretary is told that there will be no sender"
+    with scenarios, test_tabs {
+  play(() => {
+    secretary = signed_with_letterhead().secretary
+    expect mailed_by(() => clear_letterhead(secretary)).is_empty()
+    office = secretary.open_tab("/matches/1")
+    office.click("Issue the demand")
+    expect office.screen().contains("It will have no sender")
+    office.click("Issue it")
+    expect_no_sender(open_latest_letter(secretary))
+  })
+}
+
+test "nothing is issued if the letterhead is cleared while the secretary is being asked"
+    with scenarios, test_tabs {
+  play(() => {
+    secretary = signed_with_letterhead().secretary
+    office = secretary.open_tab("/matches/1")
+    office.click("Issue the demand")
+    clear_letterhead(secretary)
+    expect becomes_true(15s, () => office.received_text().contains(`"has_sender":false`))
+    office.click("Issue it")
+    expect issued_to(secretary).is_empty()
+    office.click("Issue the demand")
+    expect office.screen().contains("It will have no sender")
+  })
+}
+
+test "a letter keeps the letterhead that it was issued with" with scenarios {
+  play(() => {
+    Cast { anil, secretary, .. } = signed_with_letterhead()
+    secretary.send(issuing(secretary))
+    letter = latest_letter(secretary)
+    each(
+      save_letterhead(secretary, new: vidarbha(phone: "7122554433")),
+      clear_letterhead(secretary),
+    )
+    kill()
+    start([])
+    expect letter.sender == vidarbha()
+    for viewer in [secretary, anil] { expect latest_letter(viewer) == letter }
+  })
+}
+
+test "a warning doesn't have the letterhead" with scenarios, test_tabs {
+  play(() => {
+    anil = signed_with_letterhead().anil
+    warn()
+    tab = anil.open_tab("/")
+    expect tab.count(css(".published")) == 1 and not tab.received_text().contains("Vidarbha")
   })
 }

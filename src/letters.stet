@@ -14,7 +14,7 @@ import ./news_mail
 import ./proposals { Tally }
 import ./quorum
 import ./rows
-import ./rows { Broker, Entry, Letter, Proposal, Report, SignedLine }
+import ./rows { Broker, Entry, Letter, Letterhead, Proposal, Report, SignedLine }
 import ./state { State, match_keeper }
 import ./warnings
 
@@ -44,6 +44,7 @@ export mutation issue(staff: Staff, edit db: State, edit tx: Tx, seen: Seen<Tall
     message: proposal.message,
     pay_by: proposal.pay_by,
     lines,
+    sender: db.office.letterhead,
   }
 
   prove demand_claims.is_agreed(db, match_id, letter)
@@ -95,6 +96,7 @@ pub data LetterPage {
   pay_by: Date,
   lines: List<Line>,
   total: Int,
+  sender: Letterhead?,
 }
 
 export query one(user: User, db: State, match_id: Int, id: Text) -> LetterPage {
@@ -102,6 +104,7 @@ export query one(user: User, db: State, match_id: Int, id: Text) -> LetterPage {
   claim if succeeds {
     any shown in access.visible_letters(db, user, match_id) {
       shown.id == id
+        and result.sender == shown.sender
         and is_permutation(result.lines, shown.lines.map(it => it.line))
         and result.total == shown.lines.sum(it => it.line.balance)
     }
@@ -110,9 +113,9 @@ export query one(user: User, db: State, match_id: Int, id: Text) -> LetterPage {
   access.check_in_union(db, user)
   letter = access.visible_letters(db, user, match_id).first_where(it => it.id == id)
     else fail calls.not_found("There's no such letter, or it isn't for you to see.")
-  Letter { broker, heading, issued_on, message, pay_by, .. } = letter
+  Letter { broker, heading, issued_on, message, pay_by, sender, .. } = letter
   lines = letter.lines.map(it => it.line).sorted_by(line => (line.name[..], line.happened_on))
-  LetterPage { broker, heading, issued_on, message, pay_by, lines, total: total_of(letter) }
+  LetterPage { broker, heading, issued_on, message, pay_by, lines, total: total_of(letter), sender }
 }
 
 fn total_of(letter: Letter) -> Int { letter.lines.sum(it => it.line.balance) }

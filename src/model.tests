@@ -9,6 +9,7 @@ import ./account { signed_in }
 import ./brokers { Broker, deccan, sharma }
 import ./complaints { BrokerChoice, Details, OwnComplaint, day_of, details_by }
 import ./demands { DemandPage, Progress, Proposed, Reply, Stage }
+import ./letterhead { Letterhead, clear_letterhead, save_letterhead, vidarbha }
 import ./letters { Issued, LetterPage }
 import ./main { play, skip_to }
 import ./matches { Account, MatchPage, Summary, Voice }
@@ -48,6 +49,7 @@ data Model {
   held: Map<(Int, Text), Admission> = Map(),  // until they're let in
   warnings: Map<Int, Published> = Map(),
   demands: List<Demand> = [],  // that haven't been cancelled
+  letterhead: Letterhead? = none,
 }
 
 // In the order of the broker's number, and then the heading.
@@ -160,6 +162,7 @@ data Demand {
   declined: List<Text> = [],
   issued_on: Date? = none,
   lines: List<Filed> = [],
+  sender: Letterhead? = none,
 }
 
 fn Filed.is_among(self, others: [Filed]) -> Bool {
@@ -224,6 +227,7 @@ fn Model.proposed(self, viewer: Str, id: Int) -> Proposed? {
       proposal_id: demand.id,
       signature_count: owners_of(standing).size,
       total: standing.sum(it => it.balance()),
+      has_sender: @letterhead is not none,
     },
     replies: cast.filter_map(name => @reply(viewer, demand, name)),
     request: if viewer == "secretary" {
@@ -252,7 +256,16 @@ fn Model.letter(self, viewer: Str, demand: Demand) -> (Issued, LetterPage)? {
   lines = by_owner(shown.map(it => it.line()))
   (
     Issued { id: demand.id, issued_on, pay_by, total, owed, state },
-    LetterPage { broker, heading, issued_on, message: "Pay up.", pay_by, lines, total },
+    LetterPage {
+      broker,
+      heading,
+      issued_on,
+      message: "Pay up.",
+      pay_by,
+      lines,
+      total,
+      sender: demand.sender,
+    },
   )
 }
 
@@ -292,6 +305,7 @@ type Step =
   | answer(match_id: u8, who: u8, signs: Bool)
   | cancel(match_id: u8)
   | issue(match_id: u8)
+  | set_letterhead(phone: u8)
   | pass(days: u8)
 
 // `clients` has everyone who can sign in. `amount` gives each account an amount of its own.
@@ -333,6 +347,7 @@ fn Run.take_step(edit self, step: Step) {
     :cancel(which) | :issue(which) => if @model.match_count > 0 {
       @end_proposal(1 + which % @model.match_count, step is :issue(_))
     }
+    :set_letterhead(pick) => @set_letterhead(pick % 3)
     :pass(days) => {
       @model.today = @model.today.plus_days(1 + days / 2) else never
       skip_to("{@model.today}")
@@ -489,7 +504,24 @@ fn Run.end_proposal(edit self, id: Int, is_issued: Bool) {
   }
 
   secretary.send(call)
-  @model.demands[position] = Demand { ..demand, issued_on: @model.today, lines }
+  @model.demands[position] = Demand {
+    ..demand,
+    issued_on: @model.today,
+    lines,
+    sender: @model.letterhead,
+  }
+}
+
+// It's cleared, or given one of two phones.
+fn Run.set_letterhead(edit self, pick: Int) {
+  new = if pick == 0 { none } else { some(vidarbha(phone: "989001234{pick}")) }
+  if new is some(saved) {
+    save_letterhead(@client("secretary"), new: saved)
+  } else if @model.letterhead is not none {
+    clear_letterhead(@client("secretary"))
+  }
+
+  @model.letterhead = new
 }
 
 // ## Comparing
@@ -618,7 +650,7 @@ fn demanding_steps(seed: u64) -> List<Step> {
       0..=7 => [:answer(0, pick, true)]
       8..=11 => [0, 1, 2].map(i => Step.answer(0, pick % 5 + u8(i), true))
       12 => [:answer(0, pick, false)]
-      13..=16 => [:issue(0), :propose(0, pick), :propose(0, 60)]
+      13..=16 => [:issue(0), :set_letterhead(pick), :propose(0, pick), :propose(0, 60)]
       17 => [:cancel(0), :propose(0, pick)]
       18 => [:file(pick, 0)]
       19 => [:settle(pick)]
@@ -645,6 +677,7 @@ test "such a history does issue letters, which some owners see only part of" wit
     model = follow(demanding_steps(6))
     expect model.letters("secretary", 1).size >= 2
     expect model.letters("anil", 1) != model.letters("secretary", 1)
+    expect model.demands.any(it => it.sender is not none and it.sender != model.letterhead)
   })
 }
 

@@ -147,7 +147,13 @@ pub fn signed_for(db: State, proposal: Proposal, entries: [Entry]) -> List<Repor
 }
 
 // What the secretary goes by in issuing a demand.
-pub data Tally { match_id: Int, proposal_id: Text, signature_count: Int, total: Int }
+pub data Tally {
+  match_id: Int,
+  proposal_id: Text,
+  signature_count: Int,
+  total: Int,
+  has_sender: Bool,
+}
 
 pub fn tally_of(db: State, match_id: Int, proposal: Proposal, entries: [Entry]) -> Tally {
   claim result.total == standing_total(db, proposal, entries)
@@ -158,6 +164,7 @@ pub fn tally_of(db: State, match_id: Int, proposal: Proposal, entries: [Entry]) 
     proposal_id: proposal.id,
     signature_count: Set.of(signed.map(report => report.owner_id)).size,
     total: signed.sum(report => db.balance(report)),
+    has_sender: db.office.letterhead is not none,
   }
 }
 

@@ -209,7 +209,8 @@ pub data Line { name: Name, happened_on: Date, truck: Registration, route: Route
 // A line, and the owner's id and number of its complaint.
 pub data SignedLine { complaint: (Text, Int), line: Line }
 
-// It has the id of the proposal that it ended.
+// It has the id of the proposal that it ended. A letter never changes, so it keeps its own copy of
+// the letterhead.
 pub data Letter {
   id: Text,
   broker: Broker,
@@ -218,4 +219,5 @@ pub data Letter {
   message: Message,
   pay_by: Date,
   lines: List<SignedLine>,
+  sender: Letterhead? = none,
 }

@@ -5,11 +5,15 @@ import ./account { signed_in }
 import ./brokers { sharma }
 import ./complaints { details_by, last_days, statuses }
 import ./demands { is_reminded }
+import ./letterhead {
+  expect_no_sender, expect_on_letterhead, letterhead_seen_by, open_latest_letter, save_letterhead,
+}
+import ./letters { issuing }
 import ./main { play, skip_to }
 import ./matches { names_seen_by }
 import ./matching { complainant }
 import ./news_mail { mailed_by }
-import ./proposals { proposed_to, proposing, signing }
+import ./proposals { proposed_to, proposing, signing, tally_seen_by }
 
 fn spelling_of(name: Name, town: Town) -> (Text, Text) {
   Broker { ..sharma(), name, town }.spelling()
@@ -38,6 +42,11 @@ const four_owners: [u8] = embed "../test/data/four_owners.store"
 // This is the store as the last release with no payments left it, on 2027-03-01. It has the match
 // that `three_unpaid` makes, in which Ramesh has marked his complaint settled.
 const ramesh_settled: [u8] = embed "../test/data/ramesh_settled.store"
+
+// This is the store as the last release with no letterhead left it, on 2027-03-01. All three owners
+// in that match have signed one demand, which was issued, and then another, which is still
+// proposed.
+const three_signed: [u8] = embed "../test/data/three_signed.store"
 
 fn start_on(store: [u8]) {
   scenarios.send_sigterm()
@@ -98,5 +107,18 @@ test "a complaint that was settled before there were payments has no balance"
     expect proposed_to(ramesh).message == "Pay what you owe."
     expect is_reminded(signed_in("anil")) and not is_reminded(ramesh)
     expect ramesh.send(signing(ramesh)) fails e and e.message == "You have no balance to sign for."
+  })
+}
+
+test "a demand that was signed before there was a letterhead gets it, and an earlier letter doesn't"
+    with scenarios, test_tabs {
+  play(() => {
+    start_on(three_signed)
+    secretary = signed_in("secretary")
+    expect letterhead_seen_by(secretary) is none and tally_seen_by(secretary) == (3, 134_300)
+    save_letterhead(secretary)
+    expect_no_sender(open_latest_letter(secretary))
+    secretary.send(issuing(secretary))
+    expect_on_letterhead(open_latest_letter(secretary), issued: "4 Mar 2027")
   })
 }

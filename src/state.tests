@@ -455,6 +455,7 @@ test "a letter is of that very proposal, is in time, has today's balances, and e
     Letter { ..letter, message: "Pay now." },
     Letter { ..letter, pay_by: today() },
     Letter { ..letter, issued_on: letter.pay_by },
+    Letter { ..letter, sender: vidarbha() },
   )
   expect refusal(union, "secretary", db => issue(edit db, altered)) == unsigned_letter
   expect refusal(union, "secretary", db => db.letters.put((1, 1), Private(match_keeper, letter)))

@@ -27,6 +27,12 @@ view LetterScreen(match_id: Int, id: Text) at "/matches/{match_id}/letters/{id}"
       </p>
     }
     <article class="stack letter">
+      if @letter.sender is some(sender) {
+        <header class="letterhead">
+          <strong>{sender.union_name}</strong>
+          <address>{sender.address}</address>
+        </header>
+      }
       <hgroup>
         <h1>"Demand for payment"</h1>
         <p>"{@letter.heading.label} · Issued {day_text(@letter.issued_on)}"</p>
@@ -41,6 +47,15 @@ view LetterScreen(match_id: Int, id: Text) at "/matches/{match_id}/letters/{id}"
         <span>"Pay by {day_text(@letter.pay_by)}"</span>
         <strong>"Total {rupees(@letter.total)}"</strong>
       </p>
+      if @letter.sender is some(sender) {
+        <footer class="closing">
+          <p>
+            "To settle this, ring {sender.person} on "
+            <span class="phone">{sender.phone.spaced()}</span> "."
+          </p>
+          <p class="signature">"For {sender.union_name}"</p>
+        </footer>
+      }
     </article>
   </main>
 }

@@ -124,6 +124,11 @@ view Answering(request: Request, mine: Reply) {
   }
 }
 
+fn sender_notice(tally: Tally) -> Str {
+  if tally.has_sender { return "" }
+  " It will have no sender, since there's no letterhead. You can fill that in under Matches first."
+}
+
 view Issuing(tally: Tally, is_too_late: Bool) {
   <footer class="card-foot">
     <p class="muted">
@@ -137,7 +142,7 @@ view Issuing(tally: Tally, is_too_late: Bool) {
         seen = calls.Seen.of(tally)
         if await dialog.confirm(
           "Issue this demand for {rupees(tally.total)}, with {tally.signature_count.with_noun("signature", "signatures")}?",
-          detail: "The letter names the owners whose signatures stand, and can never be changed.",
+          detail: "The letter names the owners whose signatures stand, and can never be changed.{sender_notice(tally)}",
           accept: "Issue it",
         ) {
           await Server.letters.issue(seen)
