@@ -90,7 +90,7 @@ The owner has decided these:
 - A letter has the broker, heading, day of issue, message, pay-by day and total, and a line for each complaint that has a balance and a standing signature: the owner's name, the day it happened, truck, route and balance. Its lines have no stories, phones or cards. It stays when another demand is proposed.
 - The union has one letterhead or none, which any secretary can fill in, correct or clear from the list of matches. It has the union's name (up to 100 characters), its address (up to 300, with its line breaks), and the name (up to 100) and phone of the person to ring. None can be blank, and a refusal names the field. Changing it drops no signatures and mails nobody. Warnings don't have it.
 - A letter has the letterhead that was saved when it was issued: the union's name and address at its top, and below the total "To settle this, ring NAME on PHONE." and "For UNION", with room to sign. That's the same in print and on an owner's copy. With no letterhead it has none of that, and the question before issuing says that it will have no sender.
-- A demand can't be issued while the letterhead has the whole name or the phone of an owner in its match who would have no line in the letter. A shared surname doesn't stop it, and a name of one word does only if it's all of a field.
+- A demand can't be issued while the letterhead has the whole name or the phone of an owner in its match who would have no line in the letter. A shared surname doesn't stop it, and a name of one word does only if it's all of the person to ring's.
 - Beside each letter, the match shows the present balances of its complaints, added up. It's "Paid" while that's nothing, or else "Overdue" after the pay-by day, or else "Open". The list of matches shows how many signatures stand on a proposal, or else the latest letter's state.
 - An owner sees a letter's lines only for the complaints that they can see, whether or not they signed it. A letter with no such line isn't shown to them, and isn't their latest.
 - A secretary who's also waiting or kept apart as an owner sees the demand as the secretary, but can't answer it.

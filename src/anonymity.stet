@@ -2,7 +2,7 @@
 // can't catch a description, such as "the tall man from Wardha".
 import text_search
 import unicode
-import ./rows { Broker, Entry }
+import ./rows { Broker, Entry, Letterhead }
 import ./state { State }
 
 // The things by which a broker could recognize an owner.
@@ -42,7 +42,23 @@ pub fn giveaway_in_unlisted(broker: Broker, owners: [Identity]) -> Text? {
 // The secretary chose a listed broker's, so they may share a word with an owner's name, as Sharma
 // Roadlines does with Om Sharma. They may not have all of a longer name.
 pub fn giveaway_in_listed(broker: Broker, owners: [Identity]) -> Text? {
-  for text in readings("{broker.name} {broker.town}") {
+  giveaway_in_full("{broker.name} {broker.town}", owners)
+}
+
+// The same goes for each part of the letterhead. A number in an address isn't taken for a truck's.
+pub fn giveaway_in_letterhead(letterhead: Letterhead, owners: [Identity]) -> Text? {
+  Letterhead { union_name, address, person, phone } = letterhead
+  if owners.first_where(it => words_in(it.name) == words_in(person)) is some(owner) {
+    return owner.name
+  }
+
+  people = owners.map(it => Identity { name: it.name, phone: it.phone, plates: [] })
+  parts: [Str] = [union_name, address, person, phone.digits]
+  parts.filter_map(part => giveaway_in_full(part, people)).first()
+}
+
+fn giveaway_in_full(written: Str, owners: [Identity]) -> Text? {
+  for text in readings(written) {
     (line, words) = (spaced(text), words_in(text))
     for owner in owners {
       if has_in_full(line, owner.name) { return owner.name }

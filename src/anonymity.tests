@@ -1,3 +1,5 @@
+import ./letterhead { vidarbha }
+
 fn found_in(message: Str) -> Text? {
   giveaway(message, "Sharma Roadlines", [
     Identity { name: "K. Om Sharma", phone: "9700012345", plates: ["MH 04 CB 0521"] },
@@ -54,4 +56,18 @@ test "a name or a plate is found when it's joined to something else, or in other
 test "a short name inside an ordinary word, and part of a longer number, are allowed" {
   message = each("The balance is unpaid.", "Loads of vanilla.", "PIN 410012.", "Wait 52 days.")
   expect found_of_anil(message) is none
+}
+
+test "a letterhead gives an owner away by their whole name or their phone, and by nothing less" {
+  (name, phone, expected): (Text, Text, Text?) = each(
+    ("KALE Sunita", "9700012345", some("KALE Sunita")),
+    ("Dev Patil", "9890012345", some("9890012345")),
+    ("Dev Bhosale", "9700012345", some("Dev Bhosale")),
+    ("Ramesh Kale", "9700012345", none),
+    ("Dev Kale", "9700012345", none),
+    ("Sunita", "9700012345", none),
+  )
+  letterhead = Letterhead { ..vidarbha(), address: "c/o Shri Dev Bhosale\nPlot 4521, Nagpur" }
+  expect giveaway_in_letterhead(letterhead, [Identity { name, phone, plates: ["MH 31 CB 4521"] }])
+    == expected
 }

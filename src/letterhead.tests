@@ -5,12 +5,13 @@ import ./account { signed_in }
 import ./brokers { phone_of }
 import ./letters { issued_to, issuing, latest_letter }
 import ./main { play }
+import ./matches { let_in }
 import ./news_mail { mailed_by }
-import ./payments { Cast, three_unpaid }
-import ./proposals { all_signed, proposing, sign_as, tally_seen_by }
+import ./payments { Cast, unpaid }
+import ./proposals { all_signed, declining, sign_as, tally_seen_by }
 import ./warnings { warn }
 import ./people { invited }
-import ./roll { enrolled }
+import ./roll { application_of, enrolled }
 
 pub fn vidarbha(phone: Str = "9890012345") -> Letterhead {
   Letterhead {
@@ -288,6 +289,25 @@ test "a letter keeps the letterhead that it was issued with" with scenarios {
     start([])
     expect letter.sender == vidarbha()
     for viewer in [secretary, anil] { expect latest_letter(viewer) == letter }
+  })
+}
+
+test "the letterhead can name an owner in the match only if they sign" with scenarios {
+  play(() => {
+    (secretary, dev) = (all_signed().secretary, unpaid("dev", 5_000))
+    naming = each(
+      Letterhead { ..vidarbha(), person: "Dev" },
+      Letterhead { ..vidarbha(), phone: application_of("dev").contact.phone },
+    )
+    save_letterhead(secretary, new: naming)
+    expect secretary.send(issuing(secretary)) fails e and e.message.contains("in the letterhead")
+    let_in("dev")
+    dev.send(declining(dev))
+    expect secretary.send(issuing(secretary)) fails e and e.message.contains("in the letterhead")
+
+    sign_as([dev])
+    secretary.send(issuing(secretary))
+    expect latest_letter(secretary).sender == naming
   })
 }
 

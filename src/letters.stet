@@ -34,6 +34,7 @@ export mutation issue(staff: Staff, edit db: State, edit tx: Tx, seen: Seen<Tall
   broker = brokers.as_listed(db, proposal.broker)
   advice = "Cancel this proposal, and make another without it."
   warnings.check_words(broker, proposal.message, anonymity.identities(db, entries), advice: advice)
+  check_letterhead(db, entries, lines)
   seen.check_unchanged(proposals.tally_of(db, match_id, proposal, entries))
 
   letter = Letter {
@@ -54,6 +55,17 @@ export mutation issue(staff: Staff, edit db: State, edit tx: Tx, seen: Seen<Tall
   db.letters.insert(key, Private(match_keeper, letter))
   db.proposals.remove(match_id)
   prove identical(demand_claims.letter_in(db.letters.row(key)), some(saved))
+}
+
+// A letter names only those who signed it, even as the person to ring.
+fn check_letterhead(db: State, entries: [Entry], lines: [SignedLine]) {
+  letterhead = db.office.letterhead else return
+  signers = Set.of(lines.map(it => it.complaint.0))
+  others = anonymity.identities(db, entries.filter(it => not signers.has(it.report.owner_id)))
+  giveaway = anonymity.giveaway_in_letterhead(letterhead, others) else return
+  fail calls.invalid(
+    "“{giveaway}”, in the letterhead, would name an owner in this match who isn't signing this letter. First change the letterhead under Matches."
+  )
 }
 
 fn signed_lines(
