@@ -1,12 +1,13 @@
 // A union with realistic data, for looking at the screens (README.md says how).
 import calls { Seen }
-import test_tabs { css }
+import test_tabs { BoundingBox, BrowserTab, css }
 import server/scenarios { TestClient }
 import ../share/headings { Heading }
 import ./account { joined, signed_in }
 import ./brokers { deccan, phone_of, sharma }
 import ./complaints { day_of }
 import ./main { play }
+import ./people { id_of }
 import ./roll { application_of, seen_application }
 import ./rows { Application, Broker, Details, Story }
 import ./matches
@@ -125,4 +126,52 @@ test "an owner sees the newest match and the newest warning first" with scenario
     tab.click("Matches")
     expect tab.texts(css(".tile h2")) == expected
   })
+}
+
+test "nothing in the header overlaps or spills out of it, whatever the width and the name"
+    with scenarios, test_tabs {
+  test_tabs.browser_only()
+  set_time_limit(5m)
+  play(() => {
+    (written, is_secretary): (Text, Bool) = each(
+      ("Gurpreet Singh Dhillon", false),
+      ("W".repeat(100), true),
+      ("Venkata Subramaniam ".repeat(5), true),
+    )
+    _ = member("gurpreet", rows.Name.of(written) else never, "Nagpur")
+    secretary = signed_in("secretary")
+    if is_secretary {
+      secretary.send(Server.people.set_role(id_of(secretary, "gurpreet"), :secretary))
+    }
+
+    // The styles change at 768, 896 and 1,088.
+    tab = signed_in("gurpreet").open_tab("/complaints")
+    for width in [320, 390, 640, 768, 769, 780, 895, 896, 900, 1087, 1088, 1280, 1920] {
+      tab.resize(width, 700)
+      expect_tidy_header(tab)
+    }
+  })
+}
+
+fn expect_tidy_header(tab: BrowserTab) {
+  header = tab.bounding_box(css(".shell > header"))
+  nav = tab.bounding_box(css(".shell > header nav"))
+  (links, others) = (
+    tab.bounding_boxes(css(".shell > header nav a")),
+    tab.bounding_boxes(css(".brand, .me > *, .session > button")),
+  )
+
+  // On a phone the links are along the bottom of the window.
+  expect links.all(link => is_inside(link, nav)) and (is_inside(nav, header) or nav.y > 600.0)
+  expect others.all(part => is_inside(part, header))
+  parts = links + others
+  for i, part in parts { expect not parts[..i].any(earlier => earlier.overlaps(part)) }
+  expect not tab.overflows_horizontally(css("html, .shell > header, .shell > header :is(nav, a)"))
+}
+
+fn is_inside(inner: BoundingBox, outer: BoundingBox) -> Bool {
+  outer.x <= inner.x
+    and inner.x + inner.width <= outer.x + outer.width + 0.5
+    and outer.y <= inner.y
+    and inner.y + inner.height <= outer.y + outer.height + 0.5
 }

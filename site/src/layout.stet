@@ -34,9 +34,9 @@ pub view Shell(children: view()) in Layout {
 
   <div class="shell">
     <header class="dark">
-      <a class="brand" href="/"><Icon name={icons.truck}/>"Three Owners"</a>
+      <a class="brand" href="/"><Icon name={icons.truck}/><span>"Three Owners"</span></a>
       if @me.is_owner or @me.is_secretary { <Navigation me={@me}/> }
-      <div class="row end">
+      <div class="row end session">
         <a class="row me" href="/account" aria-label="Your account">
           <Avatar name={@me.name}/>
           <span class="wide-only">{@me.name}</span>
