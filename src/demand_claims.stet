@@ -55,6 +55,7 @@ pub spec fn is_agreed(db: State, match_id: Int, letter: Letter) -> Bool {
   db.proposals.row(match_id) is some(proposal)
     and (letter.id, letter.message, letter.pay_by)
       == (proposal.id, proposal.message, proposal.pay_by)
+    and letter.sender == db.office.letterhead
     and has_three_owners(letter.lines)
     and every it in letter.lines { is_signed(db, proposal, it) and is_true(db, match_id, it) }
 }

@@ -21,7 +21,15 @@ import ./warnings
 pub type Line = rows.Line
 
 export mutation issue(staff: Staff, edit db: State, edit tx: Tx, seen: Seen<Tally>) {
+  spec without = (old db).with_no_letterhead()
+  spec next = (seen.value.match_id, (old db).letters.count_under(seen.value.match_id) + 1)
   claim demand_claims.names_only_signers(old db, db)
+
+  // The lines, whose sum is the total, are exactly those that it would have with no letterhead.
+  claim if succeeds {
+    demand_claims.letter_in(db.letters.row(next)) is some(issued)
+      and are_due(without, staff, seen.value.match_id, issued.lines)
+  }
 
   Tally { match_id, proposal_id, .. } = seen.value
   (proposal, entries) = proposals.still_proposed(db, User.of_staff(staff), match_id, proposal_id)
@@ -31,6 +39,15 @@ export mutation issue(staff: Staff, edit db: State, edit tx: Tx, seen: Seen<Tall
   }
 
   lines = signed_lines(db, match_id, proposal, entries)
+  prove identical(db.proposals.get(match_id), some(proposal))
+  prove identical(entries, access.visible_entries(db, User.of_staff(staff), match_id))
+  prove identical(entries, access.visible_entries(without, User.of_staff(staff), match_id))
+  prove identical(
+    proposals.signed_for(db, proposal, entries),
+    proposals.signed_for(without, proposal, entries),
+  )
+  prove are_lines_for(without, proposals.signed_for(db, proposal, entries), lines)
+  prove are_due(without, staff, match_id, lines)
   broker = brokers.as_listed(db, proposal.broker)
   advice = "Cancel this proposal, and make another without it."
   warnings.check_words(broker, proposal.message, anonymity.identities(db, entries), advice: advice)
@@ -77,6 +94,10 @@ fn signed_lines(
   proved require every entry in entries { match_claims.entries_of(db, match_id).has(entry) }
   claim if succeeds { demand_claims.has_three_owners(result) }
   claim if succeeds {
+    are_lines_for(db, proposals.signed_for(db, proposal, entries), result)
+  }
+
+  claim if succeeds {
     every it in result {
       demand_claims.is_signed(db, proposal, it) and demand_claims.is_true(db, match_id, it)
     }
@@ -94,7 +115,7 @@ fn signed_line(db: State, match_id: Int, report: Report) -> SignedLine {
   proved require match_claims.is_in_match(db, match_id, report)
   claim demand_claims.is_named(report, result.complaint)
     and demand_claims.is_true(db, match_id, result)
-  claim db.owners.row(report.owner_id)?.name == result.line.name
+  claim is_line_for(db, report, result)
 
   SignedLine { complaint: report.key(), line: proposals.line_of(db, report) }
 }
@@ -161,4 +182,26 @@ pub fn issued_in(
     state: LetterState = if owed == 0 { :paid } else if today > pay_by { :overdue } else { :open }
     Issued { id, issued_on, pay_by, total: total_of(letter), owed, state }
   })
+}
+
+// ## What the claims mean
+
+spec fn are_due(db: State, staff: Staff, match_id: Int, lines: [SignedLine]) -> Bool {
+  opaque
+  entries = access.visible_entries(db, User.of_staff(staff), match_id)
+  db.proposals.row(match_id) is some(proposal)
+    and are_lines_for(db, proposals.signed_for(db, proposal, entries), lines)
+}
+
+spec fn are_lines_for(db: State, reports: [Report], lines: [SignedLine]) -> Bool {
+  lines.size == reports.size and every i in 0..lines.size { is_line_for(db, reports[i], lines[i]) }
+}
+
+spec fn is_line_for(db: State, report: Report, it: SignedLine) -> Bool {
+  details = report.complaint.details
+  demand_claims.is_named(report, it.complaint)
+    and db.owners.row(report.owner_id)?.name == it.line.name
+    and (it.line.happened_on, it.line.truck, it.line.route)
+      == (details.happened_on, details.truck, details.route)
+    and it.line.balance == db.balance(report)
 }

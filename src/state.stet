@@ -74,6 +74,12 @@ pub spec fn State.differs_only_by_matching(self, was: State) -> Bool {
   })
 }
 
+pub spec fn State.differs_only_in_office(self, was: State) -> Bool {
+  identical(self, State { ..was, office: @office })
+}
+
+pub spec fn State.with_no_letterhead(self) -> State { State { ..self, office: Office {} } }
+
 pub data OwnerIndexes { card: store.Index<CardNumber> }
 
 pub OwnerIndexes is store.Indexes<Text, Owner> {
