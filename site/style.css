@@ -32,15 +32,15 @@ body::before {
 .shell > header nav [aria-current] svg { color: var(--marigold) }
 .me { color: inherit; text-decoration: none }
 
-/* The header is one line. The name gets whatever room is left, and is dropped if that's too little. */
+/* The header is one line. The name gets whatever room is left. */
 .shell > header > .brand, .shell > header > nav, .session > button, .me > .avatar { flex: none; white-space: nowrap }
-.session { flex: 1; flex-wrap: nowrap; justify-content: end; container-type: inline-size }
+.session { flex: 1; flex-wrap: nowrap; justify-content: end; min-width: 0 }
 .me { flex-wrap: nowrap; min-width: 0 }
 .me > .wide-only { overflow: hidden; text-overflow: ellipsis; white-space: nowrap }
-@container (width < 13rem) { .me > .wide-only { display: none } }
 
 /* Five links don't fit beside everything else until the window is wider. */
 @media (48rem < width < 68rem) { .shell > header nav svg { display: none } }
+@media (width < 60rem) { nav:has(> :nth-child(5)) + .session .wide-only { display: none } }
 @media (48rem < width < 56rem) { .brand > span { position: absolute; width: 1px; overflow: hidden; clip-path: inset(50%) } }
 
 dialog > h2 { margin-bottom: 1rem }

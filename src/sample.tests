@@ -144,9 +144,9 @@ test "nothing in the header overlaps or spills out of it, whatever the width and
       secretary.send(Server.people.set_role(id_of(secretary, "gurpreet"), :secretary))
     }
 
-    // The styles change at 768, 896 and 1,088.
+    // The styles change at 768, 896, 960 and 1,088.
     tab = signed_in("gurpreet").open_tab("/complaints")
-    for width in [320, 390, 640, 768, 769, 780, 895, 896, 900, 1087, 1088, 1280, 1920] {
+    for width in [320, 390, 640, 768, 769, 780, 895, 896, 900, 959, 960, 1087, 1088, 1280, 1920] {
       tab.resize(width, 700)
       expect_tidy_header(tab)
     }
