@@ -36,3 +36,36 @@ NOTES.md or README.md allows each of these, and I saw each happen.
 - **Should a warning count owners whom the secretary hasn't let in?** With three let in, two waiting and one kept apart, the warning gave six owners. The three could tell from it how many were hidden from them.
 - **Should initials in Hindi count as words of a name?** With "आर. के. शर्मा" in the match, "इस दलाल के साथ काम न करें" is refused for "के", which much ordinary Hindi has. In English, "R. K." by itself stops nothing.
 - **Should a warning be able to name an owner in another script?** With Ramesh Yadav in the match, "रमेश ने कहा" was published.
+
+## 2027-01-09, a second look, of 11fc189
+
+The program is the same as above, and I didn't try those four bugs again. I ran the built server with Chromium, and tried the searches, taps on a slow connection, and a shared browser: Back, a second tab, a session that ends, and signing out while offline. I also tried invitations, restarting with a demoted ADMIN_EMAIL, what the log says of bad requests, 300 filings at once, other time zones, and printing the longest names and amounts. I upgraded from cd6c2e9 with pages open, went back to it, and cut the store short. With 1,200 owners, 400 of them in one match, the letter had all 400 lines and the right total, and every owner was mailed.
+
+Apart from what follows, that was right. No screen showed anyone another's sealed complaint, and I found no lost data or wrong sum.
+
+### Bugs, worst first
+
+**1. "Check a broker" says that no warning stands against a broker who has one.**
+- Input: a warning stands against Sharma Roadlines, Nagpur, 98220 11111. On the first screen, where the box says "Check a broker by name, town or number", an owner types "Sharma Roadlines, Nagpur", "Sharma Nagpur" or "Sharma 98220 11111". Or they paste "+91 98220 11111" with no-break spaces, or between the invisible marks U+202A and U+202C, which a copied number can have.
+- Right answer: the warning is shown. This is how a member checks a broker before loading, and "Sharma Roadlines, Nagpur" is how the app itself writes the broker in a demand and on the complaint form.
+- What it did: each time it hid the warning, and said "No warning stands against a broker like that." So it did for two spaces between the words, for "९८२२० १११११", and for "(0712) 2554433" with a warning about that number. The Brokers screen finds "Sharma Nagpur", but not "Sharma Roadlines, Nagpur" or the pasted numbers.
+
+**2. On a slow connection, tapping "Enrol" again enrols the next applicant, and tapping "Decline" again signs the demand.**
+- Input: a phone 390 pixels wide, on which a reply takes a second. Vikram Patil and then Sunil Jadhav are waiting to be enrolled. The secretary taps Vikram's "Enrol", and taps the same spot 1.1 seconds later. Likewise, Gurpreet taps "Decline" on a proposal, and again 1.1 seconds later.
+- Right answer: only Vikram is enrolled, and Gurpreet has declined. Checking each card is all that holds an owner to one voice, and signing agrees to be named to the broker.
+- What it did: Sunil was enrolled too, and can be suspended but never taken off the roll. Gurpreet's signature stood for ₹12,000, as the secretary saw it. Neither was asked anything. "Sign" had taken the place of "Decline" a tenth of a second before the tap. A quick double click is harmless, and so is a tap before the reply.
+
+**3. A sealed complaint's words stay on the device after its owner signs out.**
+- Input: in Chromium, Anil files a complaint with "Sharma kept my truck four days, LR 7741." under "What happened". It's sealed. He signs out, and closes the tab and the browser.
+- Right answer: it isn't left there. NOTES.md says that nobody else sees a sealed complaint, and site/src/filing_screen.stet says "A phone is often shared, so nothing that's typed here is kept on it." README.md doesn't list this under "Not protected".
+- What it did: the whole sentence was in two files in the browser's profile, under Default/Sessions, unencrypted. So was the story of a complaint that was typed and never filed. The route and the broker weren't. It takes someone who can read those files, as on a shared office computer. I couldn't get it back onto a screen.
+
+### For the owner to decide
+I saw each of these happen.
+
+- **Should a route be able to name an owner who declined?** Gurpreet's route was "Nagpur to Pune, with Devendra Patil, 97000 00104". Devendra was in the match and declined, and the letter went out with his name and phone in that line. README.md allows it, but NOTES.md says that a letter names only those who signed.
+- **Should a warning's broker be able to have an owner's whole name, if that's one word?** With Murugan in the match, a warning about "Murugan Transport" was published. Decision 7 rules that out, but the rule on listed brokers covers only names of two words or more.
+- **Should "Let them in" go through if another secretary has just kept that owner apart?** The first secretary's question was open while the second decided. It didn't change, and confirming it showed the latecomer everyone's names, which can't be undone.
+- **Should an owner be told that they've already filed the same load?** Anil filed the same truck, day, route, amount and words twice. The second was matched at once, so it couldn't be withdrawn, and the letter asked for his ₹12,000 twice. To leave it out, he'd have to call it settled or paid.
+- **Should an owner see the number that their sealed complaint is filed under?** Only the number decides a match, and neither the complaint's card nor "Change" shows it. With one digit mistyped for an unlisted broker, the card still says that it counts toward a match.
+- **Do any members have plates like "RJ 14 1G 1234" or "22 BH 1234 AA"?** Both are refused, and nobody can apply or complain without a plate that's accepted.
