@@ -1,8 +1,10 @@
-import test_tabs { css }
-import server/scenarios
+import test_tabs { BrowserTab, css }
+import server/scenarios { TestClient }
 import ./account { signed_in }
 import ./main { play }
+import ./payments { Cast, three_unpaid }
 import ./roll { enrolled }
+import ./warnings { warn }
 
 pub fn phone_of(text: Str) -> Phone { Phone.read(text) else panic("not a phone number") }
 
@@ -70,5 +72,93 @@ test "a broker is found by their number as it's printed, or as a phone copies it
     tab.type("Search", typed)
     scenarios.wait(1s)
     expect tab.texts(css("tbody td")) == ["Sharma Roadlines", "Nagpur", "98220 11111", "None"]
+  })
+}
+
+// ## Searching
+
+// Sharma Roadlines has a warning. Sharma Carriers is listed too, and has none.
+fn member_who_searches() -> TestClient {
+  Cast { anil, secretary, .. } = three_unpaid()
+  warn()
+  carriers = Broker { phone: phone_of("9844033333"), name: "Sharma Carriers", town: "Raipur" }
+  secretary.send(Server.brokers.add(carriers))
+  anil
+}
+
+// A tab for each screen that has a search.
+data Searcher { first: BrowserTab, list: BrowserTab, form: BrowserTab }
+
+fn Searcher.new(member: TestClient) -> Searcher {
+  Searcher {
+    first: member.open_tab("/"),
+    list: member.open_tab("/brokers"),
+    form: member.open_tab("/complaints/new"),
+  }
+}
+
+fn Searcher.warned_of(self, typed: Str) -> List<Text> {
+  @first.type("Check a broker", typed)
+  @first.texts(css(".published h2"))
+}
+
+fn Searcher.listed_for(self, typed: Str) -> List<Text> {
+  @list.type("Search", typed)
+  scenarios.wait(1s)
+  @list.texts(css("tbody tr:has(a) > td:first-child"))
+}
+
+fn Searcher.offered_for(self, typed: Str) -> List<Text> {
+  @form.type("Broker", typed)
+  @form.texts(css("[role=option]")).map(label => Text(label.cut(',').0))
+}
+
+test "every screen finds a broker by their words in any order, or by a pasted number"
+    with scenarios, test_tabs {
+  set_time_limit(2m)
+  play(() => {
+    searcher = Searcher(member_who_searches())
+    for typed in [
+      "Sharma Roadlines, Nagpur", "nagpur sharma", "Sharma Road Lines", "Sharma  Roadlines",
+      "Sharmaji 98220 11111", "(098220) 11111", "९८२२० १११११", "+91 98220",
+      "+91\u{a0}98220\u{a0}11111", "\u{202a}+91 98220 11111\u{202c}",
+    ] {
+      expect searcher.warned_of(typed) == ["Sharma Roadlines"]
+      expect searcher.listed_for(typed) == ["Sharma Roadlines"]
+      expect searcher.offered_for(typed) == ["Sharma Roadlines"]
+    }
+  })
+}
+
+test "a search that finds no warning suggests trying the number" with scenarios, test_tabs {
+  play(() => {
+    searcher = Searcher(member_who_searches())
+    (typed, expected): (Str, List<Text>) =
+      each(("Sharma Raipur", ["Sharma Carriers"]), ("Sharma 98220 11112", []))
+    expect searcher.listed_for(typed) == expected and searcher.offered_for(typed) == expected
+    expect searcher.warned_of(typed).is_empty()
+    expect searcher.first.has_text(css(".empty"), "Try their phone number")
+  })
+}
+
+test "the list finds a broker by the heading of their warning too" with scenarios, test_tabs {
+  play(() => {
+    expect Searcher(member_who_searches()).listed_for(each("unpaid", "Sharma balance"))
+      == ["Sharma Roadlines"]
+  })
+}
+
+test "the complaint form offers a broker who's named as typed, however many have those words"
+    with scenarios, test_tabs {
+  set_time_limit(2m)
+  play(() => {
+    secretary = signed_in("secretary")
+    for n in 10..70 {
+      namesake = Broker { phone: phone_of("80000000{n}"), name: "Sharma Carriers", town: "Raipur" }
+      secretary.send(Server.brokers.add(namesake))
+    }
+
+    secretary.send(Server.brokers.add(sharma()))
+    expect Searcher(enrolled("anil")).offered_for("Sharma R")[0] == "Sharma Roadlines"
   })
 }
