@@ -1,4 +1,6 @@
+import random
 import test_tabs { BrowserTab, css }
+import unicode
 import server/scenarios { TestClient }
 import ./account { signed_in }
 import ./main { play }
@@ -160,5 +162,98 @@ test "the complaint form offers a broker who's named as typed, however many have
 
     secretary.send(Server.brokers.add(sharma()))
     expect Searcher(enrolled("anil")).offered_for("Sharma R")[0] == "Sharma Roadlines"
+  })
+}
+
+const gaps = [
+  " ",
+  "  ",
+  ", ",
+  ".",
+  "-",
+  "/",
+  ") (",
+  "_",
+  "\u{a0}",
+  "\u{2009}",
+  "\u{200b}",
+  "\u{202c} ",
+]
+
+// The zeros of Latin, Devanagari, Gurmukhi, Tamil and Urdu.
+const zeros = [0x30, 0x966, 0xa66, 0xbe6, 0x6f0]
+
+// In any capitals and any script's digits, and with a few marks that can't be seen.
+fn as_someone_types(edit rng: random.Rng, word: Str) -> Text {
+  var typed = ""
+  zero = zeros[rng.below(zeros.size)]
+  for c in word.chars {
+    if rng.below(9) == 0 { typed.add(["\u{ad}", "\u{200e}", "\u{fe0f}"][rng.below(3)]) }
+    if c.to_digit(10) is some(digit) {
+      typed.push_char(Char(zero + digit))
+    } else {
+      typed.push_char(if rng.below(2) == 0 { unicode.upper_char(c) } else { c })
+    }
+  }
+
+  typed
+}
+
+fn search_of(edit rng: random.Rng, words: [Text]) -> Text {
+  var typed = ""
+  for word in words {
+    typed.add("{as_someone_types(edit rng, word)}{gaps[rng.below(gaps.size)]}")
+  }
+
+  typed
+}
+
+fn some_of(edit rng: random.Rng, word: Str) -> Text {
+  letters = unicode.graphemes(word).list()
+  start = rng.below(letters.size)
+  letters[start..=start + rng.below(letters.size - start)].join("")
+}
+
+test "each screen finds a broker just if every word is theirs, or their whole number is there" (
+  seed: u64,
+) with scenarios, test_tabs {
+  set_time_limit(5m)
+  play(() => {
+    Cast { anil, secretary, .. } = three_unpaid()
+    broker = Broker { ..sharma(), name: "R.K. शर्मा Road-Lines २४", town: "Navi\u{a0}Mumbai" }
+    _ = secretary.send(Server.brokers.correct(broker.phone, Edit.of(sharma(), broker)))
+    warn()
+
+    theirs = ["rk", "शर्मा", "roadlines", "24", "navimumbai", "919822011111", "09822011111"]
+    others = ["raipur", "वर्मा", "11112", "982201111x"]
+    var rng = random.new(seed)
+    searcher = Searcher(anil)
+    for round in 0..8 {
+      (has_other, has_number) = (round % 2 == 1, round % 4 >= 2)
+      var phrases = List<Text>()
+      for _ in 0..=rng.below(3) {
+        word = theirs[rng.below(theirs.size)]
+        phrases.push(search_of(edit rng, [some_of(edit rng, word)]))
+      }
+
+      // Parts of the number could add up to all of it.
+      if has_other and not has_number {
+        phrases = [search_of(edit rng, [some_of(edit rng, theirs[rng.below(5)])])]
+      }
+
+      if has_other {
+        phrases.push(search_of(edit rng, [others[rng.below(others.size)]]))
+      }
+
+      cut = 1 + rng.below(9)
+      if has_number {
+        phrases.push(search_of(edit rng, [broker.phone.digits[..cut], broker.phone.digits[cut..]]))
+      }
+
+      rng.shuffle(edit phrases)
+      typed = phrases.join("")
+      found = [searcher.warned_of(typed), searcher.listed_for(typed), searcher.offered_for(typed)]
+      expect found.all(names => names.size == if has_other and not has_number { 0 } else { 1 })
+    }
   })
 }
