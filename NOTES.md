@@ -20,6 +20,7 @@ The owner has decided these:
 13. **A demand can be issued after its broker is taken off the list.** The letter has the broker as they were last listed, and never an owner's spelling.
 14. **A proposal stays until it's cancelled or issued.** After its pay-by day it reminds nobody, the list doesn't say that it's waiting for an answer, and letting an owner in sends no mail about it.
 15. **An owner who has signed isn't reminded about a later complaint.** The match's screen asks them to sign again, and tells the secretary.
+16. **A search finds a broker if every typed word is within their name, town or number, in any order, or if it has their whole number.** It ignores capitals, punctuation, kinds of space and invisible marks, and digits count in any script. That's on the first screen, under Brokers and on the complaint form. When the first screen finds no warning, it suggests trying the number.
 
 ## Rules that must always hold
 **Who may do what**
@@ -44,6 +45,7 @@ The owner has decided these:
 - Only the secretary publishes a warning, and only about a match.
 - A warning never gives the name, phone number or truck of an owner in its match, in its message or in its broker's name or town.
 - A warning never takes its broker's name or town from owners who disagree about it.
+- A search that has a broker's whole number never hides their warning.
 
 **Payments and demands**
 - Only I record or remove the payments on my complaint, and they never exceed its amount.
@@ -63,6 +65,7 @@ The owner has decided these:
 - A complaint that has stopped counting stays sealed until its owner withdraws it. An owner can have 100 complaints at a time, counting all that are sealed and the matched ones that still count.
 - An owner can list up to 1,000 trucks.
 - A broker is known by their phone number. A complaint can name one who isn't listed, and that doesn't add them to the list. Publishing a warning does.
+- A search takes a broker's name and town without their spaces, so "RK Roadlines" finds "R. K. Road Lines", and their number with or without 91 or 0 in front. Under Brokers it also finds the headings of standing warnings. The complaint form offers 50 brokers at most, beginning with those who have the words in the order typed.
 - A later complaint joins a match if two other owners' complaints still count. Otherwise it's sealed like any other.
 - In a match that goes on for over six months, an owner sees only the complaints that were open and counting at the same time as one of their own.
 - The owners whose complaints form a match see each other at once, however many they are. After that, a new owner's complaint goes to the secretary alone, who lets it into the match or keeps it apart. Either way it counts as a voice.

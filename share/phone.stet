@@ -25,11 +25,6 @@ pub Phone is FromText {
 // As it's usually printed, in two groups of five.
 pub fn Phone.spaced(self) -> Text { "{@digits[..5]} {@digits[5..]}" }
 
-// For a search, in which a number may be pasted whole or only partly typed.
-pub fn Phone.is_found_by(self, typed: Str) -> Bool {
-  "+91{@digits} 0{@digits}".contains(without_gaps(typed))
-}
-
 fn without_gaps(text: Str) -> Text { text.replace(" ", "").replace("-", "") }
 
 test "every way of writing a number gives the same phone" {

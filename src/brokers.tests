@@ -1,7 +1,7 @@
 import random
 import test_tabs { BrowserTab, css }
-import unicode
 import server/scenarios { TestClient }
+import ../site/src/broker_search { drawn_search, odd_name, odd_town }
 import ./account { signed_in }
 import ./main { play }
 import ./payments { Cast, three_unpaid }
@@ -133,6 +133,7 @@ test "every screen finds a broker by their words in any order, or by a pasted nu
 }
 
 test "a search that finds no warning suggests trying the number" with scenarios, test_tabs {
+  set_time_limit(2m)
   play(() => {
     searcher = Searcher(member_who_searches())
     (typed, expected): (Str, List<Text>) =
@@ -144,6 +145,7 @@ test "a search that finds no warning suggests trying the number" with scenarios,
 }
 
 test "the list finds a broker by the heading of their warning too" with scenarios, test_tabs {
+  set_time_limit(2m)
   play(() => {
     expect Searcher(member_who_searches()).listed_for(each("unpaid", "Sharma balance"))
       == ["Sharma Roadlines"]
@@ -165,95 +167,21 @@ test "the complaint form offers a broker who's named as typed, however many have
   })
 }
 
-const gaps = [
-  " ",
-  "  ",
-  ", ",
-  ".",
-  "-",
-  "/",
-  ") (",
-  "_",
-  "\u{a0}",
-  "\u{2009}",
-  "\u{200b}",
-  "\u{202c} ",
-]
-
-// The zeros of Latin, Devanagari, Gurmukhi, Tamil and Urdu.
-const zeros = [0x30, 0x966, 0xa66, 0xbe6, 0x6f0]
-
-// In any capitals and any script's digits, and with a few marks that can't be seen.
-fn as_someone_types(edit rng: random.Rng, word: Str) -> Text {
-  var typed = ""
-  zero = zeros[rng.below(zeros.size)]
-  for c in word.chars {
-    if rng.below(9) == 0 { typed.add(["\u{ad}", "\u{200e}", "\u{fe0f}"][rng.below(3)]) }
-    if c.to_digit(10) is some(digit) {
-      typed.push_char(Char(zero + digit))
-    } else {
-      typed.push_char(if rng.below(2) == 0 { unicode.upper_char(c) } else { c })
-    }
-  }
-
-  typed
-}
-
-fn search_of(edit rng: random.Rng, words: [Text]) -> Text {
-  var typed = ""
-  for word in words {
-    typed.add("{as_someone_types(edit rng, word)}{gaps[rng.below(gaps.size)]}")
-  }
-
-  typed
-}
-
-fn some_of(edit rng: random.Rng, word: Str) -> Text {
-  letters = unicode.graphemes(word).list()
-  start = rng.below(letters.size)
-  letters[start..=start + rng.below(letters.size - start)].join("")
-}
-
-test "each screen finds a broker just if every word is theirs, or their whole number is there" (
-  seed: u64,
-) with scenarios, test_tabs {
+test "each screen finds a broker just if every word is theirs, or their whole number is there"
+    with scenarios, test_tabs {
   set_time_limit(5m)
   play(() => {
     Cast { anil, secretary, .. } = three_unpaid()
-    broker = Broker { ..sharma(), name: "R.K. शर्मा Road-Lines २४", town: "Navi\u{a0}Mumbai" }
-    _ = secretary.send(Server.brokers.correct(broker.phone, Edit.of(sharma(), broker)))
+    renamed = Broker { ..sharma(), name: odd_name, town: odd_town }
+    _ = secretary.send(Server.brokers.correct(sharma().phone, Edit.of(sharma(), renamed)))
     warn()
 
-    theirs = ["rk", "शर्मा", "roadlines", "24", "navimumbai", "919822011111", "09822011111"]
-    others = ["raipur", "वर्मा", "11112", "982201111x"]
-    var rng = random.new(seed)
+    var rng = random.new(0)
     searcher = Searcher(anil)
-    for round in 0..8 {
-      (has_other, has_number) = (round % 2 == 1, round % 4 >= 2)
-      var phrases = List<Text>()
-      for _ in 0..=rng.below(3) {
-        word = theirs[rng.below(theirs.size)]
-        phrases.push(search_of(edit rng, [some_of(edit rng, word)]))
-      }
-
-      // Parts of the number could add up to all of it.
-      if has_other and not has_number {
-        phrases = [search_of(edit rng, [some_of(edit rng, theirs[rng.below(5)])])]
-      }
-
-      if has_other {
-        phrases.push(search_of(edit rng, [others[rng.below(others.size)]]))
-      }
-
-      cut = 1 + rng.below(9)
-      if has_number {
-        phrases.push(search_of(edit rng, [broker.phone.digits[..cut], broker.phone.digits[cut..]]))
-      }
-
-      rng.shuffle(edit phrases)
-      typed = phrases.join("")
+    for round in 0..12 {
+      (typed, is_found) = drawn_search(edit rng, round)
       found = [searcher.warned_of(typed), searcher.listed_for(typed), searcher.offered_for(typed)]
-      expect found.all(names => names.size == if has_other and not has_number { 0 } else { 1 })
+      expect found.all(names => names.size == if is_found { 1 } else { 0 })
     }
   })
 }

@@ -5,29 +5,31 @@ import extra/data_table
 import ../../src/brokers { Broker }
 import ../../src/warnings { Published }
 import ./broker_dialogs { BrokerEditor, NewBroker }
+import ./broker_search { BrokerSearch }
 import ./layout { Shell }
 import ../../src/account
 
-// The table searches for words, so `typed_phone` repeats a search that is this broker's number.
+// The table looks for the typed words in its rows, so `found_by` repeats a search that finds this
+// broker.
 data BrokerRow {
   name: Text,
   town: Text,
   phone: Text,
   spaced_phone: Text,
-  typed_phone: Text,
+  found_by: Text,
   warnings: Text,
 }
 
 BrokerRow is fields.Fields
 
-fn row_for(broker: Broker, board: [Published], search: Str) -> BrokerRow {
+fn row_for(broker: Broker, board: [Published], found_by: Str) -> BrokerRow {
   standing = board.filter(warning => warning.broker.phone == broker.phone and not warning.is_lifted)
   BrokerRow {
     name: broker.name,
     town: broker.town,
     phone: broker.phone.digits,
     spaced_phone: broker.phone.spaced(),
-    typed_phone: if broker.phone.is_found_by(search) { search } else { "" },
+    found_by,
     warnings: standing.map(warning => Text(warning.heading.label)).join(", "),
   }
 }
@@ -40,11 +42,15 @@ view BrokersScreen() at "/brokers" in Shell {
   var editing_phone = ""
   var query = data_table.Query {}
 
-  live rows = @listed.map(broker => row_for(broker, @board, @query.search))
+  live wanted = BrokerSearch(@query.search)
+  live rows = @listed.map(broker => {
+    row_for(broker, @board, if @wanted.finds(broker) { @query.search } else { "" })
+  })
+
   live columns = [
     data_table.column("name", "Broker"),
     data_table.column("town", "Town"),
-    data_table.column("phone", "Phone", also_shows: ["spaced_phone", "typed_phone"]),
+    data_table.column("phone", "Phone", also_shows: ["spaced_phone", "found_by"]),
     data_table.column("warnings", "Warnings"),
     data_table.Column { ..data_table.actions_column("Edit", 80), hidden: not @me.is_secretary },
   ]

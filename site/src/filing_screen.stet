@@ -1,7 +1,6 @@
 // The form for a new complaint.
 import icons { Icon }
 import router
-import text_search
 import widgets/combobox
 import widgets/toasts
 import ../../share/calendar { day_in_india }
@@ -10,6 +9,7 @@ import ../../share/registration { Registration }
 import ../../src/brokers { Broker }
 import ../../src/complaints
 import ../../src/profile
+import ./broker_search { BrokerSearch }
 import ./how_it_works { HowItWorks }
 import ./layout { Field, Shell }
 
@@ -82,7 +82,7 @@ fn show_outcome(match_id: Int?) {
 view BrokerFields(listed: [Broker]) {
   var is_unlisted = listed.is_empty()
   var typed = ""
-  live options = listed.filter(broker => is_found(broker, @typed)).map(as_option)
+  live options = found_among(listed, @typed).map(as_option)
 
   <div class="card stack">
     <h2>"1. Which broker?"</h2>
@@ -121,8 +121,10 @@ view BrokerFields(listed: [Broker]) {
   </div>
 }
 
-fn is_found(broker: Broker, typed: Str) -> Bool {
-  text_search.contains(as_option(broker).label, typed) or broker.phone.is_found_by(typed)
+// Only the first few are offered, so the closest come first.
+fn found_among(listed: [Broker], typed: Str) -> List<Broker> {
+  search = BrokerSearch(typed)
+  listed.filter(it => search.finds(it)).sorted_by(it => not search.finds_in_order(it))
 }
 
 fn as_option(broker: Broker) -> combobox.Option {

@@ -1,10 +1,10 @@
 // The first screen, which has the warnings that have been published to all members.
 import icons { Icon }
-import text_search
 import ../../src/account
 import ../../src/demands
 import ../../src/matches
-import ../../src/warnings { Published }
+import ../../src/warnings
+import ./broker_search { BrokerSearch }
 import ./how_it_works { HowItWorks }
 import ./layout { Shell }
 import ./reminders { ApplicationReminder, DemandReminder, MatchReminder }
@@ -15,7 +15,8 @@ view WarningsScreen(edit search: Text = "") at "/" in Shell {
   live board = await Server.warnings.board()
   live summaries = await Server.matches.list()
   live overview = await Server.demands.overview()
-  live found = @board.filter(warning => is_about(warning, @search))
+  live wanted = BrokerSearch(@search)
+  live found = @board.filter(warning => @wanted.finds(warning.broker))
   live standing = @found.filter(warning => not warning.is_lifted)
   live lifted = @found.filter(warning => warning.is_lifted)
 
@@ -45,7 +46,7 @@ view WarningsScreen(edit search: Text = "") at "/" in Shell {
           if @search.is_blank() {
             "No warnings stand at the moment."
           } else {
-            "No warning stands against a broker like that. Sealed complaints never show here."
+            "No warning stands against a broker like that. Try their phone number too, since a name can be spelled in many ways. Sealed complaints never show here."
           }
         </p>
       }
@@ -55,10 +56,4 @@ view WarningsScreen(edit search: Text = "") at "/" in Shell {
     </div>
     <aside class="card stack"><h2>"How it works"</h2><HowItWorks/></aside>
   </div>
-}
-
-fn is_about(warning: Published, search: Str) -> Bool {
-  broker = warning.broker
-  text_search.contains("{broker.name} {broker.town}", search.trim())
-    or broker.phone.is_found_by(search)
 }
