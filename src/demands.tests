@@ -7,9 +7,9 @@ import ./letters { issued_to, issuing, long_match }
 import ./main { play, skip_to }
 import ./matches { let_in }
 import ./news_mail { mailed_by }
-import ./payments { Cast, file_unpaid, payment_of, three_unpaid, unpaid }
+import ./payments { Cast, file_unpaid, payment_of, three_owed_alike, three_unpaid, unpaid }
 import ./proposals { all_signed, proposed_to, proposing, sign_as, tally_seen_by }
-import ./roll { application_of }
+import ./roll { application_of, open_on_phone, tap_twice }
 import ./warnings { seen_match }
 import ./complaints
 
@@ -134,6 +134,32 @@ test "an owner with no balance has nothing to sign, but can take a signature bac
     } else {
       expect replies_on(tab) == ["You: No balance to sign for."] and buttons_on(tab).is_empty()
     }
+  })
+}
+
+test "signing asks first, so a second tap on Decline doesn't sign" with scenarios, test_tabs {
+  set_time_limit(2m)
+  play(() => {
+    Cast { anil, gurpreet, secretary, .. } = three_owed_alike()
+    secretary.send(proposing())
+    other = open_on_phone(gurpreet, "/matches/1")
+    other.hover("Decline")
+    tap_twice(other, "Decline", other.bounding_box("Decline"))
+    expect tally_seen_by(secretary) == (0, 0)
+
+    tab = open_on_phone(anil, "/matches/1")
+    tab.click("Sign")
+    expect tab.is_visible("Sign this demand to Sharma Roadlines, for your ₹12,000?")
+    tab.click("Cancel")
+    expect replies_on(secretary.open_tab("/matches/1")) == [
+      "Anil Deshmukh: No answer yet.",
+      "Gurpreet Singh: Declined.",
+      "Ramesh Yadav: No answer yet.",
+    ]
+
+    tab.click("Sign")
+    tab.click("Sign it")
+    expect tally_seen_by(secretary) == (1, 12_000)
   })
 }
 

@@ -5,7 +5,7 @@ import ./account { signed_in }
 import ./brokers { sharma }
 import ./complaints { day_of, details_by, filing, statuses }
 import ./main { play }
-import ./roll { enrolled }
+import ./roll { applicant, application_of, enrolled, seen_application }
 import ./rows { Details }
 import ./matches
 
@@ -18,6 +18,25 @@ pub fn three_unpaid() -> Cast {
   (anil, gurpreet) = (unpaid("anil", 64_000), unpaid("gurpreet", 18_500))
   file_unpaid(gurpreet, "gurpreet", 42_000)
   Cast { anil, gurpreet, ramesh: unpaid("ramesh", 9_800), secretary }
+}
+
+// The same match, but these have their full names, and each is owed ₹12,000.
+pub fn three_owed_alike() -> Cast {
+  secretary = signed_in("secretary")
+  secretary.send(Server.brokers.add(sharma()))
+  Cast {
+    anil: owed_as("anil", "Anil Deshmukh"),
+    gurpreet: owed_as("gurpreet", "Gurpreet Singh"),
+    ramesh: owed_as("ramesh", "Ramesh Yadav"),
+    secretary,
+  }
+}
+
+pub fn owed_as(login: Str, name: rows.Name) -> TestClient {
+  (owner, secretary) = (applicant(login, name, application_of(login).card), signed_in("secretary"))
+  secretary.send(Server.roll.enrol(seen_application(secretary, name)))
+  file_unpaid(owner, login, 12_000)
+  owner
 }
 
 // Enrols an owner, who complains that Sharma owes them this much.

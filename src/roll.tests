@@ -1,4 +1,4 @@
-import test_tabs { css }
+import test_tabs { BoundingBox, BrowserTab, css }
 import server/scenarios { TestClient, anonymous, becomes_true }
 import ../share/registration { Registration }
 import ./account { joined, signed_in }
@@ -110,4 +110,55 @@ test "an applicant can't enrol themselves, or see anything meanwhile" with scena
     expect anil.send(Server.brokers.list()) fails e and e.code == "not_on_roll"
     expect anonymous().send(Server.brokers.list()) fails e and e.kind is :signed_out
   })
+}
+
+// ## A second tap
+
+// Returns someone who has joined and applied, with this name and card.
+pub fn applicant(login: Str, name: rows.Name, card: rows.CardNumber) -> TestClient {
+  client = joined(login)
+  client.send(Server.roll.apply(Application { ..application_of(login), name, card }))
+  client
+}
+
+pub fn open_on_phone(client: TestClient, address: Str) -> BrowserTab {
+  tab = client.open_tab(address)
+  tab.resize(390, 844)
+  tab
+}
+
+// The reply takes a second. Just after it has come, this taps whatever is where `spot` was.
+pub fn tap_twice(tab: BrowserTab, target: Str, spot: BoundingBox) {
+  tab.set_network(:late_reply(1s))
+  tab.click(target)
+  scenarios.wait(1100ms)
+  page = tab.bounding_box(css("html"))
+  (x, y) = (spot.x + spot.width / 2.0, spot.y + spot.height / 2.0)
+  tab.point_at(css("html"), x - page.x, y - page.y)
+  tab.pointer_down()
+  tab.pointer_up()
+  scenarios.wait(5s)
+}
+
+test "enrolling asks first, so a second tap doesn't enrol the next applicant"
+    with scenarios, test_tabs {
+  set_time_limit(2m)
+  play(() => {
+    _ = (applicant("vikram", "Vikram Patil", 11), applicant("sunil", "Sunil Jadhav", 12))
+    secretary = signed_in("secretary")
+    office = open_on_phone(secretary, "/people")
+    enrol_button = office.bounding_box("Enrol Vikram Patil")
+    office.click("Enrol Vikram Patil")
+    expect office.is_visible("Enrol Vikram Patil, with card 11?")
+    office.click("Cancel")
+    expect names_waiting(secretary) == ["Vikram Patil", "Sunil Jadhav"]
+
+    office.click("Enrol Vikram Patil")
+    tap_twice(office, "Enrol them", each(enrol_button, office.bounding_box("Enrol them")))
+    expect names_waiting(secretary) == ["Sunil Jadhav"]
+  })
+}
+
+fn names_waiting(secretary: TestClient) -> List<Text> {
+  secretary.send(Server.roll.applications()).map(it => Text(it.submitted.application.name))
 }
