@@ -2,6 +2,9 @@
 // import that file here.
 import calls { CallError }
 import site
+import widgets/dialog
+import ../../src/proposals
+import ../../src/roll
 import ./layout { Layout }
 import ./account_screen
 import ./application_panel { ApplicationPanel }
@@ -18,6 +21,11 @@ import ./welcome { Welcome }
 
 // The browser draws every screen, so that dates and rupees are written as they are in India.
 const config = site.Config { render: :in_browser }
+
+// A tap can land on a button that has only just moved there. So no screen enrols anyone, or signs
+// for them, unless it has asked and been told yes.
+claim before Server.roll.enrol(_) { dialog.confirm returned true }
+claim before Server.proposals.sign(_) { dialog.confirm returned true }
 
 // This takes a screen's place if there's no such address, or if a query that the screen awaits is
 // refused.
