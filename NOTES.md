@@ -21,12 +21,14 @@ The owner has decided these:
 14. **A proposal stays until it's cancelled or issued.** After its pay-by day it reminds nobody, the list doesn't say that it's waiting for an answer, and letting an owner in sends no mail about it.
 15. **An owner who has signed isn't reminded about a later complaint.** The match's screen asks them to sign again, and tells the secretary.
 16. **A search finds a broker if every typed word is within their name, town or number, in any order, or if it has their whole number.** It ignores capitals, punctuation, kinds of space and invisible marks, and digits count in any script. That's on the first screen, under Brokers and on the complaint form. When the first screen finds no warning, it suggests trying the number.
+17. **Enrolling and signing ask first,** giving the applicant's name and card, or the broker and the owner's amount. Declining doesn't ask.
 
 ## Rules that must always hold
 **Who may do what**
 - A visitor can only sign in or create an account. Someone with an account can apply to be on the union's roll, and sees nothing else until the secretary enrols them.
 - An owner on the roll sees the warnings and the broker list, keeps their own trucks, files complaints, and sees the matches that they're in.
 - The secretary keeps the roll and the broker list, sees every match, publishes warnings, and proposes, cancels and issues demands. They file complaints only if they're on the roll too.
+- No screen enrols anyone, or signs for them, without asking first.
 
 **Sealed complaints**
 - Until my complaint is in a match, nobody else sees it, or any count, list or refusal that depends on it. That includes the secretary.

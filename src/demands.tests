@@ -46,6 +46,8 @@ test "the secretary proposes a demand, the owners sign it, and it's issued"
     tab.click("Decline")
     expect replies_on(tab) == ["You: Declined."] and buttons_on(tab) == ["Sign"]
     tab.click("Sign")
+    expect tab.is_visible("Sign this demand to Sharma Roadlines, for your ₹60,500?")
+    tab.click("Sign it")
     expect replies_on(tab) == ["You: Signed for ₹60,500."] and buttons_on(tab) == ["Decline"]
 
     sign_as([anil])
@@ -114,6 +116,8 @@ test "an owner is asked to sign again for a later complaint" with scenarios, tes
     tab = anil.open_tab("/matches/1")
     expect tab.is_visible("Your signature doesn't cover all of these. Sign again if it should.")
     tab.click("Sign again")
+    expect tab.is_visible("Sign this demand to Sharma Roadlines, for your ₹66,000?")
+    tab.click("Sign it")
     expect tab.texts(css(".proposal .badge")) == ["3 signatures, for ₹1,36,300"]
   })
 }
@@ -163,13 +167,39 @@ test "signing asks first, so a second tap on Decline doesn't sign" with scenario
   })
 }
 
+test "nothing is signed if the amount or the proposal changes while its owner is being asked"
+    with scenarios, test_tabs {
+  play(() => {
+    Cast { anil, secretary, .. } = three_unpaid()
+    secretary.send(proposing())
+    tab = anil.open_tab("/matches/1")
+    tab.click("Sign")
+    news = each("66000", "Pay today.")
+    if news == "66000" {
+      file_unpaid(anil, "anil", 66_000)
+    } else {
+      secretary.send(Server.proposals.cancel(1, proposed_to(secretary).tally.proposal_id))
+      secretary.send(proposing(message: "Pay today."))
+    }
+
+    expect becomes_true(15s, () => tab.received_text().contains(news))
+    if tab.is_visible("Sign it") { tab.click("Sign it") }
+    expect tally_seen_by(secretary) == (0, 0)
+
+    tab.click("Sign")
+    tab.click("Sign it")
+    expect tally_seen_by(secretary) == (1, if news == "66000" { 130_000 } else { 64_000 })
+  })
+}
+
 test "a press on a proposal that has just been replaced signs nothing" with scenarios, test_tabs {
   play(() => {
     Cast { anil, secretary, .. } = three_unpaid()
     secretary.send(proposing())
     tab = anil.open_tab("/matches/1")
-    tab.set_network(:late_request(5s))
     tab.click("Sign")
+    tab.set_network(:late_request(5s))
+    tab.click("Sign it")
     secretary.send(Server.proposals.cancel(1, proposed_to(secretary).tally.proposal_id))
     secretary.send(proposing())
     tab.set_network(:ok)
@@ -343,7 +373,7 @@ test "an owner who has a balance is reminded until they answer, once they're let
     let_in("dev")
     tab = dev.open_tab("/")
     tab.click(css(".reminder", text: "1 demand is waiting for your answer"))
-    tab.click(each("Sign", "Decline"))
+    for label in each<List<Str>>(["Sign", "Sign it"], ["Decline"]) { tab.click(label) }
     expect not is_reminded(dev) and is_reminded(anil)
   })
 }

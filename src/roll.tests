@@ -62,6 +62,7 @@ test "an owner applies, is sent back, corrects it and is enrolled" with scenario
 
     expect becomes_true(15s, () => office.is_visible("Card 241 · Wardha · 97000 12345"))
     office.click("Enrol anil")
+    office.click("Enrol them")
     expect becomes_true(15s, () => tab.is_visible("No brokers are listed yet."))
   })
 }
@@ -156,6 +157,27 @@ test "enrolling asks first, so a second tap doesn't enrol the next applicant"
     office.click("Enrol Vikram Patil")
     tap_twice(office, "Enrol them", each(enrol_button, office.bounding_box("Enrol them")))
     expect names_waiting(secretary) == ["Sunil Jadhav"]
+  })
+}
+
+test "nobody is enrolled with a card that the secretary wasn't asked about"
+    with scenarios, test_tabs {
+  play(() => {
+    (vikram, secretary) = (applicant("vikram", "Vikram Patil", 11), signed_in("secretary"))
+    office = secretary.open_tab("/people")
+    is_asked_first = each(true, false)
+    if is_asked_first { office.click("Enrol Vikram Patil") }
+    changed = Application { ..application_of("vikram"), name: "Vikram Patil", card: 13 }
+    vikram.send(Server.roll.apply(changed))
+    expect becomes_true(15s, () => office.received_text().contains(`"card":13`))
+    if not is_asked_first { office.click("Enrol Vikram Patil") }
+    office.click("Enrol them")
+    expect names_waiting(secretary) == ["Vikram Patil"]
+
+    office.click("Enrol Vikram Patil")
+    expect office.is_visible("Enrol Vikram Patil, with card 13?")
+    office.click("Enrol them")
+    expect names_waiting(secretary).is_empty()
   })
 }
 

@@ -45,9 +45,16 @@ view ApplicationRow(waiting: Waiting) {
       class="primary"
       disabled={waiting.clash is not none}
       on.click={
-        name = copy @application.name
-        await Server.roll.enrol(@decision.seen)
-        toasts.show("{name} is on the roll.", kind: :success)
+        // The answer is about the application in the question, even if that changes meanwhile.
+        (seen, name) = (copy @decision.seen, copy @application.name)
+        if await dialog.confirm(
+          "Enrol {name}, with card {@application.card}?",
+          detail: "Check the card against the register. An owner can be suspended, but never taken off the roll.",
+          accept: "Enrol them",
+        ) {
+          await Server.roll.enrol(seen)
+          toasts.show("{name} is on the roll.", kind: :success)
+        }
       }
     >
       "Enrol"

@@ -65,7 +65,7 @@ pub view ProposalCard(proposed: Proposed, is_secretary: Bool) {
     </ul>
     if proposed.request is some(request)
         and proposed.replies.first_where(it => it.is_me) is some(mine) {
-      <Answering request={request} mine={mine}/>
+      <Answering broker_name={proposed.broker.name} request={request} mine={mine}/>
     }
     if is_secretary {
       <Issuing tally={proposed.tally} is_too_late={proposed.is_too_late}/>
@@ -92,7 +92,7 @@ fn reply_text(reply: Reply) -> Text {
   }
 }
 
-view Answering(request: Request, mine: Reply) {
+view Answering(broker_name: Str, request: Request, mine: Reply) {
   live decision = calls.deciding_on(request)
   live has_signed = mine.stance is (:standing(_) | :lapsed)
   live has_lines = not request.lines.is_empty()
@@ -111,7 +111,20 @@ view Answering(request: Request, mine: Reply) {
         }
       </p>
       if mine.unsigned_count > 0 {
-        <button class="primary" on.click={await Server.proposals.sign(@decision.seen)}>
+        <button
+          class="primary"
+          on.click={
+            // The answer is about the lines in the question, even if those change meanwhile.
+            (seen, total) = (copy @decision.seen, request.lines.sum(it => it.line.balance))
+            if await dialog.confirm(
+              "Sign this demand to {broker_name}, for your {rupees(total)}?",
+              detail: "The letter will give the broker your name and your lines.",
+              accept: "Sign it",
+            ) {
+              await Server.proposals.sign(seen)
+            }
+          }
+        >
           {if @has_signed { "Sign again" } else { "Sign" }}
         </button>
       }
