@@ -87,6 +87,8 @@ async function matchThreeOwners() {
 
 // ## The browser
 
+let lastNumber = 7_305_918_000, lastYear = 1900
+
 async function openBrowser() {
   const flags = ["--headless", "--no-sandbox", "--remote-debugging-pipe", "--lang=en-US", "--window-size=1200,1600", "--disable-background-networking", "--disable-component-update", `--user-data-dir=${profile}`]
   const browser = spawn("chromium", [...flags, "about:blank"], { stdio: ["ignore", "ignore", "ignore", "pipe", "pipe"] })
@@ -114,6 +116,10 @@ async function openBrowser() {
   const control = (label) => `[...document.querySelectorAll("a, button, input, textarea, [role=option]")].find((it) =>
     (it.ariaLabel ?? (it.labels?.[0] ?? it).textContent).trim() === ${JSON.stringify(label)})`
 
+  const press = async (keys) => {
+    for (const key of keys) await send("Input.dispatchKeyEvent", { type: "keyDown", key, text: key })
+  }
+
   // Chromium keeps only what a person has entered, so these are real clicks and keys.
   const tab = {
     async click(label) {
@@ -130,8 +136,23 @@ async function openBrowser() {
     },
     async type(label, text) {
       await until(label, () => run(`{ const found = ${control(label)}; found?.focus(); found?.select(); !!found }`))
-      for (const key of text) await send("Input.dispatchKeyEvent", { type: "keyDown", key, text: key })
+      await press(text)
     },
+
+    // Types a new number into each field on the screen, whichever there are, and returns their values.
+    async fillEveryField() {
+      const fields = `[...document.querySelectorAll("input:not([type=hidden], [type=radio], [type=checkbox]), textarea, select")]`
+      const count = await until("a form", () => run(`${fields}.length`))
+      const values = []
+      for (let i = 0; i < count; i++) {
+        const type = await run(`{ const field = ${fields}[${i}]; field.focus(); field.select?.(); field.type }`)
+        await press(type === "date" ? `0102${++lastYear}` : `${++lastNumber}`)
+        values.push(await run(`${fields}[${i}].value`))
+      }
+      assert(values.every((value) => value.length >= 10), `a field didn't take what was typed: ${values}`)
+      return values
+    },
+    run,
     shows: (text) => until(text, () => run(`document.body.innerText.includes(${JSON.stringify(text)})`)),
 
     // Chromium takes a copy of a form about a second after it's changed.
@@ -158,6 +179,10 @@ function filesThatHave(text) {
     const bytes = fs.readFileSync(file)
     return bytes.includes(text) || bytes.includes(Buffer.from(text, "utf16le"))
   })
+}
+
+function findAll(texts) {
+  return [...new Set(texts)].flatMap((text) => filesThatHave(text).map((name) => `"${text}" is in ${name}`))
 }
 
 // ## What Anil does
@@ -193,10 +218,45 @@ await tab.shows("Members only")
 await tab.close()
 
 assert(filesThatHave("/complaints/new").some((name) => name.includes("Sessions")), "Chromium wrote no session file")
-const left = [...stories, plate].flatMap((text) => filesThatHave(text).map((name) => `"${text}" is in ${name}`))
-assert.deepEqual(left, [])
+const left = findAll([...stories, plate])
 
 tab = await openBrowser()
 await tab.shows(stories[1])
+
+// He then fills in each form that's about a complaint, and abandons it in each way.
+const forms = [
+  ["New complaint", "Bounced cheque"],
+  ["New complaint", "The broker isn't on the union's list"],
+  ["Change complaint 2, about Sharma Roadlines"],
+  ["Record a payment on complaint 1"],
+]
+
+const waysOut = [
+  () => tab.click("Cancel"),
+  () => tab.run("history.back()"),
+  () => tab.run(`location.assign("/brokers")`),
+]
+
+const entered = []
+for (const clicks of forms) {
+  for (const leave of waysOut) {
+    for (const label of clicks) await tab.click(label)
+    entered.push(...(await tab.fillEveryField()))
+    await tab.pause()
+    await leave()
+    await until("the form to go", () => tab.run(`!!document.querySelector("nav") && !document.querySelector("form")`))
+    await tab.click("Three Owners")
+    await tab.shows("At least three owners stand behind")
+    await tab.click("My complaints")
+    await tab.shows(stories[1])
+  }
+}
+
+await tab.click("Sign out")
+await tab.shows("Members only")
 await tab.close()
+
+// A date or a choice isn't saved as it's written, so those are known by their fields' names.
+const named = findAll(["happened_on", "received_on", "heading"]).filter((it) => it.includes("Sessions"))
+assert.deepEqual([...left, ...findAll(entered), ...named], [])
 process.exit(0)
