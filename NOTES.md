@@ -22,6 +22,7 @@ The owner has decided these:
 15. **An owner who has signed isn't reminded about a later complaint.** The match's screen asks them to sign again, and tells the secretary.
 16. **A search finds a broker if every typed word is within their name, town or number, in any order, or if it has their whole number.** It ignores capitals, punctuation, kinds of space and invisible marks, and digits count in any script. That's on the first screen, under Brokers and on the complaint form. When the first screen finds no warning, it suggests trying the number.
 17. **Enrolling and signing ask first,** giving the applicant's name and card, or the broker and the owner's amount. Declining doesn't ask.
+18. **Nothing that an owner enters in a complaint stays on their device,** whether they file, change or abandon it. Nor does a payment.
 
 ## Rules that must always hold
 **Who may do what**

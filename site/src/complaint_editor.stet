@@ -15,6 +15,7 @@ pub view ComplaintEditor(complaint: OwnComplaint, on.close) {
     </p>
     <form
       data-never-store=""
+      autocomplete="off"
       edits={edit @draft}
       key={complaint.number}
       on.submit={

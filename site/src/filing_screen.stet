@@ -42,11 +42,13 @@ view FilingScreen() at "/complaints/new" in Shell {
 }
 
 view ComplaintForm(listed: [Broker], trucks: [Registration]) {
-  // A phone is often shared, so nothing that's typed here is kept on it.
+  // A phone is often shared, so nothing that's entered here is kept on it. data-never-store stops
+  // the page from keeping it, and autocomplete="off" stops the browser.
   // allow(unchecked-edit): This only adds a complaint.
   <form
     class="complaint-form"
     data-never-store=""
+    autocomplete="off"
     on.submit={
       match_id = await Server.complaints.file(form)
       show_outcome(match_id)

@@ -48,6 +48,7 @@ pub view NewPayment(complaint: OwnComplaint, on.close) {
     // allow(unchecked-edit): This only adds a payment, and suggests today's date.
     <form
       data-never-store=""
+      autocomplete="off"
       on.submit={
         await Server.payments.record(complaint.number, form)
         await on.close()
