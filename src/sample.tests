@@ -128,6 +128,19 @@ test "an owner sees the newest match and the newest warning first" with scenario
   })
 }
 
+test "each link in the header opens its screen" with scenarios, test_tabs {
+  play(() => {
+    load_sample()
+    tab = signed_in(each("gurpreet", "secretary")).open_tab("/account")
+    links = tab.texts(css("nav a"))
+    expect links.size == 4
+    for label in links {
+      tab.click(css("nav a", text: label))
+      expect tab.texts(css("h1, nav [aria-current]")) == [copy label, copy label]
+    }
+  })
+}
+
 test "nothing in the header overlaps or spills out of it, whatever the width and the name"
     with scenarios, test_tabs {
   test_tabs.browser_only()
