@@ -136,7 +136,7 @@ test "each link in the header opens its screen" with scenarios, test_tabs {
     expect links.size == 4
     for label in links {
       tab.click(css("nav a", text: label))
-      expect tab.texts(css("h1, nav [aria-current]")) == [copy label, copy label]
+      expect tab.texts(css("h1, nav a[aria-current]")) == [copy label, copy label]
     }
   })
 }
