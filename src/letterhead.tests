@@ -2,16 +2,18 @@ import tasks
 import test_tabs { BrowserTab, css }
 import server/scenarios { TestClient, becomes_true, kill, start }
 import ./account { signed_in }
-import ./brokers { phone_of }
-import ./letters { issued_to, issuing, latest_letter }
+import ./brokers { phone_of, sharma }
+import ./complaints { details_by }
+import ./letters { LetterPage, issued_to, issuing, latest_letter }
 import ./main { play }
 import ./matches { let_in }
 import ./news_mail { mailed_by }
-import ./payments { Cast, unpaid }
-import ./proposals { all_signed, declining, sign_as, tally_seen_by }
+import ./payments { Cast, owed_as, three_owed_alike, unpaid }
+import ./proposals { all_signed, declining, proposing, sign_as, tally_seen_by }
 import ./warnings { warn }
 import ./people { invited }
-import ./roll { application_of, enrolled }
+import ./roll { application_of, enrolled, truck_of }
+import ./profile
 
 pub fn vidarbha(phone: Str = "9890012345") -> Letterhead {
   Letterhead {
@@ -308,6 +310,96 @@ test "the letterhead can name an owner in the match only if they sign" with scen
     sign_as([dev])
     secretary.send(issuing(secretary))
     expect latest_letter(secretary).sender == naming
+  })
+}
+
+fn three_alike_signed() -> Cast {
+  cast = three_owed_alike()
+  cast.secretary.send(proposing())
+  sign_as([copy cast.anil, copy cast.gurpreet, copy cast.ramesh])
+  cast
+}
+
+// Four more owners are in the match, and haven't signed.
+fn secretary_of_seven() -> TestClient {
+  secretary = three_alike_signed().secretary
+  owed_as("dev", "Dev Prakash Patil").send(Server.profile.add_truck(truck_of("MH 31 CB 1004")))
+  _ = (owed_as("farid", "Farid Khan"), owed_as("mohan", "Mohan Patil"))
+  _ = owed_as("shivaji", "Shivaji Gandhi")
+  for login in ["dev", "farid", "mohan", "shivaji"] { let_in(login) }
+  secretary
+}
+
+fn to_ring(person: rows.PersonToRing) -> Letterhead { Letterhead { ..vidarbha(), person } }
+
+fn at_address(address: rows.Address) -> Letterhead { Letterhead { ..vidarbha(), address } }
+
+test "a letterhead that points to an owner who hasn't signed stops the letter" with scenarios {
+  play(() => {
+    secretary = secretary_of_seven()
+    for naming in [
+      to_ring("Dev Patil"), to_ring("D. P. Patil"), to_ring("Shri Dev"), to_ring("F. Khan"),
+      to_ring("Faridbhai"), to_ring("Farid Khan, Treasurer"), to_ring("Owner of MH31CB1004"),
+      at_address("c/o Khan Farid, Nagpur"),
+    ] {
+      save_letterhead(secretary, new: naming)
+      expect secretary.send(issuing(secretary)) fails e and e.message.contains("in the letterhead")
+    }
+
+    expect tally_seen_by(secretary) == (3, 36_000)
+  })
+}
+
+test "a letterhead that only looks a little like such an owner doesn't" with scenarios {
+  play(() => {
+    secretary = secretary_of_seven()
+    innocent = each(
+      to_ring("Sunita Patil"),
+      to_ring("Manmohan Patil"),
+      to_ring("Anil Deshmukh"),
+      at_address("Gandhi Chowk, Shivaji Nagar"),
+      at_address("1004 Transport Nagar"),
+    )
+    save_letterhead(secretary, new: innocent)
+    secretary.send(issuing(secretary))
+    expect latest_letter(secretary) is LetterPage { total: 36_000, sender, .. }
+      and sender == innocent
+  })
+}
+
+fn give_phone(owner: TestClient, login: Str, phone: Str) {
+  contact = application_of(login).contact
+  changed = rows.Contact { ..contact, phone: phone_of(phone) }
+  _ = owner.send(Server.profile.set_contact(Edit.of(contact, changed)))
+}
+
+test "an owner who gives the union's phone as his own stops no letter, and the secretary is told"
+    with scenarios, test_tabs {
+  play(() => {
+    Cast { anil, secretary, .. } = three_alike_signed()
+    save_letterhead(secretary)
+    dev = owed_as("dev", "Dev Prakash Patil")
+    secretary.send(Server.matches.decide(1, application_of("dev").card, false))
+    give_phone(dev, "dev", "98900 12345")
+    imran = enrolled("imran")
+    give_phone(imran, "imran", "98900 12345")
+    _ = imran.send(
+      Server.complaints.file(:listed(sharma().phone), :bounced_cheque, details_by("imran"))
+    )
+
+    (tab, office) = (anil.open_tab("/matches/1"), secretary.open_tab("/matches/1"))
+    office.click("Issue the demand")
+    expect office.has_text(
+      css("dialog"),
+      "98900 12345, on the letterhead, is Dev Prakash Patil's number, and they'll have no line in this letter.",
+    )
+    expect not office.received_text().contains("imran")
+    office.click("Issue it")
+    letter = open_latest_letter(secretary)
+    expect letter.is_visible("Total ₹36,000")
+      and letter.is_visible("To settle this, ring Sunita Kale on 98900 12345.")
+    expect becomes_true(15s, () => tab.is_visible("Read the letter"))
+    expect not tab.received_text().contains("Dev")
   })
 }
 

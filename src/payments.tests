@@ -32,6 +32,7 @@ pub fn three_owed_alike() -> Cast {
   }
 }
 
+// Enrols an owner under their full name, who complains that Sharma owes them ₹12,000.
 pub fn owed_as(login: Str, name: rows.Name) -> TestClient {
   (owner, secretary) = (applicant(login, name, application_of(login).card), signed_in("secretary"))
   secretary.send(Server.roll.enrol(seen_application(secretary, name)))
