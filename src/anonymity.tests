@@ -71,3 +71,72 @@ test "a letterhead gives an owner away by their whole name or their phone, and b
   expect giveaway_in_letterhead(letterhead, [Identity { name, phone, plates: ["MH 31 CB 4521"] }])
     == expected
 }
+
+// ## Drawn letterheads
+
+// What a letterhead is made of. Each number picks one of the owner's words, or one way to write it.
+type Piece =
+  | own_word(which: u8, ending: u8)
+  | own_initial(which: u8)
+  | title(which: u8)
+  | own_plate(which: u8)
+  | anything_else(which: u8)
+
+const name_words = ["Dev", "Mohan", "Patil", "Shivaji", "Khan", "फ़रीद"]
+
+const lookalikes = [
+  "Manmohan", "Devendra", "Khanna", "Patilwadi", "Nagar", "Treasurer", "Z.", "1004", "CB 1004",
+  "MH 31 CB 104", "MH 31 CB 10045", "AMH31CB1004", "97000 12345",
+]
+
+fn Piece.written(self, name: [Text]) -> Text {
+  match self {
+    :own_word(which, ending) =>
+      "{name[which % name.size]}{["", "", "bhai", "ji", "rao", "जी"][ending % 6]}"
+    :own_initial(which) => "{unicode.first_graphemes(name[which % name.size], 1)}."
+    :title(which) => ["Shri", "Smt.", "Mr", "Dr.", "saheb", "श्री"][which % 6]
+    :own_plate(which) =>
+      ["MH31CB1004", "mh-31-cb-1004", "M.H. 31 C.B. १००४", "RJ 4 788", "RJ040788"][which % 5]
+    :anything_else(which) => lookalikes[which % lookalikes.size]
+  }
+}
+
+// Decision 19, in terms of the pieces and not of their text.
+fn should_stop(pieces: [Piece], word_count: Int, is_person: Bool) -> Bool {
+  untitled = pieces.filter(it => it is not :title(_))
+  is_only_theirs = untitled.any(it => it is :own_word(_, _))
+    and untitled.all(it => it is (:own_word(_, _) | :own_initial(_)))
+
+  var run = List<Int>(), has_whole_name = false
+  for piece in untitled {
+    if piece is :own_word(which, _) { run.push(which % word_count) } else { run.clear() }
+    if run.size >= word_count and Set.of(run[run.size - word_count..]).size == word_count {
+      has_whole_name = word_count >= 2
+    }
+  }
+
+  (is_person and is_only_theirs) or has_whole_name or pieces.any(it => it is :own_plate(_))
+}
+
+test "a letterhead stops a letter just when it points to the owner" (drawn: [Piece; 4], first: u8) {
+  name = List.filled_by(each(1, 2, 3), i => Text(name_words[(first + i) % name_words.size]))
+  owner = Identity {
+    name: name.join(" "),
+    phone: each("9700012345", "9890012345"),
+    plates: ["MH 31 CB 1004", "RJ 04 0788"],
+  }
+
+  for count in 1..=4 {
+    for gap in [" ", ", ", "\n", "\u{a0}"] {
+      text = drawn[..count].map(it => it.written(name)).join(gap)
+      for (letterhead, is_person) in [
+        (Letterhead { ..vidarbha(), person: text }, true),
+        (Letterhead { ..vidarbha(), address: unicode.upper(text) }, false),
+        (Letterhead { ..vidarbha(), union_name: text }, false),
+      ] {
+        expect (giveaway_in_letterhead(letterhead, [copy owner]) is not none)
+          == should_stop(drawn[..count], name.size, is_person)
+      }
+    }
+  }
+}
