@@ -1,8 +1,7 @@
 # Notes
 
 ## Open questions
-- **Should a letter that's already issued follow the letterhead?** For now it doesn't, since a letter never changes. It keeps the letterhead that it was issued with, or none, so a reprint has the old phone, and letters from before the letterhead still have no sender.
-- **Can the person to ring be an owner in the match who hasn't signed?** For now they can't, since a letter names only those who signed. Issuing is refused until they sign or the letterhead is changed. That also stops a secretary who's both the usual contact and in the match with nothing to sign for.
+- **Should the secretary be asked again if an owner takes the letterhead's phone while the question before issuing is open?** For now they aren't, since that owner could then hold up a letter by changing their phone. The question says whose number it is as it's asked.
 
 The owner has decided these:
 1. **The six months go by the day of filing,** and not by the day it happened.
@@ -23,6 +22,8 @@ The owner has decided these:
 16. **A search finds a broker if every typed word is within their name, town or number, in any order, or if it has their whole number.** It ignores capitals, punctuation, kinds of space and invisible marks, and digits count in any script. That's on the first screen, under Brokers and on the complaint form. When the first screen finds no warning, it suggests trying the number.
 17. **Enrolling and signing ask first,** giving the applicant's name and card, or the broker and the owner's amount. Declining doesn't ask.
 18. **Nothing that an owner enters in a complaint stays on their device,** whether they file, change or abandon it. Nor does a payment.
+19. **The letterhead can't point to an owner in the match who'd have no line.** It stops a letter only if the person to ring has a word of their name, and nothing else but more of its words or their initials, or if any part has a whole plate of theirs, or their whole name of two words or more, side by side in any order. Whole words are compared, ignoring titles such as "Shri" or the end of "Faridbhai". A phone never stops it, and the question before issuing says which such owner has that number.
+20. **A letter that's already issued doesn't follow the letterhead.** It keeps the one that it was issued with, or none, so a reprint has the old phone.
 
 ## Rules that must always hold
 **Who may do what**
@@ -96,7 +97,7 @@ The owner has decided these:
 - A letter has the broker, heading, day of issue, message, pay-by day and total, and a line for each complaint that has a balance and a standing signature: the owner's name, the day it happened, truck, route and balance. Its lines have no stories, phones or cards. It stays when another demand is proposed.
 - The union has one letterhead or none, which any secretary can fill in, correct or clear from the list of matches. It has the union's name (up to 100 characters), its address (up to 300, with its line breaks), and the name (up to 100) and phone of the person to ring. None can be blank, and a refusal names the field. Changing it drops no signatures and mails nobody. Warnings don't have it.
 - A letter has the letterhead that was saved when it was issued: the union's name and address at its top, and below the total "To settle this, ring NAME on PHONE." and "For UNION", with room to sign. That's the same in print and on an owner's copy. With no letterhead it has none of that, and the question before issuing says that it will have no sender.
-- A demand can't be issued while the letterhead has the whole name or the phone of an owner in its match who would have no line in the letter. A shared surname doesn't stop it, and a name of one word does only if it's all of the person to ring's.
+- For decision 19, a title that's also a name, such as "Rao", counts as a word of an owner who has it. Initials may be run together, as in "DP Patil", and aren't enough by themselves. A phone is looked for in every part of the letterhead, and only the secretary is told whose it is.
 - Beside each letter, the match shows the present balances of its complaints, added up. It's "Paid" while that's nothing, or else "Overdue" after the pay-by day, or else "Open". The list of matches shows how many signatures stand on a proposal, or else the latest letter's state.
 - An owner sees a letter's lines only for the complaints that they can see, whether or not they signed it. A letter with no such line isn't shown to them, and isn't their latest.
 - A secretary who's also waiting or kept apart as an owner sees the demand as the secretary, but can't answer it.

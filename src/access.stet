@@ -179,6 +179,9 @@ pub fn check_may_answer(db: State, user: User, match_id: Int, entries: [Entry]) 
 // Anyone else sees their own answer, and the signatures that stand.
 pub fn may_see_every_answer(user: User) -> Bool { roles.is_secretary(user.role) }
 
+// It names owners who haven't signed, including those who are waiting or kept apart.
+pub fn may_see_phone_holders(user: User) -> Bool { roles.is_secretary(user.role) }
+
 // An owner who's waiting or kept apart is told the same as if there were none.
 pub fn visible_proposal(db: State, user: User, match_id: Int, entries: [Entry]) -> Proposal? {
   proposal = try db.proposals.get(match_id)

@@ -1,7 +1,8 @@
-// Looks for anything in a warning that would name an owner. It catches a secretary's slip, and
-// can't catch a description, such as "the tall man from Wardha".
+// Looks for anything in a warning or a letterhead that would name an owner. It catches a
+// secretary's slip, and can't catch a description, such as "the tall man from Wardha".
 import text_search
 import unicode
+import ../share/registration { Registration }
 import ./rows { Broker, Entry, Letterhead }
 import ./state { State }
 
@@ -42,23 +43,7 @@ pub fn giveaway_in_unlisted(broker: Broker, owners: [Identity]) -> Text? {
 // The secretary chose a listed broker's, so they may share a word with an owner's name, as Sharma
 // Roadlines does with Om Sharma. They may not have all of a longer name.
 pub fn giveaway_in_listed(broker: Broker, owners: [Identity]) -> Text? {
-  giveaway_in_full("{broker.name} {broker.town}", owners)
-}
-
-// The same goes for each part of the letterhead. A number in an address isn't taken for a truck's.
-pub fn giveaway_in_letterhead(letterhead: Letterhead, owners: [Identity]) -> Text? {
-  Letterhead { union_name, address, person, phone } = letterhead
-  if owners.first_where(it => words_in(it.name) == words_in(person)) is some(owner) {
-    return owner.name
-  }
-
-  people = owners.map(it => Identity { name: it.name, phone: it.phone, plates: [] })
-  parts: [Str] = [union_name, address, person, phone.digits]
-  parts.filter_map(part => giveaway_in_full(part, people)).first()
-}
-
-fn giveaway_in_full(written: Str, owners: [Identity]) -> Text? {
-  for text in readings(written) {
+  for text in readings("{broker.name} {broker.town}") {
     (line, words) = (spaced(text), words_in(text))
     for owner in owners {
       if has_in_full(line, owner.name) { return owner.name }
@@ -161,6 +146,117 @@ fn parted(words: [Text]) -> Text {
   }
 
   line
+}
+
+// ## The letterhead
+// It's about the union, so it may share much with an owner by chance. Only whole words count.
+
+// Returns the name or the plate of an owner whom it points to. A phone doesn't count, since an
+// owner could give the union's as their own.
+pub fn giveaway_in_letterhead(letterhead: Letterhead, owners: [Identity]) -> Text? {
+  Letterhead { union_name, address, person, .. } = letterhead
+  parts = [readings(union_name), readings(address), readings(person)]
+  texts = parts.flat_map(it => it.map(text => words_in(text)))
+  to_ring = readings(person).map(text => words_in(text))
+  plates = Set.of(texts.flat_map(words => plates_among(words)))
+  apart = texts.map(words => parted(words)).join("\n")
+  for owner in owners {
+    for written in readings(owner.name) {
+      name = words_in(written).filter(word => not honorifics.has(word))
+      if to_ring.any(words => is_only_name(words, name))
+          or texts.any(words => has_whole_name(words, name)) {
+        return owner.name
+      }
+    }
+
+    for plate in owner.plates {
+      if plates.has(plate) or apart.contains(parted(words_in(plate))) { return plate }
+    }
+  }
+
+  none
+}
+
+// Each of its parts, closed up, so that a phone can be found however it's spaced.
+pub fn closed_up(letterhead: Letterhead) -> Text {
+  Letterhead { union_name, address, person, phone } = letterhead
+  parts: [Str] = [phone.digits, union_name, address, person]
+  parts.map(part => words_in(part).join("")).join(" ")
+}
+
+const honorifics: List<Text> = [
+  "adv", "dr", "janab", "miss", "mr", "mrs", "ms", "sh", "shree", "shri", "shrimati", "smt", "sri",
+  "डॉ", "श्री", "श्रीमती", "सौ",
+]
+
+// These may be written onto the end of a name. Some are names too, as in "Venkat Rao".
+const endings: List<Text> = [
+  "anna", "bai", "ben", "bhai", "bhau", "garu", "ji", "rao", "saab", "sahab", "saheb", "sahib",
+  "sardar", "seth", "tai", "जी", "ताई", "बाई", "भाई", "भाऊ", "राव", "साहब", "साहेब", "सेठ",
+]
+
+// They have a word of the name, and nothing else but more of its words or their initials.
+fn is_only_name(words: [Text], name: [Text]) -> Bool {
+  (said, stems) = (read_against(words, name), name.map(word => stem(word)))
+  said.any(word => stems.has(word) and not is_initial(word)) and said.all(word => {
+    stems.any(own => own == word or (is_initial(word) and own.starts_with(word)))
+  })
+}
+
+// They have a name of two words or more, side by side in any order.
+fn has_whole_name(words: [Text], name: [Text]) -> Bool {
+  bare = name.filter(word => not endings.has(word))
+  whole = if bare.count(word => not is_initial(word)) >= 2 { bare[..] } else { name }
+  (said, stems) = (read_against(words, whole), whole.map(word => stem(word)).sorted())
+  if stems.size < 2 { return false }
+  for end in stems.size..=said.size {
+    if said[end - stems.size..end].sorted() == stems { return true }
+  }
+
+  false
+}
+
+// Leaves out the titles, unless they're in this name, and parts its initials if they're run
+// together, as in "DP Patil".
+fn read_against(words: [Text], name: [Text]) -> List<Text> {
+  unwritten = name.filter(own => is_initial(own) or not words.has(own))
+  initials = unwritten.map(own => unicode.first_graphemes(own, 1)).join("")
+  var said = List<Text>()
+  for word in words {
+    if word.size == word.char_count() and initials.contains(word) {
+      for letter in word.chars { said.push("{letter}") }
+    } else if name.has(word) or not (honorifics.has(word) or endings.has(word)) {
+      said.push(stem(word))
+    }
+  }
+
+  said
+}
+
+fn is_initial(word: Str) -> Bool { unicode.grapheme_count(word) == 1 }
+
+// The word without the titles on its end, so that "faridbhaiji" gives "farid".
+fn stem(word: Str) -> Text {
+  var rest = Text(word)
+  while endings.first_where(it => rest.ends_with(it)) is some(ending) {
+    shorter = Text(rest[..rest.size - ending.size])
+    if unicode.grapheme_count(shorter) < 2 { break }
+    rest = shorter
+  }
+
+  rest
+}
+
+// A plate has at most 11 characters, and so at most that many words.
+fn plates_among(words: [Text]) -> List<Text> {
+  var plates = List<Text>()
+  for start in 0..words.size {
+    for end in start + 1..=min(start + 11, words.size) {
+      if Registration.read(words[start..end].join("")) is some(it) { plates.push(it.plate) }
+    }
+  }
+
+  plates
 }
 
 // ## Words

@@ -58,10 +58,10 @@ test "a short name inside an ordinary word, and part of a longer number, are all
   expect found_of_anil(message) is none
 }
 
-test "a letterhead gives an owner away by their whole name or their phone, and by nothing less" {
+test "a letterhead gives an owner away by their whole name, and not by a surname or their phone" {
   (name, phone, expected): (Text, Text, Text?) = each(
     ("KALE Sunita", "9700012345", some("KALE Sunita")),
-    ("Dev Patil", "9890012345", some("9890012345")),
+    ("Dev Patil", "9890012345", none),
     ("Dev Bhosale", "9700012345", some("Dev Bhosale")),
     ("Ramesh Kale", "9700012345", none),
     ("Dev Kale", "9700012345", none),
@@ -70,6 +70,61 @@ test "a letterhead gives an owner away by their whole name or their phone, and b
   letterhead = Letterhead { ..vidarbha(), address: "c/o Shri Dev Bhosale\nPlot 4521, Nagpur" }
   expect giveaway_in_letterhead(letterhead, [Identity { name, phone, plates: ["MH 31 CB 4521"] }])
     == expected
+}
+
+fn is_stopped(name: Str, person: Str = "Lata Joshi", address: Str = "Nagpur") -> Bool {
+  owner = Identity { name, phone: "9700012345", plates: ["UR 44 0008"] }
+  giveaway_in_letterhead(Letterhead { ..vidarbha(), person, address }, [owner]) is not none
+}
+
+test "an initial or a name isn't taken for a title, nor a title for a name" {
+  for (name, person) in [
+    ("Dev Prakash Patil", "DP Patil"),
+    ("Shivaji Gandhi", "S. Gandhi"),
+    ("Venkat Rao", "Mr Rao"),
+    ("Venkat Narayan Rao", "Venkat R."),
+    ("Faridbhai Khan", "Farid"),
+    ("Om Sharma", "Omji"),
+    ("Smt. Sunita Ramesh Kale", "Sunitatai Kale"),
+    ("R. K. Sharma", "Sharma"),
+    ("Dev Patil", "De\u{200b}v"),
+    ("De\u{200d}v Patil", "Dev"),
+    ("देव पाटील", "द. पाटील"),
+  ] {
+    expect is_stopped(name, person: person)
+  }
+
+  for (name, person) in [
+    ("Dev Patil", "S. Patil"),
+    ("Shri Dev Patil", "S. Patil"),
+    ("Venkat Rao", "Sunita Rao"),
+    ("Amit Shah", "Samit Shah"),
+    ("Ram Patil", "Shriram Patil"),
+    ("Dev Patil", "Bhausaheb Patil"),
+    ("R. K. Sharma", "R. K."),
+    ("Ravi Anil Mane", "Ram Mane"),
+    ("Shri Dev", "Shri"),
+    ("Dev Prakash Patil", "Dev Patil, Treasurer"),
+  ] {
+    expect not is_stopped(name, person: person)
+  }
+}
+
+test "an address needs all of a name, with its initials and whatever is a name and a title too" {
+  for (name, address) in [
+    ("R. K. Sharma", "c/o RK Sharma"), ("M. S. Dhoni", "c/o Dhoni MS"),
+    ("Saheb Singh", "Singh Saheb"), ("Venkat Rao", "c/o Venkat Rao"),
+    ("Farid Bhai Khan", "c/o Farid Khan"), ("Shri Dev Patil", "c/o Dev Patil"),
+  ] {
+    expect is_stopped(name, address: address)
+  }
+
+  for (name, address) in [
+    ("R. K. Sharma", "Sharma Road"), ("K. V. Rao", "K. V. Road"), ("Venkat Rao", "Venkat Nagar"),
+    ("Shri Dev", "Shri Dev Nagar"), ("Ram Ram Singh", "Ram Singh Road"), ("Dev", "Nagpur 440008"),
+  ] {
+    expect not is_stopped(name, address: address)
+  }
 }
 
 // ## Drawn letterheads

@@ -4,7 +4,9 @@
 import time { Date }
 import server/backend { Now, User }
 import ../share/calendar { day_in_india }
+import ../share/phone { Phone }
 import ./access
+import ./anonymity
 import ./brokers
 import ./letters { Issued, LetterState }
 import ./matches
@@ -19,7 +21,11 @@ pub type Stance = unanswered | declined | standing(total: Int) | lapsed
 // `unsigned_count` is how many of their complaints have a balance that they haven't signed for.
 pub data Reply { name: Text, is_me: Bool, stance: Stance, unsigned_count: Int }
 
-// `request` is for an owner who may answer.
+// An owner who would have no line in the letter, and whose phone is on the letterhead.
+pub data PhoneHolder { name: Text, phone: Phone }
+
+// `request` is for an owner who may answer, and `phone_holders` for the secretary. Those aren't in
+// the tally, or an owner could stop a letter by changing their phone.
 pub data Proposed {
   broker: Broker,
   message: Text,
@@ -28,6 +34,7 @@ pub data Proposed {
   tally: Tally,
   replies: List<Reply>,
   request: Request?,
+  phone_holders: List<PhoneHolder>,
 }
 
 pub data DemandPage { is_broker_listed: Bool, proposed: Proposed?, letters: List<Issued> }
@@ -50,6 +57,11 @@ export query of_match(user: User, db: State, now: Now, match_id: Int) -> DemandP
     every reply in proposed.replies {
       is_fit_to_show(db, user, match_id, reply, access.visible_entries(db, user, match_id))
     }
+  }
+
+  // Only the secretary is told whose phone is on the letterhead.
+  claim if succeeds and result.proposed is some(proposed) and not roles.is_secretary(user.role) {
+    proposed.phone_holders.is_empty()
   }
 
   entries = access.match_entries(db, user, match_id)
@@ -75,7 +87,23 @@ fn proposed_for(db: State, user: User, match_id: Int, entries: [Entry], today: D
     } else {
       none
     },
+    phone_holders: if access.may_see_phone_holders(user) {
+      phone_holders(db, proposal, entries)
+    } else {
+      []
+    },
   }
+}
+
+fn phone_holders(db: State, proposal: Proposal, entries: [Entry]) -> List<PhoneHolder> {
+  letterhead = db.office.letterhead else return []
+  written = anonymity.closed_up(letterhead)
+  signers = Set.of(proposals.signed_for(db, proposal, entries).map(report => report.owner_id))
+  matches.owner_ids(entries).filter(id => not signers.has(id)).filter_map(id => {
+    owner = db.owners.get(id) else panic("nobody is ever taken off the roll")
+    phone = owner.contact.phone
+    if written.contains(phone.digits) { PhoneHolder { name: owner.name, phone } } else { none }
+  })
 }
 
 fn replies_for(

@@ -9,7 +9,7 @@ import ./main { play }
 import ./matches { let_in }
 import ./news_mail { mailed_by }
 import ./payments { Cast, owed_as, three_owed_alike, unpaid }
-import ./proposals { all_signed, declining, proposing, sign_as, tally_seen_by }
+import ./proposals { all_signed, declining, proposed_to, proposing, sign_as, tally_seen_by }
 import ./warnings { warn }
 import ./people { invited }
 import ./roll { application_of, enrolled, truck_of }
@@ -297,10 +297,7 @@ test "a letter keeps the letterhead that it was issued with" with scenarios {
 test "the letterhead can name an owner in the match only if they sign" with scenarios {
   play(() => {
     (secretary, dev) = (all_signed().secretary, unpaid("dev", 5_000))
-    naming = each(
-      Letterhead { ..vidarbha(), person: "Dev" },
-      Letterhead { ..vidarbha(), phone: application_of("dev").contact.phone },
-    )
+    naming = each(to_ring("Dev"), at_address("Behind {application_of("dev").truck}"))
     save_letterhead(secretary, new: naming)
     expect secretary.send(issuing(secretary)) fails e and e.message.contains("in the letterhead")
     let_in("dev")
@@ -400,6 +397,26 @@ test "an owner who gives the union's phone as his own stops no letter, and the s
       and letter.is_visible("To settle this, ring Sunita Kale on 98900 12345.")
     expect becomes_true(15s, () => tab.is_visible("Read the letter"))
     expect not tab.received_text().contains("Dev")
+  })
+}
+
+test "the secretary is told of each owner with no line whose phone is anywhere on the letterhead"
+    with scenarios {
+  play(() => {
+    Cast { anil, secretary, .. } = three_alike_signed()
+    (dev, farid) = (owed_as("dev", "Dev Patil"), owed_as("farid", "Farid Khan"))
+    for login in ["dev", "farid"] { let_in(login) }
+    save_letterhead(secretary, new: at_address("Transport Nagar\nPhone ०७१२-२५५४४३३"))
+    call = issuing(secretary)
+    give_phone(anil, "anil", "98900 12345")
+    give_phone(dev, "dev", "98900 12345")
+    give_phone(farid, "farid", "0712 2554433")
+    expect proposed_to(secretary).phone_holders.map(it => "{it.name} {it.phone}")
+      == ["Dev Patil 9890012345", "Farid Khan 7122554433"]
+    expect proposed_to(each(anil, dev)).phone_holders.is_empty()
+
+    // Changing a phone doesn't even make the secretary look again.
+    secretary.send(call)
   })
 }
 

@@ -8,7 +8,7 @@ import ../share/headings { Heading }
 import ./account { signed_in }
 import ./brokers { Broker, deccan, sharma }
 import ./complaints { BrokerChoice, Details, OwnComplaint, day_of, details_by }
-import ./demands { DemandPage, Progress, Proposed, Reply, Stage }
+import ./demands { DemandPage, PhoneHolder, Progress, Proposed, Reply, Stage }
 import ./letterhead { Letterhead, clear_letterhead, save_letterhead, vidarbha }
 import ./letters { Issued, LetterPage }
 import ./main { play, skip_to }
@@ -235,6 +235,10 @@ fn Model.proposed(self, viewer: Str, id: Int) -> Proposed? {
     } else {
       Request { match_id: id, proposal_id: demand.id, lines }
     },
+    phone_holders: owners_of(seen)
+      .filter(name => viewer == "secretary" and not owners_of(standing).has(name))
+      .map(name => PhoneHolder { name, phone: application_of(name).contact.phone })
+      .filter(it => @letterhead?.phone == it.phone),
   }
 }
 
@@ -512,9 +516,10 @@ fn Run.end_proposal(edit self, id: Int, is_issued: Bool) {
   }
 }
 
-// It's cleared, or given one of two phones.
+// It's cleared, or given one of two phones. The second is Dev's.
 fn Run.set_letterhead(edit self, pick: Int) {
-  new = if pick == 0 { none } else { some(vidarbha(phone: "989001234{pick}")) }
+  phone = if pick == 1 { "9890012341" } else { application_of("dev").contact.phone.digits }
+  new = if pick == 0 { none } else { some(vidarbha(phone: phone)) }
   if new is some(saved) {
     save_letterhead(@client("secretary"), new: saved)
   } else if @model.letterhead is not none {

@@ -2,7 +2,7 @@
 import calls
 import widgets/dialog
 import widgets/toasts
-import ../../src/demands { Proposed, Reply }
+import ../../src/demands { PhoneHolder, Proposed, Reply }
 import ../../src/letters
 import ../../src/proposals { Request, Tally }
 import ./layout { Field }
@@ -68,7 +68,11 @@ pub view ProposalCard(proposed: Proposed, is_secretary: Bool) {
       <Answering broker_name={proposed.broker.name} request={request} mine={mine}/>
     }
     if is_secretary {
-      <Issuing tally={proposed.tally} is_too_late={proposed.is_too_late}/>
+      <Issuing
+        tally={proposed.tally}
+        is_too_late={proposed.is_too_late}
+        phone_holders={proposed.phone_holders}
+      />
     }
   </article>
 }
@@ -142,7 +146,11 @@ fn sender_notice(tally: Tally) -> Str {
   " It will have no sender, since there's no letterhead. You can fill that in under Matches first."
 }
 
-view Issuing(tally: Tally, is_too_late: Bool) {
+fn phone_notice(holder: PhoneHolder) -> Text {
+  " {holder.phone.spaced()}, on the letterhead, is {holder.name}'s number, and they'll have no line in this letter."
+}
+
+view Issuing(tally: Tally, is_too_late: Bool, phone_holders: [PhoneHolder]) {
   <footer class="card-foot">
     <p class="muted">
       "It takes three owners' signatures. One stands while its owner isn't suspended and has a balance that it covers."
@@ -153,9 +161,10 @@ view Issuing(tally: Tally, is_too_late: Bool) {
       on.click={
         // allow(unchecked-edit): Signatures arrive as they watch, so the question gives the tally.
         seen = calls.Seen.of(tally)
+        notices = "{sender_notice(tally)}{phone_holders.map(phone_notice).join("")}"
         if await dialog.confirm(
           "Issue this demand for {rupees(tally.total)}, with {tally.signature_count.with_noun("signature", "signatures")}?",
-          detail: "The letter names the owners whose signatures stand, and can never be changed.{sender_notice(tally)}",
+          detail: "The letter names the owners whose signatures stand, and can never be changed.{notices}",
           accept: "Issue it",
         ) {
           await Server.letters.issue(seen)
