@@ -4,9 +4,13 @@ import server/scenarios { TestClient, becomes_true, wait }
 import ./account { joined, signed_in }
 import ./brokers { deccan, sharma }
 import ./complaints { day_of, filing, filing_listed }
+import ./letters { issuing, latest_letter }
 import ./main { play }
 import ./matches { names_seen_by }
 import ./matching { complainant }
+import ./news_mail { mailed_by }
+import ./payments { Cast, three_owed_alike }
+import ./proposals { proposing, signing }
 import ./roll { Application, application_of, enrolled, seen_application, truck_of }
 import ./profile
 
@@ -321,6 +325,64 @@ test "once a disputed broker is taken off the list, their warning can be lifted 
     expect warn() fails e and e.message == disagreement
     secretary.send(Server.warnings.lift(seen_match(secretary), "Paid."))
     expect brokers_shown(secretary) == [sharma()]
+  })
+}
+
+// ## A broker who has been taken off the list
+
+fn file_about_deccan_chor(heading: Heading) {
+  broker = Broker { ..deccan(), name: "deccan chor", town: "hubli" }
+  for login in ["anil", "gurpreet", "ramesh"] {
+    _ = signed_in(login).send(filing(login, broker: broker, heading: heading))
+  }
+}
+
+// Makes match 2 in the owners' spelling, and then lists its broker as Deccan Freight.
+fn listed_as_deccan() -> Cast {
+  cast = three_owed_alike()
+  file_about_deccan_chor(:unpaid_balance)
+  cast.secretary.send(Server.brokers.add(deccan()))
+  cast
+}
+
+const list_first = "First add the broker to the list, under Brokers."
+
+test "a warning doesn't readdress a signed demand in the owners' spelling"
+    with scenarios, test_tabs {
+  play(() => {
+    Cast { anil, gurpreet, ramesh, secretary } = listed_as_deccan()
+    secretary.send(proposing(id: 2))
+    for owner in [anil, gurpreet, ramesh] { owner.send(signing(owner, id: 2)) }
+    secretary.send(Server.brokers.remove(Seen.of(deccan())))
+
+    office = secretary.open_tab("/matches/2")
+    expect mailed_by(() => office.click("Publish")).is_empty()
+    expect office.has_text(css("form"), list_first) and brokers_shown(secretary) == [sharma()]
+    expect office.has_text(css("form"), "can't be published until you list 98440 22222")
+      and not office.has_text(css("form"), "goes on the list as")
+
+    secretary.send(issuing(secretary, id: 2))
+    expect latest_letter(secretary, id: 2).broker == deccan()
+  })
+}
+
+test "no warning renames a broker who has one, even in another match or once it's lifted"
+    with scenarios {
+  play(() => {
+    secretary = listed_as_deccan().secretary
+    warn(id: 2)
+    secretary.send(Server.brokers.remove(Seen.of(deccan())))
+    expect warn(id: 2) fails e and e.message.ends_with(list_first)
+    expect brokers_shown(secretary) == [deccan(), sharma()]
+
+    file_about_deccan_chor(:bounced_cheque)
+    expect warn(id: 3) fails e and e.message.ends_with(list_first)
+    secretary.send(Server.warnings.lift(seen_match(secretary, id: 2), "Paid."))
+    expect warn(id: 3) fails e and e.message.ends_with(list_first)
+
+    secretary.send(Server.brokers.add(deccan()))
+    warn(id: 3)
+    expect brokers_shown(secretary) == [deccan(), deccan(), sharma(), deccan()]
   })
 }
 
