@@ -64,20 +64,31 @@ export mutation remove(_: Staff, edit db: State, seen: Seen<Broker>) {
   db.brokers.remove(saved.phone.digits)
 
   // Otherwise a warning would go back to the words that the secretary had corrected.
-  for id in warned_matches(db, saved.phone) {
+  warned = warned_matches(db, saved.phone)
+  for at, id in warned {
     invariant every other: Int {
-      identical(db.warnings.row(other), (old db).warnings.row(other))
-        or db.warnings.row(other)?.broker == saved
+      if warned[..at].has(other) {
+        db.warnings.row(other)?.broker == saved
+      } else {
+        identical(db.warnings.row(other), (old db).warnings.row(other))
+      }
     }
 
     _ = db.warnings.update(id, warning => { warning.broker = saved })
   }
 
   // So would a demand's letter.
-  for id in db.proposals.all().keys() {
-    if db.proposals.get(id)?.broker.phone == saved.phone {
-      _ = db.proposals.update(id, proposal => { proposal.broker = saved })
+  proposed = proposed_matches(db, saved.phone)
+  for at, id in proposed {
+    invariant every other: Int {
+      if proposed[..at].has(other) {
+        db.proposals.row(other)?.broker == saved
+      } else {
+        identical(db.proposals.row(other), (old db).proposals.row(other))
+      }
     }
+
+    _ = db.proposals.update(id, proposal => { proposal.broker = saved })
   }
 }
 
@@ -100,4 +111,8 @@ fn warned_matches(db: State, phone: Phone) -> List<Int> {
   claim every id in result { db.matches.has(id) }
 
   db.matches.all().keys().filter(id => db.warnings.get(id)?.broker.phone == phone)
+}
+
+fn proposed_matches(db: State, phone: Phone) -> List<Int> {
+  db.proposals.all().keys().filter(id => db.proposals.get(id)?.broker.phone == phone)
 }

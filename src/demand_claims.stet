@@ -1,6 +1,7 @@
 // What's proved of every change to payments and letters. None of this is ever run, and it uses none
 // of the mutations' code.
 import server/private_rows { Private }
+import ./broker_claims
 import ./demand_rules
 import ./match_claims { entries_of }
 import ./rows { Letter, Proposal, Report, SignedLine }
@@ -55,6 +56,7 @@ pub spec fn is_agreed(db: State, match_id: Int, letter: Letter) -> Bool {
   db.proposals.row(match_id) is some(proposal)
     and (letter.id, letter.message, letter.pay_by)
       == (proposal.id, proposal.message, proposal.pay_by)
+    and letter.broker == broker_claims.as_shown(db, proposal.broker)
     and letter.sender == db.office.letterhead
     and has_three_owners(letter.lines)
     and every it in letter.lines { is_signed(db, proposal, it) and is_true(db, match_id, it) }

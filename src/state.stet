@@ -6,6 +6,7 @@ import server/private_rows { Private }
 import server/saved_state
 import server/store
 import ../share/calendar { day_in_india }
+import ./broker_claims
 import ./demand_claims
 import ./demand_rules
 import ./match_claims
@@ -72,6 +73,10 @@ pub spec fn State.differs_only_by_matching(self, was: State) -> Bool {
     matches: @matches,
     latecomers: @latecomers,
   })
+}
+
+pub spec fn State.differs_only_in_brokers(self, was: State) -> Bool {
+  identical(self, State { ..was, brokers: @brokers })
 }
 
 pub spec fn State.differs_only_in_office(self, was: State) -> Bool {
@@ -322,6 +327,7 @@ pub State is saved_state.Stored {
       proved require match_claims.newcomers_wait(before, after)
       proved require roles.is_secretary(tx.role) or match_claims.admissions_stay(before, after)
       proved require match_claims.leaves_others_complaints(before, after, tx.user_id)
+      proved require broker_claims.names_stay(before, after)
       proved require demand_claims.never_overpays(before, after)
       proved require demand_claims.names_only_signers(before, after)
       proved require if match_claims.are_all_by_owners(before) {
