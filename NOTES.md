@@ -15,7 +15,7 @@ The owner has decided these:
 9. **The log doesn't show who filed, changed or withdrew a complaint,** accepted or refused, even at the price of the log of what secretaries do.
 10. **Demoting or suspending a secretary whose account is in use withdraws every unaccepted invitation to be a secretary,** whoever sent it. The screen says so beforehand. Invitations to ordinary members stay.
 11. **A suspended secretary's account isn't "in use",** so demoting them withdraws no invitation. The suspension has already done that, unless it was before this rule.
-12. **Each match's spellings are judged alone.** Publishing for three owners who all typed "Rival Transport" lists the number under that name, and every other match and warning about the number then shows it, whatever its own owners typed.
+12. **Each match's spellings are judged alone,** until the broker has a proposal or a warning (decision 21). Publishing for three owners who all typed "Rival Transport" lists the number under that name, and every other match about the number then shows it, whatever its own owners typed.
 13. **A demand can be issued after its broker is taken off the list.** The letter has the broker as they were last listed, and never an owner's spelling.
 14. **A proposal stays until it's cancelled or issued.** After its pay-by day it reminds nobody, the list doesn't say that it's waiting for an answer, and letting an owner in sends no mail about it.
 15. **An owner who has signed isn't reminded about a later complaint.** The match's screen asks them to sign again, and tells the secretary.
@@ -24,6 +24,7 @@ The owner has decided these:
 18. **Nothing that an owner enters in a complaint stays on their device,** whether they file, change or abandon it. Nor does a payment.
 19. **The letterhead can't point to an owner in the match who'd have no line.** It stops a letter only if the person to ring has a word of their name, and nothing else but more of its words or their initials, or if any part has a whole plate of theirs, or their whole name of two words or more, side by side in any order. Whole words are compared, ignoring titles such as "Shri" or the end of "Faridbhai". A phone never stops it, and the question before issuing says which such owner has that number.
 20. **A letter that's already issued doesn't follow the letterhead.** It keeps the one that it was issued with, or none, so a reprint has the old phone.
+21. **While an unlisted broker has a proposal or a warning, even a lifted one, in any match, no warning about them is published or replaced.** The secretary is told to list them first. Lifting and issuing still work.
 
 ## Rules that must always hold
 **Who may do what**
@@ -49,6 +50,7 @@ The owner has decided these:
 - Only the secretary publishes a warning, and only about a match.
 - A warning never gives the name, phone number or truck of an owner in its match, in its message or in its broker's name or town.
 - A warning never takes its broker's name or town from owners who disagree about it.
+- Once a proposal or a warning names its broker, only a secretary's own words change that name or town.
 - A search that has a broker's whole number never hides their warning.
 
 **Payments and demands**
@@ -83,7 +85,7 @@ The owner has decided these:
 - The secretary can replace a warning, or lift it with a note that takes its place.
 - Mail goes to an owner whose application is decided or whose complaint is matched, to the secretaries when a match forms or grows, and to every owner about a warning. It goes to each owner in a match who has a balance when a demand is proposed, or when they're let in by its pay-by day, and to those who are named in a letter when it's issued. It says only that there's something to see.
 - A warning is refused if it has any word of the name of an owner in its match, their phone number, or a plate of theirs, its last four digits or its series and number. A word of five letters or more is found inside any longer one, and a shorter word when it's joined to a title or to more of the name, as in "Anilji". Digits count in any script. The broker's whole name is allowed, unless it's beside an owner's initials and so makes their whole name. No phone or plate stops a text that has no digits.
-- The name and town that an owner typed for an unlisted broker are held to the same test, for the owners behind each of that broker's warnings. If they fail it, the secretary lists the broker in their own words, and then publishes.
+- The name and town that an owner typed for an unlisted broker are held to the same test. If they fail it, the secretary lists the broker in their own words, and then publishes.
 - While a match's broker is unlisted, the secretary sees the name and town on each of its complaints, including those of owners who are waiting or kept apart. If any differ, other than in capitals and spaces, a warning can't be published or replaced until the broker is listed. It can still be lifted.
 - A listed broker's name and town may share words with an owner's name. They can't have the phone, a plate, every word of a name of two or more, or a name with its initials, of an owner in a match with a warning about that broker. That's checked when the warning is published or lifted, and when the listing is added or corrected.
 - A warning shows its broker as they're listed now, or as they were last listed.

@@ -29,6 +29,13 @@ pub fn is_disputed(db: State, entries: [Entry]) -> Bool {
   entries.any(entry => entry.report.complaint.broker.spelling() != spelling)
 }
 
+// Whether the broker has been taken off the list, while a proposal or a warning in any match still
+// names them. Those would take the name that the broker is next listed under.
+pub fn is_named_but_unlisted(db: State, phone: Phone) -> Bool {
+  not db.brokers.has(phone.digits)
+    and (not warned_matches(db, phone).is_empty() or not proposed_matches(db, phone).is_empty())
+}
+
 export query list(user: User, db: State) -> List<Broker> {
   access.check_in_union(db, user)
   db.brokers.all().map(row => row.value().broker)
@@ -101,7 +108,7 @@ fn check_fit_for_warnings(db: State, staff: Staff, broker: Broker) {
 }
 
 // A warning shows its broker as they're listed now, so a new listing mustn't name any of these.
-pub fn owners_behind_warnings(db: State, staff: Staff, phone: Phone) -> List<Identity> {
+fn owners_behind_warnings(db: State, staff: Staff, phone: Phone) -> List<Identity> {
   warned_matches(db, phone).flat_map(id => {
     anonymity.identities(db, access.visible_entries(db, User.of_staff(staff), id))
   })

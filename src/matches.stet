@@ -47,8 +47,12 @@ pub data Voice {
   accounts: List<Account>,
 }
 
-// Only the secretary is told that the broker is disputed, which stops a warning.
-pub data MatchPage { summary: Summary, voices: List<Voice>, is_broker_disputed: Bool }
+// Why a warning has to wait until its broker is listed.
+pub type Holdup = owners_disagree | named_but_unlisted
+
+// Only the secretary is told of a holdup, since it may come from a match or a complaint that an
+// owner can't see.
+pub data MatchPage { summary: Summary, voices: List<Voice>, holdup: Holdup? }
 
 export query list(user: User, db: State) -> List<Summary> {
   access.match_ids(db, user).map(id => summarize(db, id, access.match_entries(db, user, id)))
@@ -74,8 +78,14 @@ export query one(user: User, db: State, id: Int) -> MatchPage {
 
   entries = access.match_entries(db, user, id)
   voices = owner_ids(entries).map(owner_id => voice_of(db, user, id, owner_id, entries))
-  is_broker_disputed = access.may_see_spellings(user) and brokers.is_disputed(db, entries)
-  MatchPage { summary: summarize(db, id, entries), voices, is_broker_disputed }
+  holdup = if access.may_see_spellings(user) { holdup_in(db, entries) } else { none }
+  MatchPage { summary: summarize(db, id, entries), voices, holdup }
+}
+
+fn holdup_in(db: State, entries: [Entry]) -> Holdup? {
+  if brokers.is_disputed(db, entries) { return :owners_disagree }
+  phone = entries[0].report.complaint.broker.phone
+  if brokers.is_named_but_unlisted(db, phone) { :named_but_unlisted } else { none }
 }
 
 // Lets a latecomer into a match, or keeps them apart. Once they've read the names, there's no going

@@ -12,7 +12,7 @@ import ./demands { DemandPage, PhoneHolder, Progress, Proposed, Reply, Stage }
 import ./letterhead { Letterhead, clear_letterhead, save_letterhead, vidarbha }
 import ./letters { Issued, LetterPage }
 import ./main { play, skip_to }
-import ./matches { Account, MatchPage, Summary, Voice }
+import ./matches { Account, Holdup, MatchPage, Summary, Voice }
 import ./people { id_of }
 import ./proposals { OwnLine, Request, Tally, proposed_to }
 import ./roll { application_of, enrolled }
@@ -26,9 +26,11 @@ data Filed {
   owner: Text,
   number: Int,
   topic: (Broker, Heading),
+  typed: Broker,
   details: Details,
   last_day: Date,
   opened: (Int, Date)? = none,  // in which match, and when
+  turn: Int = 0,                // how many were in that match before
   settled_on: Date? = none,
   is_withdrawn: Bool = false,
   payments: List<Payment> = [],
@@ -48,7 +50,8 @@ data Model {
   suspended: Set<Text> = Set(),
   held: Map<(Int, Text), Admission> = Map(),  // until they're let in
   warnings: Map<Int, Published> = Map(),
-  demands: List<Demand> = [],  // that haven't been cancelled
+  listed: Map<Text, Broker> = Map(),  // by phone
+  demands: List<Demand> = [],         // that haven't been cancelled
   letterhead: Letterhead? = none,
 }
 
@@ -71,6 +74,7 @@ fn Model.open_what_is_due(edit self) {
     for edit it in @filed {
       if it.opened is not none or not heard.has(it) { continue }
       it.opened = (id, @today)
+      it.turn = insiders.size
       if not insiders.is_empty() and not insiders.has(it.owner) { @held[(id, it.owner)] = :waiting }
     }
   }
@@ -78,7 +82,29 @@ fn Model.open_what_is_due(edit self) {
 
 fn Model.in_match(self, id: Int) -> List<Filed> { @filed.filter(it => it.opened?.0 == id) }
 
-fn Model.is_listed(self, broker: Broker) -> Bool { @warnings.any((_, it) => it.broker == broker) }
+fn Model.is_listed(self, broker: Broker) -> Bool { @listed.has(broker.phone.digits) }
+
+// Every warning and proposal about that number takes the name, and keeps it until the next.
+fn Model.list(edit self, broker: Broker) {
+  @listed[broker.phone.digits] = broker
+  for id in @warnings.keys() {
+    if edit @warnings.get(id) is some(it) and it.broker.phone == broker.phone { it.broker = broker }
+  }
+
+  for edit it in @demands {
+    if it.issued_on is none and it.broker.phone == broker.phone { it.broker = broker }
+  }
+}
+
+fn Model.holdup(self, id: Int) -> Holdup? {
+  spellings = @in_match(id).map(it => it.typed)
+  phone = spellings[0].phone
+  if @is_listed(spellings[0]) { return none }
+  if spellings.any(it => it != spellings[0]) { return :owners_disagree }
+  is_named = @warnings.any((_, it) => it.broker.phone == phone)
+    or @demands.any(it => it.issued_on is none and it.broker.phone == phone)
+  if is_named { :named_but_unlisted } else { none }
+}
 
 fn Model.seen_by(self, viewer: Str, id: Int) -> List<Filed> {
   all = @in_match(id)
@@ -97,12 +123,9 @@ fn have_met(a: Filed, b: Filed) -> Bool {
 // Its voices are in the order of their names, and their accounts in the order of their amounts.
 fn Model.page(self, viewer: Str, id: Int) -> MatchPage? {
   seen = @seen_by(viewer, id).sorted_by(it => it.details.amount else 0)
-  (broker, heading) = (try seen.first()).topic
-  shown_broker = if viewer == "secretary" and not @is_listed(broker) {
-    some(copy broker)
-  } else {
-    none
-  }
+  first = try seen.min_by(it => (it.turn, it.owner[..], it.number))
+  (broker, heading) = (@listed.get(first.typed.phone.digits) else first.typed, first.topic.1)
+  shows_spellings = viewer == "secretary" and not @is_listed(broker)
 
   voices = cast.filter(name => seen.any(it => it.owner == name)).map(name => Voice {
     card: if viewer == "secretary" { application_of(name).card } else { none },
@@ -115,7 +138,7 @@ fn Model.page(self, viewer: Str, id: Int) -> MatchPage? {
       settled_on: it.settled_on,
       payments: it.payments,
       balance: it.balance(),
-      broker: shown_broker,
+      broker: if shows_spellings { it.typed } else { none },
     }),
   })
 
@@ -131,13 +154,13 @@ fn Model.page(self, viewer: Str, id: Int) -> MatchPage? {
     warning: @warnings.get(id),
   }
 
-  MatchPage { summary, voices, is_broker_disputed: false }
+  MatchPage { summary, voices, holdup: if viewer == "secretary" { @holdup(id) } else { none } }
 }
 
 fn Model.own_list(self, owner: Str) -> List<OwnComplaint> {
   @filed.filter(it => it.owner == owner and not it.is_withdrawn).reversed().map(it => OwnComplaint {
     number: it.number,
-    broker: it.topic.0,
+    broker: it.typed,
     heading: it.topic.1,
     details: it.details,
     last_day: it.last_day,
@@ -157,6 +180,7 @@ fn Model.own_list(self, owner: Str) -> List<OwnComplaint> {
 data Demand {
   match_id: Int,
   id: Text,
+  broker: Broker,
   pay_by: Date,
   signed: List<Filed> = [],
   declined: List<Text> = [],
@@ -218,7 +242,7 @@ fn Model.proposed(self, viewer: Str, id: Int) -> Proposed? {
     .filter(it => it.owner == viewer and it.balance() > 0)
     .map(it => OwnLine { number: it.number, line: it.line() })
   Proposed {
-    broker: seen[0].topic.0,
+    broker: demand.broker,
     message: "Pay up.",
     pay_by: demand.pay_by,
     is_too_late: demand.pay_by < @today,
@@ -246,7 +270,7 @@ fn Model.proposed(self, viewer: Str, id: Int) -> Proposed? {
 fn Model.letter(self, viewer: Str, demand: Demand) -> (Issued, LetterPage)? {
   seen = @seen_by(viewer, demand.match_id)
   shown = demand.lines.filter(it => it.is_among(seen))
-  ((broker, heading), issued_on) = ((try shown.first()).topic, try demand.issued_on)
+  (heading, issued_on) = ((try shown.first()).topic.1, try demand.issued_on)
   (total, pay_by) = (shown.sum(it => it.balance()), demand.pay_by)
   owed = seen.filter(it => it.is_among(shown)).sum(it => it.balance())
   state: letters.LetterState = if owed == 0 {
@@ -261,7 +285,7 @@ fn Model.letter(self, viewer: Str, demand: Demand) -> (Issued, LetterPage)? {
   (
     Issued { id: demand.id, issued_on, pay_by, total, owed, state },
     LetterPage {
-      broker,
+      broker: demand.broker,
       heading,
       issued_on,
       message: "Pay up.",
@@ -310,6 +334,8 @@ type Step =
   | cancel(match_id: u8)
   | issue(match_id: u8)
   | set_letterhead(phone: u8)
+  | list(topic: u8, is_renamed: Bool)
+  | unlist(topic: u8)
   | pass(days: u8)
 
 // `clients` has everyone who can sign in. `amount` gives each account an amount of its own.
@@ -352,6 +378,10 @@ fn Run.take_step(edit self, step: Step) {
       @end_proposal(1 + which % @model.match_count, step is :issue(_))
     }
     :set_letterhead(pick) => @set_letterhead(pick % 3)
+    :list(topic, is_renamed) => @list(topics()[topic % 3].0, is_renamed)
+    :unlist(topic) => if @model.listed.swap_remove(topics()[topic % 3].0.phone.digits) is some(it) {
+      @client("secretary").send(Server.brokers.remove(Seen.of(it)))
+    }
     :pass(days) => {
       @model.today = @model.today.plus_days(1 + days / 2) else never
       skip_to("{@model.today}")
@@ -375,7 +405,8 @@ fn Run.file(edit self, owner: Str, topic: (Broker, Heading)) {
 
   number = @model.filed.count(it => it.owner == owner) + 1
   last_day = @model.today.plus_months(6) else never
-  @model.filed.push(Filed { owner, number, topic, details, last_day })
+  typed = @model.listed.get(broker.phone.digits) else broker
+  @model.filed.push(Filed { owner, number, topic, typed, details, last_day })
   @model.open_what_is_due()
   expect reply == @model.filed.last()?.opened?.0
 }
@@ -448,24 +479,40 @@ fn Run.warn(edit self, id: Int, is_lifted: Bool) {
     secretary.send(call)
     @model.warnings[id] = Published { ..standing, message: "Paid.", dated, is_lifted }
   } else {
-    secretary.send(Server.warnings.publish(seen, message))
+    call = Server.warnings.publish(seen, message)
+    if @model.holdup(id) is not none { return expect_refused(secretary.post_call(call)) }
+    secretary.send(call)
     Summary { broker, heading, owner_count, .. } = summary
+    @model.listed[broker.phone.digits] = broker
     @model.warnings[id] = Published { broker, heading, owner_count, message, dated, is_lifted }
   }
+}
+
+// The secretary adds or corrects the broker, as the owners spell them or in other words.
+fn Run.list(edit self, typed: Broker, is_renamed: Bool) {
+  broker = if is_renamed { Broker { ..typed, name: "Konkan Cargo", town: "Thane" } } else { typed }
+  if @model.listed.get(broker.phone.digits) is some(saved) {
+    _ = @client("secretary").send(Server.brokers.correct(broker.phone, Edit.of(saved, broker)))
+  } else {
+    @client("secretary").send(Server.brokers.add(broker))
+  }
+
+  @model.list(broker)
 }
 
 fn Run.propose(edit self, id: Int, days: Int) {
   (secretary, pay_by) = (@client("secretary"), @model.today.plus_days(days) else never)
   call = Server.proposals.propose(id, "Pay up.", pay_by)
-  is_listed = @model.is_listed(@model.in_match(id)[0].topic.0)
-  if not is_listed or @model.proposal_in(id) is not none or days is not 1..=60 {
+  broker = @model.listed.get(@model.in_match(id)[0].typed.phone.digits)
+    else return expect_refused(secretary.post_call(call))
+  if @model.proposal_in(id) is not none or days is not 1..=60 {
     return expect_refused(secretary.post_call(call))
   }
 
   secretary.send(call)
   new_id = proposed_to(secretary, id: id).tally.proposal_id
   expect @model.demands.all(it => it.id != new_id)
-  @model.demands.push(Demand { match_id: id, id: new_id, pay_by })
+  @model.demands.push(Demand { match_id: id, id: new_id, broker, pay_by })
 }
 
 // Someone who isn't asked tries anyway, with the proposal's real id and their real lines.
@@ -684,6 +731,36 @@ test "such a history does issue letters, which some owners see only part of" wit
     expect model.letters("anil", 1) != model.letters("secretary", 1)
     expect model.demands.any(it => it.sender is not none and it.sender != model.letterhead)
   })
+}
+
+// Most of these steps are about the broker list. They follow two matches about Sharma's number, and
+// one about Deccan's.
+fn listing_steps(seed: u64) -> List<Step> {
+  var rng = random.new(seed), steps = List<Step>()
+  for topic in 0..3 {
+    steps.append([0, 1, 2].map(who => Step.file(u8(who), u8(topic))))
+  }
+
+  for _ in 0..30 {
+    pick = u8(rng.below(3))
+    steps.append(match rng.below(12) {
+      0 | 1 => [:list(pick, rng.below(3) > 0)]
+      2..=4 => [:unlist(pick)]
+      5 | 6 => [:publish(pick)]
+      7 => [:lift(pick)]
+      8 | 9 => [:list(pick, true), :propose(pick, 30), :unlist(pick)]
+      10 => [:cancel(pick)]
+      else => [0, 1, 2].map(who => Step.answer(pick, u8(who), true)) + [:issue(pick)]
+    })
+  }
+
+  steps
+}
+
+test "everyone sees what the model says, as brokers go on and off the list" (seed: u64)
+    with scenarios {
+  set_time_limit(5m)
+  play(() => _ = follow(listing_steps(seed)))
 }
 
 test "latecomers to a long match see what the model says" with scenarios {

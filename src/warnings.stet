@@ -54,13 +54,16 @@ export mutation publish(
   (summary, entries) = seen_match_and_entries(db, staff, seen)
   Summary { id, broker, heading, owner_count, .. } = summary
   owners = anonymity.identities(db, entries)
-  if not db.brokers.has(broker.phone.digits) {
-    check_unlisted(broker, owners + brokers.owners_behind_warnings(db, staff, broker.phone))
-  }
-
+  if not db.brokers.has(broker.phone.digits) { check_unlisted(broker, owners) }
   if brokers.is_disputed(db, entries) {
     fail calls.invalid(
       "The owners gave different names or towns for this number. First add the broker under Brokers."
+    )
+  }
+
+  if brokers.is_named_but_unlisted(db, broker.phone) {
+    fail calls.invalid(
+      "This broker has a proposal or a warning, and has been taken off the list. First add the broker to the list, under Brokers."
     )
   }
 

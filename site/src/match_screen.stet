@@ -48,11 +48,7 @@ view MatchScreen(id: Int) at "/matches/{id}" in Shell {
         <VoiceCard match_id={id} voice={voice} is_secretary={@me.is_secretary}/>
       }
     </div>
-    <WarningPanel
-      summary={@page.summary}
-      is_secretary={@me.is_secretary}
-      is_broker_disputed={@page.is_broker_disputed}
-    />
+    <WarningPanel summary={@page.summary} is_secretary={@me.is_secretary} holdup={@page.holdup}/>
   </div>
 }
 

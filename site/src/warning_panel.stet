@@ -2,13 +2,13 @@
 import calls
 import icons { Icon }
 import widgets/toasts
-import ../../src/matches { Summary }
+import ../../src/matches { Holdup, Summary }
 import ../../src/warnings
 import ./warning_card { WarningCard }
 
 type Writing = nothing | replacement | lifting
 
-pub view WarningPanel(summary: Summary, is_secretary: Bool, is_broker_disputed: Bool) {
+pub view WarningPanel(summary: Summary, is_secretary: Bool, holdup: Holdup?) {
   live decision = calls.deciding_on(summary)
   var writing = Writing.nothing
 
@@ -49,9 +49,9 @@ pub view WarningPanel(summary: Summary, is_secretary: Bool, is_broker_disputed: 
       >
         <h2>"Warn all members"</h2>
         <MessageField label="Your warning" suggestion={suggestion_for(summary)}/>
-        if is_broker_disputed {
+        if holdup is some(reason) {
           <p class="alert warning">
-            "The owners disagree about this broker's name or town, so a warning can't be published until you list {summary.broker.phone.spaced()} under Brokers."
+            "{holdup_text(reason)}, so a warning can't be published until you list {summary.broker.phone.spaced()} under Brokers."
           </p>
         } else {
           <p class="muted">
@@ -74,6 +74,11 @@ pub view WarningPanel(summary: Summary, is_secretary: Bool, is_broker_disputed: 
       </div>
     }
   </aside>
+}
+
+table holdup_text(holdup: Holdup) -> Str {
+  :owners_disagree    => "The owners disagree about this broker's name or town"
+  :named_but_unlisted => "This broker has a proposal or a warning, but is off the list"
 }
 
 fn suggestion_for(summary: Summary) -> Text {
