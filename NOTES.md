@@ -25,6 +25,7 @@ The owner has decided these:
 19. **The letterhead can't point to an owner in the match who'd have no line.** It stops a letter only if the person to ring has a word of their name, and nothing else but more of its words or their initials, or if any part has a whole plate of theirs, or their whole name of two words or more, side by side in any order. Whole words are compared, ignoring titles such as "Shri" or the end of "Faridbhai". A phone never stops it, and the question before issuing says which such owner has that number.
 20. **A letter that's already issued doesn't follow the letterhead.** It keeps the one that it was issued with, or none, so a reprint has the old phone.
 21. **While an unlisted broker has a proposal or a warning, even a lifted one, in any match, no warning about them is published or replaced.** The secretary is told to list them first. Lifting and issuing still work.
+22. **The program stays as it is on the other ten questions in REVIEWS.md,** and so does the header on a very narrow screen. README.md gives each of those limits.
 
 ## Rules that must always hold
 **Who may do what**
@@ -103,4 +104,4 @@ The owner has decided these:
 - Beside each letter, the match shows the present balances of its complaints, added up. It's "Paid" while that's nothing, or else "Overdue" after the pay-by day, or else "Open". The list of matches shows how many signatures stand on a proposal, or else the latest letter's state.
 - An owner sees a letter's lines only for the complaints that they can see, whether or not they signed it. A letter with no such line isn't shown to them, and isn't their latest.
 - A secretary who's also waiting or kept apart as an owner sees the demand as the secretary, but can't answer it.
-- The site's header stays on one line at every width. A name that doesn't fit is cut short, or shown by its initials alone.
+- The site's header stays on one line. A name that doesn't fit is cut short, or shown by its initials alone.

@@ -1,5 +1,7 @@
 # Reviews
 
+Every bug below has since been fixed, but for the header's, and every question answered. Decisions 16 to 22 in NOTES.md say how.
+
 ## 2027-01-09, of 74b746e
 
 I read the server, the page and the claims, and ran the built server with Chromium and a mail relay of my own. I tried a stranger and a waiting owner, payments and issuing at the same moment, two secretaries demoting each other or editing the letterhead at once, a lost reply, a kill and restart, bounced mail, odd amounts, blank and Hindi text, and a tab left open past the pay-by day. I printed a 36-line letter on three sheets, in dark mode and from a phone's width. With three owners of 1,000 trucks and 100 complaints each, no call took a second. All of that was right.
