@@ -155,23 +155,23 @@ fn parted(words: [Text]) -> Text {
 // owner could give the union's as their own.
 pub fn giveaway_in_letterhead(letterhead: Letterhead, owners: [Identity]) -> Text? {
   Letterhead { union_name, address, person, .. } = letterhead
-  parts = [readings(union_name), readings(address), readings(person)]
-  texts = parts.flat_map(it => it.map(text => words_in(text)))
   to_ring = readings(person).map(text => words_in(text))
-  plates = Set.of(texts.flat_map(words => plates_among(words)))
-  apart = texts.map(words => parted(words)).join("\n")
-  for owner in owners {
-    for written in readings(owner.name) {
-      name = words_in(written).filter(word => not honorifics.has(word))
+  texts = (readings(union_name) + readings(address)).map(text => words_in(text)) + to_ring
+  for written in Set.of(owners.map(owner => owner.name)) {
+    for reading in readings(written) {
+      name = words_in(reading).filter(word => not honorifics.has(word))
       if to_ring.any(words => is_only_name(words, name))
           or texts.any(words => has_whole_name(words, name)) {
-        return owner.name
+        return written
       }
     }
+  }
 
-    for plate in owner.plates {
-      if plates.has(plate) or apart.contains(parted(words_in(plate))) { return plate }
-    }
+  // `apart` also has a plate whose parts have lost their leading zeros, as in "RJ 4 788".
+  plates = Set.of(texts.flat_map(words => plates_among(words)))
+  apart = texts.map(words => parted(words)).join("\n")
+  for plate in Set.of(owners.flat_map(owner => owner.plates)) {
+    if plates.has(plate) or apart.contains(parted(words_in(plate))) { return plate }
   }
 
   none

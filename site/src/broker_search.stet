@@ -15,7 +15,7 @@ pub fn BrokerSearch.new(typed: Str) -> BrokerSearch {
 // The search has the broker's whole number, or else nothing but parts of their name, town and
 // number.
 pub fn BrokerSearch.finds(self, broker: Broker) -> Bool {
-  if @digits.contains(broker.phone.digits) { return true }
+  if @words.is_empty() or @digits.contains(broker.phone.digits) { return true }
   line = parts_of(broker).join(" ")
   @words.all(word => line.contains(word))
 }
@@ -28,8 +28,8 @@ pub fn BrokerSearch.finds_in_order(self, broker: Broker) -> Bool {
 // Each is closed up, so that "RK Roadlines" finds "R. K. Road Lines".
 fn parts_of(broker: Broker) -> List<Text> {
   number = broker.phone.digits
-  parts: [Str] = [broker.name, broker.town, number, "91{number}", "0{number}"]
-  parts.map(part => words_in(part).join(""))
+  (name, town) = (words_in(broker.name).join(""), words_in(broker.town).join(""))
+  [name, town, copy number, "91{number}", "0{number}"]
 }
 
 const zero_width_space = '\u{200b}'
