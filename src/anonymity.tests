@@ -156,7 +156,7 @@ fn Piece.written(self, name: [Text]) -> Text {
   }
 }
 
-// Decision 19, in terms of the pieces and not of their text.
+// The rule for the letterhead in NOTES.md, in terms of the pieces and not of their text.
 fn should_stop(pieces: [Piece], word_count: Int, is_person: Bool) -> Bool {
   untitled = pieces.filter(it => it is not :title(_))
   is_only_theirs = untitled.any(it => it is :own_word(_, _))
