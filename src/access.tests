@@ -3,18 +3,19 @@ import server/access_test { Customer }
 import server/scenarios { TestClient, anonymous }
 import server/two_worlds
 import ./account { joined, signed_in }
-import ./brokers { Broker, phone_of, sharma }
-import ./complaints { day_of, details_by, filing, filing_listed }
+import ./brokers { Broker }
+import ./complaints { filing, filing_listed }
 import ./letterhead { clear_letterhead, save_letterhead }
 import ./letters { issuing, latest_letter }
 import ./main { play }
-import ./people { invited }
-import ./proposals { declining, proposed_to, proposing, signing }
-import ./roll { application_of, enrolled, truck_of }
-import ./profile
 import ./matches
-import ./warnings
 import ./payments
+import ./people { invited }
+import ./profile
+import ./proposals { declining, proposed_to, proposing, signing }
+import ./roll { enrolled }
+import ./warnings
+import ./helpers/values { application_of, day_of, details_by, phone_of, sharma, truck_of }
 
 // This fails if a user can see or change what's another's, or use what's the secretary's. It finds
 // each export by itself.

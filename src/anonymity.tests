@@ -1,4 +1,4 @@
-import ./letterhead { vidarbha }
+import ./helpers/values { vidarbha }
 
 fn found_in(message: Str) -> Text? {
   giveaway(message, "Sharma Roadlines", [

@@ -7,16 +7,7 @@ import ./main { play }
 import ./payments { Cast, three_unpaid }
 import ./roll { enrolled }
 import ./warnings { warn }
-
-pub fn phone_of(text: Str) -> Phone { Phone.read(text) else panic("not a phone number") }
-
-pub fn sharma() -> Broker {
-  Broker { phone: phone_of("9822011111"), name: "Sharma Roadlines", town: "Nagpur" }
-}
-
-pub fn deccan() -> Broker {
-  Broker { phone: phone_of("9844022222"), name: "Deccan Freight", town: "Hubballi" }
-}
+import ./helpers/values { deccan, phone_of, sharma }
 
 test "the secretary lists a broker, corrects the name, and removes them" with scenarios, test_tabs {
   play(() => {

@@ -1,24 +1,12 @@
 import test_tabs { css }
 import server/scenarios { TestClient, anonymous, kill, start, wait }
 import ./account { joined, signed_in }
-import ./brokers { deccan, sharma }
+import ./brokers
 import ./main { play, skip_to }
 import ./matching { complainant }
-import ./roll { application_of, enrolled, truck_of }
 import ./profile
-
-pub fn day_of(text: Str) -> Date { Date.parse(text) else panic("not a date") }
-
-// A scene starts on 2027-03-01.
-pub fn details_by(name: Str, day: Str = "2027-02-10") -> Details {
-  Details {
-    happened_on: day_of(day),
-    truck: application_of(name).truck,
-    route: "Nagpur to Pune",
-    amount: 12_000,
-    story: "This is what happened to {name}.",
-  }
-}
+import ./roll { enrolled }
+import ./helpers/values { application_of, deccan, details_by, sharma, truck_of }
 
 // The call with which this owner would complain about a broker who isn't listed.
 pub fn filing(

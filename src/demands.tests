@@ -2,16 +2,17 @@ import calls { Seen }
 import test_tabs { BrowserTab, css }
 import server/scenarios { TestClient, becomes_true }
 import ./account { signed_in }
-import ./brokers { sharma }
+import ./brokers
+import ./complaints
 import ./letters { issued_to, issuing, long_match }
 import ./main { play, skip_to }
 import ./matches { let_in }
 import ./news_mail { mailed_by }
 import ./payments { Cast, file_unpaid, payment_of, three_owed_alike, three_unpaid, unpaid }
 import ./proposals { all_signed, proposed_to, proposing, sign_as, tally_seen_by }
-import ./roll { application_of, open_on_phone, tap_twice }
+import ./roll { open_on_phone, tap_twice }
 import ./warnings { seen_match }
-import ./complaints
+import ./helpers/values { application_of, sharma }
 
 fn replies_on(tab: BrowserTab) -> List<Text> {
   (names, answers) = (tab.texts(css(".replies strong")), tab.texts(css(".replies span")))

@@ -2,27 +2,18 @@ import tasks
 import test_tabs { BrowserTab, css }
 import server/scenarios { TestClient, becomes_true, kill, start }
 import ./account { signed_in }
-import ./brokers { phone_of, sharma }
-import ./complaints { details_by }
+import ./complaints
 import ./letters { LetterPage, issued_to, issuing, latest_letter }
 import ./main { play }
 import ./matches { let_in }
 import ./news_mail { mailed_by }
 import ./payments { Cast, owed_as, three_owed_alike, unpaid }
-import ./proposals { all_signed, declining, proposed_to, proposing, sign_as, tally_seen_by }
-import ./warnings { warn }
 import ./people { invited }
-import ./roll { application_of, enrolled, truck_of }
 import ./profile
-
-pub fn vidarbha(phone: Str = "9890012345") -> Letterhead {
-  Letterhead {
-    union_name: "Vidarbha Truck Owners' Union",
-    address: "12 Transport Nagar\nNagpur 440008",
-    person: "Sunita Kale",
-    phone: phone_of(phone),
-  }
-}
+import ./proposals { all_signed, declining, proposed_to, proposing, sign_as, tally_seen_by }
+import ./roll { enrolled }
+import ./warnings { warn }
+import ./helpers/values { application_of, details_by, phone_of, sharma, truck_of, vidarbha }
 
 pub fn letterhead_seen_by(secretary: TestClient) -> Letterhead? {
   secretary.send(Server.letterhead.current())

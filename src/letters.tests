@@ -2,8 +2,8 @@ import calls { Edit }
 import tasks
 import server/scenarios { TestClient, kill, start }
 import ./account { signed_in }
-import ./brokers { sharma }
-import ./complaints { day_of }
+import ./brokers
+import ./complaints
 import ./demands
 import ./main { play, skip_to }
 import ./matches { let_in }
@@ -11,7 +11,8 @@ import ./news_mail { mailed_by }
 import ./payments { Cast, file_unpaid, payment_of, three_unpaid, unpaid }
 import ./people { id_of }
 import ./proposals { all_signed, declining, proposed_to, proposing, sees_no_proposal, sign_as }
-import ./roll { application_of, enrolled }
+import ./roll { enrolled }
+import ./helpers/values { application_of, day_of, sharma }
 
 // The call that the secretary's screen would make, as it is now.
 pub fn issuing(secretary: TestClient, id: Int = 1) -> calls.ExportCall<()> {

@@ -1,11 +1,11 @@
 import test_tabs { css }
 import server/scenarios { TestClient, becomes_true }
 import ./account { joined, signed_in }
-import ./brokers { sharma }
-import ./complaints { details_by, filing }
+import ./complaints { filing }
 import ./main { play, skip_to }
 import ./matching { complainant }
-import ./roll { application_of, enrolled, seen_application }
+import ./roll { enrolled, seen_application }
+import ./helpers/values { application_of, details_by, sharma }
 
 pub fn names_seen_by(viewer: TestClient, id: Int = 1) -> List<Text> {
   viewer.send(Server.matches.one(id)).voices.map(voice => voice.name)

@@ -5,16 +5,15 @@ import server/saved_state
 import server/scenarios { TestClient, kill, start, wait }
 import ../share/headings { Heading }
 import ./account { signed_in }
-import ./brokers { deccan }
-import ./complaints { day_of, details_by, filing, last_days, statuses }
+import ./complaints { filing, last_days, statuses }
 import ./main { play, skip_to }
 import ./matches { let_in, names_seen_by }
 import ./people { id_of }
 import ./profile
-import ./quorum { report_by }
-import ./roll { enrolled, truck_of }
+import ./roll { enrolled }
 import ./rows { Complaint, Details }
 import ./state { seal, union_of }
+import ./helpers/values { day_of, deccan, details_by, report_by, sharma, truck_of }
 
 // Enrols an owner, who complains about Sharma's unpaid balance.
 pub fn complainant(name: Str, day: Str = "2027-02-10") -> TestClient {
@@ -90,7 +89,7 @@ test "one owner's three trucks are one voice" with scenarios {
     for plate in ["GJ 12 AX 9000", "GJ 12 AX 9001"] {
       details = complaints.Details { ..details_by("anil"), truck: truck_of(plate) }
       anil.send(Server.profile.add_truck(details.truck))
-      _ = anil.send(Server.complaints.file(:unlisted(brokers.sharma()), :unpaid_balance, details))
+      _ = anil.send(Server.complaints.file(:unlisted(sharma()), :unpaid_balance, details))
     }
 
     _ = complainant("bala")
@@ -398,7 +397,7 @@ test "each owner sees what the model says, over any history" (steps: List<Step>)
         heading: Heading = if is_waiting { :unpaid_waiting } else { :unpaid_balance }
         happened_on = today.plus_days(-age) else never
         details = Details { ..details_by(owner_id), happened_on, story: "Story {model.size}" }
-        broker = complaints.BrokerChoice.unlisted(brokers.sharma())
+        broker = complaints.BrokerChoice.unlisted(sharma())
         (user, own) = (fake_user(owner_id), model.filter(it => it.owner_id == owner_id))
         if own.count(it => it.opened_on is none or today <= it.last_day()) == 100 {
           expect complaints.file(

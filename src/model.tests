@@ -6,19 +6,20 @@ import time { Date }
 import server/scenarios { TestClient }
 import ../share/headings { Heading }
 import ./account { signed_in }
-import ./brokers { Broker, deccan, sharma }
-import ./complaints { BrokerChoice, Details, OwnComplaint, day_of, details_by }
+import ./brokers { Broker }
+import ./complaints { BrokerChoice, Details, OwnComplaint }
 import ./demands { DemandPage, PhoneHolder, Progress, Proposed, Reply, Stage }
-import ./letterhead { Letterhead, clear_letterhead, save_letterhead, vidarbha }
+import ./letterhead { Letterhead, clear_letterhead, save_letterhead }
 import ./letters { Issued, LetterPage }
 import ./main { play, skip_to }
 import ./matches { Account, Holdup, MatchPage, Summary, Voice }
+import ./payments
 import ./people { id_of }
 import ./proposals { OwnLine, Request, Tally, proposed_to }
-import ./roll { application_of, enrolled }
+import ./roll { enrolled }
 import ./rows { Admission, Line, Payment }
 import ./warnings { Published }
-import ./payments
+import ./helpers/values { application_of, day_of, deccan, details_by, sharma, vidarbha }
 
 // ## The model
 

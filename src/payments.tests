@@ -2,12 +2,13 @@ import tasks
 import test_tabs { css }
 import server/scenarios { TestClient, becomes_true }
 import ./account { signed_in }
-import ./brokers { sharma }
-import ./complaints { day_of, details_by, filing, statuses }
+import ./brokers
+import ./complaints { filing, statuses }
 import ./main { play }
-import ./roll { applicant, application_of, enrolled, seen_application }
-import ./rows { Details }
 import ./matches
+import ./roll { applicant, enrolled, seen_application }
+import ./rows { Details }
+import ./helpers/values { application_of, day_of, deccan, details_by, sharma }
 
 pub data Cast { anil: TestClient, gurpreet: TestClient, ramesh: TestClient, secretary: TestClient }
 
@@ -109,7 +110,7 @@ test "a payment needs a matched complaint that has an amount" with scenarios {
   play(() => {
     anil = three_unpaid().anil
     file_unpaid(anil, "anil", none)
-    _ = anil.send(filing("anil", broker: brokers.deccan()))
+    _ = anil.send(filing("anil", broker: deccan()))
     expect anil.send(payment_of(1, complaint: 2)) fails e and e.message.contains("no amount")
     expect anil.send(payment_of(1, complaint: each(3, 4))) fails e and e.kind is :not_found
   })

@@ -6,7 +6,8 @@ import ./main { play }
 import ./people
 import ./reset
 import ./roles { Role }
-import ./roll { application_of, enrolled, truck_of }
+import ./roll { enrolled }
+import ./helpers/values { application_of, truck_of }
 
 // Returns someone whom the secretary has invited, and their account's id.
 pub fn invited(name: Str, role: Role = :member) -> (TestClient, Text) {

@@ -2,8 +2,9 @@ import test_tabs { css }
 import server/scenarios
 import ./account { signed_in }
 import ./main { play }
-import ./roll { application_of, enrolled, truck_of }
+import ./roll { enrolled }
 import ./warnings { three_agree, warn }
+import ./helpers/values { application_of, truck_of }
 
 test "an owner adds a truck, removes one, and changes their phone" with scenarios, test_tabs {
   play(() => {

@@ -1,16 +1,17 @@
 import calls { Edit, Seen }
 import tasks
 import server/scenarios { TestClient }
-import ./brokers { Broker, sharma }
-import ./complaints { day_of }
+import ./account
+import ./brokers { Broker }
+import ./complaints
 import ./demands { Proposed }
 import ./main { play }
 import ./matches { let_in }
 import ./news_mail { mailed_by }
 import ./payments { Cast, file_unpaid, payment_of, three_unpaid, unpaid }
 import ./people { id_of }
-import ./roll { application_of, enrolled }
-import ./account
+import ./roll { enrolled }
+import ./helpers/values { application_of, day_of, sharma }
 
 pub fn proposing(
   message: Message = "Pay what you owe.",

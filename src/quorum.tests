@@ -1,21 +1,5 @@
-import ./brokers { deccan, sharma }
-import ./complaints { day_of, details_by }
 import ./rows { Complaint }
-
-// It's filed on the day it happened.
-pub fn report_by(name: Str, day: Str = "2027-03-01") -> Report {
-  details = details_by(name, day)
-  Report {
-    owner_id: name,
-    complaint: Complaint {
-      number: 1,
-      broker: sharma(),
-      heading: :unpaid_balance,
-      details,
-      filed_on: day_of(day),
-    },
-  }
-}
+import ./helpers/values { day_of, deccan, report_by, sharma }
 
 // Returns whose reports about Sharma's unpaid balances are opened on 2027-03-01.
 fn opened(sealed: [Report], matched: [Report] = []) -> List<Text> {

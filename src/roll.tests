@@ -1,25 +1,10 @@
 import test_tabs { BoundingBox, BrowserTab, css }
 import server/scenarios { TestClient, anonymous, becomes_true }
-import ../share/registration { Registration }
 import ./account { joined, signed_in }
-import ./brokers { phone_of }
+import ./brokers
 import ./main { play }
 import ./rows { Contact }
-
-pub fn truck_of(plate: Str) -> Registration { Registration.read(plate) else panic("not a plate") }
-
-// The numbers come from the name, so that each owner in a test has their own.
-pub fn application_of(name: Str) -> Application {
-  var card = 0
-  for byte in name.bytes { card = (card * 31 + byte) % 9000 }
-  card += 1000
-  Application {
-    name,
-    card,
-    contact: Contact { phone: phone_of("970000{card}"), town: "Wardha" },
-    truck: truck_of("MH 31 CB {card}"),
-  }
-}
+import ./helpers/values { application_of }
 
 // Returns someone who has joined, applied and been put on the roll.
 pub fn enrolled(name: Str) -> TestClient {

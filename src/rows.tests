@@ -2,8 +2,7 @@ import calls { Edit }
 import test_tabs
 import server/scenarios { kill, start }
 import ./account { signed_in }
-import ./brokers { sharma }
-import ./complaints { details_by, last_days, statuses }
+import ./complaints { last_days, statuses }
 import ./demands { is_reminded }
 import ./letterhead {
   expect_no_sender, expect_on_letterhead, letterhead_seen_by, open_latest_letter, save_letterhead,
@@ -14,6 +13,7 @@ import ./matches { names_seen_by }
 import ./matching { complainant }
 import ./news_mail { mailed_by }
 import ./proposals { proposed_to, proposing, signing, tally_seen_by }
+import ./helpers/values { details_by, sharma }
 
 fn spelling_of(name: Name, town: Town) -> (Text, Text) {
   Broker { ..sharma(), name, town }.spelling()

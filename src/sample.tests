@@ -4,14 +4,15 @@ import test_tabs { BoundingBox, BrowserTab, css }
 import server/scenarios { TestClient }
 import ../share/headings { Heading }
 import ./account { joined, signed_in }
-import ./brokers { deccan, phone_of, sharma }
-import ./complaints { day_of }
+import ./brokers
+import ./complaints
 import ./main { play }
-import ./people { id_of }
-import ./roll { application_of, seen_application }
-import ./rows { Application, Broker, Details, Story }
 import ./matches
+import ./people { id_of }
+import ./roll { seen_application }
+import ./rows { Application, Broker, Details, Story }
 import ./warnings
+import ./helpers/values { application_of, day_of, deccan, phone_of, sharma }
 
 data Member { login: Text, client: TestClient }
 

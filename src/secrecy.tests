@@ -5,16 +5,17 @@ import calls { Edit, Seen }
 import server/scenarios { TestClient, anonymous }
 import server/two_worlds
 import ./account { joined, signed_in }
-import ./brokers { deccan, sharma }
-import ./complaints { details_by, filing, filing_listed }
+import ./brokers
+import ./complaints { filing, filing_listed }
 import ./letters { issuing, long_match }
 import ./main { play }
 import ./matching { complainant }
 import ./payments { Cast, payment_of, three_unpaid, unpaid }
 import ./people { id_of }
 import ./proposals { declining, proposing, sign_as, signing }
-import ./roll { Application, application_of, enrolled, seen_application }
+import ./roll { Application, enrolled, seen_application }
 import ./warnings { seen_match, warn }
+import ./helpers/values { application_of, deccan, details_by, sharma }
 
 test "nobody can tell that a second owner has complained, not even the first" with scenarios {
   set_time_limit(10m)

@@ -1,13 +1,9 @@
 // These tests break each rule in `State.rules` on purpose. The mutations never do, so nothing else
 // would notice if a rule were weakened or removed.
 import time
-import ./brokers { sharma }
-import ./complaints { day_of }
-import ./letterhead { vidarbha }
-import ./quorum { report_by }
-import ./rows { Broker, Complaint, Entry, Report }
-import ./roll { application_of }
 import ./proposals
+import ./rows { Broker, Complaint, Entry, Report }
+import ./helpers/values { application_of, day_of, deccan, report_by, sharma, vidarbha }
 
 fn today() -> time.Date { day_of("2027-03-01") }
 
@@ -33,7 +29,8 @@ test "only the secretary changes the broker list" {
     == "only the secretary changes the broker list"
 }
 
-// A union whose roll has these owners, each with one truck, whose plate is their name.
+// A union whose roll has these owners, each with one truck, whose plate is their name. Only this
+// file can build a State, so this and `seal` aren't in helpers/.
 pub fn union_of(names: [Str]) -> State {
   var db = State {}
   for name in names {
@@ -346,7 +343,7 @@ test "only the secretary proposes or ends a demand, and nobody edits one" {
     Proposal { ..proposal(), id: "second" },
   )
   expect refusal(union, "secretary", db => db.proposals.put(1, edited)) == rule
-  readdressed = Proposal { ..proposal(), broker: brokers.deccan() }
+  readdressed = Proposal { ..proposal(), broker: deccan() }
   expect refusal(union, "anil", db => db.proposals.put(1, readdressed)) == rule
 }
 

@@ -1,8 +1,7 @@
 // The refusal in anonymity.stet and the rule here are written apart, and these hold them together.
 // If the rule were the stricter, the secretary would get an error with no explanation.
 import ./anonymity { Identity }
-import ./brokers { deccan }
-import ./roll { truck_of }
+import ./helpers/values { deccan, truck_of }
 
 const names: List<Text> = ["Anil Deshmukh", "K. Om Chand", "Bala", "राम सिंह"]
 const plates: List<Text> = ["MH 31 CB 1001", "MH 04 AX 0052", "RJ 14 7788"]

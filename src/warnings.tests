@@ -2,17 +2,18 @@ import calls { Edit }
 import test_tabs { css }
 import server/scenarios { TestClient, becomes_true, wait }
 import ./account { joined, signed_in }
-import ./brokers { deccan, sharma }
-import ./complaints { day_of, filing, filing_listed }
+import ./brokers
+import ./complaints { filing, filing_listed }
 import ./letters { issuing, latest_letter }
 import ./main { play }
 import ./matches { names_seen_by }
 import ./matching { complainant }
 import ./news_mail { mailed_by }
 import ./payments { Cast, three_owed_alike }
-import ./proposals { proposing, signing }
-import ./roll { Application, application_of, enrolled, seen_application, truck_of }
 import ./profile
+import ./proposals { proposing, signing }
+import ./roll { Application, enrolled, seen_application }
+import ./helpers/values { application_of, day_of, deccan, details_by, sharma, truck_of }
 
 // Makes match 1, and returns one of its owners, Anil.
 pub fn three_agree() -> TestClient {
@@ -126,7 +127,7 @@ fn deshmukh_files_first(broker: Broker, name: rows.Name = "Anil Deshmukh") {
   (anil, secretary, truck) = (joined("anil"), signed_in("secretary"), truck_of("MH 31 CB 1001"))
   anil.send(Server.roll.apply(Application { ..application_of("anil"), name, truck }))
   secretary.send(Server.roll.enrol(seen_application(secretary, name)))
-  details = complaints.Details { ..complaints.details_by("anil"), truck }
+  details = complaints.Details { ..details_by("anil"), truck }
   _ = anil.send(Server.complaints.file(:unlisted(broker), :unpaid_balance, details))
   for ally in ["bala", "chand"] { _ = enrolled(ally).send(filing(ally, broker: deccan())) }
 }
@@ -489,7 +490,7 @@ test "an owner can't stop a warning from being published or lifted with a made-u
     // Without its zeros, this is in "Roadlines". It stays in the complaint, whoever removes it.
     (spy, truck) = (enrolled("spy"), truck_of("RO 00 0000"))
     spy.send(Server.profile.add_truck(truck))
-    details = complaints.Details { ..complaints.details_by("spy"), truck }
+    details = complaints.Details { ..details_by("spy"), truck }
     _ = spy.send(Server.complaints.file(:listed(sharma().phone), :unpaid_balance, details))
     secretary.send(Server.profile.remove_truck(truck))
 
