@@ -2,7 +2,6 @@ import calls { Edit, Seen }
 import server/access_test { Customer }
 import server/scenarios { TestClient, anonymous }
 import server/two_worlds
-import ./account { joined, signed_in }
 import ./brokers { Broker }
 import ./complaints { filing, filing_listed }
 import ./letterhead { clear_letterhead, save_letterhead }
@@ -10,11 +9,12 @@ import ./letters { issuing, latest_letter }
 import ./main { play }
 import ./matches
 import ./payments
-import ./people { invited }
+import ./people
 import ./profile
 import ./proposals { declining, proposed_to, proposing, signing }
-import ./roll { enrolled }
+import ./roll
 import ./warnings
+import ./helpers/users { enrolled, invited, joined, signed_in }
 import ./helpers/values { application_of, day_of, details_by, phone_of, sharma, truck_of }
 
 // This fails if a user can see or change what's another's, or use what's the secretary's. It finds

@@ -2,11 +2,10 @@ import random
 import test_tabs { BrowserTab, css }
 import server/scenarios { TestClient }
 import ../site/src/broker_search { drawn_search, odd_name, odd_town }
-import ./account { signed_in }
 import ./main { play }
 import ./payments { Cast, three_unpaid }
-import ./roll { enrolled }
 import ./warnings { warn }
+import ./helpers/users { enrolled, signed_in }
 import ./helpers/values { deccan, phone_of, sharma }
 
 test "the secretary lists a broker, corrects the name, and removes them" with scenarios, test_tabs {

@@ -1,11 +1,10 @@
 import test_tabs { css }
 import server/scenarios { TestClient, anonymous, kill, start, wait }
-import ./account { joined, signed_in }
 import ./brokers
 import ./main { play, skip_to }
 import ./matching { complainant }
 import ./profile
-import ./roll { enrolled }
+import ./helpers/users { enrolled, joined, signed_in }
 import ./helpers/values { application_of, deccan, details_by, sharma, truck_of }
 
 // The call with which this owner would complain about a broker who isn't listed.

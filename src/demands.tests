@@ -1,7 +1,6 @@
 import calls { Seen }
 import test_tabs { BrowserTab, css }
 import server/scenarios { TestClient, becomes_true }
-import ./account { signed_in }
 import ./brokers
 import ./complaints
 import ./letters { issued_to, issuing, long_match }
@@ -12,6 +11,7 @@ import ./payments { Cast, file_unpaid, payment_of, three_owed_alike, three_unpai
 import ./proposals { all_signed, proposed_to, proposing, sign_as, tally_seen_by }
 import ./roll { open_on_phone, tap_twice }
 import ./warnings { seen_match }
+import ./helpers/users { signed_in }
 import ./helpers/values { application_of, sharma }
 
 fn replies_on(tab: BrowserTab) -> List<Text> {

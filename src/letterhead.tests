@@ -1,18 +1,16 @@
 import tasks
 import test_tabs { BrowserTab, css }
 import server/scenarios { TestClient, becomes_true, kill, start }
-import ./account { signed_in }
 import ./complaints
 import ./letters { LetterPage, issued_to, issuing, latest_letter }
 import ./main { play }
 import ./matches { let_in }
 import ./news_mail { mailed_by }
 import ./payments { Cast, owed_as, three_owed_alike, unpaid }
-import ./people { invited }
 import ./profile
 import ./proposals { all_signed, declining, proposed_to, proposing, sign_as, tally_seen_by }
-import ./roll { enrolled }
 import ./warnings { warn }
+import ./helpers/users { enrolled, invited, signed_in }
 import ./helpers/values { application_of, details_by, phone_of, sharma, truck_of, vidarbha }
 
 pub fn letterhead_seen_by(secretary: TestClient) -> Letterhead? {

@@ -1,7 +1,6 @@
 import calls { Edit }
 import tasks
 import server/scenarios { TestClient, kill, start }
-import ./account { signed_in }
 import ./brokers
 import ./complaints
 import ./demands
@@ -9,9 +8,9 @@ import ./main { play, skip_to }
 import ./matches { let_in }
 import ./news_mail { mailed_by }
 import ./payments { Cast, file_unpaid, payment_of, three_unpaid, unpaid }
-import ./people { id_of }
+import ./people
 import ./proposals { all_signed, declining, proposed_to, proposing, sees_no_proposal, sign_as }
-import ./roll { enrolled }
+import ./helpers/users { enrolled, id_of, signed_in }
 import ./helpers/values { application_of, day_of, sharma }
 
 // The call that the secretary's screen would make, as it is now.

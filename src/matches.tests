@@ -1,10 +1,9 @@
 import test_tabs { css }
 import server/scenarios { TestClient, becomes_true }
-import ./account { joined, signed_in }
 import ./complaints { filing }
 import ./main { play, skip_to }
 import ./matching { complainant }
-import ./roll { enrolled, seen_application }
+import ./helpers/users { enrolled, signed_in }
 import ./helpers/values { application_of, details_by, sharma }
 
 pub fn names_seen_by(viewer: TestClient, id: Int = 1) -> List<Text> {
@@ -168,18 +167,11 @@ test "the owners who form a match see each other at once, however many they are"
 
 // ## Union cards
 
-// The cards that `application_of` gives are also in its phones and plates.
-fn complainant_with_card(name: Str, card: rows.CardNumber) {
-  (owner, secretary) = (joined(name), signed_in("secretary"))
-  owner.send(Server.roll.apply(rows.Application { ..application_of(name), card }))
-  secretary.send(Server.roll.enrol(seen_application(secretary, name)))
-  _ = owner.send(filing(name))
-}
-
 test "only the secretary's browser is sent the card numbers in a match" with scenarios, test_tabs {
   play(() => {
-    complainant_with_card("anil", 48213)
-    complainant_with_card("ramesh", 59324)
+    // The cards that `application_of` gives are also in its phones and plates.
+    _ = enrolled("anil", card: 48213).send(filing("anil"))
+    _ = enrolled("ramesh", card: 59324).send(filing("ramesh"))
     _ = complainant("gurpreet")
     viewer = each("gurpreet", "secretary")
     tab = signed_in(viewer).open_tab("/matches")

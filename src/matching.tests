@@ -4,15 +4,14 @@ import server/backend { fake_user }
 import server/saved_state
 import server/scenarios { TestClient, kill, start, wait }
 import ../share/headings { Heading }
-import ./account { signed_in }
 import ./complaints { filing, last_days, statuses }
 import ./main { play, skip_to }
 import ./matches { let_in, names_seen_by }
-import ./people { id_of }
+import ./people
 import ./profile
-import ./roll { enrolled }
 import ./rows { Complaint, Details }
 import ./state { seal, union_of }
+import ./helpers/users { enrolled, id_of, signed_in }
 import ./helpers/values { day_of, deccan, details_by, report_by, sharma, truck_of }
 
 // Enrols an owner, who complains about Sharma's unpaid balance.

@@ -5,7 +5,6 @@ import random
 import time { Date }
 import server/scenarios { TestClient }
 import ../share/headings { Heading }
-import ./account { signed_in }
 import ./brokers { Broker }
 import ./complaints { BrokerChoice, Details, OwnComplaint }
 import ./demands { DemandPage, PhoneHolder, Progress, Proposed, Reply, Stage }
@@ -14,11 +13,11 @@ import ./letters { Issued, LetterPage }
 import ./main { play, skip_to }
 import ./matches { Account, Holdup, MatchPage, Summary, Voice }
 import ./payments
-import ./people { id_of }
+import ./people
 import ./proposals { OwnLine, Request, Tally, proposed_to }
-import ./roll { enrolled }
 import ./rows { Admission, Line, Payment }
 import ./warnings { Published }
+import ./helpers/users { enrolled, id_of, signed_in }
 import ./helpers/values { application_of, day_of, deccan, details_by, sharma, vidarbha }
 
 // ## The model

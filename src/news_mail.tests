@@ -1,8 +1,8 @@
 import server/scenarios { Checkpoint, checkpoint, last_as_reply, wait }
 import ./complaints { filing }
 import ./main { play }
-import ./roll { enrolled }
 import ./warnings { warn }
+import ./helpers/users { enrolled }
 
 const everyone = ["anil", "bala", "chand", "dev", "gurpreet", "ramesh", "secretary"]
 

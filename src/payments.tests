@@ -1,14 +1,13 @@
 import tasks
 import test_tabs { css }
 import server/scenarios { TestClient, becomes_true }
-import ./account { signed_in }
 import ./brokers
 import ./complaints { filing, statuses }
 import ./main { play }
 import ./matches
-import ./roll { applicant, enrolled, seen_application }
 import ./rows { Details }
-import ./helpers/values { application_of, day_of, deccan, details_by, sharma }
+import ./helpers/users { enrolled, signed_in }
+import ./helpers/values { day_of, deccan, details_by, sharma }
 
 pub data Cast { anil: TestClient, gurpreet: TestClient, ramesh: TestClient, secretary: TestClient }
 
@@ -35,8 +34,7 @@ pub fn three_owed_alike() -> Cast {
 
 // Enrols an owner under their full name, who complains that Sharma owes them ₹12,000.
 pub fn owed_as(login: Str, name: rows.Name) -> TestClient {
-  (owner, secretary) = (applicant(login, name, application_of(login).card), signed_in("secretary"))
-  secretary.send(Server.roll.enrol(seen_application(secretary, name)))
+  owner = enrolled(login, name: name)
   file_unpaid(owner, login, 12_000)
   owner
 }

@@ -1,36 +1,15 @@
 import tasks
 import test_tabs { css }
 import server/scenarios { TestClient, anonymous, checkpoint }
-import ./account { joined, mailed_code, signed_in }
+import ./account
 import ./main { play }
 import ./people
 import ./reset
 import ./roles { Role }
-import ./roll { enrolled }
+import ./helpers/users {
+  accept, enrolled, id_of, invite_as, invited, joined, mailed_code, signed_in,
+}
 import ./helpers/values { application_of, truck_of }
-
-// Returns someone whom the secretary has invited, and their account's id.
-pub fn invited(name: Str, role: Role = :member) -> (TestClient, Text) {
-  secretary = signed_in("secretary")
-  accept(invite_as(secretary, name, role))
-  (signed_in(name), id_of(secretary, name))
-}
-
-// Returns the code in their link.
-fn invite_as(secretary: TestClient, name: Str, role: Role) -> Text {
-  since = checkpoint()
-  secretary.send(Server.people.invite(name, "{name}@example.com", role))
-  mailed_code(name, since)
-}
-
-fn accept(code: Str) {
-  anonymous().send(Server.reset.set_password(code, "a-password"))
-}
-
-pub fn id_of(secretary: TestClient, name: Str) -> Text {
-  everyone = secretary.send(Server.people.list())
-  copy (everyone.first_where(it => it.email == "{name}@example.com") else panic("not listed")).id
-}
 
 test "the secretary invites another, demotes them, and disables them" with scenarios, test_tabs {
   play(() => {

@@ -1,9 +1,8 @@
 import test_tabs { css }
 import server/scenarios
-import ./account { signed_in }
 import ./main { play }
-import ./roll { enrolled }
 import ./warnings { three_agree, warn }
+import ./helpers/users { enrolled, signed_in }
 import ./helpers/values { application_of, truck_of }
 
 test "an owner adds a truck, removes one, and changes their phone" with scenarios, test_tabs {

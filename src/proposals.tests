@@ -1,7 +1,6 @@
 import calls { Edit, Seen }
 import tasks
 import server/scenarios { TestClient }
-import ./account
 import ./brokers { Broker }
 import ./complaints
 import ./demands { Proposed }
@@ -9,8 +8,8 @@ import ./main { play }
 import ./matches { let_in }
 import ./news_mail { mailed_by }
 import ./payments { Cast, file_unpaid, payment_of, three_unpaid, unpaid }
-import ./people { id_of }
-import ./roll { enrolled }
+import ./people
+import ./helpers/users { enrolled, id_of, signed_in }
 import ./helpers/values { application_of, day_of, sharma }
 
 pub fn proposing(
@@ -248,7 +247,7 @@ test "a secretary who's waiting as an owner can't answer" with scenarios {
     _ = unpaid("dev", 5_000)
     secretary.send(Server.people.set_role(id_of(secretary, "dev"), :secretary))
     secretary.send(proposing())
-    dev = account.signed_in("dev")
+    dev = signed_in("dev")
     expect proposed_to(dev).request is none
     expect dev.send(each(signing(anil), declining(dev))) fails e and e.kind is :forbidden
   })

@@ -1,23 +1,9 @@
 import test_tabs { BoundingBox, BrowserTab, css }
 import server/scenarios { TestClient, anonymous, becomes_true }
-import ./account { joined, signed_in }
 import ./brokers
 import ./main { play }
-import ./rows { Contact }
+import ./helpers/users { applicant, enrolled, joined, seen_application, signed_in }
 import ./helpers/values { application_of }
-
-// Returns someone who has joined, applied and been put on the roll.
-pub fn enrolled(name: Str) -> TestClient {
-  (owner, secretary) = (joined(name), signed_in("secretary"))
-  owner.send(Server.roll.apply(application_of(name)))
-  secretary.send(Server.roll.enrol(seen_application(secretary, name)))
-  owner
-}
-
-pub fn seen_application(secretary: TestClient, name: Str) -> Seen<Submitted> {
-  waiting = secretary.send(Server.roll.applications()).map(it => it.submitted)
-  Seen.of(waiting.first_where(it => it.application.name == name) else panic("not waiting"))
-}
 
 test "an owner applies, is sent back, corrects it and is enrolled" with scenarios, test_tabs {
   play(() => {
@@ -100,13 +86,6 @@ test "an applicant can't enrol themselves, or see anything meanwhile" with scena
 
 // ## A second tap
 
-// Returns someone who has joined and applied, with this name and card.
-pub fn applicant(login: Str, name: rows.Name, card: rows.CardNumber) -> TestClient {
-  client = joined(login)
-  client.send(Server.roll.apply(Application { ..application_of(login), name, card }))
-  client
-}
-
 pub fn open_on_phone(client: TestClient, address: Str) -> BrowserTab {
   tab = client.open_tab(address)
   tab.resize(390, 844)
@@ -130,7 +109,10 @@ test "enrolling asks first, so a second tap doesn't enrol the next applicant"
     with scenarios, test_tabs {
   set_time_limit(2m)
   play(() => {
-    _ = (applicant("vikram", "Vikram Patil", 11), applicant("sunil", "Sunil Jadhav", 12))
+    _ = (
+      applicant("vikram", name: "Vikram Patil", card: 11),
+      applicant("sunil", name: "Sunil Jadhav", card: 12),
+    )
     secretary = signed_in("secretary")
     office = open_on_phone(secretary, "/people")
     enrol_button = office.bounding_box("Enrol Vikram Patil")
@@ -148,7 +130,8 @@ test "enrolling asks first, so a second tap doesn't enrol the next applicant"
 test "nobody is enrolled with a card that the secretary wasn't asked about"
     with scenarios, test_tabs {
   play(() => {
-    (vikram, secretary) = (applicant("vikram", "Vikram Patil", 11), signed_in("secretary"))
+    (vikram, secretary) =
+      (applicant("vikram", name: "Vikram Patil", card: 11), signed_in("secretary"))
     office = secretary.open_tab("/people")
     is_asked_first = each(true, false)
     if is_asked_first { office.click("Enrol Vikram Patil") }

@@ -1,10 +1,9 @@
 import calls { Edit, Seen }
 import server/scenarios { TestClient, checkpoint, wait }
-import ./account { signed_in }
 import ./complaints { filing }
 import ./main { play }
-import ./people { id_of }
-import ./roll { enrolled }
+import ./people
+import ./helpers/users { enrolled, id_of, signed_in }
 import ./helpers/values { details_by }
 
 test "the log doesn't say who filed, changed or withdrew a complaint, or was refused"

@@ -1,7 +1,6 @@
 import calls { Edit }
 import test_tabs
 import server/scenarios { kill, start }
-import ./account { signed_in }
 import ./complaints { last_days, statuses }
 import ./demands { is_reminded }
 import ./letterhead {
@@ -13,6 +12,7 @@ import ./matches { names_seen_by }
 import ./matching { complainant }
 import ./news_mail { mailed_by }
 import ./proposals { proposed_to, proposing, signing, tally_seen_by }
+import ./helpers/users { signed_in }
 import ./helpers/values { details_by, sharma }
 
 fn spelling_of(name: Name, town: Town) -> (Text, Text) {

@@ -3,18 +3,15 @@ import calls { Seen }
 import test_tabs { BoundingBox, BrowserTab, css }
 import server/scenarios { TestClient }
 import ../share/headings { Heading }
-import ./account { joined, signed_in }
 import ./brokers
 import ./complaints
 import ./main { play }
 import ./matches
-import ./people { id_of }
-import ./roll { seen_application }
+import ./people
 import ./rows { Application, Broker, Details, Story }
 import ./warnings
+import ./helpers/users { applicant, enrolled, id_of, signed_in }
 import ./helpers/values { application_of, day_of, deccan, phone_of, sharma }
-
-data Member { login: Text, client: TestClient }
 
 // Sign in as "gurpreet", "lakshmi" or "secretary". "vikram" is waiting to be enrolled.
 pub fn load_sample() {
@@ -35,23 +32,43 @@ pub fn load_sample() {
     secretary.send(Server.brokers.add(broker))
   }
 
-  gurpreet = member("gurpreet", "Gurpreet Singh Dhillon", "Nagpur")
-  lakshmi = member("lakshmi", "Lakshmi Narayanan", "Chandrapur")
-  imran = member("imran", "Imran Shaikh", "Amravati")
-  ramesh = member("ramesh", "Ramesh Yadav", "Wardha")
-  joined("vikram")
-    .send(Server.roll.apply(Application { ..application_of("vikram"), name: "Vikram Patil" }))
+  _ = enrolled("gurpreet", name: "Gurpreet Singh Dhillon", town: "Nagpur")
+  _ = enrolled("lakshmi", name: "Lakshmi Narayanan", town: "Chandrapur")
+  _ = enrolled("imran", name: "Imran Shaikh", town: "Amravati")
+  _ = enrolled("ramesh", name: "Ramesh Yadav", town: "Wardha")
+  _ = applicant("vikram", name: "Vikram Patil")
 
-  for owner in [copy gurpreet, copy lakshmi, copy imran] {
-    complain(owner, deccan(), :unpaid_waiting, "2026-11-18", 6_000, waiting)
+  for login in ["gurpreet", "lakshmi", "imran"] {
+    add_complaint(login, deccan(), :unpaid_waiting, "2026-11-18", 6_000, waiting)
   }
 
-  complain(gurpreet, sharma(), :unpaid_balance, "2026-12-12", 18_500, unpaid)
-  complain(gurpreet, sharma(), :unpaid_balance, "2027-01-23", 42_000, "The same again, LR 7741.")
-  complain(lakshmi, sharma(), :unpaid_balance, "2026-10-30", 64_000, "He has stopped answering.")
-  complain(imran, sharma(), :unpaid_balance, "2027-02-14", 9_800, "POD sent twice. No payment.")
-  complain(
-    gurpreet,
+  add_complaint("gurpreet", sharma(), :unpaid_balance, "2026-12-12", 18_500, unpaid)
+  add_complaint(
+    "gurpreet",
+    sharma(),
+    :unpaid_balance,
+    "2027-01-23",
+    42_000,
+    "The same again, LR 7741.",
+  )
+  add_complaint(
+    "lakshmi",
+    sharma(),
+    :unpaid_balance,
+    "2026-10-30",
+    64_000,
+    "He has stopped answering.",
+  )
+  add_complaint(
+    "imran",
+    sharma(),
+    :unpaid_balance,
+    "2027-02-14",
+    9_800,
+    "POD sent twice. No payment.",
+  )
+  add_complaint(
+    "gurpreet",
     balaji,
     :unfair_deduction,
     "2027-02-20",
@@ -61,7 +78,7 @@ pub fn load_sample() {
 
   seen = Seen.of(secretary.send(Server.matches.one(1)).summary)
   secretary.send(Server.warnings.publish(seen, advice))
-  complain(ramesh, deccan(), :unpaid_waiting, "2027-02-25", 4_500, waiting)
+  add_complaint("ramesh", deccan(), :unpaid_waiting, "2027-02-25", 4_500, waiting)
 }
 
 const waiting =
@@ -70,26 +87,17 @@ const waiting =
 const unpaid = "We delivered on time and couriered the POD the next day. He paid the advance, and since then it's always next week."
 const advice = "Trucks have been kept waiting for days with no halting charge. Get the daily rate in writing before you load."
 
-fn member(login: Str, name: rows.Name, town: rows.Town) -> Member {
-  (client, secretary) = (joined(login), signed_in("secretary"))
-  var application = Application { ..application_of(login), name }
-  application.contact.town = town
-  client.send(Server.roll.apply(application))
-  secretary.send(Server.roll.enrol(seen_application(secretary, name)))
-  Member { login, client }
-}
-
-fn complain(
-  owner: Member,
+fn add_complaint(
+  login: Str,
   broker: Broker,
   heading: Heading,
   day: Str,
   amount: rows.Rupees,
   story: Story,
 ) {
-  truck = application_of(owner.login).truck
+  truck = application_of(login).truck
   details = Details { happened_on: day_of(day), truck, route: "Nagpur to Hyderabad", amount, story }
-  _ = owner.client.send(Server.complaints.file(:listed(broker.phone), heading, details))
+  _ = signed_in(login).send(Server.complaints.file(:listed(broker.phone), heading, details))
 }
 
 test "the secretary sees the sample's two matches, newest first" with scenarios, test_tabs {
@@ -152,7 +160,7 @@ test "nothing in the header overlaps or spills out of it, whatever the width and
       ("W".repeat(100), true),
       ("Venkata Subramaniam ".repeat(5), true),
     )
-    _ = member("gurpreet", rows.Name.of(written) else never, "Nagpur")
+    _ = enrolled("gurpreet", name: rows.Name.of(written) else never, town: "Nagpur")
     secretary = signed_in("secretary")
     if is_secretary {
       secretary.send(Server.people.set_role(id_of(secretary, "gurpreet"), :secretary))

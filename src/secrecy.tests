@@ -4,17 +4,17 @@
 import calls { Edit, Seen }
 import server/scenarios { TestClient, anonymous }
 import server/two_worlds
-import ./account { joined, signed_in }
 import ./brokers
 import ./complaints { filing, filing_listed }
 import ./letters { issuing, long_match }
 import ./main { play }
 import ./matching { complainant }
 import ./payments { Cast, payment_of, three_unpaid, unpaid }
-import ./people { id_of }
+import ./people
 import ./proposals { declining, proposing, sign_as, signing }
-import ./roll { Application, enrolled, seen_application }
+import ./roll { Application }
 import ./warnings { seen_match, warn }
+import ./helpers/users { enrolled, id_of, joined, seen_application, signed_in }
 import ./helpers/values { application_of, deccan, details_by, sharma }
 
 test "nobody can tell that a second owner has complained, not even the first" with scenarios {

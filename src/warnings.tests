@@ -1,7 +1,6 @@
 import calls { Edit }
 import test_tabs { css }
 import server/scenarios { TestClient, becomes_true, wait }
-import ./account { joined, signed_in }
 import ./brokers
 import ./complaints { filing, filing_listed }
 import ./letters { issuing, latest_letter }
@@ -12,7 +11,7 @@ import ./news_mail { mailed_by }
 import ./payments { Cast, three_owed_alike }
 import ./profile
 import ./proposals { proposing, signing }
-import ./roll { Application, enrolled, seen_application }
+import ./helpers/users { enrolled, joined, signed_in }
 import ./helpers/values { application_of, day_of, deccan, details_by, sharma, truck_of }
 
 // Makes match 1, and returns one of its owners, Anil.
@@ -123,10 +122,9 @@ test "copying a warning into a complaint shows no names, until the secretary agr
 
 // Makes match 1 about Deccan's number. Its first owner has this name and the truck MH 31 CB 1001,
 // and types the broker like this.
-fn deshmukh_files_first(broker: Broker, name: rows.Name = "Anil Deshmukh") {
-  (anil, secretary, truck) = (joined("anil"), signed_in("secretary"), truck_of("MH 31 CB 1001"))
-  anil.send(Server.roll.apply(Application { ..application_of("anil"), name, truck }))
-  secretary.send(Server.roll.enrol(seen_application(secretary, name)))
+fn match_about_deccan(broker: Broker, name: rows.Name = "Anil Deshmukh") {
+  truck = truck_of("MH 31 CB 1001")
+  anil = enrolled("anil", name: name, truck: truck)
   details = complaints.Details { ..details_by("anil"), truck }
   _ = anil.send(Server.complaints.file(:unlisted(broker), :unpaid_balance, details))
   for ally in ["bala", "chand"] { _ = enrolled(ally).send(filing(ally, broker: deccan())) }
@@ -146,7 +144,7 @@ test "a broker whom an owner typed with his own name isn't published until the s
       ("Deccan Freight", "Hubballi, CB1001"),
       ("Deccan Freight", "Call me on {application_of("anil").contact.phone}"),
     )
-    deshmukh_files_first(Broker { ..deccan(), name, town })
+    match_about_deccan(Broker { ..deccan(), name, town })
     (dev, secretary) = (enrolled("dev"), signed_in("secretary"))
     office = secretary.open_tab("/matches/1")
     office.click("Publish")
@@ -168,7 +166,7 @@ test "a broker whom an owner typed with his own name isn't published until the s
 test "an owner's words for a broker can't name someone behind that broker's other warning"
     with scenarios {
   play(() => {
-    deshmukh_files_first(deccan())
+    match_about_deccan(deccan())
     warn()
     secretary = signed_in("secretary")
     secretary.send(Server.brokers.remove(Seen.of(deccan())))
@@ -190,7 +188,7 @@ test "an owner's words for a broker can't name someone behind that broker's othe
 
 test "a listing can't name an owner, whether it's made before the warning or after" with scenarios {
   play(() => {
-    deshmukh_files_first(deccan())
+    match_about_deccan(deccan())
     secretary = signed_in("secretary")
     named = each(
       Broker { ..deccan(), name: "Deccan Freight (Deshmukh, Anil)" },
@@ -213,7 +211,7 @@ test "a listing can't name an owner, whether it's made before the warning or aft
 test "a listed broker may share a surname with an owner, who still can't be named" with scenarios {
   play(() => {
     namesake = Broker { ..deccan(), name: "Deshmukh Roadlines", town: "Chandrapur" }
-    deshmukh_files_first(namesake)
+    match_about_deccan(namesake)
     signed_in("secretary").send(Server.brokers.add(namesake))
     warn("Deshmukh Roadlines doesn't pay.")
     expect warn(each("Deshmukhji was not paid", "CB1001 was not paid")) fails e
@@ -223,7 +221,7 @@ test "a listed broker may share a surname with an owner, who still can't be name
 
 test "an owner who goes by initials and one name can't be named either" with scenarios {
   play(() => {
-    deshmukh_files_first(deccan(), name: "A. K. Deshmukh")
+    match_about_deccan(deccan(), name: "A. K. Deshmukh")
     (name, message): (rows.Name, Message) = each(
       ("Deccan Freight (A. K. Deshmukh's load)", "Take care."),
       ("Deshmukh", "A. K. Deshmukh was not paid."),
