@@ -3,17 +3,19 @@ import server/access_test { Customer }
 import server/scenarios { TestClient, anonymous }
 import server/two_worlds
 import ./brokers { Broker }
-import ./complaints { filing, filing_listed }
-import ./letterhead { clear_letterhead, save_letterhead }
-import ./letters { issuing, latest_letter }
+import ./complaints
 import ./main { play }
 import ./matches
 import ./payments
 import ./people
 import ./profile
-import ./proposals { declining, proposed_to, proposing, signing }
+import ./proposals
 import ./roll
 import ./warnings
+import ./helpers/replies { latest_letter, proposed_to }
+import ./helpers/steps {
+  clear_letterhead, declining, filing, filing_listed, issuing, proposing, save_letterhead, signing,
+}
 import ./helpers/users { enrolled, invited, joined, signed_in }
 import ./helpers/values { application_of, day_of, details_by, phone_of, sharma, truck_of }
 

@@ -4,7 +4,7 @@ import server/scenarios { TestClient }
 import ../site/src/broker_search { drawn_search, odd_name, odd_town }
 import ./main { play }
 import ./payments { Cast, three_unpaid }
-import ./warnings { warn }
+import ./helpers/steps { warn }
 import ./helpers/users { enrolled, signed_in }
 import ./helpers/values { deccan, phone_of, sharma }
 

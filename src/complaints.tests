@@ -4,30 +4,10 @@ import ./brokers
 import ./main { play, skip_to }
 import ./matching { complainant }
 import ./profile
+import ./helpers/replies { last_days, statuses }
+import ./helpers/steps { filing }
 import ./helpers/users { enrolled, joined, signed_in }
 import ./helpers/values { application_of, deccan, details_by, sharma, truck_of }
-
-// The call with which this owner would complain about a broker who isn't listed.
-pub fn filing(
-  name: Str,
-  day: Str = "2027-02-10",
-  broker: Broker = sharma(),
-  heading: Heading = :unpaid_balance,
-) -> calls.ExportCall<Int?> {
-  Server.complaints.file(:unlisted(broker), heading, details_by(name, day))
-}
-
-pub fn filing_listed(name: Str, broker: Broker = sharma()) -> calls.ExportCall<Int?> {
-  Server.complaints.file(:listed(broker.phone), :unpaid_balance, details_by(name))
-}
-
-pub fn statuses(owner: TestClient) -> List<Status> {
-  owner.send(Server.complaints.mine()).map(complaint => complaint.status)
-}
-
-pub fn last_days(owner: TestClient) -> List<Text> {
-  owner.send(Server.complaints.mine()).map(complaint => "{complaint.last_day}")
-}
 
 test "an owner files a complaint, changes it and withdraws it" with scenarios {
   play(() => {

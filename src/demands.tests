@@ -3,14 +3,14 @@ import test_tabs { BrowserTab, css }
 import server/scenarios { TestClient, becomes_true }
 import ./brokers
 import ./complaints
-import ./letters { issued_to, issuing, long_match }
+import ./letters { long_match }
 import ./main { play, skip_to }
-import ./matches { let_in }
-import ./news_mail { mailed_by }
-import ./payments { Cast, file_unpaid, payment_of, three_owed_alike, three_unpaid, unpaid }
-import ./proposals { all_signed, proposed_to, proposing, sign_as, tally_seen_by }
+import ./payments { Cast, file_unpaid, three_owed_alike, three_unpaid, unpaid }
+import ./proposals { all_signed }
 import ./roll { open_on_phone, tap_twice }
-import ./warnings { seen_match }
+import ./warnings
+import ./helpers/replies { issued_to, mailed_by, proposed_to, tally_seen_by }
+import ./helpers/steps { declining, issuing, let_in, payment_of, proposing, seen_match, sign_as }
 import ./helpers/users { signed_in }
 import ./helpers/values { application_of, sharma }
 
@@ -256,7 +256,7 @@ test "a letter has its lines and total, and nothing of anyone who declined, or o
     Cast { anil, secretary, .. } = all_signed()
     dev = unpaid("dev", 5_000)
     let_in("dev")
-    dev.send(proposals.declining(dev))
+    dev.send(declining(dev))
     anil.send(payment_of(40_000))
     secretary.send(issuing(secretary))
 

@@ -2,28 +2,20 @@ import tasks
 import test_tabs { BrowserTab, css }
 import server/scenarios { TestClient, becomes_true, kill, start }
 import ./complaints
-import ./letters { LetterPage, issued_to, issuing, latest_letter }
+import ./letters { LetterPage }
 import ./main { play }
-import ./matches { let_in }
-import ./news_mail { mailed_by }
+import ./matches
 import ./payments { Cast, owed_as, three_owed_alike, unpaid }
 import ./profile
-import ./proposals { all_signed, declining, proposed_to, proposing, sign_as, tally_seen_by }
-import ./warnings { warn }
+import ./proposals { all_signed }
+import ./helpers/replies {
+  issued_to, latest_letter, letterhead_seen_by, mailed_by, proposed_to, tally_seen_by,
+}
+import ./helpers/steps {
+  clear_letterhead, declining, issuing, let_in, proposing, save_letterhead, sign_as, warn,
+}
 import ./helpers/users { enrolled, invited, signed_in }
 import ./helpers/values { application_of, details_by, phone_of, sharma, truck_of, vidarbha }
-
-pub fn letterhead_seen_by(secretary: TestClient) -> Letterhead? {
-  secretary.send(Server.letterhead.current())
-}
-
-pub fn save_letterhead(secretary: TestClient, new: Letterhead = vidarbha()) {
-  _ = secretary.send(Server.letterhead.save(Edit.of(letterhead_seen_by(secretary), some(new))))
-}
-
-pub fn clear_letterhead(secretary: TestClient) {
-  secretary.send(Server.letterhead.clear(Seen.of(letterhead_seen_by(secretary) else never)))
-}
 
 fn open_editor(secretary: TestClient) -> BrowserTab {
   office = secretary.open_tab("/matches")

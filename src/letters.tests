@@ -3,28 +3,14 @@ import tasks
 import server/scenarios { TestClient, kill, start }
 import ./brokers
 import ./complaints
-import ./demands
 import ./main { play, skip_to }
-import ./matches { let_in }
-import ./news_mail { mailed_by }
-import ./payments { Cast, file_unpaid, payment_of, three_unpaid, unpaid }
+import ./payments { Cast, file_unpaid, three_unpaid, unpaid }
 import ./people
-import ./proposals { all_signed, declining, proposed_to, proposing, sees_no_proposal, sign_as }
+import ./proposals { all_signed }
+import ./helpers/replies { issued_to, latest_letter, mailed_by, sees_no_proposal }
+import ./helpers/steps { declining, issuing, let_in, payment_of, proposing, sign_as }
 import ./helpers/users { enrolled, id_of, signed_in }
 import ./helpers/values { application_of, day_of, sharma }
-
-// The call that the secretary's screen would make, as it is now.
-pub fn issuing(secretary: TestClient, id: Int = 1) -> calls.ExportCall<()> {
-  Server.letters.issue(Seen.of(proposed_to(secretary, id: id).tally))
-}
-
-pub fn issued_to(viewer: TestClient, id: Int = 1) -> List<Issued> {
-  viewer.send(Server.demands.of_match(id)).letters
-}
-
-pub fn latest_letter(viewer: TestClient, id: Int = 1) -> LetterPage {
-  viewer.send(Server.letters.one(id, issued_to(viewer, id: id)[0].id))
-}
 
 fn lines_seen_by(viewer: TestClient) -> (List<Text>, Int) {
   letter = latest_letter(viewer)

@@ -1,14 +1,12 @@
 import test_tabs { css }
 import server/scenarios { TestClient, becomes_true }
-import ./complaints { filing }
+import ./complaints
 import ./main { play, skip_to }
 import ./matching { complainant }
+import ./helpers/replies { names_seen_by }
+import ./helpers/steps { filing, let_in }
 import ./helpers/users { enrolled, signed_in }
 import ./helpers/values { application_of, details_by, sharma }
-
-pub fn names_seen_by(viewer: TestClient, id: Int = 1) -> List<Text> {
-  viewer.send(Server.matches.one(id)).voices.map(voice => voice.name)
-}
 
 fn file_for(owner: TestClient, name: Str, day: Str, amount: rows.Rupees?) {
   details = Details { ..details_by(name, day), amount, story: "{name} on {day}" }
@@ -120,10 +118,6 @@ fn owed(name: Str, amount: rows.Rupees) -> TestClient {
   owner = enrolled(name)
   file_for(owner, name, "2027-02-10", amount)
   owner
-}
-
-pub fn let_in(name: Str) {
-  signed_in("secretary").send(Server.matches.decide(1, application_of(name).card, true))
 }
 
 test "a fourth owner waits for the secretary, though there's no warning yet" with scenarios {

@@ -4,13 +4,15 @@ import server/backend { fake_user }
 import server/saved_state
 import server/scenarios { TestClient, kill, start, wait }
 import ../share/headings { Heading }
-import ./complaints { filing, last_days, statuses }
+import ./complaints
 import ./main { play, skip_to }
-import ./matches { let_in, names_seen_by }
+import ./matches
 import ./people
 import ./profile
 import ./rows { Complaint, Details }
 import ./state { seal, union_of }
+import ./helpers/replies { last_days, names_seen_by, statuses }
+import ./helpers/steps { filing, let_in }
 import ./helpers/users { enrolled, id_of, signed_in }
 import ./helpers/values { day_of, deccan, details_by, report_by, sharma, truck_of }
 

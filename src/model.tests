@@ -8,15 +8,17 @@ import ../share/headings { Heading }
 import ./brokers { Broker }
 import ./complaints { BrokerChoice, Details, OwnComplaint }
 import ./demands { DemandPage, PhoneHolder, Progress, Proposed, Reply, Stage }
-import ./letterhead { Letterhead, clear_letterhead, save_letterhead }
+import ./letterhead { Letterhead }
 import ./letters { Issued, LetterPage }
 import ./main { play, skip_to }
 import ./matches { Account, Holdup, MatchPage, Summary, Voice }
 import ./payments
 import ./people
-import ./proposals { OwnLine, Request, Tally, proposed_to }
+import ./proposals { OwnLine, Request, Tally }
 import ./rows { Admission, Line, Payment }
 import ./warnings { Published }
+import ./helpers/replies { proposed_to }
+import ./helpers/steps { clear_letterhead, save_letterhead, warn }
 import ./helpers/users { enrolled, id_of, signed_in }
 import ./helpers/values { application_of, day_of, deccan, details_by, sharma, vidarbha }
 

@@ -1,27 +1,8 @@
 import server/scenarios { Checkpoint, checkpoint, last_as_reply, wait }
-import ./complaints { filing }
 import ./main { play }
-import ./warnings { warn }
+import ./helpers/replies { mailed_by }
+import ./helpers/steps { filing, warn }
 import ./helpers/users { enrolled }
-
-const everyone = ["anil", "bala", "chand", "dev", "gurpreet", "ramesh", "secretary"]
-
-// Returns who is sent mail as a result of this step.
-pub fn mailed_by(step: fn()) -> List<Text> {
-  wait(1m)
-  since = checkpoint()
-  step()
-  wait(1m)
-  everyone.filter(name => was_mailed(name, since)).map(name => Text(name))
-}
-
-fn was_mailed(name: Str, since: Checkpoint) -> Bool {
-  mails = since.outgoing_calls("MAIL {name}@example.com")
-  if mails.is_empty() { return false }
-  expect last_as_reply(mails).body.words().list().join(" ")
-    == "There's something new for you on the union's site. https://app.example"
-  true
-}
 
 test "a sealed complaint mails nobody, a match those who can see it, and a warning every owner"
     with scenarios {

@@ -2,12 +2,14 @@ import tasks
 import test_tabs { css }
 import server/scenarios { TestClient, becomes_true }
 import ./brokers
-import ./complaints { filing, statuses }
+import ./complaints
 import ./main { play }
 import ./matches
 import ./rows { Details }
+import ./helpers/replies { statuses }
+import ./helpers/steps { filing, payment_of }
 import ./helpers/users { enrolled, signed_in }
-import ./helpers/values { day_of, deccan, details_by, sharma }
+import ./helpers/values { deccan, details_by, sharma }
 
 pub data Cast { anil: TestClient, gurpreet: TestClient, ramesh: TestClient, secretary: TestClient }
 
@@ -51,15 +53,7 @@ pub fn file_unpaid(owner: TestClient, name: Str, amount: Rupees?, day: Str = "20
   _ = owner.send(Server.complaints.file(:listed(sharma().phone), :unpaid_balance, details))
 }
 
-pub fn payment_of(
-  amount: Rupees,
-  day: Str = "2027-03-01",
-  complaint: Int = 1,
-) -> calls.ExportCall<()> {
-  Server.payments.record(complaint, amount, day_of(day))
-}
-
-pub fn still_owed(viewer: TestClient) -> Int { viewer.send(Server.matches.one(1)).summary.owed }
+fn still_owed(viewer: TestClient) -> Int { viewer.send(Server.matches.one(1)).summary.owed }
 
 fn payments_seen_by(viewer: TestClient) -> List<Text> {
   viewer.send(Server.matches.one(1)).voices.flat_map(voice => {

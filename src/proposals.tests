@@ -5,28 +5,13 @@ import ./brokers { Broker }
 import ./complaints
 import ./demands { Proposed }
 import ./main { play }
-import ./matches { let_in }
-import ./news_mail { mailed_by }
-import ./payments { Cast, file_unpaid, payment_of, three_unpaid, unpaid }
+import ./matches
+import ./payments { Cast, file_unpaid, three_unpaid, unpaid }
 import ./people
+import ./helpers/replies { mailed_by, proposed_to, sees_no_proposal, tally_seen_by }
+import ./helpers/steps { declining, let_in, payment_of, proposing, sign_as, signing }
 import ./helpers/users { enrolled, id_of, signed_in }
 import ./helpers/values { application_of, day_of, sharma }
-
-pub fn proposing(
-  message: Message = "Pay what you owe.",
-  pay_by: Str = "2027-03-15",
-  id: Int = 1,
-) -> calls.ExportCall<()> {
-  Server.proposals.propose(id, message, day_of(pay_by))
-}
-
-pub fn proposed_to(viewer: TestClient, id: Int = 1) -> Proposed {
-  viewer.send(Server.demands.of_match(id)).proposed else panic("they see no proposal")
-}
-
-pub fn sees_no_proposal(viewer: TestClient) -> Bool {
-  viewer.send(Server.demands.of_match(1)).proposed is none
-}
 
 test "a demand is to be paid 1 to 60 days ahead, and a match has one proposal at a time"
     with scenarios {
@@ -105,30 +90,11 @@ test "with no proposal, letting an owner in mails nobody" with scenarios {
 
 // ## Answering
 
-// The call that this owner's screen would make, as it is now.
-pub fn signing(owner: TestClient, id: Int = 1) -> calls.ExportCall<()> {
-  Server.proposals.sign(Seen.of(proposed_to(owner, id: id).request else panic("they aren't asked")))
-}
-
-pub fn declining(owner: TestClient, id: Int = 1) -> calls.ExportCall<()> {
-  Server.proposals.decline(id, proposed_to(owner, id: id).tally.proposal_id)
-}
-
-pub fn sign_as(owners: [TestClient]) {
-  for owner in owners { owner.send(signing(owner)) }
-}
-
 pub fn all_signed() -> Cast {
   cast = three_unpaid()
   cast.secretary.send(proposing())
   sign_as([copy cast.anil, copy cast.gurpreet, copy cast.ramesh])
   cast
-}
-
-// How many signatures stand, and what they come to.
-pub fn tally_seen_by(viewer: TestClient) -> (Int, Int) {
-  tally = proposed_to(viewer).tally
-  (tally.signature_count, tally.total)
 }
 
 fn stances_seen_by(viewer: TestClient) -> List<(Text, demands.Stance)> {

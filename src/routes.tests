@@ -1,8 +1,9 @@
 import calls { Edit, Seen }
 import server/scenarios { TestClient, checkpoint, wait }
-import ./complaints { filing }
+import ./complaints
 import ./main { play }
 import ./people
+import ./helpers/steps { filing }
 import ./helpers/users { enrolled, id_of, signed_in }
 import ./helpers/values { details_by }
 

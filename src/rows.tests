@@ -1,17 +1,16 @@
 import calls { Edit }
 import test_tabs
 import server/scenarios { kill, start }
-import ./complaints { last_days, statuses }
+import ./complaints
 import ./demands { is_reminded }
-import ./letterhead {
-  expect_no_sender, expect_on_letterhead, letterhead_seen_by, open_latest_letter, save_letterhead,
-}
-import ./letters { issuing }
+import ./letterhead { expect_no_sender, expect_on_letterhead, open_latest_letter }
 import ./main { play, skip_to }
-import ./matches { names_seen_by }
+import ./matches
 import ./matching { complainant }
-import ./news_mail { mailed_by }
-import ./proposals { proposed_to, proposing, signing, tally_seen_by }
+import ./helpers/replies {
+  last_days, letterhead_seen_by, mailed_by, names_seen_by, proposed_to, statuses, tally_seen_by,
+}
+import ./helpers/steps { issuing, proposing, save_letterhead, signing }
 import ./helpers/users { signed_in }
 import ./helpers/values { details_by, sharma }
 

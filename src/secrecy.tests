@@ -5,15 +5,18 @@ import calls { Edit, Seen }
 import server/scenarios { TestClient, anonymous }
 import server/two_worlds
 import ./brokers
-import ./complaints { filing, filing_listed }
-import ./letters { issuing, long_match }
+import ./complaints
+import ./letters { long_match }
 import ./main { play }
 import ./matching { complainant }
-import ./payments { Cast, payment_of, three_unpaid, unpaid }
+import ./payments { Cast, three_unpaid, unpaid }
 import ./people
-import ./proposals { declining, proposing, sign_as, signing }
 import ./roll { Application }
-import ./warnings { seen_match, warn }
+import ./warnings
+import ./helpers/steps {
+  declining, filing, filing_listed, issuing, payment_of, proposing, seen_match, sign_as, signing,
+  warn,
+}
 import ./helpers/users { enrolled, id_of, joined, seen_application, signed_in }
 import ./helpers/values { application_of, deccan, details_by, sharma }
 

@@ -2,15 +2,14 @@ import calls { Edit }
 import test_tabs { css }
 import server/scenarios { TestClient, becomes_true, wait }
 import ./brokers
-import ./complaints { filing, filing_listed }
-import ./letters { issuing, latest_letter }
+import ./complaints
 import ./main { play }
-import ./matches { names_seen_by }
+import ./matches
 import ./matching { complainant }
-import ./news_mail { mailed_by }
 import ./payments { Cast, three_owed_alike }
 import ./profile
-import ./proposals { proposing, signing }
+import ./helpers/replies { latest_letter, mailed_by, names_seen_by }
+import ./helpers/steps { filing, filing_listed, issuing, proposing, seen_match, signing, warn }
 import ./helpers/users { enrolled, joined, signed_in }
 import ./helpers/values { application_of, day_of, deccan, details_by, sharma, truck_of }
 
@@ -19,15 +18,6 @@ pub fn three_agree() -> TestClient {
   anil = complainant("anil")
   _ = (complainant("bala"), complainant("chand"))
   anil
-}
-
-pub fn seen_match(viewer: TestClient, id: Int = 1) -> Seen<Summary> {
-  Seen.of(viewer.send(Server.matches.one(id)).summary)
-}
-
-pub fn warn(message: Message = "Take the full freight in advance.", id: Int = 1) {
-  secretary = signed_in("secretary")
-  secretary.send(Server.warnings.publish(seen_match(secretary, id: id), message))
 }
 
 // Enrols an owner, who makes the complaint that the warning is about.
