@@ -3,7 +3,7 @@ import test_tabs { BrowserTab, css }
 import server/scenarios { TestClient }
 import ../site/src/broker_search { drawn_search, odd_name, odd_town }
 import ./main { play }
-import ./payments { Cast, three_unpaid }
+import ./helpers/casts { Cast, three_unpaid }
 import ./helpers/steps { warn }
 import ./helpers/users { enrolled, signed_in }
 import ./helpers/values { deccan, phone_of, sharma }

@@ -2,8 +2,8 @@ import test_tabs { css }
 import server/scenarios { TestClient, anonymous, kill, start, wait }
 import ./brokers
 import ./main { play, skip_to }
-import ./matching { complainant }
 import ./profile
+import ./helpers/casts { complainant }
 import ./helpers/replies { last_days, statuses }
 import ./helpers/steps { filing }
 import ./helpers/users { enrolled, joined, signed_in }

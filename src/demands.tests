@@ -3,16 +3,17 @@ import test_tabs { BrowserTab, css }
 import server/scenarios { TestClient, becomes_true }
 import ./brokers
 import ./complaints
-import ./letters { long_match }
 import ./main { play, skip_to }
-import ./payments { Cast, file_unpaid, three_owed_alike, three_unpaid, unpaid }
-import ./proposals { all_signed }
+import ./proposals
 import ./roll { open_on_phone, tap_twice }
 import ./warnings
+import ./helpers/casts { Cast, all_signed, complainant, long_match, three_owed_alike, three_unpaid }
 import ./helpers/replies { issued_to, mailed_by, proposed_to, tally_seen_by }
-import ./helpers/steps { declining, issuing, let_in, payment_of, proposing, seen_match, sign_as }
+import ./helpers/steps {
+  complain, declining, issuing, let_in, payment_of, proposing, seen_match, sign_as,
+}
 import ./helpers/users { signed_in }
-import ./helpers/values { application_of, sharma }
+import ./helpers/values { application_of, details_by, sharma }
 
 fn replies_on(tab: BrowserTab) -> List<Text> {
   (names, answers) = (tab.texts(css(".replies strong")), tab.texts(css(".replies span")))
@@ -72,7 +73,7 @@ test "the secretary proposes a demand, the owners sign it, and it's issued"
 test "nothing is issued if the total changes while the secretary is being asked"
     with scenarios, test_tabs {
   play(() => {
-    Cast { anil, secretary, .. } = all_signed()
+    Cast { anil, secretary, .. } = all_signed(three_unpaid())
     office = secretary.open_tab("/matches/1")
     office.click("Issue the demand")
     anil.send(payment_of(40_000))
@@ -89,7 +90,7 @@ test "the secretary can tell a refusal from no answer, and another owner can't"
     with scenarios, test_tabs {
   play(() => {
     Cast { anil, secretary, .. } = three_unpaid()
-    dev = unpaid("dev", 5_000)
+    dev = complainant("dev", amount: 5_000)
     secretary.send(proposing())
     tab = dev.open_tab("/matches/1")
     expect tab.count(css(".proposal")) == 0
@@ -109,8 +110,8 @@ test "the secretary can tell a refusal from no answer, and another owner can't"
 
 test "an owner is asked to sign again for a later complaint" with scenarios, test_tabs {
   play(() => {
-    Cast { anil, secretary, .. } = all_signed()
-    file_unpaid(anil, "anil", 2_000)
+    Cast { anil, secretary, .. } = all_signed(three_unpaid())
+    complain(anil, details_by("anil", amount: 2_000))
     expect not is_reminded(anil)
     expect replies_on(secretary.open_tab("/matches/1"))[0]
       == "anil: Signed for ₹64,000. It leaves out 1 complaint."
@@ -177,7 +178,7 @@ test "nothing is signed if the amount or the proposal changes while its owner is
     tab.click("Sign")
     news = each("66000", "Pay today.")
     if news == "66000" {
-      file_unpaid(anil, "anil", 66_000)
+      complain(anil, details_by("anil", amount: 66_000))
     } else {
       secretary.send(Server.proposals.cancel(1, proposed_to(secretary).tally.proposal_id))
       secretary.send(proposing(message: "Pay today."))
@@ -212,7 +213,7 @@ test "a press on a proposal that has just been replaced signs nothing" with scen
 
 test "a proposal whose day has passed says so, until it's cancelled" with scenarios, test_tabs {
   play(() => {
-    secretary = all_signed().secretary
+    secretary = all_signed(three_unpaid()).secretary
     skip_to("2027-03-15")
     (office, notice) =
       (secretary.open_tab("/matches/1"), "The day to pay by has passed, so this can't be issued.")
@@ -253,8 +254,8 @@ fn letter_cards_on(tab: BrowserTab) -> List<Text> { tab.texts(css(".issued p, .i
 test "a letter has its lines and total, and nothing of anyone who declined, or of the site"
     with scenarios, test_tabs {
   play(() => {
-    Cast { anil, secretary, .. } = all_signed()
-    dev = unpaid("dev", 5_000)
+    Cast { anil, secretary, .. } = all_signed(three_unpaid())
+    dev = complainant("dev", amount: 5_000)
     let_in("dev")
     dev.send(declining(dev))
     anil.send(payment_of(40_000))
@@ -298,8 +299,8 @@ test "a letter has its lines and total, and nothing of anyone who declined, or o
 test "a printed letter has no menu or buttons, and all of its lines" with scenarios, test_tabs {
   test_tabs.browser_only()
   play(() => {
-    Cast { anil, secretary, .. } = all_signed()
-    for _ in 0..60 { file_unpaid(anil, "anil", 100) }
+    Cast { anil, secretary, .. } = all_signed(three_unpaid())
+    for _ in 0..60 { complain(anil, details_by("anil", amount: 100)) }
     sign_as([anil])
     secretary.send(issuing(secretary))
     office = secretary.open_tab("/matches/1")
@@ -312,7 +313,7 @@ test "a printed letter has no menu or buttons, and all of its lines" with scenar
 
 test "a match shows what's still owed on each letter, and its state" with scenarios, test_tabs {
   play(() => {
-    Cast { anil, gurpreet, ramesh, secretary } = all_signed()
+    Cast { anil, gurpreet, ramesh, secretary } = all_signed(three_unpaid())
     anil.send(payment_of(40_000))
     secretary.send(issuing(secretary))
     ramesh.send(payment_of(9_800))
@@ -364,7 +365,7 @@ test "an owner who has a balance is reminded until they answer, once they're let
     with scenarios, test_tabs {
   play(() => {
     Cast { anil, ramesh, secretary, .. } = three_unpaid()
-    dev = unpaid("dev", 5_000)
+    dev = complainant("dev", amount: 5_000)
     ramesh.send(payment_of(9_800))
     expect not is_reminded(anil)
     secretary.send(proposing())
@@ -384,7 +385,7 @@ test "after its pay-by day a proposal stays, but reminds and mails nobody"
   play(() => {
     Cast { anil, secretary, .. } = three_unpaid()
     secretary.send(proposing())
-    dev = unpaid("dev", 5_000)
+    dev = complainant("dev", amount: 5_000)
     skip_to("2027-03-15", at: "23:50")
     expect is_reminded(anil) and stage_shown_to(anil).has("Waiting for your answer")
 
@@ -402,7 +403,7 @@ test "an owner who's let in on the pay-by day is still mailed and reminded"
     with scenarios, test_tabs {
   play(() => {
     three_unpaid().secretary.send(proposing())
-    dev = unpaid("dev", 5_000)
+    dev = complainant("dev", amount: 5_000)
     skip_to("2027-03-15", at: "23:50")
     expect mailed_by(() => let_in("dev")) == ["dev"] and is_reminded(dev)
   })

@@ -5,14 +5,13 @@ import ./complaints
 import ./letters { LetterPage }
 import ./main { play }
 import ./matches
-import ./payments { Cast, owed_as, three_owed_alike, unpaid }
 import ./profile
-import ./proposals { all_signed }
+import ./helpers/casts { Cast, all_signed, complainant, three_owed_alike, three_unpaid }
 import ./helpers/replies {
   issued_to, latest_letter, letterhead_seen_by, mailed_by, proposed_to, tally_seen_by,
 }
 import ./helpers/steps {
-  clear_letterhead, declining, issuing, let_in, proposing, save_letterhead, sign_as, warn,
+  clear_letterhead, declining, issuing, let_in, save_letterhead, sign_as, warn,
 }
 import ./helpers/users { enrolled, invited, signed_in }
 import ./helpers/values { application_of, details_by, phone_of, sharma, truck_of, vidarbha }
@@ -189,7 +188,7 @@ pub fn expect_no_sender(tab: BrowserTab) {
 
 fn signed_with_letterhead() -> Cast {
   save_letterhead(signed_in("secretary"))
-  all_signed()
+  all_signed(three_unpaid())
 }
 
 test "a letter begins and ends with the letterhead, on an owner's copy too"
@@ -277,7 +276,7 @@ test "a letter keeps the letterhead that it was issued with" with scenarios {
 
 test "the letterhead can name an owner in the match only if they sign" with scenarios {
   play(() => {
-    (secretary, dev) = (all_signed().secretary, unpaid("dev", 5_000))
+    (secretary, dev) = (all_signed(three_unpaid()).secretary, complainant("dev", amount: 5_000))
     naming = each(to_ring("Dev"), at_address("Behind {application_of("dev").truck}"))
     save_letterhead(secretary, new: naming)
     expect secretary.send(issuing(secretary)) fails e and e.message.contains("in the letterhead")
@@ -291,19 +290,13 @@ test "the letterhead can name an owner in the match only if they sign" with scen
   })
 }
 
-fn three_alike_signed() -> Cast {
-  cast = three_owed_alike()
-  cast.secretary.send(proposing())
-  sign_as([copy cast.anil, copy cast.gurpreet, copy cast.ramesh])
-  cast
-}
-
 // Four more owners are in the match, and haven't signed.
 fn secretary_of_seven() -> TestClient {
-  secretary = three_alike_signed().secretary
-  owed_as("dev", "Dev Prakash Patil").send(Server.profile.add_truck(truck_of("MH 31 CB 1004")))
-  _ = (owed_as("farid", "Farid Khan"), owed_as("mohan", "Mohan Patil"))
-  _ = owed_as("shivaji", "Shivaji Gandhi")
+  secretary = all_signed(three_owed_alike()).secretary
+  complainant("dev", name: "Dev Prakash Patil")
+    .send(Server.profile.add_truck(truck_of("MH 31 CB 1004")))
+  _ = (complainant("farid", name: "Farid Khan"), complainant("mohan", name: "Mohan Patil"))
+  _ = complainant("shivaji", name: "Shivaji Gandhi")
   for login in ["dev", "farid", "mohan", "shivaji"] { let_in(login) }
   secretary
 }
@@ -354,9 +347,9 @@ fn give_phone(owner: TestClient, login: Str, phone: Str) {
 test "an owner who gives the union's phone as his own stops no letter, and the secretary is told"
     with scenarios, test_tabs {
   play(() => {
-    Cast { anil, secretary, .. } = three_alike_signed()
+    Cast { anil, secretary, .. } = all_signed(three_owed_alike())
     save_letterhead(secretary)
-    dev = owed_as("dev", "Dev Prakash Patil")
+    dev = complainant("dev", name: "Dev Prakash Patil")
     secretary.send(Server.matches.decide(1, application_of("dev").card, false))
     give_phone(dev, "dev", "98900 12345")
     imran = enrolled("imran")
@@ -384,8 +377,8 @@ test "an owner who gives the union's phone as his own stops no letter, and the s
 test "the secretary is told of each owner with no line whose phone is anywhere on the letterhead"
     with scenarios {
   play(() => {
-    Cast { anil, secretary, .. } = three_alike_signed()
-    (dev, farid) = (owed_as("dev", "Dev Patil"), owed_as("farid", "Farid Khan"))
+    Cast { anil, secretary, .. } = all_signed(three_owed_alike())
+    (dev, farid) = (complainant("dev", name: "Dev Patil"), complainant("farid", name: "Farid Khan"))
     for login in ["dev", "farid"] { let_in(login) }
     save_letterhead(secretary, new: at_address("Transport Nagar\nPhone ०७१२-२५५४४३३"))
     call = issuing(secretary)

@@ -4,13 +4,12 @@ import server/scenarios { TestClient, kill, start }
 import ./brokers
 import ./complaints
 import ./main { play, skip_to }
-import ./payments { Cast, file_unpaid, three_unpaid, unpaid }
 import ./people
-import ./proposals { all_signed }
+import ./helpers/casts { Cast, all_signed, complainant, long_match, three_unpaid }
 import ./helpers/replies { issued_to, latest_letter, mailed_by, sees_no_proposal }
-import ./helpers/steps { declining, issuing, let_in, payment_of, proposing, sign_as }
+import ./helpers/steps { complain, declining, issuing, let_in, payment_of, proposing, sign_as }
 import ./helpers/users { enrolled, id_of, signed_in }
-import ./helpers/values { application_of, day_of, sharma }
+import ./helpers/values { application_of, day_of, details_by, sharma }
 
 fn lines_seen_by(viewer: TestClient) -> (List<Text>, Int) {
   letter = latest_letter(viewer)
@@ -69,7 +68,7 @@ type Setback = declines | is_suspended | is_paid | is_too_late
 test "issuing is refused once a signature is lost or the day has passed, even from an old screen"
     with scenarios {
   play(() => {
-    Cast { ramesh, secretary, .. } = all_signed()
+    Cast { ramesh, secretary, .. } = all_signed(three_unpaid())
     (earlier, id) = (issuing(secretary), id_of(secretary, "ramesh"))
     setback = each(Setback.all)
     match setback {
@@ -95,7 +94,7 @@ test "issuing is refused once a signature is lost or the day has passed, even fr
 
 test "it's issued through its pay-by day, and for the total that the secretary saw" with scenarios {
   play(() => {
-    Cast { anil, secretary, .. } = all_signed()
+    Cast { anil, secretary, .. } = all_signed(three_unpaid())
     earlier = issuing(secretary)
     anil.send(payment_of(1))
     skip_to("2027-03-15", at: "23:58")
@@ -107,8 +106,8 @@ test "it's issued through its pay-by day, and for the total that the secretary s
 
 test "only those who signed are named and mailed" with scenarios {
   play(() => {
-    secretary = all_signed().secretary
-    dev = unpaid("dev", 5_000)
+    secretary = all_signed(three_unpaid()).secretary
+    dev = complainant("dev", amount: 5_000)
     is_let_in = each(false, true)
     if is_let_in {
       let_in("dev")
@@ -132,8 +131,8 @@ test "only those who signed are named and mailed" with scenarios {
 
 test "a later complaint is in the letter only if its owner has signed again" with scenarios {
   play(() => {
-    Cast { anil, secretary, .. } = all_signed()
-    file_unpaid(anil, "anil", 2_000)
+    Cast { anil, secretary, .. } = all_signed(three_unpaid())
+    complain(anil, details_by("anil", amount: 2_000))
     (signs_again, expected) = each((false, (4, 134_300)), (true, (5, 136_300)))
     if signs_again { sign_as([anil]) }
     secretary.send(issuing(secretary))
@@ -150,7 +149,7 @@ test "the words are checked again on issuing" with scenarios {
     sign_as([anil, gurpreet, ramesh])
     reason = each("Cancel this proposal", "put that right under Brokers")
     if reason == "Cancel this proposal" {
-      _ = unpaid("kamal", 100)
+      _ = complainant("kamal", amount: 100)
     } else {
       named = Broker { ..sharma(), town: "{application_of("anil").truck}" }
       _ = secretary.send(Server.brokers.correct(sharma().phone, Edit.of(sharma(), named)))
@@ -162,27 +161,13 @@ test "the words are checked again on issuing" with scenarios {
 
 test "a letter has its broker as they're listed on that day, or were last listed" with scenarios {
   play(() => {
-    secretary = all_signed().secretary
+    secretary = all_signed(three_unpaid()).secretary
     renamed = Broker { ..sharma(), name: "Sharma Carriers" }
     _ = secretary.send(Server.brokers.correct(sharma().phone, Edit.of(sharma(), renamed)))
     if each(false, true) { secretary.send(Server.brokers.remove(Seen.of(renamed))) }
     secretary.send(issuing(secretary))
     expect latest_letter(secretary).broker == renamed
   })
-}
-
-// Makes match 1 go on until 10 September, when Anil can't see Harpal, and Dev sees everyone.
-pub fn long_match() {
-  _ = three_unpaid()
-  skip_to("2027-08-20")
-  for (name, amount) in [("dev", 5_000), ("farid", 7_000)] {
-    _ = unpaid(name, rows.Rupees.of(amount), day: "2027-08-01")
-    let_in(name)
-  }
-
-  skip_to("2027-09-10")
-  _ = unpaid("harpal", 3_000, day: "2027-08-01")
-  let_in("harpal")
 }
 
 fn issue_signed_by(names: [Str]) {
@@ -227,7 +212,7 @@ test "a letter that has no line for an owner to see isn't shown to them" with sc
 
 test "a refusal that races the issuing either wins or is refused" with scenarios {
   play(() => {
-    Cast { ramesh, secretary, .. } = all_signed()
+    Cast { ramesh, secretary, .. } = all_signed(three_unpaid())
     (clients, racing) = (
       [copy ramesh, copy secretary, copy secretary],
       [declining(ramesh), issuing(secretary), issuing(secretary)],
@@ -244,7 +229,7 @@ test "a letter is made whole, and once, even if the server crashes or its disk f
     with scenarios {
   set_time_limit(5m)
   play(() => {
-    secretary = all_signed().secretary
+    secretary = all_signed(three_unpaid()).secretary
     (same_call, call) = (secretary.with_header("idempotency-key", "issue"), issuing(secretary))
     _ = simulate(() => same_call.post_call(call))
     same_call.send(call)

@@ -2,30 +2,31 @@ import test_tabs { css }
 import server/scenarios { TestClient, becomes_true }
 import ./complaints
 import ./main { play, skip_to }
-import ./matching { complainant }
+import ./rows { Rupees }
+import ./helpers/casts { complainant }
 import ./helpers/replies { names_seen_by }
-import ./helpers/steps { filing, let_in }
+import ./helpers/steps { complain, filing, let_in }
 import ./helpers/users { enrolled, signed_in }
-import ./helpers/values { application_of, details_by, sharma }
+import ./helpers/values { application_of, details_by }
 
-fn file_for(owner: TestClient, name: Str, day: Str, amount: rows.Rupees?) {
-  details = Details { ..details_by(name, day), amount, story: "{name} on {day}" }
-  _ = owner.send(Server.complaints.file(:unlisted(sharma()), :unpaid_balance, details))
+// Its story tells it from the others on the screen.
+fn dated_story(name: Str, day: Str, amount: Rupees?) -> Details {
+  Details { ..details_by(name, day, amount: amount), story: "{name} on {day}" }
 }
 
 test "the owners and the secretary read each other's accounts, and the same figures"
     with scenarios, test_tabs {
   play(() => {
     (anil, bala, chand) = (enrolled("anil"), enrolled("bala"), enrolled("chand"))
-    file_for(anil, "anil", "2027-02-20", 90_000)
-    file_for(anil, "anil", "2026-12-05", 35_500)
-    file_for(bala, "bala", "2026-11-01", none)
+    complain(anil, dated_story("anil", "2027-02-20", 90_000))
+    complain(anil, dated_story("anil", "2026-12-05", 35_500))
+    complain(bala, dated_story("bala", "2026-11-01", none))
     _ = bala.send(filing("bala", heading: :bounced_cheque))
     is_secretary = each(false, true)
     tab = (if is_secretary { signed_in("secretary") } else { anil }).open_tab("/matches")
     expect tab.is_visible("There are none yet. One appears here when three owners agree.")
 
-    file_for(chand, "chand", "2027-01-15", 700)
+    complain(chand, dated_story("chand", "2027-01-15", 700))
     expect becomes_true(15s, () => tab.count(css(".tile")) == 1)
     expect tab.texts(css(".facts > *")) == ["3 owners", "₹1,26,200 owed", "Opened 1 Mar 2027"]
     tab.click("Sharma Roadlines: Unpaid balance")
@@ -92,7 +93,7 @@ test "a complaint that's settled stays in its match, and comes off what's owed"
     with scenarios, test_tabs {
   play(() => {
     (anil, bala) = (enrolled("anil"), complainant("bala"))
-    file_for(anil, "anil", "2027-02-20", 5_000)
+    complain(anil, details_by("anil", "2027-02-20", amount: 5_000))
     expect anil.send(Server.complaints.set_settled(1, true)) fails e and e.kind is :not_found
     _ = complainant("chand")
 
@@ -114,20 +115,14 @@ fn figures_seen_by(viewer: TestClient) -> (Int, Int, Int) {
   (summary.owner_count, summary.owed, summary.waiting_count)
 }
 
-fn owed(name: Str, amount: rows.Rupees) -> TestClient {
-  owner = enrolled(name)
-  file_for(owner, name, "2027-02-10", amount)
-  owner
-}
-
 test "a fourth owner waits for the secretary, though there's no warning yet" with scenarios {
   play(() => {
-    three = ["anil", "gurpreet", "ramesh"].map(name => owed(name, 10_000))
+    three = ["anil", "gurpreet", "ramesh"].map(name => complainant(name, amount: 10_000))
     for owner in three {
       expect names_seen_by(owner) == ["anil", "gurpreet", "ramesh"]
     }
 
-    dev = owed("dev", 5_000)
+    dev = complainant("dev", amount: 5_000)
     expect names_seen_by(dev) == ["dev"] and figures_seen_by(dev) == (1, 5_000, 1)
     for owner in three { expect figures_seen_by(owner) == (3, 30_000, 0) }
     expect figures_seen_by(signed_in("secretary")) == (4, 35_000, 1)
@@ -139,9 +134,13 @@ test "a fourth owner waits for the secretary, though there's no warning yet" wit
 
 test "a further complaint from an owner who's already in doesn't wait" with scenarios {
   play(() => {
-    (anil, gurpreet, _) = (owed("anil", 10_000), owed("gurpreet", 10_000), owed("ramesh", 10_000))
-    dev = owed("dev", 5_000)
-    file_for(anil, "anil", "2027-02-20", 2_000)
+    (anil, gurpreet, _) = (
+      complainant("anil", amount: 10_000),
+      complainant("gurpreet", amount: 10_000),
+      complainant("ramesh", amount: 10_000),
+    )
+    dev = complainant("dev", amount: 5_000)
+    complain(anil, details_by("anil", "2027-02-20", amount: 2_000))
     expect figures_seen_by(gurpreet) == (3, 32_000, 0) and figures_seen_by(dev) == (1, 5_000, 1)
   })
 }

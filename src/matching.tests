@@ -11,17 +11,11 @@ import ./people
 import ./profile
 import ./rows { Complaint, Details }
 import ./state { seal, union_of }
+import ./helpers/casts { complainant }
 import ./helpers/replies { last_days, names_seen_by, statuses }
 import ./helpers/steps { filing, let_in }
 import ./helpers/users { enrolled, id_of, signed_in }
 import ./helpers/values { day_of, deccan, details_by, report_by, sharma, truck_of }
-
-// Enrols an owner, who complains about Sharma's unpaid balance.
-pub fn complainant(name: Str, day: Str = "2027-02-10") -> TestClient {
-  owner = enrolled(name)
-  _ = owner.send(filing(name, day))
-  owner
-}
 
 test "the third owner opens all three complaints, which outlasts a restart" with scenarios {
   play(() => {

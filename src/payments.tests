@@ -1,57 +1,13 @@
 import tasks
 import test_tabs { css }
 import server/scenarios { TestClient, becomes_true }
-import ./brokers
 import ./complaints
 import ./main { play }
 import ./matches
-import ./rows { Details }
+import ./helpers/casts { Cast, complainant, three_unpaid }
 import ./helpers/replies { statuses }
-import ./helpers/steps { filing, payment_of }
-import ./helpers/users { enrolled, signed_in }
-import ./helpers/values { deccan, details_by, sharma }
-
-pub data Cast { anil: TestClient, gurpreet: TestClient, ramesh: TestClient, secretary: TestClient }
-
-// Makes match 1, about Sharma Roadlines, who is listed and owes these three ₹1,34,300.
-pub fn three_unpaid() -> Cast {
-  secretary = signed_in("secretary")
-  secretary.send(Server.brokers.add(sharma()))
-  (anil, gurpreet) = (unpaid("anil", 64_000), unpaid("gurpreet", 18_500))
-  file_unpaid(gurpreet, "gurpreet", 42_000)
-  Cast { anil, gurpreet, ramesh: unpaid("ramesh", 9_800), secretary }
-}
-
-// The same match, but these have their full names, and each is owed ₹12,000.
-pub fn three_owed_alike() -> Cast {
-  secretary = signed_in("secretary")
-  secretary.send(Server.brokers.add(sharma()))
-  Cast {
-    anil: owed_as("anil", "Anil Deshmukh"),
-    gurpreet: owed_as("gurpreet", "Gurpreet Singh"),
-    ramesh: owed_as("ramesh", "Ramesh Yadav"),
-    secretary,
-  }
-}
-
-// Enrols an owner under their full name, who complains that Sharma owes them ₹12,000.
-pub fn owed_as(login: Str, name: rows.Name) -> TestClient {
-  owner = enrolled(login, name: name)
-  file_unpaid(owner, login, 12_000)
-  owner
-}
-
-// Enrols an owner, who complains that Sharma owes them this much.
-pub fn unpaid(name: Str, amount: Rupees?, day: Str = "2027-02-10") -> TestClient {
-  owner = enrolled(name)
-  file_unpaid(owner, name, amount, day: day)
-  owner
-}
-
-pub fn file_unpaid(owner: TestClient, name: Str, amount: Rupees?, day: Str = "2027-02-10") {
-  details = Details { ..details_by(name, day), amount }
-  _ = owner.send(Server.complaints.file(:listed(sharma().phone), :unpaid_balance, details))
-}
+import ./helpers/steps { complain, filing, payment_of }
+import ./helpers/values { deccan, details_by }
 
 fn still_owed(viewer: TestClient) -> Int { viewer.send(Server.matches.one(1)).summary.owed }
 
@@ -101,7 +57,7 @@ test "nobody records or removes a payment of another owner's" with scenarios {
 test "a payment needs a matched complaint that has an amount" with scenarios {
   play(() => {
     anil = three_unpaid().anil
-    file_unpaid(anil, "anil", none)
+    complain(anil, details_by("anil", amount: none))
     _ = anil.send(filing("anil", broker: deccan()))
     expect anil.send(payment_of(1, complaint: 2)) fails e and e.message.contains("no amount")
     expect anil.send(payment_of(1, complaint: each(3, 4))) fails e and e.kind is :not_found
@@ -126,7 +82,7 @@ test "a complaint that's paid in full still counts as a voice" with scenarios {
     anil.send(payment_of(64_000))
     ramesh.send(payment_of(9_800))
     expect anil.send(Server.matches.one(1)).summary.owner_count == 3
-    expect statuses(unpaid("dev", 5_000)) == [:matched(1)]
+    expect statuses(complainant("dev", amount: 5_000)) == [:matched(1)]
   })
 }
 
@@ -169,7 +125,7 @@ test "an owner records a payment and removes it, while the others watch" with sc
 test "a complaint with no amount has no button to record a payment" with scenarios, test_tabs {
   play(() => {
     anil = three_unpaid().anil
-    file_unpaid(anil, "anil", none)
+    complain(anil, details_by("anil", amount: none))
     tab = anil.open_tab("/complaints")
     expect tab.count(css(".complaint")) == 2
       and tab.texts(css(".complaint button")) == ["Record a payment"]

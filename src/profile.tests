@@ -1,7 +1,7 @@
 import test_tabs { css }
 import server/scenarios
 import ./main { play }
-import ./warnings { three_agree }
+import ./helpers/casts { three_agree }
 import ./helpers/steps { warn }
 import ./helpers/users { enrolled, signed_in }
 import ./helpers/values { application_of, truck_of }

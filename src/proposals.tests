@@ -6,12 +6,13 @@ import ./complaints
 import ./demands { Proposed }
 import ./main { play }
 import ./matches
-import ./payments { Cast, file_unpaid, three_unpaid, unpaid }
+import ./payments
 import ./people
+import ./helpers/casts { Cast, all_signed, complainant, three_unpaid }
 import ./helpers/replies { mailed_by, proposed_to, sees_no_proposal, tally_seen_by }
-import ./helpers/steps { declining, let_in, payment_of, proposing, sign_as, signing }
+import ./helpers/steps { complain, declining, let_in, payment_of, proposing, sign_as, signing }
 import ./helpers/users { enrolled, id_of, signed_in }
-import ./helpers/values { application_of, day_of, sharma }
+import ./helpers/values { application_of, day_of, details_by, sharma }
 
 test "a demand is to be paid 1 to 60 days ahead, and a match has one proposal at a time"
     with scenarios {
@@ -32,7 +33,7 @@ test "a demand is to be paid 1 to 60 days ahead, and a match has one proposal at
 test "a proposal is refused if its words name an owner, or its broker isn't listed" with scenarios {
   play(() => {
     secretary = three_unpaid().secretary
-    _ = unpaid("dev", 5_000)
+    _ = complainant("dev", amount: 5_000)
     message: Message =
       each("Pay Ramesh first", "And Dev", "Ring {application_of("anil").contact.phone}")
     expect secretary.send(proposing(message: message)) fails e
@@ -71,7 +72,7 @@ test "a proposal is mailed to the owners who have a balance, once they're let in
   play(() => {
     Cast { ramesh, secretary, .. } = three_unpaid()
     ramesh.send(payment_of(9_800))
-    dev = unpaid("dev", 5_000)
+    dev = complainant("dev", amount: 5_000)
     expect mailed_by(() => secretary.send(proposing())) == ["anil", "gurpreet"]
     expect sees_no_proposal(dev) and not sees_no_proposal(ramesh)
 
@@ -83,19 +84,12 @@ test "a proposal is mailed to the owners who have a balance, once they're let in
 
 test "with no proposal, letting an owner in mails nobody" with scenarios {
   play(() => {
-    _ = (three_unpaid(), unpaid("dev", 5_000))
+    _ = (three_unpaid(), complainant("dev", amount: 5_000))
     expect mailed_by(() => let_in("dev")).is_empty()
   })
 }
 
 // ## Answering
-
-pub fn all_signed() -> Cast {
-  cast = three_unpaid()
-  cast.secretary.send(proposing())
-  sign_as([copy cast.anil, copy cast.gurpreet, copy cast.ramesh])
-  cast
-}
 
 fn stances_seen_by(viewer: TestClient) -> List<(Text, demands.Stance)> {
   proposed_to(viewer).replies.map(it => (copy it.name, it.stance))
@@ -145,7 +139,7 @@ test "an owner can change their answer, and only the secretary can tell declinin
 test "a signature stands while its owner isn't suspended, and has a balance that it covers"
     with scenarios {
   play(() => {
-    Cast { anil, ramesh, secretary, .. } = all_signed()
+    Cast { anil, ramesh, secretary, .. } = all_signed(three_unpaid())
     id = id_of(secretary, "ramesh")
     (by, lapse, revive) = each(
       (copy secretary, Server.people.set_disabled(id, true), Server.people.set_disabled(id, false)),
@@ -175,7 +169,7 @@ test "a signature covers only the complaints that were shown" with scenarios {
     expect proposed_to(secretary).replies.map(it => it.unsigned_count) == [1, 1, 1]
 
     earlier = signing(anil)
-    file_unpaid(anil, "anil", 2_000)
+    complain(anil, details_by("anil", amount: 2_000))
     expect anil.send(earlier) fails e and e.code == "changed_elsewhere"
     sign_as([anil, gurpreet])
     expect tally_seen_by(secretary) == (2, 126_500)
@@ -184,7 +178,7 @@ test "a signature covers only the complaints that were shown" with scenarios {
 
 test "an owner with no balance can't sign, but can take a signature back" with scenarios {
   play(() => {
-    Cast { ramesh, secretary, .. } = all_signed()
+    Cast { ramesh, secretary, .. } = all_signed(three_unpaid())
     ramesh.send(payment_of(9_800))
     expect ramesh.send(signing(ramesh)) fails e and e.message == "You have no balance to sign for."
     ramesh.send(declining(ramesh))
@@ -196,7 +190,7 @@ test "an owner with no balance can't sign, but can take a signature back" with s
 test "nobody answers for another, or before they're let in" with scenarios {
   play(() => {
     Cast { anil, gurpreet, secretary, .. } = three_unpaid()
-    (dev, stranger) = (unpaid("dev", 5_000), enrolled("esha"))
+    (dev, stranger) = (complainant("dev", amount: 5_000), enrolled("esha"))
     secretary.send(proposing())
     expect gurpreet.send(signing(anil)) fails e and e.code == "changed_elsewhere"
     answer = each(signing(anil), declining(anil))
@@ -210,7 +204,7 @@ test "nobody answers for another, or before they're let in" with scenarios {
 test "a secretary who's waiting as an owner can't answer" with scenarios {
   play(() => {
     Cast { anil, secretary, .. } = three_unpaid()
-    _ = unpaid("dev", 5_000)
+    _ = complainant("dev", amount: 5_000)
     secretary.send(Server.people.set_role(id_of(secretary, "dev"), :secretary))
     secretary.send(proposing())
     dev = signed_in("dev")
@@ -222,7 +216,7 @@ test "a secretary who's waiting as an owner can't answer" with scenarios {
 test "the same demand, proposed again, has no signatures and can't be signed from the old screen"
     with scenarios {
   play(() => {
-    Cast { anil, secretary, .. } = all_signed()
+    Cast { anil, secretary, .. } = all_signed(three_unpaid())
     earlier = each(signing(anil), declining(anil))
     secretary.send(Server.proposals.cancel(1, proposed_to(secretary).tally.proposal_id))
     secretary.send(proposing())

@@ -6,7 +6,7 @@ import ./demands { is_reminded }
 import ./letterhead { expect_no_sender, expect_on_letterhead, open_latest_letter }
 import ./main { play, skip_to }
 import ./matches
-import ./matching { complainant }
+import ./helpers/casts { complainant }
 import ./helpers/replies {
   last_days, letterhead_seen_by, mailed_by, names_seen_by, proposed_to, statuses, tally_seen_by,
 }

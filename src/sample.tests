@@ -4,12 +4,12 @@ import test_tabs { BoundingBox, BrowserTab, css }
 import server/scenarios { TestClient }
 import ../share/headings { Heading }
 import ./brokers
-import ./complaints
 import ./main { play }
 import ./matches
 import ./people
 import ./rows { Application, Broker, Details, Story }
 import ./warnings
+import ./helpers/steps { complain }
 import ./helpers/users { applicant, enrolled, id_of, signed_in }
 import ./helpers/values { application_of, day_of, deccan, phone_of, sharma }
 
@@ -97,7 +97,7 @@ fn add_complaint(
 ) {
   truck = application_of(login).truck
   details = Details { happened_on: day_of(day), truck, route: "Nagpur to Hyderabad", amount, story }
-  _ = signed_in(login).send(Server.complaints.file(:listed(broker.phone), heading, details))
+  complain(signed_in(login), details, broker, heading)
 }
 
 test "the secretary sees the sample's two matches, newest first" with scenarios, test_tabs {

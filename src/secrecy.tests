@@ -6,13 +6,11 @@ import server/scenarios { TestClient, anonymous }
 import server/two_worlds
 import ./brokers
 import ./complaints
-import ./letters { long_match }
 import ./main { play }
-import ./matching { complainant }
-import ./payments { Cast, three_unpaid, unpaid }
 import ./people
 import ./roll { Application }
 import ./warnings
+import ./helpers/casts { Cast, complainant, long_match, three_unpaid }
 import ./helpers/steps {
   declining, filing, filing_listed, issuing, payment_of, proposing, seen_match, sign_as, signing,
   warn,
@@ -149,7 +147,7 @@ test "nobody who's waiting, or outside the match, can tell that there's a demand
   set_time_limit(10m)
   two_worlds.run(play, worlds => {
     Cast { anil, gurpreet, ramesh, secretary } = three_unpaid()
-    (dev, esha) = (unpaid("dev", 5_000), enrolled("esha"))
+    (dev, esha) = (complainant("dev", amount: 5_000), enrolled("esha"))
     _ = worlds.secretly(owner: secretary, outsiders: [dev, esha], () => {
       secretary.send(proposing())
       sign_as([copy anil, copy gurpreet, copy ramesh])

@@ -5,27 +5,12 @@ import ./brokers
 import ./complaints
 import ./main { play }
 import ./matches
-import ./matching { complainant }
-import ./payments { Cast, three_owed_alike }
 import ./profile
+import ./helpers/casts { Cast, complainant, three_agree, three_owed_alike }
 import ./helpers/replies { latest_letter, mailed_by, names_seen_by }
 import ./helpers/steps { filing, filing_listed, issuing, proposing, seen_match, signing, warn }
 import ./helpers/users { enrolled, joined, signed_in }
 import ./helpers/values { application_of, day_of, deccan, details_by, sharma, truck_of }
-
-// Makes match 1, and returns one of its owners, Anil.
-pub fn three_agree() -> TestClient {
-  anil = complainant("anil")
-  _ = (complainant("bala"), complainant("chand"))
-  anil
-}
-
-// Enrols an owner, who makes the complaint that the warning is about.
-fn latecomer(name: Str) -> TestClient {
-  owner = enrolled(name)
-  _ = owner.send(filing_listed(name))
-  owner
-}
 
 test "members learn of a match only from its warning, which lists the broker" with scenarios {
   play(() => {
@@ -93,7 +78,7 @@ test "copying a warning into a complaint shows no names, until the secretary agr
   play(() => {
     (anil, secretary, card) = (three_agree(), signed_in("secretary"), application_of("dev").card)
     warn()
-    (dev, esha) = (latecomer("dev"), latecomer("esha"))
+    (dev, esha) = (complainant("dev"), complainant("esha"))
     _ = (dev.send(filing_listed("dev")), anil.send(filing_listed("anil")))
     expect dev.send(Server.matches.decide(1, card, true)) fails e and e.kind is :forbidden
     if each(true, false) { secretary.send(Server.matches.decide(1, card, false)) }
@@ -398,7 +383,7 @@ test "the secretary publishes, replaces and lifts a warning, as a member watches
       expect not tab.screen().contains(secret)
     }
 
-    _ = latecomer("esha")
+    _ = complainant("esha")
     office.reload()
     expect tab.is_visible("Reported by 3 owners · Published 1 Mar 2027")
     office.click("Write a new warning")
@@ -444,7 +429,7 @@ test "a latecomer is told to wait, and the secretary lets them in" with scenario
       signed_in("secretary").send(Server.brokers.add(sharma()))
     }
 
-    (tab, office) = (latecomer("dev").open_tab("/"), signed_in("secretary").open_tab("/matches"))
+    (tab, office) = (complainant("dev").open_tab("/"), signed_in("secretary").open_tab("/matches"))
     expect tab.count(css(".reminder")) == 0
     tab.visit("/matches/1")
     expect tab.has_text(css(".voice"), "after the match formed, so the secretary checks it")

@@ -3,19 +3,32 @@
 import calls { Edit, Seen }
 import server/scenarios { TestClient }
 import ../../share/headings { Heading }
-import ../complaints
+import ../brokers
+import ../complaints { BrokerChoice }
 import ../letterhead
 import ../letters
 import ../matches { Summary }
 import ../payments
 import ../proposals
-import ../rows { Broker, Letterhead, Message, Rupees }
+import ../rows { Broker, Details, Letterhead, Message, Rupees }
 import ../warnings
 import ./replies { letterhead_seen_by, proposed_to }
 import ./users { signed_in }
 import ./values { application_of, day_of, details_by, sharma, vidarbha }
 
 // ## Complaints
+
+// Files a complaint as the form would, by choosing the broker from the list if they're on it.
+pub fn complain(
+  owner: TestClient,
+  details: Details,
+  broker: Broker = sharma(),
+  heading: Heading = :unpaid_balance,
+) {
+  is_listed = owner.send(Server.brokers.list()).any(it => it.phone == broker.phone)
+  choice: BrokerChoice = if is_listed { :listed(broker.phone) } else { :unlisted(broker) }
+  _ = owner.send(Server.complaints.file(choice, heading, details))
+}
 
 // The call with which this owner would complain about a broker who isn't listed.
 pub fn filing(
@@ -27,6 +40,7 @@ pub fn filing(
   Server.complaints.file(:unlisted(broker), heading, details_by(name, day))
 }
 
+// The same, for a broker who is.
 pub fn filing_listed(name: Str, broker: Broker = sharma()) -> calls.ExportCall<Int?> {
   Server.complaints.file(:listed(broker.phone), :unpaid_balance, details_by(name))
 }

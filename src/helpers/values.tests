@@ -2,7 +2,7 @@
 import time { Date }
 import ../../share/phone { Phone }
 import ../../share/registration { Registration }
-import ../rows { Application, Broker, Complaint, Contact, Details, Letterhead, Report }
+import ../rows { Application, Broker, Complaint, Contact, Details, Letterhead, Report, Rupees }
 
 pub fn phone_of(text: Str) -> Phone { Phone.read(text) else panic("not a phone number") }
 
@@ -41,12 +41,12 @@ pub fn application_of(name: Str) -> Application {
 }
 
 // A scene starts on 2027-03-01.
-pub fn details_by(name: Str, day: Str = "2027-02-10") -> Details {
+pub fn details_by(name: Str, day: Str = "2027-02-10", amount: Rupees? = 12_000) -> Details {
   Details {
     happened_on: day_of(day),
     truck: application_of(name).truck,
     route: "Nagpur to Pune",
-    amount: 12_000,
+    amount,
     story: "This is what happened to {name}.",
   }
 }
