@@ -1,9 +1,9 @@
 import random
 import test_tabs { BrowserTab, css }
 import server/scenarios { TestClient }
-import ../site/src/broker_search { drawn_search, odd_name, odd_town }
 import ./main { play }
 import ./helpers/casts { Cast, three_unpaid }
+import ./helpers/searches { drawn_search, odd_name, odd_town }
 import ./helpers/steps { warn }
 import ./helpers/users { enrolled, signed_in }
 import ./helpers/values { deccan, phone_of, sharma }

@@ -5,13 +5,11 @@ import ./brokers
 import ./complaints
 import ./main { play, skip_to }
 import ./proposals
-import ./roll { open_on_phone, tap_twice }
 import ./warnings
 import ./helpers/casts { Cast, all_signed, complainant, long_match, three_owed_alike, three_unpaid }
 import ./helpers/replies { issued_to, mailed_by, proposed_to, tally_seen_by }
-import ./helpers/steps {
-  complain, declining, issuing, let_in, payment_of, proposing, seen_match, sign_as,
-}
+import ./helpers/screens { is_reminded, open_on_phone, tap_twice }
+import ./helpers/steps { complain, declining, issuing, let_in, payment_of, proposing, seen_match, sign_as }
 import ./helpers/users { signed_in }
 import ./helpers/values { application_of, details_by, sharma }
 
@@ -352,10 +350,6 @@ test "in a long match, two who sign one letter aren't sent each other's names"
 }
 
 // ## The first screen, and the list of matches
-
-pub fn is_reminded(owner: TestClient) -> Bool {
-  owner.open_tab("/").is_visible("1 demand is waiting for your answer")
-}
 
 fn stage_shown_to(viewer: TestClient) -> List<Text> {
   viewer.open_tab("/matches").texts(css(".demand span"))

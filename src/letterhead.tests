@@ -10,6 +10,7 @@ import ./helpers/casts { Cast, all_signed, complainant, three_owed_alike, three_
 import ./helpers/replies {
   issued_to, latest_letter, letterhead_seen_by, mailed_by, proposed_to, tally_seen_by,
 }
+import ./helpers/screens { expect_no_sender, expect_on_letterhead, open_latest_letter }
 import ./helpers/steps {
   clear_letterhead, declining, issuing, let_in, save_letterhead, sign_as, warn,
 }
@@ -147,44 +148,6 @@ test "of two secretaries who save at once, one is told of the other's change" wi
 }
 
 // ## Letters
-
-pub fn open_latest_letter(viewer: TestClient) -> BrowserTab {
-  viewer.open_tab("/matches/1/letters/{issued_to(viewer)[0].id}")
-}
-
-// All but the table's cells, from top to bottom.
-fn words_on(tab: BrowserTab) -> List<Text> {
-  tab.texts(css(".letterhead > *, .letter h1, .letter p:not(.total), .total > *"))
-}
-
-fn body_of_letter(issued: Str = "1 Mar 2027") -> List<Text> {
-  [
-    "Demand for payment",
-    "Unpaid balance · Issued {issued}",
-    "To Sharma Roadlines, Nagpur, 98220 11111",
-    "Pay what you owe.",
-    "Pay by 15 Mar 2027",
-    "Total ₹1,34,300",
-  ]
-}
-
-pub fn expect_on_letterhead(
-  tab: BrowserTab,
-  phone: Str = "98900 12345",
-  issued: Str = "1 Mar 2027",
-) {
-  top: List<Text> = ["Vidarbha Truck Owners' Union", "12 Transport Nagar Nagpur 440008"]
-  foot: List<Text> = [
-    "To settle this, ring Sunita Kale on {phone}.",
-    "For Vidarbha Truck Owners' Union",
-  ]
-  expect words_on(tab) == top + body_of_letter(issued: issued) + foot
-  expect tab.count(css("tbody tr")) == 4
-}
-
-pub fn expect_no_sender(tab: BrowserTab) {
-  expect words_on(tab) == body_of_letter() and tab.count(css("tbody tr")) == 4
-}
 
 fn signed_with_letterhead() -> Cast {
   save_letterhead(signed_in("secretary"))

@@ -1,7 +1,8 @@
-import test_tabs { BoundingBox, BrowserTab, css }
+import test_tabs { css }
 import server/scenarios { TestClient, anonymous, becomes_true }
 import ./brokers
 import ./main { play }
+import ./helpers/screens { open_on_phone, tap_twice }
 import ./helpers/users { applicant, enrolled, joined, seen_application, signed_in }
 import ./helpers/values { application_of }
 
@@ -85,25 +86,6 @@ test "an applicant can't enrol themselves, or see anything meanwhile" with scena
 }
 
 // ## A second tap
-
-pub fn open_on_phone(client: TestClient, address: Str) -> BrowserTab {
-  tab = client.open_tab(address)
-  tab.resize(390, 844)
-  tab
-}
-
-// The reply takes a second. Just after it has come, this taps whatever is where `spot` was.
-pub fn tap_twice(tab: BrowserTab, target: Str, spot: BoundingBox) {
-  tab.set_network(:late_reply(1s))
-  tab.click(target)
-  scenarios.wait(1100ms)
-  page = tab.bounding_box(css("html"))
-  (x, y) = (spot.x + spot.width / 2.0, spot.y + spot.height / 2.0)
-  tab.point_at(css("html"), x - page.x, y - page.y)
-  tab.pointer_down()
-  tab.pointer_up()
-  scenarios.wait(5s)
-}
 
 test "enrolling asks first, so a second tap doesn't enrol the next applicant"
     with scenarios, test_tabs {

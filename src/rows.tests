@@ -2,14 +2,14 @@ import calls { Edit }
 import test_tabs
 import server/scenarios { kill, start }
 import ./complaints
-import ./demands { is_reminded }
-import ./letterhead { expect_no_sender, expect_on_letterhead, open_latest_letter }
+import ./demands
 import ./main { play, skip_to }
 import ./matches
 import ./helpers/casts { complainant }
 import ./helpers/replies {
   last_days, letterhead_seen_by, mailed_by, names_seen_by, proposed_to, statuses, tally_seen_by,
 }
+import ./helpers/screens { expect_no_sender, expect_on_letterhead, is_reminded, open_latest_letter }
 import ./helpers/steps { issuing, proposing, save_letterhead, signing }
 import ./helpers/users { signed_in }
 import ./helpers/values { details_by, sharma }
