@@ -13,7 +13,9 @@ import ./proposals
 import ./roll
 import ./warnings
 import ./helpers/replies { latest_letter, proposed_to }
-import ./helpers/steps { clear_letterhead, declining, filing, filing_listed, issuing, proposing, save_letterhead, signing }
+import ./helpers/steps {
+  clear_letterhead, declining, filing, filing_listed, issuing, proposing, save_letterhead, signing,
+}
 import ./helpers/users { enrolled, invited, joined, signed_in }
 import ./helpers/values { application_of, day_of, details_by, phone_of, sharma, truck_of }
 

@@ -1,12 +1,17 @@
 import random
 import test_tabs { BrowserTab, css }
-import server/scenarios { TestClient }
+import server/scenarios { TestClient, becomes_true }
 import ./main { play }
-import ./helpers/casts { Cast, three_unpaid }
+import ./helpers/casts { Cast, three_owed_alike, three_unpaid }
+import ./helpers/replies { statuses }
 import ./helpers/searches { drawn_search, odd_name, odd_town }
-import ./helpers/steps { warn }
+import ./helpers/steps { filing_listed, warn }
 import ./helpers/users { enrolled, signed_in }
 import ./helpers/values { deccan, phone_of, sharma }
+
+fn carriers() -> Broker {
+  Broker { phone: phone_of("9844033333"), name: "Sharma Carriers", town: "Raipur" }
+}
 
 test "the secretary lists a broker, corrects the name, and removes them" with scenarios, test_tabs {
   play(() => {
@@ -36,6 +41,38 @@ test "a number is listed once, and a correction can't change it" with scenarios 
       and e.message == "That number is already listed, for Sharma Roadlines."
     corrected = secretary.send(Server.brokers.correct(sharma().phone, Edit.of(sharma(), deccan())))
     expect corrected.phone == sharma().phone
+  })
+}
+
+test "a broker who's been removed can't be chosen or corrected from an old screen"
+    with scenarios, test_tabs {
+  play(() => {
+    Cast { anil, secretary, .. } = three_owed_alike()
+    secretary.send(Server.brokers.add(carriers()))
+    tab = anil.open_tab("/complaints/new")
+    tab.type("Broker", "carriers")
+    tab.click("Sharma Carriers, Raipur, 9844033333")
+    tab.click("Unpaid balance")
+    tab.type("When it happened", "2027-02-10")
+    tab.type("Route", "Raipur to Surat")
+    tab.type("What happened", "Not paid.")
+    tab.set_network(:late_request(5s))
+    tab.click("Seal and file")
+    removal = Server.brokers.remove(Seen.of(carriers()))
+    secretary.send(removal)
+    tab.set_network(:ok)
+    expect becomes_true(15s, () => tab.is_visible("That broker is no longer listed."))
+    scenarios.wait(10s)  // so that the late request has arrived too
+    expect anil.send(filing_listed("anil", broker: carriers())) fails e
+      and e.message == "That broker is no longer listed."
+      and e.field == "broker.listed"
+    expect statuses(anil) == [:matched(1)]
+
+    correction = Edit.of(carriers(), Broker { ..carriers(), town: "Bilaspur" })
+    expect secretary.send(Server.brokers.correct(carriers().phone, correction)) fails e
+      and e.message == "That broker has been removed."
+    secretary.send(removal)
+    expect anil.send(Server.brokers.list()) == [sharma()]
   })
 }
 
@@ -73,8 +110,7 @@ test "a broker is found by their number as it's printed, or as a phone copies it
 fn member_who_searches() -> TestClient {
   Cast { anil, secretary, .. } = three_unpaid()
   warn()
-  carriers = Broker { phone: phone_of("9844033333"), name: "Sharma Carriers", town: "Raipur" }
-  secretary.send(Server.brokers.add(carriers))
+  secretary.send(Server.brokers.add(carriers()))
   anil
 }
 

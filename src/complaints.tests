@@ -3,9 +3,9 @@ import server/scenarios { TestClient, anonymous, kill, start, wait }
 import ./brokers
 import ./main { play, skip_to }
 import ./profile
-import ./helpers/casts { complainant }
+import ./helpers/casts { complainant, three_owed_alike }
 import ./helpers/replies { last_days, statuses }
-import ./helpers/steps { filing }
+import ./helpers/steps { complain, filing }
 import ./helpers/users { enrolled, joined, signed_in }
 import ./helpers/values { application_of, deccan, details_by, sharma, truck_of }
 
@@ -194,6 +194,27 @@ test "an owner files about a listed broker, reads it back, changes it and withdr
     tab.click("Withdraw complaint 1, about Sharma Roadlines")
     tab.click("Withdraw it")
     expect tab.count(css("article")) == 0
+  })
+}
+
+test "a sealed complaint's card says when it has lapsed, and a matched one's stays as it was"
+    with scenarios, test_tabs {
+  play(() => {
+    complain(three_owed_alike().anil, details_by("anil"), heading: :unpaid_waiting)
+    (day, expected): (Str, List<Text>) = each(
+      (
+        "2027-09-01",
+        ["Sealed", "It counts toward a match through 1 Sept 2027.", "Change", "Withdraw"],
+      ),
+      (
+        "2027-09-02",
+        ["Lapsed", "It stopped counting after 1 Sept 2027, and stays sealed.", "Withdraw"],
+      ),
+    )
+    skip_to(day)
+    tab = signed_in("anil").open_tab("/complaints")
+    expect tab.texts(css(".complaint:not(.matched) :is(.badge, footer p, button)")) == expected
+    expect tab.texts(css(".matched :is(.badge, button)")) == ["Matched", "Record a payment"]
   })
 }
 

@@ -9,7 +9,9 @@ import ./warnings
 import ./helpers/casts { Cast, all_signed, complainant, long_match, three_owed_alike, three_unpaid }
 import ./helpers/replies { issued_to, mailed_by, proposed_to, tally_seen_by }
 import ./helpers/screens { is_reminded, open_on_phone, tap_twice }
-import ./helpers/steps { complain, declining, issuing, let_in, payment_of, proposing, seen_match, sign_as }
+import ./helpers/steps {
+  complain, declining, issuing, let_in, payment_of, proposing, seen_match, sign_as,
+}
 import ./helpers/users { signed_in }
 import ./helpers/values { application_of, details_by, sharma }
 

@@ -301,6 +301,27 @@ test "a letterhead that only looks a little like such an owner doesn't" with sce
   })
 }
 
+test "a warning and a letterhead each have their own titles" with scenarios {
+  play(() => {
+    cast = three_owed_alike()
+    _ = complainant("lata", name: "Lata Joshi")
+    let_in("lata")
+    secretary = all_signed(cast).secretary
+    expect warn("Latas truck was kept.") fails e
+      and e.message == "“Lata” would point to an owner in this match. Please leave it out."
+
+    for naming in [to_ring("Latabai"), to_ring("Dr Lata")] {
+      save_letterhead(secretary, new: naming)
+      expect secretary.send(issuing(secretary)) fails e
+        and e.message.starts_with("“Lata Joshi”, in the letterhead, would name an owner")
+    }
+
+    save_letterhead(secretary, new: to_ring("Latas"))
+    secretary.send(issuing(secretary))
+    expect latest_letter(secretary).sender == to_ring("Latas")
+  })
+}
+
 fn give_phone(owner: TestClient, login: Str, phone: Str) {
   contact = application_of(login).contact
   changed = rows.Contact { ..contact, phone: phone_of(phone) }

@@ -3,9 +3,9 @@ import server/scenarios { TestClient, becomes_true }
 import ./complaints
 import ./main { play, skip_to }
 import ./rows { Rupees }
-import ./helpers/casts { complainant }
+import ./helpers/casts { Cast, complainant, three_owed_alike }
 import ./helpers/replies { names_seen_by }
-import ./helpers/steps { complain, filing, let_in }
+import ./helpers/steps { complain, filing, let_in, payment_of }
 import ./helpers/users { enrolled, signed_in }
 import ./helpers/values { application_of, details_by }
 
@@ -103,6 +103,27 @@ test "a complaint that's settled stays in its match, and comes off what's owed"
     expect others.texts(css(".account .badge")) == ["Settled 1 Mar 2027"]
     tab.click("The broker has settled this")
     expect becomes_true(15s, () => others.texts(css("dd"))[2] == "₹29,000")
+  })
+}
+
+test "a complaint keeps the day that it was settled until it's unmarked, and a sealed one has none"
+    with scenarios, test_tabs {
+  play(() => {
+    Cast { anil, gurpreet, .. } = three_owed_alike()
+    anil.send(Server.complaints.set_settled(1, true))
+    skip_to("2027-03-05")
+    anil.send(Server.complaints.set_settled(1, true))
+    tab = gurpreet.open_tab("/matches/1")
+    expect tab.texts(css(".account .badge")) == ["Settled 1 Mar 2027"]
+    for is_settled in [false, true] { anil.send(Server.complaints.set_settled(1, is_settled)) }
+    tab.reload()
+    expect tab.texts(css(".account .badge")) == ["Settled 5 Mar 2027"]
+
+    complain(anil, details_by("anil"), heading: :unpaid_waiting)
+    expect anil.send(Server.complaints.set_settled(2, true)) fails e
+      and e.message == "Only a matched complaint can be settled. A sealed one can be withdrawn."
+    expect anil.send(payment_of(500, complaint: 2)) fails e
+      and e.message == "You have no such matched complaint."
   })
 }
 

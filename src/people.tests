@@ -6,7 +6,9 @@ import ./main { play }
 import ./people
 import ./reset
 import ./roles { Role }
-import ./helpers/users { accept, enrolled, id_of, invite_as, invited, joined, mailed_code, signed_in }
+import ./helpers/users {
+  accept, enrolled, id_of, invite_as, invited, joined, mailed_code, signed_in,
+}
 import ./helpers/values { application_of, truck_of }
 
 test "the secretary invites another, demotes them, and disables them" with scenarios, test_tabs {

@@ -2,8 +2,9 @@ import test_tabs { css }
 import server/scenarios { TestClient, anonymous, becomes_true }
 import ./brokers
 import ./main { play }
+import ./helpers/casts { Cast, three_owed_alike }
 import ./helpers/screens { open_on_phone, tap_twice }
-import ./helpers/users { applicant, enrolled, joined, seen_application, signed_in }
+import ./helpers/users { applicant, enrolled, invited, joined, seen_application, signed_in }
 import ./helpers/values { application_of }
 
 test "an owner applies, is sent back, corrects it and is enrolled" with scenarios, test_tabs {
@@ -71,6 +72,25 @@ test "an application that has changed since the secretary read it isn't accepted
     seen = seen_application(secretary, "anil")
     anil.send(Server.roll.apply(Application { ..application_of("anil"), card: 7 }))
     expect secretary.send(Server.roll.enrol(seen)) fails e and e.code == "changed_elsewhere"
+  })
+}
+
+test "an application that's been sent back isn't enrolled, and an owner can't apply again"
+    with scenarios, test_tabs {
+  play(() => {
+    Cast { anil, secretary, .. } = three_owed_alike()
+    (vikram, (other, _)) = (applicant("vikram", name: "Vikram Patil"), invited("bo", :secretary))
+    (seen, office) = (seen_application(secretary, "Vikram Patil"), secretary.open_tab("/people"))
+    office.click("Enrol Vikram Patil")
+    other.send(Server.roll.decline(seen, "Check your card."))
+    office.click("Enrol them")
+    decided = "That application has already been decided."
+    expect office.screen().contains(decided)
+    expect secretary.send(Server.roll.enrol(seen)) fails e and e.message == decided
+    expect vikram.open_tab("/").is_visible("The secretary sent this back: Check your card.")
+
+    expect anil.send(Server.roll.apply(application_of("anil"))) fails e
+      and e.message == "You're already on the roll."
   })
 }
 

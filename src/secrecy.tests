@@ -11,7 +11,10 @@ import ./people
 import ./roll { Application }
 import ./warnings
 import ./helpers/casts { Cast, complainant, long_match, three_unpaid }
-import ./helpers/steps { declining, filing, filing_listed, issuing, payment_of, proposing, seen_match, sign_as, signing, warn }
+import ./helpers/steps {
+  declining, filing, filing_listed, issuing, payment_of, proposing, seen_match, sign_as, signing,
+  warn,
+}
 import ./helpers/users { enrolled, id_of, joined, seen_application, signed_in }
 import ./helpers/values { application_of, deccan, details_by, sharma }
 

@@ -8,7 +8,9 @@ import ./matches
 import ./profile
 import ./helpers/casts { Cast, complainant, three_agree, three_owed_alike }
 import ./helpers/replies { latest_letter, mailed_by, names_seen_by }
-import ./helpers/steps { filing, filing_listed, issuing, proposing, seen_match, signing, warn }
+import ./helpers/steps {
+  complain, filing, filing_listed, issuing, proposing, seen_match, signing, warn,
+}
 import ./helpers/users { enrolled, joined, signed_in }
 import ./helpers/values { application_of, day_of, deccan, details_by, sharma, truck_of }
 
@@ -257,6 +259,26 @@ test "a broker whose owners give different names isn't published until the secre
   })
 }
 
+test "an owner's name in the broker's is the refusal, though the screen says that they disagree"
+    with scenarios, test_tabs {
+  play(() => {
+    Cast { anil, gurpreet, ramesh, secretary } = three_owed_alike()
+    complain(anil, details_by("anil"), Broker { ..deccan(), name: "Deshmukh's broker" })
+    complain(gurpreet, details_by("gurpreet"), Broker { ..deccan(), name: "Deccan" })
+    complain(ramesh, details_by("ramesh"), deccan())
+    office = secretary.open_tab("/matches/2")
+    expect office.has_text(css("form"), "The owners disagree about this broker's name or town")
+    office.click("Publish")
+    expect office.is_visible(
+      "“Deshmukh”, in the broker's name or town, would point to an owner in a match about this broker. First add the broker under Brokers, in your own words."
+    )
+
+    secretary.send(Server.brokers.add(deccan()))
+    warn(id: 2)
+    expect anil.send(Server.warnings.board()).map(it => it.broker) == [deccan()]
+  })
+}
+
 test "owners who differ only in capitals and spaces agree about the broker" with scenarios {
   play(() => {
     town: rows.Town = each("Nagpur", "Wardha")
@@ -360,6 +382,30 @@ test "no warning renames a broker who has one, even in another match or once it'
   })
 }
 
+test "once its proposal is cancelled, a warning takes the owners' spelling again"
+    with scenarios, test_tabs {
+  play(() => {
+    secretary = three_owed_alike().secretary
+    typed = Broker { ..deccan(), name: "deccan cargo", town: "hubli" }
+    for login in ["anil", "gurpreet", "ramesh"] {
+      complain(signed_in(login), details_by(login), typed)
+    }
+
+    secretary.send(Server.brokers.add(deccan()))
+    secretary.send(proposing(id: 2))
+    secretary.send(Server.brokers.remove(Seen.of(deccan())))
+    expect warn(id: 2) fails e and e.message.ends_with(list_first)
+
+    (office, holdup) = (secretary.open_tab("/matches/2"), "a warning can't be published until")
+    expect office.screen().contains(holdup)
+    office.click("Cancel the proposal")
+    office.click("Yes, cancel it")
+    expect not office.screen().contains(holdup)
+    office.click("Publish")
+    expect secretary.send(Server.warnings.board()).map(it => it.broker) == [typed]
+  })
+}
+
 // ## Through the page
 
 test "the secretary publishes, replaces and lifts a warning, as a member watches"
@@ -417,6 +463,25 @@ test "a member finds a warning by name or number, and beside the broker" with sc
       == ["Deccan Freight: None", "Sharma Roadlines: Unpaid balance"]
     tab.visit("/matches/1")
     expect tab.count(css(".published")) == 1 and not tab.is_visible("Lift it")
+  })
+}
+
+test "a search shows a lifted warning apart, and the list of brokers doesn't show it"
+    with scenarios, test_tabs {
+  play(() => {
+    Cast { anil, secretary, .. } = three_owed_alike()
+    warn()
+    secretary.send(Server.warnings.lift(seen_match(secretary), "All paid."))
+    tab = anil.open_tab("/")
+    tab.type("Check a broker", "nagpur sharma")
+    expect tab.has_text(css(".empty"), "No warning stands against a broker like that.")
+    expect tab.texts(css("h2.muted, .lifted h2, .lifted .story"))
+      == ["Lifted", "Sharma Roadlines", "All paid."]
+    tab.type("Check a broker", "deccan")
+    expect not tab.screen().contains("Lifted")
+
+    tab.click("Brokers")
+    expect tab.texts(css("tbody td")) == ["Sharma Roadlines", "Nagpur", "98220 11111", "None"]
   })
 }
 
