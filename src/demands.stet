@@ -6,8 +6,8 @@ import server/backend { Now, User }
 import ../share/calendar { day_in_india }
 import ../share/phone { Phone }
 import ./access
-import ./anonymity
 import ./brokers
+import ./letterhead_anonymity
 import ./letters { Issued, LetterState }
 import ./matches
 import ./proposals { Request, Tally }
@@ -97,7 +97,7 @@ fn proposed_for(db: State, user: User, match_id: Int, entries: [Entry], today: D
 
 fn phone_holders(db: State, proposal: Proposal, entries: [Entry]) -> List<PhoneHolder> {
   letterhead = db.office.letterhead else return []
-  written = anonymity.closed_up(letterhead)
+  written = letterhead_anonymity.searchable_for_phones(letterhead)
   signers = Set.of(proposals.signed_for(db, proposal, entries).map(report => report.owner_id))
   matches.owner_ids(entries).filter(id => not signers.has(id)).filter_map(id => {
     owner = db.owners.get(id) else panic("nobody is ever taken off the roll")

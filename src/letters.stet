@@ -9,6 +9,7 @@ import ./access
 import ./anonymity
 import ./brokers
 import ./demand_claims
+import ./letterhead_anonymity
 import ./match_claims
 import ./news_mail
 import ./proposals { Tally }
@@ -79,7 +80,7 @@ fn check_letterhead(db: State, entries: [Entry], lines: [SignedLine]) {
   letterhead = db.office.letterhead else return
   signers = Set.of(lines.map(it => it.complaint.0))
   others = anonymity.identities(db, entries.filter(it => not signers.has(it.report.owner_id)))
-  giveaway = anonymity.giveaway_in_letterhead(letterhead, others) else return
+  giveaway = letterhead_anonymity.giveaway(letterhead, others) else return
   fail calls.invalid(
     "“{giveaway}”, in the letterhead, would name an owner in this match who isn't signing this letter. First change the letterhead under Matches."
   )

@@ -1,5 +1,5 @@
 // What `State.rules` asks of the words on the board and in a demand. It shares no code with
-// anonymity.stet, not even the list of titles, so that one slip can't change both. That file takes
+// anonymity.stet, not even its list of titles, so that one slip can't change both. That file takes
 // a text apart into words, and this one searches it for each spelling that's forbidden.
 import text_search
 import unicode

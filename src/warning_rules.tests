@@ -1,6 +1,7 @@
 // The refusal in anonymity.stet and the rule here are written apart, and these hold them together.
 // If the rule were the stricter, the secretary would get an error with no explanation.
 import ./anonymity { Identity }
+import ./name_titles { joined_in_warnings }
 import ./helpers/values { deccan, truck_of }
 
 const names: List<Text> = ["Anil Deshmukh", "K. Om Chand", "Bala", "राम सिंह"]
@@ -75,7 +76,7 @@ test "both find initials beside a name that the broker shares, and not by themse
 }
 
 test "both know the same titles" {
-  for title in anonymity.titles + titles.words().list().map(it => Text(it)) {
+  for title in joined_in_warnings + titles.words().list().map(it => Text(it)) {
     expect_both_refuse("Anil{title}")
     expect_both_refuse("{title}Anil")
   }
