@@ -98,8 +98,7 @@ fn proposed_for(db: State, user: User, match_id: Int, entries: [Entry], today: D
 fn phone_holders(db: State, proposal: Proposal, entries: [Entry]) -> List<PhoneHolder> {
   letterhead = db.office.letterhead else return []
   written = letterhead_anonymity.searchable_for_phones(letterhead)
-  signers = Set.of(proposals.signed_for(db, proposal, entries).map(report => report.owner_id))
-  matches.owner_ids(entries).filter(id => not signers.has(id)).filter_map(id => {
+  matches.owner_ids(proposals.of_owners_with_no_line(db, proposal, entries)).filter_map(id => {
     owner = db.owners.get(id) else panic("nobody is ever taken off the roll")
     phone = owner.contact.phone
     if written.contains(phone.digits) { PhoneHolder { name: owner.name, phone } } else { none }

@@ -52,7 +52,7 @@ export mutation issue(staff: Staff, edit db: State, edit tx: Tx, seen: Seen<Tall
   broker = brokers.as_listed(db, proposal.broker)
   advice = "Cancel this proposal, and make another without it."
   warnings.check_words(broker, proposal.message, anonymity.identities(db, entries), advice: advice)
-  check_letterhead(db, entries, lines)
+  check_letterhead(db, proposal, entries)
   seen.check_unchanged(proposals.tally_of(db, match_id, proposal, entries))
 
   letter = Letter {
@@ -76,10 +76,9 @@ export mutation issue(staff: Staff, edit db: State, edit tx: Tx, seen: Seen<Tall
 }
 
 // A letter names only those who signed it, even as the person to ring.
-fn check_letterhead(db: State, entries: [Entry], lines: [SignedLine]) {
+fn check_letterhead(db: State, proposal: Proposal, entries: [Entry]) {
   letterhead = db.office.letterhead else return
-  signers = Set.of(lines.map(it => it.complaint.0))
-  others = anonymity.identities(db, entries.filter(it => not signers.has(it.report.owner_id)))
+  others = anonymity.identities(db, proposals.of_owners_with_no_line(db, proposal, entries))
   giveaway = letterhead_anonymity.giveaway(letterhead, others) else return
   fail calls.invalid(
     "“{giveaway}”, in the letterhead, would name an owner in this match who isn't signing this letter. First change the letterhead under Matches."

@@ -146,6 +146,12 @@ pub fn signed_for(db: State, proposal: Proposal, entries: [Entry]) -> List<Repor
   })
 }
 
+// The complaints of the owners who would have no line at all in that letter.
+pub fn of_owners_with_no_line(db: State, proposal: Proposal, entries: [Entry]) -> List<Entry> {
+  signers = Set.of(signed_for(db, proposal, entries).map(report => report.owner_id))
+  entries.filter(entry => not signers.has(entry.report.owner_id))
+}
+
 // What the secretary goes by in issuing a demand.
 pub data Tally {
   match_id: Int,
