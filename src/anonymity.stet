@@ -1,6 +1,7 @@
 // Looks for anything in a warning or a demand that would name an owner. It catches a secretary's
 // slip, and can't catch a description, such as "the tall man from Wardha". A letterhead has a
 // gentler rule, in letterhead_anonymity.stet.
+import calls
 import ./name_titles { joined_in_warnings }
 import ./plain_words { is_separator, parted, plain, readings, runs, spaced, words_in }
 import ./rows { Broker, Entry }
@@ -18,6 +19,38 @@ pub fn identities(db: State, entries: [Entry]) -> List<Identity> {
   })
 }
 
+// Refuses a warning or a demand whose broker or message would name one of these owners.
+pub fn check_words(
+  broker: Broker,
+  message: Str,
+  owners: [Identity],
+  advice: Str = "Please leave it out.",
+) {
+  if giveaway_in_listed(broker, owners) is some(found) {
+    fail calls.invalid(
+      "“{found}”, in the broker's name or town, would point to an owner in this match. First put that right under Brokers."
+    )
+  }
+
+  if giveaway(message, broker.name, owners) is some(found) {
+    fail calls.invalid(
+      "“{found}” would point to an owner in this match. {advice}",
+      field: "message",
+    )
+  }
+}
+
+// An owner typed an unlisted broker's name and town, and didn't write them for others to read. So
+// they're held to the same test as a message.
+pub fn check_unlisted(broker: Broker, owners: [Identity]) {
+  found = giveaway("{broker.name} {broker.town}", "", owners) else return
+  fail calls.invalid(
+    "“{found}”, in the broker's name or town, would point to an owner in a match about this broker. First add the broker under Brokers, in your own words."
+  )
+}
+
+// ## Finding what would name an owner
+
 // Returns the first name, number or plate that's in the message. The broker may share a surname
 // with an owner, so the broker's whole name doesn't count.
 pub fn giveaway(message: Str, broker_name: Str, owners: [Identity]) -> Text? {
@@ -33,11 +66,6 @@ pub fn giveaway(message: Str, broker_name: Str, owners: [Identity]) -> Text? {
   }
 
   none
-}
-
-// An owner typed an unlisted broker's name and town, and didn't write them for others to read.
-pub fn giveaway_in_unlisted(broker: Broker, owners: [Identity]) -> Text? {
-  giveaway("{broker.name} {broker.town}", "", owners)
 }
 
 // The secretary chose a listed broker's, so they may share a word with an owner's name, as Sharma

@@ -6,7 +6,7 @@ import ../share/phone { Phone }
 import ./access
 import ./anonymity { Identity }
 import ./rows
-import ./rows { Entry, Listing }
+import ./rows { Listing }
 import ./state { State }
 
 pub type Broker = rows.Broker
@@ -20,20 +20,9 @@ pub fn listed_under(db: State, phone: Phone) -> Broker? {
   broker
 }
 
-// Whether there's no name and town to publish: the broker isn't listed, and these complaints about
-// them don't all give the same.
-pub fn is_disputed(db: State, entries: [Entry]) -> Bool {
-  first = entries[0].report.complaint.broker
-  if db.brokers.has(first.phone.digits) { return false }
-  spelling = first.spelling()
-  entries.any(entry => entry.report.complaint.broker.spelling() != spelling)
-}
-
-// Whether the broker has been taken off the list, while a proposal or a warning in any match still
-// names them. Those would take the name that the broker is next listed under.
-pub fn is_named_but_unlisted(db: State, phone: Phone) -> Bool {
-  not db.brokers.has(phone.digits)
-    and (not warned_matches(db, phone).is_empty() or not proposed_matches(db, phone).is_empty())
+// Whether a proposal or a warning, in any match, is about this broker.
+pub fn has_warning_or_proposal(db: State, phone: Phone) -> Bool {
+  not warned_matches(db, phone).is_empty() or not proposed_matches(db, phone).is_empty()
 }
 
 export query list(user: User, db: State) -> List<Broker> {

@@ -17,7 +17,6 @@ import ./quorum
 import ./rows
 import ./rows { Broker, Entry, Letter, Letterhead, Proposal, Report, SignedLine }
 import ./state { State, match_keeper }
-import ./warnings
 
 pub type Line = rows.Line
 
@@ -51,7 +50,7 @@ export mutation issue(staff: Staff, edit db: State, edit tx: Tx, seen: Seen<Tall
   prove are_due(without, staff, match_id, lines)
   broker = brokers.as_listed(db, proposal.broker)
   advice = "Cancel this proposal, and make another without it."
-  warnings.check_words(broker, proposal.message, anonymity.identities(db, entries), advice: advice)
+  anonymity.check_words(broker, proposal.message, anonymity.identities(db, entries), advice: advice)
   check_letterhead(db, proposal, entries)
   seen.check_unchanged(proposals.tally_of(db, match_id, proposal, entries))
 

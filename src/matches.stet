@@ -11,7 +11,7 @@ import ./proposals
 import ./roles
 import ./rows { Admission, Broker, Contact, Details, Entry, Payment }
 import ./state { State }
-import ./warnings { Published }
+import ./warnings { Holdup, Published }
 
 pub type CardNumber = rows.CardNumber
 
@@ -47,9 +47,6 @@ pub data Voice {
   accounts: List<Account>,
 }
 
-// Why a warning has to wait until its broker is listed.
-pub type Holdup = owners_disagree | named_but_unlisted
-
 // Only the secretary is told of a holdup, since it may come from a match or a complaint that an
 // owner can't see.
 pub data MatchPage { summary: Summary, voices: List<Voice>, holdup: Holdup? }
@@ -78,14 +75,8 @@ export query one(user: User, db: State, id: Int) -> MatchPage {
 
   entries = access.match_entries(db, user, id)
   voices = owner_ids(entries).map(owner_id => voice_of(db, user, id, owner_id, entries))
-  holdup = if access.may_see_spellings(user) { holdup_in(db, entries) } else { none }
+  holdup = if access.may_see_spellings(user) { warnings.holdup_in(db, entries) } else { none }
   MatchPage { summary: summarize(db, id, entries), voices, holdup }
-}
-
-fn holdup_in(db: State, entries: [Entry]) -> Holdup? {
-  if brokers.is_disputed(db, entries) { return :owners_disagree }
-  phone = entries[0].report.complaint.broker.phone
-  if brokers.is_named_but_unlisted(db, phone) { :named_but_unlisted } else { none }
 }
 
 // Lets a latecomer into a match, or keeps them apart. Once they've read the names, there's no going

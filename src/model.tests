@@ -11,12 +11,12 @@ import ./demands { DemandPage, PhoneHolder, Progress, Proposed, Reply, Stage }
 import ./letterhead { Letterhead }
 import ./letters { Issued, LetterPage }
 import ./main { play, skip_to }
-import ./matches { Account, Holdup, MatchPage, Summary, Voice }
+import ./matches { Account, MatchPage, Summary, Voice }
 import ./payments
 import ./people
 import ./proposals { OwnLine, Request, Tally }
 import ./rows { Admission, Line, Payment }
-import ./warnings { Published }
+import ./warnings { Holdup, Published }
 import ./helpers/replies { proposed_to }
 import ./helpers/steps { clear_letterhead, save_letterhead, warn }
 import ./helpers/users { enrolled, id_of, signed_in }

@@ -11,7 +11,6 @@ import ./news_mail
 import ./rows
 import ./rows { Entry, Line, Proposal, Report, Rupees }
 import ./state { State }
-import ./warnings
 
 pub type Message = rows.Message
 
@@ -40,7 +39,7 @@ Proposing is backend.Change {
     broker = brokers.listed_under(db, entries[0].report.complaint.broker.phone)
       else fail calls.invalid("This broker isn't listed. First add them under Brokers.")
     check_pay_by(@pay_by, day_in_india(tx.now))
-    warnings.check_words(broker, @message, anonymity.identities(db, entries))
+    anonymity.check_words(broker, @message, anonymity.identities(db, entries))
 
     db.proposals.insert(@match_id, Proposal { id: @id, broker, message: @message, pay_by: @pay_by })
     ask_owners(db, edit tx, @match_id, entries)

@@ -5,7 +5,7 @@ import server/backend { Staff, Tx, User }
 import ../share/calendar { day_in_india }
 import ../share/headings { Heading }
 import ./access
-import ./anonymity { Identity }
+import ./anonymity
 import ./brokers
 import ./matches { Summary }
 import ./news_mail
@@ -43,6 +43,28 @@ export query board(user: User, db: State) -> List<Published> {
   db.warnings.all().map(row => published(db, row.value())).sorted_by(it => it.dated).reversed()
 }
 
+// Why a warning has to wait until the secretary lists its broker. Publishing would list them as the
+// owners typed them, and so rename them in any proposal or warning that they already have.
+pub type Holdup = owners_disagree | named_but_unlisted
+
+// A match's screen shows this, and `publish` refuses by it.
+pub fn holdup_in(db: State, entries: [Entry]) -> Holdup? {
+  typed = entries[0].report.complaint.broker
+  if db.brokers.has(typed.phone.digits) { return none }
+  spelling = typed.spelling()
+  if entries.any(entry => entry.report.complaint.broker.spelling() != spelling) {
+    return :owners_disagree
+  }
+
+  if brokers.has_warning_or_proposal(db, typed.phone) { :named_but_unlisted } else { none }
+}
+
+table refusal_for(holdup: Holdup) -> Str {
+  :owners_disagree    =>
+    "The owners gave different names or towns for this number. First add the broker under Brokers."
+  :named_but_unlisted => "This broker has a proposal or a warning, and has been taken off the list. First add the broker to the list, under Brokers."
+}
+
 // This replaces any warning that the match already has.
 export mutation publish(
   staff: Staff,
@@ -54,20 +76,9 @@ export mutation publish(
   (summary, entries) = seen_match_and_entries(db, staff, seen)
   Summary { id, broker, heading, owner_count, .. } = summary
   owners = anonymity.identities(db, entries)
-  if not db.brokers.has(broker.phone.digits) { check_unlisted(broker, owners) }
-  if brokers.is_disputed(db, entries) {
-    fail calls.invalid(
-      "The owners gave different names or towns for this number. First add the broker under Brokers."
-    )
-  }
-
-  if brokers.is_named_but_unlisted(db, broker.phone) {
-    fail calls.invalid(
-      "This broker has a proposal or a warning, and has been taken off the list. First add the broker to the list, under Brokers."
-    )
-  }
-
-  check_words(broker, message, owners)
+  if not db.brokers.has(broker.phone.digits) { anonymity.check_unlisted(broker, owners) }
+  if holdup_in(db, entries) is some(holdup) { fail calls.invalid(refusal_for(holdup)) }
+  anonymity.check_words(broker, message, owners)
 
   dated = day_in_india(tx.now)
   db.warnings.put(id, Warning { broker, heading, owner_count, message, dated })
@@ -86,7 +97,11 @@ export mutation lift(
 ) {
   (summary, entries) = seen_match_and_entries(db, staff, seen)
   warning = db.warnings.get(summary.id) else fail calls.invalid("There's no warning to lift.")
-  check_words(brokers.as_listed(db, warning.broker), message, anonymity.identities(db, entries))
+  anonymity.check_words(
+    brokers.as_listed(db, warning.broker),
+    message,
+    anonymity.identities(db, entries),
+  )
   dated = day_in_india(tx.now)
   db.warnings.put(summary.id, Warning { ..warning, message, dated, is_lifted: true })
 }
@@ -97,31 +112,4 @@ fn seen_match_and_entries(db: State, staff: Staff, seen: Seen<Summary>) -> (Summ
   summary = matches.summarize(db, seen.value.id, entries)
   seen.check_unchanged(summary)
   (summary, entries)
-}
-
-fn check_unlisted(broker: Broker, owners: [Identity]) {
-  giveaway = anonymity.giveaway_in_unlisted(broker, owners) else return
-  fail calls.invalid(
-    "“{giveaway}”, in the broker's name or town, would point to an owner in a match about this broker. First add the broker under Brokers, in your own words."
-  )
-}
-
-pub fn check_words(
-  broker: Broker,
-  message: Str,
-  owners: [Identity],
-  advice: Str = "Please leave it out.",
-) {
-  if anonymity.giveaway_in_listed(broker, owners) is some(giveaway) {
-    fail calls.invalid(
-      "“{giveaway}”, in the broker's name or town, would point to an owner in this match. First put that right under Brokers."
-    )
-  }
-
-  if anonymity.giveaway(message, broker.name, owners) is some(giveaway) {
-    fail calls.invalid(
-      "“{giveaway}” would point to an owner in this match. {advice}",
-      field: "message",
-    )
-  }
 }

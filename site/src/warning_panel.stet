@@ -2,8 +2,8 @@
 import calls
 import icons { Icon }
 import widgets/toasts
-import ../../src/matches { Holdup, Summary }
-import ../../src/warnings
+import ../../src/matches { Summary }
+import ../../src/warnings { Holdup }
 import ./warning_card { WarningCard }
 
 type Writing = nothing | replacement | lifting
