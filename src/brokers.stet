@@ -14,6 +14,8 @@ pub type Broker = rows.Broker
 // The secretary's spelling is used in place of an owner's.
 pub fn as_listed(db: State, broker: Broker) -> Broker { listed_under(db, broker.phone) else broker }
 
+pub fn is_listed(db: State, phone: Phone) -> Bool { db.brokers.has(phone.digits) }
+
 pub fn listed_under(db: State, phone: Phone) -> Broker? {
   broker = try db.brokers.get(phone.digits)?.broker
   if broker.phone != phone { panic("a broker is listed under their own number") }
@@ -31,8 +33,8 @@ export query list(user: User, db: State) -> List<Broker> {
 }
 
 export mutation add(staff: Staff, edit db: State, broker: Broker) {
-  if db.brokers.get(broker.phone.digits) is some(listed) {
-    fail calls.invalid("That number is already listed, for {listed.broker.name}.", field: "phone")
+  if listed_under(db, broker.phone) is some(listed) {
+    fail calls.invalid("That number is already listed, for {listed.name}.", field: "phone")
   }
 
   check_fit_for_warnings(db, staff, broker)
@@ -46,8 +48,7 @@ export mutation correct(
   phone: Phone,
   change: Edit<Broker>,
 ) -> Broker {
-  saved =
-    db.brokers.get(phone.digits)?.broker else fail calls.not_found("That broker has been removed.")
+  saved = listed_under(db, phone) else fail calls.not_found("That broker has been removed.")
   corrected = Broker { ..change.over(saved), phone }
   check_fit_for_warnings(db, staff, corrected)
   db.brokers.put(phone.digits, Listing { broker: corrected })
@@ -103,10 +104,14 @@ fn owners_behind_warnings(db: State, staff: Staff, phone: Phone) -> List<Identit
   })
 }
 
+// Every warning has a match, but a proof starts from any rows at all. `remove` has to show that it
+// only edits warnings that have one, and no rule asks that of an edit to a proposal.
 fn warned_matches(db: State, phone: Phone) -> List<Int> {
   claim every id in result { db.matches.has(id) }
 
-  db.matches.all().keys().filter(id => db.warnings.get(id)?.broker.phone == phone)
+  db.warnings.all()
+    .keys()
+    .filter(id => db.warnings.get(id)?.broker.phone == phone and db.matches.has(id))
 }
 
 fn proposed_matches(db: State, phone: Phone) -> List<Int> {

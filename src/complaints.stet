@@ -6,6 +6,7 @@ import ../share/calendar { day_in_india }
 import ../share/headings { Heading }
 import ../share/phone { Phone }
 import ./access
+import ./brokers
 import ./match_claims { only_filing_adds_a_voice }
 import ./matching
 import ./news_mail
@@ -224,13 +225,13 @@ fn check_own_truck(db: State, user: User, details: Details) {
 // A broker who isn't listed is kept only inside the complaint.
 fn chosen_broker(db: State, choice: BrokerChoice) -> Broker {
   match choice {
-    :listed(phone) => db.brokers.get(phone.digits)?.broker
+    :listed(phone) => brokers.listed_under(db, phone)
       else fail calls.invalid("That broker is no longer listed.", field: "broker.listed")
     :unlisted(broker) => {
       // The number may be mistyped, and a complaint that's matched can't be taken back.
-      if db.brokers.get(broker.phone.digits) is some(listing) {
+      if brokers.listed_under(db, broker.phone) is some(listed) {
         fail calls.invalid(
-          "That number is listed for {listing.broker.name}. If you mean them, choose them from the list.",
+          "That number is listed for {listed.name}. If you mean them, choose them from the list.",
           field: "broker.unlisted.phone",
         )
       }

@@ -67,7 +67,7 @@ export query of_match(user: User, db: State, now: Now, match_id: Int) -> DemandP
   entries = access.match_entries(db, user, match_id)
   today = day_in_india(now)
   DemandPage {
-    is_broker_listed: db.brokers.has(entries[0].report.complaint.broker.phone.digits),
+    is_broker_listed: brokers.is_listed(db, entries[0].report.complaint.broker.phone),
     proposed: proposed_for(db, user, match_id, entries, today),
     letters: letters.issued_in(db, user, match_id, entries, today),
   }

@@ -159,7 +159,7 @@ fn voice_of(db: State, user: User, match_id: Int, owner_id: Text, entries: [Entr
 }
 
 fn spelling_to_check(db: State, user: User, broker: Broker) -> Broker? {
-  if access.may_see_spellings(user) and not db.brokers.has(broker.phone.digits) {
+  if access.may_see_spellings(user) and not brokers.is_listed(db, broker.phone) {
     broker
   } else {
     none

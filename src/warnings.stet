@@ -50,7 +50,7 @@ pub type Holdup = owners_disagree | named_but_unlisted
 // A match's screen shows this, and `publish` refuses by it.
 pub fn holdup_in(db: State, entries: [Entry]) -> Holdup? {
   typed = entries[0].report.complaint.broker
-  if db.brokers.has(typed.phone.digits) { return none }
+  if brokers.is_listed(db, typed.phone) { return none }
   spelling = typed.spelling()
   if entries.any(entry => entry.report.complaint.broker.spelling() != spelling) {
     return :owners_disagree
@@ -76,7 +76,7 @@ export mutation publish(
   (summary, entries) = seen_match_and_entries(db, staff, seen)
   Summary { id, broker, heading, owner_count, .. } = summary
   owners = anonymity.identities(db, entries)
-  if not db.brokers.has(broker.phone.digits) { anonymity.check_unlisted(broker, owners) }
+  if not brokers.is_listed(db, broker.phone) { anonymity.check_unlisted(broker, owners) }
   if holdup_in(db, entries) is some(holdup) { fail calls.invalid(refusal_for(holdup)) }
   anonymity.check_words(broker, message, owners)
 
