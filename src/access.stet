@@ -4,8 +4,7 @@ import calls
 import server/backend { User }
 import server/private_rows
 import ../share/registration { Registration }
-import ./demand_claims { is_named }
-import ./match_claims { entries_of }
+import ./match_claims { entries_of, has_key }
 import ./roles
 import ./rows { Entry, Envelope, Letter, Owner, Proposal, Report }
 import ./state { State, match_keeper }
@@ -73,7 +72,7 @@ pub fn match_entries(db: State, user: User, match_id: Int) -> List<Entry> {
 // One of the user's own matched complaints. They have no way to name anyone else's.
 pub fn own_report(db: State, user: User, number: Int) -> Report {
   claim if succeeds {
-    is_named(result, (user.id, number)) and any id: Int { match_claims.is_in_match(db, id, result) }
+    has_key(result, (user.id, number)) and any id: Int { match_claims.is_in_match(db, id, result) }
   }
 
   _ = owner(db, user)
@@ -197,7 +196,7 @@ pub fn visible_proposal(db: State, user: User, match_id: Int, entries: [Entry]) 
 pub fn visible_letters(db: State, user: User, match_id: Int) -> List<Letter> {
   claim every letter in result {
     letter.lines.size > 0 and every it in letter.lines {
-      any entry in visible_entries(db, user, match_id) { is_named(entry.report, it.complaint) }
+      any entry in visible_entries(db, user, match_id) { has_key(entry.report, it.complaint) }
     }
   }
 

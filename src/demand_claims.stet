@@ -1,42 +1,12 @@
-// What's proved of every change to payments and letters. None of this is ever run, and it uses none
-// of the mutations' code.
+// What's proved of every change to letters. None of this is ever run, and it uses none of the
+// mutations' code.
 import server/private_rows { Private }
 import ./broker_claims
 import ./demand_rules
-import ./match_claims { entries_of }
-import ./rows { Letter, Proposal, Report, SignedLine }
+import ./match_claims { entries_of, has_key }
+import ./payment_claims { paid_on }
+import ./rows { Letter, Proposal, SignedLine }
 import ./state { State }
-
-// ## Payments
-
-pub spec fn is_named(report: Report, key: (Text, Int)) -> Bool {
-  report.owner_id == key.0 and report.complaint.number == key.1
-}
-
-spec fn paid_on(db: State, key: (Text, Int)) -> Int {
-  if db.ledgers.row(key) is some(ledger) { ledger.payments.sum(it => it.amount) } else { 0 }
-}
-
-// A matched complaint never changes, so its payments stay within its amount from then on.
-pub spec fn never_overpays(before: State, after: State) -> Bool {
-  every key: (Text, Int) {
-    if paid_on(after, key) > paid_on(before, key) {
-      is_owed_at_least(before, key, paid_on(after, key))
-    }
-  }
-}
-
-spec fn is_owed_at_least(db: State, key: (Text, Int), paid: Int) -> Bool {
-  any id: Int {
-    any entry in entries_of(db, id) {
-      is_named(entry.report, key)
-        and entry.report.complaint.details.amount is some(amount)
-        and paid <= amount
-    }
-  }
-}
-
-// ## Letters
 
 pub spec fn letter_in(stored: Private<Letter>?) -> Letter? {
   opaque
@@ -88,7 +58,7 @@ pub spec fn is_true(db: State, match_id: Int, it: SignedLine) -> Bool {
   opaque
   not db.settlements.has(it.complaint) and any entry in entries_of(db, match_id) {
     details = entry.report.complaint.details
-    is_named(entry.report, it.complaint)
+    has_key(entry.report, it.complaint)
       and (it.line.happened_on, it.line.truck, it.line.route)
         == (details.happened_on, details.truck, details.route)
       and details.amount is some(amount)

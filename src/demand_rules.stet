@@ -1,5 +1,5 @@
-// What `State.rules` asks of a change to demands. This shares none of the mutations' code, so that
-// it catches a slip there.
+// What `State.rules` asks of a change to demands and the letterhead. This shares none of the
+// mutations' code, so that it catches a slip there.
 import server/private_rows { Private }
 import server/saved_state { Tx }
 import ../share/calendar { day_in_india }
@@ -7,6 +7,7 @@ import ./match_rules
 import ./roles
 import ./rows { Letter, Line, Proposal, Report, Rupees, SignedLine }
 import ./state { State }
+import ./warning_rules
 
 // A proposal's broker follows the list, which only the secretary changes.
 pub fn secretary_proposes(before: State, after: State, tx: Tx) -> Bool {
@@ -77,6 +78,18 @@ fn due_line(db: State, proposal: Proposal, report: Report) -> SignedLine? {
   }
 
   SignedLine { complaint: key, line }
+}
+
+pub fn demands_name_nobody(before: State, after: State) -> Bool {
+  in_proposals = after.proposals.all_changes(before.proposals, (id, was, now) => {
+    proposal = now else return true
+    was is not none or warning_rules.are_fit_words(after, id, proposal.broker, proposal.message)
+  })
+
+  in_proposals and after.letters.all_changes(before.letters, (key, _, now) => {
+    letter = letter_in(now) else return true
+    warning_rules.are_fit_words(after, key.0, letter.broker, letter.message)
+  })
 }
 
 pub fn letter_in(stored: Private<Letter>?) -> Letter? {

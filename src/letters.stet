@@ -112,7 +112,7 @@ fn signed_lines(
 
 fn signed_line(db: State, match_id: Int, report: Report) -> SignedLine {
   proved require match_claims.is_in_match(db, match_id, report)
-  claim demand_claims.is_named(report, result.complaint)
+  claim match_claims.has_key(report, result.complaint)
     and demand_claims.is_true(db, match_id, result)
   claim is_line_for(db, report, result)
 
@@ -198,7 +198,7 @@ spec fn are_lines_for(db: State, reports: [Report], lines: [SignedLine]) -> Bool
 
 spec fn is_line_for(db: State, report: Report, it: SignedLine) -> Bool {
   details = report.complaint.details
-  demand_claims.is_named(report, it.complaint)
+  match_claims.has_key(report, it.complaint)
     and db.owners.row(report.owner_id)?.name == it.line.name
     and (it.line.happened_on, it.line.truck, it.line.route)
       == (details.happened_on, details.truck, details.route)

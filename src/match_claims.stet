@@ -33,6 +33,11 @@ pub spec fn has_report(entries: [Entry], report: Report) -> Bool {
   any entry in entries { entry.report == report }
 }
 
+// The key is its owner's id and its number, under which its payments and lines are saved.
+pub spec fn has_key(report: Report, key: (Text, Int)) -> Bool {
+  report.owner_id == key.0 and report.complaint.number == key.1
+}
+
 // ## What a change may do
 
 pub spec fn matches_only_grow(before: State, after: State) -> Bool {

@@ -1,5 +1,5 @@
-// What `State.rules` asks of a change to sealed complaints, matches and warnings. This shares none
-// of matching.stet's code, so that it catches a slip there.
+// What `State.rules` asks of a change to sealed complaints and matches. This shares none of
+// matching.stet's code, so that it catches a slip there.
 import time { Date }
 import server/private_rows { Private }
 import server/saved_state { Tx }
@@ -49,10 +49,6 @@ fn has_true_filing_day(complaint: Complaint, earlier: [Complaint], today: Date) 
     == (earlier.first_where(it => it.number == complaint.number)?.filed_on else today)
 }
 
-pub fn settlements_are_own(before: State, after: State, tx: Tx) -> Bool {
-  after.settlements.all_changes(before.settlements, (key, _, _) => key.0 == tx.user_id)
-}
-
 // ## Matches
 
 // A match may only grow.
@@ -87,26 +83,7 @@ pub fn only_filed(before: State, after: State, tx: Tx) -> Bool {
   })
 }
 
-// ## Warnings
-
-pub fn secretary_warns(before: State, after: State, tx: Tx) -> Bool {
-  after.warnings.all_changes(before.warnings, (id, _, _) => {
-    roles.is_secretary(tx.role) and after.matches.has(id)
-  })
-}
-
-// A broker who isn't listed is in the owners' words. A warning that keeps the name it had, and
-// doesn't list it, takes nothing from them.
-pub fn owners_agree_on_broker(before: State, after: State) -> Bool {
-  after.warnings.all_changes(before.warnings, (id, was, now) => {
-    broker = now?.broker else return true
-    phone = broker.phone.digits
-    before.brokers.has(phone)
-      or (was?.broker == broker and not after.brokers.has(phone))
-      or entries_in(after.matches.get(id))
-        .all(entry => entry.report.complaint.broker.spelling() == broker.spelling())
-  })
-}
+// ## Latecomers
 
 pub fn latecomers_wait(before: State, after: State, tx: Tx) -> Bool {
   are_held = after.matches.all_changes(before.matches, (id, was, now) => {

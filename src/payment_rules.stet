@@ -1,8 +1,12 @@
-// What `State.rules` asks of a change to payments. This shares none of payments.stet's code, so
-// that it catches a slip there.
+// What `State.rules` asks of a change to payments and settlements. This shares none of the
+// mutations' code, so that it catches a slip there.
 import server/saved_state { Tx }
 import ./match_rules
 import ./state { State }
+
+pub fn settlements_are_own(before: State, after: State, tx: Tx) -> Bool {
+  after.settlements.all_changes(before.settlements, (key, _, _) => key.0 == tx.user_id)
+}
 
 pub fn payments_are_own(before: State, after: State, tx: Tx) -> Bool {
   after.ledgers.all_changes(before.ledgers, (key, _, _) => key.0 == tx.user_id)

@@ -1,4 +1,4 @@
-// What `State.rules` asks of a change to the union's lists of people, trucks and brokers.
+// What `State.rules` asks of a change to the union's lists of people and trucks.
 import server/saved_state { Tx }
 import ./roles
 import ./rows { Owner }
@@ -49,8 +49,4 @@ pub fn fleets_fit(before: State, after: State) -> Bool {
     owner_id => copy owner_id,
     owner_id => after.trucks.count_by(it => it.owner, owner_id) <= most_trucks,
   )
-}
-
-pub fn secretary_keeps_brokers(before: State, after: State, tx: Tx) -> Bool {
-  after.brokers.all_changes(before.brokers, (_, _, _) => roles.is_secretary(tx.role))
 }

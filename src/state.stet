@@ -7,10 +7,12 @@ import server/saved_state
 import server/store
 import ../share/calendar { day_in_india }
 import ./broker_claims
+import ./broker_rules
 import ./demand_claims
 import ./demand_rules
 import ./match_claims
 import ./match_rules
+import ./payment_claims
 import ./payment_rules
 import ./roll_rules
 import ./roles
@@ -169,7 +171,9 @@ pub State is saved_state.Stored {
   staff_role = Role.secretary.rank()
 
   // This runs after every change, whichever mutation, job or sign-up made it. If a rule is broken,
-  // nothing is saved. One that says `proved require` is also proved for every mutation.
+  // nothing is saved. One that says `proved require` is also proved for every mutation. Each
+  // subject has its rules in a file that ends in _rules.stet, and its claims in one that ends in
+  // _claims.stet.
   fn rules(before: State, after: State, edit tx: saved_state.Tx) {
     // A new table won't compile until it's listed here, and given a rule below.
     State {
@@ -188,6 +192,8 @@ pub State is saved_state.Stored {
       letters: _,
       office: _,
     } = after
+
+    // ## The roll
 
     tx.guard_rule(
       "only the secretary can set someone else's name",
@@ -220,20 +226,26 @@ pub State is saved_state.Stored {
       tx.keeps_rule("an owner lists at most 1,000 trucks", roll_rules.fleets_fit(before, after))
     proved require kept_fleets
 
+    // ## The list of brokers
+
     kept_brokers = tx.keeps_rule(
       "only the secretary changes the broker list",
-      roll_rules.secretary_keeps_brokers(before, after, tx),
+      broker_rules.secretary_keeps_brokers(before, after, tx),
     )
     proved require kept_brokers
+
+    // ## Sealed complaints
 
     tx.guard_rule(
       "only its owner changes a sealed complaint",
       match_rules.envelopes_are_own(before, after, tx),
     )
 
+    // ## Payments
+
     kept_settlements = tx.keeps_rule(
       "only its owner says that a complaint is settled",
-      match_rules.settlements_are_own(before, after, tx),
+      payment_rules.settlements_are_own(before, after, tx),
     )
     proved require kept_settlements
 
@@ -247,6 +259,8 @@ pub State is saved_state.Stored {
       "payments are on a matched complaint, and never exceed its amount",
       payment_rules.payments_fit(before, after),
     )
+
+    // ## Matches
 
     tx.guard_rule(
       "a matched complaint is never changed or removed",
@@ -268,23 +282,29 @@ pub State is saved_state.Stored {
       match_rules.filing_days_stay(before, after, tx),
     )
 
+    // ## Warnings
+
     kept_warnings = tx.keeps_rule(
       "only the secretary publishes a warning, and only about a match",
-      match_rules.secretary_warns(before, after, tx),
+      warning_rules.secretary_warns(before, after, tx),
     )
     proved require kept_warnings
 
     tx.guard_rule("a warning names no owner", warning_rules.warnings_name_nobody(before, after))
     kept_spellings = tx.keeps_rule(
       "a warning doesn't take its broker's name or town from owners who disagree",
-      match_rules.owners_agree_on_broker(before, after),
+      warning_rules.owners_agree_on_broker(before, after),
     )
     proved require kept_spellings
+
+    // ## Latecomers to a match
 
     tx.guard_rule(
       "only the secretary admits an owner to an existing match",
       match_rules.latecomers_wait(before, after, tx),
     )
+
+    // ## Demands and the letterhead
 
     kept_proposals = tx.keeps_rule(
       "only the secretary proposes or ends a demand, and nobody edits one",
@@ -317,8 +337,10 @@ pub State is saved_state.Stored {
 
     tx.guard_rule(
       "a demand's message and broker name no owner",
-      warning_rules.demands_name_nobody(before, after),
+      demand_rules.demands_name_nobody(before, after),
     )
+
+    // ## Proved of every change, and never run
 
     // Only a test that breaks a rule on purpose skips these.
     if not tx.skips_proof {
@@ -328,7 +350,7 @@ pub State is saved_state.Stored {
       proved require roles.is_secretary(tx.role) or match_claims.admissions_stay(before, after)
       proved require match_claims.leaves_others_complaints(before, after, tx.user_id)
       proved require broker_claims.names_stay(before, after)
-      proved require demand_claims.never_overpays(before, after)
+      proved require payment_claims.never_overpays(before, after)
       proved require demand_claims.names_only_signers(before, after)
       proved require if match_claims.are_all_by_owners(before) {
         match_claims.are_all_by_owners(after)

@@ -1,41 +1,43 @@
-// What `State.rules` asks of the words on the board and in a demand. It shares no code with
-// anonymity.stet, not even its list of titles, so that one slip can't change both. That file takes
+// What `State.rules` asks of a change to warnings. Its test of their words shares no code with
+// anonymity.stet, not even the list of titles, so that one slip can't change both. That file takes
 // a text apart into words, and this one searches it for each spelling that's forbidden.
 import text_search
 import unicode
-import ./demand_rules
+import server/saved_state { Tx }
 import ./match_rules
+import ./roles
 import ./rows { Broker, Warning }
 import ./state { State }
+
+pub fn secretary_warns(before: State, after: State, tx: Tx) -> Bool {
+  after.warnings.all_changes(before.warnings, (id, _, _) => {
+    roles.is_secretary(tx.role) and after.matches.has(id)
+  })
+}
+
+// A broker who isn't listed is in the owners' words. A warning that keeps the name it had, and
+// doesn't list it, takes nothing from them.
+pub fn owners_agree_on_broker(before: State, after: State) -> Bool {
+  after.warnings.all_changes(before.warnings, (id, was, now) => {
+    broker = now?.broker else return true
+    phone = broker.phone.digits
+    before.brokers.has(phone)
+      or (was?.broker == broker and not after.brokers.has(phone))
+      or match_rules.entries_in(after.matches.get(id))
+        .all(entry => entry.report.complaint.broker.spelling() == broker.spelling())
+  })
+}
 
 pub fn warnings_name_nobody(before: State, after: State) -> Bool {
   in_warnings = after.warnings.all_changes(before.warnings, (id, _, _) => {
     shown = on_board(after, id) else return true
     if on_board(before, id) == shown { return true }
-    hidden = hidden_in(after, id)
-    is_fit_broker(shown.broker, hidden) and is_fit_message(shown.message, shown.broker.name, hidden)
+    are_fit_words(after, id, shown.broker, shown.message)
   })
 
   in_warnings and after.brokers.all_changes(before.brokers, (_, _, _) => {
     after.warnings.all().keys().all(id => is_fitly_listed(before, after, id))
   })
-}
-
-pub fn demands_name_nobody(before: State, after: State) -> Bool {
-  in_proposals = after.proposals.all_changes(before.proposals, (id, was, now) => {
-    proposal = now else return true
-    was is not none or is_fit_demand(after, id, proposal.broker, proposal.message)
-  })
-
-  in_proposals and after.letters.all_changes(before.letters, (key, _, now) => {
-    letter = demand_rules.letter_in(now) else return true
-    is_fit_demand(after, key.0, letter.broker, letter.message)
-  })
-}
-
-fn is_fit_demand(db: State, match_id: Int, broker: Broker, message: Str) -> Bool {
-  hidden = hidden_in(db, match_id)
-  is_fit_broker(broker, hidden) and is_fit_message(message, broker.name, hidden)
 }
 
 fn is_fitly_listed(before: State, after: State, id: Int) -> Bool {
@@ -57,6 +59,14 @@ fn on_board(db: State, id: Int) -> Warning? {
   }
 
   warning
+}
+
+// ## The words
+
+// A demand is held to a warning's test, so demand_rules.stet asks this too.
+pub fn are_fit_words(db: State, match_id: Int, broker: Broker, message: Str) -> Bool {
+  hidden = hidden_in(db, match_id)
+  is_fit_broker(broker, hidden) and is_fit_message(message, broker.name, hidden)
 }
 
 // What a warning mustn't give.

@@ -76,6 +76,8 @@ export mutation publish(
   (summary, entries) = seen_match_and_entries(db, staff, seen)
   Summary { id, broker, heading, owner_count, .. } = summary
   owners = anonymity.identities(db, entries)
+
+  // Words that would name an owner are refused first, though the screen only tells of a holdup.
   if not brokers.is_listed(db, broker.phone) { anonymity.check_unlisted(broker, owners) }
   if holdup_in(db, entries) is some(holdup) { fail calls.invalid(refusal_for(holdup)) }
   anonymity.check_words(broker, message, owners)
