@@ -6,9 +6,10 @@ import ../../src/demands
 import ../../src/matches { CardNumber, Summary, Voice }
 import ./layout { Shell }
 import ./letter_card { LetterCard }
+import ./new_proposal { NewProposal }
 import ./parts { DetailsText, PhoneLink, day_text, rupees }
 import ./payment_parts { PaymentList }
-import ./proposal_card { NewProposal, ProposalCard }
+import ./proposal_card { ProposalCard }
 import ./warning_panel { WarningPanel }
 
 view MatchScreen(id: Int) at "/matches/{id}" in Shell {
