@@ -4,7 +4,8 @@ import widgets/toasts
 import ../../share/registration { Registration }
 import ../../src/account
 import ../../src/profile { Contact }
-import ./layout { Field, Shell }
+import ./layout { Shell }
+import ./parts { Field }
 import ./trucks { TruckList }
 
 view AccountScreen() at "/account" in Shell {

@@ -1,8 +1,7 @@
 // What someone sees in place of a screen that's only for owners, until they're on the roll.
 import icons { Icon }
 import ../../src/roll { Application }
-import ./layout { Field }
-import ./parts { Plate }
+import ./parts { Field, Plate }
 
 pub view ApplicationPanel() {
   live progress = Server.roll.my_application()

@@ -3,8 +3,7 @@ import calls
 import widgets/dialog
 import widgets/toasts
 import ../../src/roll { Waiting }
-import ./layout { Field }
-import ./parts { PhoneLink, Plate }
+import ./parts { Field, PhoneLink, Plate }
 
 pub view Applications(waiting: [Waiting]) {
   if not waiting.is_empty() {

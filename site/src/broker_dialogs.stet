@@ -3,7 +3,7 @@ import calls
 import editing { Draft }
 import widgets/dialog
 import ../../src/brokers { Broker }
-import ./layout { Field }
+import ./parts { Field }
 
 pub view NewBroker(on.close) {
   <dialog.Dialog aria-label="New broker" on.close={on.close()}>

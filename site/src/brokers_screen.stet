@@ -9,27 +9,30 @@ import ./broker_search { BrokerSearch }
 import ./layout { Shell }
 import ../../src/account
 
-// The table looks for the typed words in its rows, so `found_by` repeats a search that finds this
-// broker.
+// The table has a search of its own, which hides each row that lacks one of the typed words. That
+// finds a warning's heading, but would miss much that BrokerSearch finds, such as "RK Roadlines" or
+// a pasted number. So when BrokerSearch finds a broker, the search is copied into their row's
+// `copy_of_search`. That's never drawn, but the table searches it, finds every word, and keeps the
+// row.
 data BrokerRow {
   name: Text,
   town: Text,
   phone: Text,
   spaced_phone: Text,
-  found_by: Text,
+  copy_of_search: Text,
   warnings: Text,
 }
 
 BrokerRow is fields.Fields
 
-fn row_for(broker: Broker, board: [Published], found_by: Str) -> BrokerRow {
+fn row_for(broker: Broker, board: [Published], copy_of_search: Str) -> BrokerRow {
   standing = board.filter(warning => warning.broker.phone == broker.phone and not warning.is_lifted)
   BrokerRow {
     name: broker.name,
     town: broker.town,
     phone: broker.phone.digits,
     spaced_phone: broker.phone.spaced(),
-    found_by,
+    copy_of_search,
     warnings: standing.map(warning => Text(warning.heading.label)).join(", "),
   }
 }
@@ -50,7 +53,7 @@ view BrokersScreen() at "/brokers" in Shell {
   live columns = [
     data_table.column("name", "Broker"),
     data_table.column("town", "Town"),
-    data_table.column("phone", "Phone", also_shows: ["spaced_phone", "found_by"]),
+    data_table.column("phone", "Phone", also_shows: ["spaced_phone", "copy_of_search"]),
     data_table.column("warnings", "Warnings"),
     data_table.Column { ..data_table.actions_column("Edit", 80), hidden: not @me.is_secretary },
   ]

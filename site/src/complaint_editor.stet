@@ -2,8 +2,7 @@
 import editing { Draft }
 import widgets/dialog
 import ../../src/complaints { OwnComplaint }
-import ./layout { Field }
-import ./parts { day_text }
+import ./parts { Field, day_text }
 
 pub view ComplaintEditor(complaint: OwnComplaint, on.close) {
   var draft = Draft.of(complaint.details)

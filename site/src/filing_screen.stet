@@ -11,7 +11,8 @@ import ../../src/complaints
 import ../../src/profile
 import ./broker_search { BrokerSearch }
 import ./how_it_works { HowItWorks }
-import ./layout { Field, Shell }
+import ./layout { Shell }
+import ./parts { Field }
 
 view FilingScreen() at "/complaints/new" in Shell {
   live listed = await Server.brokers.list()

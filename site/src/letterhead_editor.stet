@@ -4,7 +4,7 @@ import editing { Draft }
 import widgets/dialog
 import widgets/toasts
 import ../../src/letterhead { Letterhead }
-import ./layout { Field }
+import ./parts { Field }
 
 // Only a secretary may draw this.
 pub view LetterheadButton() {

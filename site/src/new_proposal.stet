@@ -1,7 +1,7 @@
 // The dialog in which the secretary proposes a demand.
 import widgets/dialog
 import ../../src/proposals
-import ./layout { Field }
+import ./parts { Field }
 
 pub view NewProposal(match_id: Int, on.close) {
   <dialog.Dialog aria-label="New demand" on.close={on.close()}>

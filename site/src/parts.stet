@@ -25,3 +25,12 @@ pub view DetailsText(details: Details, settled_on: Date?) {
   </p>
   <p class="story">{details.story}</p>
 }
+
+// An input and its label. If what's typed is refused, Stet puts the reason after the label, inside
+// the div.
+pub view Field(label: Str, hint: Str = "", ...input) {
+  <div>
+    <label>{label} <input .../></label>
+    if not hint.is_empty() { <small class="muted">{hint}</small> }
+  </div>
+}

@@ -3,8 +3,7 @@ import widgets/dialog
 import ../../share/calendar { day_in_india }
 import ../../src/complaints { OwnComplaint }
 import ../../src/payments { Payment }
-import ./layout { Field }
-import ./parts { day_text, rupees }
+import ./parts { Field, day_text, rupees }
 
 // Its owner's own screen gives the complaint's number, and can then remove a payment.
 pub view PaymentList(payments: [Payment], balance: Int, complaint_number: Int? = none) {

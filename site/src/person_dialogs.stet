@@ -2,8 +2,7 @@
 import widgets/dialog
 import widgets/toasts
 import ../../src/people { Person }
-import ./layout { Field }
-import ./parts { PhoneLink }
+import ./parts { Field, PhoneLink }
 import ./trucks { TruckList }
 
 pub view InviteDialog(on.close) {
