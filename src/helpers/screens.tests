@@ -1,16 +1,10 @@
 // What people do and see in a browser's tab.
 import test_tabs { BoundingBox, BrowserTab, css }
 import server/scenarios { TestClient, checkpoint }
-import ../../share/joining { anyone_may_join }
 import ./replies { issued_to }
-import ./users { invited, mailed_code }
+import ./users { mailed_code }
 
 pub fn join_by_form(tab: BrowserTab, name: Str) {
-  if not anyone_may_join {
-    _ = invited(name)
-    return sign_in_by_form(tab, name, "a-password")
-  }
-
   tab.click("Create an account")
   tab.type("Email", "{name}@example.com")
   tab.type("Name", name)

@@ -7,7 +7,6 @@ import calls { Seen }
 import server/scenarios {
   Checkpoint, Reply, TestClient, anonymous, as_user, becomes_true, checkpoint, last_as_reply,
 }
-import ../../share/joining { anyone_may_join }
 import ../../share/registration { Registration }
 import ../account
 import ../people
@@ -27,7 +26,6 @@ pub fn signed_in(name: Str) -> TestClient {
 
 // Returns someone who has created an account, and isn't on the roll.
 pub fn joined(name: Str) -> TestClient {
-  if not anyone_may_join { return invited(name).0 }
   since = checkpoint()
   _ = post_join(name, none)
   as_user(name).with_login(post_join(name, mailed_code(name, since)))
