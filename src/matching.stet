@@ -10,9 +10,9 @@ import server/rules
 import server/store
 import ../share/calendar { day_in_india }
 import ./match_claims {
-  begins_with, entries_of, has_allies, has_report, is_at_most_opened, is_in_match, is_sealed,
-  only_opens, gains_no_voice, has_matched, has_sealed, is_about, is_heard, is_in_good_standing,
-  is_latest, is_overdue, leaves_none_overdue, admissions_stay, newcomers_wait,
+  begins_with, entries_of, has_allies, has_report, is_in_match, is_sealed, only_opens,
+  gains_no_voice, has_sealed, is_about, is_heard, is_in_good_standing, is_latest, is_overdue,
+  leaves_none_overdue, admissions_stay, newcomers_wait,
 }
 import ./news_mail
 import ./quorum { is_current }

@@ -1,4 +1,4 @@
-import server/scenarios { Checkpoint, checkpoint, last_as_reply, wait }
+import server/scenarios
 import ./main { play }
 import ./helpers/replies { mailed_by }
 import ./helpers/steps { filing, warn }

@@ -3,7 +3,7 @@ import tasks
 import server/scenarios { TestClient }
 import ./brokers { Broker }
 import ./complaints
-import ./demands { Proposed }
+import ./demands
 import ./main { play }
 import ./matches
 import ./payments

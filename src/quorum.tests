@@ -1,4 +1,4 @@
-import ./rows { Complaint }
+import ./rows
 import ./helpers/values { day_of, deccan, report_by, sharma }
 
 // Returns whose reports about Sharma's unpaid balances are opened on 2027-03-01.

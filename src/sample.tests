@@ -1,13 +1,13 @@
 // A union with realistic data, for looking at the screens (README.md says how).
 import calls { Seen }
 import test_tabs { BoundingBox, BrowserTab, css }
-import server/scenarios { TestClient }
+import server/scenarios
 import ../share/headings { Heading }
 import ./brokers
 import ./main { play }
 import ./matches
 import ./people
-import ./rows { Application, Broker, Details, Story }
+import ./rows { Broker, Details, Story }
 import ./warnings
 import ./helpers/steps { complain }
 import ./helpers/users { applicant, enrolled, id_of, signed_in }
