@@ -141,8 +141,7 @@ fn shared_with(db: State, match_id: Int, entries: [Entry], owner_id: Text) -> Li
 }
 
 fn seen_by_owner(entries: [Entry], owner_id: Text) -> List<Entry> {
-  // Someone who has no complaint in a match sees none of it.
-  claim if not entries.any(entry => entry.report.owner_id == owner_id) { result.is_empty() }
+  // Someone who has no complaint in a match has met nobody, and so sees none of it.
   claim every entry in result { entries.has(entry) and has_met(entries, entry, owner_id) }
   claim every entry in entries {
     if has_met(entries, entry, owner_id) { result.has(entry) }

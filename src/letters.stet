@@ -23,6 +23,8 @@ pub type Line = rows.Line
 export mutation issue(staff: Staff, edit db: State, edit tx: Tx, seen: Seen<Tally>) {
   spec without = (old db).with_no_letterhead()
   spec next = (seen.value.match_id, (old db).letters.count_under(seen.value.match_id) + 1)
+
+  // The letter names only those who signed, with their own lines.
   claim demand_claims.names_only_signers(old db, db)
 
   // The lines, whose sum is the total, are exactly those that it would have with no letterhead.
@@ -39,15 +41,7 @@ export mutation issue(staff: Staff, edit db: State, edit tx: Tx, seen: Seen<Tall
   }
 
   lines = signed_lines(db, match_id, proposal, entries)
-  prove identical(db.proposals.get(match_id), some(proposal))
-  prove identical(entries, access.visible_entries(db, User.of_staff(staff), match_id))
-  prove identical(entries, access.visible_entries(without, User.of_staff(staff), match_id))
-  prove identical(
-    proposals.signed_for(db, proposal, entries),
-    proposals.signed_for(without, proposal, entries),
-  )
-  prove are_lines_for(without, proposals.signed_for(db, proposal, entries), lines)
-  prove are_due(without, staff, match_id, lines)
+  proof letterhead_changes_no_line(db, staff, match_id, proposal, entries, lines)
   broker = brokers.as_listed(db, proposal.broker)
   advice = "Cancel this proposal, and make another without it."
   anonymity.check_words(broker, proposal.message, anonymity.identities(db, entries), advice: advice)
@@ -65,12 +59,14 @@ export mutation issue(staff: Staff, edit db: State, edit tx: Tx, seen: Seen<Tall
     sender: db.office.letterhead,
   }
 
-  prove demand_claims.is_agreed(db, match_id, letter)
+  prove demand_claims.is_agreed(db, match_id, letter)  // for `names_only_signers`
   for it in letter.lines { news_mail.tell(edit tx, it.complaint.0) }
   key = (match_id, db.letters.count_under(match_id) + 1)
   spec saved = letter
   db.letters.insert(key, Private(match_keeper, letter))
   db.proposals.remove(match_id)
+
+  // Both claims are about the letter as it's read back.
   prove identical(demand_claims.letter_in(db.letters.row(key)), some(saved))
 }
 
@@ -203,4 +199,27 @@ spec fn is_line_for(db: State, report: Report, it: SignedLine) -> Bool {
     and (it.line.happened_on, it.line.truck, it.line.route)
       == (details.happened_on, details.truck, details.route)
     and it.line.balance == db.balance(report)
+}
+
+// For the second claim on `issue`: nothing that goes into the lines reads the letterhead.
+proof fn letterhead_changes_no_line(
+  db: State,
+  staff: Staff,
+  match_id: Int,
+  proposal: Proposal,
+  entries: [Entry],
+  lines: [SignedLine],
+) {
+  require identical(db.proposals.row(match_id), some(proposal))
+  require identical(entries, access.visible_entries(db, User.of_staff(staff), match_id))
+  require are_lines_for(db, proposals.signed_for(db, proposal, entries), lines)
+  claim are_due(db.with_no_letterhead(), staff, match_id, lines)
+
+  without = db.with_no_letterhead()
+  prove identical(entries, access.visible_entries(without, User.of_staff(staff), match_id))
+  prove identical(
+    proposals.signed_for(db, proposal, entries),
+    proposals.signed_for(without, proposal, entries),
+  )
+  prove are_lines_for(without, proposals.signed_for(db, proposal, entries), lines)
 }

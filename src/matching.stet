@@ -21,10 +21,7 @@ import ./state { State, database, match_keeper }
 
 // Call this in any change that could bring a third voice to a topic.
 pub fn open_if_agreed(edit db: State, edit tx: Tx, topic: Topic) -> Int? {
-  claim only_opens(old db, db)
-  claim newcomers_wait(old db, db) and admissions_stay(old db, db)
-  claim db.differs_only_by_matching(old db)
-  claim tx.now == old tx.now
+  claim does_only_matching(old db, db, old tx, tx)
   claim not is_overdue(db, topic, day_in_india(tx.now))
   claim leaves_none_overdue(old db, db, day_in_india(tx.now))
 
@@ -52,6 +49,7 @@ pub fn open_if_agreed(edit db: State, edit tx: Tx, topic: Topic) -> Int? {
   if ongoing is not none { hold_latecomers(edit db.latecomers, id, earlier, opened) }
   move_to_match(edit db, id, earlier, opened, today)
   proof moving_only_opens(before, db, id, opened)
+  prove newcomers_wait(before, db)  // This part of `does_only_matching` is too hard with the rest.
   prove every other: Int {
     every about: Topic {
       if is_about(db, other, about) and not is_about(before, other, about) {
@@ -74,10 +72,7 @@ pub fn open_if_agreed(edit db: State, edit tx: Tx, topic: Topic) -> Int? {
 
 // An owner's complaints count again once they're restored, which may complete a match.
 pub fn reconsider_owner(edit db: State, edit tx: Tx, owner_id: Text) {
-  claim only_opens(old db, db)
-  claim newcomers_wait(old db, db) and admissions_stay(old db, db)
-  claim db.differs_only_by_matching(old db)
-  claim tx.now == old tx.now
+  claim does_only_matching(old db, db, old tx, tx)
   claim every topic: Topic {
     if is_overdue(db, topic, day_in_india(old tx.now)) {
       is_overdue(old db, topic, day_in_india(old tx.now))
@@ -107,10 +102,7 @@ pub fn keep_reconsidering() {
 }
 
 fn reconsider_all(edit db: State, edit tx: Tx) {
-  claim only_opens(old db, db)
-  claim newcomers_wait(old db, db) and admissions_stay(old db, db)
-  claim db.differs_only_by_matching(old db)
-  claim tx.now == old tx.now
+  claim does_only_matching(old db, db, old tx, tx)
   claim leaves_none_overdue(old db, db, day_in_india(tx.now))
   claim has_grown(old db, db) or (identical(db, old db) and identical(tx, old tx))
 
@@ -138,10 +130,7 @@ fn promising_topics(db: State, today: Date) -> List<Topic> {
 
 fn open_each(edit db: State, edit tx: Tx, topics: [Topic]) {
   proved require is_in_key_order(topics)
-  claim only_opens(old db, db)
-  claim newcomers_wait(old db, db) and admissions_stay(old db, db)
-  claim db.differs_only_by_matching(old db)
-  claim tx.now == old tx.now
+  claim does_only_matching(old db, db, old tx, tx)
   claim leaves_none_overdue(old db, db, day_in_india(tx.now))
   claim every topic in topics { not is_overdue(db, topic, day_in_india(tx.now)) }
   claim are_numbered_in_order(old db, db)

@@ -1,6 +1,16 @@
 // The lemmas behind matching.stet's claims.
 part of matching
 
+// All that matching may do: move complaints that have allies into matches, and make a newcomer to
+// one wait. It decides no other admission, edits no other table, and leaves the time alone.
+spec fn does_only_matching(before: State, after: State, tx_before: Tx, tx_after: Tx) -> Bool {
+  only_opens(before, after)
+    and newcomers_wait(before, after)
+    and admissions_stay(before, after)
+    and after.differs_only_by_matching(before)
+    and tx_after.now == tx_before.now
+}
+
 // Two who agree with it are being opened too, or are already in the match.
 spec fn is_backed(report: Report, opened: [Report], earlier: [Entry]) -> Bool {
   any b: Report {
