@@ -214,12 +214,4 @@ proof fn letterhead_changes_no_line(
   require identical(entries, access.visible_entries(db, User.of_staff(staff), match_id))
   require are_lines_for(db, proposals.signed_for(db, proposal, entries), lines)
   claim are_due(db.with_no_letterhead(), staff, match_id, lines)
-
-  without = db.with_no_letterhead()
-  prove identical(entries, access.visible_entries(without, User.of_staff(staff), match_id))
-  prove identical(
-    proposals.signed_for(db, proposal, entries),
-    proposals.signed_for(without, proposal, entries),
-  )
-  prove are_lines_for(without, proposals.signed_for(db, proposal, entries), lines)
 }
