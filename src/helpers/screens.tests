@@ -4,14 +4,14 @@ import server/scenarios { TestClient, checkpoint }
 import ./replies { issued_to }
 import ./users { mailed_code }
 
-pub fn join_by_form(tab: BrowserTab, name: Str) {
+pub fn join_by_form(tab: BrowserTab, login: Str, name: Str) {
   tab.click("Create an account")
-  tab.type("Email", "{name}@example.com")
+  tab.type("Email", "{login}@example.com")
   tab.type("Name", name)
   tab.type("Password", "a-password")
   since = checkpoint()
   tab.click("Join")
-  tab.type("Code", mailed_code(name, since))
+  tab.type("Code", mailed_code(login, since))
   tab.click("Join")
 }
 
